@@ -24,6 +24,12 @@ pub type LotNumber = Text
 pub data Wording { maker: Phrase, date: Phrase, material: Phrase, condition: Phrase }
 
 pub fn Wording.of(self, detail: Detail) -> Phrase {
+  // The claims in told.stet call this as the code does, so only this would notice a slip in it.
+  claim if detail is :maker { result == @maker }
+  claim if detail is :date { result == @date }
+  claim if detail is :material { result == @material }
+  claim if detail is :condition { result == @condition }
+
   match detail {
     :maker => @maker
     :date => @date
