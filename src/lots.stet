@@ -1,11 +1,13 @@
 // The lots on file, and their catalog entries.
-import calls
+import calls { Edit }
 import fields
 import server/backend { Staff, Tx }
 import ../share/catalog { CatalogEntry, Heading }
+import ../share/notice { Notice }
 import ./access
-import ./rows/lot { Lot, place_of }
-import ./rows/stamp { Stamp }
+import ./account { Signature, signature }
+import ./rows/lot { EarlierEntry, Lot, place_of }
+import ./rows/stamp { Reason, Stamp }
 import ./state { State }
 
 pub data ListedLot { key id: Text, heading: Heading, maker: Text }
@@ -19,13 +21,71 @@ export query list(staff: Staff, db: State) -> List<ListedLot> {
   })
 }
 
+pub data ShownStrike { reason: Text, by: Signature }
+pub data ShownNotice { notice: Notice, entered: Signature, struck: ShownStrike? }
+pub data ShownEntry { entry: CatalogEntry, entered: Signature, reason: Text }
+
+pub data ShownLot {
+  key id: Text,
+  entry: CatalogEntry,
+  entered: Signature,
+  earlier: List<ShownEntry>,
+  notices: List<ShownNotice>,
+}
+
+export query one(staff: Staff, db: State, id: Text) -> ShownLot {
+  saved = access.lot(db, staff, id)
+  ShownLot {
+    id,
+    entry: saved.entry,
+    entered: signature(db, saved.entered),
+    earlier: saved.earlier.map(it => ShownEntry {
+      entry: it.entry,
+      entered: signature(db, it.entered),
+      reason: it.reason,
+    }),
+    notices: saved.notices.map(it => ShownNotice {
+      notice: it.notice,
+      entered: signature(db, it.entered),
+      struck: it.struck.map(strike => ShownStrike {
+        reason: strike.reason,
+        by: signature(db, strike.stamp),
+      }),
+    }),
+  }
+}
+
 // Returns the new lot's id.
 export mutation add(staff: Staff, edit db: State, edit tx: Tx, entry: CatalogEntry) -> Text {
-  if db.lots.find(it => it.place, place_of(entry.heading)) is not none {
-    fail calls.invalid("That lot of that sale is already on file.")
-  }
-
   id = tx.new_id()
+  check_place_is_free(db, id, entry.heading)
   db.lots.insert(id, Lot { entry, entered: Stamp { by: staff.id, at: tx.now } })
   id
+}
+
+// This is for a slip in copying the catalog. What the house itself corrected is a notice.
+export mutation recopy(
+  staff: Staff,
+  edit db: State,
+  edit tx: Tx,
+  id: Text,
+  change: Edit<CatalogEntry>,
+  reason: Reason,
+) -> CatalogEntry {
+  var saved = access.lot(db, staff, id)
+  entry = change.over(saved.entry)
+  if entry == saved.entry { return entry }
+
+  check_place_is_free(db, id, entry.heading)
+  saved.earlier.push(EarlierEntry { entry: saved.entry, entered: saved.entered, reason })
+  saved.entry = entry
+  saved.entered = Stamp { by: staff.id, at: tx.now }
+  db.lots.put(id, saved)
+  entry
+}
+
+fn check_place_is_free(db: State, id: Str, heading: Heading) {
+  if db.lots.find(it => it.place, place_of(heading)) is some((other_id, _)) and other_id != id {
+    fail calls.invalid("That lot of that sale is already on file.")
+  }
 }

@@ -51,3 +51,31 @@ test "a buyer can't list lots or add one" with scenarios {
     expect buyer.send(Server.lots.add(painting())) fails e and e.kind is :forbidden
   })
 }
+
+test "a corrected entry keeps its earlier wording, and can't undo a colleague's" with scenarios {
+  play(() => {
+    (celina, cezary) = (clerk_named("celina"), clerk_named("cezary"))
+    id = celina.send(Server.lots.add(painting()))
+    var hers = painting(), his = painting()
+    (hers.wording.date, his.wording.date) = ("1913", "1914")
+    _ = cezary.send(Server.lots.recopy(id, Edit.of(painting(), his), "A typo"))
+    expect celina.send(Server.lots.recopy(id, Edit.of(painting(), hers), "A slip")) fails e
+      and e.code == "changed_elsewhere"
+
+    shown = celina.send(Server.lots.one(id))
+    expect shown.entry == his and shown.entered.name == "cezary"
+    expect shown.earlier.map(it => "{it.entry.wording.date}, {it.entered.name}, {it.reason}")
+      == ["1912, celina, A typo"]
+  })
+}
+
+test "a correction can't turn one lot into another" with scenarios {
+  play(() => {
+    clerk = clerk_named("celina")
+    var next = painting()
+    next.heading.number = "15"
+    (id, _) = (clerk.send(Server.lots.add(painting())), clerk.send(Server.lots.add(next)))
+    expect clerk.send(Server.lots.recopy(id, Edit.of(painting(), next), "A typo")) fails e
+      and e.message.contains("already on file")
+  })
+}

@@ -1,6 +1,9 @@
 // What the tests' auction house sold.
 import time
-import ../share/catalog { CatalogEntry, Heading, Wording }
+import ../share/catalog { CatalogEntry, Heading, Phrase, Wording }
+import ../share/notice { Channel, Corrections }
+import ../share/warsaw { Reading }
+import ./notices { NewNotice }
 
 // Scenes start on 1 March 2027, so the sale is over by then.
 pub const sale_day = time.Date { year: 2027, month: 2, day: 18 }
@@ -20,4 +23,16 @@ pub fn painting() -> CatalogEntry {
       condition: "Good, unrestored",
     },
   }
+}
+
+pub fn reading(clock: Str, day: Str = "2027-02-18") -> Reading {
+  Reading {
+    day: time.Date.parse(day) else panic("that's a date"),
+    clock: time.TimeOfDay.parse(clock) else panic("that's a time"),
+  }
+}
+
+// A notice on the day of the sale.
+pub fn about_maker(clock: Str, channel: Channel, maker: Phrase) -> NewNotice {
+  NewNotice { given: reading(clock), channel, corrections: Corrections { maker } }
 }

@@ -48,5 +48,21 @@ pub State is saved_state.Stored {
 
     by_staff = lots.all_changes(before.lots, (_, _, _) => is_staff)
     tx.guard_rule("buyers can't alter a timeline", by_staff)
+
+    only_grows = lots.all_changes(before.lots, (_, old_lot, new_lot) => {
+      was = old_lot else return true
+      new_lot is some(saved) and saved.keeps_notices_of(was) and saved.keeps_entries_of(was)
+    })
+
+    tx.guard_rule("nothing vanishes from a timeline", only_grows)
+
+    notices_are_past = lots.all_changes(before.lots, (_, old_lot, new_lot) => {
+      saved = new_lot else return true
+      every i in (old_lot?.notices.size else 0)..saved.notices.size {
+        saved.notices[i].notice.at <= tx.now
+      }
+    })
+
+    tx.guard_rule("no notice is dated in the future", notices_are_past)
   }
 }

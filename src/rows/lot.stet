@@ -1,11 +1,48 @@
-// A lot as it's saved.
+// A lot and its timeline, as they're saved.
 import time
 import unicode
 import server/store
 import ../../share/catalog { CatalogEntry, Heading }
-import ./stamp { Stamp }
+import ../../share/notice { Notice }
+import ./stamp { Reason, Stamp }
 
-pub data Lot { entry: CatalogEntry, entered: Stamp }
+pub data Strike { reason: Reason, stamp: Stamp }
+pub data SavedNotice { notice: Notice, entered: Stamp, struck: Strike? = none }
+
+// A catalog entry that was copied wrongly, and why it was replaced.
+pub data EarlierEntry { entry: CatalogEntry, entered: Stamp, reason: Reason }
+
+pub data Lot {
+  entry: CatalogEntry,
+  entered: Stamp,
+  earlier: List<EarlierEntry> = [],
+  notices: List<SavedNotice> = [],
+}
+
+// The notices that haven't been struck out.
+pub fn Lot.standing_notices(self) -> List<Notice> {
+  @notices.filter(saved => saved.struck is none).map(saved => saved.notice)
+}
+
+// Whether this still has every notice of `was`. One may have been struck out since.
+pub fn Lot.keeps_notices_of(self, was: Lot) -> Bool {
+  was.notices.size <= @notices.size and every i in 0..was.notices.size {
+    @notices[i].notice == was.notices[i].notice
+      and @notices[i].entered == was.notices[i].entered
+      and (was.notices[i].struck is none or @notices[i].struck == was.notices[i].struck)
+  }
+}
+
+// Whether this still has every catalog entry of `was`, as its own or as an earlier one.
+pub fn Lot.keeps_entries_of(self, was: Lot) -> Bool {
+  count = was.earlier.size
+  if @earlier.size < count or @earlier[..count] != was.earlier { return false }
+  if @earlier.get(count) is some(replaced) {
+    replaced.entry == was.entry
+  } else {
+    @entry == was.entry
+  }
+}
 
 // A lot is on file once, or its notices could be split between two timelines.
 pub data LotIndexes { place: store.Index<(time.Date, Text, Text)> }

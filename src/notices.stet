@@ -1,0 +1,71 @@
+// Entering a lot's notices, and striking out one that was entered by mistake.
+import calls
+import server/backend { Staff, Tx }
+import ../share/notice { Channel, Corrections, Notice, Source }
+import ../share/warsaw { Reading }
+import ./access
+import ./past
+import ./rows/lot { Lot, SavedNotice, Strike }
+import ./rows/stamp { Reason, Stamp }
+import ./state { State }
+
+pub data NewNotice {
+  given: Reading,
+  channel: Channel,
+  corrections: Corrections,
+  source: Source = "",
+}
+
+export mutation add(staff: Staff, edit db: State, edit tx: Tx, lot_id: Text, typed: NewNotice) {
+  var saved = access.lot(db, staff, lot_id)
+  if typed.corrections.details().is_empty() {
+    fail calls.invalid("Enter the new wording of at least one detail.")
+  }
+
+  added = Notice {
+    number: saved.notices.size + 1,
+    at: past.moment(typed.given, tx.now),
+    channel: typed.channel,
+    corrections: typed.corrections,
+    source: typed.source,
+  }
+
+  check_no_tie(saved, added)
+  saved.notices.push(SavedNotice { notice: added, entered: Stamp { by: staff.id, at: tx.now } })
+  db.lots.put(lot_id, saved)
+}
+
+// In a tie, neither notice would be the latest. This also stops two clerks entering the same one.
+fn check_no_tie(saved: Lot, added: Notice) {
+  for other in saved.standing_notices() {
+    if other.at != added.at or other.channel != added.channel { continue }
+    for detail in other.corrections.details() {
+      if added.corrections.of(detail) is none { continue }
+      fail calls.invalid(
+        "Notice {other.number} already corrects the {detail.name} at that second, through that channel. If it's wrong, strike it out first."
+      )
+    }
+  }
+}
+
+// A notice is never edited, so its number is enough to say what the clerk was looking at.
+export mutation strike(
+  staff: Staff,
+  edit db: State,
+  edit tx: Tx,
+  lot_id: Text,
+  number: Int,
+  reason: Reason,
+) {
+  var saved = access.lot(db, staff, lot_id)
+  if not (1 <= number <= saved.notices.size) {
+    fail calls.not_found("This lot has no such notice.")
+  }
+
+  if saved.notices[number - 1].struck is not none {
+    fail calls.invalid("That notice has already been struck out.")
+  }
+
+  saved.notices[number - 1].struck = Strike { reason, stamp: Stamp { by: staff.id, at: tx.now } }
+  db.lots.put(lot_id, saved)
+}
