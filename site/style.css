@@ -15,7 +15,38 @@ h2 { font-size: 1.25rem; font-weight: 600 }
 .me { display: flex; align-items: center; gap: .5rem; color: inherit; text-decoration: none; line-height: 1.15 }
 .me small { display: block; text-transform: capitalize }
 
+/* A screen with a narrow column beside its main one */
+.with-aside { display: grid; grid-template-columns: minmax(0, 1fr) 21rem; gap: 2.5rem; align-items: start }
+.sections { display: grid; grid-template-columns: minmax(0, 1fr); gap: 2rem }
+.sections > section { display: grid; grid-template-columns: minmax(0, 1fr); gap: .9rem; margin: 0 }
+.sections > section:not(.card) { border: 0; padding: 0 }
+.tight { --gap: .2rem }
+@media print, (max-width: 62rem) { .with-aside { grid-template-columns: minmax(0, 1fr) } }
+
+/* What people wrote */
+.wording, q { font-family: var(--font-heading); font-size: 1.08em }
+.wording, .written, q { white-space: pre-line; overflow-wrap: anywhere }
+.facts { display: grid; grid-template-columns: minmax(0, 1fr); gap: .7rem; margin: 0 }
+.facts > div { display: block }
+.facts dt { color: var(--muted-foreground); font-size: .85em; font-weight: 400 }
+.facts dd { margin: 0; overflow-wrap: anywhere }
+.notice-footer { gap: .1rem 1rem }
+.notice-footer button { font-size: .875em }
+
+/* Each channel has a color, wherever it's drawn. */
+.lane-room { --lane: light-dark(#a85a0a, #eba653) }
+.lane-online { --lane: light-dark(#1f63a8, #7db4ee) }
+.lane-telephone { --lane: light-dark(#1d7a58, #66c9a3) }
+.lane-written { --lane: light-dark(#7550a8, #bda0e8) }
+
 /* Forms */
+.choices { display: flex; flex-flow: row wrap; gap: .5rem; border: 0; padding: 0 }
+.choices label {
+  display: flex; flex: 1 1 8rem; align-items: center; gap: .5rem; padding: .6rem .75rem; cursor: pointer;
+  border: 1px solid var(--border); border-radius: var(--radius);
+}
+.choices label:has(:checked) { border-color: var(--primary); background: var(--accent) }
+.choices svg { color: var(--lane) }
 .short { max-width: 30rem }
 .pair { display: grid; grid-template-columns: repeat(auto-fit, minmax(min(15rem, 100%), 1fr)); gap: 1rem }
 dialog.roomy { width: 42rem }

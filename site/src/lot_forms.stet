@@ -1,16 +1,15 @@
 // The forms for a lot's catalog entry.
 import editing { Draft }
-import widgets/dialog
 import ../../share/catalog { CatalogEntry, Heading }
-import ../../src/lots
+import ../../src/lots { ShownLot }
+import ./form_dialog { FormButtons, FormDialog }
 import ./layout { Field, TextField }
 
 // `on.add` is given the new lot's id.
 pub view NewLotDialog(on.add: Text, on.close) {
   var draft = Draft<CatalogEntry>.blank()
 
-  <dialog.AlertDialog class="roomy" aria-label="Add a lot" on.close={on.close()}>
-    <h2>"Add a lot"</h2>
+  <FormDialog title="Add a lot" on.close={on.close()}>
     <form
       edits={edit @draft}
       key={1}
@@ -20,12 +19,31 @@ pub view NewLotDialog(on.add: Text, on.close) {
       }
     >
       <EntryFields entry={edit @draft}/>
-      <footer>
-        <button class="primary">"Save the lot"</button>
-        <button type="button" on.click={on.close()}>"Cancel"</button>
-      </footer>
+      <FormButtons accept="Save the lot" on.close={on.close()}/>
     </form>
-  </dialog.AlertDialog>
+  </FormDialog>
+}
+
+pub view RecopyDialog(lot: ShownLot, on.close) {
+  var draft = Draft.of(lot.entry)
+
+  <FormDialog title="Fix a copying mistake" on.close={on.close()}>
+    <form
+      edits={edit @draft}
+      key={lot.id}
+      on.submit={
+        await Server.lots.recopy(lot.id, form)
+        await on.close()
+      }
+    >
+      <p class="alert warning">
+        "If the house corrected the catalog, don't change it here. Enter a notice."
+      </p>
+      <EntryFields entry={edit @draft}/>
+      <Field label="What was copied wrongly?" name="reason" required/>
+      <FormButtons accept="Save the entry" on.close={on.close()}/>
+    </form>
+  </FormDialog>
 }
 
 view EntryFields(edit entry: Draft<CatalogEntry>) {

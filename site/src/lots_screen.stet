@@ -1,5 +1,6 @@
 // The staff's list of lots.
 import icons { Icon }
+import router
 import extra/data_table { DataTable }
 import ../../share/warsaw
 import ../../src/lots { ListedLot }
@@ -31,12 +32,13 @@ view LotsScreen() at "/lots" in Shell {
   <DataTable table={@table} label="Lots" empty="No lots are on file yet.">
     view cell(lot, field) {
       match field {
+        "heading.title" => <a class="row-link" href="/lots/{lot.id}">{lot.heading.title}</a>
         "heading.held_on" => "{warsaw.day_text(lot.heading.held_on)}"
         else => "{@table.cell_text(lot, field)}"
       }
     }
   </DataTable>
   if @is_adding {
-    <NewLotDialog on.add={@is_adding = false} on.close={@is_adding = false}/>
+    <NewLotDialog on.add={router.push("/lots/{value}")} on.close={@is_adding = false}/>
   }
 }

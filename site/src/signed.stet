@@ -1,0 +1,7 @@
+// Says who did something, and when.
+import ../../share/warsaw
+import ../../src/account { Signature }
+
+pub view Signed(verb: Str, by: Signature) {
+  <small>"{verb} by {by.name}, {warsaw.minute_text(by.at)}"</small>
+}
