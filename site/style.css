@@ -20,6 +20,7 @@ h2 { font-size: 1.25rem; font-weight: 600 }
 .sections { display: grid; grid-template-columns: minmax(0, 1fr); gap: 2rem }
 .sections > section { display: grid; grid-template-columns: minmax(0, 1fr); gap: .9rem; margin: 0 }
 .sections > section:not(.card) { border: 0; padding: 0 }
+.sections > section > *, .tight > *, dialog form > p { margin: 0 }
 .tight { --gap: .2rem }
 @media print, (max-width: 62rem) { .with-aside { grid-template-columns: minmax(0, 1fr) } }
 
@@ -38,6 +39,11 @@ h2 { font-size: 1.25rem; font-weight: 600 }
 .lane-online { --lane: light-dark(#1f63a8, #7db4ee) }
 .lane-telephone { --lane: light-dark(#1d7a58, #66c9a3) }
 .lane-written { --lane: light-dark(#7550a8, #bda0e8) }
+.channel { display: flex; align-items: center; gap: .4rem; font-weight: 600 }
+.channel svg { color: var(--lane) }
+
+/* Wording that a notice has changed */
+mark { background: light-dark(#fbecc4, #54421a); color: inherit; padding: .05em .2em; border-radius: .2em; box-decoration-break: clone }
 
 /* Forms */
 .choices { display: flex; flex-flow: row wrap; gap: .5rem; border: 0; padding: 0 }

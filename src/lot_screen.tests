@@ -90,3 +90,27 @@ test "a clerk fixes a copying mistake, and the earlier wording stays" {
     expect tab.texts(css("details del")) == ["1912"] and tab.texts(css("details ins")) == ["1921"]
   })
 }
+
+test "the replay shows what each kind of bidder had been told, at each stage" {
+  play(() => {
+    clerk = clerk_named("celina")
+    id = clerk.send(Server.lots.add(painting()))
+    clerk.send(Server.notices.add(id, about_maker("19:00:01", :room, "Follower")))
+    clerk.send(Server.notices.add(id, about_maker("19:00:00", :room, "Studio")))
+    clerk.send(Server.notices.add(id, about_maker("19:00:00", :online, "Circle")))
+    clerk.send(Server.notices.add(id, about_maker("18:00:00", :written, "Mistaken")))
+    clerk.send(Server.notices.strike(id, 4, "Misheard"))
+    tab = clerk.open_tab("/lots/{id}")
+    (makers, kossak) = (css(".replay td:nth-child(2)"), "Wojciech Kossak")
+    expect tab.texts(css(".replay td:first-child")) == ["Room", "Online", "Telephone", "Written"]
+    expect tab.is_visible("For a bid after 18 Feb 2027, 19:00:01")
+    expect tab.texts(makers) == ["Follower", "Circle", kossak, kossak]
+
+    tab.type("Time of the bid", "1")
+    expect tab.is_visible("For a bid after 18 Feb 2027, 19:00:00, and up to 18 Feb 2027, 19:00:01")
+    expect tab.texts(css(".replay mark")) == ["Studio", "Circle"]
+    tab.type("Time of the bid", "0")
+    expect tab.is_visible("For a bid up to 18 Feb 2027, 19:00:00")
+    expect tab.texts(makers) == [kossak, kossak, kossak, kossak]
+  })
+}

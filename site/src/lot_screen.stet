@@ -8,6 +8,7 @@ import ./catalog_entry { CatalogSection }
 import ./form_dialog { ReasonDialog }
 import ./layout { Shell }
 import ./notice_form { NoticeDialog }
+import ./replay { Replay }
 import ./signed { Signed }
 import ./timeline { Timeline }
 
@@ -70,6 +71,9 @@ view NoticesSection(lot: ShownLot, on.repeat: Corrections) {
       }
     </Timeline>
   </section>
+  if not @standing.is_empty() {
+    <Replay printed={lot.entry.wording} notices={@standing}/>
+  }
   if @standing.size < lot.notices.size {
     <section>
       <hgroup>

@@ -3,5 +3,5 @@ import ../../share/warsaw
 import ../../src/account { Signature }
 
 pub view Signed(verb: Str, by: Signature) {
-  <small>"{verb} by {by.name}, {warsaw.minute_text(by.at)}"</small>
+  <small class="muted">"{verb} by {by.name}, {warsaw.minute_text(by.at)}"</small>
 }

@@ -2,7 +2,9 @@
 li { display: grid; grid-template-columns: 6.5rem 7rem minmax(0, 1fr); column-gap: 1rem; margin: 0; padding-inline: .5rem; break-inside: avoid }
 .when { display: grid; align-content: start; padding-block: .7rem; text-align: end; font-variant-numeric: tabular-nums }
 .what { display: grid; gap: .2rem; align-content: start; padding-block: .7rem; overflow-wrap: anywhere }
-h3 { font-size: 1em; font-weight: 600; margin: 0 }
+h3, p { margin: 0 }
+h3 { font-size: 1em; font-weight: 600 }
+small { color: var(--muted-foreground) }
 
 .lanes { display: grid; grid-template-columns: repeat(4, 1fr) }
 .lane {
