@@ -1,8 +1,12 @@
 // Who may see and do what. Queries and mutations get their rows from these functions, and don't
 // test the user themselves.
 import calls
-import server/backend { Staff, User }
+import server/backend { Staff, Tx, User }
+import server/private_rows { Private }
+import ../share/statement { Status }
 import ./roles { Role }
+import ./rows/complaint { Complaint }
+import ./rows/event { Event }
 import ./rows/lot { Lot }
 import ./state { State }
 
@@ -14,4 +18,95 @@ pub fn lots(db: State, _staff: Staff) -> List<(Text, Lot)> { db.lots.all().to_li
 
 pub fn lot(db: State, _staff: Staff, id: Str) -> Lot {
   db.lots.get(id) else fail calls.not_found("There's no such lot on file.")
+}
+
+// ## Complaints
+
+// The part that someone plays in one complaint.
+pub type Part = buyer | clerk | manager
+
+fn part_in(saved: Complaint, user_id: Str, rank: Int) -> Part? {
+  // In their own complaint, everyone is only a buyer, whatever their role is by now.
+  claim (result is some(:buyer)) == (saved.buyer_id == user_id)
+  claim if saved.buyer_id != user_id and rank < Role.clerk.rank() { result is none }
+  claim if result is some(:manager) { rank >= Role.manager.rank() }
+
+  if saved.buyer_id == user_id { return :buyer }
+  if rank >= Role.manager.rank() { return :manager }
+  if rank >= Role.clerk.rank() { :clerk } else { none }
+}
+
+// A stranger gets the same answer as for an id that doesn't exist.
+fn no_complaint() -> calls.CallError { calls.not_found("There's no such complaint.") }
+
+pub fn part_of(user: User, saved: Complaint) -> Part {
+  part_in(saved, user.id, user.role) else fail no_complaint()
+}
+
+pub type Action = withdraw
+
+// The first row that matches wins.
+table part_refusal(part: Part, action: Action) -> Str? {
+  :buyer | :withdraw => none
+  _      | :withdraw => "Only its buyer can withdraw a complaint."
+}
+
+table status_refusal(status: Status, action: Action) -> Str? {
+  :withdrawn           | _         => "This complaint has been withdrawn."
+  :upheld or :rejected | _         => "This complaint has already been decided."
+  _                    | :withdraw => none
+}
+
+// The page offers just these.
+pub fn allowed(part: Part, status: Status) -> List<Action> {
+  Action.all.filter(
+    action => part_refusal(part, action) is none and status_refusal(status, action) is none
+  )
+}
+
+pub fn check_may_complain(user: User) {
+  if is_staff(user) {
+    fail calls.forbidden("A member of staff can't complain from their staff account.")
+  }
+}
+
+pub fn complaint(db: State, user: User, id: Str) -> Complaint {
+  claim if succeeds { result.buyer_id == user.id or user.role >= Role.clerk.rank() }
+
+  saved = db.complaints.get(id) else fail no_complaint()
+  _ = part_of(user, saved)
+  saved
+}
+
+// Returns the complaint if whoever is making this change may do `action` to it now.
+pub fn complaint_to(action: Action, db: State, tx: Tx, id: Str) -> Complaint {
+  saved = db.complaints.get(id) else fail no_complaint()
+  part = part_in(saved, tx.user_id, tx.role) else fail no_complaint()
+  if part_refusal(part, action) is some(reason) { fail calls.forbidden(reason) }
+  if status_refusal(saved.status, action) is some(reason) { fail calls.invalid(reason) }
+  saved
+}
+
+// Gives the oldest first.
+pub fn complaints(db: State, user: User) -> List<(Text, Complaint)> {
+  if is_staff(user) { return db.complaints.all().to_list() }
+  db.complaints.all_with_key(it => it.buyer, user.id).to_list()
+}
+
+// ## History
+
+// An event's owner is the complaint's buyer.
+pub fn open_event(user: User, stored: Private<Event>) -> Event? {
+  claim if result is not none { stored.owner == user.id or user.role >= Role.clerk.rank() }
+
+  if stored.owner != user.id and not is_staff(user) { return none }
+  stored.read(private_rows.read_as(stored.owner))
+}
+
+// Gives the oldest first, each with its id.
+pub fn events(db: State, user: User, complaint_id: Str) -> List<(Text, Event)> {
+  db.events.all()
+    .under(complaint_id)
+    .to_list()
+    .filter_map(((key, stored)) => { (key.1, try open_event(user, stored)) })
 }

@@ -3,6 +3,9 @@ import server/backend
 import server/http
 import ./account
 import ./account_mail
+import ./case_file
+import ./complaints
+import ./history
 import ./lots
 import ./notices
 import ./people
@@ -18,6 +21,9 @@ pub fn config() -> http.Config {
 // A file's add_routes serves its queries and mutations.
 pub fn add(edit router: backend.Router) {
   account.add_routes(edit router)
+  case_file.add_routes(edit router)
+  complaints.add_routes(edit router)
+  history.add_routes(edit router)
   lots.add_routes(edit router)
   notices.add_routes(edit router)
   people.add_routes(edit router)

@@ -2,6 +2,7 @@
 import time
 import ../share/catalog { CatalogEntry, Heading, Phrase, Wording }
 import ../share/notice { Channel, Corrections }
+import ../share/statement { Statement }
 import ../share/warsaw { Reading }
 import ./notices { NewNotice }
 
@@ -35,4 +36,14 @@ pub fn reading(clock: Str, day: Str = "2027-02-18") -> Reading {
 // A notice on the day of the sale.
 pub fn about_maker(clock: Str, channel: Channel, maker: Phrase) -> NewNotice {
   NewNotice { given: reading(clock), channel, corrections: Corrections { maker } }
+}
+
+// A complaint about the painting.
+pub fn not_kossak() -> Statement {
+  Statement {
+    lot: painting().heading,
+    channel: :online,
+    found: Corrections { maker: "A pupil's work" },
+    story: "The museum's expert examined it.",
+  }
 }

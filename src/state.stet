@@ -1,9 +1,12 @@
 // What the server saves, and the rules that it follows. Rows are held in memory, and each change is
 // synced to a log on disk before the reply is sent.
 import server/members
+import server/private_rows { Private }
 import server/saved_state
 import server/store
 import ./roles { Role }
+import ./rows/complaint { Complaint, ComplaintIndexes }
+import ./rows/event { Event }
 import ./rows/lot { Lot, LotIndexes }
 
 // A form shows the message that follows each `where`.
@@ -14,6 +17,10 @@ pub type State {
   // By user id. Show these to others, and not email addresses.
   pub names: store.Table<Text, UserName> = store.Table(),
   pub lots: store.Table<Text, Lot, store.InMemory, LotIndexes> = store.Table(),  // by id
+  pub complaints: store.Table<Text, Complaint, store.InMemory, ComplaintIndexes> = store.Table(),
+
+  // By the complaint's id and their own. They hold what the buyer and the desk wrote to each other.
+  pub events: store.Table<(Text, Text), Private<Event>> = store.Table(),
 }
 
 pub State is store.Tables
@@ -40,7 +47,7 @@ pub State is saved_state.Stored {
   // nothing is saved.
   fn rules(before: State, after: State, edit tx: saved_state.Tx) {
     // A new table won't compile until it's listed here, so that it gets a rule.
-    State { names, lots } = after
+    State { names, lots, complaints, events } = after
     is_staff = tx.role >= Role.clerk.rank()
 
     only_own_name = names.all_changes(before.names, (member_id, _, _) => member_id == tx.user_id)
@@ -64,5 +71,35 @@ pub State is saved_state.Stored {
     })
 
     tx.guard_rule("no notice is dated in the future", notices_are_past)
+
+    in_own_words = complaints.all_changes(before.complaints, (_, old_complaint, new_complaint) => {
+      saved = new_complaint else return false
+      was = old_complaint else return saved.buyer_id == tx.user_id and saved.status is :checking
+      saved.buyer_id == was.buyer_id
+        and saved.statement == was.statement
+        and saved.filed_at == was.filed_at
+    })
+
+    tx.guard_rule("a complaint stays as its own buyer wrote it", in_own_words)
+
+    buyer_withdraws = complaints.all_changes(
+      before.complaints,
+      (_, old_complaint, new_complaint) => {
+        (some(was), some(saved)) = (old_complaint, new_complaint) else return true
+        if was.buyer_id != tx.user_id {
+          return is_staff and (saved.status is :withdrawn) == (was.status is :withdrawn)
+        }
+
+        was.status.is_open() and saved == Complaint { ..was, status: :withdrawn }
+      },
+    )
+    tx.guard_rule("a buyer can only withdraw their complaint, and nobody else can", buyer_withdraws)
+
+    is_recorded = complaints.all_changes(before.complaints, (id, _, _) => {
+      events.count_under(id) > before.events.count_under(id)
+    })
+
+    tx.guard_rule("every change to a complaint is in its history", is_recorded)
+    tx.guard_rule("a history is never rewritten", events.all_old_rows(before.events, _ => false))
   }
 }

@@ -3,12 +3,13 @@
 import ../share/notice { Corrections, Notice }
 import ./rows/lot { EarlierEntry, SavedNotice, Strike }
 import ./rows/stamp { Stamp }
-import ./samples { painting, sale_day }
+import ./samples { not_kossak, painting, sale_day }
 
 const now = sale_day.start_of_day() + 240h
 
 table Person | role: Role {
   basia      | :buyer
+  borys      | :buyer
   celina     | :clerk
 }
 
@@ -21,10 +22,22 @@ fn notice_at(at: Moment) -> SavedNotice {
 
 fn strike() -> Strike { Strike { reason: "Misheard", stamp: stamp_of(:celina) } }
 
+fn complaint_of(buyer: Person) -> Complaint {
+  Complaint { buyer_id: buyer.name, statement: not_kossak(), filed_at: now, due: sale_day }
+}
+
+// Adds a line of history too, as a mutation would.
+fn put_complaint(edit db: State, id: Str, saved: Complaint) {
+  db.complaints.put(id, saved)
+  line = Event { stamp: stamp_of(:celina), happening: :filed }
+  db.events.insert((id, "{db.events.size()}"), Private(saved.buyer_id, line))
+}
+
 fn sample_state() -> State {
   var sample = State {}
   notices = [notice_at(now - 2h), SavedNotice { ..notice_at(now - 1h), struck: strike() }]
   sample.lots.insert("lot", Lot { entry: painting(), entered: stamp_of(:celina), notices })
+  put_complaint(edit sample, "case", complaint_of(:basia))
   sample
 }
 
@@ -76,4 +89,35 @@ test "no notice is dated in the future" {
   expect lot_edit_breaks(:celina, saved => saved.notices.push(notice_at(now))) == ""
   expect lot_edit_breaks(:celina, saved => saved.notices.push(notice_at(now + 1s)))
     .contains("future")
+}
+
+fn edit_complaint(edit db: State, make_edit: fn(edit Complaint)) {
+  var saved = db.complaints.get("case") else panic("the sample has it")
+  make_edit(edit saved)
+  put_complaint(edit db, "case", saved)
+}
+
+fn complaint_edit_breaks(person: Person, make_edit: fn(edit Complaint)) -> Text {
+  broken_by(person, db => edit_complaint(edit db, make_edit))
+}
+
+test "a complaint stays as its own buyer wrote it" {
+  rule = "as its own buyer wrote it"
+  expect broken_by(:borys, db => put_complaint(edit db, "new", complaint_of(:borys))) == ""
+  expect broken_by(:borys, db => put_complaint(edit db, "new", complaint_of(:basia))).contains(rule)
+  expect broken_by(:celina, db => db.complaints.remove("case")).contains(rule)
+  expect complaint_edit_breaks(each(:basia, :celina), it => it.statement.story = "").contains(rule)
+}
+
+test "a buyer can only withdraw their complaint, and nobody else can" {
+  expect complaint_edit_breaks(:basia, it => it.status = :withdrawn) == ""
+  expect complaint_edit_breaks(:basia, it => it.status = :ready).contains("only withdraw")
+  expect complaint_edit_breaks(each(:borys, :celina), it => it.status = :withdrawn)
+    .contains("only withdraw")
+}
+
+test "every change to a complaint is in its history, which is never rewritten" {
+  withdrawn = Complaint { ..complaint_of(:basia), status: :withdrawn }
+  expect broken_by(:basia, db => db.complaints.put("case", withdrawn)).contains("in its history")
+  expect broken_by(:celina, db => db.events.remove(("case", "0"))).contains("never rewritten")
 }

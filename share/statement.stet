@@ -1,0 +1,19 @@
+// What a buyer complains of, and how far their complaint has got.
+import ./catalog { Heading }
+import ./notice { Channel, Corrections }
+
+pub type Story = Text where it.char_count() <= 4_000, "Keep this to 4,000 characters."
+
+// All of this is the buyer's word. The lot and the bid that count are the ones that a clerk finds
+// in the house's records.
+pub data Statement { lot: Heading, channel: Channel, found: Corrections, story: Story = "" }
+
+pub table Status | label: Str {
+  checking       | "With the clerks"
+  ready          | "With a manager"
+  upheld         | "Upheld"
+  rejected       | "Rejected"
+  withdrawn      | "Withdrawn"
+}
+
+pub fn Status.is_open(self) -> Bool { self is :checking | :ready }

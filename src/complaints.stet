@@ -1,0 +1,72 @@
+// Making a complaint, withdrawing it, and listing those that someone may see.
+import calls
+import fields
+import time
+import server/backend { Now, Tx, User }
+import ../share/catalog { Heading }
+import ../share/statement { Statement, Status }
+import ../share/warsaw
+import ./access
+import ./account
+import ./history
+import ./rows/complaint { Complaint, due_from }
+import ./state { State }
+
+// Anyone can join, so this keeps one stranger from burying the desk.
+const max_open_per_buyer = 20
+
+// Returns the new complaint's id.
+export mutation file(user: User, edit db: State, edit tx: Tx, statement: Statement) -> Text {
+  access.check_may_complain(user)
+  if statement.found.details().is_empty() {
+    fail calls.invalid("Say what you found, for at least one of the four details.")
+  }
+
+  if statement.lot.held_on > warsaw.day_of(tx.now) {
+    fail calls.invalid("That sale hasn't been held yet. Check its day.")
+  }
+
+  if access.complaints(db, user).count(((_, it)) => it.status.is_open()) >= max_open_per_buyer {
+    fail calls.invalid(
+      "You have {max_open_per_buyer} open complaints. Please wait for an answer to one of them."
+    )
+  }
+
+  id = tx.new_id()
+  filed = Complaint { buyer_id: tx.user_id, statement, filed_at: tx.now, due: due_from(tx.now) }
+  history.save(edit db, edit tx, id, filed, :filed)
+  id
+}
+
+export mutation withdraw(edit db: State, edit tx: Tx, id: Text) {
+  var saved = access.complaint_to(:withdraw, db, tx, id)
+  saved.status = :withdrawn
+  history.save(edit db, edit tx, id, saved, :withdrawn)
+}
+
+pub data ListedComplaint {
+  key id: Text,
+  lot: Heading,
+  buyer: Text,
+  disputed: Text,
+  status: Status,
+  filed_at: Moment,
+  due: time.Date,
+  is_overdue: Bool,
+}
+
+pub ListedComplaint is fields.Fields
+
+// Gives the newest first.
+export query list(user: User, now: Now, db: State) -> List<ListedComplaint> {
+  access.complaints(db, user).reversed().map(((id, saved)) => ListedComplaint {
+    id,
+    lot: saved.statement.lot,
+    buyer: account.name_of(db, saved.buyer_id),
+    disputed: saved.statement.found.details().map(detail => Text(detail.label)).join(", "),
+    status: saved.status,
+    filed_at: saved.filed_at,
+    due: saved.due,
+    is_overdue: saved.is_overdue(now),
+  })
+}

@@ -1,0 +1,90 @@
+import server/scenarios { TestClient, anonymous, kill, start }
+import ../share/notice { Corrections }
+import ./account { joined, signed_in }
+import ./case_file
+import ./history
+import ./lots { clerk_named }
+import ./main { play }
+import ./samples { not_kossak, reading }
+
+with scenarios
+
+pub fn complaint_by(buyer: TestClient) -> Text { buyer.send(Server.complaints.file(not_kossak())) }
+
+test "a complaint is seen by its buyer and the staff, and by nobody else" {
+  play(() => {
+    (buyer, stranger, clerk) = (joined("basia"), joined("borys"), clerk_named("celina"))
+    id = complaint_by(buyer)
+    for reader in [buyer, clerk] {
+      expect reader.send(Server.case_file.one(id)).statement == not_kossak()
+      expect reader.send(Server.complaints.list()).map(it => it.id) == [id]
+    }
+
+    expect stranger.send(Server.complaints.list()).is_empty()
+    expect stranger.send(Server.case_file.one(id)) fails e and e.kind is :not_found
+    expect stranger.send(Server.history.of(id)) fails e and e.kind is :not_found
+    expect anonymous().send(Server.case_file.one(id)) fails e and e.kind is :signed_out
+  })
+}
+
+test "a complaint has to dispute something, in a sale that has been held, and come from a buyer" {
+  play(() => {
+    buyer = joined("basia")
+    var empty = not_kossak(), early = not_kossak()
+    empty.found = Corrections {}
+    early.lot.held_on = reading("12:00", day: "2027-03-02").day
+    expect buyer.send(Server.complaints.file(empty)) fails e and e.message.contains("at least one")
+    expect buyer.send(Server.complaints.file(early)) fails e and e.message.contains("been held yet")
+    expect complaint_by(clerk_named("celina")) fails e and e.kind is :forbidden
+  })
+}
+
+test "a buyer has at most 20 open complaints" {
+  play(() => {
+    buyer = joined("basia")
+    ids = List.filled_by(20, _ => complaint_by(buyer))
+    expect complaint_by(buyer) fails e and e.message.contains("20 open complaints")
+    buyer.send(Server.complaints.withdraw(ids[0]))
+    _ = (complaint_by(buyer), complaint_by(joined("borys")))
+  })
+}
+
+test "only its buyer withdraws a complaint, and only once" {
+  play(() => {
+    buyer = joined("basia")
+    id = complaint_by(buyer)
+    withdrawing = Server.complaints.withdraw(id)
+    expect joined("borys").send(withdrawing) fails e and e.kind is :not_found
+    expect signed_in("admin").send(withdrawing) fails e and e.kind is :forbidden
+    buyer.send(withdrawing)
+    expect buyer.send(withdrawing) fails e and e.message == "This complaint has been withdrawn."
+    expect buyer.send(Server.history.of(id)).map(it => it.happening) == [:filed, :withdrawn]
+  })
+}
+
+test "a complaint is filed once, even if it's sent again after the server is killed" {
+  play(() => {
+    buyer = joined("basia")
+    same_call = buyer.with_header("idempotency-key", "k1")
+    id = complaint_by(same_call)
+    kill()
+    start([])
+    expect complaint_by(same_call) == id and buyer.send(Server.complaints.list()).size == 1
+  })
+}
+
+test "an answer is due in 14 days by Warsaw's calendar, and is overdue from the next midnight" {
+  filed_at = reading("00:30", day: "2027-03-01").moment()  // It's still February in UTC.
+  var open = Complaint {
+    buyer_id: "basia",
+    statement: not_kossak(),
+    filed_at,
+    due: due_from(filed_at),
+  }
+
+  midnight = reading("00:00", day: "2027-03-16").moment()
+  expect "{open.due}" == "2027-03-15"
+  expect not open.is_overdue(midnight - 1s) and open.is_overdue(midnight)
+  open.status = each(:upheld, :rejected, :withdrawn)
+  expect not open.is_overdue(midnight)
+}

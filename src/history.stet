@@ -1,0 +1,28 @@
+// A complaint's history.
+import server/backend { Tx, User }
+import server/private_rows { Private }
+import ./access
+import ./account { Signature, signature }
+import ./rows/complaint { Complaint }
+import ./rows/event { Event, Happening }
+import ./rows/stamp { Stamp }
+import ./state { State }
+
+// Saves a complaint, with the line of history that says what has happened to it.
+pub fn save(edit db: State, edit tx: Tx, id: Str, saved: Complaint, happening: Happening) {
+  db.complaints.put(id, saved)
+  added = Event { stamp: Stamp { by: tx.user_id, at: tx.now }, happening }
+  db.events.insert((id, tx.new_id()), Private(saved.buyer_id, added))
+}
+
+pub data ShownEvent { key id: Text, by: Signature, is_buyers: Bool, happening: Happening }
+
+export query of(user: User, db: State, id: Text) -> List<ShownEvent> {
+  buyer_id = access.complaint(db, user, id).buyer_id
+  access.events(db, user, id).map(((event_id, saved)) => ShownEvent {
+    id: event_id,
+    by: signature(db, saved.stamp),
+    is_buyers: saved.stamp.by == buyer_id,
+    happening: saved.happening,
+  })
+}
