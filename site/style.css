@@ -21,6 +21,8 @@ h2 { font-size: 1.25rem; font-weight: 600 }
 .sections > section { display: grid; grid-template-columns: minmax(0, 1fr); gap: .9rem; margin: 0 }
 .sections > section:not(.card) { border: 0; padding: 0 }
 .sections > section > *, .tight > *, dialog form > p { margin: 0 }
+.sections > section > button { justify-self: start }
+.flags { --gap: .3rem }
 .tight { --gap: .2rem }
 @media print, (max-width: 62rem) { .with-aside { grid-template-columns: minmax(0, 1fr) } }
 
@@ -53,6 +55,7 @@ mark { background: light-dark(#fbecc4, #54421a); color: inherit; padding: .05em 
 }
 .choices label:has(:checked) { border-color: var(--primary); background: var(--accent) }
 .choices svg { color: var(--lane) }
+.letter-wide { max-width: 46rem }
 .short { max-width: 30rem }
 .pair { display: grid; grid-template-columns: repeat(auto-fit, minmax(min(15rem, 100%), 1fr)); gap: 1rem }
 dialog.roomy { width: 42rem }

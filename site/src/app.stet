@@ -3,6 +3,8 @@ import calls { CallError }
 import site
 import ./layout { Layout }
 import ./account_screen
+import ./case_screen
+import ./complain_screen
 import ./home_screen
 import ./lot_screen
 import ./lots_screen

@@ -1,5 +1,6 @@
 // What goes around the screens.
 import avatar { Avatar }
+import drafts
 import icons { Icon }
 import router
 import widgets/dialog
@@ -38,6 +39,9 @@ pub view Shell(children: view()) in Layout {
       <a class="brand" href="/"><Icon name={icons.gavel}/>"Complaints desk"</a>
       if @me.is_staff {
         <nav>
+          <a href="/" aria-current={if @section == "complaints" { "page" }}>
+            <Icon name={icons.inbox}/>"Complaints"
+          </a>
           <a href="/lots" aria-current={if @section == "lots" { "page" }}>
             <Icon name={icons.book_open}/>"Lots"
           </a>
@@ -54,7 +58,7 @@ pub view Shell(children: view()) in Layout {
         <button class="ghost" on.click={Server.sign_out("/")}>"Sign out"</button>
       </div>
     </header>
-    <main class="flow">children()</main>
+    <main class="flow"><drafts.UnsavedDrafts/> children()</main>
   </div>
 }
 

@@ -1,0 +1,85 @@
+// The staff's list of complaints.
+import extra/data_table { DataTable, FilterOption }
+import widgets/tabs
+import ../../share/statement { Status }
+import ../../share/warsaw
+import ../../src/complaints { ListedComplaint }
+import ./status_badge { StatusBadge }
+
+pub table Tray | label: Str | order: Str  | if_empty: Str {
+  to_do        | "To do"    | "due"       | "Nothing is waiting."
+  closed       | "Closed"   | "-filed_at" | "No complaint has been closed yet."
+  everything   | "All"      | "-filed_at" | "Nobody has complained yet."
+}
+
+fn Tray.holds(self, complaint: ListedComplaint) -> Bool {
+  match self {
+    :to_do => complaint.status.is_open()
+    :closed => not complaint.status.is_open()
+    :everything => true
+  }
+}
+
+pub view Desk(listed: List<ListedComplaint>, edit tray: Tray) {
+  live overdue = listed.count(it => it.is_overdue)
+
+  <title>"Complaints"</title>
+  <header><h1>"Complaints"</h1></header>
+  <dl class="stats">
+    <div><dt>"With the clerks"</dt><dd>{listed.count(it => it.status is :checking)}</dd></div>
+    <div><dt>"With a manager"</dt><dd>{listed.count(it => it.status is :ready)}</dd></div>
+    <div><dt>"Overdue"</dt><dd class.danger={@overdue > 0}>{@overdue}</dd></div>
+  </dl>
+  <tabs.Tabs
+    id="trays"
+    aria-label="Trays"
+    items={Tray.all}
+    selected={@tray}
+    on.select={@tray = value}
+  >
+    view label(choice) { "{choice.label} ({listed.count(it => choice.holds(it))})" }
+  </tabs.Tabs>
+  <tabs.Panel id="trays">
+    <TrayTable key={@tray} tray={@tray} rows={listed.filter(it => @tray.holds(it))}/>
+  </tabs.Panel>
+}
+
+view TrayTable(tray: Tray, rows: List<ListedComplaint>) {
+  live columns = [
+    data_table.column("lot.title", "Lot", cell_class: "wrap", also_shows: [
+      "lot.number", "lot.sale",
+    ]),
+    data_table.column("buyer", "Buyer", cell_class: "wrap"),
+    data_table.column("disputed", "Disputes", cell_class: "wrap"),
+    data_table.column("status", "Status", options: Status.all.map(it => FilterOption {
+      value: it.name,
+      label: it.label,
+    })),
+    data_table.column("filed_at", "Made"),
+    data_table.column("due", "Answer by"),
+  ]
+  live table = data_table.table(rows, row => row.id, @columns, default_sort: tray.order)
+
+  <DataTable table={@table} label="Complaints" empty={tray.if_empty}>
+    view cell(row, field) {
+      match field {
+        "lot.title" => <div class="stack tight">
+          <a class="row-link" href="/complaints/{row.id}">{row.lot.label()}</a>
+          <small class="muted">{row.lot.sale}</small>
+        </div>
+        "status" => <div class="row flags"><StatusBadge status={row.status}/></div>
+        "filed_at" => "{warsaw.day_text(warsaw.day_of(row.filed_at))}"
+        "due" => <DueDay row={row}/>
+        else => "{@table.cell_text(row, field)}"
+      }
+    }
+  </DataTable>
+}
+
+view DueDay(row: ListedComplaint) {
+  if row.is_overdue {
+    <strong class="danger">"{warsaw.day_text(row.due)}, overdue"</strong>
+  } else if row.status.is_open() {
+    "{warsaw.day_text(row.due)}"
+  }
+}

@@ -1,0 +1,30 @@
+// A buyer's list of their complaints.
+import icons { Icon }
+import ../../share/warsaw
+import ../../src/complaints { ListedComplaint }
+import ./status_badge { StatusBadge }
+
+pub view OwnComplaints(listed: List<ListedComplaint>) {
+  <title>"Your complaints"</title>
+  <header>
+    <hgroup>
+      <h1>"Your complaints"</h1>
+      <p>"We go by what had been announced to you, the way that you bid, before your bid."</p>
+    </hgroup>
+    <a class="button primary" href="/complain"><Icon name={icons.plus}/>"Make a complaint"</a>
+  </header>
+  if listed.is_empty() {
+    <p class="empty">"You have no complaints. If a lot isn't what was described, tell us."</p>
+  }
+  <ul class="tickets">
+    for complaint in listed {
+      <li class="card">
+        <StatusBadge status={complaint.status}/>
+        <h2><a href="/complaints/{complaint.id}">{complaint.lot.label()}</a></h2>
+        <p class="muted">"{complaint.lot.sale}, {warsaw.day_text(complaint.lot.held_on)}"</p>
+        <p>"You disputed: {complaint.disputed}"</p>
+        if complaint.status.is_open() { <p>"Answer due by {warsaw.day_text(complaint.due)}"</p> }
+      </li>
+    }
+  </ul>
+}
