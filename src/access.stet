@@ -20,6 +20,20 @@ pub fn lot(db: State, _staff: Staff, id: Str) -> Lot {
   db.lots.get(id) else fail calls.not_found("There's no such lot on file.")
 }
 
+// Someone may have complained as a buyer, and joined the staff since.
+pub fn check_has_no_stake(db: State, tx: Tx, lot_id: Str) {
+  if db.has_stake(tx.user_id, lot_id) {
+    fail calls.forbidden(
+      "You have a complaint of your own that may be about this lot, so ask a colleague."
+    )
+  }
+}
+
+pub fn lot_to_change(db: State, staff: Staff, tx: Tx, id: Str) -> Lot {
+  check_has_no_stake(db, tx, id)
+  lot(db, staff, id)
+}
+
 // ## Complaints
 
 // The part that someone plays in one complaint.
@@ -43,18 +57,23 @@ pub fn part_of(user: User, saved: Complaint) -> Part {
   part_in(saved, user.id, user.role) else fail no_complaint()
 }
 
-pub type Action = withdraw
+// To prepare a complaint is to match its lot, enter its bid or send it to a manager.
+pub type Action = withdraw | prepare | send_back
 
 // The first row that matches wins.
 table part_refusal(part: Part, action: Action) -> Str? {
-  :buyer | :withdraw => none
-  _      | :withdraw => "Only its buyer can withdraw a complaint."
+  :buyer | :withdraw              => none
+  :buyer | _                      => "You can't do that to your own complaint."
+  _      | :withdraw              => "Only its buyer can withdraw a complaint."
+  _      | :prepare or :send_back => none
 }
 
 table status_refusal(status: Status, action: Action) -> Str? {
-  :withdrawn           | _         => "This complaint has been withdrawn."
-  :upheld or :rejected | _         => "This complaint has already been decided."
-  _                    | :withdraw => none
+  :withdrawn           | _          => "This complaint has been withdrawn."
+  :upheld or :rejected | _          => "This complaint has already been decided."
+  :ready               | :prepare   => "This complaint is with a manager. To change it, send it back first."
+  :checking            | :send_back => "This complaint is with the clerks."
+  _                    | _          => none
 }
 
 // The page offers just these.
@@ -70,12 +89,19 @@ pub fn check_may_complain(user: User) {
   }
 }
 
+// Leaves out what the user may not see. A buyer is shown the lot and the bid only once the clerks
+// have vouched for them, since half a timeline would mislead.
+fn as_shown_to(user: User, take saved: Complaint) -> Complaint {
+  if saved.buyer_id != user.id or saved.status is :ready { return saved }
+  Complaint { ..saved, lot_id: none, bid: none }
+}
+
 pub fn complaint(db: State, user: User, id: Str) -> Complaint {
   claim if succeeds { result.buyer_id == user.id or user.role >= Role.clerk.rank() }
 
   saved = db.complaints.get(id) else fail no_complaint()
   _ = part_of(user, saved)
-  saved
+  as_shown_to(user, saved)
 }
 
 // Returns the complaint if whoever is making this change may do `action` to it now.
@@ -89,8 +115,13 @@ pub fn complaint_to(action: Action, db: State, tx: Tx, id: Str) -> Complaint {
 
 // Gives the oldest first.
 pub fn complaints(db: State, user: User) -> List<(Text, Complaint)> {
-  if is_staff(user) { return db.complaints.all().to_list() }
-  db.complaints.all_with_key(it => it.buyer, user.id).to_list()
+  rows = if is_staff(user) {
+    db.complaints.all().to_list()
+  } else {
+    db.complaints.all_with_key(it => it.buyer, user.id).to_list()
+  }
+
+  rows.map(((id, saved)) => (id, as_shown_to(user, saved)))
 }
 
 // ## History
@@ -98,9 +129,11 @@ pub fn complaints(db: State, user: User) -> List<(Text, Complaint)> {
 // An event's owner is the complaint's buyer.
 pub fn open_event(user: User, stored: Private<Event>) -> Event? {
   claim if result is not none { stored.owner == user.id or user.role >= Role.clerk.rank() }
+  claim if result is some(shown) and stored.owner == user.id { not shown.happening.is_for_staff() }
 
   if stored.owner != user.id and not is_staff(user) { return none }
-  stored.read(private_rows.read_as(stored.owner))
+  saved = try stored.read(private_rows.read_as(stored.owner))
+  if stored.owner == user.id and saved.happening.is_for_staff() { none } else { saved }
 }
 
 // Gives the oldest first, each with its id.

@@ -1,16 +1,20 @@
 // One complaint, with all that its reader may see of it.
 import time
 import server/backend { Now, User }
-import ../share/statement { Statement, Status }
+import ../share/catalog { Heading }
+import ../share/statement { Statement }
 import ./access { Action, Part }
 import ./account
+import ./casework { TypedBid }
+import ./docket { Docket }
 import ./state { State }
 
 pub data CaseFile {
-  key id: Text,
+  docket: Docket,
+  lot: Heading,
+  bid: TypedBid?,
   buyer: Text,
   statement: Statement,
-  status: Status,
   filed_at: Moment,
   due: time.Date,
   is_overdue: Bool,
@@ -22,10 +26,11 @@ export query one(user: User, now: Now, db: State, id: Text) -> CaseFile {
   saved = access.complaint(db, user, id)
   part = access.part_of(user, saved)
   CaseFile {
-    id,
+    docket: docket.of(db, id, saved),
+    lot: db.heading_for(saved),
+    bid: saved.bid.map(it => casework.as_typed(it)),
     buyer: account.name_of(db, saved.buyer_id),
     statement: saved.statement,
-    status: saved.status,
     filed_at: saved.filed_at,
     due: saved.due,
     is_overdue: saved.is_overdue(now),

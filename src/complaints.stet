@@ -61,7 +61,7 @@ pub ListedComplaint is fields.Fields
 export query list(user: User, now: Now, db: State) -> List<ListedComplaint> {
   access.complaints(db, user).reversed().map(((id, saved)) => ListedComplaint {
     id,
-    lot: saved.statement.lot,
+    lot: db.heading_for(saved),
     buyer: account.name_of(db, saved.buyer_id),
     disputed: saved.statement.found.details().map(detail => Text(detail.label)).join(", "),
     status: saved.status,

@@ -58,6 +58,7 @@ export query one(staff: Staff, db: State, id: Text) -> ShownLot {
 // Returns the new lot's id.
 export mutation add(staff: Staff, edit db: State, edit tx: Tx, entry: CatalogEntry) -> Text {
   id = tx.new_id()
+  access.check_has_no_stake(db, tx, id)
   check_place_is_free(db, id, entry.heading)
   db.lots.insert(id, Lot { entry, entered: Stamp { by: staff.id, at: tx.now } })
   id
@@ -72,7 +73,7 @@ export mutation recopy(
   change: Edit<CatalogEntry>,
   reason: Reason,
 ) -> CatalogEntry {
-  var saved = access.lot(db, staff, id)
+  var saved = access.lot_to_change(db, staff, tx, id)
   entry = change.over(saved.entry)
   if entry == saved.entry { return entry }
 

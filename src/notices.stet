@@ -17,7 +17,7 @@ pub data NewNotice {
 }
 
 export mutation add(staff: Staff, edit db: State, edit tx: Tx, lot_id: Text, typed: NewNotice) {
-  var saved = access.lot(db, staff, lot_id)
+  var saved = access.lot_to_change(db, staff, tx, lot_id)
   if typed.corrections.details().is_empty() {
     fail calls.invalid("Enter the new wording of at least one detail.")
   }
@@ -57,7 +57,7 @@ export mutation strike(
   number: Int,
   reason: Reason,
 ) {
-  var saved = access.lot(db, staff, lot_id)
+  var saved = access.lot_to_change(db, staff, tx, lot_id)
   if not (1 <= number <= saved.notices.size) {
     fail calls.not_found("This lot has no such notice.")
   }

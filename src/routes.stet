@@ -4,6 +4,7 @@ import server/http
 import ./account
 import ./account_mail
 import ./case_file
+import ./casework
 import ./complaints
 import ./history
 import ./lots
@@ -22,6 +23,7 @@ pub fn config() -> http.Config {
 pub fn add(edit router: backend.Router) {
   account.add_routes(edit router)
   case_file.add_routes(edit router)
+  casework.add_routes(edit router)
   complaints.add_routes(edit router)
   history.add_routes(edit router)
   lots.add_routes(edit router)

@@ -4,8 +4,11 @@ import server/members
 import server/private_rows { Private }
 import server/saved_state
 import server/store
+import ../share/catalog { Heading }
+import ../share/evidence { Evidence }
+import ../share/told
 import ./roles { Role }
-import ./rows/complaint { Complaint, ComplaintIndexes }
+import ./rows/complaint { Complaint, ComplaintIndexes, any_lot }
 import ./rows/event { Event }
 import ./rows/lot { Lot, LotIndexes }
 
@@ -24,6 +27,33 @@ pub type State {
 }
 
 pub State is store.Tables
+
+// Rebuilds what the buyer had been told, from the timeline as it is now. It's none until a clerk
+// has found the lot and the bid.
+pub fn State.evidence_for(self, saved: Complaint) -> Evidence? {
+  recorded = try saved.bid
+  matched = try @lots.get(try saved.lot_id)
+  notices = matched.standing_notices()
+  Evidence {
+    entry: matched.entry,
+    told: told.wording_told(matched.entry.wording, notices, recorded.bid),
+    notices,
+    bid: recorded.bid,
+    bid_source: recorded.source,
+  }
+}
+
+// The lot that a complaint is about. Until a clerk has found it, that's the buyer's word.
+pub fn State.heading_for(self, saved: Complaint) -> Heading {
+  lot_id = saved.lot_id else return saved.statement.lot
+  @lots.get(lot_id)?.entry.heading else saved.statement.lot
+}
+
+// Whether this user has a complaint of their own that is, or may be, about this lot.
+pub fn State.has_stake(self, user_id: Str, lot_id: Str) -> Bool {
+  @complaints.count_by(it => it.stake, (user_id, lot_id)) > 0
+    or @complaints.count_by(it => it.stake, (user_id, any_lot)) > 0
+}
 
 pub const database = saved_state.Database<State>.new()
 
@@ -53,7 +83,8 @@ pub State is saved_state.Stored {
     only_own_name = names.all_changes(before.names, (member_id, _, _) => member_id == tx.user_id)
     tx.guard_rule("only staff can set someone else's name", only_own_name or is_staff)
 
-    by_staff = lots.all_changes(before.lots, (_, _, _) => is_staff)
+    by_staff =
+      lots.all_changes(before.lots, (id, _, _) => is_staff and not before.has_stake(tx.user_id, id))
     tx.guard_rule("buyers can't alter a timeline", by_staff)
 
     only_grows = lots.all_changes(before.lots, (_, old_lot, new_lot) => {
@@ -74,7 +105,12 @@ pub State is saved_state.Stored {
 
     in_own_words = complaints.all_changes(before.complaints, (_, old_complaint, new_complaint) => {
       saved = new_complaint else return false
-      was = old_complaint else return saved.buyer_id == tx.user_id and saved.status is :checking
+      was = old_complaint
+        else return saved.buyer_id == tx.user_id
+          and saved.status is :checking
+          and saved.lot_id is none
+          and saved.bid is none
+
       saved.buyer_id == was.buyer_id
         and saved.statement == was.statement
         and saved.filed_at == was.filed_at
@@ -94,6 +130,15 @@ pub State is saved_state.Stored {
       },
     )
     tx.guard_rule("a buyer can only withdraw their complaint, and nobody else can", buyer_withdraws)
+
+    bids_are_past = complaints.all_new_values(
+      before.complaints,
+      saved => saved.bid,
+      recorded => {
+        recorded is none or (recorded is some(found) and found.bid.at <= tx.now)
+      },
+    )
+    tx.guard_rule("no bid is dated in the future", bids_are_past)
 
     is_recorded = complaints.all_changes(before.complaints, (id, _, _) => {
       events.count_under(id) > before.events.count_under(id)

@@ -1,6 +1,8 @@
 // These tests break each rule in `State.rules` on purpose. The mutations never do, so nothing else
 // would notice if a rule were weakened or removed.
 import ../share/notice { Corrections, Notice }
+import ../share/told { Bid }
+import ./rows/complaint { RecordedBid }
 import ./rows/lot { EarlierEntry, SavedNotice, Strike }
 import ./rows/stamp { Stamp }
 import ./samples { not_kossak, painting, sale_day }
@@ -42,9 +44,9 @@ fn sample_state() -> State {
 }
 
 // Returns the name of the first rule that the edit breaks, or "" if it's allowed.
-fn broken_by(person: Person, make_edit: fn(edit State)) -> Text {
+fn broken_by(person: Person, rank: Int? = none, make_edit: fn(edit State)) -> Text {
   before = sample_state()
-  var after = copy before, tx = saved_state.fake_tx(person.name, now, person.role.rank())
+  var after = copy before, tx = saved_state.fake_tx(person.name, now, rank else person.role.rank())
   make_edit(edit after)
   saved_state.run_rules(before, after, edit tx)
   tx.broken_rule?.text() else ""
@@ -120,4 +122,20 @@ test "every change to a complaint is in its history, which is never rewritten" {
   withdrawn = Complaint { ..complaint_of(:basia), status: :withdrawn }
   expect broken_by(:basia, db => db.complaints.put("case", withdrawn)).contains("in its history")
   expect broken_by(:celina, db => db.events.remove(("case", "0"))).contains("never rewritten")
+}
+
+fn bid_at(at: Moment) -> RecordedBid { RecordedBid { bid: Bid { at, channel: :room }, source: "" } }
+
+test "a buyer can't enter their own bid, and nobody dates one in the future" {
+  with_bid = Complaint { ..complaint_of(:borys), bid: bid_at(now) }
+  expect broken_by(:borys, db => put_complaint(edit db, "new", with_bid)) != ""
+  expect complaint_edit_breaks(:basia, it => it.bid = bid_at(now)).contains("only withdraw")
+  expect complaint_edit_breaks(:celina, it => it.bid = bid_at(now)) == ""
+  expect complaint_edit_breaks(:celina, it => it.bid = bid_at(now + 1s)).contains("future")
+}
+
+test "a buyer who joins the staff still can't alter the timeline" {
+  expect broken_by(:basia, rank: Role.manager.rank(), db => add_lot(edit db, :basia))
+    .contains("buyers can't alter")
+  expect broken_by(:borys, rank: Role.manager.rank(), db => add_lot(edit db, :borys)) == ""
 }

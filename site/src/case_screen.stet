@@ -11,7 +11,7 @@ import ./status_badge { StatusBadge }
 view CaseScreen(id: Text) at "/complaints/{id}" in Shell {
   live file = await Server.case_file.one(id)
   live events = await Server.history.of(id)
-  live heading = @file.statement.lot
+  live heading = @file.lot
 
   <title>"Complaint about {@heading.label()}"</title>
   <header>
@@ -20,13 +20,13 @@ view CaseScreen(id: Text) at "/complaints/{id}" in Shell {
       <p>"{@heading.sale}, {warsaw.day_text(@heading.held_on)}"</p>
     </hgroup>
     <div class="row">
-      if @file.status.is_open() {
+      if @file.docket.status.is_open() {
         <span class={if @file.is_overdue { "danger" } else { "muted" }}>
           if @file.is_overdue { "Overdue: the answer was due by " } else { "Answer due by " }
           {warsaw.day_text(@file.due)}
         </span>
       }
-      <StatusBadge status={@file.status}/>
+      <StatusBadge status={@file.docket.status}/>
     </div>
   </header>
   <div class="with-aside">
@@ -54,7 +54,7 @@ view StatementCard(file: CaseFile) {
     </dl>
     if not @said.story.is_blank() { <p class="written">{@said.story}</p> }
     if file.allowed.has(:withdraw) {
-      <button on.click={await withdraw(file.id)}>"Withdraw the complaint"</button>
+      <button on.click={await withdraw(file.docket.id)}>"Withdraw the complaint"</button>
     }
   </section>
 }

@@ -20,5 +20,9 @@ fn summary(shown: ShownEvent) -> Text {
   match shown.happening {
     :filed => "made the complaint"
     :withdrawn => "withdrew the complaint"
+    :matched(heading) => "matched it to {heading.label()}, of {heading.sale}"
+    :bid_recorded(bid) => "entered the bid: {bid.channel.way}, {warsaw.exact_text(bid.at)}"
+    :submitted => "checked the timeline, and sent it to a manager"
+    :sent_back(_) => "sent it back to the clerks"
   }
 }

@@ -31,7 +31,7 @@ pub view ChannelField(legend: Str, edit channel: Draft<Channel>) {
     <legend>{legend}</legend>
     for choice in Channel.all key choice {
       <label class="lane-{choice.name}">
-        <input type="radio" value={choice.name} checked={edit @channel}/>
+        <input type="radio" name="channel-choice" value={choice.name} checked={edit @channel}/>
         <ChannelIcon channel={choice}/>
         {choice.label}
       </label>

@@ -1,8 +1,12 @@
 // A complaint, as it's saved.
 import time
 import server/store
+import ../../share/notice { Source }
 import ../../share/statement { Statement, Status }
+import ../../share/told { Bid }
 import ../../share/warsaw
+
+pub data RecordedBid { bid: Bid, source: Source }
 
 pub data Complaint {
   buyer_id: Text,
@@ -10,12 +14,24 @@ pub data Complaint {
   filed_at: Moment,
   due: time.Date,  // the last day for an answer
   status: Status = :checking,
+
+  // A clerk finds these in the house's records.
+  lot_id: Text? = none,
+  bid: RecordedBid? = none,
 }
 
-pub data ComplaintIndexes { buyer: store.Index<Text> }
+// `stake` is a buyer's id and a lot's. An open complaint that has no lot yet has `any_lot`.
+pub data ComplaintIndexes { buyer: store.Index<Text>, stake: store.Index<(Text, Text)> }
+
+pub const any_lot = ""
 
 pub ComplaintIndexes is store.Indexes<Text, Complaint> {
-  fn add_keys(edit self, _id: Text, complaint: Complaint) { @buyer.add(complaint.buyer_id) }
+  fn add_keys(edit self, _id: Text, complaint: Complaint) {
+    @buyer.add(complaint.buyer_id)
+    if complaint.lot_id is not none or complaint.status.is_open() {
+      @stake.add((complaint.buyer_id, complaint.lot_id else any_lot))
+    }
+  }
 }
 
 const days_to_answer = 14

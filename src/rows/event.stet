@@ -1,6 +1,19 @@
 // One line of a complaint's history.
-import ./stamp { Stamp }
+import ../../share/catalog { Heading }
+import ../../share/told { Bid }
+import ./stamp { Reason, Stamp }
 
-pub type Happening = filed | withdrawn
+pub type Happening =
+  | filed
+  | withdrawn
+  | matched(Heading)
+  | bid_recorded(Bid)
+  | submitted
+  | sent_back(Reason)
+
+// The clerks' working may be wrong or unfinished, so the buyer isn't shown it.
+pub fn Happening.is_for_staff(self) -> Bool {
+  self is :matched(_) | :bid_recorded(_) | :sent_back(_)
+}
 
 pub data Event { stamp: Stamp, happening: Happening }

@@ -1,0 +1,85 @@
+// A clerk's work on a complaint: finding its lot, entering the bid, and passing it to a manager.
+import calls { Edit, Seen }
+import server/backend { Staff, Tx }
+import ../share/notice { Channel, Source }
+import ../share/told { Bid }
+import ../share/warsaw { Reading }
+import ./access
+import ./docket { Docket }
+import ./history
+import ./past
+import ./rows/complaint { RecordedBid }
+import ./rows/stamp { Reason }
+import ./state { State }
+
+export mutation match_lot(
+  staff: Staff,
+  edit db: State,
+  edit tx: Tx,
+  seen: Seen<Docket>,
+  lot_id: Text,
+) {
+  var saved = docket.complaint_to(:prepare, db, tx, seen)
+  heading = access.lot(db, staff, lot_id).entry.heading
+  if saved.lot_id == lot_id { return }
+
+  saved.lot_id = lot_id
+  saved.bid = none  // It was for another lot.
+  history.save(edit db, edit tx, seen.value.id, saved, :matched(heading))
+}
+
+pub data TypedBid { placed: Reading, channel: Channel, source: Source = "" }
+
+pub fn as_typed(recorded: RecordedBid) -> TypedBid {
+  TypedBid {
+    placed: warsaw.reading_at(recorded.bid.at),
+    channel: recorded.bid.channel,
+    source: recorded.source,
+  }
+}
+
+// `lot_id` is the lot that the clerk looked the bid up for.
+export mutation record_bid(
+  _staff: Staff,
+  edit db: State,
+  edit tx: Tx,
+  id: Text,
+  lot_id: Text,
+  change: Edit<TypedBid?>,
+) -> TypedBid? {
+  var saved = access.complaint_to(:prepare, db, tx, id)
+  if saved.lot_id != lot_id {
+    fail calls.invalid("This complaint isn't matched to that lot. Check its lot, and then the bid.")
+  }
+
+  typed = change.over(saved.bid.map(it => as_typed(it))) else fail calls.invalid("Enter the bid.")
+  bid = Bid { at: past.moment(typed.placed, tx.now), channel: typed.channel }
+  recorded = RecordedBid { bid, source: typed.source }
+  if saved.bid != recorded {
+    saved.bid = recorded
+    history.save(edit db, edit tx, id, saved, :bid_recorded(bid))
+  }
+
+  as_typed(recorded)
+}
+
+export mutation submit(_staff: Staff, edit db: State, edit tx: Tx, seen: Seen<Docket>) {
+  var saved = docket.complaint_to(:prepare, db, tx, seen)
+  if db.evidence_for(saved) is none { fail calls.invalid("Find the lot and enter the bid first.") }
+
+  saved.status = :ready
+  history.save(edit db, edit tx, seen.value.id, saved, :submitted)
+}
+
+// A clerk may do this too, on noticing their own mistake.
+export mutation send_back(
+  _staff: Staff,
+  edit db: State,
+  edit tx: Tx,
+  seen: Seen<Docket>,
+  reason: Reason,
+) {
+  var saved = docket.complaint_to(:send_back, db, tx, seen)
+  saved.status = :checking
+  history.save(edit db, edit tx, seen.value.id, saved, :sent_back(reason))
+}

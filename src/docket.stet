@@ -1,0 +1,22 @@
+// What someone was looking at when they moved a complaint on. Their screen may be out of date, so
+// the page sends this back in place of an id, and nothing is saved if any of it has changed.
+import calls { Seen }
+import server/backend { Tx }
+import ../share/evidence { Evidence }
+import ../share/statement { Status }
+import ./access { Action }
+import ./rows/complaint { Complaint }
+import ./state { State }
+
+pub data Docket { key id: Text, status: Status, lot_id: Text?, evidence: Evidence? }
+
+pub fn of(db: State, id: Str, saved: Complaint) -> Docket {
+  Docket { id, status: saved.status, lot_id: saved.lot_id, evidence: db.evidence_for(saved) }
+}
+
+// Returns the complaint if the caller may do `action` to it, and it's still as they saw it.
+pub fn complaint_to(action: Action, db: State, tx: Tx, seen: Seen<Docket>) -> Complaint {
+  saved = access.complaint_to(action, db, tx, seen.value.id)
+  seen.check_unchanged(of(db, seen.value.id, saved))
+  saved
+}
