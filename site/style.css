@@ -20,7 +20,7 @@ h2 { font-size: 1.25rem; font-weight: 600 }
 .sections { display: grid; grid-template-columns: minmax(0, 1fr); gap: 2rem }
 .sections > section { display: grid; grid-template-columns: minmax(0, 1fr); gap: .9rem; margin: 0 }
 .sections > section:not(.card) { border: 0; padding: 0 }
-.sections > section > *, .tight > *, dialog form > p { margin: 0 }
+.sections > *, .sections > section > *, .tight > *, dialog form > p { margin: 0 }
 .sections > section > button { justify-self: start }
 .flags { --gap: .3rem }
 .tight { --gap: .2rem }
@@ -46,6 +46,8 @@ h2 { font-size: 1.25rem; font-weight: 600 }
 
 /* Wording that a notice has changed */
 mark { background: light-dark(#fbecc4, #54421a); color: inherit; padding: .05em .2em; border-radius: .2em; box-decoration-break: clone }
+.disputed { color: var(--primary-text) }
+.comparison td.told { background: color-mix(in oklab, var(--primary) 5%, transparent) }
 
 /* Forms */
 .choices { display: flex; flex-flow: row wrap; gap: .5rem; border: 0; padding: 0 }

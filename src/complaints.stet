@@ -47,6 +47,7 @@ export mutation withdraw(edit db: State, edit tx: Tx, id: Text) {
 pub data ListedComplaint {
   key id: Text,
   lot: Heading,
+  lot_id: Text?,
   buyer: Text,
   disputed: Text,
   status: Status,
@@ -62,6 +63,7 @@ export query list(user: User, now: Now, db: State) -> List<ListedComplaint> {
   access.complaints(db, user).reversed().map(((id, saved)) => ListedComplaint {
     id,
     lot: db.heading_for(saved),
+    lot_id: saved.lot_id,
     buyer: account.name_of(db, saved.buyer_id),
     disputed: saved.statement.found.details().map(detail => Text(detail.label)).join(", "),
     status: saved.status,

@@ -4,8 +4,12 @@ import ../../share/warsaw
 import ../../src/case_file { CaseFile }
 import ../../src/complaints
 import ../../src/history
+import ./cautions { cautions }
+import ./checklist { Checklist }
+import ./evidence_view { EvidenceView }
 import ./history_list { History }
 import ./layout { Shell }
+import ./review { Review }
 import ./status_badge { StatusBadge }
 
 view CaseScreen(id: Text) at "/complaints/{id}" in Shell {
@@ -17,7 +21,12 @@ view CaseScreen(id: Text) at "/complaints/{id}" in Shell {
   <header>
     <hgroup>
       <h1>{@heading.label()}</h1>
-      <p>"{@heading.sale}, {warsaw.day_text(@heading.held_on)}"</p>
+      <p>
+        "{@heading.sale}, {warsaw.day_text(@heading.held_on)}"
+        if @file.part is not :buyer and @file.docket.lot_id is some(lot_id) {
+          " · " <a href="/lots/{lot_id}">"The lot's timeline"</a>
+        }
+      </p>
     </hgroup>
     <div class="row">
       if @file.docket.status.is_open() {
@@ -31,9 +40,26 @@ view CaseScreen(id: Text) at "/complaints/{id}" in Shell {
   </header>
   <div class="with-aside">
     <div class="sections">
+      if @file.allowed.has(:prepare) { <Checklist file={@file}/> }
+      if @file.part is :buyer and @file.docket.status is :checking {
+        <p class="alert">
+          "A clerk is looking up the catalog, your bid and every notice that was given. What you had been told will be shown here."
+        </p>
+      }
+      if @file.docket.status.is_open() and @file.docket.evidence is some(shown) {
+        if @file.part is not :buyer {
+          for caution in cautions(shown, @file.statement) {
+            <p class="alert warning caution">{caution}</p>
+          }
+        }
+        <EvidenceView shown={shown} found={@file.statement.found}/>
+      }
       <History events={@events}/>
     </div>
-    <aside class="sections"><StatementCard file={@file}/></aside>
+    <aside class="sections">
+      if @file.allowed.has(:send_back) { <Review file={@file}/> }
+      <StatementCard file={@file}/>
+    </aside>
   </div>
 }
 

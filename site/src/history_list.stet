@@ -10,6 +10,9 @@ pub view History(events: List<ShownEvent>) {
         <li>
           <p><strong>{shown.by.name}</strong>" {summary(shown)}"</p>
           <small class="muted">{warsaw.minute_text(shown.by.at)}</small>
+          if shown.happening is :sent_back(words) {
+            <blockquote class="written">{words}</blockquote>
+          }
         </li>
       }
     </ol>

@@ -5,9 +5,11 @@ import ../../src/lots { ShownLot }
 import ./form_dialog { FormButtons, FormDialog }
 import ./layout { Field, TextField }
 
-// `on.add` is given the new lot's id.
-pub view NewLotDialog(on.add: Text, on.close) {
-  var draft = Draft<CatalogEntry>.blank()
+// The form starts from `heading`, if there is one. `on.add` is given the new lot's id.
+pub view NewLotDialog(heading: Heading? = none, on.add: Text, on.close) {
+  var draft = Draft<CatalogEntry>.blank().preset((edit new) => {
+    if heading is some(named) { new.heading.set(named) }
+  })
 
   <FormDialog title="Add a lot" on.close={on.close()}>
     <form

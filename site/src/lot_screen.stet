@@ -2,6 +2,7 @@
 import icons { Icon }
 import ../../share/notice { Corrections }
 import ../../share/warsaw
+import ../../src/complaints { ListedComplaint }
 import ../../src/lots { ShownLot, ShownNotice }
 import ../../src/notices
 import ./catalog_entry { CatalogSection }
@@ -10,10 +11,12 @@ import ./layout { Shell }
 import ./notice_form { NoticeDialog }
 import ./replay { Replay }
 import ./signed { Signed }
+import ./status_badge { StatusBadge }
 import ./timeline { Timeline }
 
 view LotScreen(id: Text) at "/lots/{id}" in Shell {
   live lot = await Server.lots.one(id)
+  live listed = await Server.complaints.list()
   live heading = @lot.entry.heading
   var new_words: Corrections? = none  // The notice form is open while this is set.
 
@@ -29,7 +32,10 @@ view LotScreen(id: Text) at "/lots/{id}" in Shell {
   </header>
   <div class="with-aside">
     <div class="sections"><NoticesSection lot={@lot} on.repeat={@new_words = value}/></div>
-    <aside class="sections"><CatalogSection lot={@lot}/></aside>
+    <aside class="sections">
+      <ComplaintsSection listed={@listed.filter(it => it.lot_id == id)}/>
+      <CatalogSection lot={@lot}/>
+    </aside>
   </div>
   if @new_words is some(words) {
     <NoticeDialog
@@ -39,6 +45,22 @@ view LotScreen(id: Text) at "/lots/{id}" in Shell {
       on.close={@new_words = none}
     />
   }
+}
+
+view ComplaintsSection(listed: List<ListedComplaint>) {
+  if listed.is_empty() { return }
+
+  <section class="card">
+    <h2>"Complaints about it"</h2>
+    <ul class="list">
+      for complaint in listed {
+        <li>
+          <div><a href="/complaints/{complaint.id}">{complaint.buyer}</a></div>
+          <StatusBadge status={complaint.status}/>
+        </li>
+      }
+    </ul>
+  </section>
 }
 
 view NoticesSection(lot: ShownLot, on.repeat: Corrections) {

@@ -22,6 +22,11 @@ small { color: var(--muted-foreground) }
   font-size: .75rem; font-weight: 700; line-height: 1;
 }
 
+.idle .dot { background: var(--background); color: var(--lane) }
+.idle :is(h3, q, strong) { color: var(--muted-foreground); font-weight: 400 }
+.bid { background: color-mix(in oklab, var(--primary) 9%, transparent); border-radius: var(--radius); print-color-adjust: exact }
+.bid .dot { border-color: var(--primary); background: var(--primary); color: var(--primary-foreground); border-radius: .35rem }
+
 @media screen and (max-width: 40rem) {
   li { grid-template-columns: 4.6rem minmax(0, 1fr); column-gap: .75rem; padding-inline: .25rem }
   .lanes { grid-area: 1 / 1 / span 2; grid-template-columns: repeat(4, 1.15rem) }

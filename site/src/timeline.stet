@@ -1,6 +1,8 @@
 // Draws a lot's notices in the order that they were given, with a lane for each channel.
 import icons { Icon }
+import ../../share/catalog { Detail }
 import ../../share/notice { Channel, Notice }
+import ../../share/told { Bid, Standing }
 import ../../share/warsaw
 
 pub view ChannelIcon(channel: Channel) {
@@ -12,9 +14,15 @@ pub view ChannelIcon(channel: Channel) {
   }
 }
 
-// `footer` is drawn under each notice.
-pub view Timeline(notices: List<Notice>, footer: view(Notice)) {
-  live in_order = notices.sorted_by(given => given.at)
+// With a `bid`, each correction says whether it counts. `footer` is drawn under each notice.
+pub view Timeline(
+  notices: List<Notice>,
+  bid: Bid? = none,
+  bid_source: Str = "",
+  footer: view(Notice),
+) {
+  live in_order = List.filled_by(notices.size, i => i).sorted_by(i => notices[i].at)
+  live before_bid = notices.count(given => bid is some(placed) and given.at < placed.at)
 
   <ol class="timeline" aria-label="Timeline">
     <li class="start">
@@ -31,24 +39,52 @@ pub view Timeline(notices: List<Notice>, footer: view(Notice)) {
         if notices.is_empty() { " No notice is on file." }
       </p>
     </li>
-    for given in @in_order {
-      <li class="notice">
-        <When at={given.at}/>
-        <Lanes channel={given.channel}><span class="dot">{given.number}</span></Lanes>
-        <div class="what">
-          <h3>"Notice {given.number}, {given.channel.way}"</h3>
-          for detail in given.corrections.details() key detail {
-            <p class="correction">
-              <span class="muted">"{detail.label}: "</span>
-              <q>{given.corrections.of(detail) else ""}</q>
-            </p>
-          }
-          if not given.source.is_blank() { <small>"Source: {given.source}"</small> }
-          footer(given)
-        </div>
-      </li>
+    for i in @in_order[..@before_bid] key notices[i].number {
+      <NoticeRow notices={notices} position={i} bid={bid}>footer(notices[i])</NoticeRow>
+    }
+    if bid is some(placed) { <BidRow bid={placed} source={bid_source}/> }
+    for i in @in_order[@before_bid..] key notices[i].number {
+      <NoticeRow notices={notices} position={i} bid={bid}>footer(notices[i])</NoticeRow>
     }
   </ol>
+}
+
+view NoticeRow(notices: List<Notice>, position: Size, bid: Bid?, children: view()) {
+  fn standing_of(detail: Detail) -> Standing? { told.standing(notices, position, try bid, detail) }
+
+  given = notices.get(position) else return
+  details = given.corrections.details()
+  is_binding = details.any(detail => standing_of(detail) is some(:counts))
+
+  <li class="notice" class.idle={bid is not none and not is_binding}>
+    <When at={given.at}/>
+    <Lanes channel={given.channel}><span class="dot">{given.number}</span></Lanes>
+    <div class="what">
+      <h3>"Notice {given.number}, {given.channel.way}"</h3>
+      for detail in details key detail {
+        <p class="correction">
+          <span class="muted">"{detail.label}: "</span>
+          <q>{given.corrections.of(detail) else ""}</q>
+          if standing_of(detail) is some(standing) {
+            " " <span class="badge" class.success={standing is :counts}>{standing.label}</span>
+          }
+        </p>
+      }
+      if not given.source.is_blank() { <small>"Source: {given.source}"</small> }
+      children()
+    </div>
+  </li>
+}
+
+view BidRow(bid: Bid, source: Str) {
+  <li class="bid">
+    <When at={bid.at}/>
+    <Lanes channel={bid.channel}><span class="dot"><Icon name={icons.gavel}/></span></Lanes>
+    <div class="what">
+      <h3>"The bid, {bid.channel.way}"</h3>
+      if not source.is_blank() { <small>"Source: {source}"</small> }
+    </div>
+  </li>
 }
 
 view When(at: Moment) {

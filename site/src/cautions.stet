@@ -1,0 +1,38 @@
+// Things that are worth a second look before anyone relies on the evidence.
+import ../../share/evidence { Evidence }
+import ../../share/statement { Statement }
+import ../../share/warsaw
+
+// The clocks of the saleroom and of the website may not agree to the second.
+const close_call = 1m
+
+pub fn cautions(shown: Evidence, said: Statement) -> List<Text> {
+  var found = List<Text>()
+  (bid, sale_day) = (shown.bid, shown.entry.heading.held_on)
+  if said.channel != bid.channel {
+    found.push(
+      "The buyer says that they bid {said.channel.way}, but the bid was entered as {bid.channel.way}."
+    )
+  }
+
+  // Online and written bids can be left in advance.
+  if bid.channel is :room | :telephone and warsaw.day_of(bid.at) != sale_day {
+    found.push("The bid isn't dated on the day of the sale, {warsaw.day_text(sale_day)}.")
+  }
+
+  for given in shown.notices {
+    if given.channel == bid.channel and bid.at - close_call <= given.at <= bid.at + close_call {
+      found.push(
+        "Notice {given.number} came {gap_text(given.at - bid.at)} the bid. Check both times."
+      )
+    }
+  }
+
+  found
+}
+
+fn gap_text(gap: Duration) -> Text {
+  seconds = gap.ms() / 1_000
+  if seconds == 0 { return "in the same second as" }
+  "{seconds.abs().with_noun("second", "seconds")} {if seconds < 0 { "before" } else { "after" }}"
+}

@@ -1,0 +1,80 @@
+// The dialog in which a clerk matches a complaint to a lot.
+import calls
+import text_search
+import widgets/combobox { Option }
+import ../../share/catalog { Heading }
+import ../../share/warsaw
+import ../../src/case_file { CaseFile }
+import ../../src/casework
+import ../../src/lots { ListedLot }
+import ./form_dialog { FormButtons, FormDialog }
+import ./lot_forms { NewLotDialog }
+
+const most_options = 50
+
+pub view LotPicker(file: CaseFile, on.close) {
+  live on_file = Server.lots.list()
+  live decision = calls.deciding_on(file.docket)
+  live named = file.statement.lot
+  var search = ""
+  var is_adding = false
+
+  fn choose(lot_id: Text) {
+    await Server.casework.match_lot(@decision.seen, lot_id)
+    await on.close()
+  }
+
+  if @is_adding {
+    <NewLotDialog heading={@named} on.add={await choose(value)} on.close={on.close()}/>
+  } else {
+    <FormDialog title="Choose the lot" on.close={on.close()}>
+      <form on.submit={await choose(form)}>
+        <p>"The buyer named " <strong>{describe(@named)}</strong> "."</p>
+        if @on_file is some(listed) {
+          <label>
+            "Lot on file"
+            <combobox.SearchableSelect
+              name="lot_id"
+              placeholder="Search by title, number or sale"
+              options={options_for(listed, @search)}
+              initial={likely_lot(listed, @named)}
+              on.search={@search = value}
+              required
+            />
+          </label>
+        }
+        <p>
+          <button type="button" class="link" on.click={@is_adding = true}>
+            "It isn't on file: copy it from the catalog"
+          </button>
+        </p>
+        if file.bid is not none {
+          <p class="alert warning">"Choosing another lot clears the bid."</p>
+        }
+        <FormButtons accept="Match this lot" on.close={on.close()}/>
+      </form>
+    </FormDialog>
+  }
+}
+
+fn describe(heading: Heading) -> Text {
+  "{heading.label()}, {heading.sale}, {warsaw.day_text(heading.held_on)}"
+}
+
+fn option_of(lot: ListedLot) -> Option { Option { value: lot.id, label: describe(lot.heading) } }
+
+fn options_for(listed: [ListedLot], search: Str) -> List<Option> {
+  var options = listed.reversed().map(lot => option_of(lot))
+  for word in search.split(' ') { options.retain(it => text_search.contains(it.label, word)) }
+  options.truncate(most_options)
+  options
+}
+
+// Buyers seldom spell a sale's name as the catalog does, so this goes by the day and the number.
+fn likely_lot(listed: [ListedLot], named: Heading) -> Option? {
+  [only] = listed.filter(lot => {
+    lot.heading.held_on == named.held_on and lot.heading.number.trim() == named.number.trim()
+  }) else return none
+
+  option_of(only)
+}
