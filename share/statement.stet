@@ -17,3 +17,11 @@ pub table Status | label: Str {
 }
 
 pub fn Status.is_open(self) -> Bool { self is :checking | :ready }
+pub fn Status.is_decided(self) -> Bool { self is :upheld | :rejected }
+
+pub type Outcome = upheld | rejected
+
+pub table Outcome.status(self) -> Status {
+  :upheld   => :upheld
+  :rejected => :rejected
+}

@@ -6,6 +6,7 @@ import server/private_rows { Private }
 import ../share/statement { Status }
 import ./roles { Role }
 import ./rows/complaint { Complaint }
+import ./rows/decision { Decision }
 import ./rows/event { Event }
 import ./rows/lot { Lot }
 import ./state { State }
@@ -58,22 +59,26 @@ pub fn part_of(user: User, saved: Complaint) -> Part {
 }
 
 // To prepare a complaint is to match its lot, enter its bid or send it to a manager.
-pub type Action = withdraw | prepare | send_back
+pub type Action = withdraw | prepare | send_back | decide | reopen
 
 // The first row that matches wins.
 table part_refusal(part: Part, action: Action) -> Str? {
-  :buyer | :withdraw              => none
-  :buyer | _                      => "You can't do that to your own complaint."
-  _      | :withdraw              => "Only its buyer can withdraw a complaint."
-  _      | :prepare or :send_back => none
+  :buyer   | :withdraw              => none
+  :buyer   | _                      => "You can't do that to your own complaint."
+  _        | :withdraw              => "Only its buyer can withdraw a complaint."
+  _        | :prepare or :send_back => none
+  :manager | _                      => none
+  :clerk   | _                      => "Only a manager can do that."
 }
 
 table status_refusal(status: Status, action: Action) -> Str? {
-  :withdrawn           | _          => "This complaint has been withdrawn."
-  :upheld or :rejected | _          => "This complaint has already been decided."
-  :ready               | :prepare   => "This complaint is with a manager. To change it, send it back first."
-  :checking            | :send_back => "This complaint is with the clerks."
-  _                    | _          => none
+  :withdrawn           | _                     => "This complaint has been withdrawn."
+  :upheld or :rejected | :reopen               => none
+  :upheld or :rejected | _                     => "This complaint has already been decided."
+  :ready               | :prepare              => "This complaint is with a manager. To change it, send it back first."
+  _                    | :reopen               => "This complaint is already open."
+  :checking            | :send_back or :decide => "This complaint is with the clerks."
+  _                    | _                     => none
 }
 
 // The page offers just these.
@@ -122,6 +127,12 @@ pub fn complaints(db: State, user: User) -> List<(Text, Complaint)> {
   }
 
   rows.map(((id, saved)) => (id, as_shown_to(user, saved)))
+}
+
+// Gives the oldest first, each with its number.
+pub fn decisions(db: State, user: User, complaint_id: Str) -> List<(Int, Decision)> {
+  _ = complaint(db, user, complaint_id)
+  db.decisions.all().under(complaint_id).map(row => (row.key().1, row.value()))
 }
 
 // ## History

@@ -46,7 +46,10 @@ fn set_up_users(name: Str) -> Customer {
   Customer {
     people: [user],
     staff: [copy admin, copy clerk],  // They may see every user's data.
-    staff_only: ["/_calls/people/*", "/_calls/lots/*", "/_calls/notices/*", "/_calls/casework/*"],
+    staff_only: [
+      "/_calls/people/*", "/_calls/lots/*", "/_calls/notices/*", "/_calls/casework/*",
+      "/_calls/decisions/decide", "/_calls/decisions/reopen",
+    ],
     refused: [(signed_out, "/_calls/account/me"), (clerk, only_for_admins)],
     leavers: [(leaver, admin.new_call(Server.people.set_disabled(leaver_id, true)))],
   }

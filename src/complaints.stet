@@ -54,6 +54,7 @@ pub data ListedComplaint {
   filed_at: Moment,
   due: time.Date,
   is_overdue: Bool,
+  has_drifted: Bool,
 }
 
 pub ListedComplaint is fields.Fields
@@ -70,5 +71,13 @@ export query list(user: User, now: Now, db: State) -> List<ListedComplaint> {
     filed_at: saved.filed_at,
     due: saved.due,
     is_overdue: saved.is_overdue(now),
+    has_drifted: has_drifted(db, id, saved),
   })
+}
+
+// Whether the timeline now gives another wording than the one that the complaint was decided on.
+fn has_drifted(db: State, id: Str, saved: Complaint) -> Bool {
+  saved.status.is_decided()
+    and db.evidence_for(saved) is some(today)
+    and db.decisions.get((id, saved.decision_count))?.evidence.told != today.told
 }

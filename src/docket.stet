@@ -8,10 +8,22 @@ import ./access { Action }
 import ./rows/complaint { Complaint }
 import ./state { State }
 
-pub data Docket { key id: Text, status: Status, lot_id: Text?, evidence: Evidence? }
+pub data Docket {
+  key id: Text,
+  status: Status,
+  decision_count: Int,
+  lot_id: Text?,
+  evidence: Evidence?,
+}
 
 pub fn of(db: State, id: Str, saved: Complaint) -> Docket {
-  Docket { id, status: saved.status, lot_id: saved.lot_id, evidence: db.evidence_for(saved) }
+  Docket {
+    id,
+    status: saved.status,
+    decision_count: saved.decision_count,
+    lot_id: saved.lot_id,
+    evidence: db.evidence_for(saved),
+  }
 }
 
 // Returns the complaint if the caller may do `action` to it, and it's still as they saw it.

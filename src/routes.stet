@@ -6,6 +6,7 @@ import ./account_mail
 import ./case_file
 import ./casework
 import ./complaints
+import ./decisions
 import ./history
 import ./lots
 import ./notices
@@ -25,6 +26,7 @@ pub fn add(edit router: backend.Router) {
   case_file.add_routes(edit router)
   casework.add_routes(edit router)
   complaints.add_routes(edit router)
+  decisions.add_routes(edit router)
   history.add_routes(edit router)
   lots.add_routes(edit router)
   notices.add_routes(edit router)

@@ -9,6 +9,7 @@ import ../share/evidence { Evidence }
 import ../share/told
 import ./roles { Role }
 import ./rows/complaint { Complaint, ComplaintIndexes, any_lot }
+import ./rows/decision { Decision }
 import ./rows/event { Event }
 import ./rows/lot { Lot, LotIndexes }
 
@@ -21,6 +22,9 @@ pub type State {
   pub names: store.Table<Text, UserName> = store.Table(),
   pub lots: store.Table<Text, Lot, store.InMemory, LotIndexes> = store.Table(),  // by id
   pub complaints: store.Table<Text, Complaint, store.InMemory, ComplaintIndexes> = store.Table(),
+
+  // By the complaint's id and their number, from 1.
+  pub decisions: store.Table<(Text, Int), Decision> = store.Table(),
 
   // By the complaint's id and their own. They hold what the buyer and the desk wrote to each other.
   pub events: store.Table<(Text, Text), Private<Event>> = store.Table(),
@@ -77,7 +81,7 @@ pub State is saved_state.Stored {
   // nothing is saved.
   fn rules(before: State, after: State, edit tx: saved_state.Tx) {
     // A new table won't compile until it's listed here, so that it gets a rule.
-    State { names, lots, complaints, events } = after
+    State { names, lots, complaints, decisions, events } = after
     is_staff = tx.role >= Role.clerk.rank()
 
     only_own_name = names.all_changes(before.names, (member_id, _, _) => member_id == tx.user_id)
@@ -139,6 +143,42 @@ pub State is saved_state.Stored {
       },
     )
     tx.guard_rule("no bid is dated in the future", bids_are_past)
+
+    is_manager = tx.role >= Role.manager.rank()
+    closed_by_manager = complaints.all_changes(
+      before.complaints,
+      (id, old_complaint, new_complaint) => {
+        (some(was), some(saved)) = (old_complaint, new_complaint) else return true
+        if saved.status.is_decided() {
+          key = (Text(id), saved.decision_count)
+          return not before.decisions.has(key)
+            and decisions.get(key)?.outcome.status() == saved.status
+        }
+
+        is_manager or not was.status.is_decided()
+      },
+    )
+    tx.guard_rule(
+      "a complaint is closed only by a decision, and reopened only by a manager",
+      closed_by_manager,
+    )
+
+    by_manager = decisions.all_changes(before.decisions, (key, _, _) => {
+      is_manager and before.complaints.get(key.0) is some(was) and was.buyer_id != tx.user_id
+    })
+
+    tx.guard_rule("only a manager decides, and never their own complaint", by_manager)
+    tx.guard_rule(
+      "a decision is never changed",
+      decisions.all_old_rows(before.decisions, _ => false),
+    )
+
+    on_the_timeline = decisions.all_changes(before.decisions, (key, _, new_decision) => {
+      made = new_decision else return true
+      before.complaints.get(key.0) is some(was) and before.evidence_for(was) == made.evidence
+    })
+
+    tx.guard_rule("a decision is based on the timeline as it stood", on_the_timeline)
 
     is_recorded = complaints.all_changes(before.complaints, (id, _, _) => {
       events.count_under(id) > before.events.count_under(id)

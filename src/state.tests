@@ -11,8 +11,10 @@ const now = sale_day.start_of_day() + 240h
 
 table Person | role: Role {
   basia      | :buyer
+  beata      | :buyer
   borys      | :buyer
   celina     | :clerk
+  marta      | :manager
 }
 
 fn stamp_of(person: Person) -> Stamp { Stamp { by: person.name, at: now } }
@@ -39,7 +41,11 @@ fn sample_state() -> State {
   var sample = State {}
   notices = [notice_at(now - 2h), SavedNotice { ..notice_at(now - 1h), struck: strike() }]
   sample.lots.insert("lot", Lot { entry: painting(), entered: stamp_of(:celina), notices })
-  put_complaint(edit sample, "case", complaint_of(:basia))
+  ready = Complaint { ..complaint_of(:basia), status: :ready, lot_id: "lot", bid: bid_at(now - 1m) }
+  put_complaint(edit sample, "case", ready)
+  put_complaint(edit sample, "closed", ready)
+  uphold(edit sample, "closed")
+  put_complaint(edit sample, "unmatched", complaint_of(:beata))
   sample
 }
 
@@ -93,14 +99,14 @@ test "no notice is dated in the future" {
     .contains("future")
 }
 
-fn edit_complaint(edit db: State, make_edit: fn(edit Complaint)) {
-  var saved = db.complaints.get("case") else panic("the sample has it")
+fn edit_complaint(edit db: State, id: Str, make_edit: fn(edit Complaint)) {
+  var saved = db.complaints.get(id) else panic("the sample has it")
   make_edit(edit saved)
-  put_complaint(edit db, "case", saved)
+  put_complaint(edit db, id, saved)
 }
 
 fn complaint_edit_breaks(person: Person, make_edit: fn(edit Complaint)) -> Text {
-  broken_by(person, db => edit_complaint(edit db, make_edit))
+  broken_by(person, db => edit_complaint(edit db, "case", make_edit))
 }
 
 test "a complaint stays as its own buyer wrote it" {
@@ -113,14 +119,16 @@ test "a complaint stays as its own buyer wrote it" {
 
 test "a buyer can only withdraw their complaint, and nobody else can" {
   expect complaint_edit_breaks(:basia, it => it.status = :withdrawn) == ""
-  expect complaint_edit_breaks(:basia, it => it.status = :ready).contains("only withdraw")
+  expect complaint_edit_breaks(:basia, it => it.status = :checking).contains("only withdraw")
   expect complaint_edit_breaks(each(:borys, :celina), it => it.status = :withdrawn)
     .contains("only withdraw")
 }
 
 test "every change to a complaint is in its history, which is never rewritten" {
-  withdrawn = Complaint { ..complaint_of(:basia), status: :withdrawn }
-  expect broken_by(:basia, db => db.complaints.put("case", withdrawn)).contains("in its history")
+  expect broken_by(:basia, db => {
+    _ = db.complaints.update("case", it => it.status = :withdrawn)
+  }).contains("in its history")
+
   expect broken_by(:celina, db => db.events.remove(("case", "0"))).contains("never rewritten")
 }
 
@@ -134,8 +142,58 @@ test "a buyer can't enter their own bid, and nobody dates one in the future" {
   expect complaint_edit_breaks(:celina, it => it.bid = bid_at(now + 1s)).contains("future")
 }
 
+fn add_notice(edit db: State) {
+  _ = db.lots.update("lot", it => it.notices.push(notice_at(now)))
+}
+
 test "a buyer who joins the staff still can't alter the timeline" {
-  expect broken_by(:basia, rank: Role.manager.rank(), db => add_lot(edit db, :basia))
+  rank = Role.manager.rank()
+  expect broken_by(:basia, rank: rank, db => add_notice(edit db)).contains("buyers can't alter")
+  expect broken_by(:borys, rank: rank, db => add_notice(edit db)) == ""
+
+  // Beata's complaint has no lot yet.
+  expect broken_by(:beata, rank: rank, db => add_lot(edit db, :beata))
     .contains("buyers can't alter")
-  expect broken_by(:borys, rank: Role.manager.rank(), db => add_lot(edit db, :borys)) == ""
+}
+
+fn uphold(edit db: State, id: Str) {
+  saved = db.complaints.get(id) else panic("the sample has it")
+  evidence = db.evidence_for(saved) else panic("it has a lot and a bid")
+  db.decisions.insert((id, 1), Decision {
+    outcome: :upheld,
+    reasons: "Yes.",
+    evidence,
+    stamp: stamp_of(:marta),
+  })
+
+  put_complaint(edit db, id, Complaint { ..saved, status: :upheld, decision_count: 1 })
+}
+
+test "only a manager decides, and never their own complaint" {
+  expect broken_by(:marta, db => uphold(edit db, "case")) == ""
+  expect broken_by(:celina, db => uphold(edit db, "case")).contains("only a manager decides")
+  expect broken_by(:basia, rank: Role.manager.rank(), db => uphold(edit db, "case")) != ""
+}
+
+test "a complaint is closed only by a decision, and reopened only by a manager" {
+  rule = "closed only by a decision"
+  expect complaint_edit_breaks(:marta, it => it.status = :upheld).contains(rule)
+  expect broken_by(:marta, db => edit_complaint(edit db, "closed", it => it.status = :rejected))
+    .contains(rule)
+  expect broken_by(:celina, db => edit_complaint(edit db, "closed", it => it.status = :checking))
+    .contains(rule)
+  expect broken_by(:marta, db => edit_complaint(edit db, "closed", it => it.status = :checking))
+    == ""
+}
+
+test "a decision is based on the timeline as it stood, and is never changed" {
+  expect broken_by(:marta, db => {
+    uphold(edit db, "case")
+    _ = db.decisions.update(("case", 1), it => it.evidence.told.maker = "Wojciech Kossak")
+  }).contains("as it stood")
+
+  expect broken_by(:marta, db => db.decisions.remove(("closed", 1))).contains("never changed")
+  expect broken_by(:marta, db => {
+    _ = db.decisions.update(("closed", 1), it => it.reasons = "No.")
+  }).contains("never changed")
 }

@@ -10,7 +10,7 @@ pub view History(events: List<ShownEvent>) {
         <li>
           <p><strong>{shown.by.name}</strong>" {summary(shown)}"</p>
           <small class="muted">{warsaw.minute_text(shown.by.at)}</small>
-          if shown.happening is :sent_back(words) {
+          if shown.happening is :sent_back(words) | :reopened(words) {
             <blockquote class="written">{words}</blockquote>
           }
         </li>
@@ -27,5 +27,7 @@ fn summary(shown: ShownEvent) -> Text {
     :bid_recorded(bid) => "entered the bid: {bid.channel.way}, {warsaw.exact_text(bid.at)}"
     :submitted => "checked the timeline, and sent it to a manager"
     :sent_back(_) => "sent it back to the clerks"
+    :decided(_, outcome) => "{outcome.name} the complaint"
+    :reopened(_) => "reopened the complaint"
   }
 }

@@ -14,6 +14,7 @@ pub data Complaint {
   filed_at: Moment,
   due: time.Date,  // the last day for an answer
   status: Status = :checking,
+  decision_count: Int = 0,
 
   // A clerk finds these in the house's records.
   lot_id: Text? = none,

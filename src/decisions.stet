@@ -1,0 +1,64 @@
+// A manager's decisions. A complaint has more than one if it has been reopened.
+import calls { Seen }
+import server/backend { Staff, Tx, User }
+import ../share/evidence { Evidence }
+import ../share/statement { Outcome }
+import ./access
+import ./account { Signature, signature }
+import ./docket { Docket }
+import ./history
+import ./rows/complaint { due_from }
+import ./rows/decision { Decision }
+import ./rows/stamp { Reason, Stamp }
+import ./state { State }
+
+pub data ShownDecision {
+  key number: Int,
+  outcome: Outcome,
+  reasons: Text,
+  evidence: Evidence,
+  by: Signature,
+}
+
+// Gives the oldest first.
+export query of(user: User, db: State, id: Text) -> List<ShownDecision> {
+  access.decisions(db, user, id).map(((number, saved)) => ShownDecision {
+    number,
+    outcome: saved.outcome,
+    reasons: saved.reasons,
+    evidence: saved.evidence,
+    by: signature(db, saved.stamp),
+  })
+}
+
+// The evidence that's kept is rebuilt here. What the browser sends is only compared with it.
+export mutation decide(
+  _staff: Staff,
+  edit db: State,
+  edit tx: Tx,
+  seen: Seen<Docket>,
+  outcome: Outcome,
+  reasons: Reason,
+) {
+  id = seen.value.id
+  var saved = docket.complaint_to(:decide, db, tx, seen)
+  evidence = db.evidence_for(saved) else panic("a complaint reaches a manager with a lot and a bid")
+  saved.decision_count += 1
+  saved.status = outcome.status()
+  stamp = Stamp { by: tx.user_id, at: tx.now }
+  db.decisions.insert((id, saved.decision_count), Decision { outcome, reasons, evidence, stamp })
+  history.save(edit db, edit tx, id, saved, :decided(saved.decision_count, outcome))
+}
+
+export mutation reopen(
+  _staff: Staff,
+  edit db: State,
+  edit tx: Tx,
+  seen: Seen<Docket>,
+  reason: Reason,
+) {
+  var saved = docket.complaint_to(:reopen, db, tx, seen)
+  saved.status = :checking
+  saved.due = due_from(tx.now)
+  history.save(edit db, edit tx, seen.value.id, saved, :reopened(reason))
+}
