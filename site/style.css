@@ -49,10 +49,17 @@ mark { background: light-dark(#fbecc4, #54421a); color: inherit; padding: .05em 
 .disputed { color: var(--primary-text) }
 .comparison td.told { background: color-mix(in oklab, var(--primary) 5%, transparent) }
 
+/* Decisions */
+.verdict { border-inline-start: 4px solid var(--destructive) }
+.verdict.upheld { border-inline-start-color: var(--success) }
+.verdict h2 { font-size: 1.5rem }
+.letter { max-width: 52rem }
+@media print { .on-screen, .me { display: none } }
+
 /* Forms */
 .choices { display: flex; flex-flow: row wrap; gap: .5rem; border: 0; padding: 0 }
 .choices label {
-  display: flex; flex: 1 1 8rem; align-items: center; gap: .5rem; padding: .6rem .75rem; cursor: pointer;
+  display: flex; flex: 1 1 7rem; align-items: center; gap: .5rem; padding: .6rem .75rem; cursor: pointer;
   border: 1px solid var(--border); border-radius: var(--radius);
 }
 .choices label:has(:checked) { border-color: var(--primary); background: var(--accent) }

@@ -6,6 +6,7 @@ import ./account_screen
 import ./case_screen
 import ./complain_screen
 import ./home_screen
+import ./letter_screen
 import ./lot_screen
 import ./lots_screen
 import ./people_screen

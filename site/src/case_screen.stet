@@ -3,9 +3,11 @@ import widgets/dialog
 import ../../share/warsaw
 import ../../src/case_file { CaseFile }
 import ../../src/complaints
+import ../../src/decisions
 import ../../src/history
 import ./cautions { cautions }
 import ./checklist { Checklist }
+import ./decided { Decided }
 import ./evidence_view { EvidenceView }
 import ./history_list { History }
 import ./layout { Shell }
@@ -14,6 +16,7 @@ import ./status_badge { StatusBadge }
 
 view CaseScreen(id: Text) at "/complaints/{id}" in Shell {
   live file = await Server.case_file.one(id)
+  live decided = await Server.decisions.of(id)
   live events = await Server.history.of(id)
   live heading = @file.lot
 
@@ -54,7 +57,10 @@ view CaseScreen(id: Text) at "/complaints/{id}" in Shell {
         }
         <EvidenceView shown={shown} found={@file.statement.found}/>
       }
-      <History events={@events}/>
+      if @file.docket.status.is_decided() and @decided.last() is some(latest) {
+        <Decided file={@file} latest={latest}/>
+      }
+      <History id={id} events={@events}/>
     </div>
     <aside class="sections">
       if @file.allowed.has(:send_back) { <Review file={@file}/> }

@@ -29,6 +29,9 @@ pub view Desk(listed: List<ListedComplaint>, edit tray: Tray) {
     <div><dt>"With the clerks"</dt><dd>{listed.count(it => it.status is :checking)}</dd></div>
     <div><dt>"With a manager"</dt><dd>{listed.count(it => it.status is :ready)}</dd></div>
     <div><dt>"Overdue"</dt><dd class.danger={@overdue > 0}>{@overdue}</dd></div>
+    <div>
+      <dt>"Timeline changed after a decision"</dt><dd>{listed.count(it => it.has_drifted)}</dd>
+    </div>
   </dl>
   <tabs.Tabs
     id="trays"
@@ -67,7 +70,10 @@ view TrayTable(tray: Tray, rows: List<ListedComplaint>) {
           <a class="row-link" href="/complaints/{row.id}">{row.lot.label()}</a>
           <small class="muted">{row.lot.sale}</small>
         </div>
-        "status" => <div class="row flags"><StatusBadge status={row.status}/></div>
+        "status" => <div class="row flags">
+          <StatusBadge status={row.status}/>
+          if row.has_drifted { <span class="badge warning">"Timeline changed"</span> }
+        </div>
         "filed_at" => "{warsaw.day_text(warsaw.day_of(row.filed_at))}"
         "due" => <DueDay row={row}/>
         else => "{@table.cell_text(row, field)}"

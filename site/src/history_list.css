@@ -2,6 +2,7 @@
 li { display: grid; grid-template-columns: minmax(0, 1fr) auto; gap: .3rem 1rem; margin: 0; overflow-wrap: anywhere }
 li > * { margin: 0 }
 
+a { justify-self: start }
 blockquote { grid-column: 1 / -1; padding: .7rem .9rem; border: 0; border-radius: var(--radius); background: var(--muted); color: inherit }
 
 @media (max-width: 40rem) {

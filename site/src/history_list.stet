@@ -2,7 +2,7 @@
 import ../../share/warsaw
 import ../../src/history { ShownEvent }
 
-pub view History(events: List<ShownEvent>) {
+pub view History(id: Text, events: List<ShownEvent>) {
   <section>
     <h2>"History"</h2>
     <ol class="history">
@@ -12,6 +12,9 @@ pub view History(events: List<ShownEvent>) {
           <small class="muted">{warsaw.minute_text(shown.by.at)}</small>
           if shown.happening is :sent_back(words) | :reopened(words) {
             <blockquote class="written">{words}</blockquote>
+          }
+          if shown.happening is :decided(number, _) {
+            <a href="/complaints/{id}/decisions/{number}">"Read decision {number}"</a>
           }
         </li>
       }

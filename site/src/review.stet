@@ -1,16 +1,44 @@
 // What the staff can do with a complaint that's waiting for a manager.
 import calls
+import ../../share/statement { Outcome }
 import ../../src/case_file { CaseFile }
 import ../../src/casework
+import ../../src/decisions
 import ./form_dialog { ReasonDialog }
+import ./layout { TextField }
 
+table choice_label(outcome: Outcome) -> Str {
+  :upheld   => "Uphold"
+  :rejected => "Reject"
+}
+
+// The form isn't in a dialog, so that the manager can read the evidence while they write.
 pub view Review(file: CaseFile) {
   live decision = calls.deciding_on(file.docket)
   var is_sending_back = false
 
-  <section class="card">
-    <h2>"Waiting for a manager"</h2>
-    <button on.click={@is_sending_back = true}>"Send back to the clerks"</button>
+  <section class="card review">
+    if file.allowed.has(:decide) {
+      <h2>"Your decision"</h2>
+      <form key={file.docket.id} on.submit={await Server.decisions.decide(@decision.seen, form)}>
+        <fieldset class="choices" name="outcome" aria-label="Outcome">
+          for outcome in Outcome.all key outcome {
+            <label>
+              <input type="radio" name="outcome" value={outcome.name} required/>
+              {choice_label(outcome)}
+            </label>
+          }
+        </fieldset>
+        <TextField label="Reasons, which the buyer will read" name="reasons" required/>
+        <small class="muted">
+          "The decision keeps the wording on this screen, and can't be edited."
+        </small>
+        <button class="primary">"Record the decision"</button>
+      </form>
+    } else {
+      <h2>"Waiting for a manager"</h2>
+    }
+    <button class="link" on.click={@is_sending_back = true}>"Send back to the clerks"</button>
   </section>
   if @is_sending_back {
     <ReasonDialog

@@ -1,0 +1,81 @@
+// Deciding through the page, and reading a decision.
+import test_tabs { css }
+import server/scenarios { becomes_true, wait }
+import ./casework { Case, ready_case, seen_by }
+import ./decisions { decide_as, manager_named }
+import ./main { play }
+import ./notices
+
+with scenarios, test_tabs
+
+test "a manager upholds a complaint, once, and the buyer reads why" {
+  play(() => {
+    Case { buyer, clerk, id, .. } = ready_case()
+    expect not clerk.open_tab("/complaints/{id}").is_visible("Record the decision")
+    tab = manager_named("marta").open_tab("/complaints/{id}")
+    tab.type("Reasons, which the buyer will read", "We will refund you.")
+    tab.click("Record the decision")
+    expect buyer.send(Server.decisions.of(id)).is_empty()
+
+    tab.click("Uphold")
+    tab.set_network(each(:ok, :lost_reply(1)))
+    tab.click("Record the decision")
+    wait(45s)
+    expect tab.is_visible("The complaint is upheld")
+      and buyer.send(Server.decisions.of(id)).size == 1
+
+    hers = buyer.open_tab("/complaints/{id}")
+    expect hers.is_visible("We will refund you.") and not hers.is_visible("Reopen")
+    hers.click("Open as a letter")
+    expect hers.is_visible("To basia, about the complaint of 1 Mar 2027")
+    expect hers.texts(css(".told mark")) == ["Studio"] and hers.count(css(".alert")) == 0
+  })
+}
+
+test "a manager whose screen changes while they write is stopped once, and keeps their words" {
+  play(() => {
+    Case { buyer, clerk, id, lot_id } = ready_case()
+    tab = manager_named("marta").open_tab("/complaints/{id}")
+    tab.click("Reject")
+    tab.type("Reasons, which the buyer will read", "You were told.")
+    clerk.send(Server.notices.strike(lot_id, 1, "It never went live"))
+    expect becomes_true(15s, () => tab.count(css(".told mark")) == 0)
+    tab.click("Record the decision")
+    expect tab.has_text(css("body"), "has changed since")
+      and buyer.send(Server.decisions.of(id)).is_empty()
+    expect tab.value("Reasons, which the buyer will read") == "You were told."
+
+    tab.click("Record the decision")
+    expect buyer.send(Server.decisions.of(id))[0].evidence.told.maker == "Wojciech Kossak"
+  })
+}
+
+test "a changed timeline is flagged, while the decision and its letter keep their wording" {
+  play(() => {
+    (Case { buyer, clerk, id, lot_id }, manager) = (ready_case(), manager_named("marta"))
+    decide_as(manager, id, :rejected)
+    clerk.send(Server.notices.strike(lot_id, 1, "It never went live"))
+    tab = manager.open_tab("/")
+    expect tab.texts(css(".stats dd")) == ["0", "0", "0", "1"]
+    tab.click("Closed (1)")
+    expect tab.texts(css(".flags .badge")) == ["Rejected", "Timeline changed"]
+    tab.click("Lot 14: Patrol in Winter")
+    expect tab.texts(css(".told mark")) == ["Studio"]
+    expect tab.texts(css(".drift del")) == ["Studio"]
+      and tab.texts(css(".drift ins")) == ["Wojciech Kossak"]
+    expect buyer.open_tab("/complaints/{id}").count(css(".drift")) == 0
+
+    tab.click("Reopen")
+    tab.type("Reason", "Our notice never went live.")
+    tab.click("Reopen it")
+    clerk.send(Server.casework.submit(seen_by(clerk, id)))
+    decide_as(manager, id, :upheld)
+
+    hers = buyer.open_tab("/complaints/{id}")
+    expect hers.is_visible("The complaint is upheld") and hers.count(css(".told mark")) == 0
+    hers.click("Read decision 1")
+    expect hers.is_visible("The complaint is rejected")
+      and hers.texts(css(".told mark")) == ["Studio"]
+    expect hers.is_visible("The complaint was reopened after this decision.")
+  })
+}
