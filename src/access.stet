@@ -9,6 +9,7 @@ import ./rows/complaint { Complaint }
 import ./rows/decision { Decision }
 import ./rows/event { Event }
 import ./rows/lot { Lot }
+import ./rows/note { Note }
 import ./state { State }
 
 pub fn is_staff(user: User) -> Bool { user.role >= Role.clerk.rank() }
@@ -59,7 +60,7 @@ pub fn part_of(user: User, saved: Complaint) -> Part {
 }
 
 // To prepare a complaint is to match its lot, enter its bid or send it to a manager.
-pub type Action = withdraw | prepare | send_back | decide | reopen
+pub type Action = withdraw | prepare | send_back | decide | reopen | note
 
 // The first row that matches wins.
 table part_refusal(part: Part, action: Action) -> Str? {
@@ -72,6 +73,7 @@ table part_refusal(part: Part, action: Action) -> Str? {
 }
 
 table status_refusal(status: Status, action: Action) -> Str? {
+  _                    | :note                 => none
   :withdrawn           | _                     => "This complaint has been withdrawn."
   :upheld or :rejected | :reopen               => none
   :upheld or :rejected | _                     => "This complaint has already been decided."
@@ -153,4 +155,23 @@ pub fn events(db: State, user: User, complaint_id: Str) -> List<(Text, Event)> {
     .under(complaint_id)
     .to_list()
     .filter_map(((key, stored)) => { (key.1, try open_event(user, stored)) })
+}
+
+// ## Private notes
+
+// A note's owner is the buyer whom it's about, who is the last person that may read it.
+pub fn open_note(user: User, stored: Private<Note>) -> Note? {
+  claim if result is not none { user.role >= Role.manager.rank() and stored.owner != user.id }
+
+  if user.role < Role.manager.rank() or stored.owner == user.id { return none }
+  stored.read(private_rows.read_as(stored.owner))
+}
+
+// Gives the oldest first.
+pub fn notes(db: State, user: User, complaint_id: Str) -> List<Note> {
+  if part_of(user, complaint(db, user, complaint_id)) is not :manager {
+    fail calls.forbidden("Only the managers who handle a complaint read its private notes.")
+  }
+
+  db.notes.all().under(complaint_id).values().filter_map(stored => open_note(user, stored))
 }

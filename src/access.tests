@@ -1,9 +1,18 @@
+import calls { Edit, Seen }
 import server/access_test { Customer }
-import server/scenarios { anonymous }
+import server/scenarios { TestClient, anonymous }
 import server/two_worlds
 import ./account { joined, signed_in }
+import ./casework { Case, TypedBid, enter_bid, ready_case, seen_by }
+import ./complaints { complaint_by }
+import ./decisions { manager_named }
+import ./docket { Docket }
+import ./lots { clerk_named }
 import ./main { play }
+import ./notes
+import ./notices
 import ./people { invited }
+import ./samples { about_maker, not_kossak, painting }
 
 // This fails if a user can see or change what's another's, or use what's only for staff. It finds
 // each export by itself.
@@ -21,6 +30,7 @@ test "only staff can tell what a member's email address is" with scenarios {
   set_time_limit(5m)
   two_worlds.run(play, worlds => {
     (admin, (bo, _)) = (signed_in("admin"), invited("bo"))
+    try_desk_calls([copy bo, anonymous()], "none", "none")
     _ = worlds.secretly_either(
       owner: admin,
       outsiders: [bo, anonymous()],
@@ -29,6 +39,72 @@ test "only staff can tell what a member's email address is" with scenarios {
     )
   })
 }
+
+test "a buyer can't tell that a manager has written a note" with scenarios {
+  set_time_limit(5m)
+  two_worlds.run(play, worlds => {
+    (Case { buyer, id, lot_id, .. }, manager) = (ready_case(), manager_named("marta"))
+    writing = Server.notes.add(id, "Ask the consignor")
+    _ = worlds.secretly(owner: manager, outsiders: [copy buyer], () => manager.post_call(writing))
+    try_desk_calls([buyer], id, lot_id)
+  })
+}
+
+// A clerk is sent far more than a buyer, so this scene is smaller.
+test "a clerk can't tell that a manager has written a note" with scenarios {
+  set_time_limit(5m)
+  two_worlds.run(play, worlds => {
+    (id, clerk, admin) = (complaint_by(joined("basia")), clerk_named("celina"), signed_in("admin"))
+    writing = Server.notes.add(id, "Ask the consignor")
+    _ = worlds.secretly(owner: admin, outsiders: [copy clerk], () => admin.post_call(writing))
+    try_desk_calls([clerk], id, "none")
+  })
+}
+
+test "one buyer can't tell that another has complained" with scenarios {
+  set_time_limit(5m)
+  two_worlds.run(play, worlds => {
+    (Case { buyer, id, lot_id, .. }, other) = (ready_case(), joined("borys"))
+    _ = worlds.secretly(
+      owner: other,
+      outsiders: [copy buyer, anonymous()],
+      () => other.post_call(Server.complaints.file(not_kossak())),
+    )
+
+    try_desk_calls([buyer, anonymous()], id, lot_id)
+  })
+}
+
+// two_worlds can't make up a time of day or a docket, so the scenes send these calls themselves.
+fn try_desk_calls(outsiders: [TestClient], id: Str, lot_id: Str) {
+  typed = about_maker("13:00", :online, "Circle")
+  bid: TypedBid? = TypedBid { placed: typed.given, channel: :online }
+  seen = Seen.of(Docket { id, status: :checking, decision_count: 0, lot_id: none, evidence: none })
+  for outsider in outsiders {
+    _ = outsider.post_call(Server.casework.submit(seen))
+    _ = outsider.post_call(Server.casework.send_back(seen, "Why not"))
+    _ = outsider.post_call(Server.decisions.decide(seen, :upheld, "Why not"))
+    _ = outsider.post_call(Server.decisions.reopen(seen, "Why not"))
+    _ = outsider.post_call(Server.notices.add(lot_id, typed))
+    _ = outsider.post_call(Server.casework.record_bid(id, lot_id, Edit.of(none, bid)))
+  }
+}
+
+// Takes a complaint all the way to a decision, so that every route has something to show.
+fn decide_one_for(name: Str, buyer: TestClient, manager: TestClient) {
+  var entry = painting(), said = not_kossak()
+  (entry.heading.title, entry.heading.number, said.story) =
+    ("Portrait of {name}", name, "I am {name}.")
+  (id, lot_id) = (buyer.send(Server.complaints.file(said)), manager.send(Server.lots.add(entry)))
+  manager.send(Server.notices.add(lot_id, about_maker("12:00", :online, "Studio of {name}")))
+  manager.send(Server.casework.match_lot(seen_by(manager, id), lot_id))
+  enter_bid(manager, id, "19:10", :online)
+  manager.send(Server.casework.submit(seen_by(manager, id)))
+  manager.send(Server.notes.add(id, "A note about {name}"))
+  manager.send(Server.decisions.decide(seen_by(manager, id), :upheld, "Sorry, {name}."))
+}
+
+const only_for_managers = "/_calls/notes/* /_calls/decisions/* except /_calls/decisions/of"
 
 // List what a lower role may use after `except`, so that a route that's added later is refused too.
 const only_for_admins = """
@@ -43,14 +119,19 @@ fn set_up_users(name: Str) -> Customer {
   expect signed_out.post("/_calls/sign_out", "").status() == 204
   ((clerk, _), (leaver, leaver_id)) =
     (invited("clerk-{name}", :clerk), invited("left-{name}", :clerk))
+  decide_one_for(name, user, admin)
   Customer {
     people: [user],
     staff: [copy admin, copy clerk],  // They may see every user's data.
     staff_only: [
       "/_calls/people/*", "/_calls/lots/*", "/_calls/notices/*", "/_calls/casework/*",
-      "/_calls/decisions/decide", "/_calls/decisions/reopen",
+      "/_calls/decisions/decide", "/_calls/decisions/reopen", "/_calls/notes/*",
     ],
-    refused: [(signed_out, "/_calls/account/me"), (clerk, only_for_admins)],
+    refused: [
+      (signed_out, "/_calls/account/me"),
+      (copy clerk, only_for_admins),
+      (clerk, only_for_managers),
+    ],
     leavers: [(leaver, admin.new_call(Server.people.set_disabled(leaver_id, true)))],
   }
 }

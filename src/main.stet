@@ -17,8 +17,8 @@ import ./people
 import ./routes
 import ./state { database }
 
-// Only this function can look inside a private row, and its claim says for whom.
-claim never uses private_rows.read_as except [access.open_event]
+// Only these functions can look inside a private row, and their claims say for whom.
+claim never uses private_rows.read_as except [access.open_event, access.open_note]
 
 fn main() {
   system.private_file_modes()  // so that this machine's other users can't read what it saves

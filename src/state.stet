@@ -12,6 +12,7 @@ import ./rows/complaint { Complaint, ComplaintIndexes, any_lot }
 import ./rows/decision { Decision }
 import ./rows/event { Event }
 import ./rows/lot { Lot, LotIndexes }
+import ./rows/note { Note }
 
 // A form shows the message that follows each `where`.
 pub type UserName = Text
@@ -26,8 +27,9 @@ pub type State {
   // By the complaint's id and their number, from 1.
   pub decisions: store.Table<(Text, Int), Decision> = store.Table(),
 
-  // By the complaint's id and their own. They hold what the buyer and the desk wrote to each other.
+  // By the complaint's id and their own. These would hurt most to leak, so they're private.
   pub events: store.Table<(Text, Text), Private<Event>> = store.Table(),
+  pub notes: store.Table<(Text, Text), Private<Note>> = store.Table(),
 }
 
 pub State is store.Tables
@@ -81,7 +83,7 @@ pub State is saved_state.Stored {
   // nothing is saved.
   fn rules(before: State, after: State, edit tx: saved_state.Tx) {
     // A new table won't compile until it's listed here, so that it gets a rule.
-    State { names, lots, complaints, decisions, events } = after
+    State { names, lots, complaints, decisions, events, notes } = after
     is_staff = tx.role >= Role.clerk.rank()
 
     only_own_name = names.all_changes(before.names, (member_id, _, _) => member_id == tx.user_id)
@@ -179,6 +181,16 @@ pub State is saved_state.Stored {
     })
 
     tx.guard_rule("a decision is based on the timeline as it stood", on_the_timeline)
+
+    managers_notes = notes.all_changes(before.notes, (key, old_note, new_note) => {
+      is_manager
+        and old_note is none
+        and new_note is some(added)
+        and added.owner != tx.user_id
+        and complaints.get(key.0)?.buyer_id == added.owner
+    })
+
+    tx.guard_rule("only a manager adds a private note, and none is changed", managers_notes)
 
     is_recorded = complaints.all_changes(before.complaints, (id, _, _) => {
       events.count_under(id) > before.events.count_under(id)

@@ -197,3 +197,13 @@ test "a decision is based on the timeline as it stood, and is never changed" {
     _ = db.decisions.update(("closed", 1), it => it.reasons = "No.")
   }).contains("never changed")
 }
+
+fn add_note(edit db: State, about: Person) {
+  db.notes.insert(("case", "1"), Private(about.name, Note { text: "Hm.", stamp: stamp_of(:marta) }))
+}
+
+test "only a manager adds a private note, and it's filed under the complaint's buyer" {
+  expect broken_by(:marta, db => add_note(edit db, :basia)) == ""
+  expect broken_by(:marta, db => add_note(edit db, :borys)).contains("private note")
+  expect broken_by(each(:celina, :basia), db => add_note(edit db, :basia)).contains("private note")
+}

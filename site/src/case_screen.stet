@@ -11,6 +11,7 @@ import ./decided { Decided }
 import ./evidence_view { EvidenceView }
 import ./history_list { History }
 import ./layout { Shell }
+import ./private_notes { PrivateNotes }
 import ./review { Review }
 import ./status_badge { StatusBadge }
 
@@ -65,6 +66,7 @@ view CaseScreen(id: Text) at "/complaints/{id}" in Shell {
     <aside class="sections">
       if @file.allowed.has(:send_back) { <Review file={@file}/> }
       <StatementCard file={@file}/>
+      if @file.allowed.has(:note) { <PrivateNotes id={id}/> }
     </aside>
   </div>
 }
