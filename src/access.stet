@@ -60,10 +60,11 @@ pub fn part_of(user: User, saved: Complaint) -> Part {
 }
 
 // To prepare a complaint is to match its lot, enter its bid or send it to a manager.
-pub type Action = withdraw | prepare | send_back | decide | reopen | note
+pub type Action = write | withdraw | prepare | send_back | decide | reopen | note
 
 // The first row that matches wins.
 table part_refusal(part: Part, action: Action) -> Str? {
+  _        | :write                 => none
   :buyer   | :withdraw              => none
   :buyer   | _                      => "You can't do that to your own complaint."
   _        | :withdraw              => "Only its buyer can withdraw a complaint."
@@ -73,7 +74,7 @@ table part_refusal(part: Part, action: Action) -> Str? {
 }
 
 table status_refusal(status: Status, action: Action) -> Str? {
-  _                    | :note                 => none
+  _                    | :write or :note       => none
   :withdrawn           | _                     => "This complaint has been withdrawn."
   :upheld or :rejected | :reopen               => none
   :upheld or :rejected | _                     => "This complaint has already been decided."

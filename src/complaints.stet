@@ -9,6 +9,7 @@ import ../share/warsaw
 import ./access
 import ./account
 import ./history
+import ./messages
 import ./rows/complaint { Complaint, due_from }
 import ./state { State }
 
@@ -55,6 +56,7 @@ pub data ListedComplaint {
   due: time.Date,
   is_overdue: Bool,
   has_drifted: Bool,
+  awaits_reply: Bool,
 }
 
 pub ListedComplaint is fields.Fields
@@ -71,6 +73,7 @@ export query list(user: User, now: Now, db: State) -> List<ListedComplaint> {
     filed_at: saved.filed_at,
     due: saved.due,
     is_overdue: saved.is_overdue(now),
+    awaits_reply: messages.awaits_reply(db, user, id, saved),
     has_drifted: has_drifted(db, id, saved),
   })
 }

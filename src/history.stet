@@ -11,8 +11,12 @@ import ./state { State }
 // Saves a complaint, with the line of history that says what has happened to it.
 pub fn save(edit db: State, edit tx: Tx, id: Str, saved: Complaint, happening: Happening) {
   db.complaints.put(id, saved)
+  add(edit db, edit tx, id, saved, happening)
+}
+
+pub fn add(edit db: State, edit tx: Tx, id: Str, about: Complaint, happening: Happening) {
   added = Event { stamp: Stamp { by: tx.user_id, at: tx.now }, happening }
-  db.events.insert((id, tx.new_id()), Private(saved.buyer_id, added))
+  db.events.insert((id, tx.new_id()), Private(about.buyer_id, added))
 }
 
 pub data ShownEvent { key id: Text, by: Signature, is_buyers: Bool, happening: Happening }

@@ -9,6 +9,7 @@ import ./complaints
 import ./decisions
 import ./history
 import ./lots
+import ./messages
 import ./notes
 import ./notices
 import ./people
@@ -30,6 +31,7 @@ pub fn add(edit router: backend.Router) {
   decisions.add_routes(edit router)
   history.add_routes(edit router)
   lots.add_routes(edit router)
+  messages.add_routes(edit router)
   notes.add_routes(edit router)
   notices.add_routes(edit router)
   people.add_routes(edit router)

@@ -197,6 +197,12 @@ pub State is saved_state.Stored {
     })
 
     tx.guard_rule("every change to a complaint is in its history", is_recorded)
+    is_own_history = events.all_changes(before.events, (key, _, new_event) => {
+      added = new_event else return true
+      complaints.get(key.0)?.buyer_id == added.owner and (is_staff or added.owner == tx.user_id)
+    })
+
+    tx.guard_rule("only its buyer and the staff add to a complaint's history", is_own_history)
     tx.guard_rule("a history is never rewritten", events.all_old_rows(before.events, _ => false))
   }
 }

@@ -207,3 +207,16 @@ test "only a manager adds a private note, and it's filed under the complaint's b
   expect broken_by(:marta, db => add_note(edit db, :borys)).contains("private note")
   expect broken_by(each(:celina, :basia), db => add_note(edit db, :basia)).contains("private note")
 }
+
+fn add_line(edit db: State, owner: Person) {
+  db.events.insert(("case", "new"), Private(owner.name, Event {
+    stamp: stamp_of(owner),
+    happening: :wrote("Hi"),
+  }))
+}
+
+test "only its buyer and the staff add to a complaint's history" {
+  expect broken_by(each(:basia, :celina), db => add_line(edit db, :basia)) == ""
+  expect broken_by(:borys, db => add_line(edit db, each(:basia, :borys)))
+    .contains("only its buyer and the staff")
+}

@@ -61,7 +61,7 @@ view CaseScreen(id: Text) at "/complaints/{id}" in Shell {
       if @file.docket.status.is_decided() and @decided.last() is some(latest) {
         <Decided file={@file} latest={latest}/>
       }
-      <History id={id} events={@events}/>
+      <History file={@file} events={@events}/>
     </div>
     <aside class="sections">
       if @file.allowed.has(:send_back) { <Review file={@file}/> }

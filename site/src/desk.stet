@@ -14,7 +14,7 @@ pub table Tray | label: Str | order: Str  | if_empty: Str {
 
 fn Tray.holds(self, complaint: ListedComplaint) -> Bool {
   match self {
-    :to_do => complaint.status.is_open()
+    :to_do => complaint.status.is_open() or complaint.awaits_reply
     :closed => not complaint.status.is_open()
     :everything => true
   }
@@ -72,6 +72,7 @@ view TrayTable(tray: Tray, rows: List<ListedComplaint>) {
         </div>
         "status" => <div class="row flags">
           <StatusBadge status={row.status}/>
+          if row.awaits_reply { <span class="badge primary">"Buyer wrote"</span> }
           if row.has_drifted { <span class="badge warning">"Timeline changed"</span> }
         </div>
         "filed_at" => "{warsaw.day_text(warsaw.day_of(row.filed_at))}"

@@ -1,24 +1,31 @@
 // What has happened to a complaint, oldest first.
 import ../../share/warsaw
+import ../../src/case_file { CaseFile }
 import ../../src/history { ShownEvent }
+import ./message_form { MessageForm }
 
-pub view History(id: Text, events: List<ShownEvent>) {
+pub view History(file: CaseFile, events: List<ShownEvent>) {
   <section>
-    <h2>"History"</h2>
+    <h2>"History and messages"</h2>
     <ol class="history">
       for shown in events {
-        <li>
+        <li class.buyers={shown.is_buyers}>
           <p><strong>{shown.by.name}</strong>" {summary(shown)}"</p>
           <small class="muted">{warsaw.minute_text(shown.by.at)}</small>
-          if shown.happening is :sent_back(words) | :reopened(words) {
-            <blockquote class="written">{words}</blockquote>
-          }
-          if shown.happening is :decided(number, _) {
-            <a href="/complaints/{id}/decisions/{number}">"Read decision {number}"</a>
+          match shown.happening {
+            :wrote(text) => <blockquote class="written">{text}</blockquote>
+            :sent_back(reason) | :reopened(reason) => <blockquote class="written">
+              {reason}
+            </blockquote>
+            :decided(number, _) => <a href="/complaints/{file.docket.id}/decisions/{number}">
+              "Read decision {number}"
+            </a>
+            else => {}
           }
         </li>
       }
     </ol>
+    <MessageForm file={file}/>
   </section>
 }
 
@@ -29,8 +36,9 @@ fn summary(shown: ShownEvent) -> Text {
     :matched(heading) => "matched it to {heading.label()}, of {heading.sale}"
     :bid_recorded(bid) => "entered the bid: {bid.channel.way}, {warsaw.exact_text(bid.at)}"
     :submitted => "checked the timeline, and sent it to a manager"
-    :sent_back(_) => "sent it back to the clerks"
+    :sent_back(_) => "sent it back to the clerks, with a reason for the staff"
     :decided(_, outcome) => "{outcome.name} the complaint"
     :reopened(_) => "reopened the complaint"
+    :wrote(_) => "wrote"
   }
 }

@@ -4,6 +4,9 @@ import ../../share/statement { Outcome }
 import ../../share/told { Bid }
 import ./stamp { Reason, Stamp }
 
+pub type Message = Text
+  where not it.is_blank() and it.char_count() <= 4_000, "Write a message of up to 4,000 characters."
+
 pub type Happening =
   | filed
   | withdrawn
@@ -13,10 +16,16 @@ pub type Happening =
   | sent_back(Reason)
   | decided(number: Int, outcome: Outcome)
   | reopened(Reason)
+  | wrote(Message)
 
 // The clerks' working may be wrong or unfinished, so the buyer isn't shown it.
 pub fn Happening.is_for_staff(self) -> Bool {
   self is :matched(_) | :bid_recorded(_) | :sent_back(_)
+}
+
+// Whether this is addressed to the other side: by the buyer to the desk, or by the desk to them.
+pub fn Happening.is_correspondence(self) -> Bool {
+  self is :wrote(_) | :decided(_, _) | :reopened(_)
 }
 
 pub data Event { stamp: Stamp, happening: Happening }

@@ -1,0 +1,34 @@
+// What the buyer and the desk write to each other, as lines of a complaint's history.
+import calls
+import server/backend { Tx, User }
+import ./access
+import ./history
+import ./rows/complaint { Complaint }
+import ./rows/event { Message }
+import ./state { State }
+
+// Anyone can join, so this keeps a stranger from filling the server through one complaint.
+const max_lines_from_buyer = 100
+
+export mutation send(user: User, edit db: State, edit tx: Tx, id: Text, text: Message) {
+  about = complaint_to_write_in(user, db, tx, id)
+  history.add(edit db, edit tx, id, about, :wrote(text))
+}
+
+pub fn complaint_to_write_in(user: User, db: State, tx: Tx, id: Str) -> Complaint {
+  about = access.complaint_to(:write, db, tx, id)
+  own_lines = access.events(db, user, id).count(((_, line)) => line.stamp.by == user.id)
+  if about.buyer_id == user.id and own_lines >= max_lines_from_buyer {
+    fail calls.invalid("This complaint can't take any more messages or files. Please call us.")
+  }
+
+  about
+}
+
+// Whether the buyer has written since the desk last wrote to them, or decided.
+pub fn awaits_reply(db: State, user: User, id: Str, about: Complaint) -> Bool {
+  (_, last) = access.events(db, user, id)
+      .last_where(((_, line)) => line.happening.is_correspondence())
+    else return false
+  last.stamp.by == about.buyer_id
+}
