@@ -54,7 +54,7 @@ mark { background: light-dark(#fbecc4, #54421a); color: inherit; padding: .05em 
 .verdict.upheld { border-inline-start-color: var(--success) }
 .verdict h2 { font-size: 1.5rem }
 .letter { max-width: 52rem }
-@media print { .on-screen, .me { display: none } }
+@media print { .on-screen, .me, .composer { display: none } }
 
 /* Forms */
 .choices { display: flex; flex-flow: row wrap; gap: .5rem; border: 0; padding: 0 }

@@ -2,6 +2,7 @@
 // test the user themselves.
 import calls
 import server/backend { Staff, Tx, User }
+import server/backend_uploads { SavedFile }
 import server/private_rows { Private }
 import ../share/statement { Status }
 import ./roles { Role }
@@ -156,6 +157,12 @@ pub fn events(db: State, user: User, complaint_id: Str) -> List<(Text, Event)> {
     .under(complaint_id)
     .to_list()
     .filter_map(((key, stored)) => { (key.1, try open_event(user, stored)) })
+}
+
+pub fn file(db: State, user: User, complaint_id: Str, event_id: Str) -> SavedFile {
+  missing = calls.not_found("There's no such file.")
+  stored = db.events.get((complaint_id, event_id)) else fail missing
+  open_event(user, stored)?.file else fail missing
 }
 
 // ## Private notes

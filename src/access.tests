@@ -7,6 +7,7 @@ import ./casework { Case, TypedBid, enter_bid, ready_case, seen_by }
 import ./complaints { complaint_by }
 import ./decisions { manager_named }
 import ./docket { Docket }
+import ./files { attaching }
 import ./lots { clerk_named }
 import ./main { play }
 import ./notes
@@ -30,7 +31,7 @@ test "only staff can tell what a member's email address is" with scenarios {
   set_time_limit(5m)
   two_worlds.run(play, worlds => {
     (admin, (bo, _)) = (signed_in("admin"), invited("bo"))
-    try_desk_calls([copy bo, anonymous()], "none", "none")
+    try_hard_calls([copy bo, anonymous()], "none", "none")
     _ = worlds.secretly_either(
       owner: admin,
       outsiders: [bo, anonymous()],
@@ -46,7 +47,7 @@ test "a buyer can't tell that a manager has written a note" with scenarios {
     (Case { buyer, id, lot_id, .. }, manager) = (ready_case(), manager_named("marta"))
     writing = Server.notes.add(id, "Ask the consignor")
     _ = worlds.secretly(owner: manager, outsiders: [copy buyer], () => manager.post_call(writing))
-    try_desk_calls([buyer], id, lot_id)
+    try_hard_calls([buyer], id, lot_id)
   })
 }
 
@@ -57,7 +58,7 @@ test "a clerk can't tell that a manager has written a note" with scenarios {
     (id, clerk, admin) = (complaint_by(joined("basia")), clerk_named("celina"), signed_in("admin"))
     writing = Server.notes.add(id, "Ask the consignor")
     _ = worlds.secretly(owner: admin, outsiders: [copy clerk], () => admin.post_call(writing))
-    try_desk_calls([clerk], id, "none")
+    try_hard_calls([clerk], id, "none")
   })
 }
 
@@ -71,16 +72,18 @@ test "one buyer can't tell that another has complained" with scenarios {
       () => other.post_call(Server.complaints.file(not_kossak())),
     )
 
-    try_desk_calls([buyer, anonymous()], id, lot_id)
+    try_hard_calls([buyer, anonymous()], id, lot_id)
   })
 }
 
-// two_worlds can't make up a time of day or a docket, so the scenes send these calls themselves.
-fn try_desk_calls(outsiders: [TestClient], id: Str, lot_id: Str) {
+// two_worlds can't make up a file, a time of day or a docket, so the scenes send these calls
+// themselves.
+fn try_hard_calls(outsiders: [TestClient], id: Str, lot_id: Str) {
   typed = about_maker("13:00", :online, "Circle")
   bid: TypedBid? = TypedBid { placed: typed.given, channel: :online }
   seen = Seen.of(Docket { id, status: :checking, decision_count: 0, lot_id: none, evidence: none })
   for outsider in outsiders {
+    _ = outsider.post_call(attaching(id))
     _ = outsider.post_call(Server.casework.submit(seen))
     _ = outsider.post_call(Server.casework.send_back(seen, "Why not"))
     _ = outsider.post_call(Server.decisions.decide(seen, :upheld, "Why not"))
@@ -96,6 +99,7 @@ fn decide_one_for(name: Str, buyer: TestClient, manager: TestClient) {
   (entry.heading.title, entry.heading.number, said.story) =
     ("Portrait of {name}", name, "I am {name}.")
   (id, lot_id) = (buyer.send(Server.complaints.file(said)), manager.send(Server.lots.add(entry)))
+  buyer.send(attaching(id, "%PDF-1.4\nA report for {name}"))
   manager.send(Server.notices.add(lot_id, about_maker("12:00", :online, "Studio of {name}")))
   manager.send(Server.casework.match_lot(seen_by(manager, id), lot_id))
   enter_bid(manager, id, "19:10", :online)

@@ -1,5 +1,6 @@
 // A complaint's history.
 import server/backend { Tx, User }
+import server/backend_uploads { SavedFile }
 import server/private_rows { Private }
 import ./access
 import ./account { Signature, signature }
@@ -14,8 +15,15 @@ pub fn save(edit db: State, edit tx: Tx, id: Str, saved: Complaint, happening: H
   add(edit db, edit tx, id, saved, happening)
 }
 
-pub fn add(edit db: State, edit tx: Tx, id: Str, about: Complaint, happening: Happening) {
-  added = Event { stamp: Stamp { by: tx.user_id, at: tx.now }, happening }
+pub fn add(
+  edit db: State,
+  edit tx: Tx,
+  id: Str,
+  about: Complaint,
+  happening: Happening,
+  file: SavedFile? = none,
+) {
+  added = Event { stamp: Stamp { by: tx.user_id, at: tx.now }, happening, file }
   db.events.insert((id, tx.new_id()), Private(about.buyer_id, added))
 }
 

@@ -1,12 +1,14 @@
 // The server's routes.
 import server/backend
 import server/http
+import server/verbs { Verbs }
 import ./account
 import ./account_mail
 import ./case_file
 import ./casework
 import ./complaints
 import ./decisions
+import ./files
 import ./history
 import ./lots
 import ./messages
@@ -29,6 +31,7 @@ pub fn add(edit router: backend.Router) {
   casework.add_routes(edit router)
   complaints.add_routes(edit router)
   decisions.add_routes(edit router)
+  files.add_routes(edit router)
   history.add_routes(edit router)
   lots.add_routes(edit router)
   messages.add_routes(edit router)
@@ -36,6 +39,7 @@ pub fn add(edit router: backend.Router) {
   notices.add_routes(edit router)
   people.add_routes(edit router)
   reset.add_routes(edit router)
+  router.stream("GET /files/:id/:event_id", files.send)
   backend.add_sign_out(edit router, database)
   router.background(() => account_mail.send_codes(database))
   router.background(() => account_mail.send_links(database))

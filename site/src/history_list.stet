@@ -20,6 +20,16 @@ pub view History(file: CaseFile, events: List<ShownEvent>) {
             :decided(number, _) => <a href="/complaints/{file.docket.id}/decisions/{number}">
               "Read decision {number}"
             </a>
+            :attached(name, is_picture) => <a
+              href="/files/{file.docket.id}/{shown.id}"
+              target="_blank"
+            >
+              if is_picture {
+                <img src="/files/{file.docket.id}/{shown.id}" alt={name} loading="lazy"/>
+              } else {
+                "{name}"
+              }
+            </a>
             else => {}
           }
         </li>
@@ -40,5 +50,6 @@ fn summary(shown: ShownEvent) -> Text {
     :decided(_, outcome) => "{outcome.name} the complaint"
     :reopened(_) => "reopened the complaint"
     :wrote(_) => "wrote"
+    :attached(_, _) => "attached a file"
   }
 }

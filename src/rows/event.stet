@@ -1,4 +1,5 @@
 // One line of a complaint's history.
+import server/backend_uploads { SavedFile }
 import ../../share/catalog { Heading }
 import ../../share/statement { Outcome }
 import ../../share/told { Bid }
@@ -17,6 +18,7 @@ pub type Happening =
   | decided(number: Int, outcome: Outcome)
   | reopened(Reason)
   | wrote(Message)
+  | attached(name: Text, is_picture: Bool)
 
 // The clerks' working may be wrong or unfinished, so the buyer isn't shown it.
 pub fn Happening.is_for_staff(self) -> Bool {
@@ -25,7 +27,7 @@ pub fn Happening.is_for_staff(self) -> Bool {
 
 // Whether this is addressed to the other side: by the buyer to the desk, or by the desk to them.
 pub fn Happening.is_correspondence(self) -> Bool {
-  self is :wrote(_) | :decided(_, _) | :reopened(_)
+  self is :wrote(_) | :attached(_, _) | :decided(_, _) | :reopened(_)
 }
 
-pub data Event { stamp: Stamp, happening: Happening }
+pub data Event { stamp: Stamp, happening: Happening, file: SavedFile? = none }

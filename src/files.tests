@@ -1,0 +1,50 @@
+import calls { ExportCall }
+import test_tabs { css }
+import server/scenarios { anonymous, becomes_true }
+import ./account { joined }
+import ./complaints { complaint_by }
+import ./lots { clerk_named }
+import ./main { play }
+
+with scenarios
+
+const report = "%PDF-1.4\nNot by Kossak."
+
+pub fn attaching(id: Str, contents: Str = report) -> ExportCall<()> {
+  upload: Upload<10_000_000> = Upload {
+    client_file_name: "report.pdf",
+    client_content_type: "application/pdf",
+    bytes: contents.bytes,
+  }
+
+  Server.files.attach(id, upload)
+}
+
+test "a buyer attaches a report, which only they and the staff can fetch" with test_tabs {
+  play(() => {
+    (buyer, stranger) = (joined("basia"), joined("borys"))
+    id = complaint_by(buyer)
+    tab = buyer.open_tab("/complaints/{id}")
+    tab.add_file("report.pdf", "application/pdf", report.bytes)
+    tab.drop_files(css(".composer"), ["report.pdf"])
+    expect becomes_true(15s, () => tab.count(css(".history a")) == 1)
+
+    address = tab.attribute("report.pdf", "href") else panic("it's a link")
+    for reader in [buyer, clerk_named("celina")] {
+      expect reader.get(address).contains("Not by Kossak.")
+    }
+
+    expect stranger.get(address).status() == 404 and anonymous().get(address).status() == 401
+    expect stranger.get(address.replace(id, complaint_by(stranger))).status() == 404
+  })
+}
+
+test "a file is refused from a stranger, or if it only claims to be a PDF" {
+  play(() => {
+    buyer = joined("basia")
+    id = complaint_by(buyer)
+    expect joined("borys").send(attaching(id)) fails e and e.kind is :not_found
+    expect buyer.send(attaching(id, "<script>alert(1)</script>")) fails e
+      and e.message.contains("or a PDF")
+  })
+}
