@@ -4,6 +4,7 @@ import server/backend_uploads { SavedFile }
 import server/private_rows { Private }
 import ./access
 import ./account { Signature, signature }
+import ./news_mail
 import ./rows/complaint { Complaint }
 import ./rows/event { Event, Happening }
 import ./rows/stamp { Stamp }
@@ -25,6 +26,9 @@ pub fn add(
 ) {
   added = Event { stamp: Stamp { by: tx.user_id, at: tx.now }, happening, file }
   db.events.insert((id, tx.new_id()), Private(about.buyer_id, added))
+  if happening.is_correspondence() and tx.user_id != about.buyer_id {
+    news_mail.queue(edit tx, about.buyer_id, id)
+  }
 }
 
 pub data ShownEvent { key id: Text, by: Signature, is_buyers: Bool, happening: Happening }

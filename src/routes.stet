@@ -12,6 +12,7 @@ import ./files
 import ./history
 import ./lots
 import ./messages
+import ./news_mail
 import ./notes
 import ./notices
 import ./people
@@ -43,6 +44,7 @@ pub fn add(edit router: backend.Router) {
   backend.add_sign_out(edit router, database)
   router.background(() => account_mail.send_codes(database))
   router.background(() => account_mail.send_links(database))
+  router.background(() => news_mail.send_all())
 }
 
 // Says who sent each request.
