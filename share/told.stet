@@ -23,7 +23,7 @@ spec fn wins(notices: [Notice], winner: Int, bid: Bid, detail: Detail) -> Bool {
 }
 
 // Whether `phrase` is what the rule gives for this detail.
-spec fn was_told(
+pub spec fn was_told(
   phrase: Str,
   catalog: Wording,
   notices: [Notice],

@@ -35,7 +35,8 @@ export mutation file(user: User, edit db: State, edit tx: Tx, statement: Stateme
 
   id = tx.new_id()
   filed = Complaint { buyer_id: tx.user_id, statement, filed_at: tx.now, due: due_from(tx.now) }
-  history.save(edit db, edit tx, id, filed, :filed)
+  db.complaints.insert(id, filed)
+  history.add(edit db, edit tx, id, filed, :filed)
   id
 }
 

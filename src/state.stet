@@ -5,7 +5,7 @@ import server/members
 import server/private_rows { Private }
 import server/saved_state
 import server/store
-import ../share/catalog { Heading }
+import ../share/catalog { Detail, Heading }
 import ../share/evidence { Evidence }
 import ../share/told
 import ./roles { Role }
@@ -14,6 +14,9 @@ import ./rows/decision { Decision }
 import ./rows/event { Event }
 import ./rows/lot { Lot, LotIndexes }
 import ./rows/note { Note }
+import ./rules/complaint_rules
+import ./rules/decision_rules
+import ./rules/timeline_rules
 
 // A form shows the message that follows each `where`.
 pub type UserName = Text
@@ -38,6 +41,27 @@ pub State is store.Tables
 // Rebuilds what the buyer had been told, from the timeline as it is now. It's none until a clerk
 // has found the lot and the bid.
 pub fn State.evidence_for(self, saved: Complaint) -> Evidence? {
+  // The rule about decisions calls this as the code does, so only these would notice a slip in it.
+  claim (result is not none)
+    == (saved.bid is not none and saved.lot_id is some(id) and @lots.row(id) is not none)
+  claim if result is some(rebuilt) and saved.lot_id is some(id) and @lots.row(id) is some(on_file) {
+    rebuilt.entry == on_file.entry
+      and rebuilt.notices == on_file.standing_notices()
+      and saved.bid?.bid == rebuilt.bid
+  }
+
+  claim if result is some(rebuilt) {
+    every detail: Detail {
+      told.was_told(
+        rebuilt.told.of(detail),
+        rebuilt.entry.wording,
+        rebuilt.notices,
+        rebuilt.bid,
+        detail,
+      )
+    }
+  }
+
   recorded = try saved.bid
   matched = try @lots.get(try saved.lot_id)
   notices = matched.standing_notices()
@@ -85,129 +109,97 @@ pub State is saved_state.Stored {
   staff_role = Role.clerk.rank()  // The lowest rank for an export that takes `Staff`.
 
   // This runs after every change, whichever mutation, job or sign-up made it. If a rule is broken,
-  // nothing is saved.
+  // nothing is saved. `stet prove` shows that no change can break one that has a `proved require`.
   fn rules(before: State, after: State, edit tx: saved_state.Tx) {
-    // A new table won't compile until it's listed here, so that it gets a rule.
-    State { names, lots, complaints, decisions, events, notes } = after
-    is_staff = tx.role >= Role.clerk.rank()
+    // A new table won't compile until it's listed here, as a reminder to give it a rule.
+    State { names, lots: _, complaints: _, decisions: _, events: _, notes: _ } = after
 
     only_own_name = names.all_changes(before.names, (member_id, _, _) => member_id == tx.user_id)
-    tx.guard_rule("only staff can set someone else's name", only_own_name or is_staff)
-
-    by_staff =
-      lots.all_changes(before.lots, (id, _, _) => is_staff and not before.has_stake(tx.user_id, id))
-    tx.guard_rule("buyers can't alter a timeline", by_staff)
-
-    only_grows = lots.all_changes(before.lots, (_, old_lot, new_lot) => {
-      was = old_lot else return true
-      new_lot is some(saved) and saved.keeps_notices_of(was) and saved.keeps_entries_of(was)
-    })
-
-    tx.guard_rule("nothing vanishes from a timeline", only_grows)
-
-    notices_are_past = lots.all_changes(before.lots, (_, old_lot, new_lot) => {
-      saved = new_lot else return true
-      every i in (old_lot?.notices.size else 0)..saved.notices.size {
-        saved.notices[i].notice.at <= tx.now
-      }
-    })
-
-    tx.guard_rule("no notice is dated in the future", notices_are_past)
-
-    in_own_words = complaints.all_changes(before.complaints, (_, old_complaint, new_complaint) => {
-      saved = new_complaint else return false
-      was = old_complaint
-        else return saved.buyer_id == tx.user_id
-          and saved.status is :checking
-          and saved.lot_id is none
-          and saved.bid is none
-
-      saved.buyer_id == was.buyer_id
-        and saved.statement == was.statement
-        and saved.filed_at == was.filed_at
-    })
-
-    tx.guard_rule("a complaint stays as its own buyer wrote it", in_own_words)
-
-    buyer_withdraws = complaints.all_changes(
-      before.complaints,
-      (_, old_complaint, new_complaint) => {
-        (some(was), some(saved)) = (old_complaint, new_complaint) else return true
-        if was.buyer_id != tx.user_id {
-          return is_staff and (saved.status is :withdrawn) == (was.status is :withdrawn)
-        }
-
-        was.status.is_open() and saved == Complaint { ..was, status: :withdrawn }
-      },
-    )
-    tx.guard_rule("a buyer can only withdraw their complaint, and nobody else can", buyer_withdraws)
-
-    bids_are_past = complaints.all_new_values(
-      before.complaints,
-      saved => saved.bid,
-      recorded => {
-        recorded is none or (recorded is some(found) and found.bid.at <= tx.now)
-      },
-    )
-    tx.guard_rule("no bid is dated in the future", bids_are_past)
-
-    is_manager = tx.role >= Role.manager.rank()
-    closed_by_manager = complaints.all_changes(
-      before.complaints,
-      (id, old_complaint, new_complaint) => {
-        (some(was), some(saved)) = (old_complaint, new_complaint) else return true
-        if saved.status.is_decided() {
-          key = (Text(id), saved.decision_count)
-          return not before.decisions.has(key)
-            and decisions.get(key)?.outcome.status() == saved.status
-        }
-
-        is_manager or not was.status.is_decided()
-      },
-    )
     tx.guard_rule(
+      "only staff can set someone else's name",
+      only_own_name or tx.role >= Role.clerk.rank(),
+    )
+
+    only_staff_alter = tx.keeps_rule(
+      "buyers can't alter a timeline",
+      timeline_rules.only_staff_alter(before, after, tx),
+    )
+    proved require only_staff_alter
+
+    nothing_vanishes = tx.keeps_rule(
+      "nothing vanishes from a timeline",
+      timeline_rules.nothing_vanishes(before, after),
+    )
+    proved require nothing_vanishes
+
+    notices_are_past = tx.keeps_rule(
+      "no notice is dated in the future",
+      timeline_rules.notices_are_past(before, after, tx),
+    )
+    proved require notices_are_past
+
+    bids_are_past = tx.keeps_rule(
+      "no bid is dated in the future",
+      timeline_rules.bids_are_past(before, after, tx),
+    )
+    proved require bids_are_past
+
+    in_buyers_words = tx.keeps_rule(
+      "a complaint stays as its own buyer wrote it",
+      complaint_rules.in_buyers_words(before, after, tx),
+    )
+    proved require in_buyers_words
+
+    buyer_only_withdraws = tx.keeps_rule(
+      "a buyer can only withdraw their complaint, and nobody else can",
+      complaint_rules.buyer_only_withdraws(before, after, tx),
+    )
+    proved require buyer_only_withdraws
+
+    changes_are_recorded = tx.keeps_rule(
+      "every change to a complaint is in its history",
+      complaint_rules.changes_are_recorded(before, after),
+    )
+    proved require changes_are_recorded
+
+    history_only_grows = tx.keeps_rule(
+      "a history is never rewritten",
+      complaint_rules.history_only_grows(before, after),
+    )
+    proved require history_only_grows
+
+    history_is_theirs = tx.keeps_rule(
+      "only its buyer and the staff add to a complaint's history",
+      complaint_rules.history_is_theirs(before, after, tx),
+    )
+    proved require history_is_theirs
+
+    status_follows_decisions = tx.keeps_rule(
       "a complaint is closed only by a decision, and reopened only by a manager",
-      closed_by_manager,
+      decision_rules.status_follows_decisions(before, after, tx),
     )
+    proved require status_follows_decisions
 
-    by_manager = decisions.all_changes(before.decisions, (key, _, _) => {
-      is_manager and before.complaints.get(key.0) is some(was) and was.buyer_id != tx.user_id
-    })
-
-    tx.guard_rule("only a manager decides, and never their own complaint", by_manager)
-    tx.guard_rule(
-      "a decision is never changed",
-      decisions.all_old_rows(before.decisions, _ => false),
+    only_managers_decide = tx.keeps_rule(
+      "only a manager decides, and never their own complaint",
+      decision_rules.only_managers_decide(before, after, tx),
     )
+    proved require only_managers_decide
 
-    on_the_timeline = decisions.all_changes(before.decisions, (key, _, new_decision) => {
-      made = new_decision else return true
-      before.complaints.get(key.0) is some(was) and before.evidence_for(was) == made.evidence
-    })
+    decisions_are_kept =
+      tx.keeps_rule("a decision is never changed", decision_rules.decisions_are_kept(before, after))
+    proved require decisions_are_kept
 
-    tx.guard_rule("a decision is based on the timeline as it stood", on_the_timeline)
+    based_on_the_timeline = tx.keeps_rule(
+      "a decision is based on the timeline as it stood",
+      decision_rules.based_on_the_timeline(before, after),
+    )
+    proved require based_on_the_timeline
 
-    managers_notes = notes.all_changes(before.notes, (key, old_note, new_note) => {
-      is_manager
-        and old_note is none
-        and new_note is some(added)
-        and added.owner != tx.user_id
-        and complaints.get(key.0)?.buyer_id == added.owner
-    })
-
-    tx.guard_rule("only a manager adds a private note, and none is changed", managers_notes)
-
-    is_recorded = complaints.all_changes(before.complaints, (id, _, _) => {
-      events.count_under(id) > before.events.count_under(id)
-    })
-
-    tx.guard_rule("every change to a complaint is in its history", is_recorded)
-    is_own_history = events.all_changes(before.events, (key, _, new_event) => {
-      added = new_event else return true
-      complaints.get(key.0)?.buyer_id == added.owner and (is_staff or added.owner == tx.user_id)
-    })
-
-    tx.guard_rule("only its buyer and the staff add to a complaint's history", is_own_history)
-    tx.guard_rule("a history is never rewritten", events.all_old_rows(before.events, _ => false))
+    only_managers_add_notes = tx.keeps_rule(
+      "only a manager adds a private note, and none is changed",
+      decision_rules.only_managers_add_notes(before, after, tx),
+    )
+    proved require only_managers_add_notes
   }
 }

@@ -23,6 +23,7 @@ pub view History(file: CaseFile, events: List<ShownEvent>) {
             :attached(name, is_picture) => <a
               href="/files/{file.docket.id}/{shown.id}"
               target="_blank"
+              rel="external"
             >
               if is_picture {
                 <img src="/files/{file.docket.id}/{shown.id}" alt={name} loading="lazy"/>

@@ -28,6 +28,7 @@ pub view LotPicker(file: CaseFile, on.close) {
     <NewLotDialog heading={@named} on.add={await choose(value)} on.close={on.close()}/>
   } else {
     <FormDialog title="Choose the lot" on.close={on.close()}>
+      // allow(unchecked-edit): the field only suggests a lot, and the docket catches a colleague's match.
       <form on.submit={await choose(form)}>
         <p>"The buyer named " <strong>{describe(@named)}</strong> "."</p>
         if @on_file is some(listed) {

@@ -21,6 +21,14 @@ pub data Lot {
 
 // The notices that haven't been struck out.
 pub fn Lot.standing_notices(self) -> List<Notice> {
+  claim every given in result {
+    any saved in @notices { saved.notice == given and saved.struck is none }
+  }
+
+  claim every saved in @notices {
+    if saved.struck is none { result.has(saved.notice) }
+  }
+
   @notices.filter(saved => saved.struck is none).map(saved => saved.notice)
 }
 
