@@ -20,7 +20,8 @@ h2 { font-size: 1.25rem; font-weight: 600 }
 .sections { display: grid; grid-template-columns: minmax(0, 1fr); gap: 2rem }
 .sections > section { display: grid; grid-template-columns: minmax(0, 1fr); gap: .9rem; margin: 0 }
 .sections > section:not(.card) { border: 0; padding: 0 }
-.sections > *, .sections > section > *, .tight > *, dialog form > p { margin: 0 }
+.sections > :not(dialog), .sections > section > *, .tight > *, dialog form > p { margin-block: 0 }
+.alert { max-width: none }
 .sections > section > button { justify-self: start }
 .flags { --gap: .3rem }
 .tight { --gap: .2rem }
@@ -47,12 +48,22 @@ h2 { font-size: 1.25rem; font-weight: 600 }
 /* Wording that a notice has changed */
 mark { background: light-dark(#fbecc4, #54421a); color: inherit; padding: .05em .2em; border-radius: .2em; box-decoration-break: clone }
 .disputed { color: var(--primary-text) }
-.comparison td.told { background: color-mix(in oklab, var(--primary) 5%, transparent) }
+
+/* The tables of wording hold sentences, so their cells need more room than a figure's. */
+@media print, (width > 40rem) {
+  :is(.comparison, .replay) td { padding-block: .6rem; vertical-align: baseline }
+  .comparison td.told { background: color-mix(in oklab, var(--primary) 5%, transparent) }
+}
+@media screen and (width <= 40rem) {
+  .comparison tbody tr { display: grid; grid-template-columns: minmax(0, 1fr); row-gap: .4rem }
+  .comparison tbody td { grid-column: 1 }
+}
 
 /* Decisions */
 .verdict { border-inline-start: 4px solid var(--destructive) }
 .verdict.upheld { border-inline-start-color: var(--success) }
 .verdict h2 { font-size: 1.5rem }
+.drift { border-color: var(--warning-mark) }
 .letter { max-width: 52rem }
 @media print { .on-screen, .me, .composer { display: none } }
 
@@ -64,10 +75,11 @@ mark { background: light-dark(#fbecc4, #54421a); color: inherit; padding: .05em 
 }
 .choices label:has(:checked) { border-color: var(--primary); background: var(--accent) }
 .choices svg { color: var(--lane) }
-.letter-wide { max-width: 46rem }
+.long { max-width: 46rem }
 .short { max-width: 30rem }
 .pair { display: grid; grid-template-columns: repeat(auto-fit, minmax(min(15rem, 100%), 1fr)); gap: 1rem }
 dialog.roomy { width: 42rem }
+dialog.roomy [role=combobox] { width: 100% }
 textarea[rows="1"] { min-height: 0 }
 
 /* Signing in */

@@ -57,7 +57,7 @@ test "a changed timeline is flagged, while the decision and its letter keep thei
     clerk.send(Server.notices.strike(lot_id, 1, "It never went live"))
     tab = manager.open_tab("/")
     expect tab.texts(css(".stats dd")) == ["0", "0", "0", "1"]
-    tab.click("Closed (1)")
+    tab.click("Changed since (1)")
     expect tab.texts(css(".flags .badge")) == ["Rejected", "Timeline changed"]
     tab.click("Lot 14: Patrol in Winter")
     expect tab.texts(css(".told mark")) == ["Studio"]

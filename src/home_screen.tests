@@ -49,7 +49,8 @@ test "the desk counts what's open, and lists the most urgent first" {
 
     tab = signed_in("celina").open_tab("/")
     expect tab.texts(css(".stats dd"))[..3] == ["2", "0", "1"]
-    expect tab.texts(css("[role=tab]")) == ["To do (2)", "Closed (1)", "All (3)"]
+    expect tab.texts(css("[role=tab]"))
+      == ["To do (2)", "Closed (1)", "Changed since (0)", "All (3)"]
     expect tab.texts(css("td:nth-child(2)")) == ["basia", "beata"]
     expect tab.texts(css("td:nth-child(6)")) == ["15 Mar 2027, overdue", "30 Mar 2027"]
     tab.click("Closed (1)")

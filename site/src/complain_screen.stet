@@ -19,7 +19,7 @@ view ComplainScreen() at "/complain" in Shell {
     </hgroup>
   </header>
   <form
-    class="card letter-wide"
+    class="card long"
     edits={edit @draft}
     key={1}
     on.submit={

@@ -13,18 +13,10 @@ pub view Decided(file: CaseFile, latest: ShownDecision) {
   live decision = calls.deciding_on(file.docket)
   var is_reopening = false
 
-  <Verdict shown={latest}>
-    <div class="row">
-      <a class="button" href="/complaints/{file.docket.id}/decisions/{latest.number}">
-        "Open as a letter"
-      </a>
-      if file.allowed.has(:reopen) { <button on.click={@is_reopening = true}>"Reopen"</button> }
-    </div>
-  </Verdict>
   if file.docket.evidence is some(today) and today.told != latest.evidence.told {
     <section class="card drift">
       <hgroup>
-        <h2>"The timeline has changed since"</h2>
+        <h2>"The timeline has changed since the decision"</h2>
         <p>
           "The decision keeps its wording. Rebuilt today, what the bidder was told would differ like this. A manager can reopen it."
         </p>
@@ -36,6 +28,14 @@ pub view Decided(file: CaseFile, latest: ShownDecision) {
       />
     </section>
   }
+  <Verdict shown={latest}>
+    <div class="row">
+      <a class="button" href="/complaints/{file.docket.id}/decisions/{latest.number}">
+        "Open as a letter"
+      </a>
+      if file.allowed.has(:reopen) { <button on.click={@is_reopening = true}>"Reopen"</button> }
+    </div>
+  </Verdict>
   <EvidenceView shown={latest.evidence} found={file.statement.found}/>
   if @is_reopening {
     <ReasonDialog

@@ -6,16 +6,18 @@ import ../../share/warsaw
 import ../../src/complaints { ListedComplaint }
 import ./status_badge { StatusBadge }
 
-pub table Tray | label: Str | order: Str  | if_empty: Str {
-  to_do        | "To do"    | "due"       | "Nothing is waiting."
-  closed       | "Closed"   | "-filed_at" | "No complaint has been closed yet."
-  everything   | "All"      | "-filed_at" | "Nobody has complained yet."
+pub table Tray | label: Str      | order: Str     | if_empty: Str {
+  to_do        | "To do"         | "due,filed_at" | "Nothing is waiting."
+  closed       | "Closed"        | "-filed_at"    | "No complaint has been closed yet."
+  drifted      | "Changed since" | "-filed_at"    | "Every decision still agrees with its timeline."
+  everything   | "All"           | "-filed_at"    | "Nobody has complained yet."
 }
 
 fn Tray.holds(self, complaint: ListedComplaint) -> Bool {
   match self {
     :to_do => complaint.status.is_open() or complaint.awaits_reply
     :closed => not complaint.status.is_open()
+    :drifted => complaint.has_drifted
     :everything => true
   }
 }

@@ -37,19 +37,19 @@ pub view Shell(children: view()) in Layout {
   <div class="shell">
     <header>
       <a class="brand" href="/"><Icon name={icons.gavel}/>"Complaints desk"</a>
-      if @me.is_staff {
-        <nav>
-          <a href="/" aria-current={if @section == "complaints" { "page" }}>
-            <Icon name={icons.inbox}/>"Complaints"
-          </a>
+      <nav>
+        <a href="/" aria-current={if @section == "complaints" { "page" }}>
+          <Icon name={icons.inbox}/>"Complaints"
+        </a>
+        if @me.is_staff {
           <a href="/lots" aria-current={if @section == "lots" { "page" }}>
             <Icon name={icons.book_open}/>"Lots"
           </a>
           <a href="/people" aria-current={if @section == "people" { "page" }}>
             <Icon name={icons.users}/>"People"
           </a>
-        </nav>
-      }
+        }
+      </nav>
       <div class="row end">
         <a class="me" href="/account" aria-label="Your account">
           <Avatar name={@me.name}/>

@@ -25,7 +25,14 @@ pub view LotPicker(file: CaseFile, on.close) {
   }
 
   if @is_adding {
-    <NewLotDialog heading={@named} on.add={await choose(value)} on.close={on.close()}/>
+    <NewLotDialog
+      heading={@named}
+      on.add={
+        @is_adding = false
+        await choose(value)
+      }
+      on.close={on.close()}
+    />
   } else {
     <FormDialog title="Choose the lot" on.close={on.close()}>
       // allow(unchecked-edit): the field only suggests a lot, and the docket catches a colleague's match.
@@ -38,7 +45,7 @@ pub view LotPicker(file: CaseFile, on.close) {
               name="lot_id"
               placeholder="Search by title, number or sale"
               options={options_for(listed, @search)}
-              initial={likely_lot(listed, @named)}
+              initial={likely_lot(listed, file.lot)}
               on.search={@search = value}
               required
             />

@@ -9,7 +9,7 @@ pub view OwnComplaints(listed: List<ListedComplaint>) {
   <header>
     <hgroup>
       <h1>"Your complaints"</h1>
-      <p>"We go by what had been announced to you, the way that you bid, before your bid."</p>
+      <p>"We judge each by the lot's description as it stood for you when you bid."</p>
     </hgroup>
     <a class="button primary" href="/complain"><Icon name={icons.plus}/>"Make a complaint"</a>
   </header>
