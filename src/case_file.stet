@@ -13,6 +13,7 @@ pub data CaseFile {
   docket: Docket,
   lot: Heading,
   bid: TypedBid?,
+  buyer_id: Text,
   buyer: Text,
   statement: Statement,
   filed_at: Moment,
@@ -29,6 +30,7 @@ export query one(user: User, now: Now, db: State, id: Text) -> CaseFile {
     docket: docket.of(db, id, saved),
     lot: db.heading_for(saved),
     bid: saved.bid.map(it => casework.as_typed(it)),
+    buyer_id: saved.buyer_id,
     buyer: account.name_of(db, saved.buyer_id),
     statement: saved.statement,
     filed_at: saved.filed_at,

@@ -44,6 +44,7 @@ test "the picker offers the lot that the buyer named, and the lot links back" {
     other.heading.number = "141"
     _ = (clerk.send(Server.lots.add(painting())), clerk.send(Server.lots.add(other)))
     tab = clerk.open_tab("/complaints/{id}")
+    expect tab.is_visible("basia@example.com")
     tab.click("Choose the lot")
     tab.click("Match this lot")
     expect tab.is_visible("Lot 14: Patrol in Winter, of Sztuka Dawna")

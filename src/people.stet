@@ -4,6 +4,7 @@
 //
 // Nothing here sets a password or an address, since whoever can do that can sign in as anyone, and
 // read what's private to them. People choose their own passwords, by a link that's mailed to them.
+import fields
 import server/backend { After, Staff, Tx }
 import server/members
 import server/password_reset
@@ -36,6 +37,8 @@ pub data Person {
   may_change: Bool,
 }
 
+pub Person is fields.Fields
+
 export query list(staff: Staff) -> List<Person> {
   database.members().list().items.map(member => Person {
     id: member.id,
@@ -48,6 +51,9 @@ export query list(staff: Staff) -> List<Person> {
       or (member.role == staff.role and staff.role >= Role.admin.rank() and member.id != staff.id),
   })
 }
+
+// Anyone can join under any name, so a clerk compares this with the address on the invoice.
+export query email_of(_staff: Staff, id: Text) -> Text? { database.members().get(id)?.name }
 
 // Adds a member, and mails them a link. Until they've used it, inviting them again sends a new one.
 // Checking the mail settings needs a port, which a transaction can't use. So this returns `After`,

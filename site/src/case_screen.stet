@@ -5,6 +5,7 @@ import ../../src/case_file { CaseFile }
 import ../../src/complaints
 import ../../src/decisions
 import ../../src/history
+import ../../src/people
 import ./cautions { cautions }
 import ./checklist { Checklist }
 import ./decided { Decided }
@@ -79,6 +80,7 @@ view StatementCard(file: CaseFile) {
       if file.part is :buyer { "What you told us" } else { "What {file.buyer} says" }
     </h2>
     <dl class="facts">
+      if file.part is not :buyer { <BuyersEmail id={file.buyer_id}/> }
       <div><dt>"Bought"</dt><dd>"{@said.lot.label()}, bidding {@said.channel.way}"</dd></div>
       for detail in @said.found.details() key detail {
         <div>
@@ -91,6 +93,12 @@ view StatementCard(file: CaseFile) {
       <button on.click={await withdraw(file.docket.id)}>"Withdraw the complaint"</button>
     }
   </section>
+}
+
+view BuyersEmail(id: Text) {
+  live email = Server.people.email_of(id)
+
+  if @email is some(some(address)) { <div><dt>"Confirmed email"</dt><dd>{address}</dd></div> }
 }
 
 fn withdraw(id: Text) {

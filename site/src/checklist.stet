@@ -31,7 +31,9 @@ pub view Checklist(file: CaseFile) {
           <p>"Placed {shown.bid.channel.way}, {warsaw.exact_text(shown.bid.at)}"</p>
           <button on.click={@open = :bid}>"Change the bid"</button>
         } else {
-          <p>"Take its time and its channel from the house's records."</p>
+          <p>
+            "Check in the house's records that this buyer won the lot, and when and how they bid."
+          </p>
           if file.docket.lot_id is not none {
             <button class="primary" on.click={@open = :bid}>"Enter the bid"</button>
           }
