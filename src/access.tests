@@ -85,6 +85,7 @@ fn try_hard_calls(outsiders: [TestClient], id: Str, lot_id: Str) {
   for outsider in outsiders {
     _ = outsider.post_call(attaching(id))
     _ = outsider.post_call(Server.casework.submit(seen))
+    _ = outsider.post_call(Server.casework.submit_untraced(seen, "Why not"))
     _ = outsider.post_call(Server.casework.send_back(seen, "Why not"))
     _ = outsider.post_call(Server.decisions.decide(seen, :upheld, "Why not"))
     _ = outsider.post_call(Server.decisions.reopen(seen, "Why not"))

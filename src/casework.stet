@@ -71,6 +71,20 @@ export mutation submit(_staff: Staff, edit db: State, edit tx: Tx, seen: Seen<Do
   history.save(edit db, edit tx, seen.value.id, saved, :submitted)
 }
 
+// Anyone can complain, even about something that they never bought, and still needs an answer.
+export mutation submit_untraced(
+  _staff: Staff,
+  edit db: State,
+  edit tx: Tx,
+  seen: Seen<Docket>,
+  reason: Reason,
+) {
+  var saved = docket.complaint_to(:prepare, db, tx, seen)
+  saved.status = :ready
+  saved.bid = none  // If one was entered, it wasn't this buyer's.
+  history.save(edit db, edit tx, seen.value.id, saved, :untraced(reason))
+}
+
 // A clerk may do this too, on noticing their own mistake.
 export mutation send_back(
   _staff: Staff,

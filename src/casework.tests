@@ -83,6 +83,7 @@ test "a buyer can't match the lot, enter the bid or move their complaint on" {
     expect buyer.send(Server.casework.match_lot(seen, lot_id)) fails e and e.kind is :forbidden
     expect enter_bid(buyer, id, "11:00", :online) fails e and e.kind is :forbidden
     expect buyer.send(Server.casework.submit(seen)) fails e and e.kind is :forbidden
+    expect buyer.send(Server.casework.submit_untraced(seen, "No")) fails e and e.kind is :forbidden
     expect buyer.send(Server.casework.send_back(seen, "No")) fails e and e.kind is :forbidden
   })
 }

@@ -83,5 +83,6 @@ export query list(user: User, now: Now, db: State) -> List<ListedComplaint> {
 fn has_drifted(db: State, id: Str, saved: Complaint) -> Bool {
   saved.status.is_decided()
     and db.evidence_for(saved) is some(today)
-    and db.decisions.get((id, saved.decision_count))?.evidence.told != today.told
+    and db.decisions.get((id, saved.decision_count)) is some(latest)
+    and latest.evidence?.told != today.told
 }

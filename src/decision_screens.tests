@@ -1,7 +1,7 @@
 // Deciding through the page, and reading a decision.
 import test_tabs { css }
 import server/scenarios { becomes_true, wait }
-import ./casework { Case, ready_case, seen_by }
+import ./casework { Case, checked_case, ready_case, seen_by }
 import ./decisions { decide_as, manager_named }
 import ./main { play }
 import ./notices
@@ -46,7 +46,7 @@ test "a manager whose screen changes while they write is stopped once, and keeps
     expect tab.value("Reasons, which the buyer will read") == "You were told."
 
     tab.click("Record the decision")
-    expect buyer.send(Server.decisions.of(id))[0].evidence.told.maker == "Wojciech Kossak"
+    expect buyer.send(Server.decisions.of(id))[0].evidence?.told.maker == "Wojciech Kossak"
   })
 }
 
@@ -77,5 +77,28 @@ test "a changed timeline is flagged, while the decision and its letter keep thei
     expect hers.is_visible("The complaint is rejected")
       and hers.texts(css(".told mark")) == ["Studio"]
     expect hers.is_visible("The complaint was reopened after this decision.")
+  })
+}
+
+test "a purchase that the clerks can't trace can be rejected, but not upheld" {
+  play(() => {
+    (Case { buyer, clerk, id, .. }, manager) = (checked_case(), manager_named("marta"))
+    desk = clerk.open_tab("/complaints/{id}")
+    desk.click("We have no record of this purchase")
+    desk.type("Reason", "That paddle was someone else's.")
+    desk.click("Send it on")
+    expect decide_as(manager, id, :upheld) fails e
+      and e.message.contains("until its bid has been found")
+
+    tab = manager.open_tab("/complaints/{id}")
+    expect tab.texts(css(".review .choices label")) == ["Reject"]
+    tab.click("Reject")
+    tab.type("Reasons, which the buyer will read", "You didn't buy this lot.")
+    tab.click("Record the decision")
+
+    hers = buyer.open_tab("/complaints/{id}")
+    expect hers.is_visible("That paddle was someone else's.")
+    hers.click("Open as a letter")
+    expect hers.is_visible("You didn't buy this lot.") and hers.count(css(".timeline")) == 0
   })
 }

@@ -16,7 +16,7 @@ pub data ShownDecision {
   key number: Int,
   outcome: Outcome,
   reasons: Text,
-  evidence: Evidence,
+  evidence: Evidence?,
   by: Signature,
 }
 
@@ -42,7 +42,13 @@ export mutation decide(
 ) {
   id = seen.value.id
   var saved = docket.complaint_to(:decide, db, tx, seen)
-  evidence = db.evidence_for(saved) else panic("a complaint reaches a manager with a lot and a bid")
+  evidence = db.evidence_for(saved)
+  if evidence is none and outcome is :upheld {
+    fail calls.invalid(
+      "A complaint can't be upheld until its bid has been found. Send it back to the clerks."
+    )
+  }
+
   saved.decision_count += 1
   saved.status = outcome.status()
   stamp = Stamp { by: tx.user_id, at: tx.now }

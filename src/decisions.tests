@@ -24,7 +24,7 @@ test "a decision keeps its wording, whatever happens to the timeline, and throug
     (Case { buyer, clerk, id, lot_id }, manager) = (ready_case(), manager_named("marta"))
     decide_as(manager, id, :rejected)
     decided = buyer.send(Server.decisions.of(id))
-    expect decided.map(it => "{it.outcome.name}, {it.evidence.told.maker}, {it.by.name}")
+    expect decided.map(it => "{it.outcome.name}, {it.evidence?.told.maker else ""}, {it.by.name}")
       == ["rejected, Studio, marta"]
     expect not clerk.send(Server.complaints.list())[0].has_drifted
 
@@ -148,7 +148,7 @@ test "a reopened complaint gets 14 more days and a second decision, and keeps th
     clerk.send(Server.casework.submit(seen_by(clerk, id)))
     decide_as(manager, id, :upheld)
     expect buyer.send(Server.decisions.of(id))
-        .map(it => "{it.number} {it.outcome.name} {it.evidence.told.maker}")
+        .map(it => "{it.number} {it.outcome.name} {it.evidence?.told.maker else ""}")
       == ["1 rejected Studio", "2 upheld Wojciech Kossak"]
   })
 }

@@ -189,7 +189,9 @@ test "a complaint is closed only by a decision, and reopened only by a manager" 
 test "a decision is based on the timeline as it stood, and is never changed" {
   expect broken_by(:marta, db => {
     uphold(edit db, "case")
-    _ = db.decisions.update(("case", 1), it => it.evidence.told.maker = "Wojciech Kossak")
+    _ = db.decisions.update(("case", 1), it => {
+      if edit it.evidence is some(kept) { kept.told.maker = "Wojciech Kossak" }
+    })
   }).contains("as it stood")
 
   expect broken_by(:marta, db => db.decisions.remove(("closed", 1))).contains("never changed")

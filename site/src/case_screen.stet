@@ -51,6 +51,11 @@ view CaseScreen(id: Text) at "/complaints/{id}" in Shell {
           "A clerk is looking up the catalog, your bid and every notice that was given. What you had been told will be shown here."
         </p>
       }
+      if @file.docket.status is :ready and @file.docket.evidence is none {
+        <p class="alert warning">
+          "The clerks found no record of this purchase, so there's no description to rebuild."
+        </p>
+      }
       if @file.docket.status.is_open() and @file.docket.evidence is some(shown) {
         if @file.part is not :buyer {
           for caution in cautions(shown, @file.statement) {

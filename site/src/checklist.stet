@@ -5,9 +5,10 @@ import ../../share/warsaw
 import ../../src/case_file { CaseFile }
 import ../../src/casework
 import ./bid_form { BidDialog }
+import ./form_dialog { ReasonDialog }
 import ./lot_picker { LotPicker }
 
-type Form = lot | bid
+type Form = lot | bid | untraced
 
 pub view Checklist(file: CaseFile) {
   live evidence = file.docket.evidence
@@ -48,13 +49,27 @@ pub view Checklist(file: CaseFile) {
         }
       </Step>
     </ol>
-    if @evidence is not none {
-      <button class="primary" on.click={await Server.casework.submit(@decision.seen)}>
-        "Send to a manager"
+    <div class="row">
+      if @evidence is not none {
+        <button class="primary" on.click={await Server.casework.submit(@decision.seen)}>
+          "Send to a manager"
+        </button>
+      }
+      <button class="link end" on.click={@open = :untraced}>
+        "We have no record of this purchase"
       </button>
-    }
+    </div>
   </section>
   if @open is some(:lot) { <LotPicker file={file} on.close={@open = none}/> }
+  if @open is some(:untraced) {
+    <ReasonDialog
+      title="Send it on without a bid?"
+      detail="Say what you looked for. The buyer will read this. A manager can then reject the complaint or send it back, but can't uphold it."
+      accept="Send it on"
+      on.accept={await Server.casework.submit_untraced(@decision.seen, value)}
+      on.close={@open = none}
+    />
+  }
   if @open is some(:bid) and file.docket.lot_id is some(lot_id) {
     <BidDialog file={file} lot_id={lot_id} on.close={@open = none}/>
   }

@@ -13,7 +13,9 @@ pub view Decided(file: CaseFile, latest: ShownDecision) {
   live decision = calls.deciding_on(file.docket)
   var is_reopening = false
 
-  if file.docket.evidence is some(today) and today.told != latest.evidence.told {
+  if file.docket.evidence is some(today)
+      and latest.evidence is some(kept)
+      and today.told != kept.told {
     <section class="card drift">
       <hgroup>
         <h2>"The timeline has changed since the decision"</h2>
@@ -22,7 +24,7 @@ pub view Decided(file: CaseFile, latest: ShownDecision) {
         </p>
       </hgroup>
       <diff_view.Prose
-        before={paragraphs(latest.evidence.told)}
+        before={paragraphs(kept.told)}
         after={paragraphs(today.told)}
         whole_text={true}
       />
@@ -36,7 +38,9 @@ pub view Decided(file: CaseFile, latest: ShownDecision) {
       if file.allowed.has(:reopen) { <button on.click={@is_reopening = true}>"Reopen"</button> }
     </div>
   </Verdict>
-  <EvidenceView shown={latest.evidence} found={file.statement.found}/>
+  if latest.evidence is some(kept) {
+    <EvidenceView shown={kept} found={file.statement.found}/>
+  }
   if @is_reopening {
     <ReasonDialog
       title="Reopen this complaint?"
@@ -52,7 +56,10 @@ pub view Verdict(shown: ShownDecision, children: view()) {
   <section class="card verdict {shown.outcome.name}">
     <h2>"The complaint is {shown.outcome.name}"</h2>
     <p class="wording">{shown.reasons}</p>
-    <Signed verb="Decided on the wording below" by={shown.by}/>
+    <Signed
+      verb={if shown.evidence is none { "Decided" } else { "Decided on the wording below" }}
+      by={shown.by}
+    />
     children()
   </section>
 }

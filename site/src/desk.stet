@@ -6,11 +6,11 @@ import ../../share/warsaw
 import ../../src/complaints { ListedComplaint }
 import ./status_badge { StatusBadge }
 
-pub table Tray | label: Str      | order: Str     | if_empty: Str {
-  to_do        | "To do"         | "due,filed_at" | "Nothing is waiting."
-  closed       | "Closed"        | "-filed_at"    | "No complaint has been closed yet."
-  drifted      | "Changed since" | "-filed_at"    | "Every decision still agrees with its timeline."
-  everything   | "All"           | "-filed_at"    | "Nobody has complained yet."
+pub table Tray | label: Str      | order: Str  | if_empty: Str {
+  to_do        | "To do"         | "due"       | "Nothing is waiting."
+  closed       | "Closed"        | "-filed_at" | "No complaint has been closed yet."
+  drifted      | "Changed since" | "-filed_at" | "Every decision still agrees with its timeline."
+  everything   | "All"           | "-filed_at" | "Nobody has complained yet."
 }
 
 fn Tray.holds(self, complaint: ListedComplaint) -> Bool {
@@ -45,7 +45,8 @@ pub view Desk(listed: List<ListedComplaint>, edit tray: Tray) {
     view label(choice) { "{choice.label} ({listed.count(it => choice.holds(it))})" }
   </tabs.Tabs>
   <tabs.Panel id="trays">
-    <TrayTable key={@tray} tray={@tray} rows={listed.filter(it => @tray.holds(it))}/>
+    // Of those that are due on the same day, the oldest goes first.
+    <TrayTable key={@tray} tray={@tray} rows={listed.filter(it => @tray.holds(it)).reversed()}/>
   </tabs.Panel>
 }
 

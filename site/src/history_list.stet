@@ -14,9 +14,9 @@ pub view History(file: CaseFile, events: List<ShownEvent>) {
           <small class="muted">{warsaw.minute_text(shown.by.at)}</small>
           match shown.happening {
             :wrote(text) => <blockquote class="written">{text}</blockquote>
-            :sent_back(reason) | :reopened(reason) => <blockquote class="written">
-              {reason}
-            </blockquote>
+            :untraced(reason)
+              | :sent_back(reason)
+              | :reopened(reason) => <blockquote class="written">{reason}</blockquote>
             :decided(number, _) => <a href="/complaints/{file.docket.id}/decisions/{number}">
               "Read decision {number}"
             </a>
@@ -47,6 +47,7 @@ fn summary(shown: ShownEvent) -> Text {
     :matched(heading) => "matched it to {heading.label()}, of {heading.sale}"
     :bid_recorded(bid) => "entered the bid: {bid.channel.way}, {warsaw.exact_text(bid.at)}"
     :submitted => "checked the timeline, and sent it to a manager"
+    :untraced(_) => "couldn't trace the purchase, and sent it to a manager"
     :sent_back(_) => "sent it back to the clerks, with a reason for the staff"
     :decided(_, outcome) => "{outcome.name} the complaint"
     :reopened(_) => "reopened the complaint"

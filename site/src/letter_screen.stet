@@ -17,7 +17,7 @@ view LetterScreen(id: Text, number: Int) at "/complaints/{id}/decisions/{number}
     <button class="end" on.click={Window.print()}><Icon name={icons.printer}/>"Print"</button>
   </div>
   if @decided.first_where(it => it.number == number) is some(shown) {
-    heading = shown.evidence.entry.heading
+    heading = shown.evidence?.entry.heading else @file.statement.lot
     <article class="sections letter">
       <hgroup>
         <h1>"Decision on {heading.label()}"</h1>
@@ -30,7 +30,9 @@ view LetterScreen(id: Text, number: Int) at "/complaints/{id}/decisions/{number}
         <p class="alert warning">"The complaint was reopened after this decision."</p>
       }
       <Verdict shown={shown}></Verdict>
-      <EvidenceView shown={shown.evidence} found={@file.statement.found}/>
+      if shown.evidence is some(kept) {
+        <EvidenceView shown={kept} found={@file.statement.found}/>
+      }
     </article>
   } else {
     <h1>"This complaint has no such decision."</h1>

@@ -22,7 +22,10 @@ pub view Review(file: CaseFile) {
       <h2>"Your decision"</h2>
       <form key={file.docket.id} on.submit={await Server.decisions.decide(@decision.seen, form)}>
         <fieldset class="choices" name="outcome" aria-label="Outcome">
-          for outcome in Outcome.all key outcome {
+          for outcome in Outcome.all.filter(
+            it => it is :rejected or file.docket.evidence is not none
+          )
+              key outcome {
             <label>
               <input type="radio" name="outcome" value={outcome.name} required/>
               {choice_label(outcome)}

@@ -14,6 +14,7 @@ pub type Happening =
   | matched(Heading)
   | bid_recorded(Bid)
   | submitted
+  | untraced(Reason)
   | sent_back(Reason)
   | decided(number: Int, outcome: Outcome)
   | reopened(Reason)
