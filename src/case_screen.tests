@@ -1,14 +1,14 @@
 // A complaint's screen, up to the point where a manager decides.
-import test_tabs { css }
+import test_tabs { css, open_blank_tab }
 import server/scenarios { becomes_true }
 import ../share/notice { Corrections }
-import ./account { joined }
+import ./account { joined, sign_in_by_form }
 import ./casework { Case, checked_case, enter_bid, ready_case }
 import ./complaints { complaint_by }
 import ./lots { clerk_named }
 import ./main { play }
 import ./notices { NewNotice }
-import ./samples { about_maker, painting }
+import ./samples { about_maker, painting, reading }
 
 with scenarios, test_tabs
 
@@ -42,7 +42,10 @@ test "the picker offers the lot that the buyer named, and the lot links back" {
     (id, clerk) = (complaint_by(joined("basia")), clerk_named("celina"))
     var other = painting()
     other.heading.number = "141"
-    _ = (clerk.send(Server.lots.add(painting())), clerk.send(Server.lots.add(other)))
+    var older = painting()
+    (older.heading.title, older.heading.held_on) =
+      ("Żniwa", reading("12:00", day: "2026-12-10").day)
+    for entry in [older, painting(), other] { _ = clerk.send(Server.lots.add(entry)) }
     tab = clerk.open_tab("/complaints/{id}")
     expect tab.is_visible("basia@example.com")
     tab.click("Choose the lot")
@@ -51,6 +54,10 @@ test "the picker offers the lot that the buyer named, and the lot links back" {
     tab.click("Open the timeline")
     tab.click("basia")
     expect tab.address() == "/complaints/{id}"
+
+    tab.click("Change the lot")
+    tab.type("Lot on file", "zniwa 14")
+    expect tab.texts(css("[role=option]")) == ["Lot 14: Żniwa, Sztuka Dawna, 10 Dec 2026"]
   })
 }
 
@@ -94,6 +101,8 @@ test "the staff are warned of a close call, a wrong day and a channel that the b
   play(() => {
     Case { clerk, id, .. } = checked_case()
     tab = clerk.open_tab("/complaints/{id}")
+    enter_bid(clerk, id, "19:05:20", :online)  // The room's notice is no close call for this bid.
+    tab.reload()
     expect tab.count(css(".caution")) == 0
     enter_bid(clerk, id, "19:05:20", :room)
     tab.reload()
@@ -122,5 +131,15 @@ test "a clerk takes a complaint back, and corrects its bid" {
     tab.click("Save the bid")
     expect tab.is_visible("Placed in the room, 18 Feb 2027, 19:10:00")
     expect tab.texts(css(".told mark")) == ["Follower"]
+  })
+}
+
+test "times are Warsaw's, wherever the reader is" {
+  play(() => {
+    (Case { id, .. }, tab) = (ready_case(), open_blank_tab())
+    tab.set_time_zone("Asia/Tokyo")
+    tab.visit("/complaints/{id}")
+    sign_in_by_form(tab, "basia", "a-password")
+    expect tab.texts(css(".bid .when > *")) == ["19:10:00", "18 Feb 2027"]
   })
 }

@@ -77,6 +77,8 @@ test "a changed timeline is flagged, while the decision and its letter keep thei
     expect hers.is_visible("The complaint is rejected")
       and hers.texts(css(".told mark")) == ["Studio"]
     expect hers.is_visible("The complaint was reopened after this decision.")
+    tab.visit("/complaints/{id}/decisions/1")
+    expect tab.texts(css(".told mark")) == ["Studio"]
   })
 }
 

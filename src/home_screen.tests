@@ -2,8 +2,8 @@
 import test_tabs { css }
 import server/scenarios { wait }
 import ./account { joined, signed_in }
+import ./casework { ready_case }
 import ./complaints { complaint_by }
-import ./lots { clerk_named }
 import ./main { play }
 
 with scenarios, test_tabs
@@ -41,19 +41,27 @@ test "a buyer makes a complaint, finds it in their list, and withdraws it" {
 
 test "the desk counts what's open, and lists the most urgent first" {
   play(() => {
-    _ = (clerk_named("celina"), complaint_by(joined("basia")))
+    late = ready_case()
     gave_up = joined("borys")
     gave_up.send(Server.complaints.withdraw(complaint_by(gave_up)))
     wait(15 * 24h)
-    _ = complaint_by(joined("beata"))
+    newest = [complaint_by(joined("beata")), complaint_by(joined("bogdan"))][1]
 
     tab = signed_in("celina").open_tab("/")
-    expect tab.texts(css(".stats dd"))[..3] == ["2", "0", "1"]
+    expect tab.texts(css(".stats dd")) == ["2", "1", "1", "0"]
     expect tab.texts(css("[role=tab]"))
-      == ["To do (2)", "Closed (1)", "Changed since (0)", "All (3)"]
-    expect tab.texts(css("td:nth-child(2)")) == ["basia", "beata"]
-    expect tab.texts(css("td:nth-child(6)")) == ["15 Mar 2027, overdue", "30 Mar 2027"]
+      == ["To do (3)", "Closed (1)", "Changed since (0)", "All (4)"]
+    expect tab.texts(css("td:nth-child(2)")) == ["basia", "beata", "bogdan"]
+    expect tab.texts(css("td:nth-child(6)"))
+      == ["15 Mar 2027, overdue", "30 Mar 2027", "30 Mar 2027"]
     tab.click("Closed (1)")
     expect tab.texts(css("td:nth-child(2)")) == ["borys"]
+
+    tab.visit("/complaints/{late.id}")
+    expect tab.is_visible("Overdue: the answer was due by 15 Mar 2027")
+    tab.visit("/complaints/{newest}")
+    expect tab.is_visible("Answer due by 30 Mar 2027")
+    tab.visit("/lots/{late.lot_id}")
+    expect tab.texts(css("aside .list a")) == ["basia"]
   })
 }
