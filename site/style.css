@@ -65,7 +65,7 @@ mark { background: light-dark(#fbecc4, #54421a); color: inherit; padding: .05em 
 .verdict h2 { font-size: 1.5rem }
 .drift { border-color: var(--warning-mark) }
 .letter { max-width: 52rem }
-@media print { .on-screen, .me, .composer { display: none } }
+@media print { .on-screen, .composer, .sections > section:is(.review, .checklist) { display: none } }
 
 /* Forms */
 .choices { display: flex; flex-flow: row wrap; gap: .5rem; border: 0; padding: 0 }
