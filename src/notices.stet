@@ -16,8 +16,17 @@ pub data NewNotice {
   source: Source = "",
 }
 
+// A docket carries all of a lot's notices back to the server, and has to fit in one request.
+const max_standing_notices = 50
+
 export mutation add(staff: Staff, edit db: State, edit tx: Tx, lot_id: Text, typed: NewNotice) {
   var saved = access.lot_to_change(db, staff, tx, lot_id)
+  if saved.standing_notices().size >= max_standing_notices {
+    fail calls.invalid(
+      "A lot can have at most {max_standing_notices} notices that aren't struck out."
+    )
+  }
+
   if typed.corrections.details().is_empty() {
     fail calls.invalid("Enter the new wording of at least one detail.")
   }
