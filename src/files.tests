@@ -1,4 +1,5 @@
 import calls { ExportCall }
+import codec
 import test_tabs { css }
 import server/scenarios { anonymous, becomes_true }
 import ./account { joined }
@@ -46,5 +47,22 @@ test "a file is refused from a stranger, or if it only claims to be a PDF" {
     expect joined("borys").send(attaching(id)) fails e and e.kind is :not_found
     expect buyer.send(attaching(id, "<script>alert(1)</script>")) fails e
       and e.message.contains("or a PDF")
+  })
+}
+
+// A PNG of one pixel.
+const photo =
+  "iVBORw0KGgoAAAANSUhEUgAAAAEAAAABCAYAAAAfFcSJAAAADUlEQVR42mNk+M9QDwADhgGAWjR9awAAAABJRU5ErkJggg=="
+
+test "a photograph opens in a viewer" with test_tabs {
+  play(() => {
+    buyer = joined("basia")
+    tab = buyer.open_tab("/complaints/{complaint_by(buyer)}")
+    tab.add_file("crack.png", "image/png", codec.from_base64(photo) else panic("that's base64"))
+    tab.drop_files(css(".composer"), ["crack.png"])
+    expect becomes_true(15s, () => tab.is_visible("Look at crack.png"))
+    tab.click("Look at crack.png")
+    address = tab.attribute(css("dialog img"), "src") else panic("a picture has one")
+    expect buyer.get(address).status() == 200
   })
 }

@@ -3,7 +3,6 @@ li { display: grid; grid-template-columns: minmax(0, 1fr) auto; gap: .3rem 1rem;
 li > * { margin: 0 }
 
 a { justify-self: start }
-img { display: block; max-height: 12rem; max-width: 100%; border-radius: var(--radius) }
 blockquote { grid-column: 1 / -1; padding: .7rem .9rem; border: 0; border-radius: var(--radius); background: var(--muted); color: inherit }
 .buyers blockquote { background: var(--selected) }
 

@@ -2,6 +2,7 @@
 import ../../share/warsaw
 import ../../src/case_file { CaseFile }
 import ../../src/history { ShownEvent }
+import ./attachment { Attachment }
 import ./message_form { MessageForm }
 
 pub view History(file: CaseFile, events: List<ShownEvent>) {
@@ -20,17 +21,7 @@ pub view History(file: CaseFile, events: List<ShownEvent>) {
             :decided(number, _) => <a href="/complaints/{file.docket.id}/decisions/{number}">
               "Read decision {number}"
             </a>
-            :attached(name, is_picture) => <a
-              href="/files/{file.docket.id}/{shown.id}"
-              target="_blank"
-              rel="external"
-            >
-              if is_picture {
-                <img src="/files/{file.docket.id}/{shown.id}" alt={name} loading="lazy"/>
-              } else {
-                "{name}"
-              }
-            </a>
+            :attached(name, is_picture) => <Attachment address="/files/{file.docket.id}/{shown.id}" name={name} is_picture={is_picture}/>
             else => {}
           }
         </li>

@@ -29,7 +29,7 @@ pub view Timeline(
       <div class="when"></div>
       <div class="lanes" aria-hidden="true">
         for channel in Channel.all key channel {
-          <span class="lane lane-{channel.name}" title={channel.label}>
+          <span class="lane lane-{channel.name}" data-tip={channel.label}>
             <span class="head"><ChannelIcon channel={channel}/></span>
           </span>
         }
