@@ -9,6 +9,8 @@ The brief is silent on these. Each says what the app does until the owner decide
 - **Which bid, if the buyer made several?** A complaint has one. The form asks the clerk for the winning bid, and for a written bid, the time at which it was left.
 - **Who reads the private notes?** Managers. Clerks don't, and nor do buyers.
 - **Is a decision final?** The decision is, but a manager can reopen the complaint and decide again. Both decisions stay on file.
+- **How long does the desk have to answer?** 14 calendar days, from the complaint or its reopening. After that it's marked overdue, and nothing is decided automatically. The house should check this against its terms and the law.
+- **Can a clerk enter a complaint that came by letter?** Not yet. They can invite the buyer, who then makes it.
 - **Should the app be in Polish?** It's in English, as the brief is. What people type can be in any language.
 
 ## Rules that always hold
@@ -17,8 +19,8 @@ The brief is silent on these. Each says what the app does until the owner decide
 |-|-|-|
 | A visitor | The sign-in form | Joins, as a buyer |
 | A buyer | Their own complaints and decisions, and what they had been told, once the clerks have checked it | Complains, writes to the desk, adds files, and withdraws an open complaint |
-| A clerk | Every lot and complaint, but no private note | Enters catalog wording, notices and bids, writes to buyers, and sends a complaint to a manager |
-| A manager | That, and the private notes | What a clerk does. Upholds, rejects, sends back and reopens complaints, and writes private notes |
+| A clerk | Every lot and complaint, but no private note | Enters catalog wording, notices and bids, writes to buyers, and sends a complaint to a manager or takes it back. Invites and disables buyers |
+| A manager | That, and the private notes | What a clerk does. Upholds, rejects and reopens complaints, writes private notes, and can disable a clerk |
 | An admin | What a manager sees | What a manager does, and gives out roles |
 
 ### What the bidder was told
@@ -35,7 +37,7 @@ The brief is silent on these. Each says what the app does until the owner decide
 7. Nobody complains in someone else's name, and what a buyer wrote is never changed or removed.
 8. Only its buyer withdraws a complaint.
 9. Only a manager decides or reopens a complaint.
-10. Nobody works on their own complaint. A buyer who later joins the staff is still only a buyer there, and can't change that lot's timeline.
+10. Nobody works on their own complaint. A buyer who later joins the staff is still only a buyer there, and can't change that lot's timeline. Until their open complaint is matched to a lot, they can't change any.
 11. A decision is based on the timeline as it stood when the manager decided, and as their screen showed it.
 12. A decision keeps the wording that it was based on. It's never changed or removed, whatever happens to the timeline later.
 13. Every change to a complaint is in its history, which is never rewritten.
@@ -43,3 +45,19 @@ The brief is silent on these. Each says what the app does until the owner decide
 ### Secrets
 14. A buyer never sees another buyer's complaint, messages or files.
 15. Only managers read or write private notes.
+
+## Other rules that a user would notice
+- Times are Warsaw's, to the second. One in the hour that's skipped in March is refused, and one in the hour that's repeated in October has to say which it was.
+- A lot is on file once for each sale, day and number, and all the complaints about it share its timeline. It has at most 50 notices that aren't struck out.
+- A correction replaces the whole wording of its detail.
+- Staff can't make a complaint, and nobody can complain of a sale that hasn't been held.
+- Matching a complaint to another lot clears its bid. Neither can be changed while a manager has it.
+- A buyer sees the timeline while a manager has their complaint, and afterward as each decision kept it. That includes the notices for other channels, and every source. They don't see struck notices, the clerks' matching and entering, or why it was sent back.
+- If the clerks can't trace a purchase, they send it on without a bid. A manager can reject that complaint, but can't uphold it.
+- Staff are warned of a notice within a minute of the bid on its channel, a room or telephone bid that isn't on the day of the sale, and a channel that differs from the buyer's account.
+- If the timeline later gives other wording than a decision kept, the staff are shown the difference. The buyer isn't, unless a manager reopens it.
+- Either side can write or attach a file at any time. A complaint stays in To do while the buyer's word is the last, even if it's closed.
+- A buyer is mailed a link when the desk writes, attaches a file, decides or reopens.
+- A file is a picture or a PDF of up to 10 MB, kept as it was sent. Each account has room for 1,000 files or 500 MB.
+- A buyer has at most 20 open complaints, and 100 lines of their own in each one's history.
+- Private notes can't be edited or removed, and are left off a printout.

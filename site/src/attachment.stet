@@ -16,8 +16,12 @@ pub view Attachment(address: Url, name: Str, is_picture: Bool) {
   }
   if @is_open {
     <dialog.Dialog class="viewer" aria-label={name} on.close={@is_open = false}>
-      <div class="row"><h2>{name}</h2><button class="end" on.click={@is_open = false}>"Close"</button></div>
-      <div class="picture"><Zoomable label={name} fills={true}><img src={address} alt={name}/></Zoomable></div>
+      <div class="row">
+        <h2>{name}</h2><button class="end" on.click={@is_open = false}>"Close"</button>
+      </div>
+      <div class="picture">
+        <Zoomable label={name} fills={true}><img src={address} alt={name}/></Zoomable>
+      </div>
     </dialog.Dialog>
   }
 }

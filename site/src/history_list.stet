@@ -21,7 +21,11 @@ pub view History(file: CaseFile, events: List<ShownEvent>) {
             :decided(number, _) => <a href="/complaints/{file.docket.id}/decisions/{number}">
               "Read decision {number}"
             </a>
-            :attached(name, is_picture) => <Attachment address="/files/{file.docket.id}/{shown.id}" name={name} is_picture={is_picture}/>
+            :attached(name, is_picture) => <Attachment
+              address="/files/{file.docket.id}/{shown.id}"
+              name={name}
+              is_picture={is_picture}
+            />
             else => {}
           }
         </li>
