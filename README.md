@@ -29,7 +29,7 @@ The rules about saved data are proved for every mutation, and are also checked o
 
 ## What's only tested
 - That fair requests succeed, since the rules above would hold if everything were refused.
-- That a buyer can't see another's complaint or decision, and that no reply gives away that a note exists. The first is tested on every route, and the second on every route that the test can find arguments for.
+- That a buyer can't see another's complaint or decision, and that no reply gives away that a note exists. Both are tried on every route that the tests can find arguments for.
 - That someone who complained and then joined the staff can't change that lot. It's proved that the server asks, but finding their complaints is only tested.
 - That a decision is refused if the manager's screen was out of date.
 - Reading times by Warsaw's clocks, refusing ties, deadlines, limits, files and mail.
