@@ -25,3 +25,6 @@ pub table Outcome.status(self) -> Status {
   :upheld   => :upheld
   :rejected => :rejected
 }
+
+// The store's rules call this as the code does, so only this claim would notice a slip in it.
+claim Outcome.upheld.status() is :upheld and Outcome.rejected.status() is :rejected

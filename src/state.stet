@@ -186,6 +186,12 @@ pub State is saved_state.Stored {
     )
     proved require only_managers_decide
 
+    decisions_close_complaints = tx.keeps_rule(
+      "a decision is only for a complaint that's with a manager, and closes it",
+      decision_rules.decisions_close_complaints(before, after),
+    )
+    proved require decisions_close_complaints
+
     decisions_are_kept =
       tx.keeps_rule("a decision is never changed", decision_rules.decisions_are_kept(before, after))
     proved require decisions_are_kept

@@ -45,6 +45,7 @@ fn sample_state() -> State {
   put_complaint(edit sample, "case", ready)
   put_complaint(edit sample, "closed", ready)
   uphold(edit sample, "closed")
+  put_complaint(edit sample, "checked", Complaint { ..ready, status: :checking })
   put_complaint(edit sample, "unmatched", complaint_of(:beata))
   sample
 }
@@ -113,6 +114,8 @@ test "a complaint stays as its own buyer wrote it" {
   rule = "as its own buyer wrote it"
   expect broken_by(:borys, db => put_complaint(edit db, "new", complaint_of(:borys))) == ""
   expect broken_by(:borys, db => put_complaint(edit db, "new", complaint_of(:basia))).contains(rule)
+  counted = Complaint { ..complaint_of(:borys), decision_count: 1 }
+  expect broken_by(:borys, db => put_complaint(edit db, "new", counted)).contains(rule)
   expect broken_by(:celina, db => db.complaints.remove("case")).contains(rule)
   expect complaint_edit_breaks(each(:basia, :celina), it => it.statement.story = "").contains(rule)
 }
@@ -156,17 +159,20 @@ test "a buyer who joins the staff still can't alter the timeline" {
     .contains("buyers can't alter")
 }
 
-fn uphold(edit db: State, id: Str) {
+fn add_decision(edit db: State, id: Str, number: Int) {
   saved = db.complaints.get(id) else panic("the sample has it")
   evidence = db.evidence_for(saved) else panic("it has a lot and a bid")
-  db.decisions.insert((id, 1), Decision {
+  db.decisions.insert((id, number), Decision {
     outcome: :upheld,
     reasons: "Yes.",
     evidence,
     stamp: stamp_of(:marta),
   })
+}
 
-  put_complaint(edit db, id, Complaint { ..saved, status: :upheld, decision_count: 1 })
+fn uphold(edit db: State, id: Str, number: Int = 1) {
+  add_decision(edit db, id, number)
+  edit_complaint(edit db, id, it => { (it.status, it.decision_count) = (:upheld, number) })
 }
 
 test "only a manager decides, and never their own complaint" {
@@ -184,6 +190,21 @@ test "a complaint is closed only by a decision, and reopened only by a manager" 
     .contains(rule)
   expect broken_by(:marta, db => edit_complaint(edit db, "closed", it => it.status = :checking))
     == ""
+  expect broken_by(:marta, db => edit_complaint(edit db, "closed", it => it.status = :ready))
+    .contains(rule)
+  expect complaint_edit_breaks(:marta, it => it.decision_count = 1).contains(rule)
+}
+
+test "a decision is only for a complaint that's with a manager, and closes it" {
+  rule = "with a manager, and closes it"
+  expect broken_by(:marta, db => uphold(edit db, "checked")).contains(rule)
+  expect broken_by(:marta, db => uphold(edit db, "closed", number: 2)).contains(rule)
+  expect broken_by(:marta, db => uphold(edit db, "case", number: each(0, 2))).contains(rule)
+  expect broken_by(:marta, db => add_decision(edit db, "case", 1)).contains(rule)
+  expect broken_by(:marta, db => {
+    uphold(edit db, "case")
+    add_decision(edit db, "case", 2)
+  }).contains(rule)
 }
 
 test "a decision is based on the timeline as it stood, and is never changed" {

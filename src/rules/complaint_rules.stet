@@ -15,7 +15,7 @@ pub fn in_buyers_words(before: State, after: State, tx: Tx) -> Bool {
 }
 
 fn is_untouched(saved: Complaint) -> Bool {
-  saved.status is :checking and saved.lot_id is none and saved.bid is none
+  saved.status is :checking and saved.decision_count == 0 and saved.lot_id is none and saved.bid is none
 }
 
 pub fn buyer_only_withdraws(before: State, after: State, tx: Tx) -> Bool {

@@ -5,11 +5,15 @@ import ../state { State }
 
 fn is_manager(tx: Tx) -> Bool { tx.role >= Role.manager.rank() }
 
-// A complaint that's saved as decided has a new decision, with that outcome.
+// A complaint that's saved as decided has a new decision, with that outcome. Any other keeps its
+// count of decisions, and one that's reopened goes back to the clerks.
 pub fn status_follows_decisions(before: State, after: State, tx: Tx) -> Bool {
   after.complaints.all_changes(before.complaints, (id, old_complaint, new_complaint) => {
     (some(was), some(saved)) = (old_complaint, new_complaint) else return true
-    if not saved.status.is_decided() { return is_manager(tx) or not was.status.is_decided() }
+    if not saved.status.is_decided() {
+      return saved.decision_count == was.decision_count
+        and (not was.status.is_decided() or (is_manager(tx) and saved.status is :checking))
+    }
 
     key = (Text(id), saved.decision_count)
     not before.decisions.has(key) and after.decisions.get(key)?.outcome.status() == saved.status
@@ -19,6 +23,19 @@ pub fn status_follows_decisions(before: State, after: State, tx: Tx) -> Bool {
 pub fn only_managers_decide(before: State, after: State, tx: Tx) -> Bool {
   after.decisions.all_changes(before.decisions, (key, _, _) => {
     is_manager(tx) and before.complaints.get(key.0) is some(was) and was.buyer_id != tx.user_id
+  })
+}
+
+// A new decision also takes the next number, so the complaint's count always leads to its latest.
+pub fn decisions_close_complaints(before: State, after: State) -> Bool {
+  after.decisions.all_changes(before.decisions, (key, old_decision, new_decision) => {
+    (none, some(made)) = (old_decision, new_decision) else return true
+    was = before.complaints.get(key.0) else return false
+    saved = after.complaints.get(key.0) else return false
+    was.status is :ready
+      and saved.status == made.outcome.status()
+      and key.1 == was.decision_count + 1
+      and saved.decision_count == key.1
   })
 }
 
