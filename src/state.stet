@@ -144,6 +144,18 @@ pub State is saved_state.Stored {
     )
     proved require bids_are_past
 
+    lot_and_bid_are_settled = tx.keeps_rule(
+      "the lot and the bid change only while the clerks have the complaint",
+      timeline_rules.lot_and_bid_are_settled(before, after),
+    )
+    proved require lot_and_bid_are_settled
+
+    bids_stay_with_their_lot = tx.keeps_rule(
+      "a bid belongs to one lot, which is on file",
+      timeline_rules.bids_stay_with_their_lot(before, after),
+    )
+    proved require bids_stay_with_their_lot
+
     in_buyers_words = tx.keeps_rule(
       "a complaint stays as its own buyer wrote it",
       complaint_rules.in_buyers_words(before, after, tx),

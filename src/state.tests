@@ -1,5 +1,6 @@
 // These tests break each rule in `State.rules` on purpose. The mutations never do, so nothing else
 // would notice if a rule were weakened or removed.
+import ../share/catalog { LotNumber }
 import ../share/notice { Corrections, Notice }
 import ../share/told { Bid }
 import ./rows/complaint { RecordedBid }
@@ -41,6 +42,7 @@ fn sample_state() -> State {
   var sample = State {}
   notices = [notice_at(now - 2h), SavedNotice { ..notice_at(now - 1h), struck: strike() }]
   sample.lots.insert("lot", Lot { entry: painting(), entered: stamp_of(:celina), notices })
+  add_lot(edit sample, :celina, number: "16")
   ready = Complaint { ..complaint_of(:basia), status: :ready, lot_id: "lot", bid: bid_at(now - 1m) }
   put_complaint(edit sample, "case", ready)
   put_complaint(edit sample, "closed", ready)
@@ -64,10 +66,10 @@ test "only staff can set someone else's name" {
   expect broken_by(:basia, db => db.names.put("celina", "C")).contains("someone else's name")
 }
 
-fn add_lot(edit db: State, person: Person) {
+fn add_lot(edit db: State, person: Person, number: LotNumber = "15") {
   var entry = painting()
-  entry.heading.number = "15"
-  db.lots.insert("another", Lot { entry, entered: stamp_of(person) })
+  entry.heading.number = number
+  db.lots.insert("lot {number}", Lot { entry, entered: stamp_of(person) })
 }
 
 test "buyers can't alter a timeline" {
@@ -106,8 +108,8 @@ fn edit_complaint(edit db: State, id: Str, make_edit: fn(edit Complaint)) {
   put_complaint(edit db, id, saved)
 }
 
-fn complaint_edit_breaks(person: Person, make_edit: fn(edit Complaint)) -> Text {
-  broken_by(person, db => edit_complaint(edit db, "case", make_edit))
+fn complaint_edit_breaks(person: Person, id: Str = "case", make_edit: fn(edit Complaint)) -> Text {
+  broken_by(person, db => edit_complaint(edit db, id, make_edit))
 }
 
 test "a complaint stays as its own buyer wrote it" {
@@ -140,9 +142,35 @@ fn bid_at(at: Moment) -> RecordedBid { RecordedBid { bid: Bid { at, channel: :ro
 test "a buyer can't enter their own bid, and nobody dates one in the future" {
   with_bid = Complaint { ..complaint_of(:borys), bid: bid_at(now) }
   expect broken_by(:borys, db => put_complaint(edit db, "new", with_bid)) != ""
-  expect complaint_edit_breaks(:basia, it => it.bid = bid_at(now)).contains("only withdraw")
-  expect complaint_edit_breaks(:celina, it => it.bid = bid_at(now)) == ""
-  expect complaint_edit_breaks(:celina, it => it.bid = bid_at(now + 1s)).contains("future")
+  expect complaint_edit_breaks(:basia, id: "checked", it => it.bid = bid_at(now))
+    .contains("only withdraw")
+  expect complaint_edit_breaks(:celina, id: "checked", it => it.bid = bid_at(now)) == ""
+  expect complaint_edit_breaks(:celina, id: "checked", it => it.bid = bid_at(now + 1s))
+    .contains("future")
+}
+
+test "the lot and the bid change only while the clerks have the complaint" {
+  (rule, id) = ("only while the clerks have", each("case", "closed"))
+  expect complaint_edit_breaks(:marta, id: id, it => it.bid = bid_at(now)).contains(rule)
+  expect complaint_edit_breaks(:marta, id: id, it => it.bid = none).contains(rule)
+  expect complaint_edit_breaks(:marta, id: id, it => it.lot_id = "lot 16").contains(rule)
+
+  // Nor can they be changed in the act of sending it back or reopening it.
+  expect complaint_edit_breaks(:marta, id: id, it => { (it.status, it.bid) = (:checking, none) })
+    .contains(rule)
+}
+
+fn rematching_breaks(lot_id: Text?, bid: RecordedBid?) -> Text {
+  complaint_edit_breaks(:celina, id: "checked", it => { (it.lot_id, it.bid) = (lot_id, bid) })
+}
+
+test "a bid belongs to one lot, which is on file" {
+  rule = "belongs to one lot"
+  expect rematching_breaks("lot 16", none) == ""
+  expect rematching_breaks("lot 16", bid_at(each(now - 1m, now))).contains(rule)
+  expect rematching_breaks("no such lot", none).contains(rule)
+  expect rematching_breaks(none, none).contains(rule)
+  expect complaint_edit_breaks(:celina, id: "unmatched", it => it.bid = bid_at(now)).contains(rule)
 }
 
 fn add_notice(edit db: State) {

@@ -32,3 +32,23 @@ pub fn bids_are_past(before: State, after: State, tx: Tx) -> Bool {
     recorded => { (recorded?.bid.at else tx.now) <= tx.now },
   )
 }
+
+// Otherwise a manager, or a buyer, could be shown one bid and have another put in its place.
+pub fn lot_and_bid_are_settled(before: State, after: State) -> Bool {
+  after.complaints.all_changes(before.complaints, (_, old_complaint, new_complaint) => {
+    (some(was), some(saved)) = (old_complaint, new_complaint) else return true
+    was.status is :checking or (saved.lot_id == was.lot_id and saved.bid == was.bid)
+  })
+}
+
+// A bid is entered only once its lot has been matched, and is cleared if that changes.
+pub fn bids_stay_with_their_lot(before: State, after: State) -> Bool {
+  after.complaints.all_changes(before.complaints, (_, old_complaint, new_complaint) => {
+    (some(was), some(saved)) = (old_complaint, new_complaint) else return true
+    if saved.lot_id != was.lot_id {
+      saved.bid is none and saved.lot_id is some(lot_id) and after.lots.has(lot_id)
+    } else {
+      saved.lot_id is not none or saved.bid is none or saved.bid == was.bid
+    }
+  })
+}
