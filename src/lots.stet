@@ -56,11 +56,11 @@ export query one(staff: Staff, db: State, id: Text) -> ShownLot {
 }
 
 // Returns the new lot's id.
-export mutation add(staff: Staff, edit db: State, edit tx: Tx, entry: CatalogEntry) -> Text {
+export mutation add(_staff: Staff, edit db: State, edit tx: Tx, entry: CatalogEntry) -> Text {
   id = tx.new_id()
   access.check_has_no_stake(db, tx, id)
   check_place_is_free(db, id, entry.heading)
-  db.lots.insert(id, Lot { entry, entered: Stamp { by: staff.id, at: tx.now } })
+  db.lots.insert(id, Lot { entry, entered: Stamp { by: tx.user_id, at: tx.now } })
   id
 }
 
@@ -80,7 +80,7 @@ export mutation recopy(
   check_place_is_free(db, id, entry.heading)
   saved.earlier.push(EarlierEntry { entry: saved.entry, entered: saved.entered, reason })
   saved.entry = entry
-  saved.entered = Stamp { by: staff.id, at: tx.now }
+  saved.entered = Stamp { by: tx.user_id, at: tx.now }
   db.lots.put(id, saved)
   entry
 }

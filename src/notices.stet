@@ -40,7 +40,7 @@ export mutation add(staff: Staff, edit db: State, edit tx: Tx, lot_id: Text, typ
   }
 
   check_no_tie(saved, added)
-  saved.notices.push(SavedNotice { notice: added, entered: Stamp { by: staff.id, at: tx.now } })
+  saved.notices.push(SavedNotice { notice: added, entered: Stamp { by: tx.user_id, at: tx.now } })
   db.lots.put(lot_id, saved)
 }
 
@@ -75,6 +75,6 @@ export mutation strike(
     fail calls.invalid("That notice has already been struck out.")
   }
 
-  saved.notices[number - 1].struck = Strike { reason, stamp: Stamp { by: staff.id, at: tx.now } }
+  saved.notices[number - 1].struck = Strike { reason, stamp: Stamp { by: tx.user_id, at: tx.now } }
   db.lots.put(lot_id, saved)
 }

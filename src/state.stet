@@ -16,6 +16,7 @@ import ./rows/lot { Lot, LotIndexes }
 import ./rows/note { Note }
 import ./rules/complaint_rules
 import ./rules/decision_rules
+import ./rules/stamp_rules
 import ./rules/timeline_rules
 
 // A form shows the message that follows each `where`.
@@ -219,5 +220,16 @@ pub State is saved_state.Stored {
       decision_rules.only_managers_add_notes(before, after, tx),
     )
     proved require only_managers_add_notes
+
+    stamps_are_true = tx.keeps_rule(
+      "whatever is added bears the name and the time of the change that added it",
+      stamp_rules.entries_are_stamped(before, after, tx)
+        and stamp_rules.notices_are_stamped(before, after, tx)
+        and stamp_rules.strikes_are_stamped(before, after, tx)
+        and stamp_rules.decisions_are_stamped(before, after, tx)
+        and stamp_rules.history_is_stamped(before, after, tx)
+        and stamp_rules.notes_are_stamped(before, after, tx),
+    )
+    proved require stamps_are_true
   }
 }

@@ -25,30 +25,33 @@ fn notice_at(at: Moment) -> SavedNotice {
   SavedNotice { notice, entered: stamp_of(:celina) }
 }
 
-fn strike() -> Strike { Strike { reason: "Misheard", stamp: stamp_of(:celina) } }
+fn strike(stamp: Stamp) -> Strike { Strike { reason: "Misheard", stamp } }
 
 fn complaint_of(buyer: Person) -> Complaint {
   Complaint { buyer_id: buyer.name, statement: not_kossak(), filed_at: now, due: sale_day }
 }
 
 // Adds a line of history too, as a mutation would.
-fn put_complaint(edit db: State, id: Str, saved: Complaint) {
+fn put_complaint(edit db: State, person: Person, id: Str, saved: Complaint) {
   db.complaints.put(id, saved)
-  line = Event { stamp: stamp_of(:celina), happening: :filed }
+  line = Event { stamp: stamp_of(person), happening: :filed }
   db.events.insert((id, "{db.events.size()}"), Private(saved.buyer_id, line))
 }
 
 fn sample_state() -> State {
   var sample = State {}
-  notices = [notice_at(now - 2h), SavedNotice { ..notice_at(now - 1h), struck: strike() }]
+  notices = [
+    notice_at(now - 2h),
+    SavedNotice { ..notice_at(now - 1h), struck: strike(stamp_of(:celina)) },
+  ]
   sample.lots.insert("lot", Lot { entry: painting(), entered: stamp_of(:celina), notices })
   add_lot(edit sample, :celina, number: "16")
   ready = Complaint { ..complaint_of(:basia), status: :ready, lot_id: "lot", bid: bid_at(now - 1m) }
-  put_complaint(edit sample, "case", ready)
-  put_complaint(edit sample, "closed", ready)
+  put_complaint(edit sample, :celina, "case", ready)
+  put_complaint(edit sample, :celina, "closed", ready)
   uphold(edit sample, "closed")
-  put_complaint(edit sample, "checked", Complaint { ..ready, status: :checking })
-  put_complaint(edit sample, "unmatched", complaint_of(:beata))
+  put_complaint(edit sample, :celina, "checked", Complaint { ..ready, status: :checking })
+  put_complaint(edit sample, :celina, "unmatched", complaint_of(:beata))
   sample
 }
 
@@ -81,12 +84,15 @@ fn lot_edit_breaks(person: Person, make_edit: fn(edit Lot)) -> Text {
   broken_by(person, db => { _ = db.lots.update("lot", saved => make_edit(edit saved)) })
 }
 
+fn recopy(edit saved: Lot, stamp: Stamp) {
+  saved.earlier.push(EarlierEntry { entry: saved.entry, entered: saved.entered, reason: "Typo" })
+  (saved.entry.wording.date, saved.entered) = ("1913", stamp)
+}
+
 test "nothing vanishes from a timeline" {
-  expect lot_edit_breaks(:celina, saved => saved.notices[0].struck = strike()) == ""
-  expect lot_edit_breaks(:celina, saved => {
-    saved.earlier.push(EarlierEntry { entry: saved.entry, entered: saved.entered, reason: "Typo" })
-    saved.entry.wording.date = "1913"
-  }) == ""
+  expect lot_edit_breaks(:celina, saved => saved.notices[0].struck = strike(stamp_of(:celina)))
+    == ""
+  expect lot_edit_breaks(:celina, saved => recopy(edit saved, stamp_of(:celina))) == ""
 
   rule = "nothing vanishes"
   expect broken_by(:celina, db => db.lots.remove("lot")).contains(rule)
@@ -96,28 +102,44 @@ test "nothing vanishes from a timeline" {
   expect lot_edit_breaks(:celina, saved => saved.entry.wording.date = "1913").contains(rule)
 }
 
+test "the name and the time on a timeline are never rewritten" {
+  (rule, hers) = ("nothing vanishes", stamp_of(:marta))
+  expect lot_edit_breaks(:marta, saved => saved.entered = hers).contains(rule)
+  expect lot_edit_breaks(:marta, saved => saved.notices[0].entered = hers).contains(rule)
+  expect lot_edit_breaks(:marta, saved => saved.notices[1].struck = strike(hers)).contains(rule)
+  expect lot_edit_breaks(:marta, saved => {
+    recopy(edit saved, hers)
+    saved.earlier[0].entered = hers
+  }).contains(rule)
+}
+
 test "no notice is dated in the future" {
   expect lot_edit_breaks(:celina, saved => saved.notices.push(notice_at(now))) == ""
   expect lot_edit_breaks(:celina, saved => saved.notices.push(notice_at(now + 1s)))
     .contains("future")
 }
 
-fn edit_complaint(edit db: State, id: Str, make_edit: fn(edit Complaint)) {
+fn edit_complaint(edit db: State, person: Person, id: Str, make_edit: fn(edit Complaint)) {
   var saved = db.complaints.get(id) else panic("the sample has it")
   make_edit(edit saved)
-  put_complaint(edit db, id, saved)
+  put_complaint(edit db, person, id, saved)
 }
 
 fn complaint_edit_breaks(person: Person, id: Str = "case", make_edit: fn(edit Complaint)) -> Text {
-  broken_by(person, db => edit_complaint(edit db, id, make_edit))
+  broken_by(person, db => edit_complaint(edit db, person, id, make_edit))
 }
 
 test "a complaint stays as its own buyer wrote it" {
   rule = "as its own buyer wrote it"
-  expect broken_by(:borys, db => put_complaint(edit db, "new", complaint_of(:borys))) == ""
-  expect broken_by(:borys, db => put_complaint(edit db, "new", complaint_of(:basia))).contains(rule)
+  expect broken_by(:borys, db => put_complaint(edit db, :borys, "new", complaint_of(:borys))) == ""
+  expect broken_by(:borys, db => put_complaint(edit db, :borys, "new", complaint_of(:basia)))
+    .contains(rule)
   counted = Complaint { ..complaint_of(:borys), decision_count: 1 }
-  expect broken_by(:borys, db => put_complaint(edit db, "new", counted)).contains(rule)
+  backdated = Complaint { ..complaint_of(:borys), filed_at: now - 1s }
+  for forged in [counted, backdated] {
+    expect broken_by(:borys, db => put_complaint(edit db, :borys, "new", forged)).contains(rule)
+  }
+
   expect broken_by(:celina, db => db.complaints.remove("case")).contains(rule)
   expect complaint_edit_breaks(each(:basia, :celina), it => it.statement.story = "").contains(rule)
 }
@@ -141,7 +163,7 @@ fn bid_at(at: Moment) -> RecordedBid { RecordedBid { bid: Bid { at, channel: :ro
 
 test "a buyer can't enter their own bid, and nobody dates one in the future" {
   with_bid = Complaint { ..complaint_of(:borys), bid: bid_at(now) }
-  expect broken_by(:borys, db => put_complaint(edit db, "new", with_bid)) != ""
+  expect broken_by(:borys, db => put_complaint(edit db, :borys, "new", with_bid)) != ""
   expect complaint_edit_breaks(:basia, id: "checked", it => it.bid = bid_at(now))
     .contains("only withdraw")
   expect complaint_edit_breaks(:celina, id: "checked", it => it.bid = bid_at(now)) == ""
@@ -173,14 +195,15 @@ test "a bid belongs to one lot, which is on file" {
   expect complaint_edit_breaks(:celina, id: "unmatched", it => it.bid = bid_at(now)).contains(rule)
 }
 
-fn add_notice(edit db: State) {
-  _ = db.lots.update("lot", it => it.notices.push(notice_at(now)))
+fn add_notice(edit db: State, stamp: Stamp) {
+  _ = db.lots.update("lot", it => it.notices.push(SavedNotice { ..notice_at(now), entered: stamp }))
 }
 
 test "a buyer who joins the staff still can't alter the timeline" {
   rank = Role.manager.rank()
-  expect broken_by(:basia, rank: rank, db => add_notice(edit db)).contains("buyers can't alter")
-  expect broken_by(:borys, rank: rank, db => add_notice(edit db)) == ""
+  expect broken_by(:basia, rank: rank, db => add_notice(edit db, stamp_of(:basia)))
+    .contains("buyers can't alter")
+  expect broken_by(:borys, rank: rank, db => add_notice(edit db, stamp_of(:borys))) == ""
 
   // Beata's complaint has no lot yet.
   expect broken_by(:beata, rank: rank, db => add_lot(edit db, :beata))
@@ -200,7 +223,7 @@ fn add_decision(edit db: State, id: Str, number: Int) {
 
 fn uphold(edit db: State, id: Str, number: Int = 1) {
   add_decision(edit db, id, number)
-  edit_complaint(edit db, id, it => { (it.status, it.decision_count) = (:upheld, number) })
+  edit_complaint(edit db, :marta, id, it => { (it.status, it.decision_count) = (:upheld, number) })
 }
 
 test "only a manager decides, and never their own complaint" {
@@ -212,14 +235,10 @@ test "only a manager decides, and never their own complaint" {
 test "a complaint is closed only by a decision, and reopened only by a manager" {
   rule = "closed only by a decision"
   expect complaint_edit_breaks(:marta, it => it.status = :upheld).contains(rule)
-  expect broken_by(:marta, db => edit_complaint(edit db, "closed", it => it.status = :rejected))
-    .contains(rule)
-  expect broken_by(:celina, db => edit_complaint(edit db, "closed", it => it.status = :checking))
-    .contains(rule)
-  expect broken_by(:marta, db => edit_complaint(edit db, "closed", it => it.status = :checking))
-    == ""
-  expect broken_by(:marta, db => edit_complaint(edit db, "closed", it => it.status = :ready))
-    .contains(rule)
+  expect complaint_edit_breaks(:marta, id: "closed", it => it.status = :rejected).contains(rule)
+  expect complaint_edit_breaks(:celina, id: "closed", it => it.status = :checking).contains(rule)
+  expect complaint_edit_breaks(:marta, id: "closed", it => it.status = :checking) == ""
+  expect complaint_edit_breaks(:marta, id: "closed", it => it.status = :ready).contains(rule)
   expect complaint_edit_breaks(:marta, it => it.decision_count = 1).contains(rule)
 }
 
@@ -249,25 +268,68 @@ test "a decision is based on the timeline as it stood, and is never changed" {
   }).contains("never changed")
 }
 
-fn add_note(edit db: State, about: Person) {
-  db.notes.insert(("case", "1"), Private(about.name, Note { text: "Hm.", stamp: stamp_of(:marta) }))
+fn add_note(edit db: State, about: Person, stamp: Stamp) {
+  db.notes.insert(("case", "1"), Private(about.name, Note { text: "Hm.", stamp }))
 }
 
 test "only a manager adds a private note, and it's filed under the complaint's buyer" {
-  expect broken_by(:marta, db => add_note(edit db, :basia)) == ""
-  expect broken_by(:marta, db => add_note(edit db, :borys)).contains("private note")
-  expect broken_by(each(:celina, :basia), db => add_note(edit db, :basia)).contains("private note")
+  (rule, hers, other) = ("private note", stamp_of(:marta), each(Person.celina, :basia))
+  expect broken_by(:marta, db => add_note(edit db, :basia, hers)) == ""
+  expect broken_by(:marta, db => add_note(edit db, :borys, hers)).contains(rule)
+  expect broken_by(other, db => add_note(edit db, :basia, stamp_of(other))).contains(rule)
 }
 
-fn add_line(edit db: State, owner: Person) {
-  db.events.insert(("case", "new"), Private(owner.name, Event {
-    stamp: stamp_of(owner),
-    happening: :wrote("Hi"),
-  }))
+fn add_line(edit db: State, owner: Person, stamp: Stamp) {
+  db.events.insert(("case", "new"), Private(owner.name, Event { stamp, happening: :wrote("Hi") }))
 }
 
 test "only its buyer and the staff add to a complaint's history" {
-  expect broken_by(each(:basia, :celina), db => add_line(edit db, :basia)) == ""
-  expect broken_by(:borys, db => add_line(edit db, each(:basia, :borys)))
+  writer = each(Person.basia, :celina)
+  expect broken_by(writer, db => add_line(edit db, :basia, stamp_of(writer))) == ""
+  expect broken_by(:borys, db => add_line(edit db, each(:basia, :borys), stamp_of(:borys)))
     .contains("only its buyer and the staff")
+}
+
+type Stamped = new_lot | new_entry | notice | strike | decision | line | note
+
+fn add_stamped(edit db: State, what: Stamped, stamp: Stamp) {
+  match what {
+    :new_lot => {
+      add_lot(edit db, :marta)
+      _ = db.lots.update("lot 15", it => it.entered = stamp)
+    }
+    :new_entry => _ = db.lots.update("lot", it => recopy(edit it, stamp))
+    :notice => add_notice(edit db, stamp)
+    :strike => _ = db.lots.update("lot", it => it.notices[0].struck = strike(stamp))
+    :decision => {
+      uphold(edit db, "case")
+      _ = db.decisions.update(("case", 1), it => it.stamp = stamp)
+    }
+    :line => add_line(edit db, :basia, stamp)
+    :note => add_note(edit db, :basia, stamp)
+  }
+}
+
+test "whatever is added bears the name and the time of the change that added it" {
+  (what, hers) = (each(Stamped.all), stamp_of(:marta))
+  expect broken_by(:marta, db => add_stamped(edit db, what, hers)) == ""
+  for forged in [
+    stamp_of(:celina),
+    Stamp { ..hers, at: now - 1s },
+    Stamp { ..hers, at: now + 1s },
+  ] {
+    expect broken_by(:marta, db => add_stamped(edit db, what, forged)).contains("bears the name")
+  }
+}
+
+test "nobody makes up an earlier catalog entry" {
+  expect lot_edit_breaks(:marta, saved => {
+    recopy(edit saved, stamp_of(:celina))
+    recopy(edit saved, stamp_of(:marta))
+  }).contains("bears the name")
+
+  expect broken_by(:marta, db => {
+    add_lot(edit db, :celina)
+    _ = db.lots.update("lot 15", it => recopy(edit it, stamp_of(:marta)))
+  }).contains("bears the name")
 }

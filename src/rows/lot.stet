@@ -41,14 +41,14 @@ pub fn Lot.keeps_notices_of(self, was: Lot) -> Bool {
   }
 }
 
-// Whether this still has every catalog entry of `was`, as its own or as an earlier one.
+// Whether this still has every catalog entry of `was` with its stamp, as its own or as an earlier one.
 pub fn Lot.keeps_entries_of(self, was: Lot) -> Bool {
   count = was.earlier.size
   if @earlier.size < count or @earlier[..count] != was.earlier { return false }
   if @earlier.get(count) is some(replaced) {
-    replaced.entry == was.entry
+    replaced.entry == was.entry and replaced.entered == was.entered
   } else {
-    @entry == was.entry
+    @entry == was.entry and @entered == was.entered
   }
 }
 

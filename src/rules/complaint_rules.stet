@@ -7,7 +7,8 @@ import ../state { State }
 pub fn in_buyers_words(before: State, after: State, tx: Tx) -> Bool {
   after.complaints.all_changes(before.complaints, (_, old_complaint, new_complaint) => {
     saved = new_complaint else return false
-    was = old_complaint else return saved.buyer_id == tx.user_id and is_untouched(saved)
+    was = old_complaint
+      else return saved.buyer_id == tx.user_id and saved.filed_at == tx.now and is_untouched(saved)
     saved.buyer_id == was.buyer_id
       and saved.statement == was.statement
       and saved.filed_at == was.filed_at

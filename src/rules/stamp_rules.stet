@@ -1,0 +1,63 @@
+// Whatever is added bears the name of whoever made the change, and its time. The rules about what's
+// never rewritten then keep that stamp as it is.
+import server/private_rows
+import server/saved_state { Tx }
+import ../rows/lot { Lot }
+import ../rows/stamp { Stamp }
+import ../state { State }
+
+fn is_true(stamp: Stamp, tx: Tx) -> Bool { stamp.by == tx.user_id and stamp.at == tx.now }
+
+pub fn entries_are_stamped(before: State, after: State, tx: Tx) -> Bool {
+  after.lots.all_changes(before.lots, (_, old_lot, new_lot) => {
+    saved = new_lot else return true
+    was = old_lot else return saved.earlier.is_empty() and is_true(saved.entered, tx)
+
+    // Any other earlier entry would be one that nobody had entered.
+    saved.earlier.size == was.earlier.size
+      or (saved.earlier.size == was.earlier.size + 1 and is_true(saved.entered, tx))
+  })
+}
+
+pub fn notices_are_stamped(before: State, after: State, tx: Tx) -> Bool {
+  after.lots.all_changes(before.lots, (_, old_lot, new_lot) => {
+    saved = new_lot else return true
+    first_new = old_lot?.notices.size else 0
+    every i in first_new..saved.notices.size { is_true(saved.notices[i].entered, tx) }
+  })
+}
+
+pub fn strikes_are_stamped(before: State, after: State, tx: Tx) -> Bool {
+  after.lots.all_changes(before.lots, (_, old_lot, new_lot) => {
+    saved = new_lot else return true
+    every i in 0..saved.notices.size {
+      saved.notices[i].struck is none
+        or was_struck(old_lot, i)
+        or (saved.notices[i].struck is some(strike) and is_true(strike.stamp, tx))
+    }
+  })
+}
+
+fn was_struck(old_lot: Lot?, position: Int) -> Bool {
+  old_lot is some(was) and was.notices.get(position)?.struck is not none
+}
+
+pub fn decisions_are_stamped(before: State, after: State, tx: Tx) -> Bool {
+  after.decisions.all_new_values(before.decisions, made => made.stamp, stamp => is_true(stamp, tx))
+}
+
+// These two look inside private rows, so main.stet lets nothing but `State.rules` call them.
+
+pub fn history_is_stamped(before: State, after: State, tx: Tx) -> Bool {
+  after.events.all_changes(before.events, (_, _, new_event) => {
+    stored = new_event else return true
+    stored.read(private_rows.read_as(stored.owner)) is some(line) and is_true(line.stamp, tx)
+  })
+}
+
+pub fn notes_are_stamped(before: State, after: State, tx: Tx) -> Bool {
+  after.notes.all_changes(before.notes, (_, _, new_note) => {
+    stored = new_note else return true
+    stored.read(private_rows.read_as(stored.owner)) is some(added) and is_true(added.stamp, tx)
+  })
+}
