@@ -19,7 +19,11 @@ import ./state { database }
 
 // Only these functions can look inside a private row. The claims of the first two say for whom, and
 // the store's rules only say whether a change may be saved.
-claim never uses private_rows.read_as except [access.open_event, access.open_note, state.State.rules]
+claim never uses private_rows.read_as except [
+  access.open_event,
+  access.open_note,
+  state.State.rules,
+]
 
 fn main() {
   system.private_file_modes()  // so that this machine's other users can't read what it saves

@@ -16,6 +16,7 @@ import ./rows/lot { Lot, LotIndexes }
 import ./rows/note { Note }
 import ./rules/complaint_rules
 import ./rules/decision_rules
+import ./rules/history_rules
 import ./rules/stamp_rules
 import ./rules/timeline_rules
 
@@ -169,21 +170,25 @@ pub State is saved_state.Stored {
     )
     proved require buyer_only_withdraws
 
+    deadlines_stay = tx.keeps_rule(
+      "a deadline is set when a complaint is made or reopened, and at no other time",
+      complaint_rules.deadlines_stay(before, after, tx),
+    )
+    proved require deadlines_stay
+
     changes_are_recorded = tx.keeps_rule(
       "every change to a complaint is in its history",
-      complaint_rules.changes_are_recorded(before, after),
+      history_rules.changes_are_recorded(before, after),
     )
     proved require changes_are_recorded
 
-    history_only_grows = tx.keeps_rule(
-      "a history is never rewritten",
-      complaint_rules.history_only_grows(before, after),
-    )
+    history_only_grows =
+      tx.keeps_rule("a history is never rewritten", history_rules.history_only_grows(before, after))
     proved require history_only_grows
 
     history_is_theirs = tx.keeps_rule(
       "only its buyer and the staff add to a complaint's history",
-      complaint_rules.history_is_theirs(before, after, tx),
+      history_rules.history_is_theirs(before, after, tx),
     )
     proved require history_is_theirs
 
@@ -231,5 +236,11 @@ pub State is saved_state.Stored {
         and stamp_rules.notes_are_stamped(before, after, tx),
     )
     proved require stamps_are_true
+
+    history_says_what_changed = tx.keeps_rule(
+      "a line of history says just what changed",
+      history_rules.history_says_what_changed(before, after),
+    )
+    proved require history_says_what_changed
   }
 }

@@ -3,7 +3,8 @@
 import ../share/catalog { LotNumber }
 import ../share/notice { Corrections, Notice }
 import ../share/told { Bid }
-import ./rows/complaint { RecordedBid }
+import ./rows/complaint { RecordedBid, due_from }
+import ./rows/event { Happening }
 import ./rows/lot { EarlierEntry, SavedNotice, Strike }
 import ./rows/stamp { Stamp }
 import ./samples { not_kossak, painting, sale_day }
@@ -28,14 +29,21 @@ fn notice_at(at: Moment) -> SavedNotice {
 fn strike(stamp: Stamp) -> Strike { Strike { reason: "Misheard", stamp } }
 
 fn complaint_of(buyer: Person) -> Complaint {
-  Complaint { buyer_id: buyer.name, statement: not_kossak(), filed_at: now, due: sale_day }
+  Complaint { buyer_id: buyer.name, statement: not_kossak(), filed_at: now, due: due_from(now) }
 }
 
-// Adds a line of history too, as a mutation would.
-fn put_complaint(edit db: State, person: Person, id: Str, saved: Complaint) {
+// Adds a line of history too, as a mutation would. What it says is the last thing that the rules
+// test, so a change that breaks another rule needn't give it.
+fn put_complaint(
+  edit db: State,
+  person: Person,
+  id: Str,
+  saved: Complaint,
+  line: Happening = :filed,
+) {
   db.complaints.put(id, saved)
-  line = Event { stamp: stamp_of(person), happening: :filed }
-  db.events.insert((id, "{db.events.size()}"), Private(saved.buyer_id, line))
+  added = Event { stamp: stamp_of(person), happening: line }
+  db.events.insert((id, "{db.events.size()}"), Private(saved.buyer_id, added))
 }
 
 fn sample_state() -> State {
@@ -69,9 +77,11 @@ test "only staff can set someone else's name" {
   expect broken_by(:basia, db => db.names.put("celina", "C")).contains("someone else's name")
 }
 
+fn heading_of(number: LotNumber) -> Heading { Heading { ..painting().heading, number } }
+
 fn add_lot(edit db: State, person: Person, number: LotNumber = "15") {
   var entry = painting()
-  entry.heading.number = number
+  entry.heading = heading_of(number)
   db.lots.insert("lot {number}", Lot { entry, entered: stamp_of(person) })
 }
 
@@ -119,14 +129,25 @@ test "no notice is dated in the future" {
     .contains("future")
 }
 
-fn edit_complaint(edit db: State, person: Person, id: Str, make_edit: fn(edit Complaint)) {
+fn edit_complaint(
+  edit db: State,
+  person: Person,
+  id: Str,
+  line: Happening,
+  make_edit: fn(edit Complaint),
+) {
   var saved = db.complaints.get(id) else panic("the sample has it")
   make_edit(edit saved)
-  put_complaint(edit db, person, id, saved)
+  put_complaint(edit db, person, id, saved, line: line)
 }
 
-fn complaint_edit_breaks(person: Person, id: Str = "case", make_edit: fn(edit Complaint)) -> Text {
-  broken_by(person, db => edit_complaint(edit db, person, id, make_edit))
+fn complaint_edit_breaks(
+  person: Person,
+  id: Str = "case",
+  line: Happening = :filed,
+  make_edit: fn(edit Complaint),
+) -> Text {
+  broken_by(person, db => edit_complaint(edit db, person, id, line, make_edit))
 }
 
 test "a complaint stays as its own buyer wrote it" {
@@ -145,7 +166,7 @@ test "a complaint stays as its own buyer wrote it" {
 }
 
 test "a buyer can only withdraw their complaint, and nobody else can" {
-  expect complaint_edit_breaks(:basia, it => it.status = :withdrawn) == ""
+  expect complaint_edit_breaks(:basia, line: :withdrawn, it => it.status = :withdrawn) == ""
   expect complaint_edit_breaks(:basia, it => it.status = :checking).contains("only withdraw")
   expect complaint_edit_breaks(each(:borys, :celina), it => it.status = :withdrawn)
     .contains("only withdraw")
@@ -166,7 +187,12 @@ test "a buyer can't enter their own bid, and nobody dates one in the future" {
   expect broken_by(:borys, db => put_complaint(edit db, :borys, "new", with_bid)) != ""
   expect complaint_edit_breaks(:basia, id: "checked", it => it.bid = bid_at(now))
     .contains("only withdraw")
-  expect complaint_edit_breaks(:celina, id: "checked", it => it.bid = bid_at(now)) == ""
+  expect complaint_edit_breaks(
+    :celina,
+    id: "checked",
+    line: :bid_recorded(bid_at(now).bid),
+    it => it.bid = bid_at(now),
+  ) == ""
   expect complaint_edit_breaks(:celina, id: "checked", it => it.bid = bid_at(now + 1s))
     .contains("future")
 }
@@ -183,7 +209,10 @@ test "the lot and the bid change only while the clerks have the complaint" {
 }
 
 fn rematching_breaks(lot_id: Text?, bid: RecordedBid?) -> Text {
-  complaint_edit_breaks(:celina, id: "checked", it => { (it.lot_id, it.bid) = (lot_id, bid) })
+  line = Happening.matched(heading_of("16"))
+  complaint_edit_breaks(:celina, id: "checked", line: line, it => {
+    (it.lot_id, it.bid) = (lot_id, bid)
+  })
 }
 
 test "a bid belongs to one lot, which is on file" {
@@ -223,7 +252,9 @@ fn add_decision(edit db: State, id: Str, number: Int) {
 
 fn uphold(edit db: State, id: Str, number: Int = 1) {
   add_decision(edit db, id, number)
-  edit_complaint(edit db, :marta, id, it => { (it.status, it.decision_count) = (:upheld, number) })
+  edit_complaint(edit db, :marta, id, :decided(number, :upheld), it => {
+    (it.status, it.decision_count) = (:upheld, number)
+  })
 }
 
 test "only a manager decides, and never their own complaint" {
@@ -237,7 +268,12 @@ test "a complaint is closed only by a decision, and reopened only by a manager" 
   expect complaint_edit_breaks(:marta, it => it.status = :upheld).contains(rule)
   expect complaint_edit_breaks(:marta, id: "closed", it => it.status = :rejected).contains(rule)
   expect complaint_edit_breaks(:celina, id: "closed", it => it.status = :checking).contains(rule)
-  expect complaint_edit_breaks(:marta, id: "closed", it => it.status = :checking) == ""
+  expect complaint_edit_breaks(
+    :marta,
+    id: "closed",
+    line: :reopened("Why"),
+    it => it.status = :checking,
+  ) == ""
   expect complaint_edit_breaks(:marta, id: "closed", it => it.status = :ready).contains(rule)
   expect complaint_edit_breaks(:marta, it => it.decision_count = 1).contains(rule)
 }
@@ -332,4 +368,86 @@ test "nobody makes up an earlier catalog entry" {
     add_lot(edit db, :celina)
     _ = db.lots.update("lot 15", it => recopy(edit it, stamp_of(:marta)))
   }).contains("bears the name")
+}
+
+// Each way that a complaint can change, and a message, which changes nothing.
+type Step =
+  | file
+  | withdraw
+  | rematch
+  | enter_bid
+  | submit
+  | give_up
+  | send_back
+  | decide
+  | reopen
+  | write
+
+fn line_for(step: Step) -> Happening {
+  match step {
+    :file => :filed
+    :withdraw => :withdrawn
+    :rematch => :matched(heading_of("16"))
+    :enter_bid => :bid_recorded(bid_at(now).bid)
+    :submit => :submitted
+    :give_up => :untraced("Why")
+    :send_back => :sent_back("Why")
+    :decide => :decided(1, :upheld)
+    :reopen => :reopened("Why")
+    :write => :wrote("Hi")
+  }
+}
+
+fn step_breaks(step: Step, line: Happening) -> Text {
+  match step {
+    :file => broken_by(
+      :borys,
+      db => put_complaint(edit db, :borys, "new", complaint_of(:borys), line: line),
+    )
+    :withdraw => complaint_edit_breaks(:basia, line: line, it => it.status = :withdrawn)
+    :rematch => complaint_edit_breaks(:celina, id: "checked", line: line, it => {
+      (it.lot_id, it.bid) = ("lot 16", none)
+    })
+    :enter_bid =>
+      complaint_edit_breaks(:celina, id: "checked", line: line, it => it.bid = bid_at(now))
+    :submit => complaint_edit_breaks(:celina, id: "checked", line: line, it => it.status = :ready)
+    :give_up => complaint_edit_breaks(:celina, id: "checked", line: line, it => {
+      (it.status, it.bid) = (:ready, none)
+    })
+    :send_back => complaint_edit_breaks(:celina, line: line, it => it.status = :checking)
+    :decide => broken_by(:marta, db => {
+      add_decision(edit db, "case", 1)
+      edit_complaint(edit db, :marta, "case", line, it => {
+        (it.status, it.decision_count) = (:upheld, 1)
+      })
+    })
+    :reopen => complaint_edit_breaks(:marta, id: "closed", line: line, it => it.status = :checking)
+    :write => complaint_edit_breaks(:celina, line: line, _ => {})
+  }
+}
+
+const wrong_line = "a line of history says just what changed"
+
+test "each step is saved with its own line of history, and with no other step's" {
+  (taken, told_of) = (each(Step.all), each(Step.all))
+  expect step_breaks(taken, line_for(told_of)) == if taken == told_of { "" } else { wrong_line }
+}
+
+test "a line of history gives the lot, the bid and the decision that were saved" {
+  expect step_breaks(:rematch, :matched(heading_of("14"))) == wrong_line
+  expect step_breaks(:enter_bid, :bid_recorded(bid_at(now - 1s).bid)) == wrong_line
+  expect step_breaks(:decide, each(:decided(1, :rejected), :decided(2, :upheld))) == wrong_line
+
+  // The purchase wasn't traced, so the line can't say that its timeline was checked.
+  expect complaint_edit_breaks(:celina, id: "unmatched", line: :submitted, it => it.status = :ready)
+    == wrong_line
+}
+
+test "a deadline is set when a complaint is made or reopened, and at no other time" {
+  (rule, later) = ("a deadline is set", due_from(now + 24h))
+  put_off = Complaint { ..complaint_of(:borys), due: later }
+  expect broken_by(:borys, db => put_complaint(edit db, :borys, "new", put_off)).contains(rule)
+  expect complaint_edit_breaks(:marta, id: each("case", "checked", "closed"), it => {
+    (it.status, it.due) = (:checking, later)
+  }).contains(rule)
 }

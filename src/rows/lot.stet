@@ -41,7 +41,8 @@ pub fn Lot.keeps_notices_of(self, was: Lot) -> Bool {
   }
 }
 
-// Whether this still has every catalog entry of `was` with its stamp, as its own or as an earlier one.
+// Whether this still has every catalog entry of `was` with its stamp, as its own or as an earlier
+// one.
 pub fn Lot.keeps_entries_of(self, was: Lot) -> Bool {
   count = was.earlier.size
   if @earlier.size < count or @earlier[..count] != was.earlier { return false }

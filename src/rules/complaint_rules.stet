@@ -1,7 +1,7 @@
-// How complaints and their histories may change.
+// How complaints may change.
 import server/saved_state { Tx }
 import ../roles { Role }
-import ../rows/complaint { Complaint }
+import ../rows/complaint { Complaint, due_from }
 import ../state { State }
 
 pub fn in_buyers_words(before: State, after: State, tx: Tx) -> Bool {
@@ -16,7 +16,10 @@ pub fn in_buyers_words(before: State, after: State, tx: Tx) -> Bool {
 }
 
 fn is_untouched(saved: Complaint) -> Bool {
-  saved.status is :checking and saved.decision_count == 0 and saved.lot_id is none and saved.bid is none
+  saved.status is :checking
+    and saved.decision_count == 0
+    and saved.lot_id is none
+    and saved.bid is none
 }
 
 pub fn buyer_only_withdraws(before: State, after: State, tx: Tx) -> Bool {
@@ -32,21 +35,12 @@ pub fn buyer_only_withdraws(before: State, after: State, tx: Tx) -> Bool {
   })
 }
 
-pub fn changes_are_recorded(before: State, after: State) -> Bool {
-  after.complaints.all_changes(before.complaints, (id, _, _) => {
-    after.events.count_under(id) > before.events.count_under(id)
-  })
-}
-
-pub fn history_only_grows(before: State, after: State) -> Bool {
-  after.events.all_old_rows(before.events, _ => false)
-}
-
-// Who may read a line goes by its owner, so that has to be the complaint's buyer.
-pub fn history_is_theirs(before: State, after: State, tx: Tx) -> Bool {
-  after.events.all_changes(before.events, (key, _, new_event) => {
-    added = new_event else return true
-    after.complaints.get(key.0)?.buyer_id == added.owner
-      and (added.owner == tx.user_id or tx.role >= Role.clerk.rank())
+// Otherwise the desk could put off an answer without ever being overdue.
+pub fn deadlines_stay(before: State, after: State, tx: Tx) -> Bool {
+  after.complaints.all_changes(before.complaints, (_, old_complaint, new_complaint) => {
+    saved = new_complaint else return true
+    was = old_complaint else return saved.due == due_from(tx.now)
+    is_reopened = was.status.is_decided() and saved.status.is_open()
+    saved.due == if is_reopened { due_from(tx.now) } else { was.due }
   })
 }
