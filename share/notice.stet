@@ -48,3 +48,12 @@ pub data Notice {
   corrections: Corrections,
   source: Source = "",
 }
+
+// Whether both correct one detail, through one channel, at one time. Neither is then the latest.
+pub fn Notice.ties_with(self, other: Notice) -> Bool {
+  @at == other.at
+    and @channel == other.channel
+    and Detail.all.any(
+      it => @corrections.of(it) is not none and other.corrections.of(it) is not none
+    )
+}

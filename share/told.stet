@@ -99,6 +99,24 @@ pub proof fn unheard_notice_changes_nothing(
     == wording_told(catalog, notices, bid).of(detail)
 }
 
+// Nor does it matter in which order the clerks entered the notices, since the store has no ties.
+pub proof fn order_of_entry_changes_nothing(
+  catalog: Wording,
+  notices: List<Notice>,
+  reordered: List<Notice>,
+  bid: Bid,
+  detail: Detail,
+) {
+  require every given in notices { reordered.has(given) }
+  require every given in reordered { notices.has(given) }
+  require every one in notices {
+    every other in notices { one == other or not one.ties_with(other) }
+  }
+
+  claim wording_told(catalog, reordered, bid).of(detail)
+    == wording_told(catalog, notices, bid).of(detail)
+}
+
 // Why one correction does or doesn't bind a bidder.
 pub table Standing | label: Str {
   counts           | "Counts"

@@ -46,6 +46,10 @@ export mutation add(staff: Staff, edit db: State, edit tx: Tx, lot_id: Text, typ
 
 // In a tie, neither notice would be the latest. This also stops two clerks entering the same one.
 fn check_no_tie(saved: Lot, added: Notice) {
+  claim succeeds == every other in saved.notices {
+    other.struck is not none or not added.ties_with(other.notice)
+  }
+
   for other in saved.standing_notices() {
     if other.at != added.at or other.channel != added.channel { continue }
     for detail in other.corrections.details() {

@@ -3,7 +3,7 @@ import calls
 import ../share/warsaw { Reading }
 
 pub fn moment(reading: Reading, now: Moment) -> Moment {
-  claim if succeeds { result <= now }
+  claim if succeeds { result <= now and result.micros() % 1_000_000 == 0 }
 
   at = reading.moment() catch unclear {
     fail match unclear {

@@ -243,4 +243,24 @@ pub State is saved_state.Stored {
     )
     proved require history_says_what_changed
   }
+
+  // These are true of all the rows. They're proved of every change too, and a release doesn't start
+  // on rows that break one.
+  fn invariants(before: State, after: State, edit checks: saved_state.Checks) {
+    no_notices_tie =
+      checks.keeps_rule("no two notices tie", timeline_rules.no_notices_tie(before, after))
+    proved require no_notices_tie
+
+    notices_are_numbered = checks.keeps_rule(
+      "a lot's notices are numbered in order, from 1",
+      timeline_rules.notices_are_numbered(before, after),
+    )
+    proved require notices_are_numbered
+
+    times_are_whole_seconds = checks.keeps_rule(
+      "notices and bids are timed to the second",
+      timeline_rules.times_are_whole_seconds(before, after),
+    )
+    proved require times_are_whole_seconds
+  }
 }

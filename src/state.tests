@@ -21,8 +21,9 @@ table Person | role: Role {
 
 fn stamp_of(person: Person) -> Stamp { Stamp { by: person.name, at: now } }
 
-fn notice_at(at: Moment) -> SavedNotice {
-  notice = Notice { number: 1, at, channel: :room, corrections: Corrections { maker: "Studio" } }
+// The sample's lot has two notices, so a new one is the third.
+fn notice_at(at: Moment, number: Int = 3) -> SavedNotice {
+  notice = Notice { number, at, channel: :room, corrections: Corrections { maker: "Studio" } }
   SavedNotice { notice, entered: stamp_of(:celina) }
 }
 
@@ -49,8 +50,8 @@ fn put_complaint(
 fn sample_state() -> State {
   var sample = State {}
   notices = [
-    notice_at(now - 2h),
-    SavedNotice { ..notice_at(now - 1h), struck: strike(stamp_of(:celina)) },
+    notice_at(now - 2h, number: 1),
+    SavedNotice { ..notice_at(now - 1h, number: 2), struck: strike(stamp_of(:celina)) },
   ]
   sample.lots.insert("lot", Lot { entry: painting(), entered: stamp_of(:celina), notices })
   add_lot(edit sample, :celina, number: "16")
@@ -127,6 +128,37 @@ test "no notice is dated in the future" {
   expect lot_edit_breaks(:celina, saved => saved.notices.push(notice_at(now))) == ""
   expect lot_edit_breaks(:celina, saved => saved.notices.push(notice_at(now + 1s)))
     .contains("future")
+}
+
+fn adding_breaks(added: SavedNotice) -> Text {
+  lot_edit_breaks(:celina, saved => saved.notices.push(added))
+}
+
+test "no two notices tie" {
+  tied = notice_at(now - 2h)
+  var online = copy tied, of_date = copy tied, of_both = copy tied
+  online.notice.channel = :online
+  of_date.notice.corrections = Corrections { date: "1920" }
+  of_both.notice.corrections.date = "1920"
+  expect adding_breaks(each(tied, of_both)) == "no two notices tie"
+
+  // The last is in the same second as the notice that's struck out.
+  expect adding_breaks(each(online, of_date, notice_at(now - 2h + 1s), notice_at(now - 1h))) == ""
+}
+
+test "a lot's notices are numbered in order, from 1" {
+  expect adding_breaks(notice_at(now, number: each(0, 2, 4))).contains("numbered in order")
+}
+
+test "notices and bids are timed to the second" {
+  (rule, recorded) = ("timed to the second", bid_at(now - 1ms))
+  expect adding_breaks(notice_at(now - 1ms)).contains(rule)
+  expect complaint_edit_breaks(
+    :celina,
+    id: "checked",
+    line: :bid_recorded(recorded.bid),
+    it => it.bid = recorded,
+  ).contains(rule)
 }
 
 fn edit_complaint(

@@ -29,7 +29,21 @@ pub fn Lot.standing_notices(self) -> List<Notice> {
     if saved.struck is none { result.has(saved.notice) }
   }
 
+  claim if @has_no_ties() {
+    every one in result {
+      every other in result { one == other or not one.ties_with(other) }
+    }
+  }
+
   @notices.filter(saved => saved.struck is none).map(saved => saved.notice)
+}
+
+pub fn Lot.has_no_ties(self) -> Bool {
+  every i in 0..@notices.size {
+    @notices[i].struck is not none or every j in 0..i {
+      @notices[j].struck is not none or not @notices[i].notice.ties_with(@notices[j].notice)
+    }
+  }
 }
 
 // Whether this still has every notice of `was`. One may have been struck out since.

@@ -52,3 +52,39 @@ pub fn bids_stay_with_their_lot(before: State, after: State) -> Bool {
     }
   })
 }
+
+// ## Invariants
+// These are tested on every stored row when a new release starts. A proof doesn't know that, so
+// each asks nothing of what was already there.
+
+pub fn no_notices_tie(before: State, after: State) -> Bool {
+  after.lots.all_changes(before.lots, (_, old_lot, new_lot) => {
+    saved = new_lot else return true
+    saved.has_no_ties() or (old_lot is some(was) and not was.has_no_ties())
+  })
+}
+
+// A notice is struck out by its number, so one that was out of step would strike another.
+pub fn notices_are_numbered(before: State, after: State) -> Bool {
+  after.lots.all_changes(before.lots, (_, old_lot, new_lot) => {
+    saved = new_lot else return true
+    first_new = old_lot?.notices.size else 0
+    every i in first_new..saved.notices.size { saved.notices[i].notice.number == i + 1 }
+  })
+}
+
+// With fractions, a notice could tie with another, or come before the bid, in the same second.
+pub fn times_are_whole_seconds(before: State, after: State) -> Bool {
+  after.lots.all_changes(before.lots, (_, old_lot, new_lot) => {
+    saved = new_lot else return true
+    first_new = old_lot?.notices.size else 0
+    every i in first_new..saved.notices.size { is_whole(saved.notices[i].notice.at) }
+  })
+    and after.complaints.all_new_values(
+      before.complaints,
+      saved => saved.bid,
+      recorded => { is_whole(recorded?.bid.at else Moment.epoch()) },
+    )
+}
+
+fn is_whole(at: Moment) -> Bool { at.micros() % 1_000_000 == 0 }
