@@ -98,15 +98,33 @@ pub fn check_may_complain(user: User) {
   }
 }
 
+spec fn may_see(user: User, saved: Complaint) -> Bool {
+  saved.buyer_id == user.id or user.role >= Role.clerk.rank()
+}
+
+spec fn is_shown_as(shown: Complaint, user: User, saved: Complaint) -> Bool {
+  if saved.buyer_id == user.id and saved.status is :checking | :upheld | :rejected | :withdrawn {
+    shown == Complaint { ..saved, lot_id: none, bid: none }
+  } else {
+    shown == saved
+  }
+}
+
 // Leaves out what the user may not see. A buyer is shown the lot and the bid only once the clerks
 // have vouched for them, since half a timeline would mislead.
 fn as_shown_to(user: User, take saved: Complaint) -> Complaint {
+  claim is_shown_as(result, user, old saved)
+
   if saved.buyer_id != user.id or saved.status is :ready { return saved }
   Complaint { ..saved, lot_id: none, bid: none }
 }
 
 pub fn complaint(db: State, user: User, id: Str) -> Complaint {
   claim if succeeds { result.buyer_id == user.id or user.role >= Role.clerk.rank() }
+  claim succeeds == (db.complaints.row(id) is some(row) and may_see(user, row))
+  claim if succeeds {
+    db.complaints.row(id) is some(row) and is_shown_as(result, user, row)
+  }
 
   saved = db.complaints.get(id) else fail no_complaint()
   _ = part_of(user, saved)
@@ -124,6 +142,16 @@ pub fn complaint_to(action: Action, db: State, tx: Tx, id: Str) -> Complaint {
 
 // Gives the oldest first.
 pub fn complaints(db: State, user: User) -> List<(Text, Complaint)> {
+  claim every (id, shown) in result {
+    db.complaints.row(id) is some(row) and may_see(user, row) and is_shown_as(shown, user, row)
+  }
+
+  claim every id: Text {
+    if db.complaints.row(id) is some(row) and may_see(user, row) {
+      any listed in result { listed.0 == id }
+    }
+  }
+
   rows = if is_staff(user) {
     db.complaints.all().to_list()
   } else {
@@ -135,6 +163,11 @@ pub fn complaints(db: State, user: User) -> List<(Text, Complaint)> {
 
 // Gives the oldest first, each with its number.
 pub fn decisions(db: State, user: User, complaint_id: Str) -> List<(Int, Decision)> {
+  claim succeeds == (db.complaints.row(complaint_id) is some(row) and may_see(user, row))
+  claim if succeeds {
+    every (number, shown) in result { db.decisions.row((complaint_id, number)) == shown }
+  }
+
   _ = complaint(db, user, complaint_id)
   db.decisions.all().under(complaint_id).map(row => (row.key().1, row.value()))
 }
@@ -160,6 +193,11 @@ pub fn events(db: State, user: User, complaint_id: Str) -> List<(Text, Event)> {
 }
 
 pub fn file(db: State, user: User, complaint_id: Str, event_id: Str) -> SavedFile {
+  claim if succeeds {
+    db.events.row((complaint_id, event_id)) is some(row)
+      and (row.owner == user.id or user.role >= Role.clerk.rank())
+  }
+
   missing = calls.not_found("There's no such file.")
   stored = db.events.get((complaint_id, event_id)) else fail missing
   open_event(user, stored)?.file else fail missing

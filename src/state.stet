@@ -50,6 +50,7 @@ pub fn State.evidence_for(self, saved: Complaint) -> Evidence? {
     rebuilt.entry == on_file.entry
       and rebuilt.notices == on_file.standing_notices()
       and saved.bid?.bid == rebuilt.bid
+      and saved.bid?.source == rebuilt.bid_source
   }
 
   claim if result is some(rebuilt) {
@@ -84,6 +85,15 @@ pub fn State.heading_for(self, saved: Complaint) -> Heading {
 
 // Whether this user has a complaint of their own that is, or may be, about this lot.
 pub fn State.has_stake(self, user_id: Str, lot_id: Str) -> Bool {
+  // The rule about timelines calls this as the code does, so only this would notice a slip in it.
+  claim every id: Text {
+    if @complaints.row(id) is some(own) and own.buyer_id == user_id {
+      if own.lot_id == lot_id or (own.lot_id is none and own.status is :checking | :ready) {
+        result
+      }
+    }
+  }
+
   @complaints.count_by(it => it.stake, (user_id, lot_id)) > 0
     or @complaints.count_by(it => it.stake, (user_id, any_lot)) > 0
 }
