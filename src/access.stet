@@ -45,8 +45,8 @@ pub type Part = buyer | clerk | manager
 fn part_in(saved: Complaint, user_id: Str, rank: Int) -> Part? {
   // In their own complaint, everyone is only a buyer, whatever their role is by now.
   claim (result is some(:buyer)) == (saved.buyer_id == user_id)
-  claim if saved.buyer_id != user_id and rank < Role.clerk.rank() { result is none }
-  claim if result is some(:manager) { rank >= Role.manager.rank() }
+  claim (result is none) == (saved.buyer_id != user_id and rank < Role.clerk.rank())
+  claim (result is some(:manager)) == (saved.buyer_id != user_id and rank >= Role.manager.rank())
 
   if saved.buyer_id == user_id { return :buyer }
   if rank >= Role.manager.rank() { return :manager }
@@ -85,8 +85,23 @@ table status_refusal(status: Status, action: Action) -> Str? {
   _                    | _                     => none
 }
 
+// NOTES.md's table, read by action. The claims below hold the two tables above to it.
+spec fn may_do(action: Action, part: Part, status: Status) -> Bool {
+  match action {
+    :write => true
+    :withdraw => part is :buyer and status is :checking | :ready
+    :prepare => part is :clerk | :manager and status is :checking
+    :send_back => part is :clerk | :manager and status is :ready
+    :decide => part is :manager and status is :ready
+    :reopen => part is :manager and status is :upheld | :rejected
+    :note => part is :manager
+  }
+}
+
 // The page offers just these.
 pub fn allowed(part: Part, status: Status) -> List<Action> {
+  claim every action: Action { result.has(action) == may_do(action, part, status) }
+
   Action.all.filter(
     action => part_refusal(part, action) is none and status_refusal(status, action) is none
   )
@@ -133,6 +148,13 @@ pub fn complaint(db: State, user: User, id: Str) -> Complaint {
 
 // Returns the complaint if whoever is making this change may do `action` to it now.
 pub fn complaint_to(action: Action, db: State, tx: Tx, id: Str) -> Complaint {
+  // The store's rules would hold if everything were refused, so this says just when it isn't.
+  claim succeeds
+    == (db.complaints.row(id) is some(row)
+      and part_in(row, tx.user_id, tx.role) is some(theirs)
+      and may_do(action, theirs, row.status))
+  claim if succeeds { db.complaints.row(id) == result }
+
   saved = db.complaints.get(id) else fail no_complaint()
   part = part_in(saved, tx.user_id, tx.role) else fail no_complaint()
   if part_refusal(part, action) is some(reason) { fail calls.forbidden(reason) }
@@ -177,7 +199,9 @@ pub fn decisions(db: State, user: User, complaint_id: Str) -> List<(Int, Decisio
 // An event's owner is the complaint's buyer.
 pub fn open_event(user: User, stored: Private<Event>) -> Event? {
   claim if result is not none { stored.owner == user.id or user.role >= Role.clerk.rank() }
-  claim if result is some(shown) and stored.owner == user.id { not shown.happening.is_for_staff() }
+  claim if result is some(shown) and stored.owner == user.id {
+    shown.happening is not :matched(_) | :bid_recorded(_) | :sent_back(_)
+  }
 
   if stored.owner != user.id and not is_staff(user) { return none }
   saved = try stored.read(private_rows.read_as(stored.owner))

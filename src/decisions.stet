@@ -22,6 +22,16 @@ pub data ShownDecision {
 
 // Gives the oldest first.
 export query of(user: User, db: State, id: Text) -> List<ShownDecision> {
+  // A decision is shown as it was kept, and is never rebuilt from today's timeline.
+  claim if succeeds {
+    every shown in result {
+      db.decisions.row((id, shown.number)) is some(made)
+        and shown.outcome == made.outcome
+        and shown.reasons == made.reasons
+        and shown.evidence == made.evidence
+    }
+  }
+
   access.decisions(db, user, id).map(((number, saved)) => ShownDecision {
     number,
     outcome: saved.outcome,
@@ -40,6 +50,14 @@ export mutation decide(
   outcome: Outcome,
   reasons: Reason,
 ) {
+  // What's saved is what the manager chose, and the evidence that their screen showed.
+  claim if succeeds {
+    db.decisions.row((seen.value.id, seen.value.decision_count + 1)) is some(made)
+      and made.outcome == outcome
+      and made.reasons == reasons
+      and made.evidence == seen.value.evidence
+  }
+
   id = seen.value.id
   var saved = docket.complaint_to(:decide, db, tx, seen)
   evidence = db.evidence_for(saved)

@@ -28,6 +28,14 @@ pub fn of(db: State, id: Str, saved: Complaint) -> Docket {
 
 // Returns the complaint if the caller may do `action` to it, and it's still as they saw it.
 pub fn complaint_to(action: Action, db: State, tx: Tx, seen: Seen<Docket>) -> Complaint {
+  claim if succeeds {
+    db.complaints.row(seen.value.id) == result
+      and seen.value.status == result.status
+      and seen.value.decision_count == result.decision_count
+      and seen.value.lot_id == result.lot_id
+      and seen.value.evidence == db.evidence_for(result)
+  }
+
   saved = access.complaint_to(action, db, tx, seen.value.id)
   seen.check_unchanged(of(db, seen.value.id, saved))
   saved

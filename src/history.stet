@@ -8,10 +8,17 @@ import ./news_mail
 import ./rows/complaint { Complaint }
 import ./rows/event { Event, Happening }
 import ./rows/stamp { Stamp }
+import ./rules/history_rules
 import ./state { State }
 
 // Saves a complaint, with the line of history that says what has happened to it.
 pub fn save(edit db: State, edit tx: Tx, id: Str, saved: Complaint, happening: Happening) {
+  // These split the proof of the store's rule in two, and point at a caller who gives the wrong
+  // line.
+  proved require db.complaints.row(id) is some(was)
+    and history_rules.describes(happening, was, saved, db)
+  claim history_rules.history_says_what_changed(old db, db)
+
   db.complaints.put(id, saved)
   add(edit db, edit tx, id, saved, happening)
 }

@@ -1,6 +1,7 @@
 // How a complaint's history may change.
 import server/private_rows
 import server/saved_state { Tx }
+import ../../share/statement { Status }
 import ../roles { Role }
 import ../rows/complaint { Complaint }
 import ../rows/event { Happening }
@@ -38,28 +39,42 @@ pub fn history_says_what_changed(before: State, after: State) -> Bool {
   })
 }
 
-fn describes(line: Happening, was: Complaint, saved: Complaint, after: State) -> Bool {
+pub fn describes(line: Happening, was: Complaint, saved: Complaint, after: State) -> Bool {
+  // A new field won't compile until it's listed here. Other rules cover those that are left out.
+  Complaint {
+    status,
+    lot_id,
+    bid,
+    decision_count,
+    buyer_id: _,
+    statement: _,
+    filed_at: _,
+    due: _,
+  } = saved
+
+  (keeps_lot, keeps_bid) = (lot_id == was.lot_id, bid == was.bid)
+  if not fits_status(line, was.status, status) { return false }
+  match line {
+    :matched(heading) => not keeps_lot
+      and bid is none
+      and lot_id is some(id)
+      and after.lots.get(id)?.entry.heading == heading
+    :bid_recorded(entered) => keeps_lot and not keeps_bid and bid?.bid == entered
+    :submitted => keeps_lot and keeps_bid and lot_id is not none and bid is not none
+    :untraced(_) => keeps_lot and bid is none
+    :decided(number, _) => keeps_lot and keeps_bid and decision_count == number
+    else => keeps_lot and keeps_bid
+  }
+}
+
+fn fits_status(line: Happening, from: Status, to: Status) -> Bool {
   match line {
     :filed => false
-    :withdrawn => was.status.is_open() and saved == Complaint { ..was, status: :withdrawn }
-    :matched(heading) => saved.lot_id is some(lot_id)
-      and was.lot_id != lot_id
-      and after.lots.get(lot_id)?.entry.heading == heading
-      and saved == Complaint { ..was, lot_id, bid: none }
-    :bid_recorded(bid) => saved.bid?.bid == bid
-      and saved.bid != was.bid
-      and saved == Complaint { ..was, bid: saved.bid }
-    :submitted => was.status is :checking
-      and was.lot_id is not none
-      and was.bid is not none
-      and saved == Complaint { ..was, status: :ready }
-    :untraced(_) => was.status is :checking
-      and saved == Complaint { ..was, status: :ready, bid: none }
-    :sent_back(_) => was.status is :ready and saved == Complaint { ..was, status: :checking }
-    :decided(number, outcome) => was.status is :ready
-      and saved == Complaint { ..was, status: outcome.status(), decision_count: number }
-    :reopened(_) => was.status.is_decided()
-      and saved == Complaint { ..was, status: :checking, due: saved.due }
-    :wrote(_) | :attached(_, _) => saved == was
+    :withdrawn => from.is_open() and to is :withdrawn
+    :submitted | :untraced(_) => from is :checking and to is :ready
+    :sent_back(_) => from is :ready and to is :checking
+    :decided(_, outcome) => from is :ready and to == outcome.status()
+    :reopened(_) => from.is_decided() and to is :checking
+    :matched(_) | :bid_recorded(_) | :wrote(_) | :attached(_, _) => to == from
   }
 }
