@@ -10,6 +10,7 @@ import ./access
 import ./account
 import ./history
 import ./messages
+import ./roles { Role }
 import ./rows/complaint { Complaint, due_from }
 import ./state { State }
 
@@ -64,6 +65,14 @@ pub ListedComplaint is fields.Fields
 
 // Gives the newest first.
 export query list(user: User, now: Now, db: State) -> List<ListedComplaint> {
+  // A buyer is listed only their own, and isn't told that the timeline has changed since a
+  // decision.
+  claim if succeeds and user.role < Role.clerk.rank() {
+    every listed in result {
+      db.complaints.row(listed.id)?.buyer_id == user.id and not listed.has_drifted
+    }
+  }
+
   access.complaints(db, user).reversed().map(((id, saved)) => ListedComplaint {
     id,
     lot: db.heading_for(saved),

@@ -19,3 +19,6 @@ pub fn with_rank(rank: Int) -> Role {
 pub fn check_at_least(rank: Int, least: Role) {
   if rank < least.rank() { fail calls.forbidden("You aren't allowed to do that.") }
 }
+
+// Every rule about who may do what compares these ranks, and whoever joins by themselves gets 0.
+claim 0 == Role.buyer.rank() < Role.clerk.rank() < Role.manager.rank() < Role.admin.rank()
