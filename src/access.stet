@@ -190,8 +190,16 @@ pub fn decisions(db: State, user: User, complaint_id: Str) -> List<(Int, Decisio
     every (number, shown) in result { db.decisions.row((complaint_id, number)) == shown }
   }
 
+  claim if succeeds {
+    every number: Int {
+      if db.decisions.row((complaint_id, number)) is not none {
+        any listed in result { listed.0 == number }
+      }
+    }
+  }
+
   _ = complaint(db, user, complaint_id)
-  db.decisions.all().under(complaint_id).map(row => (row.key().1, row.value()))
+  db.decisions.all().under(complaint_id).to_list().map(((key, saved)) => (key.1, saved))
 }
 
 // ## History

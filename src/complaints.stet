@@ -73,6 +73,15 @@ export query list(user: User, now: Now, db: State) -> List<ListedComplaint> {
     }
   }
 
+  // No complaint is lost to its buyer, or to the desk.
+  claim every id: Text {
+    if succeeds
+        and db.complaints.row(id) is some(row)
+        and (row.buyer_id == user.id or user.role >= Role.clerk.rank()) {
+      any listed in result { listed.id == id }
+    }
+  }
+
   access.complaints(db, user).reversed().map(((id, saved)) => ListedComplaint {
     id,
     lot: db.heading_for(saved),

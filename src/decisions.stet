@@ -32,6 +32,14 @@ export query of(user: User, db: State, id: Text) -> List<ShownDecision> {
     }
   }
 
+  claim if succeeds {
+    every number: Int {
+      if db.decisions.row((id, number)) is not none {
+        any shown in result { shown.number == number }
+      }
+    }
+  }
+
   access.decisions(db, user, id).map(((number, saved)) => ShownDecision {
     number,
     outcome: saved.outcome,

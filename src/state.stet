@@ -94,6 +94,14 @@ pub fn State.has_stake(self, user_id: Str, lot_id: Str) -> Bool {
     }
   }
 
+  claim if result {
+    any id: Text {
+      @complaints.row(id) is some(own)
+        and own.buyer_id == user_id
+        and (own.lot_id == lot_id or (own.lot_id else any_lot) == any_lot)
+    }
+  }
+
   @complaints.count_by(it => it.stake, (user_id, lot_id)) > 0
     or @complaints.count_by(it => it.stake, (user_id, any_lot)) > 0
 }
