@@ -2,6 +2,9 @@ import calls { Edit, Seen }
 import server/access_test { Customer }
 import server/scenarios { TestClient, anonymous }
 import server/two_worlds
+import ../share/notice { Channel }
+import ../share/statement { Statement }
+import ../share/warsaw { Reading }
 import ./account { joined, signed_in }
 import ./casework { Case, TypedBid, enter_bid, ready_case, seen_by }
 import ./complaints { complaint_by }
@@ -11,9 +14,9 @@ import ./files { attaching }
 import ./lots { clerk_named }
 import ./main { play }
 import ./notes
-import ./notices
-import ./people { invited }
-import ./samples { about_maker, not_kossak, painting }
+import ./notices { NewNotice }
+import ./people { id_of, invited }
+import ./samples { about_maker, not_kossak, painting, reading }
 
 // This fails if a user can see or change what's another's, or use what's only for staff. It finds
 // each export by itself.
@@ -58,7 +61,8 @@ test "a clerk can't tell that a manager has written a note" with scenarios {
     (id, clerk, admin) = (complaint_by(joined("basia")), clerk_named("celina"), signed_in("admin"))
     writing = Server.notes.add(id, "Ask the consignor")
     _ = worlds.secretly(owner: admin, outsiders: [copy clerk], () => admin.post_call(writing))
-    try_hard_calls([clerk], id, "none")
+    lot_id = work_on(clerk, id)
+    try_hard_calls([clerk], id, lot_id)
   })
 }
 
@@ -76,6 +80,19 @@ test "one buyer can't tell that another has complained" with scenarios {
   })
 }
 
+// These calls only work with arguments that agree, which two_worlds can't find. Returns the lot.
+fn work_on(clerk: TestClient, id: Str) -> Text {
+  lot_id = clerk.send(Server.lots.add(painting()))
+  clerk.send(Server.casework.submit_untraced(seen_by(clerk, id), "No such paddle"))
+  clerk.send(Server.casework.send_back(seen_by(clerk, id), "I have found it"))
+  clerk.send(Server.casework.match_lot(seen_by(clerk, id), lot_id))
+  enter_bid(clerk, id, "19:10", :online)
+  clerk.send(Server.casework.submit(seen_by(clerk, id)))
+  clerk.send(Server.people.invite("bo", "bo@example.com", :buyer))
+  clerk.send(Server.people.withdraw(id_of(clerk, "bo")))
+  lot_id
+}
+
 // two_worlds can't make up a file, a time of day or a docket, so the scenes send these calls
 // themselves.
 fn try_hard_calls(outsiders: [TestClient], id: Str, lot_id: Str) {
@@ -84,6 +101,7 @@ fn try_hard_calls(outsiders: [TestClient], id: Str, lot_id: Str) {
   seen = Seen.of(Docket { id, status: :checking, decision_count: 0, lot_id: none, evidence: none })
   for outsider in outsiders {
     _ = outsider.post_call(attaching(id))
+    _ = outsider.post_call(Server.casework.match_lot(seen, lot_id))
     _ = outsider.post_call(Server.casework.submit(seen))
     _ = outsider.post_call(Server.casework.submit_untraced(seen, "Why not"))
     _ = outsider.post_call(Server.casework.send_back(seen, "Why not"))
@@ -94,7 +112,8 @@ fn try_hard_calls(outsiders: [TestClient], id: Str, lot_id: Str) {
   }
 }
 
-// Takes a complaint all the way to a decision, so that every route has something to show.
+// Takes a complaint all the way to a decision, so that every route has something to show. The test
+// can try a request that only works once if it's the set-up's last, as the decision is.
 fn decide_one_for(name: Str, buyer: TestClient, manager: TestClient) {
   var entry = painting(), said = not_kossak()
   (entry.heading.title, entry.heading.number, said.story) =
@@ -102,11 +121,56 @@ fn decide_one_for(name: Str, buyer: TestClient, manager: TestClient) {
   (id, lot_id) = (buyer.send(Server.complaints.file(said)), manager.send(Server.lots.add(entry)))
   buyer.send(attaching(id, "%PDF-1.4\nA report for {name}"))
   manager.send(Server.notices.add(lot_id, about_maker("12:00", :online, "Studio of {name}")))
+  leave_casework_open(name, buyer, manager, lot_id)
   manager.send(Server.casework.match_lot(seen_by(manager, id), lot_id))
   enter_bid(manager, id, "19:10", :online)
   manager.send(Server.casework.submit(seen_by(manager, id)))
   manager.send(Server.notes.add(id, "A note about {name}"))
   manager.send(Server.decisions.decide(seen_by(manager, id), :upheld, "Sorry, {name}."))
+}
+
+// The test copies the set-up's first request to each route. So this leaves a complaint at each
+// stage, in which that request works again. The first is left with no lot.
+fn leave_casework_open(name: Str, buyer: TestClient, manager: TestClient, lot_id: Str) {
+  ids = Channel.all.map(channel => buyer.send(Server.complaints.file(Statement {
+    ..not_kossak(),
+    channel,
+  })))
+
+  (no_bid, checked, ready, other_lot) = (ids[1], ids[2], ids[3], add_odd_lot(name, manager))
+  for id in ids[1..] {
+    manager.send(Server.casework.match_lot(seen_by(manager, id), lot_id))
+    enter_bid(manager, id, "19:10", :online)
+  }
+
+  // Matching another lot clears a bid. That can't be repeated, so a match that can goes first.
+  manager.send(Server.casework.match_lot(seen_by(manager, checked), lot_id))
+  for matched in [other_lot, Text(lot_id)] {
+    manager.send(Server.casework.match_lot(seen_by(manager, no_bid), matched))
+  }
+
+  for id in [checked, ready] { manager.send(Server.casework.submit(seen_by(manager, id))) }
+  for id in [ready, checked] {
+    manager.send(Server.casework.send_back(seen_by(manager, id), "Ask {name}"))
+  }
+
+  manager.send(Server.casework.submit(seen_by(manager, ready)))
+}
+
+// Its notices have what the test doesn't find by itself: two channels, the repeated hour and a
+// strike.
+fn add_odd_lot(name: Str, manager: TestClient) -> Text {
+  var entry = painting()
+  entry.heading.number = "{name} 2"
+  lot_id = manager.send(Server.lots.add(entry))
+  given = Reading { ..reading("02:30", day: "2026-10-25"), season: :winter }
+  for channel in [Channel.telephone, :written] {
+    typed = NewNotice { ..about_maker("12:00", channel, "Circle"), given }
+    manager.send(Server.notices.add(lot_id, typed))
+  }
+
+  manager.send(Server.notices.strike(lot_id, 1, "Misheard"))
+  lot_id
 }
 
 const only_for_managers = "/_calls/notes/* /_calls/decisions/* except /_calls/decisions/of"
