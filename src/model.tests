@@ -1,0 +1,235 @@
+// Takes generated steps on the real server, and on a plain model that's written from NOTES.md. It
+// shares none of the server's code, so keep it that way.
+import calls { Edit }
+import server/scenarios { TestClient, kill, start }
+import ../share/catalog { CatalogEntry, Phrase }
+import ../share/notice { Channel, Corrections }
+import ../share/statement { Outcome, Status }
+import ./account { joined, signed_in }
+import ./case_file
+import ./casework { TypedBid, seen_by }
+import ./complaints { complaint_by }
+import ./decisions
+import ./history
+import ./lots { clerk_named }
+import ./main { play }
+import ./messages
+import ./notices { NewNotice }
+import ./people { invited }
+import ./samples { painting, reading }
+import ../share/evidence { Evidence }
+
+// The complaint is Basia's, and Borys is another buyer.
+type Person = basia | borys | celina | admin
+
+// There are few of each, so that ties and near misses are common.
+type LotIndex = Int where 0 <= it <= 1
+type NoticeNumber = Int where 1 <= it <= 4
+type Second = Int where 0 <= it <= 3
+data When { second: Second, is_online: Bool }
+
+type Move =
+  | announce(lot: LotIndex, when: When, is_maker: Bool)
+  | strike(lot: LotIndex, number: NoticeNumber)
+  | recopy(lot: LotIndex)
+  | match_lot(lot: LotIndex)
+  | enter_bid(When)
+  | submit
+  | give_up
+  | send_back
+  | decide(Outcome)
+  | reopen
+  | withdraw
+  | write
+
+// Most steps are by the admin, who may do the most, so that a complaint gets somewhere.
+type Step = by_admin(Move) | by(Person, Move) | move_on(Outcome) | hire_basia | restart
+
+// ## The model
+
+data Said { when: When, is_maker: Bool, text: Text, is_struck: Bool = false }
+data ModelLot { maker: Text = "Wojciech Kossak", said: List<Said> = [] }
+
+data Model {
+  lots: List<ModelLot> = [ModelLot {}, ModelLot {}],
+  lot: LotIndex? = none,
+  bid: When? = none,
+  status: Status = :checking,
+  decisions: List<Text> = [],
+  lines: List<Text> = ["basia"],  // who added each line of the history
+  is_basia_staff: Bool = false,
+}
+
+// A bidder listens from the start, and corrects their catalog as they go.
+fn Model.told(self) -> Text {
+  (some(lot), some(bid)) = (@lot, @bid) else return "nothing"
+  var maker = copy @lots[lot].maker, date = "1912"
+  for second in 0..bid.second {
+    for said in @lots[lot].said {
+      if said.is_struck or said.when != When { second, is_online: bid.is_online } { continue }
+      if said.is_maker { maker = said.text } else { date = said.text }
+    }
+  }
+
+  "{maker}, {date}"
+}
+
+fn Model.allows(self, person: Person, move: Move) -> Bool {
+  (is_open, is_desk) = (@status is :checking | :ready, person is :celina | :admin)
+  may_prepare = is_desk and @status is :checking
+  match move {
+    :announce(lot, when, is_maker) => @may_alter(person, lot)
+      and not @lots[lot].said.any(
+        it => it.when == when and it.is_maker == is_maker and not it.is_struck
+      )
+    :strike(lot, number) =>
+      @may_alter(person, lot) and @lots[lot].said.get(number - 1)?.is_struck == false
+    :recopy(lot) => @may_alter(person, lot)
+    :match_lot(_) | :give_up => may_prepare
+    :enter_bid(_) => may_prepare and @lot is not none
+    :submit => may_prepare and @bid is not none
+    :send_back => is_desk and @status is :ready
+    :decide(outcome) =>
+      person is :admin and @status is :ready and (@bid is not none or outcome is :rejected)
+    :reopen => person is :admin and @status is :upheld | :rejected
+    :withdraw => person is :basia and is_open
+    :write => person is not :borys
+  }
+}
+
+fn Model.may_alter(self, person: Person, lot: LotIndex) -> Bool {
+  if person is not :basia { return person is not :borys }
+  @is_basia_staff and @lot != lot and (@lot is not none or @status is not :checking | :ready)
+}
+
+fn Model.apply(edit self, person: Person, move: Move, text: Str) {
+  was = (@lot, @bid, @status)
+  match move {
+    :announce(lot, when, is_maker) => @lots[lot].said.push(Said { when, is_maker, text })
+    :strike(lot, number) => @lots[lot].said[number - 1].is_struck = true
+    :recopy(lot) => @lots[lot].maker = text
+    :match_lot(lot) => if @lot != lot { (@lot, @bid) = (lot, none) }
+    :enter_bid(when) => @bid = when
+    :submit => @status = :ready
+    :give_up => (@status, @bid) = (:ready, none)
+    :send_back | :reopen => @status = :checking
+    :decide(outcome) => {
+      @status = if outcome is :upheld { :upheld } else { :rejected }
+      @decisions.push("{outcome.name}: {@told()}")
+    }
+    :withdraw => @status = :withdrawn
+    :write => {}
+  }
+
+  if move is :write or was != (@lot, @bid, @status) { @lines.push(person.name) }
+}
+
+// The step that takes the complaint toward a decision, or reopens it.
+fn Model.next_move(self, outcome: Outcome) -> Move {
+  if @status is :ready { return :decide(outcome) }
+  if @status is not :checking { return :reopen }
+  if @lot is none { return :match_lot(0) }
+  if @bid is none { :enter_bid(When { second: 3, is_online: true }) } else { :submit }
+}
+
+// ## The server
+
+data Desk { clients: List<TestClient>, id: Text, lot_ids: List<Text> }
+
+fn Desk.client(self, person: Person) -> TestClient { @clients[Int(person)] }
+
+fn When.typed(self) -> TypedBid {
+  TypedBid {
+    placed: reading("19:00:0{@second}"),
+    channel: if @is_online { :online } else { :room },
+  }
+}
+
+fn Desk.make(self, person: Person, move: Move, text: Phrase) {
+  (client, admin) = (@client(person), @client(:admin))
+  match move {
+    :announce(lot, when, is_maker) => client.send(Server.notices.add(@lot_ids[lot], NewNotice {
+      given: when.typed().placed,
+      channel: when.typed().channel,
+      corrections: if is_maker { Corrections { maker: text } } else { Corrections { date: text } },
+    }))
+    :strike(lot, number) => client.send(Server.notices.strike(@lot_ids[lot], number, text))
+    :recopy(lot) => {
+      was = admin.send(Server.lots.one(@lot_ids[lot])).entry
+      var entry = copy was
+      entry.wording.maker = text
+      _ = client.send(Server.lots.recopy(@lot_ids[lot], Edit.of(was, entry), text))
+    }
+    :match_lot(lot) => client.send(Server.casework.match_lot(seen_by(admin, @id), @lot_ids[lot]))
+    :enter_bid(when) => {
+      file = admin.send(Server.case_file.one(@id))
+      change = Edit.of(file.bid, some(when.typed()))
+      _ = client.send(Server.casework.record_bid(@id, file.docket.lot_id else "", change))
+    }
+    :submit => client.send(Server.casework.submit(seen_by(admin, @id)))
+    :give_up => client.send(Server.casework.submit_untraced(seen_by(admin, @id), text))
+    :send_back => client.send(Server.casework.send_back(seen_by(admin, @id), text))
+    :decide(outcome) => client.send(Server.decisions.decide(seen_by(admin, @id), outcome, text))
+    :reopen => client.send(Server.decisions.reopen(seen_by(admin, @id), text))
+    :withdraw => client.send(Server.complaints.withdraw(@id))
+    :write => client.send(Server.messages.send(@id, text))
+  }
+}
+
+fn told_in(shown: Evidence?) -> Text {
+  if shown is some(it) { "{it.told.maker}, {it.told.date}" } else { "nothing" }
+}
+
+fn Desk.expect_same(self, model: Model) {
+  (buyer, clerk) = (@client(:basia), @client(:celina))
+  (hers, staffs) = (buyer.send(Server.case_file.one(@id)), clerk.send(Server.case_file.one(@id)))
+  expect hers.docket.status == model.status and told_in(staffs.docket.evidence) == model.told()
+  expect told_in(hers.docket.evidence)
+    == if model.status is :ready { model.told() } else { "nothing" }
+  expect buyer.send(Server.decisions.of(@id)).map(it => "{it.outcome.name}: {told_in(it.evidence)}")
+    == model.decisions
+  expect clerk.send(Server.history.of(@id)).map(it => it.by.name.lower_ascii()) == model.lines
+}
+
+fn take_step(desk: Desk, edit model: Model, person: Person, move: Move, text: Phrase) {
+  if model.allows(person, move) {
+    desk.make(person, move, text)
+    model.apply(person, move, text)
+  } else {
+    // A 500 would mean that only the store's rules had stopped it.
+    expect desk.make(person, move, text) fails e and e.kind is :forbidden | :invalid | :not_found
+  }
+}
+
+test "the server agrees with a plain model of the desk" (steps: [Step; 40]) with scenarios {
+  set_time_limit(5m)
+  play(() => {
+    ((basia, basia_id), admin) = (invited("basia"), signed_in("admin"))
+    var next = painting(), model = Model {}
+    next.heading.number = "15"
+    desk = Desk {
+      id: complaint_by(basia),
+      lot_ids: [painting(), next].map(entry => admin.send(Server.lots.add(entry))),
+      clients: [basia, joined("borys"), clerk_named("celina"), copy admin],
+    }
+
+    for i, step in steps {
+      text: Phrase = "step {i}"
+      match step {
+        :by_admin(move) => take_step(desk, edit model, :admin, move, text)
+        :by(person, move) => take_step(desk, edit model, person, move, text)
+        :move_on(outcome) => take_step(desk, edit model, :admin, model.next_move(outcome), text)
+        :hire_basia => {
+          admin.send(Server.people.set_role(basia_id, :manager))
+          model.is_basia_staff = true
+        }
+        :restart => {
+          kill()
+          start([])
+        }
+      }
+
+      desk.expect_same(model)
+    }
+  })
+}
