@@ -1,5 +1,4 @@
 import calls { Edit }
-import tasks
 import server/scenarios { TestClient, kill, start, wait }
 import ./account { joined, signed_in }
 import ./case_file
@@ -97,25 +96,6 @@ test "a decision is refused if the timeline has changed, or the buyer has withdr
     buyer.send(Server.complaints.withdraw(id))
     expect decide_as(manager, id, :upheld) fails e and e.message.contains("withdrawn")
     expect buyer.send(Server.decisions.of(id)).is_empty()
-  })
-}
-
-test "when two managers and the buyer act at once, just one of them closes the complaint" {
-  play(() => {
-    Case { buyer, id, .. } = ready_case()
-    (marta, marek) = (manager_named("marta"), manager_named("marek"))
-    seen = seen_by(marta, id)
-    replies = simulate(only: [], () => tasks.map_index(3, i => match i {
-      0 => marta.post_call(Server.decisions.decide(seen, :upheld, "Yes."))
-      1 => marek.post_call(Server.decisions.decide(seen, :rejected, "No."))
-      else => buyer.post_call(Server.complaints.withdraw(id))
-    }))
-
-    expect replies.count(reply => reply.status() < 300) == 1
-    winner = replies.find_where(reply => reply.status() < 300) else never
-    expect buyer.send(Server.case_file.one(id)).docket.status.name
-      == ["upheld", "rejected", "withdrawn"][winner]
-    expect buyer.send(Server.decisions.of(id)).size == if winner == 2 { 0 } else { 1 }
   })
 }
 

@@ -1,0 +1,99 @@
+// People who act at the same time. Each generated input holds the calls back by different amounts,
+// and runs the server's tasks in another order.
+import calls { Edit, Seen }
+import tasks
+import server/scenarios { Reply, wait }
+import ./case_file
+import ./casework { Case, TypedBid, checked_case, ready_case, seen_by }
+import ./complaints
+import ./decisions { manager_named }
+import ./lots { clerk_named }
+import ./main { play }
+import ./notices
+import ./samples { about_maker, painting, reading }
+
+with scenarios
+
+// A change takes about 5 ms, so with these the calls overlap.
+type Delay = Int where 0 <= it <= 6
+
+fn race(delays: [Delay], call: concurrent fn(Int) -> Reply) -> List<Reply> {
+  simulate(only: [], () => tasks.map_index(delays.size, i => {
+    wait(1ms * delays[i])
+    call(i)
+  }))
+}
+
+// Returns the position of the one call that worked. The others have to be refused, and not crash.
+fn only_winner(replies: [Reply]) -> Size {
+  expect replies.count(reply => reply.status() < 300) == 1
+  expect replies.all(reply => reply.status() < 500)
+  replies.find_where(reply => reply.status() < 300) else panic("there's one")
+}
+
+test "when two managers and the buyer act at once, just one of them closes the complaint" (
+  delays: [Delay; 3],
+) {
+  play(() => {
+    Case { buyer, id, .. } = ready_case()
+    (marta, marek) = (manager_named("marta"), manager_named("marek"))
+    seen = seen_by(marta, id)
+    replies = race(delays, i => match i {
+      0 => marta.post_call(Server.decisions.decide(seen, :upheld, "Yes."))
+      1 => marek.post_call(Server.decisions.decide(seen, :rejected, "No."))
+      else => buyer.post_call(Server.complaints.withdraw(id))
+    })
+
+    winner = only_winner(replies)
+    expect buyer.send(Server.case_file.one(id)).docket.status.name
+      == ["upheld", "rejected", "withdrawn"][winner]
+    expect buyer.send(Server.decisions.of(id)).size == if winner == 2 { 0 } else { 1 }
+  })
+}
+
+test "of three changes to a complaint's lot, bid and stage, just one is saved" (
+  delays: [Delay; 3],
+) {
+  play(() => {
+    (Case { clerk, id, lot_id, .. }, colleague) = (checked_case(), clerk_named("cezary"))
+    var next = painting()
+    next.heading.number = "15"
+    (other_id, was) = (clerk.send(Server.lots.add(next)), clerk.send(Server.case_file.one(id)))
+    (seen, in_room) = (Seen.of(was.docket), TypedBid { placed: reading("19:10"), channel: :room })
+    replies = race(delays, i => match i {
+      0 => clerk.post_call(Server.casework.submit(seen))
+      1 => colleague.post_call(Server.casework.match_lot(seen, other_id))
+      else =>
+        colleague.post_call(Server.casework.record_bid(id, lot_id, Edit.of(was.bid, some(in_room))))
+    })
+
+    now = clerk.send(Server.case_file.one(id))
+    expect "{now.docket.status.name}, {now.lot.number}, {now.docket.evidence?.told.maker else "no bid"}"
+      == ["ready, 14, Studio", "checking, 15, no bid", "checking, 14, Follower"][only_winner(
+        replies
+      )]
+  })
+}
+
+test "a decision is saved only if it comes before the clerks' changes to its timeline" (
+  delays: [Delay; 3],
+) {
+  play(() => {
+    (Case { buyer, clerk, id, lot_id }, marta) = (ready_case(), manager_named("marta"))
+    seen = seen_by(marta, id)
+    replies = race(delays, i => match i {
+      0 => marta.post_call(Server.decisions.decide(seen, :rejected, "You were told."))
+      1 => clerk.post_call(Server.notices.strike(lot_id, 1, "It never went live"))
+      else => clerk.post_call(Server.notices.add(lot_id, about_maker("11:00", :online, "Circle")))
+    })
+
+    // It takes both of the clerk's changes to give this wording.
+    expect clerk.send(Server.case_file.one(id)).docket.evidence?.told.maker == "Circle"
+    kept = buyer.send(Server.decisions.of(id)).map(it => it.evidence)
+    if replies[0].status() < 300 {
+      expect kept == [seen.value.evidence] and clerk.send(Server.complaints.list())[0].has_drifted
+    } else {
+      expect kept.is_empty() and replies[0].contains("changed_elsewhere")
+    }
+  })
+}
