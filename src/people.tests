@@ -61,3 +61,14 @@ test "an admin can disable another, even the first, but not themselves" with sce
     expect ann.send(Server.people.set_disabled(ann_id, true)) fails e and e.kind is :forbidden
   })
 }
+
+// A stamp holds only an id, so a new name would be shown on all that they had signed.
+test "nobody who has joined is renamed, or loses their name, through an invitation" with scenarios {
+  play(() => {
+    ((ann, ann_id), admin) = (invited("ann", :manager), signed_in("admin"))
+    renaming = Server.people.invite("Someone else", "ann@example.com", :manager)
+    expect admin.send(renaming) fails e and e.kind is :invalid
+    expect admin.send(Server.people.withdraw(ann_id)) fails e and e.kind is :invalid
+    expect ann.send(Server.account.me()).name == "ann"
+  })
+}

@@ -6,6 +6,7 @@ import ../share/told { Bid }
 import ./rows/complaint { RecordedBid, due_from }
 import ./rows/event { Happening }
 import ./rows/lot { EarlierEntry, SavedNotice, Strike }
+import ./rows/note { NoteText }
 import ./rows/stamp { Stamp }
 import ./samples { not_kossak, painting, sale_day }
 
@@ -55,12 +56,14 @@ fn sample_state() -> State {
   ]
   sample.lots.insert("lot", Lot { entry: painting(), entered: stamp_of(:celina), notices })
   add_lot(edit sample, :celina, number: "16")
+  _ = sample.lots.update("lot 16", it => recopy(edit it, stamp_of(:celina)))
   ready = Complaint { ..complaint_of(:basia), status: :ready, lot_id: "lot", bid: bid_at(now - 1m) }
   put_complaint(edit sample, :celina, "case", ready)
   put_complaint(edit sample, :celina, "closed", ready)
   uphold(edit sample, "closed")
   put_complaint(edit sample, :celina, "checked", Complaint { ..ready, status: :checking })
   put_complaint(edit sample, :celina, "unmatched", complaint_of(:beata))
+  sample.notes.insert(("case", "old"), note_about(:basia, stamp_of(:marta)))
   sample
 }
 
@@ -111,6 +114,19 @@ test "nothing vanishes from a timeline" {
   expect lot_edit_breaks(:celina, saved => saved.notices[0].notice.at = now).contains(rule)
   expect lot_edit_breaks(:celina, saved => saved.notices[1].struck = none).contains(rule)
   expect lot_edit_breaks(:celina, saved => saved.entry.wording.date = "1913").contains(rule)
+}
+
+fn earlier_edit_breaks(make_edit: fn(edit List<EarlierEntry>)) -> Text {
+  broken_by(:celina, db => {
+    _ = db.lots.update("lot 16", saved => make_edit(edit saved.earlier))
+  })
+}
+
+test "an earlier catalog entry is never changed or removed" {
+  rule = "nothing vanishes"
+  expect earlier_edit_breaks(earlier => earlier.clear()).contains(rule)
+  expect earlier_edit_breaks(earlier => earlier[0].entry.wording.maker = "Anon").contains(rule)
+  expect earlier_edit_breaks(earlier => earlier[0].reason = "None").contains(rule)
 }
 
 test "the name and the time on a timeline are never rewritten" {
@@ -209,6 +225,9 @@ test "every change to a complaint is in its history, which is never rewritten" {
     _ = db.complaints.update("case", it => it.status = :withdrawn)
   }).contains("in its history")
 
+  rewritten = Private("basia", Event { stamp: stamp_of(:celina), happening: :wrote("Hi") })
+  expect broken_by(:celina, db => db.events.put(("case", "0"), rewritten))
+    .contains("never rewritten")
   expect broken_by(:celina, db => db.events.remove(("case", "0"))).contains("never rewritten")
 }
 
@@ -336,8 +355,12 @@ test "a decision is based on the timeline as it stood, and is never changed" {
   }).contains("never changed")
 }
 
+fn note_about(about: Person, stamp: Stamp, text: NoteText = "Hm.") -> Private<Note> {
+  Private(about.name, Note { text, stamp })
+}
+
 fn add_note(edit db: State, about: Person, stamp: Stamp) {
-  db.notes.insert(("case", "1"), Private(about.name, Note { text: "Hm.", stamp }))
+  db.notes.insert(("case", "1"), note_about(about, stamp))
 }
 
 test "only a manager adds a private note, and it's filed under the complaint's buyer" {
@@ -345,6 +368,12 @@ test "only a manager adds a private note, and it's filed under the complaint's b
   expect broken_by(:marta, db => add_note(edit db, :basia, hers)) == ""
   expect broken_by(:marta, db => add_note(edit db, :borys, hers)).contains(rule)
   expect broken_by(other, db => add_note(edit db, :basia, stamp_of(other))).contains(rule)
+}
+
+test "a private note is never changed or removed" {
+  (rule, rewritten) = ("none is changed", note_about(:basia, stamp_of(:marta), text: "Fine."))
+  expect broken_by(:marta, db => db.notes.put(("case", "old"), rewritten)).contains(rule)
+  expect broken_by(:marta, db => db.notes.remove(("case", "old"))).contains(rule)
 }
 
 fn add_line(edit db: State, owner: Person, stamp: Stamp) {
