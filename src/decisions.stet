@@ -58,14 +58,6 @@ export mutation decide(
   outcome: Outcome,
   reasons: Reason,
 ) {
-  // What's saved is what the manager chose, and the evidence that their screen showed.
-  claim if succeeds {
-    db.decisions.row((seen.value.id, seen.value.decision_count + 1)) is some(made)
-      and made.outcome == outcome
-      and made.reasons == reasons
-      and made.evidence == seen.value.evidence
-  }
-
   id = seen.value.id
   var saved = docket.complaint_to(:decide, db, tx, seen)
   evidence = db.evidence_for(saved)
@@ -80,6 +72,27 @@ export mutation decide(
   stamp = Stamp { by: tx.user_id, at: tx.now }
   db.decisions.insert((id, saved.decision_count), Decision { outcome, reasons, evidence, stamp })
   history.save(edit db, edit tx, id, saved, :decided(saved.decision_count, outcome))
+}
+
+// What's saved is what the manager chose, and the evidence that their screen showed. Nothing calls
+// this. The claim isn't on `decide`, where it would hide that code from the proofs of the store's
+// rules.
+pub fn decision_is_saved_as_seen(
+  staff: Staff,
+  edit db: State,
+  edit tx: Tx,
+  seen: Seen<Docket>,
+  outcome: Outcome,
+  reasons: Reason,
+) {
+  claim if succeeds {
+    db.decisions.row((seen.value.id, seen.value.decision_count + 1)) is some(made)
+      and made.outcome == outcome
+      and made.reasons == reasons
+      and made.evidence == seen.value.evidence
+  }
+
+  decide(staff, edit db, edit tx, seen, outcome, reasons)
 }
 
 export mutation reopen(
