@@ -49,6 +49,7 @@ pub fn winning_position(notices: [Notice], bid: Bid, detail: Detail) -> Size? {
 
   var latest: Size? = none
   for i, given in notices {
+    // `latest` is the winner among the notices so far.
     invariant if latest is some(winner) {
       wins(notices[..i], winner, bid, detail)
     } else {
