@@ -25,7 +25,10 @@ pub data CaseFile {
 
 export query one(user: User, now: Now, db: State, id: Text) -> CaseFile {
   // A buyer isn't sent a timeline that the clerks are still working on, or have changed since.
-  claim if succeeds and result.buyer_id == user.id and result.docket.status is not :ready {
+  claim if succeeds
+      and db.complaints.row(id) is some(row)
+      and row.buyer_id == user.id
+      and row.status is not :ready {
     result.docket.evidence is none and result.docket.lot_id is none and result.bid is none
   }
 
