@@ -31,27 +31,29 @@ The brief is silent on these. Each says what the app does until the owner decide
 ### The timeline
 4. Buyers can't alter the timeline: not the catalog's wording, not a notice, and not the bid.
 5. Nothing vanishes from a timeline. A mistaken notice is struck out with a reason, and a corrected catalog entry keeps its earlier wording.
-6. No notice or bid is dated in the future.
+6. No notice or bid is dated in the future, and no two notices that stand tie for the latest.
 
 ### Complaints and decisions
 7. Nobody complains in someone else's name, and what a buyer wrote is never changed or removed.
 8. Only its buyer withdraws a complaint.
-9. Only a manager decides or reopens a complaint.
+9. Only a manager decides or reopens a complaint. A decision is only for one that the clerks have sent on, and closes it.
 10. Nobody works on their own complaint. A buyer who later joins the staff is still only a buyer there, and can't change that lot's timeline. Until their open complaint is matched to a lot, they can't change any.
 11. A decision is based on the timeline as it stood when the manager decided, and as their screen showed it.
 12. A decision keeps the wording that it was based on. It's never changed or removed, whatever happens to the timeline later.
-13. Every change to a complaint is in its history, which is never rewritten.
+13. Every change to a complaint is in its history, which says what changed and is never rewritten.
+14. A complaint's lot and bid change only while the clerks have it, and matching another lot clears the bid.
+15. A deadline moves only when the complaint is reopened.
+16. Whatever is added to a timeline or a complaint is signed by whoever added it, with the time, and that's never rewritten.
 
 ### Secrets
-14. A buyer never sees another buyer's complaint, messages or files.
-15. Only managers read or write private notes.
+17. A buyer never sees another buyer's complaint, messages or files.
+18. Only managers read or write private notes.
 
 ## Other rules that a user would notice
 - Times are Warsaw's, to the second. One in the hour that's skipped in March is refused, and one in the hour that's repeated in October has to say which it was.
 - A lot is on file once for each sale, day and number, and all the complaints about it share its timeline. It has at most 50 notices that aren't struck out.
 - A correction replaces the whole wording of its detail.
 - Staff can't make a complaint, and nobody can complain of a sale that hasn't been held.
-- Matching a complaint to another lot clears its bid. Neither can be changed while a manager has it.
 - A buyer sees the timeline while a manager has their complaint, and afterward as each decision kept it. That includes the notices for other channels, and every source. They don't see struck notices, the clerks' matching and entering, or why it was sent back.
 - If the clerks can't trace a purchase, they send it on without a bid. A manager can reject that complaint, but can't uphold it.
 - Staff are warned of a notice within a minute of the bid on its channel, a room or telephone bid that isn't on the day of the sale, and a channel that differs from the buyer's account.

@@ -19,21 +19,33 @@ Open http://127.0.0.1:8081, sign in as that admin, and invite clerks and manager
 Start reading at share/told.stet, which is the central rule. src/state.stet has the tables, src/rules/ says how they may change, and src/access.stet says who may do what. The page starts in site/src/app.stet.
 
 ## What's proved
-- **What the bidder was told.** Each detail is worded as in the latest notice that came before the bid through the buyer's channel, or else as in the catalog. A struck notice is left out, and no other is. One more notice after the bid, or through another channel, changes nothing.
-- **The timeline.** Only staff change a lot, and nobody enters the bid or picks the lot in their own complaint. No notice or catalog entry is ever lost or rewritten, and no notice or bid is saved with a future time.
-- **Decisions.** Only a manager decides or reopens, and never their own complaint. A decision holds exactly what the timeline gave at that moment, and is never changed or removed.
-- **Complaints.** A complaint is made in its buyer's own name, and its words never change. Only they withdraw it. Each change adds a line to its history, and no line is rewritten.
-- **Private rows.** Only a manager adds or opens a private note, and never one about themselves. Only its buyer and the staff open a line of a complaint's history, with its message or file.
+- **What the bidder was told.** Each detail is worded as in the latest notice that came before the bid through the buyer's channel, or else as in the catalog. A struck notice is left out, and no other is. One more notice after the bid, or through another channel, changes nothing. No two that stand ever tie, so the order in which they were entered changes nothing either.
+- **The timeline.** Only staff change a lot, and not while they have a complaint that's matched to it, or an open one with no lot. No notice or catalog entry is ever lost or rewritten. Notices and bids are timed to the second, and never in the future.
+- **The lot and the bid.** Nobody sets them in their own complaint. They change only while the clerks have it, and a bid is never carried over to another lot.
+- **Decisions.** Only a manager decides or reopens, and never their own complaint. A decision is only for a complaint that's with a manager, and closes it. It holds the manager's outcome and reasons, and exactly what the timeline gave at that moment, and isn't saved if their page sent other evidence. It's never changed or removed, and is sent to its readers as it was kept.
+- **Complaints.** A complaint is made in its buyer's own name, and its words never change. Only they withdraw it. Its deadline moves only when it's reopened. Each change adds a line to its history that says what changed, no line tells of a change that wasn't made, and no line is rewritten.
+- **Who and when.** Each new complaint, catalog entry, notice, strike, decision, note and line of history bears the account and the time of the change that added it, and keeps them.
+- **Who may do what.** The check that begins each change to a complaint passes exactly when NOTES.md allows that person that step, at that stage.
+- **Other buyers.** A buyer's list has all of their complaints and no others. If they ask for someone else's, or for its decisions, history, notes or files, they get the answer that an empty server would give.
+- **The clerks' working.** A buyer is sent the matched lot's timeline and the bid only while a manager has their complaint, or as a decision kept them. They're never sent the lines about matching, entering or sending back.
+- **Private notes.** Only a manager adds or opens one, never about themselves, and none is changed. The notes make no difference to any query's answer or refusal, or to a download, unless a manager asks for those on someone else's complaint.
 
-The rules about saved data are proved for every mutation, and are also checked on every change. They take Stet's store and its accounts on trust.
+### Where the proofs stop
+- The rules about saved data are proved for every mutation, none skips its proof, and they're also checked on every change. They say nothing of rows that were saved before a rule was added. Only the three in `State.invariants`, about ties, numbering and whole seconds, are checked on those, when a new release starts.
+- The two proofs that answers give nothing away cover the queries that are listed in src/privacy.stet. They leave out the People screen's queries, mutations' replies, mail, and how long a reply takes.
+- All of them take Stet's store and its accounts on trust, including who the caller is.
+
+## What's only checked as it runs
+- That only staff set someone else's name. A stamp holds an account, and the name that's shown is that account's.
+- That a lot is on file only once.
 
 ## What's only tested
-- That fair requests succeed, since the rules above would hold if everything were refused.
-- That a buyer can't see another's complaint or decision, and that no reply gives away that a note exists. Both are tried on every route that the tests can find arguments for.
-- That someone who complained and then joined the staff can't change that lot. It's proved that the server asks, but finding their complaints is only tested.
-- That a decision is refused if the manager's screen was out of date.
-- Reading times by Warsaw's clocks, refusing ties, deadlines, limits, files and mail.
-- People acting at once, lost replies, crashes and restarts.
+- That fair requests succeed from end to end, and that a complaint, an entry, a notice or a bid is saved as it was typed. src/model.tests compares the server with a plain model, over generated steps by buyers and staff.
+- That mutations' replies don't give away a note or another buyer's complaint, and that the rest of a buyer's list doesn't depend on other buyers. The access tests try every route.
+- That the page sends back the evidence that it showed, when a manager decides.
+- That an invitation can't rename someone who has joined.
+- Reading times by Warsaw's clocks, counting the 14 days, limits, files and mail.
+- Three races between people acting at once, each in some 200 runs of a thorough test. Lost replies, crashes and restarts.
 - Everything on the page. Its tests read back the wording, the timeline and the counts.
 
 ## Stet's parts
