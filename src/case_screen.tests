@@ -143,3 +143,15 @@ test "times are Warsaw's, wherever the reader is" {
     expect tab.texts(css(".bid .when > *")) == ["19:10:00", "18 Feb 2027"]
   })
 }
+
+test "a reason that's blank or too long is refused at its field, and what was typed stays" {
+  play(() => {
+    (Case { clerk, id, .. }, typed) = (ready_case(), each(" ", "x".repeat(4_001)))
+    tab = clerk.open_tab("/complaints/{id}")
+    tab.click("Send back to the clerks")
+    tab.type("Reason", typed)
+    tab.click("Send it back")
+    expect tab.is_visible("Give a reason, in up to 4,000 characters.")
+    expect tab.value("Reason") == typed
+  })
+}
