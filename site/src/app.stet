@@ -13,6 +13,9 @@ import ./people_screen
 import ./reset_screens
 import ./welcome { Welcome }
 
+// So nothing that a person types can crash a form.
+must only panic explicitly
+
 const config = site.Config {}
 
 // This takes a screen's place if there's no such address, or if a query that the screen awaits is

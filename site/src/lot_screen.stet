@@ -72,7 +72,7 @@ view NoticesSection(lot: ShownLot, on.repeat: Corrections) {
     <Timeline notices={@standing}>
       view footer(given) {
         <div class="row notice-footer">
-          if lot.notices.get(given.number - 1) is some(shown) {
+          if lot.notices.first_where(it => it.notice.number == given.number) is some(shown) {
             <Signed verb="Entered" by={shown.entered}/>
           }
           <button

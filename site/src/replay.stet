@@ -13,8 +13,8 @@ Bidder is fields.Fields
 pub view Replay(printed: Wording, notices: List<Notice>) {
   // The description only changes at these times, so stage n runs from the nth to the next.
   live times = distinct_times(notices)
-  var chosen: Int? = none  // Until they choose, it follows the last notice.
-  live stage = min(@chosen else @times.size, @times.size)
+  var chosen: Size? = none  // Until they choose, it follows the last notice.
+  live stage: Size = min(@chosen else @times.size, @times.size)
   live bidders = bidders_at(printed, notices, moment_in(@times, @stage))
   live columns = [data_table.column("channel", "Bidder", sortable: false)] + Detail.all.map(
     detail => data_table.column(
@@ -69,7 +69,7 @@ fn distinct_times(notices: [Notice]) -> List<Moment> {
 }
 
 // Returns the time of a bid in that stage. Times are whole seconds.
-fn moment_in(times: [Moment], stage: Int) -> Moment {
+fn moment_in(times: [Moment], stage: Size) -> Moment {
   if times.get(stage - 1) is some(start) { start + 1s } else { times.first() else Moment.epoch() }
 }
 
@@ -80,7 +80,7 @@ fn bidders_at(printed: Wording, notices: [Notice], at: Moment) -> List<Bidder> {
   })
 }
 
-fn stage_text(times: [Moment], stage: Int) -> Text {
+fn stage_text(times: [Moment], stage: Size) -> Text {
   after = times.get(stage - 1).map(at => warsaw.exact_text(at))
   until = times.get(stage).map(at => warsaw.exact_text(at))
   match (after, until) {

@@ -21,8 +21,9 @@ pub view Timeline(
   bid_source: Str = "",
   footer: view(Notice),
 ) {
-  live in_order = List.filled_by(notices.size, i => i).sorted_by(i => notices[i].at)
-  live before_bid = notices.count(given => bid is some(placed) and given.at < placed.at)
+  live in_order = notices.sorted_by(given => given.at)
+
+  fn is_before_bid(given: Notice) -> Bool { bid is some(placed) and given.at < placed.at }
 
   <ol class="timeline" aria-label="Timeline">
     <li class="start">
@@ -39,22 +40,23 @@ pub view Timeline(
         if notices.is_empty() { " No notice is on file." }
       </p>
     </li>
-    for i in @in_order[..@before_bid] key notices[i].number {
-      <NoticeRow notices={notices} position={i} bid={bid}>footer(notices[i])</NoticeRow>
+    for given in @in_order if is_before_bid(given) {
+      <NoticeRow notices={notices} given={given} bid={bid}>footer(given)</NoticeRow>
     }
     if bid is some(placed) { <BidRow bid={placed} source={bid_source}/> }
-    for i in @in_order[@before_bid..] key notices[i].number {
-      <NoticeRow notices={notices} position={i} bid={bid}>footer(notices[i])</NoticeRow>
+    for given in @in_order if not is_before_bid(given) {
+      <NoticeRow notices={notices} given={given} bid={bid}>footer(given)</NoticeRow>
     }
   </ol>
 }
 
-view NoticeRow(notices: List<Notice>, position: Size, bid: Bid?, children: view()) {
-  fn standing_of(detail: Detail) -> Standing? { told.standing(notices, position, try bid, detail) }
+fn standing_of(notices: [Notice], given: Notice, bid: Bid?, detail: Detail) -> Standing? {
+  told.standing(notices, try notices.find(given), try bid, detail)
+}
 
-  given = notices.get(position) else return
+view NoticeRow(notices: List<Notice>, given: Notice, bid: Bid?, children: view()) {
   details = given.corrections.details()
-  is_binding = details.any(detail => standing_of(detail) is some(:counts))
+  is_binding = details.any(detail => standing_of(notices, given, bid, detail) is some(:counts))
 
   <li class="notice" class.idle={bid is not none and not is_binding}>
     <When at={given.at}/>
@@ -65,7 +67,7 @@ view NoticeRow(notices: List<Notice>, position: Size, bid: Bid?, children: view(
         <p class="correction">
           <span class="muted">"{detail.label}: "</span>
           <q>{given.corrections.of(detail) else ""}</q>
-          if standing_of(detail) is some(standing) {
+          if standing_of(notices, given, bid, detail) is some(standing) {
             " " <span class="badge" class.success={standing is :counts}>{standing.label}</span>
           }
         </p>
