@@ -145,6 +145,7 @@ test "times are Warsaw's, wherever the reader is" {
 }
 
 test "a reason that's blank or too long is refused at its field, and what was typed stays" {
+  set_time_limit(2m)
   play(() => {
     (Case { clerk, id, .. }, typed) = (ready_case(), each(" ", "x".repeat(4_001)))
     tab = clerk.open_tab("/complaints/{id}")

@@ -1,5 +1,6 @@
 // The parts that every form in a dialog has.
 import widgets/dialog
+import ../../src/rows/stamp { Reason }
 import ./layout { TextField }
 
 // A click outside does nothing, so that a slip of the mouse can't lose what was typed.
@@ -18,8 +19,8 @@ pub view FormButtons(accept: Str, on.close) {
 }
 
 // Asks why something is being done, and closes once `on.accept` has saved it.
-pub view ReasonDialog(title: Str, detail: Str, accept: Str, on.accept: Text, on.close) {
-  fn save(reason: Text) {
+pub view ReasonDialog(title: Str, detail: Str, accept: Str, on.accept: Reason, on.close) {
+  fn save(reason: Reason) {
     await on.accept(reason)
     await on.close()
   }
