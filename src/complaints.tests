@@ -49,6 +49,18 @@ test "a buyer has at most 20 open complaints" {
   })
 }
 
+test "withdrawing each complaint doesn't let a stranger make them without end" {
+  play(() => {
+    stranger = joined("borys")
+    for _ in 0..40 {
+      stranger.send(Server.complaints.withdraw(complaint_by(stranger)))
+    }
+
+    expect complaint_by(stranger) fails e and e.message.contains("in the last 30 days")
+    _ = complaint_by(joined("basia"))
+  })
+}
+
 test "only its buyer withdraws a complaint, and only once" {
   play(() => {
     buyer = joined("basia")
