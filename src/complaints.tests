@@ -1,4 +1,4 @@
-import server/scenarios { TestClient, anonymous, kill, start }
+import server/scenarios { TestClient, anonymous, kill, start, wait }
 import ../share/notice { Corrections }
 import ./account { joined, signed_in }
 import ./case_file
@@ -58,6 +58,41 @@ test "withdrawing each complaint doesn't let a stranger make them without end" {
 
     expect complaint_by(stranger) fails e and e.message.contains("in the last 30 days")
     _ = complaint_by(joined("basia"))
+  })
+}
+
+type Attempts = Int where 15 <= it <= 25
+type Days = Int where 0 <= it <= 16
+
+// A buyer waits, keeps their open complaints or withdraws them all, and then tries to complain many
+// times.
+data Burst { days_later: Days, keeps_them: Bool, attempts: Attempts }
+
+test "whatever a buyer does alone, they get 20 complaints at once and 40 in 30 days" (
+  bursts: [Burst; 6],
+) {
+  set_time_limit(5m)
+  play(() => {
+    _ = joined("basia")
+    var today = 0, days_made = List<Int>(), open = List<Text>()
+    for burst in bursts {
+      wait(24h * burst.days_later)
+      today += burst.days_later
+      buyer = signed_in("basia")
+      if not burst.keeps_them {
+        for id in open { buyer.send(Server.complaints.withdraw(id)) }
+        open.clear()
+      }
+
+      for _ in 0..burst.attempts {
+        if open.size == 20 or days_made.count(day => today - day < 30) == 40 {
+          expect complaint_by(buyer) fails e and e.kind is :invalid
+        } else {
+          open.push(complaint_by(buyer))
+          days_made.push(today)
+        }
+      }
+    }
   })
 }
 
