@@ -61,5 +61,5 @@ The brief is silent on these. Each says what the app does until the owner decide
 - Either side can write or attach a file at any time. A complaint stays in To do while the buyer's word is the last, even if it's closed.
 - A buyer is mailed a link when the desk writes, attaches a file, decides or reopens.
 - A file is a picture or a PDF of up to 10 MB, kept as it was sent. Each account has room for 1,000 files or 500 MB.
-- A buyer has at most 20 open complaints, and 100 lines of their own in each one's history.
+- A buyer has at most 20 open complaints, and 100 lines of their own in each one's history. They can't make another while 40 that they made in the last 30 days are open or withdrawn.
 - Private notes can't be edited or removed, and are left off a printout.

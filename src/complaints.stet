@@ -14,9 +14,6 @@ import ./roles { Role }
 import ./rows/complaint { Complaint, due_from }
 import ./state { State }
 
-// Anyone can join, so this keeps one stranger from burying the desk.
-const max_open_per_buyer = 20
-
 // Returns the new complaint's id.
 export mutation file(user: User, edit db: State, edit tx: Tx, statement: Statement) -> Text {
   access.check_may_complain(user)
@@ -28,17 +25,35 @@ export mutation file(user: User, edit db: State, edit tx: Tx, statement: Stateme
     fail calls.invalid("That sale hasn't been held yet. Check its day.")
   }
 
-  if access.complaints(db, user).count(((_, it)) => it.status.is_open()) >= max_open_per_buyer {
-    fail calls.invalid(
-      "You have {max_open_per_buyer} open complaints. Please wait for an answer to one of them."
-    )
-  }
-
+  check_has_room(db, user, tx.now)
   id = tx.new_id()
   filed = Complaint { buyer_id: tx.user_id, statement, filed_at: tx.now, due: due_from(tx.now) }
   db.complaints.insert(id, filed)
   history.add(edit db, edit tx, id, filed, :filed)
   id
+}
+
+// Anyone can join, so these keep one stranger from burying the desk or filling the server. The
+// second counts withdrawn complaints too, and has room to make each open one a second time.
+const max_open_per_buyer = 20
+const max_undecided_per_buyer = 40
+const days_counted = 30
+
+fn check_has_room(db: State, user: User, now: Moment) {
+  own = access.complaints(db, user)
+  if own.count(((_, it)) => it.status.is_open()) >= max_open_per_buyer {
+    fail calls.invalid(
+      "You have {max_open_per_buyer} open complaints. Please wait for an answer to one of them."
+    )
+  }
+
+  since = now - 24h * days_counted
+  undecided = own.count(((_, it)) => it.filed_at > since and not it.status.is_decided())
+  if undecided >= max_undecided_per_buyer {
+    fail calls.invalid(
+      "You have made {max_undecided_per_buyer} complaints in the last {days_counted} days that are open or withdrawn. Please call us."
+    )
+  }
 }
 
 export mutation withdraw(edit db: State, edit tx: Tx, id: Text) {

@@ -2,6 +2,8 @@ import server/scenarios { TestClient, anonymous, kill, start, wait }
 import ../share/notice { Corrections }
 import ./account { joined, signed_in }
 import ./case_file
+import ./casework { seen_by }
+import ./decisions { decide_as }
 import ./history
 import ./lots { clerk_named }
 import ./main { play }
@@ -58,6 +60,19 @@ test "withdrawing each complaint doesn't let a stranger make them without end" {
 
     expect complaint_by(stranger) fails e and e.message.contains("in the last 30 days")
     _ = complaint_by(joined("basia"))
+  })
+}
+
+test "a dealer can complain of any number of lots, as long as the desk decides them" {
+  play(() => {
+    (dealer, admin) = (joined("basia"), signed_in("admin"))
+    for _ in 0..60 {
+      id = complaint_by(dealer)
+      admin.send(Server.casework.submit_untraced(seen_by(admin, id), "No such paddle"))
+      decide_as(admin, id, :rejected)
+    }
+
+    expect dealer.send(Server.complaints.list()).size == 60
   })
 }
 

@@ -31,11 +31,16 @@ def eventually(attempt):
     return attempt()
 
 
+def mailed_codes():
+    return re.findall(r'code to join"\n.*mail: +(\S+)\n', open("log").read())
+
+
 def joined(email):
     call = client()
     details = dict(name="Basia", email=email, password="a-long-password")
+    earlier = len(mailed_codes())
     call("account/join", **details)
-    code = eventually(lambda: re.findall(r'code to join"\n.*mail: +(\S+)\n', open("log").read())[0])
+    code = eventually(lambda: mailed_codes()[earlier])
     call("account/join", **details, code=code)
     return call
 
@@ -51,9 +56,11 @@ def run():
 
     heading = dict(sale="Sztuka Dawna", held_on=DAY, number="14", title="Patrol")
     wording = dict(maker=LONGEST, date=LONGEST, material=LONGEST, condition=LONGEST)
-    for _ in range(1000):
-        said = dict(lot=heading, channel="room", found=dict(date="1950"), story="")
-        buyer("complaints/withdraw", id=buyer("complaints/file", statement=said))
+    for number in range(25):
+        other = joined(f"buyer{number}@example.com")
+        for _ in range(40):
+            said = dict(lot=heading, channel="room", found=dict(date="1950"), story="")
+            other("complaints/withdraw", id=other("complaints/file", statement=said))
 
     lot_id = admin("lots/add", entry=dict(heading=heading, wording=wording))
 
