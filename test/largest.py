@@ -4,7 +4,7 @@ import http.cookiejar, json, os, re, subprocess, time, urllib.error, urllib.requ
 
 URL = os.environ["URL"]
 DAY = "2020-02-18"
-LONGEST = "ż" * 2000
+LONGEST = "\x01" * 2000  # In JSON, no character takes more than this one's six bytes.
 
 
 def client():
@@ -66,8 +66,9 @@ def run():
 
     def add_notice(second):
         given = dict(day=DAY, clock=f"19:00:{second:02}")
-        corrections = {**wording, "maker": f"Notice {second}"}
-        admin("notices/add", lot_id=lot_id, typed=dict(given=given, channel="room", corrections=corrections, source=""))
+        corrections = {**wording, "maker": f"{second:02}{LONGEST[2:]}"}
+        typed = dict(given=given, channel="room", corrections=corrections, source=LONGEST[:300])
+        admin("notices/add", lot_id=lot_id, typed=typed)
 
     for second in range(1, 51):
         add_notice(second)
@@ -80,11 +81,11 @@ def run():
     said = dict(lot=heading, channel="room", found=wording, story=LONGEST * 2)
     complaint_id = buyer("complaints/file", statement=said)
     admin("casework/match_lot", seen=seen(admin, complaint_id), lot_id=lot_id)
-    bid = dict(placed=dict(day=DAY, clock="19:00:30"), channel="room", source="")
+    bid = dict(placed=dict(day=DAY, clock="19:00:30"), channel="room", source=LONGEST[:300])
     admin("casework/record_bid", id=complaint_id, lot_id=lot_id, change=dict(now=bid))
     admin("casework/submit", seen=seen(admin, complaint_id))
     admin("decisions/decide", seen=seen(admin, complaint_id), outcome="upheld", reasons=LONGEST * 2)
-    assert buyer("decisions/of", id=complaint_id)[0]["evidence"]["told"]["maker"] == "Notice 29"
+    assert buyer("decisions/of", id=complaint_id)[0]["evidence"]["told"]["maker"] == f"29{LONGEST[2:]}"
 
     started = time.monotonic()
     assert len(admin("complaints/list")) == 1001
