@@ -44,6 +44,17 @@ test "a lot is on file only once, however its sale is typed" with scenarios {
   })
 }
 
+test "a second space, or one that was pasted from a catalog, doesn't make another lot"
+    with scenarios {
+  play(() => {
+    clerk = clerk_named("celina")
+    _ = clerk.send(Server.lots.add(painting()))
+    var again = painting()
+    again.heading.sale = each("Sztuka  Dawna", "Sztuka\u{a0}Dawna", "Sztuka Daw\u{ad}na")
+    expect clerk.send(Server.lots.add(again)) fails e and e.message.contains("already on file")
+  })
+}
+
 test "a buyer can't list lots or add one" with scenarios {
   play(() => {
     buyer = joined("basia")
