@@ -1,0 +1,44 @@
+import ../samples { painting }
+
+// What comes along with a name that's typed in a hurry, or pasted from a catalog.
+const unseen: [Str] = [
+  " ",
+  "\t",
+  "\n",
+  "\u{a0}",
+  "\u{ad}",
+  "\u{2009}",
+  "\u{200b}",
+  "\u{200e}",
+  "\u{202f}",
+  "\u{feff}",
+]
+
+type Unseen = Int where 0 <= it < 10
+data Slip { position: u8, character: Unseen }
+
+fn with_slips(letters: [Str], slips: [Slip]) -> Text {
+  var pieces = letters.map(it => Text(it))
+  for slip in slips {
+    pieces.insert(Int(slip.position) % (pieces.size + 1), Text(unseen[slip.character]))
+  }
+
+  pieces.join("")
+}
+
+fn place_named(sale: Str, number: Str) -> (time.Date, Text, Text) {
+  place_of(Heading { ..painting().heading, sale, number })
+}
+
+test "spaces and invisible characters never make another lot, and a visible one always does" (
+  in_sale: [Slip; 3],
+  in_number: [Slip; 3],
+) {
+  // The first letter is a Z and a dot, which a slip can part.
+  sale = with_slips(["Z", "\u{307}", "a", "k", "2"], in_sale)
+  number = with_slips(["1", "4", "a"], in_number)
+  expect place_named(sale, number) == place_named("ŻAK 2", "14A")
+  for (other_sale, other_number) in [("ZAK 2", "14A"), ("ŻAK 3", "14A"), ("ŻAK 2", "1/4A")] {
+    expect place_named(sale, number) != place_named(other_sale, other_number)
+  }
+}
