@@ -59,7 +59,7 @@ export query one(staff: Staff, db: State, id: Text) -> ShownLot {
 export mutation add(_staff: Staff, edit db: State, edit tx: Tx, entry: CatalogEntry) -> Text {
   id = tx.new_id()
   access.check_has_no_stake(db, tx, id)
-  check_place_is_free(db, id, entry.heading)
+  check_place_is_free(db, entry.heading)
   db.lots.insert(id, Lot { entry, entered: Stamp { by: tx.user_id, at: tx.now } })
   id
 }
@@ -77,7 +77,10 @@ export mutation recopy(
   entry = change.over(saved.entry)
   if entry == saved.entry { return entry }
 
-  check_place_is_free(db, id, entry.heading)
+  if place_of(entry.heading) != place_of(saved.entry.heading) {
+    check_place_is_free(db, entry.heading)
+  }
+
   saved.earlier.push(EarlierEntry { entry: saved.entry, entered: saved.entered, reason })
   saved.entry = entry
   saved.entered = Stamp { by: tx.user_id, at: tx.now }
@@ -85,8 +88,8 @@ export mutation recopy(
   entry
 }
 
-fn check_place_is_free(db: State, id: Str, heading: Heading) {
-  if db.lots.find(it => it.place, place_of(heading)) is some((other_id, _)) and other_id != id {
+fn check_place_is_free(db: State, heading: Heading) {
+  if db.lots.count_by(it => it.place, place_of(heading)) > 0 {
     fail calls.invalid("That lot of that sale is already on file.")
   }
 }

@@ -140,6 +140,8 @@ pub State is saved_state.Stored {
       only_own_name or tx.role >= Role.clerk.rank(),
     )
 
+    tx.guard_rule("a lot is on file only once", timeline_rules.lots_are_on_file_once(before, after))
+
     only_staff_alter = tx.keeps_rule(
       "buyers can't alter a timeline",
       timeline_rules.only_staff_alter(before, after, tx),

@@ -94,6 +94,15 @@ test "buyers can't alter a timeline" {
   expect broken_by(:basia, db => add_lot(edit db, :basia)).contains("buyers can't alter")
 }
 
+test "a lot is on file only once" {
+  rule = "a lot is on file only once"
+  expect broken_by(:celina, db => add_lot(edit db, :celina, number: each("14", "1 4"))) == rule
+  expect lot_edit_breaks(:celina, saved => {
+    recopy(edit saved, stamp_of(:celina))
+    saved.entry.heading = heading_of("16")
+  }) == rule
+}
+
 fn lot_edit_breaks(person: Person, make_edit: fn(edit Lot)) -> Text {
   broken_by(person, db => { _ = db.lots.update("lot", saved => make_edit(edit saved)) })
 }

@@ -67,13 +67,20 @@ pub fn Lot.keeps_entries_of(self, was: Lot) -> Bool {
   }
 }
 
-// A lot is on file once, or its notices could be split between two timelines.
+// Older rows may share a place, and a unique index would keep the server from starting on them. So
+// it's a rule of the store that no lot is put in another's.
 pub data LotIndexes { place: store.Index<(time.Date, Text, Text)> }
 
 pub LotIndexes is store.Indexes<Text, Lot> {
-  fn add_keys(edit self, _id: Text, lot: Lot) { @place.add_unique(place_of(lot.entry.heading)) }
+  fn add_keys(edit self, _id: Text, lot: Lot) { @place.add(place_of(lot.entry.heading)) }
 }
 
 pub fn place_of(heading: Heading) -> (time.Date, Text, Text) {
-  (heading.held_on, unicode.name_key(heading.sale), unicode.name_key(heading.number))
+  (heading.held_on, key_of(heading.sale), key_of(heading.number))
+}
+
+// Leaves out the case, the spaces, and the invisible characters that come with pasted text.
+fn key_of(name: Str) -> Text {
+  visible = unicode.split_where(name, it => it.is_space() or unicode.is_default_ignorable(it))
+  unicode.name_key(visible.join(""))
 }

@@ -2,12 +2,22 @@
 // lists them.
 import server/saved_state { Tx }
 import ../roles { Role }
+import ../rows/lot { place_of }
 import ../state { State }
 
 pub fn only_staff_alter(before: State, after: State, tx: Tx) -> Bool {
   after.lots.all_changes(before.lots, (id, _, _) => {
     tx.role >= Role.clerk.rank() and not before.has_stake(tx.user_id, id)
   })
+}
+
+// Otherwise a lot's notices could be split between two timelines.
+pub fn lots_are_on_file_once(before: State, after: State) -> Bool {
+  after.lots.all_new_values(
+    before.lots,
+    saved => place_of(saved.entry.heading),
+    place => after.lots.count_by(it => it.place, place) == 1,
+  )
 }
 
 pub fn nothing_vanishes(before: State, after: State) -> Bool {
