@@ -156,3 +156,14 @@ test "a reason that's blank or too long is refused at its field, and what was ty
     expect tab.value("Reason") == typed
   })
 }
+
+test "a bid's source stays in the history after a clerk has replaced it" {
+  play(() => {
+    Case { clerk, id, .. } = checked_case()
+    tab = clerk.open_tab("/complaints/{id}")
+    tab.click("Change the bid")
+    tab.type("Source, which the buyer can read", "Paddle 121")
+    tab.click("Save the bid")
+    expect tab.texts(css(".history blockquote")) == ["Source: Paddle 212", "Source: Paddle 121"]
+  })
+}
