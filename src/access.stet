@@ -207,8 +207,11 @@ pub fn decisions(db: State, user: User, complaint_id: Str) -> List<(Int, Decisio
 // An event's owner is the complaint's buyer.
 pub fn open_event(user: User, stored: Private<Event>) -> Event? {
   claim if result is not none { stored.owner == user.id or user.role >= Role.clerk.rank() }
+
+  // This lists what a buyer may read, so a new kind of line has to be hidden or added here.
   claim if result is some(shown) and stored.owner == user.id {
-    shown.happening is not :matched(_) | :bid_recorded(_) | :sent_back(_)
+    shown.happening is :filed | :withdrawn | :submitted | :untraced(_) | :decided(_, _)
+      or shown.happening is :reopened(_) | :wrote(_) | :attached(_, _)
   }
 
   if stored.owner != user.id and not is_staff(user) { return none }

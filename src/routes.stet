@@ -21,7 +21,7 @@ import ./state { database }
 
 pub fn config() -> http.Config {
   http.Config {
-    max_body: 3_000_000,  // The largest docket takes 2.6 MB, and test/largest.py sends it.
+    max_body: 3_000_000,    // The largest docket takes 2.6 MB, and test/largest.py sends it.
     logged_params: ["id"],  // The log shows each mutation's id, so it mustn't be a secret.
   }
 }

@@ -181,7 +181,7 @@ test "notices and bids are timed to the second" {
   expect complaint_edit_breaks(
     :celina,
     id: "checked",
-    line: :bid_recorded(recorded.bid),
+    line: :bid_entered(recorded),
     it => it.bid = recorded,
   ).contains(rule)
 }
@@ -250,7 +250,7 @@ test "a buyer can't enter their own bid, and nobody dates one in the future" {
   expect complaint_edit_breaks(
     :celina,
     id: "checked",
-    line: :bid_recorded(bid_at(now).bid),
+    line: :bid_entered(bid_at(now)),
     it => it.bid = bid_at(now),
   ) == ""
   expect complaint_edit_breaks(:celina, id: "checked", it => it.bid = bid_at(now + 1s))
@@ -458,7 +458,7 @@ fn line_for(step: Step) -> Happening {
     :file => :filed
     :withdraw => :withdrawn
     :rematch => :matched(heading_of("16"))
-    :enter_bid => :bid_recorded(bid_at(now).bid)
+    :enter_bid => :bid_entered(bid_at(now))
     :submit => :submitted
     :give_up => :untraced("Why")
     :send_back => :sent_back("Why")
@@ -505,7 +505,10 @@ test "each step is saved with its own line of history, and with no other step's"
 
 test "a line of history gives the lot, the bid and the decision that were saved" {
   expect step_breaks(:rematch, :matched(heading_of("14"))) == wrong_line
-  expect step_breaks(:enter_bid, :bid_recorded(bid_at(now - 1s).bid)) == wrong_line
+  expect step_breaks(:enter_bid, :bid_entered(bid_at(now - 1s))) == wrong_line
+  other_source = RecordedBid { ..bid_at(now), source: "Paddle 121" }
+  expect step_breaks(:enter_bid, :bid_entered(other_source)) == wrong_line
+  expect step_breaks(:enter_bid, :bid_recorded(bid_at(now).bid)) == wrong_line
   expect step_breaks(:decide, each(:decided(1, :rejected), :decided(2, :upheld))) == wrong_line
 
   // The purchase wasn't traced, so the line can't say that its timeline was checked.

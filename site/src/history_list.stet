@@ -1,4 +1,5 @@
 // What has happened to a complaint, oldest first.
+import ../../share/told { Bid }
 import ../../share/warsaw
 import ../../src/case_file { CaseFile }
 import ../../src/history { ShownEvent }
@@ -40,7 +41,8 @@ fn summary(shown: ShownEvent) -> Text {
     :filed => "made the complaint"
     :withdrawn => "withdrew the complaint"
     :matched(heading) => "matched it to {heading.label()}, of {heading.sale}"
-    :bid_recorded(bid) => "entered the bid: {bid.channel.way}, {warsaw.exact_text(bid.at)}"
+    :bid_recorded(bid) => bid_summary(bid)
+    :bid_entered(recorded) => bid_summary(recorded.bid)
     :submitted => "checked the timeline, and sent it to a manager"
     :untraced(_) => "couldn't trace the purchase, and sent it to a manager"
     :sent_back(_) => "sent it back to the clerks, with a reason for the staff"
@@ -49,4 +51,8 @@ fn summary(shown: ShownEvent) -> Text {
     :wrote(_) => "wrote"
     :attached(_, _) => "attached a file"
   }
+}
+
+fn bid_summary(bid: Bid) -> Text {
+  "entered the bid: {bid.channel.way}, {warsaw.exact_text(bid.at)}"
 }

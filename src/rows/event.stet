@@ -3,6 +3,7 @@ import server/backend_uploads { SavedFile }
 import ../../share/catalog { Heading }
 import ../../share/statement { Outcome }
 import ../../share/told { Bid }
+import ./complaint { RecordedBid }
 import ./stamp { Reason, Stamp }
 
 pub type Message = Text
@@ -12,7 +13,7 @@ pub type Happening =
   | filed
   | withdrawn
   | matched(Heading)
-  | bid_recorded(Bid)
+  | bid_recorded(Bid)  // only in older histories, which left out the source
   | submitted
   | untraced(Reason)
   | sent_back(Reason)
@@ -20,10 +21,11 @@ pub type Happening =
   | reopened(Reason)
   | wrote(Message)
   | attached(name: Text, is_picture: Bool)
+  | bid_entered(RecordedBid)
 
 // The clerks' working may be wrong or unfinished, so the buyer isn't shown it.
 pub fn Happening.is_for_staff(self) -> Bool {
-  self is :matched(_) | :bid_recorded(_) | :sent_back(_)
+  self is :matched(_) | :bid_recorded(_) | :bid_entered(_) | :sent_back(_)
 }
 
 // Whether this is addressed to the other side: by the buyer to the desk, or by the desk to them.

@@ -59,7 +59,7 @@ pub fn describes(line: Happening, was: Complaint, saved: Complaint, after: State
       and bid is none
       and lot_id is some(id)
       and after.lots.get(id)?.entry.heading == heading
-    :bid_recorded(entered) => keeps_lot and not keeps_bid and bid?.bid == entered
+    :bid_entered(entered) => keeps_lot and not keeps_bid and bid == entered
     :submitted => keeps_lot and keeps_bid and lot_id is not none and bid is not none
     :untraced(_) => keeps_lot and bid is none
     :decided(number, _) => keeps_lot and keeps_bid and decision_count == number
@@ -69,12 +69,12 @@ pub fn describes(line: Happening, was: Complaint, saved: Complaint, after: State
 
 fn fits_status(line: Happening, from: Status, to: Status) -> Bool {
   match line {
-    :filed => false
+    :filed | :bid_recorded(_) => false
     :withdrawn => from.is_open() and to is :withdrawn
     :submitted | :untraced(_) => from is :checking and to is :ready
     :sent_back(_) => from is :ready and to is :checking
     :decided(_, outcome) => from is :ready and to == outcome.status()
     :reopened(_) => from.is_decided() and to is :checking
-    :matched(_) | :bid_recorded(_) | :wrote(_) | :attached(_, _) => to == from
+    :matched(_) | :bid_entered(_) | :wrote(_) | :attached(_, _) => to == from
   }
 }
