@@ -30,7 +30,7 @@ The brief is silent on these. Each says what the app does until the owner decide
 
 ### The timeline
 4. Buyers can't alter the timeline: not the catalog's wording, not a notice, and not the bid.
-5. Nothing vanishes from a timeline. A mistaken notice is struck out with a reason, and a corrected catalog entry keeps its earlier wording.
+5. Nothing vanishes from a timeline. A mistaken notice is struck out with a reason, a corrected catalog entry keeps its earlier wording, and the history keeps each bid that was entered, with its source.
 6. No notice or bid is dated in the future, and no two notices that stand tie for the latest.
 
 ### Complaints and decisions

@@ -125,7 +125,7 @@ test "a clerk takes a complaint back, and corrects its bid" {
     tab.click("Send back to the clerks")
     tab.type("Reason", "I misread the log")
     tab.click("Send it back")
-    expect tab.texts(css(".history blockquote")) == ["I misread the log"]
+    expect tab.texts(css(".history blockquote")) == ["Source: Paddle 212", "I misread the log"]
     tab.click("Change the bid")
     tab.click("Room")
     tab.click("Save the bid")

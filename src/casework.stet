@@ -57,7 +57,7 @@ export mutation record_bid(
   recorded = RecordedBid { bid, source: typed.source }
   if saved.bid != recorded {
     saved.bid = recorded
-    history.save(edit db, edit tx, id, saved, :bid_recorded(bid))
+    history.save(edit db, edit tx, id, saved, :bid_entered(recorded))
   }
 
   as_typed(recorded)

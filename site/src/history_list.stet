@@ -15,6 +15,9 @@ pub view History(file: CaseFile, events: List<ShownEvent>) {
           <p><strong>{shown.by.name}</strong>" {summary(shown)}"</p>
           <small class="muted">{warsaw.minute_text(shown.by.at)}</small>
           match shown.happening {
+            :bid_entered(recorded) if not recorded.source.is_blank() => <blockquote class="written">
+              "Source: {recorded.source}"
+            </blockquote>
             :wrote(text) => <blockquote class="written">{text}</blockquote>
             :untraced(reason)
               | :sent_back(reason)
