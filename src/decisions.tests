@@ -132,3 +132,24 @@ test "a reopened complaint gets 14 more days and a second decision, and keeps th
       == ["1 rejected Studio", "2 upheld Wojciech Kossak"]
   })
 }
+
+test "a hired buyer can't alter the lot that they named, if it went untraced or was mismatched" {
+  play(() => {
+    ((buyer, buyer_id), admin) = (invited("basia"), signed_in("admin"))
+    var next = painting()
+    next.heading.number = "15"
+    (id, lot_id) = (complaint_by(buyer), admin.send(Server.lots.add(painting())))
+    admin.send(Server.notices.add(lot_id, about_maker("12:00", :online, "Studio")))
+    if each(true, false) {
+      admin.send(Server.casework.submit_untraced(seen_by(admin, id), "No such paddle"))
+      decide_as(admin, id, :rejected)
+    } else {
+      admin.send(Server.casework.match_lot(seen_by(admin, id), admin.send(Server.lots.add(next))))
+    }
+
+    // The desk may yet match the complaint to this lot, and would then go by what she had left.
+    admin.send(Server.people.set_role(buyer_id, :clerk))
+    striking = Server.notices.strike(lot_id, 1, "It never went live")
+    expect signed_in("basia").send(striking) fails e and e.message.contains("of your own")
+  })
+}
