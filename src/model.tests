@@ -99,7 +99,12 @@ fn Model.allows(self, person: Person, move: Move) -> Bool {
 
 fn Model.may_alter(self, person: Person, lot: LotIndex) -> Bool {
   if person is not :basia { return person is not :borys }
-  @is_basia_staff and @lot != lot and (@lot is not none or @status is not :checking | :ready)
+
+  // Her complaint names the first lot.
+  @is_basia_staff
+    and lot != 0
+    and @lot != lot
+    and (@lot is not none or @status is not :checking | :ready)
 }
 
 fn Model.apply(edit self, person: Person, move: Move, text: Str) {

@@ -12,7 +12,7 @@ import ./roles { Role }
 import ./rows/complaint { Complaint, ComplaintIndexes, any_lot }
 import ./rows/decision { Decision }
 import ./rows/event { Event }
-import ./rows/lot { Lot, LotIndexes }
+import ./rows/lot { Lot, LotIndexes, may_be_one_lot }
 import ./rows/note { Note }
 import ./rules/complaint_rules
 import ./rules/decision_rules
@@ -104,6 +104,20 @@ pub fn State.has_stake(self, user_id: Str, lot_id: Str) -> Bool {
 
   @complaints.count_by(it => it.stake, (user_id, lot_id)) > 0
     or @complaints.count_by(it => it.stake, (user_id, any_lot)) > 0
+}
+
+// Whether this user has named this lot in a complaint, whatever the desk has done with that since.
+pub fn State.has_named(self, user_id: Str, heading: Heading) -> Bool {
+  claim result == any id: Text {
+    @complaints.row(id) is some(own)
+      and own.buyer_id == user_id
+      and may_be_one_lot(own.statement.lot, heading)
+  }
+
+  @complaints
+    .all_with_key(it => it.buyer, user_id)
+    .to_list()
+    .any(((_, own)) => may_be_one_lot(own.statement.lot, heading))
 }
 
 pub const database = saved_state.Database<State>.new()

@@ -2,6 +2,7 @@
 // would notice if a rule were weakened or removed.
 import ../share/catalog { LotNumber }
 import ../share/notice { Corrections, Notice }
+import ../share/statement { Status }
 import ../share/told { Bid }
 import ./rows/complaint { RecordedBid, due_from }
 import ./rows/event { Happening }
@@ -297,6 +298,33 @@ test "a buyer who joins the staff still can't alter the timeline" {
   // Beata's complaint has no lot yet.
   expect broken_by(:beata, rank: rank, db => add_lot(edit db, :beata))
     .contains("buyers can't alter")
+}
+
+// Borys named lot 14, which is "lot". His complaint has `status`, and isn't matched to that lot.
+fn breaks_for_hired_buyer(status: Status, lot_id: Text?, make_edit: fn(edit State)) -> Text {
+  var before = sample_state(), tx = saved_state.fake_tx("borys", now, Role.clerk.rank())
+  put_complaint(edit before, :borys, "his", Complaint { ..complaint_of(:borys), status, lot_id })
+  var after = copy before
+  make_edit(edit after)
+  saved_state.run_rules(before, after, edit tx)
+  tx.broken_rule?.text() else ""
+}
+
+// Moves a lot to another sale of the same day.
+fn move_lot(edit db: State, id: Str, number: LotNumber) {
+  _ = db.lots.update(id, saved => {
+    recopy(edit saved, stamp_of(:borys))
+    saved.entry.heading = Heading { ..heading_of(number), sale: "Aukcja" }
+  })
+}
+
+test "nobody alters the lot that their complaint names, whatever has become of the complaint" {
+  (rule, status) = ("buyers can't alter a timeline", each(Status.all))
+  lot_id: Text? = if status.is_open() or each(true, false) { "another lot" } else { none }
+  expect breaks_for_hired_buyer(status, lot_id, db => add_notice(edit db, stamp_of(:borys))) == rule
+  expect breaks_for_hired_buyer(status, lot_id, db => move_lot(edit db, "lot", "17")) == rule
+  expect breaks_for_hired_buyer(status, lot_id, db => move_lot(edit db, "lot 16", "1 4")) == rule
+  expect breaks_for_hired_buyer(status, lot_id, db => move_lot(edit db, "lot 16", "17")) == ""
 }
 
 fn add_decision(edit db: State, id: Str, number: Int) {

@@ -79,6 +79,11 @@ pub fn place_of(heading: Heading) -> (time.Date, Text, Text) {
   (heading.held_on, key_of(heading.sale), key_of(heading.number))
 }
 
+// Buyers seldom spell a sale's name as the catalog does, so this goes by the day and the number.
+pub fn may_be_one_lot(named: Heading, on_file: Heading) -> Bool {
+  named.held_on == on_file.held_on and key_of(named.number) == key_of(on_file.number)
+}
+
 // Leaves out the case, the spaces, and the invisible characters that come with pasted text.
 fn key_of(name: Str) -> Text {
   visible = unicode.split_where(name, it => it.is_space() or unicode.is_default_ignorable(it))

@@ -5,9 +5,13 @@ import ../roles { Role }
 import ../rows/lot { place_of }
 import ../state { State }
 
+// A match can be wrong or missing, and put right later, so the lot that a buyer named counts too.
 pub fn only_staff_alter(before: State, after: State, tx: Tx) -> Bool {
-  after.lots.all_changes(before.lots, (id, _, _) => {
-    tx.role >= Role.clerk.rank() and not before.has_stake(tx.user_id, id)
+  after.lots.all_changes(before.lots, (id, old_lot, new_lot) => {
+    tx.role >= Role.clerk.rank()
+      and not before.has_stake(tx.user_id, id)
+      and not (old_lot is some(was) and before.has_named(tx.user_id, was.entry.heading))
+      and not (new_lot is some(saved) and before.has_named(tx.user_id, saved.entry.heading))
   })
 }
 
