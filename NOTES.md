@@ -37,7 +37,7 @@ The brief is silent on these. Each says what the app does until the owner decide
 7. Nobody complains in someone else's name, and what a buyer wrote is never changed or removed.
 8. Only its buyer withdraws a complaint.
 9. Only a manager decides or reopens a complaint. A decision is only for one that the clerks have sent on, and closes it.
-10. Nobody works on their own complaint. A buyer who later joins the staff is still only a buyer there, and can't change that lot's timeline. Until their open complaint is matched to a lot, they can't change any.
+10. Nobody works on their own complaint. A buyer who later joins the staff is still only a buyer there, and can't change the timeline of the lot that it's matched to, or of any lot with the day and number that they named. Until their open complaint is matched to a lot, they can't change any.
 11. A decision is based on the timeline as it stood when the manager decided, and as their screen showed it.
 12. A decision keeps the wording that it was based on. It's never changed or removed, whatever happens to the timeline later.
 13. Every change to a complaint is in its history, which says what changed and is never rewritten.

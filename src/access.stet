@@ -4,6 +4,7 @@ import calls
 import server/backend { Staff, Tx, User }
 import server/backend_uploads { SavedFile }
 import server/private_rows { Private }
+import ../share/catalog { Heading }
 import ../share/statement { Status }
 import ./roles { Role }
 import ./rows/complaint { Complaint }
@@ -24,8 +25,8 @@ pub fn lot(db: State, _staff: Staff, id: Str) -> Lot {
 }
 
 // Someone may have complained as a buyer, and joined the staff since.
-pub fn check_has_no_stake(db: State, tx: Tx, lot_id: Str) {
-  if db.has_stake(tx.user_id, lot_id) {
+pub fn check_has_no_stake(db: State, tx: Tx, lot_id: Str, heading: Heading) {
+  if db.has_stake(tx.user_id, lot_id) or db.has_named(tx.user_id, heading) {
     fail calls.forbidden(
       "You have a complaint of your own that may be about this lot, so ask a colleague."
     )
@@ -33,8 +34,9 @@ pub fn check_has_no_stake(db: State, tx: Tx, lot_id: Str) {
 }
 
 pub fn lot_to_change(db: State, staff: Staff, tx: Tx, id: Str) -> Lot {
-  check_has_no_stake(db, tx, id)
-  lot(db, staff, id)
+  saved = lot(db, staff, id)
+  check_has_no_stake(db, tx, id, saved.entry.heading)
+  saved
 }
 
 // ## Complaints

@@ -58,7 +58,7 @@ export query one(staff: Staff, db: State, id: Text) -> ShownLot {
 // Returns the new lot's id.
 export mutation add(_staff: Staff, edit db: State, edit tx: Tx, entry: CatalogEntry) -> Text {
   id = tx.new_id()
-  access.check_has_no_stake(db, tx, id)
+  access.check_has_no_stake(db, tx, id, entry.heading)
   check_place_is_free(db, entry.heading)
   db.lots.insert(id, Lot { entry, entered: Stamp { by: tx.user_id, at: tx.now } })
   id
@@ -77,6 +77,7 @@ export mutation recopy(
   entry = change.over(saved.entry)
   if entry == saved.entry { return entry }
 
+  access.check_has_no_stake(db, tx, id, entry.heading)
   if place_of(entry.heading) != place_of(saved.entry.heading) {
     check_place_is_free(db, entry.heading)
   }
