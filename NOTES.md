@@ -12,6 +12,13 @@ The brief is silent on these. Each says what the app does until the owner decide
 - **How long does the desk have to answer?** 14 calendar days, from the complaint or its reopening. After that it's marked overdue, and nothing is decided automatically. The house should check this against its terms and the law.
 - **Can a clerk enter a complaint that came by letter?** Not yet. They can invite the buyer, who then makes it.
 - **Should the app be in Polish?** It's in English, as the brief is. What people type can be in any language.
+- **Should anyone be able to join?** They can. One account can use 70 MB of the server's memory a month and 500 MB of its disk, so six can fill a server of 512 MB, and their rows are never removed. The alternative is that clerks invite each buyer (share/joining.stet).
+- **How far is a buyer who joins the staff kept from their lot?** They can't change it (rule 10), unless they named the wrong day or number and the clerks haven't found the right one. They can read its timeline, and as a manager can decide another buyer's complaint about it and read that one's notes. A second account escapes all of this. The alternative is to refuse a role to anyone who has complained.
+- **Should a buyer's new message or file stop a decision that's being written?** It doesn't, and the decision counts as its answer, so the complaint leaves To do even if the manager never saw it. The alternative is to stop the manager once, as a changed timeline does.
+- **Can an online or written bid be dated after the day of the sale?** Yes, with no warning, and notices from after the sale then count against the buyer. The alternative is to warn of it or refuse it, unless the house's online sales run on past their day.
+- **Is a complaint that staff print for its buyer?** It leaves out only the private notes, so it has the clerks' working and why it was sent back. The decision's letter has neither. The alternative is to print only what the buyer sees.
+- **Can a clerk disable a buyer whose complaint is open?** Yes. The buyer is still mailed a link to the decision, and can't sign in to read it. The alternative is to leave that to managers.
+- **Are "14" and "014" one lot, or two spellings of a sale's name one sale?** No, so a clerk can put a lot on file twice that way, and nothing merges the two. The alternative is to warn when the day and the number are already on file.
 
 ## Rules that always hold
 ### Who may see and do what

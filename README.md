@@ -20,15 +20,16 @@ Start reading at share/told.stet, which is the central rule. src/state.stet has 
 
 ## What's proved
 - **What the bidder was told.** Each detail is worded as in the latest notice that came before the bid through the buyer's channel, or else as in the catalog. A struck notice is left out, and no other is. One more notice after the bid, or through another channel, changes nothing. No two that stand ever tie, so the order in which they were entered changes nothing either.
-- **The timeline.** Only staff change a lot, and not while they have a complaint that's matched to it, or an open one with no lot. No notice or catalog entry is ever lost or rewritten. Notices and bids are timed to the second, and never in the future.
+- **The timeline.** Only staff change a lot, and not while they have a complaint that names its day and number, one that's matched to it, or an open one with no lot. No notice or catalog entry is ever lost or rewritten. Notices and bids are timed to the second, and never in the future.
 - **The lot and the bid.** Nobody sets them in their own complaint. They change only while the clerks have it, and a bid is never carried over to another lot.
 - **Decisions.** Only a manager decides or reopens, and never their own complaint. A decision is only for a complaint that's with a manager, and closes it. It holds the manager's outcome and reasons, and exactly what the timeline gave at that moment, and isn't saved if their page sent other evidence. It's never changed or removed, and is sent to its readers as it was kept.
-- **Complaints.** A complaint is made in its buyer's own name, and its words never change. Only they withdraw it. Its deadline moves only when it's reopened. Each change adds a line to its history that says what changed, no line tells of a change that wasn't made, and no line is rewritten.
+- **Complaints.** A complaint is made in its buyer's own name, and its words never change. Only they withdraw it. Its deadline moves only when it's reopened. Each change adds a line to its history that says what changed, down to a bid's source, no line tells of a change that wasn't made, and no line is rewritten.
 - **Who and when.** Each new complaint, catalog entry, notice, strike, decision, note and line of history bears the account and the time of the change that added it, and keeps them.
 - **Who may do what.** The check that begins each change to a complaint passes exactly when NOTES.md allows that person that step, at that stage.
 - **Other buyers.** A buyer's list has all of their complaints and no others. If they ask for someone else's, or for its decisions, history, notes or files, they get the answer that an empty server would give.
-- **The clerks' working.** A buyer is sent the matched lot's timeline and the bid only while a manager has their complaint, or as a decision kept them. They're never sent the lines about matching, entering or sending back.
+- **The clerks' working.** A buyer's complaint comes with the matched lot's timeline and the bid only while a manager has it, or as a decision kept them. They're never sent the lines about matching, entering or sending back. One who joins the staff can still read any lot's timeline, on that lot's own screen.
 - **Private notes.** Only a manager adds or opens one, never about themselves, and none is changed. The notes make no difference to any query's answer or refusal, or to a download, unless a manager asks for those on someone else's complaint.
+- **The page's own code** has no index, sum or conversion that can fail, whatever is typed. That doesn't cover Stet's parts.
 
 ### Where the proofs stop
 - The rules about saved data are proved for every mutation, none skips its proof, and they're also checked on every change. They say nothing of rows that were saved before a rule was added. Only the three in `State.invariants`, about ties, numbering and whole seconds, are checked on those, when a new release starts.
@@ -37,13 +38,15 @@ Start reading at share/told.stet, which is the central rule. src/state.stet has 
 
 ## What's only checked as it runs
 - That only staff set someone else's name. A stamp holds an account, and the name that's shown is that account's.
-- That a lot is on file only once.
+- That a lot isn't put on file a second time.
 
 ## What's only tested
 - That fair requests succeed from end to end, and that a complaint, an entry, a notice or a bid is saved as it was typed. src/model.tests compares the server with a plain model, over generated steps by buyers and staff.
 - That mutations' replies don't give away a note or another buyer's complaint, and that the rest of a buyer's list doesn't depend on other buyers. The access tests try every route.
 - That the page sends back the evidence that it showed, when a manager decides.
 - That an invitation can't rename someone who has joined.
+- Telling that two spellings are the same sale or lot number, which the rules about a lot's place and a buyer's stake both rely on.
+- That only staff can list or read the lots.
 - Reading times by Warsaw's clocks, counting the 14 days, limits, files and mail.
 - Three races between people acting at once, each in some 200 runs of a thorough test. Lost replies, crashes and restarts.
 - Everything on the page. Its tests read back the wording, the timeline and the counts.
