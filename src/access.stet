@@ -34,6 +34,12 @@ pub fn check_has_no_stake(db: State, tx: Tx, lot_id: Str, heading: Heading) {
 }
 
 pub fn lot_to_change(db: State, staff: Staff, tx: Tx, id: Str) -> Lot {
+  claim succeeds
+    == (db.lots.row(id) is some(row)
+      and not db.has_stake(tx.user_id, id)
+      and not db.has_named(tx.user_id, row.entry.heading))
+  claim if succeeds { db.lots.row(id) == result }
+
   saved = lot(db, staff, id)
   check_has_no_stake(db, tx, id, saved.entry.heading)
   saved
