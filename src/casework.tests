@@ -1,4 +1,5 @@
 import server/scenarios { TestClient }
+import ../share/statement { Statement }
 import ./account { joined, signed_in }
 import ./case_file
 import ./complaints { complaint_by }
@@ -6,7 +7,7 @@ import ./lots { clerk_named }
 import ./main { play }
 import ./notices
 import ./people { invited }
-import ./samples { about_maker, painting, reading }
+import ./samples { about_maker, malczewski, not_malczewski, painting, reading }
 
 with scenarios
 
@@ -45,6 +46,21 @@ pub fn ready_case() -> Case {
   case = checked_case()
   case.clerk.send(Server.casework.submit(seen_by(case.clerk, case.id)))
   case
+}
+
+// Basia bid online for the Malczewski at 19:30:00 on 10 December 2026, and it has no notices. Her
+// complaint is with a manager.
+pub fn december_case(said: Statement = not_malczewski()) -> Case {
+  (buyer, clerk) = (joined("basia"), clerk_named("celina"))
+  (id, lot_id) = (buyer.send(Server.complaints.file(said)), clerk.send(Server.lots.add(malczewski())))
+  send_on(clerk, id, lot_id)
+  Case { buyer, clerk, id, lot_id }
+}
+
+pub fn send_on(clerk: TestClient, id: Str, lot_id: Str) {
+  clerk.send(Server.casework.match_lot(seen_by(clerk, id), lot_id))
+  enter_bid(clerk, id, "19:30:00", :online, day: "2026-12-10")
+  clerk.send(Server.casework.submit(seen_by(clerk, id)))
 }
 
 fn maker_told(reader: TestClient, id: Str) -> Text {

@@ -1,9 +1,12 @@
 // Deciding through the page, and reading a decision.
-import test_tabs { css }
-import server/scenarios { becomes_true, wait }
-import ./casework { Case, checked_case, ready_case, seen_by }
+import test_tabs { BrowserTab, css }
+import server/scenarios { becomes_true, checkpoint, wait }
+import ./casework { Case, checked_case, december_case, ready_case, seen_by }
 import ./decisions { decide_as, manager_named }
+import ./files { attaching }
 import ./main { play }
+import ./messages
+import ./notes
 import ./notices
 
 with scenarios, test_tabs
@@ -47,6 +50,54 @@ test "a manager whose screen changes while they write is stopped once, and keeps
 
     tab.click("Record the decision")
     expect buyer.send(Server.decisions.of(id))[0].evidence?.told.maker == "Wojciech Kossak"
+  })
+}
+
+const reasons_field = "Reasons, which the buyer will read"
+
+fn begin_rejecting(tab: BrowserTab) {
+  tab.click("Reject")
+  tab.type(reasons_field, "No evidence")
+}
+
+test "a decision is refused once if the buyer has added a message or a file meanwhile" {
+  set_time_limit(2m)
+  play(() => {
+    Case { buyer, clerk, id, .. } = december_case()
+    tab = manager_named("marta").open_tab("/complaints/{id}")
+    begin_rejecting(tab)
+
+    // The news may reach the screen while the manager is typing, or only with the refusal.
+    tab.set_network(each(:ok, :hold_streams))
+    (since, added) = (checkpoint(), each("The laboratory found titanium white.", "report.pdf"))
+    buyer.send(if added == "report.pdf" { attaching(id) } else { Server.messages.send(id, added) })
+    wait(5s)
+    tab.click("Record the decision")
+    wait(5s)
+    expect buyer.send(Server.decisions.of(id)).is_empty()
+      and since.outgoing_calls("MAIL").is_empty()
+    expect clerk.open_tab("/").is_visible("To do (1)")
+    expect tab.has_text(css(".review"), "The buyer has added a message or a file")
+    expect tab.is_visible(added)
+    expect tab.is_checked("Reject") and tab.value(reasons_field) == "No evidence"
+
+    tab.click("Record the decision")
+    expect buyer.send(Server.decisions.of(id)).map(it => it.reasons) == ["No evidence"]
+  })
+}
+
+test "a clerk's message or file, or a private note, doesn't stop a decision" {
+  play(() => {
+    (Case { buyer, clerk, id, .. }, colleague) = (december_case(), manager_named("marek"))
+    buyer.send(Server.messages.send(id, "Any news?"))
+    tab = manager_named("marta").open_tab("/complaints/{id}")
+    begin_rejecting(tab)
+    clerk.send(Server.messages.send(id, "Soon."))
+    clerk.send(attaching(id))
+    colleague.send(Server.notes.add(id, "Ask the consignor"))
+    expect becomes_true(15s, () => tab.is_visible("Ask the consignor"))
+    tab.click("Record the decision")
+    expect buyer.send(Server.decisions.of(id)).size == 1
   })
 }
 

@@ -1,6 +1,6 @@
 // What the tests' auction house sold.
 import time
-import ../share/catalog { CatalogEntry, Heading, Phrase, Wording }
+import ../share/catalog { CatalogEntry, Heading, LotNumber, Phrase, Wording }
 import ../share/notice { Channel, Corrections }
 import ../share/statement { Statement }
 import ../share/warsaw { Reading }
@@ -46,4 +46,16 @@ pub fn not_kossak() -> Statement {
     found: Corrections { maker: "A pupil's work" },
     story: "The museum's expert examined it.",
   }
+}
+
+// Lot 14 of an earlier sale, whose 90 days before it reach back into summer time.
+pub fn malczewski(number: LotNumber = "14") -> CatalogEntry {
+  var entry = painting()
+  entry.heading.held_on = time.Date { year: 2026, month: 12, day: 10 }
+  (entry.heading.number, entry.wording.maker) = (number, "Jacek Malczewski")
+  entry
+}
+
+pub fn not_malczewski(number: LotNumber = "14") -> Statement {
+  Statement { ..not_kossak(), lot: malczewski(number: number).heading }
 }
