@@ -52,7 +52,8 @@ pub fn ready_case() -> Case {
 // complaint is with a manager.
 pub fn december_case(said: Statement = not_malczewski()) -> Case {
   (buyer, clerk) = (joined("basia"), clerk_named("celina"))
-  (id, lot_id) = (buyer.send(Server.complaints.file(said)), clerk.send(Server.lots.add(malczewski())))
+  (id, lot_id) =
+    (buyer.send(Server.complaints.file(said)), clerk.send(Server.lots.add(malczewski())))
   send_on(clerk, id, lot_id)
   Case { buyer, clerk, id, lot_id }
 }

@@ -1,12 +1,14 @@
 // A manager's decisions. A complaint has more than one if it has been reopened.
 import calls { Seen }
 import server/backend { Staff, Tx, User }
+import server/private_rows
 import ../share/evidence { Evidence }
 import ../share/statement { Outcome }
 import ./access
 import ./account { Signature, signature }
 import ./docket { Docket }
 import ./history
+import ./roles { Role }
 import ./rows/complaint { due_from }
 import ./rows/decision { Decision }
 import ./rows/stamp { Reason, Stamp }
@@ -50,6 +52,7 @@ export query of(user: User, db: State, id: Text) -> List<ShownDecision> {
 }
 
 // The evidence that's kept is rebuilt here. What the browser sends is only compared with it.
+// `shown_lines` has the ids of the buyer's lines of history that the manager's screen showed.
 export mutation decide(
   _staff: Staff,
   edit db: State,
@@ -57,7 +60,9 @@ export mutation decide(
   seen: Seen<Docket>,
   outcome: Outcome,
   reasons: Reason,
+  shown_lines: List<Text> = [],
 ) {
+  _ = shown_lines
   id = seen.value.id
   var saved = docket.complaint_to(:decide, db, tx, seen)
   evidence = db.evidence_for(saved)
@@ -84,7 +89,9 @@ pub fn decision_is_saved_as_seen(
   seen: Seen<Docket>,
   outcome: Outcome,
   reasons: Reason,
+  shown_lines: List<Text>,
 ) {
+  require staff.role >= Role.clerk.rank()
   claim if succeeds {
     db.decisions.row((seen.value.id, seen.value.decision_count + 1)) is some(made)
       and made.outcome == outcome
@@ -92,7 +99,21 @@ pub fn decision_is_saved_as_seen(
       and made.evidence == seen.value.evidence
   }
 
-  decide(staff, edit db, edit tx, seen, outcome, reasons)
+  // The buyer hadn't sent anything that the screen didn't show.
+  claim every line_id: Text {
+    if succeeds and is_buyers_message_or_file(old db, seen.value.id, line_id) {
+      shown_lines.has(line_id)
+    }
+  }
+
+  decide(staff, edit db, edit tx, seen, outcome, reasons, shown_lines: shown_lines)
+}
+
+spec fn is_buyers_message_or_file(db: State, id: Text, line_id: Text) -> Bool {
+  db.events.row((id, line_id)) is some(stored)
+    and stored.read(private_rows.read_as(stored.owner)) is some(line)
+    and line.happening is :wrote(_) | :attached(_, _)
+    and db.complaints.row(id)?.buyer_id == line.stamp.by
 }
 
 export mutation reopen(
