@@ -14,7 +14,6 @@ The brief is silent on these. Each says what the app does until the owner decide
 - **Should the app be in Polish?** It's in English, as the brief is. What people type can be in any language.
 - **Should anyone be able to join?** They can. One account can use 70 MB of the server's memory a month and 500 MB of its disk, so six can fill a server of 512 MB, and their rows are never removed. The alternative is that clerks invite each buyer (share/joining.stet).
 - **How far is a buyer who joins the staff kept from their lot?** They can't change it (rule 10), unless they named the wrong day or number and the clerks haven't found the right one. They can read its timeline, and as a manager can decide another buyer's complaint about it and read that one's notes. A second account escapes all of this. The alternative is to refuse a role to anyone who has complained.
-- **Should a buyer's new message or file stop a decision that's being written?** It doesn't, and the decision counts as its answer, so the complaint leaves To do even if the manager never saw it. The alternative is to stop the manager once, as a changed timeline does.
 - **Can an online or written bid be dated after the day of the sale?** Yes, with no warning, and notices from after the sale then count against the buyer. The alternative is to warn of it or refuse it, unless the house's online sales run on past their day.
 - **Is a complaint that staff print for its buyer?** It leaves out only the private notes, so it has the clerks' working and why it was sent back. The decision's letter has neither. The alternative is to print only what the buyer sees.
 - **Can a clerk disable a buyer whose complaint is open?** Yes. The buyer is still mailed a link to the decision, and can't sign in to read it. The alternative is to leave that to managers.
@@ -45,7 +44,7 @@ The brief is silent on these. Each says what the app does until the owner decide
 8. Only its buyer withdraws a complaint.
 9. Only a manager decides or reopens a complaint. A decision is only for one that the clerks have sent on, and closes it.
 10. Nobody works on their own complaint. A buyer who later joins the staff is still only a buyer there, and can't change the timeline of the lot that it's matched to, or of any lot with the day and number that they named. Until their open complaint is matched to a lot, they can't change any.
-11. A decision is based on the timeline as it stood when the manager decided, and as their screen showed it.
+11. A decision is based on the timeline as it stood when the manager decided, and as their screen showed it. None is saved past a buyer's message or file that the screen hadn't shown.
 12. A decision keeps the wording that it was based on. It's never changed or removed, whatever happens to the timeline later.
 13. Every change to a complaint is in its history, which says what changed and is never rewritten.
 14. A complaint's lot and bid change only while the clerks have it, and matching another lot clears the bid.
@@ -64,6 +63,7 @@ The brief is silent on these. Each says what the app does until the owner decide
 - A buyer sees the timeline while a manager has their complaint, and afterward as each decision kept it. That includes the notices for other channels, and every source. They don't see struck notices, the clerks' matching and entering, or why it was sent back.
 - If the clerks can't trace a purchase, they send it on without a bid. A manager can reject that complaint, but can't uphold it.
 - Staff are warned of a notice within a minute of the bid on its channel, a room or telephone bid that isn't on the day of the sale, and a channel that differs from the buyer's account.
+- A message or a file that the buyer adds after the manager has opened the complaint stops the decision once. The screen says why, shows it, and keeps what was typed. Staff's messages and private notes stop nothing, and no other step is stopped.
 - If the timeline later gives other wording than a decision kept, the staff are shown the difference. The buyer isn't, unless a manager reopens it.
 - Either side can write or attach a file at any time. A complaint stays in To do while the buyer's word is the last, even if it's closed.
 - A buyer is mailed a link when the desk writes, attaches a file, decides or reopens.

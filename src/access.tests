@@ -8,7 +8,7 @@ import ../share/warsaw { Reading }
 import ./account { joined, signed_in }
 import ./casework { Case, TypedBid, enter_bid, ready_case, seen_by }
 import ./complaints { complaint_by }
-import ./decisions { manager_named }
+import ./decisions { lines_shown_to, manager_named }
 import ./docket { Docket }
 import ./files { attaching }
 import ./lots { clerk_named }
@@ -126,7 +126,8 @@ fn decide_one_for(name: Str, buyer: TestClient, manager: TestClient) {
   enter_bid(manager, id, "19:10", :online)
   manager.send(Server.casework.submit(seen_by(manager, id)))
   manager.send(Server.notes.add(id, "A note about {name}"))
-  manager.send(Server.decisions.decide(seen_by(manager, id), :upheld, "Sorry, {name}."))
+  (seen, lines) = (seen_by(manager, id), lines_shown_to(manager, id))
+  manager.send(Server.decisions.decide(seen, :upheld, "Sorry, {name}.", shown_lines: lines))
 }
 
 // The test copies the set-up's first request to each route. So this leaves a complaint at each

@@ -67,12 +67,19 @@ test "a decision is refused once if the buyer has added a message or a file mean
     tab = manager_named("marta").open_tab("/complaints/{id}")
     begin_rejecting(tab)
 
-    // The news may reach the screen while the manager is typing, or only with the refusal.
-    tab.set_network(each(:ok, :hold_streams))
+    // It may come while the manager is typing, or while their decision is on its way.
     (since, added) = (checkpoint(), each("The laboratory found titanium white.", "report.pdf"))
-    buyer.send(if added == "report.pdf" { attaching(id) } else { Server.messages.send(id, added) })
-    wait(5s)
-    tab.click("Record the decision")
+    adding = if added == "report.pdf" { attaching(id) } else { Server.messages.send(id, added) }
+    if each(true, false) {
+      buyer.send(adding)
+      expect becomes_true(15s, () => tab.is_visible(added))
+      tab.click("Record the decision")
+    } else {
+      tab.set_network(:late_request(1.5s))
+      tab.click("Record the decision")
+      buyer.send(adding)
+    }
+
     wait(5s)
     expect buyer.send(Server.decisions.of(id)).is_empty()
       and since.outgoing_calls("MAIL").is_empty()

@@ -8,6 +8,7 @@ import ./access
 import ./account { Signature, signature }
 import ./docket { Docket }
 import ./history
+import ./messages
 import ./roles { Role }
 import ./rows/complaint { due_from }
 import ./rows/decision { Decision }
@@ -54,7 +55,7 @@ export query of(user: User, db: State, id: Text) -> List<ShownDecision> {
 // The evidence that's kept is rebuilt here. What the browser sends is only compared with it.
 // `shown_lines` has the ids of the buyer's lines of history that the manager's screen showed.
 export mutation decide(
-  _staff: Staff,
+  staff: Staff,
   edit db: State,
   edit tx: Tx,
   seen: Seen<Docket>,
@@ -62,9 +63,9 @@ export mutation decide(
   reasons: Reason,
   shown_lines: List<Text> = [],
 ) {
-  _ = shown_lines
   id = seen.value.id
   var saved = docket.complaint_to(:decide, db, tx, seen)
+  messages.check_all_were_shown(db, User.of_staff(staff), id, saved, shown_lines)
   evidence = db.evidence_for(saved)
   if evidence is none and outcome is :upheld {
     fail calls.invalid(

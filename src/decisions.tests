@@ -4,8 +4,10 @@ import ./account { joined, signed_in }
 import ./case_file
 import ./casework { Case, checked_case, enter_bid, ready_case, seen_by }
 import ./complaints { complaint_by }
+import ./history
 import ./lots
 import ./main { play }
+import ./messages
 import ./notices
 import ./people { invited }
 import ./samples { about_maker, painting }
@@ -15,7 +17,14 @@ with scenarios
 pub fn manager_named(name: Str) -> TestClient { invited(name, :manager).0 }
 
 pub fn decide_as(manager: TestClient, id: Str, outcome: Outcome) {
-  manager.send(Server.decisions.decide(seen_by(manager, id), outcome, "We have looked into it."))
+  (seen, lines) = (seen_by(manager, id), lines_shown_to(manager, id))
+  manager.send(
+    Server.decisions.decide(seen, outcome, "We have looked into it.", shown_lines: lines)
+  )
+}
+
+pub fn lines_shown_to(manager: TestClient, id: Str) -> List<Text> {
+  manager.send(Server.history.of(id)).map(it => it.id)
 }
 
 test "a decision keeps its wording, whatever happens to the timeline, and through a restart" {
@@ -96,6 +105,22 @@ test "a decision is refused if the timeline has changed, or the buyer has withdr
     buyer.send(Server.complaints.withdraw(id))
     expect decide_as(manager, id, :upheld) fails e and e.message.contains("withdrawn")
     expect buyer.send(Server.decisions.of(id)).is_empty()
+  })
+}
+
+test "a buyer's message stops a decision, and no other step" {
+  play(() => {
+    (Case { buyer, clerk, id, .. }, manager) = (checked_case(), manager_named("marta"))
+    writing = Server.messages.send(id, "The laboratory found titanium white.")
+    sending_on = Server.casework.submit(seen_by(clerk, id))
+    buyer.send(writing)
+    clerk.send(sending_on)
+
+    (seen, lines) = (seen_by(manager, id), lines_shown_to(manager, id))
+    buyer.send(writing)
+    expect manager.send(Server.decisions.decide(seen, :rejected, "No.", shown_lines: lines)) fails e
+      and e.code == "buyer_wrote"
+    manager.send(Server.casework.send_back(seen, "Read her report"))
   })
 }
 

@@ -32,3 +32,19 @@ pub fn awaits_reply(db: State, user: User, id: Str, about: Complaint) -> Bool {
     else return false
   last.stamp.by == about.buyer_id
 }
+
+// A decision counts as the answer to all that the buyer has sent, so the manager has to have seen
+// it.
+pub fn check_all_were_shown(db: State, user: User, id: Str, about: Complaint, shown_lines: [Text]) {
+  is_all_shown = access.events(db, user, id).all(((line_id, line)) => {
+    line.stamp.by != about.buyer_id
+      or not line.happening.is_correspondence()
+      or shown_lines.has(line_id)
+  })
+
+  if not is_all_shown {
+    fail calls.invalid(
+      "The buyer has added a message or a file since you began, so nothing was saved. Read it under “History and messages”, and then record your decision."
+    ).with_code("buyer_wrote")
+  }
+}

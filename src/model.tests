@@ -9,7 +9,7 @@ import ./account { joined, signed_in }
 import ./case_file
 import ./casework { TypedBid, seen_by }
 import ./complaints { complaint_by }
-import ./decisions
+import ./decisions { lines_shown_to }
 import ./history
 import ./lots { clerk_named }
 import ./main { play }
@@ -174,7 +174,10 @@ fn Desk.make(self, person: Person, move: Move, text: Phrase) {
     :submit => client.send(Server.casework.submit(seen_by(admin, @id)))
     :give_up => client.send(Server.casework.submit_untraced(seen_by(admin, @id), text))
     :send_back => client.send(Server.casework.send_back(seen_by(admin, @id), text))
-    :decide(outcome) => client.send(Server.decisions.decide(seen_by(admin, @id), outcome, text))
+    :decide(outcome) => {
+      (seen, lines) = (seen_by(admin, @id), lines_shown_to(admin, @id))
+      client.send(Server.decisions.decide(seen, outcome, text, shown_lines: lines))
+    }
     :reopen => client.send(Server.decisions.reopen(seen_by(admin, @id), text))
     :withdraw => client.send(Server.complaints.withdraw(@id))
     :write => client.send(Server.messages.send(@id, text))

@@ -9,6 +9,7 @@ import ./complaints
 import ./decisions { manager_named }
 import ./lots { clerk_named }
 import ./main { play }
+import ./messages
 import ./notices
 import ./samples { about_maker, painting, reading }
 
@@ -95,5 +96,22 @@ test "a decision is saved only if it comes before the clerks' changes to its tim
     } else {
       expect kept.is_empty() and replies[0].contains("changed_elsewhere")
     }
+  })
+}
+
+test "a message that races a decision either stops it, or keeps the complaint in To do" (
+  delays: [Delay; 2],
+) {
+  play(() => {
+    (Case { buyer, clerk, id, .. }, marta) = (ready_case(), manager_named("marta"))
+    seen = seen_by(marta, id)
+    replies = race(delays, i => match i {
+      0 => marta.post_call(Server.decisions.decide(seen, :rejected, "No evidence"))
+      else => buyer.post_call(Server.messages.send(id, "The laboratory found titanium white."))
+    })
+
+    listed = copy clerk.send(Server.complaints.list())[0]
+    expect listed.awaits_reply
+    expect listed.status == if replies[0].contains("buyer_wrote") { :ready } else { :rejected }
   })
 }

@@ -30,7 +30,7 @@ view CaseScreen(id: Text) at "/complaints/{id}" in Shell {
       <History file={@file} events={@events}/>
     </div>
     <aside class="sections">
-      if @file.allowed.has(:send_back) { <Review file={@file}/> }
+      if @file.allowed.has(:send_back) { <Review file={@file} events={@events}/> }
       <StatementCard file={@file}/>
       if @file.allowed.has(:note) { <PrivateNotes id={id}/> }
     </aside>

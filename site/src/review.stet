@@ -4,6 +4,8 @@ import ../../share/statement { Outcome }
 import ../../src/case_file { CaseFile }
 import ../../src/casework
 import ../../src/decisions
+import ../../src/history { ShownEvent }
+import ../../src/rows/stamp { Reason }
 import ./form_dialog { ReasonDialog }
 import ./layout { TextField }
 
@@ -12,15 +14,35 @@ table choice_label(outcome: Outcome) -> Str {
   :rejected => "Reject"
 }
 
+fn buyers_lines(events: [ShownEvent]) -> List<Text> {
+  events.filter(it => it.is_buyers).map(it => it.id)
+}
+
 // The form isn't in a dialog, so that the manager can read the evidence while they write.
-pub view Review(file: CaseFile) {
+// `events` are those that the screen shows.
+pub view Review(file: CaseFile, events: List<ShownEvent>) {
   live decision = calls.deciding_on(file.docket)
   var is_sending_back = false
+
+  // A line that arrives while they write is easily missed. So it only counts as shown once it has
+  // been drawn and they have been told of it.
+  var known_lines = buyers_lines(events)
+
+  fn decide(outcome: Outcome, reasons: Reason) {
+    shown = buyers_lines(events).filter(it => @known_lines.has(it))
+    await Server.decisions.decide(@decision.seen, outcome, reasons, shown_lines: shown) catch e {
+      if e.code == "buyer_wrote" {
+        @known_lines = buyers_lines(await Server.history.of(file.docket.id))
+      }
+
+      fail e
+    }
+  }
 
   <section class="card review">
     if file.allowed.has(:decide) {
       <h2>"Your decision"</h2>
-      <form key={file.docket.id} on.submit={await Server.decisions.decide(@decision.seen, form)}>
+      <form key={file.docket.id} on.submit={await decide(form)}>
         <fieldset class="choices" name="outcome" aria-label="Outcome">
           for outcome in Outcome.all.filter(
             it => it is :rejected or file.docket.evidence is not none
