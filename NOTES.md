@@ -14,7 +14,6 @@ The brief is silent on these. Each says what the app does until the owner decide
 - **Should the app be in Polish?** It's in English, as the brief is. What people type can be in any language.
 - **Should anyone be able to join?** They can. One account can use 70 MB of the server's memory a month and 500 MB of its disk, so six can fill a server of 512 MB, and their rows are never removed. The alternative is that clerks invite each buyer (share/joining.stet).
 - **How far is a buyer who joins the staff kept from their lot?** They can't change it (rule 10), unless they named the wrong day or number and the clerks haven't found the right one. They can read its timeline, and as a manager can decide another buyer's complaint about it and read that one's notes. A second account escapes all of this. The alternative is to refuse a role to anyone who has complained.
-- **Can an online or written bid be dated after the day of the sale?** Yes, with no warning, and notices from after the sale then count against the buyer. The alternative is to warn of it or refuse it, unless the house's online sales run on past their day.
 - **Is a complaint that staff print for its buyer?** It leaves out only the private notes, so it has the clerks' working and why it was sent back. The decision's letter has neither. The alternative is to print only what the buyer sees.
 - **Can a clerk disable a buyer whose complaint is open?** Yes. The buyer is still mailed a link to the decision, and can't sign in to read it. The alternative is to leave that to managers.
 - **Are "14" and "014" one lot, or two spellings of a sale's name one sale?** No, so a clerk can put a lot on file twice that way, and nothing merges the two. The alternative is to warn when the day and the number are already on file.
@@ -63,6 +62,7 @@ The brief is silent on these. Each says what the app does until the owner decide
 - A buyer sees the timeline while a manager has their complaint, and afterward as each decision kept it. That includes the notices for other channels, and every source. They don't see struck notices, the clerks' matching and entering, or why it was sent back.
 - If the clerks can't trace a purchase, they send it on without a bid. A manager can reject that complaint, but can't uphold it.
 - Staff are warned of a notice within a minute of the bid on its channel, a room or telephone bid that isn't on the day of the sale, and a channel that differs from the buyer's account.
+- They're also warned of any bid that's dated after the sale's day, and of a notice that counts and is dated over 90 days before that day, even if a later one replaces it. Days are Warsaw's, neither is refused, and a buyer sees no warning.
 - A message or a file that the buyer adds after the manager has opened the complaint stops the decision once. The screen says why, shows it, and keeps what was typed. Staff's messages and private notes stop nothing, and no other step is stopped.
 - If the timeline later gives other wording than a decision kept, the staff are shown the difference. The buyer isn't, unless a manager reopens it.
 - Either side can write or attach a file at any time. A complaint stays in To do while the buyer's word is the last, even if it's closed.

@@ -6,6 +6,9 @@ import ../../share/warsaw
 // The clocks of the saleroom and of the website may not agree to the second.
 const close_call = 1m
 
+// A notice that's older than this probably has the wrong month or year.
+const most_days_before_sale = 90
+
 pub fn cautions(shown: Evidence, said: Statement) -> List<Text> {
   var found = List<Text>()
   (bid, sale_day) = (shown.bid, shown.entry.heading.held_on)
@@ -18,12 +21,24 @@ pub fn cautions(shown: Evidence, said: Statement) -> List<Text> {
   // Online and written bids can be left in advance.
   if bid.channel is :room | :telephone and warsaw.day_of(bid.at) != sale_day {
     found.push("The bid isn't dated on the day of the sale, {warsaw.day_text(sale_day)}.")
+  } else if warsaw.day_of(bid.at) > sale_day {
+    found.push("The bid is dated after the day of the sale, {warsaw.day_text(sale_day)}.")
   }
 
   for given in shown.notices {
-    if given.channel == bid.channel and bid.at - close_call <= given.at <= bid.at + close_call {
+    if given.channel != bid.channel { continue }
+    if bid.at - close_call <= given.at <= bid.at + close_call {
       found.push(
         "Notice {given.number} came {gap_text(given.at - bid.at)} the bid. Check both times."
+      )
+    }
+
+    // This includes one that a later notice replaces, since the slip may be why it lost.
+    if given.at < bid.at
+        and sale_day.plus_days(-most_days_before_sale) is some(earliest)
+        and warsaw.day_of(given.at) < earliest {
+      found.push(
+        "Notice {given.number} is dated over {most_days_before_sale} days before the sale. Check its day and year."
       )
     }
   }
