@@ -8,7 +8,7 @@ import ./complaints { complaint_by }
 import ./lots { clerk_named }
 import ./main { play }
 import ./notices { NewNotice }
-import ./samples { about_maker, painting, reading }
+import ./samples { about_maker, malczewski, not_malczewski, painting, reading }
 
 with scenarios, test_tabs
 
@@ -58,6 +58,23 @@ test "the picker offers the lot that the buyer named, and the lot links back" {
     tab.click("Change the lot")
     tab.type("Lot on file", "zniwa 14")
     expect tab.texts(css("[role=option]")) == ["Lot 14: Żniwa, Sztuka Dawna, 10 Dec 2026"]
+  })
+}
+
+test "the picker finds a lot whose number is typed with a leading zero" {
+  play(() => {
+    id = joined("basia").send(Server.complaints.file(not_malczewski(number: "014")))
+    clerk = clerk_named("celina")
+    for number in ["14", "140"] { _ = clerk.send(Server.lots.add(malczewski(number: number))) }
+    tab = clerk.open_tab("/complaints/{id}")
+    tab.click("Choose the lot")
+    tab.click("Match this lot")
+    expect tab.is_visible("Lot 14: Patrol in Winter, of Sztuka Dawna")
+
+    tab.click("Change the lot")
+    tab.type("Lot on file", "0140")
+    expect tab.texts(css("[role=option]"))
+      == ["Lot 140: Patrol in Winter, Sztuka Dawna, 10 Dec 2026"]
   })
 }
 

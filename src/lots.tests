@@ -3,7 +3,7 @@ import server/scenarios { TestClient }
 import ./account { joined }
 import ./main { play }
 import ./people { invited }
-import ./samples { painting }
+import ./samples { malczewski, painting }
 
 pub fn clerk_named(name: Str) -> TestClient { invited(name, :clerk).0 }
 
@@ -52,6 +52,23 @@ test "a second space, or one that was pasted from a catalog, doesn't make anothe
     var again = painting()
     again.heading.sale = each("Sztuka  Dawna", "Sztuka\u{a0}Dawna", "Sztuka Daw\u{ad}na")
     expect clerk.send(Server.lots.add(again)) fails e and e.message.contains("already on file")
+  })
+}
+
+test "a leading zero doesn't make another lot, and any other zero does" with scenarios {
+  play(() => {
+    clerk = clerk_named("celina")
+    ids = ["14", "15", "140", "104", "0"].map(
+      it => clerk.send(Server.lots.add(malczewski(number: it)))
+    )
+    for number in ["014", "0 14", "00"] {
+      expect clerk.send(Server.lots.add(malczewski(number: number))) fails e
+        and e.message.contains("already on file")
+    }
+
+    slip = Edit.of(malczewski(number: "15"), malczewski(number: "014"))
+    expect clerk.send(Server.lots.recopy(ids[1], slip, "A typo")) fails e
+      and e.message.contains("already on file")
   })
 }
 
