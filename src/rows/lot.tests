@@ -42,3 +42,24 @@ test "spaces and invisible characters never make another lot, and a visible one 
     expect place_named(sale, number) != place_named(other_sale, other_number)
   }
 }
+
+type Zeros = Int where 0 <= it <= 3
+data Typed { zeros: Zeros, value: u8, has_letter: Bool, slips: [Slip; 1] }
+
+fn Typed.heading(self) -> Heading {
+  text = "{"0".repeat(@zeros)}{@value}{if @has_letter { "A" } else { "" }}"
+  number = with_slips(List.filled_by(text.size, i => text[i..i + 1]), @slips)
+  Heading { ..painting().heading, number }
+}
+
+test "two lot numbers are one just when they have the same value and letter" (
+  one: Typed,
+  other: Typed,
+) {
+  for value in [other.value, one.value, one.value *% 10] {
+    is_same = one.value == value and one.has_letter == other.has_letter
+    (first, second) = (one.heading(), Typed { ..other, value }.heading())
+    expect (place_of(first) == place_of(second)) == is_same
+    expect may_be_one_lot(first, second) == is_same
+  }
+}
