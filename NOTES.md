@@ -56,7 +56,7 @@ The brief is silent on these. Each says what the app does until the owner decide
 
 ## Other rules that a user would notice
 - Times are Warsaw's, to the second. One in the hour that's skipped in March is refused, and one in the hour that's repeated in October has to say which it was.
-- A lot is on file once for each sale, day and number, whatever their capitals and spaces, and all the complaints about it share its timeline. It has at most 50 notices that aren't struck out.
+- A lot is on file once for each sale, day and number, whatever their capitals, their spaces and the number's leading zeros, and all the complaints about it share its timeline. A pair that's already on file, such as "14" and "014", keeps working, and isn't merged. It has at most 50 notices that aren't struck out.
 - A correction replaces the whole wording of its detail.
 - Staff can't make a complaint, and nobody can complain of a sale that hasn't been held.
 - A buyer sees the timeline while a manager has their complaint, and afterward as each decision kept it. That includes the notices for other channels, and every source. They don't see struck notices, the clerks' matching and entering, or why it was sent back.

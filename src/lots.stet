@@ -3,10 +3,11 @@ import calls { Edit }
 import fields
 import server/backend { Staff, Tx }
 import ../share/catalog { CatalogEntry, Heading }
+import ../share/lot_place { place_of }
 import ../share/notice { Notice }
 import ./access
 import ./account { Signature, signature }
-import ./rows/lot { EarlierEntry, Lot, place_of }
+import ./rows/lot { EarlierEntry, Lot }
 import ./rows/stamp { Reason, Stamp }
 import ./state { State }
 

@@ -7,12 +7,13 @@ import server/saved_state
 import server/store
 import ../share/catalog { Detail, Heading }
 import ../share/evidence { Evidence }
+import ../share/lot_place { may_be_one_lot }
 import ../share/told
 import ./roles { Role }
 import ./rows/complaint { Complaint, ComplaintIndexes, any_lot }
 import ./rows/decision { Decision }
 import ./rows/event { Event }
-import ./rows/lot { Lot, LotIndexes, may_be_one_lot }
+import ./rows/lot { Lot, LotIndexes }
 import ./rows/note { Note }
 import ./rules/complaint_rules
 import ./rules/decision_rules

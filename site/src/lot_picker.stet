@@ -3,6 +3,7 @@ import calls
 import text_search
 import widgets/combobox { Option }
 import ../../share/catalog { Heading }
+import ../../share/lot_place { may_be_one_lot, number_key }
 import ../../share/warsaw
 import ../../src/case_file { CaseFile }
 import ../../src/casework
@@ -72,17 +73,19 @@ fn describe(heading: Heading) -> Text {
 fn option_of(lot: ListedLot) -> Option { Option { value: lot.id, label: describe(lot.heading) } }
 
 fn options_for(listed: [ListedLot], search: Str) -> List<Option> {
-  var options = listed.reversed().map(lot => option_of(lot))
-  for word in search.split(' ') { options.retain(it => text_search.contains(it.label, word)) }
-  options.truncate(most_options)
-  options
+  var found = listed.reversed()
+  for word in search.split(' ') {
+    number = number_key(word)
+    found.retain(lot => {
+      text_search.contains(describe(lot.heading), word) or number_key(lot.heading.number) == number
+    })
+  }
+
+  found.truncate(most_options)
+  found.map(lot => option_of(lot))
 }
 
-// Buyers seldom spell a sale's name as the catalog does, so this goes by the day and the number.
 fn likely_lot(listed: [ListedLot], named: Heading) -> Option? {
-  [only] = listed.filter(lot => {
-    lot.heading.held_on == named.held_on and lot.heading.number.trim() == named.number.trim()
-  }) else return none
-
+  [only] = listed.filter(lot => may_be_one_lot(named, lot.heading)) else return none
   option_of(only)
 }

@@ -1,8 +1,8 @@
 // A lot and its timeline, as they're saved.
 import time
-import unicode
 import server/store
-import ../../share/catalog { CatalogEntry, Heading }
+import ../../share/catalog { CatalogEntry }
+import ../../share/lot_place { place_of }
 import ../../share/notice { Notice }
 import ./stamp { Reason, Stamp }
 
@@ -73,19 +73,4 @@ pub data LotIndexes { place: store.Index<(time.Date, Text, Text)> }
 
 pub LotIndexes is store.Indexes<Text, Lot> {
   fn add_keys(edit self, _id: Text, lot: Lot) { @place.add(place_of(lot.entry.heading)) }
-}
-
-pub fn place_of(heading: Heading) -> (time.Date, Text, Text) {
-  (heading.held_on, key_of(heading.sale), key_of(heading.number))
-}
-
-// Buyers seldom spell a sale's name as the catalog does, so this goes by the day and the number.
-pub fn may_be_one_lot(named: Heading, on_file: Heading) -> Bool {
-  named.held_on == on_file.held_on and key_of(named.number) == key_of(on_file.number)
-}
-
-// Leaves out the case, the spaces, and the invisible characters that come with pasted text.
-fn key_of(name: Str) -> Text {
-  visible = unicode.split_where(name, it => it.is_space() or unicode.is_default_ignorable(it))
-  unicode.name_key(visible.join(""))
 }

@@ -1,8 +1,8 @@
 // How lots may change. Each function compares the start of a change with its end, and `State.rules`
 // lists them.
 import server/saved_state { Tx }
+import ../../share/lot_place { place_of }
 import ../roles { Role }
-import ../rows/lot { place_of }
 import ../state { State }
 
 // A match can be wrong or missing, and put right later, so the lot that a buyer named counts too.

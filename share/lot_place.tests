@@ -1,5 +1,3 @@
-import ../samples { painting }
-
 // What comes along with a name that's typed in a hurry, or pasted from a catalog.
 const unseen: [Str] = [
   " ",
@@ -26,8 +24,12 @@ fn with_slips(letters: [Str], slips: [Slip]) -> Text {
   pieces.join("")
 }
 
+fn heading_of(sale: Str, number: Str) -> Heading {
+  Heading { sale, held_on: time.Date { year: 2027, month: 2, day: 18 }, number, title: "Patrol" }
+}
+
 fn place_named(sale: Str, number: Str) -> (time.Date, Text, Text) {
-  place_of(Heading { ..painting().heading, sale, number })
+  place_of(heading_of(sale, number))
 }
 
 test "spaces and invisible characters never make another lot, and a visible one always does" (
@@ -49,7 +51,7 @@ data Typed { zeros: Zeros, value: u8, has_letter: Bool, slips: [Slip; 1] }
 fn Typed.heading(self) -> Heading {
   text = "{"0".repeat(@zeros)}{@value}{if @has_letter { "A" } else { "" }}"
   number = with_slips(List.filled_by(text.size, i => text[i..i + 1]), @slips)
-  Heading { ..painting().heading, number }
+  heading_of("Sztuka Dawna", number)
 }
 
 test "two lot numbers are one just when they have the same value and letter" (

@@ -1,0 +1,27 @@
+// Tells lots apart, however they were typed. The server and the page compare them only by these.
+import time
+import unicode
+import ./catalog { Heading }
+
+pub fn place_of(heading: Heading) -> (time.Date, Text, Text) {
+  (heading.held_on, key_of(heading.sale), number_key(heading.number))
+}
+
+// Buyers seldom spell a sale's name as the catalog does, so this goes by the day and the number.
+pub fn may_be_one_lot(named: Heading, on_file: Heading) -> Bool {
+  named.held_on == on_file.held_on and number_key(named.number) == number_key(on_file.number)
+}
+
+// Leaves out leading zeros too, but "00" is lot 0.
+pub fn number_key(number: Str) -> Text {
+  key = key_of(number)
+  var rest: Str = key
+  while rest.size > 1 and rest.strip_prefix("0") is some(shorter) { rest = shorter }
+  rest
+}
+
+// Leaves out the case, the spaces, and the invisible characters that come with pasted text.
+fn key_of(name: Str) -> Text {
+  visible = unicode.split_where(name, it => it.is_space() or unicode.is_default_ignorable(it))
+  unicode.name_key(visible.join(""))
+}
