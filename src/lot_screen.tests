@@ -3,7 +3,7 @@ import test_tabs { BrowserTab, css }
 import server/scenarios { wait }
 import ./lots { clerk_named }
 import ./main { play }
-import ./samples { about_maker, painting }
+import ./samples { about_maker, malczewski, painting }
 import ./notices
 
 with scenarios, test_tabs
@@ -112,5 +112,56 @@ test "the replay shows what each kind of bidder had been told, at each stage" {
     tab.type("Time of the bid", "0")
     expect tab.is_visible("For a bid up to 18 Feb 2027, 19:00:00")
     expect tab.texts(makers) == [kossak, kossak, kossak, kossak]
+  })
+}
+
+const first_sales_lot = "Lot 14: Patrol in Winter, Sztuka Dawna, 10 Dec 2026"
+
+test "a clerk is shown another sale's lot of that day and number, and can still add theirs" {
+  play(() => {
+    clerk = clerk_named("celina")
+    _ = clerk.send(Server.lots.add(malczewski()))
+    tab = clerk.open_tab("/lots")
+    tab.click("Add a lot")
+    for label in ["Title", "Maker", "Date", "Material", "Condition"] {
+      tab.type(label, "Its {label}")
+    }
+
+    tab.type("Sale", "Aukcja Sztuki Dawnej")
+    tab.type("Day of the sale", "2026-12-10")
+    tab.type("Lot number", each("14", "014"))
+    tab.click("Save the lot")
+    expect clerk.send(Server.lots.list()).size == 1
+    expect tab.texts(css(".namesakes a")) == [first_sales_lot]
+
+    tab.click(css(".namesakes input"))
+    tab.click("Save the lot")
+    expect clerk.send(Server.lots.list()).map(it => it.heading.sale)
+      == ["Sztuka Dawna", "Aukcja Sztuki Dawnej"]
+  })
+}
+
+test "so is one who corrects a lot's number to that, but not when they later fix its wording" {
+  play(() => {
+    clerk = clerk_named("celina")
+    var other = malczewski(number: "41")
+    other.heading.sale = "Aukcja Sztuki Dawnej"
+    (_, id) = (clerk.send(Server.lots.add(malczewski())), clerk.send(Server.lots.add(other)))
+    tab = clerk.open_tab("/lots/{id}")
+    tab.click("Fix a copying mistake")
+    tab.type("Lot number", "14")
+    tab.type("What was copied wrongly?", "Swapped digits")
+    tab.click("Save the entry")
+    expect clerk.send(Server.lots.one(id)).entry == other
+    expect tab.texts(css(".namesakes a")) == [first_sales_lot]
+    tab.click(css(".namesakes input"))
+    tab.click("Save the entry")
+
+    tab.click("Fix a copying mistake")
+    tab.type("Date", "1921")
+    tab.type("What was copied wrongly?", "More swapped digits")
+    tab.click("Save the entry")
+    saved = clerk.send(Server.lots.one(id)).entry
+    expect saved.heading.number == "14" and saved.wording.date == "1921"
   })
 }
