@@ -56,8 +56,15 @@ export query one(staff: Staff, db: State, id: Text) -> ShownLot {
   }
 }
 
-// Returns the new lot's id.
-export mutation add(_staff: Staff, edit db: State, edit tx: Tx, entry: CatalogEntry) -> Text {
+// Returns the new lot's id. `distinct_from` has the lots that the clerk has said this one isn't.
+export mutation add(
+  _staff: Staff,
+  edit db: State,
+  edit tx: Tx,
+  entry: CatalogEntry,
+  distinct_from: List<Text> = [],
+) -> Text {
+  _ = distinct_from
   id = tx.new_id()
   access.check_has_no_stake(db, tx, id, entry.heading)
   check_place_is_free(db, entry.heading)
@@ -73,7 +80,9 @@ export mutation recopy(
   id: Text,
   change: Edit<CatalogEntry>,
   reason: Reason,
+  distinct_from: List<Text> = [],
 ) -> CatalogEntry {
+  _ = distinct_from
   var saved = access.lot_to_change(db, staff, tx, id)
   entry = change.over(saved.entry)
   if entry == saved.entry { return entry }

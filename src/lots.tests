@@ -107,3 +107,52 @@ test "a correction can't turn one lot into another" with scenarios {
       and e.message.contains("already on file")
   })
 }
+
+// Where a lot is, with few choices so that two often agree. The first two numbers are the same.
+type Spelling = Int where 0 <= it <= 2
+data Place { is_other_sale: Bool, is_other_day: Bool, number: Spelling }
+
+// It corrects that lot if there is one, and otherwise adds a lot. The first `shown` lots on file have
+// been shown to the clerk.
+type FewLots = Int where 0 <= it <= 4
+data Filing { lot: FewLots, place: Place, shown: FewLots }
+
+fn Place.entry(self) -> CatalogEntry {
+  var entry = malczewski(number: ["14", "014", "15"][@number])
+  if @is_other_sale { entry.heading.sale = "Aukcja Sztuki Dawnej" }
+  if @is_other_day { entry.heading.held_on = painting().heading.held_on }
+  entry
+}
+
+fn Place.day_and_number(self) -> (Bool, Bool) { (@is_other_day, @number == 2) }
+
+test "a lot takes another's day and number only in another sale, and once that has been shown" (
+  filings: [Filing; 12],
+) with scenarios {
+  set_time_limit(2m)
+  play(() => {
+    clerk = clerk_named("celina")
+    var ids = List<Text>(), places = List<Place>()
+    for Filing { lot, place, shown } in filings {
+      (was, shown_ids) = (copy places.get(lot), copy ids[..min(shown, ids.size)])
+      is_moving = was?.day_and_number() != place.day_and_number()
+      is_fair = every i in 0..places.size {
+        i == lot
+          or places[i].day_and_number() != place.day_and_number()
+          or (places[i].is_other_sale != place.is_other_sale and (i < shown or not is_moving))
+      }
+
+      reply = if was is some(earlier) {
+        change = Edit.of(earlier.entry(), place.entry())
+        clerk.post_call(Server.lots.recopy(ids[lot], change, "A typo", distinct_from: shown_ids))
+      } else {
+        clerk.post_call(Server.lots.add(place.entry(), distinct_from: shown_ids))
+      }
+
+      expect reply.status() == if is_fair { 200 } else { 400 }
+      if not is_fair { continue }
+      if was is none { places.push(place) } else { places[lot] = place }
+      ids = clerk.send(Server.lots.list()).map(it => it.id)
+    }
+  })
+}
