@@ -16,7 +16,6 @@ The brief is silent on these. Each says what the app does until the owner decide
 - **How far is a buyer who joins the staff kept from their lot?** They can't change it (rule 10), unless they named the wrong day or number and the clerks haven't found the right one. They can read its timeline, and as a manager can decide another buyer's complaint about it and read that one's notes. A second account escapes all of this. The alternative is to refuse a role to anyone who has complained.
 - **Is a complaint that staff print for its buyer?** It leaves out only the private notes, so it has the clerks' working and why it was sent back. The decision's letter has neither. The alternative is to print only what the buyer sees.
 - **Can a clerk disable a buyer whose complaint is open?** Yes. The buyer is still mailed a link to the decision, and can't sign in to read it. The alternative is to leave that to managers.
-- **Are "14" and "014" one lot, or two spellings of a sale's name one sale?** No, so a clerk can put a lot on file twice that way, and nothing merges the two. The alternative is to warn when the day and the number are already on file.
 
 ## Rules that always hold
 ### Who may see and do what
@@ -57,6 +56,7 @@ The brief is silent on these. Each says what the app does until the owner decide
 ## Other rules that a user would notice
 - Times are Warsaw's, to the second. One in the hour that's skipped in March is refused, and one in the hour that's repeated in October has to say which it was.
 - A lot is on file once for each sale, day and number, whatever their capitals, their spaces and the number's leading zeros, and all the complaints about it share its timeline. A pair that's already on file, such as "14" and "014", keeps working, and isn't merged. It has at most 50 notices that aren't struck out.
+- If adding or correcting a lot would give it the day and number of another sale's lot, the clerk is shown that lot, and goes on by ticking that theirs is a different one.
 - A correction replaces the whole wording of its detail.
 - Staff can't make a complaint, and nobody can complain of a sale that hasn't been held.
 - A buyer sees the timeline while a manager has their complaint, and afterward as each decision kept it. That includes the notices for other channels, and every source. They don't see struck notices, the clerks' matching and entering, or why it was sent back.

@@ -3,7 +3,7 @@ import calls { Edit }
 import fields
 import server/backend { Staff, Tx }
 import ../share/catalog { CatalogEntry, Heading }
-import ../share/lot_place { place_of }
+import ../share/lot_place { may_be_one_lot, place_of }
 import ../share/notice { Notice }
 import ./access
 import ./account { Signature, signature }
@@ -64,10 +64,10 @@ export mutation add(
   entry: CatalogEntry,
   distinct_from: List<Text> = [],
 ) -> Text {
-  _ = distinct_from
   id = tx.new_id()
   access.check_has_no_stake(db, tx, id, entry.heading)
   check_place_is_free(db, entry.heading)
+  check_namesakes_were_shown(db, entry.heading, distinct_from)
   db.lots.insert(id, Lot { entry, entered: Stamp { by: tx.user_id, at: tx.now } })
   id
 }
@@ -82,7 +82,6 @@ export mutation recopy(
   reason: Reason,
   distinct_from: List<Text> = [],
 ) -> CatalogEntry {
-  _ = distinct_from
   var saved = access.lot_to_change(db, staff, tx, id)
   entry = change.over(saved.entry)
   if entry == saved.entry { return entry }
@@ -90,6 +89,10 @@ export mutation recopy(
   access.check_has_no_stake(db, tx, id, entry.heading)
   if place_of(entry.heading) != place_of(saved.entry.heading) {
     check_place_is_free(db, entry.heading)
+  }
+
+  if not may_be_one_lot(entry.heading, saved.entry.heading) {
+    check_namesakes_were_shown(db, entry.heading, distinct_from)
   }
 
   saved.earlier.push(EarlierEntry { entry: saved.entry, entered: saved.entered, reason })
@@ -102,5 +105,17 @@ export mutation recopy(
 fn check_place_is_free(db: State, heading: Heading) {
   if db.lots.count_by(it => it.place, place_of(heading)) > 0 {
     fail calls.invalid("That lot of that sale is already on file.")
+  }
+}
+
+// Another sale's lot of the same day and number may be this one, under another spelling of its
+// sale.
+fn check_namesakes_were_shown(db: State, heading: Heading, distinct_from: [Text]) {
+  for (id, other) in db.lots.all_by(it => it.place).under(heading.held_on).to_list() {
+    if may_be_one_lot(heading, other.entry.heading) and not distinct_from.has(id) {
+      fail calls.invalid(
+        "{other.entry.heading.label()}, of {other.entry.heading.sale}, has that day and number. To go on, say that this is a different lot."
+      )
+    }
   }
 }

@@ -112,8 +112,8 @@ test "a correction can't turn one lot into another" with scenarios {
 type Spelling = Int where 0 <= it <= 2
 data Place { is_other_sale: Bool, is_other_day: Bool, number: Spelling }
 
-// It corrects that lot if there is one, and otherwise adds a lot. The first `shown` lots on file have
-// been shown to the clerk.
+// It corrects that lot if there is one, and otherwise adds a lot. The first `shown` lots on file
+// have been shown to the clerk.
 type FewLots = Int where 0 <= it <= 4
 data Filing { lot: FewLots, place: Place, shown: FewLots }
 

@@ -1,6 +1,8 @@
 // The forms for a lot's catalog entry.
 import editing { Draft }
 import ../../share/catalog { CatalogEntry, Heading }
+import ../../share/lot_place { may_be_one_lot, place_of }
+import ../../share/warsaw
 import ../../src/lots { ShownLot }
 import ./form_dialog { FormButtons, FormDialog }
 import ./layout { Field, TextField }
@@ -21,6 +23,7 @@ pub view NewLotDialog(heading: Heading? = none, on.add: Text, on.close) {
       }
     >
       <EntryFields entry={edit @draft}/>
+      if @draft.heading.value() is some(typed) { <Namesakes heading={typed}/> }
       <FormButtons accept="Save the lot" on.close={on.close()}/>
     </form>
   </FormDialog>
@@ -43,9 +46,37 @@ pub view RecopyDialog(lot: ShownLot, on.close) {
       </p>
       <EntryFields entry={edit @draft}/>
       <Field label="What was copied wrongly?" name="reason" required/>
+      if @draft.heading.value() is some(typed) and not may_be_one_lot(typed, lot.entry.heading) {
+        <Namesakes heading={typed}/>
+      }
       <FormButtons accept="Save the entry" on.close={on.close()}/>
     </form>
   </FormDialog>
+}
+
+// Shows the lots of other sales that have this day and number. The form is only saved once each is
+// ticked.
+view Namesakes(heading: Heading) {
+  live on_file = Server.lots.list()
+  live found = (@on_file else []).filter(lot => {
+    may_be_one_lot(heading, lot.heading) and place_of(heading) != place_of(lot.heading)
+  })
+
+  if @found.is_empty() { return }
+
+  <div class="alert warning stack namesakes" role="status">
+    <p>"Another sale has a lot with this day and number. If that's this lot, cancel and use it, so that its notices stay on one timeline."</p>
+    for lot in @found {
+      <label>
+        <input type="checkbox" name="distinct_from" value={lot.id}/>
+        <span>"This is a different lot from " <a href="/lots/{lot.id}" target="_blank">{describe(lot.heading)}</a></span>
+      </label>
+    }
+  </div>
+}
+
+pub fn describe(heading: Heading) -> Text {
+  "{heading.label()}, {heading.sale}, {warsaw.day_text(heading.held_on)}"
 }
 
 view EntryFields(edit entry: Draft<CatalogEntry>) {

@@ -4,12 +4,11 @@ import text_search
 import widgets/combobox { Option }
 import ../../share/catalog { Heading }
 import ../../share/lot_place { may_be_one_lot, number_key }
-import ../../share/warsaw
 import ../../src/case_file { CaseFile }
 import ../../src/casework
 import ../../src/lots { ListedLot }
 import ./form_dialog { FormButtons, FormDialog }
-import ./lot_forms { NewLotDialog }
+import ./lot_forms { NewLotDialog, describe }
 
 const most_options = 50
 
@@ -64,10 +63,6 @@ pub view LotPicker(file: CaseFile, on.close) {
       </form>
     </FormDialog>
   }
-}
-
-fn describe(heading: Heading) -> Text {
-  "{heading.label()}, {heading.sale}, {warsaw.day_text(heading.held_on)}"
 }
 
 fn option_of(lot: ListedLot) -> Option { Option { value: lot.id, label: describe(lot.heading) } }
