@@ -61,7 +61,7 @@ fn answer<T, E>(ask: fn() -> T fails E) -> Answer<T, E> {
 }
 
 // Replacing all the notes makes no difference to any answer, unless a manager asks for the notes on
-// a complaint that isn't their own.
+// a complaint that's neither their own nor about their own lot.
 pub fn notes_change_no_answer(
   edit db: State,
   user: User,
@@ -75,7 +75,8 @@ pub fn notes_change_no_answer(
   if question is :notes(id)
       and user.role >= Role.manager.rank()
       and db.complaints.get(id) is some(about)
-      and about.buyer_id != user.id {
+      and about.buyer_id != user.id
+      and not db.is_about_lot_of(user.id, about) {
     return proof_only(true)
   }
 

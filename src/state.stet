@@ -121,6 +121,27 @@ pub fn State.has_named(self, user_id: Str, heading: Heading) -> Bool {
     .any(((_, own)) => may_be_one_lot(own.statement.lot, heading))
 }
 
+// Someone's lots are those that their own complaints, open or closed, are matched to or name. This
+// says whether `other` is matched to one of those, or names one.
+pub fn State.is_about_lot_of(self, user_id: Str, other: Complaint) -> Bool {
+  // The rules call this as the code does, so only this would notice a slip in it.
+  claim result == any id: Text {
+    @complaints.row(id) is some(own) and own.buyer_id == user_id and @share_a_lot(own, other)
+  }
+
+  @complaints
+    .all_with_key(it => it.buyer, user_id)
+    .to_list()
+    .any(((_, own)) => @share_a_lot(own, other))
+}
+
+fn State.share_a_lot(self, one: Complaint, other: Complaint) -> Bool {
+  (one.lot_id is not none and one.lot_id == other.lot_id)
+    or may_be_one_lot(one.statement.lot, other.statement.lot)
+    or may_be_one_lot(one.statement.lot, @heading_for(other))
+    or may_be_one_lot(other.statement.lot, @heading_for(one))
+}
+
 pub const database = saved_state.Database<State>.new()
 
 // Users sign in with an email address that they've shown is theirs. Their session is in a cookie.
@@ -277,6 +298,12 @@ pub State is saved_state.Stored {
       history_rules.history_says_what_changed(before, after),
     )
     proved require history_says_what_changed
+
+    own_lots_are_left_alone = tx.keeps_rule(
+      "nobody changes another's complaint about their own lot",
+      complaint_rules.own_lots_are_left_alone(before, after, tx),
+    )
+    proved require own_lots_are_left_alone
   }
 
   // These are true of all the rows. They're proved of every change too, and a release doesn't start

@@ -552,3 +552,61 @@ test "a deadline is set when a complaint is made or reopened, and at no other ti
     (it.status, it.due) = (:checking, later)
   }).contains(rule)
 }
+
+// How a complaint is tied to lot 14, which is "lot". Otherwise it names, or is matched to, a lot
+// that no other complaint is.
+type Tie = names_it | is_matched_to_it | neither
+
+fn tied_complaint(buyer: Person, tie: Tie, own_number: LotNumber) -> Complaint {
+  var saved = complaint_of(buyer)
+  saved.statement.lot = Heading {
+    ..heading_of(if tie is :names_it { "014" } else { own_number }),
+    sale: "Aukcja",
+  }
+
+  saved.lot_id = if tie is :is_matched_to_it { "lot" } else { "lot {own_number}" }
+  saved
+}
+
+// Borys, who is now a manager, has one complaint, and edits Beata's.
+fn breaks_for_rival(his: Complaint, hers: Complaint, make_edit: fn(edit State)) -> Text {
+  var before = sample_state(), tx = saved_state.fake_tx("borys", now, Role.manager.rank())
+  for number in ["20", "21"] { add_lot(edit before, :celina, number: number) }
+  put_complaint(edit before, :borys, "his", his)
+  put_complaint(edit before, :beata, "hers", hers)
+  var after = copy before
+  make_edit(edit after)
+  saved_state.run_rules(before, after, edit tx)
+  tx.broken_rule?.text() else ""
+}
+
+const own_lot = "nobody changes another's complaint about their own lot"
+
+test "nobody changes another's complaint about their own lot, however either is tied to it" {
+  (his_tie, her_tie, stamp) = (each(Tie.all), each(Tie.all), stamp_of(:borys))
+  his = Complaint { ..tied_complaint(:borys, his_tie, "20"), status: each(Status.all) }
+  hers = tied_complaint(:beata, her_tie, "21")
+  rule = if his_tie is :neither or her_tie is :neither { "" } else { own_lot }
+  expect breaks_for_rival(his, hers, db => {
+    edit_complaint(edit db, :borys, "hers", :matched(heading_of("16")), it => it.lot_id = "lot 16")
+  }) == rule
+
+  line = Private("beata", Event { stamp, happening: :wrote("Hi") })
+  expect breaks_for_rival(his, hers, db => db.events.insert(("hers", "new"), line)) == rule
+  expect breaks_for_rival(
+    his,
+    hers,
+    db => db.notes.insert(("hers", "new"), note_about(:beata, stamp)),
+  ) == rule
+}
+
+test "nobody matches another's complaint to their own lot" {
+  tie = each(Tie.all)
+  expect breaks_for_rival(
+    tied_complaint(:borys, tie, "20"),
+    tied_complaint(:beata, :neither, "21"),
+    db => {
+      edit_complaint(edit db, :borys, "hers", :matched(heading_of("14")), it => it.lot_id = "lot")
+    },
+  ) == if tie is :neither { "" } else { own_lot }
+}

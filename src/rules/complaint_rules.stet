@@ -44,3 +44,22 @@ pub fn deadlines_stay(before: State, after: State, tx: Tx) -> Bool {
     saved.due == if is_reopened { due_from(tx.now) } else { was.due }
   })
 }
+
+// That goes for the complaint as it was and as it's saved, so nobody matches one to their lot
+// either. A decision changes its complaint, so this covers those too.
+pub fn own_lots_are_left_alone(before: State, after: State, tx: Tx) -> Bool {
+  after.complaints.all_changes(before.complaints, (_, old_complaint, new_complaint) => {
+    may_touch(old_complaint, before, tx) and may_touch(new_complaint, before, tx)
+  })
+    and after.events.all_changes(before.events, (key, _, _) => {
+      may_touch(before.complaints.get(key.0), before, tx)
+    })
+    and after.notes.all_changes(before.notes, (key, _, _) => {
+      may_touch(before.complaints.get(key.0), before, tx)
+    })
+}
+
+fn may_touch(complaint: Complaint?, before: State, tx: Tx) -> Bool {
+  saved = complaint else return true
+  saved.buyer_id == tx.user_id or not before.is_about_lot_of(tx.user_id, saved)
+}
