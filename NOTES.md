@@ -13,7 +13,6 @@ The brief is silent on these. Each says what the app does until the owner decide
 - **Can a clerk enter a complaint that came by letter?** Not yet. They can invite the buyer, who then makes it.
 - **Should the app be in Polish?** It's in English, as the brief is. What people type can be in any language.
 - **Should anyone be able to join?** They can. One account can use 70 MB of the server's memory a month and 500 MB of its disk, so six can fill a server of 512 MB, and their rows are never removed. The alternative is that clerks invite each buyer (share/joining.stet).
-- **How far is a buyer who joins the staff kept from their lot?** They can't change it (rule 10), unless they named the wrong day or number and the clerks haven't found the right one. They can read its timeline, and as a manager can decide another buyer's complaint about it and read that one's notes. A second account escapes all of this. The alternative is to refuse a role to anyone who has complained.
 - **Is a complaint that staff print for its buyer?** It leaves out only the private notes, so it has the clerks' working and why it was sent back. The decision's letter has neither. The alternative is to print only what the buyer sees.
 - **Can a clerk disable a buyer whose complaint is open?** Yes. The buyer is still mailed a link to the decision, and can't sign in to read it. The alternative is to leave that to managers.
 
@@ -41,7 +40,7 @@ The brief is silent on these. Each says what the app does until the owner decide
 7. Nobody complains in someone else's name, and what a buyer wrote is never changed or removed.
 8. Only its buyer withdraws a complaint.
 9. Only a manager decides or reopens a complaint. A decision is only for one that the clerks have sent on, and closes it.
-10. Nobody works on their own complaint. A buyer who later joins the staff is still only a buyer there, and can't change the timeline of the lot that it's matched to, or of any lot with the day and number that they named. Until their open complaint is matched to a lot, they can't change any.
+10. Nobody works on their own complaint. A buyer who later joins the staff is still only a buyer there, and can't change the timeline of the lot that it's matched to, or of any lot with the day and number that they named. Until their open complaint is matched to a lot, they can't change any. Their lots are those that their own complaints, open or closed, are matched to or name by day and number. In another's complaint that's matched to or names such a lot, they read what a clerk reads, and change nothing. Nor can they match a complaint to it.
 11. A decision is based on the timeline as it stood when the manager decided, and as their screen showed it. None is saved past a buyer's message or file that the screen hadn't shown.
 12. A decision keeps the wording that it was based on. It's never changed or removed, whatever happens to the timeline later.
 13. Every change to a complaint is in its history, which says what changed and is never rewritten.
@@ -51,7 +50,7 @@ The brief is silent on these. Each says what the app does until the owner decide
 
 ### Secrets
 17. A buyer never sees another buyer's complaint, messages or files.
-18. Only managers read or write private notes.
+18. Only managers read or write private notes, and never on their own complaint, or on another's about their own lot.
 
 ## Other rules that a user would notice
 - Times are Warsaw's, to the second. One in the hour that's skipped in March is refused, and one in the hour that's repeated in October has to say which it was.

@@ -47,25 +47,31 @@ pub fn lot_to_change(db: State, staff: Staff, tx: Tx, id: Str) -> Lot {
 
 // ## Complaints
 
-// The part that someone plays in one complaint.
-pub type Part = buyer | clerk | manager
+// The part that someone plays in one complaint. An onlooker is on the staff, but has complained of
+// its lot themselves.
+pub type Part = buyer | onlooker | clerk | manager
 
-fn part_in(saved: Complaint, user_id: Str, rank: Int) -> Part? {
+fn part_in(db: State, saved: Complaint, user_id: Str, rank: Int) -> Part? {
+  spec is_theirs = saved.buyer_id == user_id
+  spec is_their_lot = db.is_about_lot_of(user_id, saved)
+
   // In their own complaint, everyone is only a buyer, whatever their role is by now.
-  claim (result is some(:buyer)) == (saved.buyer_id == user_id)
-  claim (result is none) == (saved.buyer_id != user_id and rank < Role.clerk.rank())
-  claim (result is some(:manager)) == (saved.buyer_id != user_id and rank >= Role.manager.rank())
+  claim (result is some(:buyer)) == is_theirs
+  claim (result is none) == (not is_theirs and rank < Role.clerk.rank())
+  claim (result is some(:onlooker)) == (not is_theirs and rank >= Role.clerk.rank() and is_their_lot)
+  claim (result is some(:manager)) == (not is_theirs and rank >= Role.manager.rank() and not is_their_lot)
 
   if saved.buyer_id == user_id { return :buyer }
-  if rank >= Role.manager.rank() { return :manager }
-  if rank >= Role.clerk.rank() { :clerk } else { none }
+  if rank < Role.clerk.rank() { return none }
+  if db.is_about_lot_of(user_id, saved) { return :onlooker }
+  if rank >= Role.manager.rank() { :manager } else { :clerk }
 }
 
 // A stranger gets the same answer as for an id that doesn't exist.
 fn no_complaint() -> calls.CallError { calls.not_found("There's no such complaint.") }
 
-pub fn part_of(user: User, saved: Complaint) -> Part {
-  part_in(saved, user.id, user.role) else fail no_complaint()
+pub fn part_of(db: State, user: User, saved: Complaint) -> Part {
+  part_in(db, saved, user.id, user.role) else fail no_complaint()
 }
 
 // To prepare a complaint is to match its lot, enter its bid or send it to a manager.
@@ -73,6 +79,7 @@ pub type Action = write | withdraw | prepare | send_back | decide | reopen | not
 
 // The first row that matches wins.
 table part_refusal(part: Part, action: Action) -> Str? {
+  :onlooker | _ => "You have a complaint of your own about this lot, so ask a colleague."
   _        | :write                 => none
   :buyer   | :withdraw              => none
   :buyer   | _                      => "You can't do that to your own complaint."
@@ -96,7 +103,7 @@ table status_refusal(status: Status, action: Action) -> Str? {
 // NOTES.md's table, read by action. The claims below hold the two tables above to it.
 spec fn may_do(action: Action, part: Part, status: Status) -> Bool {
   match action {
-    :write => true
+    :write => part is not :onlooker
     :withdraw => part is :buyer and status is :checking | :ready
     :prepare => part is :clerk | :manager and status is :checking
     :send_back => part is :clerk | :manager and status is :ready
@@ -150,7 +157,7 @@ pub fn complaint(db: State, user: User, id: Str) -> Complaint {
   }
 
   saved = db.complaints.get(id) else fail no_complaint()
-  _ = part_of(user, saved)
+  _ = part_of(db, user, saved)
   as_shown_to(user, saved)
 }
 
@@ -159,15 +166,24 @@ pub fn complaint_to(action: Action, db: State, tx: Tx, id: Str) -> Complaint {
   // The store's rules would hold if everything were refused, so this says just when it isn't.
   claim succeeds
     == (db.complaints.row(id) is some(row)
-      and part_in(row, tx.user_id, tx.role) is some(theirs)
+      and part_in(db, row, tx.user_id, tx.role) is some(theirs)
       and may_do(action, theirs, row.status))
   claim if succeeds { db.complaints.row(id) == result }
 
   saved = db.complaints.get(id) else fail no_complaint()
-  part = part_in(saved, tx.user_id, tx.role) else fail no_complaint()
+  part = part_in(db, saved, tx.user_id, tx.role) else fail no_complaint()
   if part_refusal(part, action) is some(reason) { fail calls.forbidden(reason) }
   if status_refusal(saved.status, action) is some(reason) { fail calls.invalid(reason) }
   saved
+}
+
+// `matched` is another buyer's complaint, as it would be once it was matched.
+pub fn check_may_match(db: State, tx: Tx, matched: Complaint) {
+  claim succeeds == not db.is_about_lot_of(tx.user_id, matched)
+
+  if db.is_about_lot_of(tx.user_id, matched) {
+    fail calls.forbidden("You have a complaint of your own about that lot, so ask a colleague.")
+  }
 }
 
 // Gives the oldest first.
@@ -258,7 +274,7 @@ pub fn open_note(user: User, stored: Private<Note>) -> Note? {
 
 // Gives the oldest first.
 pub fn notes(db: State, user: User, complaint_id: Str) -> List<Note> {
-  if part_of(user, complaint(db, user, complaint_id)) is not :manager {
+  if part_of(db, user, complaint(db, user, complaint_id)) is not :manager {
     fail calls.forbidden("Only the managers who handle a complaint read its private notes.")
   }
 

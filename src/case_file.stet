@@ -33,7 +33,7 @@ export query one(user: User, now: Now, db: State, id: Text) -> CaseFile {
   }
 
   saved = access.complaint(db, user, id)
-  part = access.part_of(user, saved)
+  part = access.part_of(db, user, saved)
   CaseFile {
     docket: docket.of(db, id, saved),
     lot: db.heading_for(saved),

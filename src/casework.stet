@@ -25,6 +25,7 @@ export mutation match_lot(
 
   saved.lot_id = lot_id
   saved.bid = none  // It was for another lot.
+  access.check_may_match(db, tx, saved)
   history.save(edit db, edit tx, seen.value.id, saved, :matched(heading))
 }
 

@@ -5,7 +5,7 @@ import server/scenarios { TestClient, kill, start }
 import ../share/catalog { CatalogEntry, Phrase }
 import ../share/notice { Channel, Corrections }
 import ../share/statement { Outcome, Status }
-import ./account { joined, signed_in }
+import ./account { signed_in }
 import ./case_file
 import ./casework { TypedBid, seen_by }
 import ./complaints { complaint_by }
@@ -16,10 +16,10 @@ import ./main { play }
 import ./messages
 import ./notices { NewNotice }
 import ./people { invited }
-import ./samples { painting, reading }
+import ./samples { not_kossak, painting, reading }
 import ../share/evidence { Evidence }
 
-// The complaint is Basia's, and Borys is another buyer.
+// The complaint is Basia's. Borys is another buyer, who complained of the second lot and withdrew.
 type Person = basia | borys | celina | admin
 
 // There are few of each, so that ties and near misses are common.
@@ -43,7 +43,7 @@ type Move =
   | write
 
 // Most steps are by the admin, who may do the most, so that a complaint gets somewhere.
-type Step = by_admin(Move) | by(Person, Move) | move_on(Outcome) | hire_basia | restart
+type Step = by_admin(Move) | by(Person, Move) | move_on(Outcome) | hire_basia | hire_borys | restart
 
 // ## The model
 
@@ -58,6 +58,7 @@ data Model {
   decisions: List<Text> = [],
   lines: List<Text> = ["basia"],  // who added each line of the history
   is_basia_staff: Bool = false,
+  is_borys_staff: Bool = false,
 }
 
 // A bidder listens from the start, and corrects their catalog as they go.
@@ -75,7 +76,9 @@ fn Model.told(self) -> Text {
 }
 
 fn Model.allows(self, person: Person, move: Move) -> Bool {
-  (is_open, is_desk) = (@status is :checking | :ready, person is :celina | :admin)
+  // Borys is a manager once he's hired, except while the complaint is matched to his lot.
+  is_manager = person is :admin or (person is :borys and @is_borys_staff and @lot != 1)
+  (is_open, is_desk) = (@status is :checking | :ready, is_manager or person is :celina)
   may_prepare = is_desk and @status is :checking
   match move {
     :announce(lot, when, is_maker) => @may_alter(person, lot)
@@ -85,20 +88,22 @@ fn Model.allows(self, person: Person, move: Move) -> Bool {
     :strike(lot, number) =>
       @may_alter(person, lot) and @lots[lot].said.get(number - 1)?.is_struck == false
     :recopy(lot) => @may_alter(person, lot)
-    :match_lot(_) | :give_up => may_prepare
+    :match_lot(lot) => may_prepare and not (person is :borys and lot == 1)
+    :give_up => may_prepare
     :enter_bid(_) => may_prepare and @lot is not none
     :submit => may_prepare and @bid is not none
     :send_back => is_desk and @status is :ready
     :decide(outcome) =>
-      person is :admin and @status is :ready and (@bid is not none or outcome is :rejected)
-    :reopen => person is :admin and @status is :upheld | :rejected
+      is_manager and @status is :ready and (@bid is not none or outcome is :rejected)
+    :reopen => is_manager and @status is :upheld | :rejected
     :withdraw => person is :basia and is_open
-    :write => person is not :borys
+    :write => is_desk or person is :basia
   }
 }
 
 fn Model.may_alter(self, person: Person, lot: LotIndex) -> Bool {
-  if person is not :basia { return person is not :borys }
+  if person is :borys { return @is_borys_staff and lot != 1 }
+  if person is not :basia { return true }
 
   // Her complaint names the first lot.
   @is_basia_staff
@@ -215,10 +220,14 @@ test "the server agrees with a plain model of the desk" (steps: [Step; 40]) with
     ((basia, basia_id), admin) = (invited("basia"), signed_in("admin"))
     var next = painting(), model = Model {}
     next.heading.number = "15"
+    (borys, borys_id) = invited("borys")
+    var his = not_kossak()
+    his.lot.number = "015"
+    borys.send(Server.complaints.withdraw(borys.send(Server.complaints.file(his))))
     desk = Desk {
       id: complaint_by(basia),
       lot_ids: [painting(), next].map(entry => admin.send(Server.lots.add(entry))),
-      clients: [basia, joined("borys"), clerk_named("celina"), copy admin],
+      clients: [basia, borys, clerk_named("celina"), copy admin],
     }
 
     for i, step in steps {
@@ -230,6 +239,10 @@ test "the server agrees with a plain model of the desk" (steps: [Step; 40]) with
         :hire_basia => {
           admin.send(Server.people.set_role(basia_id, :manager))
           model.is_basia_staff = true
+        }
+        :hire_borys => {
+          admin.send(Server.people.set_role(borys_id, :manager))
+          model.is_borys_staff = true
         }
         :restart => {
           kill()

@@ -35,7 +35,7 @@ pub view History(file: CaseFile, events: List<ShownEvent>) {
         </li>
       }
     </ol>
-    <MessageForm file={file}/>
+    if file.allowed.has(:write) { <MessageForm file={file}/> }
   </section>
 }
 
