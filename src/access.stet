@@ -58,8 +58,10 @@ fn part_in(db: State, saved: Complaint, user_id: Str, rank: Int) -> Part? {
   // In their own complaint, everyone is only a buyer, whatever their role is by now.
   claim (result is some(:buyer)) == is_theirs
   claim (result is none) == (not is_theirs and rank < Role.clerk.rank())
-  claim (result is some(:onlooker)) == (not is_theirs and rank >= Role.clerk.rank() and is_their_lot)
-  claim (result is some(:manager)) == (not is_theirs and rank >= Role.manager.rank() and not is_their_lot)
+  claim (result is some(:onlooker))
+    == (not is_theirs and rank >= Role.clerk.rank() and is_their_lot)
+  claim (result is some(:manager))
+    == (not is_theirs and rank >= Role.manager.rank() and not is_their_lot)
 
   if saved.buyer_id == user_id { return :buyer }
   if rank < Role.clerk.rank() { return none }
@@ -79,14 +81,14 @@ pub type Action = write | withdraw | prepare | send_back | decide | reopen | not
 
 // The first row that matches wins.
 table part_refusal(part: Part, action: Action) -> Str? {
-  :onlooker | _ => "You have a complaint of your own about this lot, so ask a colleague."
-  _        | :write                 => none
-  :buyer   | :withdraw              => none
-  :buyer   | _                      => "You can't do that to your own complaint."
-  _        | :withdraw              => "Only its buyer can withdraw a complaint."
-  _        | :prepare or :send_back => none
-  :manager | _                      => none
-  :clerk   | _                      => "Only a manager can do that."
+  :onlooker | _                      => "You have a complaint of your own about this lot, so ask a colleague."
+  _         | :write                 => none
+  :buyer    | :withdraw              => none
+  :buyer    | _                      => "You can't do that to your own complaint."
+  _         | :withdraw              => "Only its buyer can withdraw a complaint."
+  _         | :prepare or :send_back => none
+  :manager  | _                      => none
+  :clerk    | _                      => "Only a manager can do that."
 }
 
 table status_refusal(status: Status, action: Action) -> Str? {

@@ -5,6 +5,7 @@ import smtp
 import server/backend { Tx }
 import server/jobs
 import server/mail
+import server/members
 import ./mail_settings { Mailer }
 import ./state { database }
 
@@ -24,6 +25,11 @@ pub fn send_all() {
 }
 
 fn send(mailer: Mailer, site_url: Href, job: jobs.Job<Text>) {
+  // The link is of no use to someone who can't sign in.
+  claim before mail.try_send_smtp(_, _, _) {
+    last members.Members.get returned some(reader) and not reader.disabled
+  }
+
   about = database.state().complaints.get(job.value) else return
   buyer = database.members().get(about.buyer_id) else return
   address =

@@ -88,14 +88,26 @@ export mutation set_role(staff: Staff, edit _db: State, edit tx: Tx, id: Text, r
 // For someone who has left. They're signed out and can't sign in, and their rows stay.
 export mutation set_disabled(
   staff: Staff,
-  edit _db: State,
+  edit db: State,
   edit tx: Tx,
   id: Text,
   is_disabled: Bool,
 ) {
   if is_disabled {
-    members.disable(edit tx, id, members.as_staff(staff), database)
+    disable(staff, db, edit tx, id)
   } else {
     members.enable(edit tx, id, members.as_staff(staff), database)
   }
+}
+
+// main.stet lets nothing else disable an account.
+pub fn disable(staff: Staff, db: State, edit tx: Tx, id: Str) {
+  // A clerk never locks a buyer out of a complaint that's open.
+  claim every complaint_id: Text {
+    if succeeds and db.complaints.row(complaint_id) is some(own) and own.buyer_id == id {
+      old tx.role >= Role.manager.rank() or own.status is :upheld | :rejected | :withdrawn
+    }
+  }
+
+  members.disable(edit tx, id, members.as_staff(staff), database)
 }

@@ -24,7 +24,9 @@ view CaseScreen(id: Text) at "/complaints/{id}" in Shell {
   <div class="with-aside">
     <div class="sections">
       if @file.part is :onlooker {
-        <p class="alert">"You have a complaint of your own about this lot, so you can only read this one."</p>
+        <p class="alert">
+          "You have a complaint of your own about this lot, so you can only read this one."
+        </p>
       }
       if @file.docket.status.is_open() { <OpenCase file={@file}/> }
       if @file.docket.status.is_decided() and @decided.last() is some(latest) {

@@ -65,11 +65,16 @@ view Namesakes(heading: Heading) {
   if @found.is_empty() { return }
 
   <div class="alert warning stack namesakes" role="status">
-    <p>"Another sale has a lot with this day and number. If that's this lot, cancel and use it, so that its notices stay on one timeline."</p>
+    <p>
+      "Another sale has a lot with this day and number. If that's this lot, cancel and use it, so that its notices stay on one timeline."
+    </p>
     for lot in @found {
       <label>
         <input type="checkbox" name="distinct_from" value={lot.id}/>
-        <span>"This is a different lot from " <a href="/lots/{lot.id}" target="_blank">{describe(lot.heading)}</a></span>
+        <span>
+          "This is a different lot from "
+          <a href="/lots/{lot.id}" target="_blank">{describe(lot.heading)}</a>
+        </span>
       </label>
     }
   </div>
