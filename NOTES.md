@@ -14,7 +14,6 @@ The brief is silent on these. Each says what the app does until the owner decide
 - **Should the app be in Polish?** It's in English, as the brief is. What people type can be in any language.
 - **Should anyone be able to join?** They can. One account can use 70 MB of the server's memory a month and 500 MB of its disk, so six can fill a server of 512 MB, and their rows are never removed. The alternative is that clerks invite each buyer (share/joining.stet).
 - **Is a complaint that staff print for its buyer?** It leaves out only the private notes, so it has the clerks' working and why it was sent back. The decision's letter has neither. The alternative is to print only what the buyer sees.
-- **Can a clerk disable a buyer whose complaint is open?** Yes. The buyer is still mailed a link to the decision, and can't sign in to read it. The alternative is to leave that to managers.
 
 ## Rules that always hold
 ### Who may see and do what
@@ -22,8 +21,8 @@ The brief is silent on these. Each says what the app does until the owner decide
 |-|-|-|
 | A visitor | The sign-in form | Joins, as a buyer |
 | A buyer | Their own complaints and decisions, and what they had been told, once the clerks have checked it | Complains, writes to the desk, adds files, and withdraws an open complaint |
-| A clerk | Every lot and complaint, but no private note | Enters catalog wording, notices and bids, writes to buyers, and sends a complaint to a manager or takes it back. Invites and disables buyers |
-| A manager | That, and the private notes | What a clerk does. Upholds, rejects and reopens complaints, writes private notes, and can disable a clerk |
+| A clerk | Every lot and complaint, but no private note | Enters catalog wording, notices and bids, writes to buyers, and sends a complaint to a manager or takes it back. Invites buyers, and disables one who has no open complaint |
+| A manager | That, and the private notes | What a clerk does. Upholds, rejects and reopens complaints, writes private notes, and can disable a clerk or any buyer |
 | An admin | What a manager sees | What a manager does, and gives out roles |
 
 ### What the bidder was told
@@ -65,7 +64,7 @@ The brief is silent on these. Each says what the app does until the owner decide
 - A message or a file that the buyer adds after the manager has opened the complaint stops the decision once. The screen says why, shows it, and keeps what was typed. Staff's messages and private notes stop nothing, and no other step is stopped.
 - If the timeline later gives other wording than a decision kept, the staff are shown the difference. The buyer isn't, unless a manager reopens it.
 - Either side can write or attach a file at any time. A complaint stays in To do while the buyer's word is the last, even if it's closed.
-- A buyer is mailed a link when the desk writes, attaches a file, decides or reopens.
+- A buyer is mailed a link when the desk writes, attaches a file, decides or reopens. One who's disabled is mailed no news, and each of their complaints tells the staff to send the answer another way. Any of the staff can enable them again.
 - A file is a picture or a PDF of up to 10 MB, kept as it was sent. Each account has room for 1,000 files or 500 MB.
 - A buyer has at most 20 open complaints, and 100 lines of their own in each one's history. They can't make another while 40 that they made in the last 30 days are open or withdrawn.
 - Private notes can't be edited or removed, and are left off a printout.

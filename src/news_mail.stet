@@ -32,6 +32,8 @@ fn send(mailer: Mailer, site_url: Href, job: jobs.Job<Text>) {
 
   about = database.state().complaints.get(job.value) else return
   buyer = database.members().get(about.buyer_id) else return
+  if buyer.disabled { return }
+
   address =
     smtp.Address.parse_international(buyer.name) else fail jobs.give_up(error.other("bad address"))
   link: Href = "{site_url}/complaints/{job.value}"

@@ -8,6 +8,7 @@ import fields
 import server/backend { After, Staff, Tx }
 import server/members
 import server/password_reset
+import ./access
 import ./account
 import ./account { UserName }
 import ./account_mail
@@ -54,6 +55,11 @@ export query list(staff: Staff) -> List<Person> {
 
 // Anyone can join under any name, so a clerk compares this with the address on the invoice.
 export query email_of(_staff: Staff, id: Text) -> Text? { database.members().get(id)?.name }
+
+// A disabled buyer can't read their answer here, so the staff have to send it some other way.
+export query is_locked_out(_staff: Staff, id: Text) -> Bool {
+  database.members().get(id)?.disabled == true
+}
 
 // Adds a member, and mails them a link. Until they've used it, inviting them again sends a new one.
 // Checking the mail settings needs a port, which a transaction can't use. So this returns `After`,
@@ -109,5 +115,6 @@ pub fn disable(staff: Staff, db: State, edit tx: Tx, id: Str) {
     }
   }
 
+  access.check_may_disable(db, tx, id)
   members.disable(edit tx, id, members.as_staff(staff), database)
 }

@@ -3,6 +3,7 @@ import ../../share/warsaw
 import ../../src/case_file { CaseFile }
 import ../../src/decisions
 import ../../src/history
+import ../../src/people
 import ./cautions { cautions }
 import ./checklist { Checklist }
 import ./decided { Decided }
@@ -23,6 +24,7 @@ view CaseScreen(id: Text) at "/complaints/{id}" in Shell {
   <CaseHeader file={@file}/>
   <div class="with-aside">
     <div class="sections">
+      if @file.part is not :buyer { <LockedOut file={@file}/> }
       if @file.part is :onlooker {
         <p class="alert">
           "You have a complaint of your own about this lot, so you can only read this one."
@@ -63,6 +65,14 @@ view CaseHeader(file: CaseFile) {
       <StatusBadge status={file.docket.status}/>
     </div>
   </header>
+}
+
+view LockedOut(file: CaseFile) {
+  live is_locked_out = Server.people.is_locked_out(file.buyer_id)
+
+  if @is_locked_out == true {
+    <p class="alert warning">"{file.buyer} can't sign in and gets no mail from here, so send them the answer another way."</p>
+  }
 }
 
 // Until there's a decision, the evidence follows the timeline as it changes.
