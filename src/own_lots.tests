@@ -19,7 +19,7 @@ import ./samples { malczewski, not_malczewski }
 with scenarios, test_tabs
 
 // Borys complained of that lot, withdrew, and was made a manager.
-fn hired_buyer(number: LotNumber) -> TestClient {
+pub fn hired_buyer(number: LotNumber) -> TestClient {
   (borys, borys_id) = invited("borys")
   id = borys.send(Server.complaints.file(not_malczewski(number: number)))
   borys.send(Server.complaints.withdraw(id))

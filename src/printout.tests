@@ -3,12 +3,16 @@ import test_tabs { BrowserTab, css }
 import server/scenarios { TestClient }
 import ../share/notice { Corrections }
 import ./casework { Case, december_case, seen_by }
+import ./complaints
 import ./decisions { decide_as, manager_named }
+import ./files { attaching }
 import ./main { play }
 import ./messages
 import ./notes
 import ./notices { NewNotice }
-import ./samples { reading }
+import ./own_lots { hired_buyer }
+import ./people { id_of }
+import ./samples { not_malczewski, reading }
 
 with scenarios, test_tabs
 
@@ -66,5 +70,70 @@ test "a manager's printout has what the buyer could see then, and none of the de
     decided = printing(manager, id)
     expect decided.texts(css(".told mark")) == ["Circle of Malczewski"]
     expect not decided.screen().contains("The timeline has changed")
+  })
+}
+
+// A browser prints the title too. The statement's heading is worded for its reader.
+fn printed_lines(tab: BrowserTab) -> List<Text> {
+  paper = tab.screen().replace("What basia says", "What you told us")
+  paper.lines().map(it => Text(it)) + [tab.title()]
+}
+
+fn expect_only_hers(paper: BrowserTab, hers: [Text]) {
+  expect paper.is_visible("History and messages") and paper.is_visible("Any news?")
+  expect printed_lines(paper).filter(line => not hers.has(line)) == []
+}
+
+type Stage = sent_back | untraced | ready | decided | reopened | withdrawn
+
+// The button that opens a dialog at that stage.
+table dialog_at(stage: Stage) -> Str? {
+  :sent_back or :reopened => "Change the bid"
+  :untraced or :ready     => "Send back to the clerks"
+  :decided                => "Reopen"
+  :withdrawn              => none
+}
+
+fn take_to(stage: Stage, case: Case, manager: TestClient) {
+  Case { buyer, clerk, id, lot_id } = case
+  clerk.send(Server.notices.add(lot_id, close_call()))
+  manager.send(Server.notes.add(id, "Ask the consignor"))
+  buyer.send(Server.messages.send(id, "Any news?"))
+  clerk.send(attaching(id))
+  manager.send(Server.casework.send_back(seen_by(manager, id), "Check the tape"))
+  match stage {
+    :sent_back => {}
+    :untraced => clerk.send(Server.casework.submit_untraced(seen_by(clerk, id), "No such paddle"))
+    :withdrawn => buyer.send(Server.complaints.withdraw(id))
+    :ready | :decided | :reopened => clerk.send(Server.casework.submit(seen_by(clerk, id)))
+  }
+
+  if stage is not :decided | :reopened { return }
+  decide_as(manager, id, :rejected)
+  clerk.send(Server.notices.strike(lot_id, 1, "It never went live"))
+  if stage is :reopened {
+    manager.send(Server.decisions.reopen(seen_by(manager, id), "Sorry"))
+  }
+}
+
+test "at every stage, each line that the staff print is on the buyer's own printout" {
+  set_time_limit(5m)
+  play(() => {
+    // Her words for the lot differ from the catalog's, so its heading would give the match away.
+    var said = not_malczewski()
+    (said.lot.title, said.lot.sale) = ("The winter one", "December sale")
+    (case, manager, stage) = (december_case(said: said), manager_named("marta"), each(Stage.all))
+    take_to(stage, case, manager)
+    hers = printed_lines(printing(case.buyer, case.id))
+    manager.send(Server.people.set_disabled(id_of(manager, "basia"), true))
+    for reader in [copy manager, copy case.clerk, hired_buyer("14")] {
+      expect_only_hers(printing(reader, case.id), hers)
+    }
+
+    opener = dialog_at(stage) else return
+    tab = manager.open_tab("/complaints/{case.id}")
+    tab.click(opener)
+    tab.set_printing(true)
+    expect_only_hers(tab, hers)
   })
 }
