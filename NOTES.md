@@ -13,7 +13,6 @@ The brief is silent on these. Each says what the app does until the owner decide
 - **Can a clerk enter a complaint that came by letter?** Not yet. They can invite the buyer, who then makes it.
 - **Should the app be in Polish?** It's in English, as the brief is. What people type can be in any language.
 - **Should anyone be able to join?** They can. One account can use 70 MB of the server's memory a month and 500 MB of its disk, so six can fill a server of 512 MB, and their rows are never removed. The alternative is that clerks invite each buyer (share/joining.stet).
-- **Is a complaint that staff print for its buyer?** It leaves out only the private notes, so it has the clerks' working and why it was sent back. The decision's letter has neither. The alternative is to print only what the buyer sees.
 
 ## Rules that always hold
 ### Who may see and do what
@@ -67,4 +66,5 @@ The brief is silent on these. Each says what the app does until the owner decide
 - A buyer is mailed a link when the desk writes, attaches a file, decides or reopens. One who's disabled is mailed no news, and each of their complaints tells the staff to send the answer another way. Any of the staff can enable them again.
 - A file is a picture or a PDF of up to 10 MB, kept as it was sent. Each account has room for 1,000 files or 500 MB.
 - A buyer has at most 20 open complaints, and 100 lines of their own in each one's history. They can't make another while 40 that they made in the last 30 days are open or withdrawn.
-- Private notes can't be edited or removed, and are left off a printout.
+- Private notes can't be edited or removed.
+- Whoever prints a complaint gets only what its buyer could see then. So unless a manager has it, the printout and the tab's title name the lot as the buyer did. The staff's other screens, such as a lot's, print as they're shown, and no form in a dialog is printed.

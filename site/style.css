@@ -65,7 +65,11 @@ mark { background: light-dark(#fbecc4, #54421a); color: inherit; padding: .05em 
 .verdict h2 { font-size: 1.5rem }
 .drift { border-color: var(--warning-mark) }
 .letter { max-width: 52rem }
-@media print { .on-screen, .composer, .sections > section:is(.review, .checklist) { display: none } }
+
+/* A printed complaint may be handed to its buyer, so whatever they can't see is `on-screen`. The
+   page's own notices can quote what was typed. */
+@media print { .on-screen, #notices { display: none !important } }
+@media screen { .on-paper { display: none !important } }
 
 /* Forms */
 .choices { display: flex; flex-flow: row wrap; gap: .5rem; border: 0; padding: 0 }

@@ -288,7 +288,10 @@ pub fn notes(db: State, user: User, complaint_id: Str) -> List<Note> {
 // Who outranks whom is left to server/members.
 pub fn check_may_disable(db: State, tx: Tx, user_id: Str) {
   if tx.role >= Role.manager.rank() { return }
-  if db.complaints.all_with_key(it => it.buyer, user_id).to_list().any(((_, own)) => own.status.is_open()) {
+  if db.complaints
+      .all_with_key(it => it.buyer, user_id)
+      .to_list()
+      .any(((_, own)) => own.status.is_open()) {
     fail calls.forbidden("They have an open complaint, so only a manager can disable them.")
   }
 }

@@ -38,7 +38,7 @@ pub fn add(
   }
 }
 
-pub data ShownEvent { key id: Text, by: Signature, is_buyers: Bool, happening: Happening }
+pub data ShownEvent { key id: Text, by: Signature, is_buyers: Bool, is_for_staff: Bool, happening: Happening }
 
 export query of(user: User, db: State, id: Text) -> List<ShownEvent> {
   buyer_id = access.complaint(db, user, id).buyer_id
@@ -46,6 +46,7 @@ export query of(user: User, db: State, id: Text) -> List<ShownEvent> {
     id: event_id,
     by: signature(db, saved.stamp),
     is_buyers: saved.stamp.by == buyer_id,
+    is_for_staff: saved.happening.is_for_staff(),
     happening: saved.happening,
   })
 }

@@ -73,9 +73,10 @@ test "a manager's printout has what the buyer could see then, and none of the de
   })
 }
 
-// A browser prints the title too. The statement's heading is worded for its reader.
+// A browser prints the title too. The statement's heading is worded for its reader, and links
+// count as disabled while a dialog is open.
 fn printed_lines(tab: BrowserTab) -> List<Text> {
-  paper = tab.screen().replace("What basia says", "What you told us")
+  paper = tab.screen().replace("What basia says", "What you told us").replace(", disabled]", "]")
   paper.lines().map(it => Text(it)) + [tab.title()]
 }
 
@@ -131,7 +132,7 @@ test "at every stage, each line that the staff print is on the buyer's own print
     }
 
     opener = dialog_at(stage) else return
-    tab = manager.open_tab("/complaints/{case.id}")
+    tab = manager.open_tab("/complaints/{case.id}", browser: "laptop")
     tab.click(opener)
     tab.set_printing(true)
     expect_only_hers(tab, hers)

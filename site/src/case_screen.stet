@@ -1,4 +1,5 @@
-// One complaint, for its buyer and for the staff.
+// One complaint, for its buyer and for the staff. It prints only what the buyer can see.
+import ../../share/catalog { Heading }
 import ../../share/warsaw
 import ../../src/case_file { CaseFile }
 import ../../src/decisions
@@ -20,13 +21,13 @@ view CaseScreen(id: Text) at "/complaints/{id}" in Shell {
   live decided = await Server.decisions.of(id)
   live events = await Server.history.of(id)
 
-  <title>"Complaint about {@file.lot.label()}"</title>
+  <title>"Complaint about {buyers_heading(@file).label()}"</title>
   <CaseHeader file={@file}/>
   <div class="with-aside">
     <div class="sections">
       if @file.part is not :buyer { <LockedOut file={@file}/> }
       if @file.part is :onlooker {
-        <p class="alert">
+        <p class="alert on-screen">
           "You have a complaint of your own about this lot, so you can only read this one."
         </p>
       }
@@ -44,17 +45,29 @@ view CaseScreen(id: Text) at "/complaints/{id}" in Shell {
   </div>
 }
 
+// A buyer is shown the lot that the clerks matched only while a manager has the complaint.
+fn buyers_heading(file: CaseFile) -> Heading {
+  if file.docket.status is :ready { file.lot } else { file.statement.lot }
+}
+
+view LotHeading(heading: Heading, lot_id: Text? = none, ...hgroup) {
+  <hgroup ...>
+    <h1>{heading.label()}</h1>
+    <p>
+      "{heading.sale}, {warsaw.day_text(heading.held_on)}"
+      if lot_id is some(id) { " · " <a href="/lots/{id}">"The lot's timeline"</a> }
+    </p>
+  </hgroup>
+}
+
 view CaseHeader(file: CaseFile) {
   <header>
-    <hgroup>
-      <h1>{file.lot.label()}</h1>
-      <p>
-        "{file.lot.sale}, {warsaw.day_text(file.lot.held_on)}"
-        if file.part is not :buyer and file.docket.lot_id is some(lot_id) {
-          " · " <a href="/lots/{lot_id}">"The lot's timeline"</a>
-        }
-      </p>
-    </hgroup>
+    if file.part is :buyer {
+      <LotHeading heading={file.lot}/>
+    } else {
+      <LotHeading class="on-screen" heading={file.lot} lot_id={file.docket.lot_id}/>
+      <LotHeading class="on-paper" heading={buyers_heading(file)}/>
+    }
     <div class="row">
       if file.docket.status.is_open() {
         <span class={if file.is_overdue { "danger" } else { "muted" }}>
@@ -71,7 +84,9 @@ view LockedOut(file: CaseFile) {
   live is_locked_out = Server.people.is_locked_out(file.buyer_id)
 
   if @is_locked_out == true {
-    <p class="alert warning">"{file.buyer} can't sign in and gets no mail from here, so send them the answer another way."</p>
+    <p class="alert warning on-screen">
+      "{file.buyer} can't sign in and gets no mail from here, so send them the answer another way."
+    </p>
   }
 }
 
@@ -91,9 +106,11 @@ view OpenCase(file: CaseFile) {
   if file.docket.evidence is some(shown) {
     if file.part is not :buyer {
       for caution in cautions(shown, file.statement) {
-        <p class="alert warning caution">{caution}</p>
+        <p class="alert warning caution on-screen">{caution}</p>
       }
     }
-    <EvidenceView shown={shown} found={file.statement.found}/>
+    <div class="sections" class.on-screen={file.docket.status is not :ready}>
+      <EvidenceView shown={shown} found={file.statement.found}/>
+    </div>
   }
 }

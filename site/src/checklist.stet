@@ -15,7 +15,7 @@ pub view Checklist(file: CaseFile) {
   live decision = calls.deciding_on(file.docket)
   var open: Form? = none
 
-  <section class="card checklist">
+  <section class="card checklist on-screen">
     <h2>"Get it ready for a manager"</h2>
     <ol>
       <Step title="Find the lot" is_done={file.docket.lot_id is not none}>

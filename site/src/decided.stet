@@ -16,7 +16,7 @@ pub view Decided(file: CaseFile, latest: ShownDecision) {
   if file.docket.evidence is some(today)
       and latest.evidence is some(kept)
       and today.told != kept.told {
-    <section class="card drift">
+    <section class="card drift on-screen">
       <hgroup>
         <h2>"The timeline has changed since the decision"</h2>
         <p>
@@ -31,7 +31,7 @@ pub view Decided(file: CaseFile, latest: ShownDecision) {
     </section>
   }
   <Verdict shown={latest}>
-    <div class="row">
+    <div class="row on-screen">
       <a class="button" href="/complaints/{file.docket.id}/decisions/{latest.number}">
         "Open as a letter"
       </a>

@@ -5,7 +5,7 @@ import ./layout { TextField }
 
 // A click outside does nothing, so that a slip of the mouse can't lose what was typed.
 pub view FormDialog(title: Str, children: view(), on.close) {
-  <dialog.AlertDialog class="roomy" aria-label={title} on.close={on.close()}>
+  <dialog.AlertDialog class="roomy on-screen" aria-label={title} on.close={on.close()}>
     <h2>{title}</h2>
     children()
   </dialog.AlertDialog>

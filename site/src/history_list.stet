@@ -11,7 +11,7 @@ pub view History(file: CaseFile, events: List<ShownEvent>) {
     <h2>"History and messages"</h2>
     <ol class="history">
       for shown in events {
-        <li class.buyers={shown.is_buyers}>
+        <li class.buyers={shown.is_buyers} class.on-screen={shown.is_for_staff}>
           <p><strong>{shown.by.name}</strong>" {summary(shown)}"</p>
           <small class="muted">{warsaw.minute_text(shown.by.at)}</small>
           match shown.happening {

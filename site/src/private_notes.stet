@@ -6,7 +6,7 @@ import ./signed { Signed }
 pub view PrivateNotes(id: Text) {
   live written = Server.notes.of(id)
 
-  <section class="card private">
+  <section class="card private on-screen">
     <hgroup>
       <h2><Icon name={icons.lock}/>" Private notes"</h2>
       <p>"Only managers see these."</p>

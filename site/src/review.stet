@@ -39,7 +39,7 @@ pub view Review(file: CaseFile, events: List<ShownEvent>) {
     }
   }
 
-  <section class="card review">
+  <section class="card review on-screen">
     if file.allowed.has(:decide) {
       <h2>"Your decision"</h2>
       <form key={file.docket.id} on.submit={await decide(form)}>
