@@ -44,7 +44,7 @@ The brief is silent on these. Each says what the app does until the owner decide
 13. Every change to a complaint is in its history, which says what changed and is never rewritten.
 14. A complaint's lot and bid change only while the clerks have it, and matching another lot clears the bid.
 15. A deadline moves only when the complaint is reopened.
-16. Whatever is added to a timeline or a complaint is signed by whoever added it, with the time, and that's never rewritten.
+16. Whatever is added to a timeline or a complaint is signed by whoever added it, with the time, and that's never rewritten. Nobody who has joined is renamed by someone else, so a decision keeps its signature.
 
 ### Secrets
 17. A buyer never sees another buyer's complaint, messages or files.

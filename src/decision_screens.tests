@@ -1,6 +1,7 @@
 // Deciding through the page, and reading a decision.
 import test_tabs { BrowserTab, css }
 import server/scenarios { becomes_true, checkpoint, wait }
+import ./account { signed_in }
 import ./casework { Case, checked_case, december_case, ready_case, seen_by }
 import ./decisions { decide_as, manager_named }
 import ./files { attaching }
@@ -8,6 +9,7 @@ import ./main { play }
 import ./messages
 import ./notes
 import ./notices
+import ./people { id_of }
 
 with scenarios, test_tabs
 
@@ -160,5 +162,26 @@ test "a purchase that the clerks can't trace can be rejected, but not upheld" {
     expect hers.is_visible("That paddle was someone else's.")
     hers.click("Open as a letter")
     expect hers.is_visible("You didn't buy this lot.") and hers.count(css(".timeline")) == 0
+  })
+}
+
+test "a decision, its letter and the history keep the manager's name, whatever becomes of them" {
+  play(() => {
+    (Case { buyer, id, .. }, admin) = (december_case(), signed_in("admin"))
+    decide_as(manager_named("marta"), id, :rejected)
+    marta_id = id_of(admin, "marta")
+    signed = "Decided on the wording below by marta, 1 Mar 2027, 10:00"
+    for step in [
+      Server.people.set_role(marta_id, :clerk),
+      Server.people.set_disabled(marta_id, true),
+      Server.people.set_disabled(marta_id, false),
+    ] {
+      admin.send(step)
+      tab = buyer.open_tab("/complaints/{id}")
+      expect tab.texts(css(".verdict small")) == [signed]
+      expect tab.texts(css(".history p")).last() == "marta rejected the complaint"
+      tab.click("Open as a letter")
+      expect tab.texts(css(".letter .verdict small")) == [signed]
+    }
   })
 }

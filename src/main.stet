@@ -30,6 +30,10 @@ claim never uses private_rows.read_as except [
 // The claim of this function says who may disable whom.
 claim never uses members.disable except [people.disable]
 
+// The rule about names lets one go with its account, so only an invitation's may be removed.
+claim never uses members.remove_account except [members.withdraw_invitation]
+claim never uses members.delete_account
+
 fn main() {
   system.private_file_modes()  // so that this machine's other users can't read what it saves
   host = settings.host("HOST") else "127.0.0.1"

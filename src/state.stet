@@ -176,6 +176,11 @@ pub State is saved_state.Stored {
       only_own_name or tx.role >= Role.clerk.rank(),
     )
 
+    tx.guard_rule(
+      "nobody who has joined is renamed by someone else",
+      stamp_rules.names_are_kept(before, after, tx),
+    )
+
     tx.guard_rule("a lot is on file only once", timeline_rules.lots_are_on_file_once(before, after))
 
     only_staff_alter = tx.keeps_rule(

@@ -1,5 +1,6 @@
 // These tests break each rule in `State.rules` on purpose. The mutations never do, so nothing else
 // would notice if a rule were weakened or removed.
+import system
 import ../share/catalog { LotNumber }
 import ../share/notice { Corrections, Notice }
 import ../share/statement { Status }
@@ -77,9 +78,39 @@ fn broken_by(person: Person, rank: Int? = none, make_edit: fn(edit State)) -> Te
   tx.broken_rule?.text() else ""
 }
 
+// Hashing one takes an open store.
+fn a_password() -> members.PasswordHash {
+  with Fs, Disk, FileInfo, FileControl = system.FakeDisk.new() {
+    with saved_state.Store = database.open_in("data", store_options) {
+      members.hash_password("a-password", database)
+    }
+  }
+}
+
+// `make_edit` is given the id of a member called Ann, who has joined or is only invited.
+fn naming_breaks(person: Person, has_joined: Bool, make_edit: fn(edit State, Text)) -> Text {
+  var before = State {}, tx = saved_state.fake_tx(person.name, now, person.role.rank())
+  password = if has_joined { a_password() } else { members.no_password() }
+
+  id = members.add_account(edit tx, "ann@example.com", password, database).id
+  before.names.insert(id, "Ann")
+  var after = copy before
+  make_edit(edit after, id)
+  saved_state.run_rules(before, after, edit tx)
+  tx.broken_rule?.text() else ""
+}
+
 test "only staff can set someone else's name" {
-  expect broken_by(each(:basia, :celina), db => db.names.put("basia", "Basia")) == ""
+  expect broken_by(:basia, db => db.names.put("basia", "Basia")) == ""
+  expect naming_breaks(:celina, false, (db, id) => db.names.put(id, "Anna")) == ""
   expect broken_by(:basia, db => db.names.put("celina", "C")).contains("someone else's name")
+}
+
+test "nobody who has joined is renamed by someone else" {
+  (rule, staff) = ("nobody who has joined is renamed by someone else", each(Person.celina, :marta))
+  expect naming_breaks(staff, true, (db, id) => db.names.put(id, "Former member")) == rule
+  expect naming_breaks(staff, true, (db, id) => db.names.remove(id)) == rule
+  expect naming_breaks(staff, true, (db, _) => db.names.put("no such member", "Bo")) == rule
 }
 
 fn heading_of(number: LotNumber) -> Heading { Heading { ..painting().heading, number } }

@@ -46,6 +46,15 @@ pub fn decisions_are_stamped(before: State, after: State, tx: Tx) -> Bool {
   after.decisions.all_new_values(before.decisions, made => made.stamp, stamp => is_true(stamp, tx))
 }
 
+// A stamp holds only an id, so a new name would be shown on all that its owner had signed. Someone
+// who's only invited has signed nothing, and their name goes when the invitation is withdrawn.
+pub fn names_are_kept(before: State, after: State, tx: Tx) -> Bool {
+  after.names.all_changes(before.names, (member_id, _, new_name) => {
+    member = tx.members.get(member_id) else return member_id == tx.user_id or new_name is none
+    member_id == tx.user_id or member.invited
+  })
+}
+
 // These two look inside private rows, so main.stet lets nothing but `State.rules` call them.
 
 pub fn history_is_stamped(before: State, after: State, tx: Tx) -> Bool {
