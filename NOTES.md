@@ -49,6 +49,7 @@ The brief is silent on these. Each says what the app does until the owner decide
 ### Secrets
 17. A buyer never sees another buyer's complaint, messages or files.
 18. Only managers read or write private notes, and never on their own complaint, or on another's about their own lot.
+19. News by mail holds only fixed words and a link.
 
 ## Other rules that a user would notice
 - Times are Warsaw's, to the second. One in the hour that's skipped in March is refused, and one in the hour that's repeated in October has to say which it was.

@@ -11,9 +11,9 @@ with scenarios
 
 const report = "%PDF-1.4\nNot by Kossak."
 
-pub fn attaching(id: Str, contents: Str = report) -> ExportCall<()> {
+pub fn attaching(id: Str, contents: Str = report, name: Str = "report.pdf") -> ExportCall<()> {
   upload: Upload<10_000_000> = Upload {
-    client_file_name: "report.pdf",
+    client_file_name: name,
     client_content_type: "application/pdf",
     bytes: contents.bytes,
   }

@@ -38,7 +38,13 @@ pub fn add(
   }
 }
 
-pub data ShownEvent { key id: Text, by: Signature, is_buyers: Bool, is_for_staff: Bool, happening: Happening }
+pub data ShownEvent {
+  key id: Text,
+  by: Signature,
+  is_buyers: Bool,
+  is_for_staff: Bool,
+  happening: Happening,
+}
 
 export query of(user: User, db: State, id: Text) -> List<ShownEvent> {
   buyer_id = access.complaint(db, user, id).buyer_id

@@ -10,10 +10,13 @@ import server/compression
 import server/config
 import server/earlier_pages
 import server/http
+import server/mail
 import server/members
 import server/private_rows
 import server/saved_state
 import ./access
+import ./account_mail
+import ./news_mail
 import ./people
 import ./privacy
 import ./routes
@@ -33,6 +36,13 @@ claim never uses members.disable except [people.disable]
 // The rule about names lets one go with its account, so only an invitation's may be removed.
 claim never uses members.remove_account except [members.withdraw_invitation]
 claim never uses members.delete_account
+
+// The claims of `news_mail.send` say what news holds. The only other mail is about accounts.
+claim never uses mail.try_send_smtp except [
+  news_mail.send,
+  account_mail.send_codes,
+  account_mail.send_links,
+]
 
 fn main() {
   system.private_file_modes()  // so that this machine's other users can't read what it saves

@@ -24,10 +24,26 @@ pub fn send_all() {
   NewsMails {}.run_calls(database, :one_peer, job => send(mailer, site_url, job))
 }
 
-fn send(mailer: Mailer, site_url: Href, job: jobs.Job<Text>) {
+pub fn send(mailer: Mailer, site_url: Href, job: jobs.Job<Text>) {
   // The link is of no use to someone who can't sign in.
   claim before mail.try_send_smtp(_, _, _) {
     last members.Members.get returned some(reader) and not reader.disabled
+  }
+
+  // Mail isn't private, so it holds only these words and the link.
+  claim before mail.try_send_smtp(_, _, sent) {
+    sent.subject == "News of your complaint"
+      and sent.text
+        == "There's news of your complaint. To read it, sign in here:\n\n{link_to(site_url, job.value)}\n"
+      and sent.html is none
+      and sent.attachments.is_empty()
+      and sent.headers.is_empty()
+      and sent.sender.name == ""
+      and sent.to.all(it => it.name == "")
+      and sent.cc.is_empty()
+      and sent.bcc.is_empty()
+      and sent.reply_to.is_empty()
+      and sent.message_id is none
   }
 
   about = database.state().complaints.get(job.value) else return
@@ -36,7 +52,7 @@ fn send(mailer: Mailer, site_url: Href, job: jobs.Job<Text>) {
 
   address =
     smtp.Address.parse_international(buyer.name) else fail jobs.give_up(error.other("bad address"))
-  link: Href = "{site_url}/complaints/{job.value}"
+  link = link_to(site_url, job.value)
   message = smtp.Mail {
     sender: smtp.Mailbox { name: "", address: mailer.sender },
     to: [smtp.Mailbox { name: "", address }],
@@ -46,3 +62,5 @@ fn send(mailer: Mailer, site_url: Href, job: jobs.Job<Text>) {
 
   jobs.require_sent(mail.try_send_smtp(mailer.relay, job.idempotency_key, message))
 }
+
+fn link_to(site_url: Href, complaint_id: Str) -> Href { "{site_url}/complaints/{complaint_id}" }

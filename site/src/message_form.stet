@@ -16,7 +16,10 @@ pub view MessageForm(file: CaseFile) {
   live id = file.docket.id
   live reader = if file.part is :buyer { "the desk" } else { "{file.buyer}" }
 
-  <uploads.DropZone class="composer on-screen" on.files={for upload in value { attach(@id, upload) }}>
+  <uploads.DropZone
+    class="composer on-screen"
+    on.files={for upload in value { attach(@id, upload) }}
+  >
     <form
       key={@id}
       on.submit={

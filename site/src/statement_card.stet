@@ -30,7 +30,9 @@ pub view StatementCard(file: CaseFile) {
 view BuyersEmail(id: Text) {
   live email = Server.people.email_of(id)
 
-  if @email is some(some(address)) { <div class="on-screen"><dt>"Confirmed email"</dt><dd>{address}</dd></div> }
+  if @email is some(some(address)) {
+    <div class="on-screen"><dt>"Confirmed email"</dt><dd>{address}</dd></div>
+  }
 }
 
 fn withdraw(id: Text) {
