@@ -247,6 +247,13 @@ pub fn open_event(user: User, stored: Private<Event>) -> Event? {
 
 // Gives the oldest first, each with its id.
 pub fn events(db: State, user: User, complaint_id: Str) -> List<(Text, Event)> {
+  claim every id: Text {
+    if db.events.row((complaint_id, id)) is some(stored)
+        and open_event(user, stored) is some(line) {
+      result.has((id, line))
+    }
+  }
+
   db.events.all()
     .under(complaint_id)
     .to_list()

@@ -1,7 +1,6 @@
 // A manager's decisions. A complaint has more than one if it has been reopened.
 import calls { Seen }
 import server/backend { Staff, Tx, User }
-import server/private_rows
 import ../share/evidence { Evidence }
 import ../share/statement { Outcome }
 import ./access
@@ -102,19 +101,14 @@ pub fn decision_is_saved_as_seen(
 
   // The buyer hadn't sent anything that the screen didn't show.
   claim every line_id: Text {
-    if succeeds and is_buyers_message_or_file(old db, seen.value.id, line_id) {
+    if succeeds
+        and (old db).complaints.row(seen.value.id) is some(was)
+        and messages.is_message_or_file(old db, seen.value.id, line_id, was.buyer_id) {
       shown_lines.has(line_id)
     }
   }
 
   decide(staff, edit db, edit tx, seen, outcome, reasons, shown_lines: shown_lines)
-}
-
-spec fn is_buyers_message_or_file(db: State, id: Text, line_id: Text) -> Bool {
-  db.events.row((id, line_id)) is some(stored)
-    and stored.read(private_rows.read_as(stored.owner)) is some(line)
-    and line.happening is :wrote(_) | :attached(_, _)
-    and db.complaints.row(id)?.buyer_id == line.stamp.by
 }
 
 export mutation reopen(

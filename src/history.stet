@@ -9,6 +9,7 @@ import ./rows/complaint { Complaint }
 import ./rows/event { Event, Happening }
 import ./rows/stamp { Stamp }
 import ./rules/history_rules
+import ./rules/stamp_rules
 import ./state { State }
 
 // Saves a complaint, with the line of history that says what has happened to it.
@@ -18,6 +19,18 @@ pub fn save(edit db: State, edit tx: Tx, id: Str, saved: Complaint, happening: H
   proved require db.complaints.row(id) is some(was)
     and history_rules.describes(happening, was, saved, db)
   claim history_rules.history_says_what_changed(old db, db)
+
+  // These say all that it does, so that the other rules are proved without looking inside it.
+  claim db.complaints.row(id) == saved and db.complaints.differs_only_at(old db.complaints, id)
+  claim any line_id: Text {
+    (old db).events.row((id, line_id)) is none
+      and db.events.row((id, line_id))?.owner == saved.buyer_id
+      and db.events.differs_only_at(old db.events, (id, line_id))
+  }
+
+  claim db.events.count_under(id) > (old db).events.count_under(id)
+  claim stamp_rules.history_is_stamped(old db, db, tx)
+  claim tx.user_id == old tx.user_id and tx.role == old tx.role and tx.now == old tx.now
 
   db.complaints.put(id, saved)
   add(edit db, edit tx, id, saved, happening)

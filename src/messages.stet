@@ -1,8 +1,10 @@
 // What the buyer and the desk write to each other, as lines of a complaint's history.
 import calls
 import server/backend { Tx, User }
+import server/private_rows
 import ./access
 import ./history
+import ./roles { Role }
 import ./rows/complaint { Complaint }
 import ./rows/event { Message }
 import ./state { State }
@@ -33,9 +35,24 @@ pub fn awaits_reply(db: State, user: User, id: Str, about: Complaint) -> Bool {
   last.stamp.by == about.buyer_id
 }
 
+pub spec fn is_message_or_file(db: State, id: Text, line_id: Text, from_id: Text) -> Bool {
+  db.events.row((id, line_id)) is some(stored)
+    and stored.read(private_rows.read_as(stored.owner)) is some(line)
+    and line.happening is :wrote(_) | :attached(_, _)
+    and line.stamp.by == from_id
+}
+
 // A decision counts as the answer to all that the buyer has sent, so the manager has to have seen
 // it.
 pub fn check_all_were_shown(db: State, user: User, id: Str, about: Complaint, shown_lines: [Text]) {
+  claim every line_id: Text {
+    if succeeds
+        and user.role >= Role.clerk.rank()
+        and is_message_or_file(db, id, line_id, about.buyer_id) {
+      shown_lines.has(line_id)
+    }
+  }
+
   is_all_shown = access.events(db, user, id).all(((line_id, line)) => {
     line.stamp.by != about.buyer_id
       or not line.happening.is_correspondence()
