@@ -1,34 +1,10 @@
 #!/usr/bin/env python3
 """Takes the largest lot that's allowed to a decision, through the built server, on a busy desk."""
-import http.cookiejar, json, os, re, subprocess, time, urllib.error, urllib.request
+import re, time
+from desk import client, eventually, expect_refusal, serving
 
-URL = os.environ["URL"]
 DAY = "2020-02-18"
 LONGEST = "\x01" * 2000  # In JSON, no character takes more than this one's six bytes.
-
-
-def client():
-    opener = urllib.request.build_opener(urllib.request.HTTPCookieProcessor(http.cookiejar.CookieJar()))
-
-    def call(export, **arguments):
-        body = json.dumps(arguments, ensure_ascii=False).encode()
-        headers = {"content-type": "application/json", "origin": URL}
-        try:
-            reply = opener.open(urllib.request.Request(f"{URL}/_calls/{export}", body, headers)).read()
-        except urllib.error.HTTPError as refusal:
-            raise RuntimeError(f"{export}: {refusal.code} {refusal.read().decode()}") from None
-        return json.loads(reply or "null")
-
-    return call
-
-
-def eventually(attempt):
-    for _ in range(200):
-        try:
-            return attempt()
-        except (OSError, IndexError):
-            time.sleep(0.1)
-    return attempt()
 
 
 def mailed_codes():
@@ -49,11 +25,8 @@ def seen(admin, complaint_id):
     return admin("case_file/one", id=complaint_id)["docket"]
 
 
-def run():
-    eventually(lambda: urllib.request.urlopen(f"{URL}/healthz"))
-    admin, buyer = client(), joined("basia@example.com")
-    admin("account/sign_in", email="admin@example.com", password="a-long-password")
-
+def run(admin):
+    buyer = joined("basia@example.com")
     heading = dict(sale="Sztuka Dawna", held_on=DAY, number="14", title="Patrol")
     wording = dict(maker=LONGEST, date=LONGEST, material=LONGEST, condition=LONGEST)
     for number in range(25):
@@ -72,11 +45,7 @@ def run():
 
     for second in range(1, 51):
         add_notice(second)
-    try:
-        add_notice(51)
-        raise AssertionError("a 51st notice was accepted")
-    except RuntimeError as refusal:
-        assert "at most 50" in str(refusal), refusal
+    expect_refusal("at most 50", lambda: add_notice(51))
 
     said = dict(lot=heading, channel="room", found=wording, story=LONGEST * 2)
     complaint_id = buyer("complaints/file", statement=said)
@@ -84,7 +53,12 @@ def run():
     bid = dict(placed=dict(day=DAY, clock="19:00:30"), channel="room", source=LONGEST[:300])
     admin("casework/record_bid", id=complaint_id, lot_id=lot_id, change=dict(now=bid))
     admin("casework/submit", seen=seen(admin, complaint_id))
-    admin("decisions/decide", seen=seen(admin, complaint_id), outcome="upheld", reasons=LONGEST * 2)
+    for _ in range(99):
+        buyer("messages/send", id=complaint_id, text=LONGEST * 2)
+    lines = [line["id"] for line in admin("history/of", id=complaint_id) if line["is_buyers"]]
+    decision = dict(seen=seen(admin, complaint_id), outcome="upheld", reasons=LONGEST * 2)
+    expect_refusal("has added a message", lambda: admin("decisions/decide", **decision, shown_lines=lines[:-1]))
+    admin("decisions/decide", **decision, shown_lines=lines)
     assert buyer("decisions/of", id=complaint_id)[0]["evidence"]["told"]["maker"] == f"29{LONGEST[2:]}"
 
     started = time.monotonic()
@@ -92,11 +66,5 @@ def run():
     print(f"The desk's list of 1,001 complaints took {time.monotonic() - started:.3f} s.")
 
 
-settings = dict(os.environ, SMTP="log", ADMIN_EMAIL="admin@example.com", ADMIN_PASSWORD="a-long-password")
-with open("log", "w") as log:
-    server = subprocess.Popen([os.environ["PROGRAM"]], env=settings, stdout=log, stderr=log)
-try:
-    run()
-finally:
-    server.terminate()
-    server.wait()
+with serving() as signed_in:
+    run(signed_in)
