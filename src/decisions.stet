@@ -91,7 +91,6 @@ pub fn decision_is_saved_as_seen(
   reasons: Reason,
   shown_lines: List<Text>,
 ) {
-  require staff.role >= Role.clerk.rank()
   claim if succeeds {
     db.decisions.row((seen.value.id, seen.value.decision_count + 1)) is some(made)
       and made.outcome == outcome
@@ -102,6 +101,7 @@ pub fn decision_is_saved_as_seen(
   // The buyer hadn't sent anything that the screen didn't show.
   claim every line_id: Text {
     if succeeds
+        and staff.role >= Role.clerk.rank()  // The server makes a Staff for nobody else.
         and (old db).complaints.row(seen.value.id) is some(was)
         and messages.is_message_or_file(old db, seen.value.id, line_id, was.buyer_id) {
       shown_lines.has(line_id)
