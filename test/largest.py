@@ -7,17 +7,26 @@ DAY = "2020-02-18"
 LONGEST = "\x01" * 2000  # In JSON, no character takes more than this one's six bytes.
 
 
-def mailed_codes():
-    return re.findall(r'code to join"\n.*mail: +(\S+)\n', open("log").read())
+def code_mailed_for(request, pattern):
+    def codes():
+        return re.findall(pattern, open("log").read())
+
+    earlier = len(codes())
+    request()
+    return eventually(lambda: codes()[earlier])
 
 
-def joined(email):
-    call = client()
-    details = dict(name="Basia", email=email, password="a-long-password")
-    earlier = len(mailed_codes())
-    call("account/join", **details)
-    code = eventually(lambda: mailed_codes()[earlier])
-    call("account/join", **details, code=code)
+def joined(admin, email):
+    call, login = client(), dict(email=email, password="a-long-password")
+    try:
+        code = code_mailed_for(lambda: call("account/join", name="Basia", **login), r'code to join"\n.*mail: +(\S+)\n')
+        call("account/join", name="Basia", **login, code=code)
+    except RuntimeError as refusal:
+        # share/joining.stet may require invitations.
+        assert "You need an invitation" in str(refusal), refusal
+        code = code_mailed_for(lambda: admin("people/invite", name="Basia", email=email, role="buyer"), r"/reset#(\w+)")
+        call("reset/set_password", code=code, password=login["password"])
+        call("account/sign_in", **login)
     return call
 
 
@@ -26,11 +35,11 @@ def seen(admin, complaint_id):
 
 
 def run(admin):
-    buyer = joined("basia@example.com")
+    buyer = joined(admin, "basia@example.com")
     heading = dict(sale="Sztuka Dawna", held_on=DAY, number="14", title="Patrol")
     wording = dict(maker=LONGEST, date=LONGEST, material=LONGEST, condition=LONGEST)
     for number in range(25):
-        other = joined(f"buyer{number}@example.com")
+        other = joined(admin, f"buyer{number}@example.com")
         for _ in range(40):
             said = dict(lot=heading, channel="room", found=dict(date="1950"), story="")
             other("complaints/withdraw", id=other("complaints/file", statement=said))
