@@ -1,18 +1,12 @@
 # Notes
 
 ## Open questions
-The brief is silent on these. Each says what the app does until the owner decides otherwise.
+Each says what the app does until the owner decides otherwise.
 
-- **Does a notice given in the same second as the bid count?** No, since it didn't come *before* the bid.
-- **Which wins if two notices correct one detail, through one channel, in the same second?** Neither is the latest, so the second one is refused when a clerk enters it.
-- **Which channels are there?** The room, online, the telephone and written (absentee) bids. Each stands alone: what's said aloud in the room doesn't count for a telephone or online bidder, unless a clerk enters it for that channel too.
-- **Which bid, if the buyer made several?** A complaint has one. The form asks the clerk for the winning bid, and for a written bid, the time at which it was left.
-- **Who reads the private notes?** Managers. Clerks don't, and nor do buyers.
-- **Is a decision final?** The decision is, but a manager can reopen the complaint and decide again. Both decisions stay on file.
-- **How long does the desk have to answer?** 14 calendar days, from the complaint or its reopening. After that it's marked overdue, and nothing is decided automatically. The house should check this against its terms and the law.
-- **Can a clerk enter a complaint that came by letter?** Not yet. They can invite the buyer, who then makes it.
-- **Should the app be in Polish?** It's in English, as the brief is. What people type can be in any language.
-- **Should anyone be able to join?** They can. One account can use 70 MB of the server's memory a month and 500 MB of its disk, so six can fill a server of 512 MB, and their rows are never removed. The alternative is that clerks invite each buyer (share/joining.stet).
+- **Does the warning of a notice over 90 days old cover one that a later notice replaces?** Yes. By rule 1 it counts, and its wrong date may be why it lost. The alternative is to warn only of the one that the screen marks "Counts".
+- **Should an online or written bid that's dated long before the sale get a warning?** It gets none, since those can be left in advance. But a bid typed a year early silently drops the notices before the real one. The alternative is the same 90 days.
+- **May a hired buyer disable another buyer of their own lot?** As a manager they can, since that changes an account and not a complaint. The alternative is to leave it to a colleague.
+- **May a clerk enable a buyer whom a manager has disabled?** Yes, even while the complaint is open and the clerk couldn't disable them again.
 
 ## Rules that always hold
 ### Who may see and do what
@@ -25,35 +19,43 @@ The brief is silent on these. Each says what the app does until the owner decide
 | An admin | What a manager sees | What a manager does, and gives out roles |
 
 ### What the bidder was told
-1. A notice counts only if it came before the bid, through the channel that the buyer used.
+1. A notice counts only if it came before the bid, through the channel that the buyer used. One in the same second doesn't count. The channels are the room, online, the telephone and written (absentee) bids, and each stands alone: what's said in the room counts for no other bidder, unless it's entered for their channel too.
 2. For each detail, the latest such notice wins. If there's none, the catalog's wording stands.
 3. A notice that has been struck out counts for nobody.
+4. A complaint has one bid, which is the winning one. A written bid is timed by when it was left.
 
 ### The timeline
-4. Buyers can't alter the timeline: not the catalog's wording, not a notice, and not the bid.
-5. Nothing vanishes from a timeline. A mistaken notice is struck out with a reason, a corrected catalog entry keeps its earlier wording, and the history keeps each bid that was entered, with its source.
-6. No notice or bid is dated in the future, and no two notices that stand tie for the latest.
+5. Buyers can't alter the timeline: not the catalog's wording, not a notice, and not the bid.
+6. Nothing vanishes from a timeline. A mistaken notice is struck out with a reason, a corrected catalog entry keeps its earlier wording, and the history keeps each bid that was entered, with its source.
+7. No notice or bid is dated in the future, and no two notices that stand tie for the latest. A second one that corrects the same detail, through the same channel, in the same second, is refused.
 
 ### Complaints and decisions
-7. Nobody complains in someone else's name, and what a buyer wrote is never changed or removed.
-8. Only its buyer withdraws a complaint.
-9. Only a manager decides or reopens a complaint. A decision is only for one that the clerks have sent on, and closes it.
-10. Nobody works on their own complaint. A buyer who later joins the staff is still only a buyer there, and can't change the timeline of the lot that it's matched to, or of any lot with the day and number that they named. Until their open complaint is matched to a lot, they can't change any. Their lots are those that their own complaints, open or closed, are matched to or name by day and number. In another's complaint that's matched to or names such a lot, they read what a clerk reads, and change nothing. Nor can they match a complaint to it.
-11. A decision is based on the timeline as it stood when the manager decided, and as their screen showed it. None is saved past a buyer's message or file that the screen hadn't shown.
-12. A decision keeps the wording that it was based on. It's never changed or removed, whatever happens to the timeline later.
-13. Every change to a complaint is in its history, which says what changed and is never rewritten.
-14. A complaint's lot and bid change only while the clerks have it, and matching another lot clears the bid.
-15. A deadline moves only when the complaint is reopened.
-16. Whatever is added to a timeline or a complaint is signed by whoever added it, with the time, and that's never rewritten. Nobody who has joined is renamed by someone else, so a decision keeps its signature.
+8. Nobody complains in someone else's name, and what a buyer wrote is never changed or removed.
+9. Only its buyer withdraws a complaint.
+10. Only a manager decides or reopens a complaint. A decision is only for one that the clerks have sent on, and closes it. If the complaint is reopened and decided again, both decisions stay on file.
+11. Nobody works on their own complaint. A former buyer may be hired, and may then read any timeline. They're still only a buyer in their own complaint, and can't change the timeline of the lot that it's matched to, or of any lot with the day and number that they named. Until their open complaint is matched to a lot, they can't change any.
+12. Nobody changes another's complaint about their own lot, or reads its private notes. Someone's lots are those that their own complaints, open or closed, are matched to or name by day and number. In another's complaint that's matched to or names such a lot, they read what a clerk reads, and change nothing. Nor can they match a complaint to it.
+13. A decision is based on the timeline as it stood when the manager decided, and as their screen showed it. None is saved past a buyer's message or file that the screen hadn't shown.
+14. A decision keeps the wording that it was based on. It's never changed or removed, whatever happens to the timeline later.
+15. Every change to a complaint is in its history, which says what changed and is never rewritten.
+16. A complaint's lot and bid change only while the clerks have it, and matching another lot clears the bid.
+17. An answer is due in 14 calendar days, from the complaint or its reopening, and the deadline moves at no other time. After it the complaint is marked overdue, and nothing is decided automatically.
+18. Whatever is added to a timeline or a complaint is signed by whoever added it, with the time, and that's never rewritten. Nobody who has joined is renamed by someone else, so a decision keeps its signature.
 
 ### Secrets
-17. A buyer never sees another buyer's complaint, messages or files.
-18. Only managers read or write private notes, and never on their own complaint, or on another's about their own lot.
-19. News by mail holds only fixed words and a link.
+19. A buyer never sees another buyer's complaint, messages or files.
+20. Only managers read or write private notes, and never on their own complaint, or on another's about their own lot.
+21. News by mail holds only fixed words and a link.
+
+### Saved data
+22. Everything that an earlier release saved still opens, and every decision keeps its wording and its signature.
 
 ## Other rules that a user would notice
+- Anyone may join, as a buyer.
+- For now the app is in English, though what people type can be in any language.
+- For now buyers enter their own complaints. If one comes by letter, a clerk can invite its buyer.
 - Times are Warsaw's, to the second. One in the hour that's skipped in March is refused, and one in the hour that's repeated in October has to say which it was.
-- A lot is on file once for each sale, day and number, whatever their capitals, their spaces and the number's leading zeros, and all the complaints about it share its timeline. A pair that's already on file, such as "14" and "014", keeps working, and isn't merged. It has at most 50 notices that aren't struck out.
+- A lot is on file once for each sale, day and number, whatever their capitals, their spaces and the number's leading zeros, and all the complaints about it share its timeline. It has at most 50 notices that aren't struck out. A pair that's already on file, such as "14" and "014", keeps working, and isn't merged.
 - If adding or correcting a lot would give it the day and number of another sale's lot, the clerk is shown that lot, and goes on by ticking that theirs is a different one.
 - A correction replaces the whole wording of its detail.
 - Staff can't make a complaint, and nobody can complain of a sale that hasn't been held.
@@ -63,8 +65,8 @@ The brief is silent on these. Each says what the app does until the owner decide
 - They're also warned of any bid that's dated after the sale's day, and of a notice that counts and is dated over 90 days before that day, even if a later one replaces it. Days are Warsaw's, neither is refused, and a buyer sees no warning.
 - A message or a file that the buyer adds after the manager has opened the complaint stops the decision once. The screen says why, shows it, and keeps what was typed. Staff's messages and private notes stop nothing, and no other step is stopped.
 - If the timeline later gives other wording than a decision kept, the staff are shown the difference. The buyer isn't, unless a manager reopens it.
-- Either side can write or attach a file at any time. A complaint stays in To do while the buyer's word is the last, even if it's closed.
-- A buyer is mailed a link when the desk writes, attaches a file, decides or reopens. One who's disabled is mailed no news, and each of their complaints tells the staff to send the answer another way. Any of the staff can enable them again.
+- Either side can write or attach a file at any stage. A complaint stays in To do while the buyer's word is the last, even if it's closed.
+- A buyer is mailed a link when the desk writes, attaches a file, decides or reopens. One who's disabled is mailed no news, and each of their complaints tells the staff to send the answer another way.
 - A file is a picture or a PDF of up to 10 MB, kept as it was sent. Each account has room for 1,000 files or 500 MB.
 - A buyer has at most 20 open complaints, and 100 lines of their own in each one's history. They can't make another while 40 that they made in the last 30 days are open or withdrawn.
 - Private notes can't be edited or removed.

@@ -6,7 +6,7 @@ A complaints desk for a Polish auction house. It rebuilds a lot's description as
 2. A **clerk** copies the catalog, and enters the bid and each notice, with its time and channel. The app shows which corrections count, and why the others don't.
 3. A **manager** upholds or rejects the complaint, and keeps private notes. The buyer gets a letter with the wording that the decision was based on.
 
-NOTES.md has the rules, and the questions that the brief left open.
+NOTES.md has the rules, and the questions that are still open.
 
 ## Starting it
     ADMIN_EMAIL=you@example.com ADMIN_PASSWORD=a-long-password stet run --watch
@@ -14,41 +14,52 @@ NOTES.md has the rules, and the questions that the brief left open.
 Open http://127.0.0.1:8081, sign in as that admin, and invite clerks and managers at People. Whoever joins by themselves is a buyer. `stet run` prints the mail that it would send, with its codes and links. The server also starts with no settings, but then nobody is staff. Admins can demote or disable each other.
 
     stet prove              # proves the claims
-    stet test --scripts     # needs Node 22.15 or later, Chromium and Python 3
+    stet test --scripts     # needs Node 22.15 or later, Chromium, Python 3 and tar
 
 Start reading at share/told.stet, which is the central rule. src/state.stet has the tables, src/rules/ says how they may change, and src/access.stet says who may do what. The page starts in site/src/app.stet.
+
+## Two risks that the house has accepted
+- **Anyone may join, so strangers can fill the server.** One account can use about 75 MB of its memory a month (measured, with 40 complaints of 99 of the longest messages each) and 500 MB of its disk. So six or seven fill a server of 512 MB, and their rows are never removed. To require invitations, set `anyone_may_join` to `false` in share/joining.stet, and release again. Staff then invite each buyer at People, and those who have joined keep their accounts.
+- **A former buyer may be hired.** They're kept from changing their lots, and from other buyers' complaints about those, but can read the timelines. That goes by their account and their complaints. So a second account escapes the rule, and so does a lot that they named wrongly and that isn't yet matched.
 
 ## What's proved
 - **What the bidder was told.** Each detail is worded as in the latest notice that came before the bid through the buyer's channel, or else as in the catalog. A struck notice is left out, and no other is. One more notice after the bid, or through another channel, changes nothing. No two that stand ever tie, so the order in which they were entered changes nothing either.
 - **The timeline.** Only staff change a lot, and not while they have a complaint that names its day and number, one that's matched to it, or an open one with no lot. No notice or catalog entry is ever lost or rewritten. Notices and bids are timed to the second, and never in the future.
 - **The lot and the bid.** Nobody sets them in their own complaint. They change only while the clerks have it, and a bid is never carried over to another lot.
-- **Decisions.** Only a manager decides or reopens, and never their own complaint. A decision is only for a complaint that's with a manager, and closes it. It holds the manager's outcome and reasons, and exactly what the timeline gave at that moment, and isn't saved if their page sent other evidence. It's never changed or removed, and is sent to its readers as it was kept.
+- **Decisions.** Only a manager decides or reopens, and never their own complaint. A decision is only for a complaint that's with a manager, and closes it. It holds the manager's outcome and reasons, and exactly what the timeline gave at that moment, and isn't saved if their page sent other evidence, or didn't list one of the buyer's messages or files as shown. It's never changed or removed, and is sent to its readers as it was kept.
+- **A hired buyer's lots.** Nobody changes another's complaint that's matched to or names a lot of their own, adds to its history or its notes, or matches a complaint to such a lot.
 - **Complaints.** A complaint is made in its buyer's own name, and its words never change. Only they withdraw it. Its deadline moves only when it's reopened. Each change adds a line to its history that says what changed, down to a bid's source, no line tells of a change that wasn't made, and no line is rewritten.
 - **Who and when.** Each new complaint, catalog entry, notice, strike, decision, note and line of history bears the account and the time of the change that added it, and keeps them.
 - **Who may do what.** The check that begins each change to a complaint passes exactly when NOTES.md allows that person that step, at that stage.
 - **Other buyers.** A buyer's list has all of their complaints and no others. If they ask for someone else's, or for its decisions, history, notes or files, they get the answer that an empty server would give.
 - **The clerks' working.** A buyer's complaint comes with the matched lot's timeline and the bid only while a manager has it, or as a decision kept them. They're never sent the lines about matching, entering or sending back. One who joins the staff can still read any lot's timeline, on that lot's own screen.
-- **Private notes.** Only a manager adds or opens one, never about themselves, and none is changed. The notes make no difference to any query's answer or refusal, or to a download, unless a manager asks for those on someone else's complaint.
+- **Private notes.** Only a manager adds or opens one, never about themselves, and none is changed. The notes make no difference to any query's answer or refusal, or to a download, unless a manager asks for those on someone else's complaint that isn't about their own lot.
+- **Disabling.** A clerk never disables someone who has an open complaint.
+- **News by mail.** Its subject and its text are fixed words and a link, and it has no attachment. It isn't sent if the account that was just looked up for it is disabled. That this is the buyer's account and address, and that the link leads to their complaint, is only tested.
 - **The page's own code** has no index, sum or conversion that can fail, whatever is typed. That doesn't cover Stet's parts.
 
 ### Where the proofs stop
 - The rules about saved data are proved for every mutation, none skips its proof, and they're also checked on every change. They say nothing of rows that were saved before a rule was added. Only the three in `State.invariants`, about ties, numbering and whole seconds, are checked on those, when a new release starts.
-- The two proofs that answers give nothing away cover the queries that are listed in src/privacy.stet. They leave out the People screen's queries, mutations' replies, mail, and how long a reply takes.
+- The two proofs that answers give nothing away cover the queries that are listed in src/privacy.stet. They leave out the queries in src/people.stet, mutations' replies, mail, and how long a reply takes.
 - All of them take Stet's store and its accounts on trust, including who the caller is.
 
 ## What's only checked as it runs
-- That only staff set someone else's name. A stamp holds an account, and the name that's shown is that account's.
+- That nobody who has joined is renamed by someone else, and that only staff name someone who's invited. A stamp holds an account, and the name that's shown is that account's.
 - That a lot isn't put on file a second time.
 
 ## What's only tested
 - That fair requests succeed from end to end, and that a complaint, an entry, a notice or a bid is saved as it was typed. src/model.tests compares the server with a plain model, over generated steps by buyers and staff.
 - That mutations' replies don't give away a note or another buyer's complaint, and that the rest of a buyer's list doesn't depend on other buyers. The access tests try every route.
-- That the page sends back the evidence that it showed, when a manager decides.
-- That an invitation can't rename someone who has joined.
-- Telling that two spellings are the same sale or lot number, which the rules about a lot's place and a buyer's stake both rely on.
+- That the page sends back the evidence and the buyer's lines that it showed, when a manager decides, and that the staff's messages and notes don't stop a decision.
+- That a clerk can disable a buyer whose complaints are closed, and a manager any buyer.
+- Telling that two spellings are the same sale or lot number, and that two complaints are about one lot. The rules about a lot's place and a hired buyer rely on those.
+- That another sale's lot of the same day and number is shown before a lot is saved.
+- The warnings about dates, over drawn days and slips.
+- That the staff's printout of a complaint has no line that the buyer's lacks, at each stage.
+- That the last release's data opens, in test/older_data.py.
 - That only staff can list or read the lots.
 - Reading times by Warsaw's clocks, counting the 14 days, limits, files and mail.
-- Three races between people acting at once, each in some 200 runs of a thorough test. Lost replies, crashes and restarts.
+- Four races between people acting at once, each in some 200 runs of a thorough test. Lost replies, crashes and restarts.
 - Everything on the page. Its tests read back the wording, the timeline and the counts.
 
 ## Stet's parts
