@@ -3,19 +3,18 @@
 ## Open questions
 Each says what the app does until the owner decides otherwise.
 
-- **Does the warning of a notice over 90 days old cover one that a later notice replaces?** Yes. By rule 1 it counts, and its wrong date may be why it lost. The alternative is to warn only of the one that the screen marks "Counts".
-- **Should an online or written bid that's dated long before the sale get a warning?** It gets none, since those can be left in advance. But a bid typed a year early silently drops the notices before the real one. The alternative is the same 90 days.
-- **May a hired buyer disable another buyer of their own lot?** As a manager they can, since that changes an account and not a complaint. The alternative is to leave it to a colleague.
-- **May a clerk enable a buyer whom a manager has disabled?** Yes, even while the complaint is open and the clerk couldn't disable them again.
+- **Which price holds if one buyer's complaints about a lot have different ones?** Each decision goes by its own complaint's, so a price that's typed too high makes more available. The manager is shown the price of each other complaint that holds money. The alternative is to refuse money until they agree.
+- **Are "14" and "014" one lot for money, where an earlier release put both on file?** Yes, if their sale and day agree too, or that lot could be refunded twice. Their timelines stay apart.
+- **Does a refund whose award has already been paid stay on the desk until its lot is back?** No, since To settle goes by money owed. Its own screen still says that it awaits the lot, and takes the return.
 
 ## Rules that always hold
 ### Who may see and do what
 | Who | Sees | Does |
 |-|-|-|
 | A visitor | The sign-in form | Joins, as a buyer |
-| A buyer | Their own complaints and decisions, and what they had been told, once the clerks have checked it | Complains, writes to the desk, adds files, and withdraws an open complaint |
-| A clerk | Every lot and complaint, but no private note | Enters catalog wording, notices and bids, writes to buyers, and sends a complaint to a manager or takes it back. Invites buyers, and disables one who has no open complaint |
-| A manager | That, and the private notes | What a clerk does. Upholds, rejects and reopens complaints, writes private notes, and can disable a clerk or any buyer |
+| A buyer | Their own complaints and decisions, what they're owed and were paid, and what they had been told, once the clerks have checked it | Complains, writes to the desk, adds files, and withdraws an open complaint |
+| A clerk | Every lot and complaint, but no private note | Enters catalog wording, notices, bids and prices, writes to buyers, and sends a complaint to a manager or takes it back. Records returns and payments. Invites buyers, disables one who has no open complaint, and enables any |
+| A manager | That, and the private notes | What a clerk does. Upholds, rejects and reopens complaints, chooses remedies, strikes out returns and payments, writes private notes, and can disable a clerk or any buyer |
 | An admin | What a manager sees | What a manager does, and gives out roles |
 
 ### What the bidder was told
@@ -38,7 +37,7 @@ Each says what the app does until the owner decides otherwise.
 13. A decision is based on the timeline as it stood when the manager decided, and as their screen showed it. None is saved past a buyer's message or file that the screen hadn't shown.
 14. A decision keeps the wording that it was based on. It's never changed or removed, whatever happens to the timeline later.
 15. Every change to a complaint is in its history, which says what changed and is never rewritten.
-16. A complaint's lot and bid change only while the clerks have it, and matching another lot clears the bid.
+16. A complaint's lot, bid and price change only while the clerks have it. Only a matched complaint has a bid or a price, and matching another lot, or sending it on as untraced, clears both.
 17. An answer is due in 14 calendar days, from the complaint or its reopening, and the deadline moves at no other time. After it the complaint is marked overdue, and nothing is decided automatically.
 18. Whatever is added to a timeline or a complaint is signed by whoever added it, with the time, and that's never rewritten. Nobody who has joined is renamed by someone else, so a decision keeps its signature.
 
@@ -48,7 +47,16 @@ Each says what the app does until the owner decides otherwise.
 21. News by mail holds only fixed words and a link.
 
 ### Saved data
-22. Everything that an earlier release saved still opens, and every decision keeps its wording and its signature.
+22. Everything that an earlier release saved still opens, and every decision keeps its wording and its signature. One from before there were remedies awards nothing.
+
+### Money
+23. An amount is exact, and from 0,01 to 100 000 000,00 zł.
+24. A manager who upholds chooses one remedy. A refund awards all that's available, and the lot comes back. A reduction awards less than that. Both need a price. No money awards nothing, and nor does a rejection. The decision keeps the price, the remedy and the award that their screen showed.
+25. A complaint holds the greater of its standing award and its payments. What's available is its price, less what the same buyer's other complaints matched to that lot hold. If that leaves nothing, or another buyer's complaint matched to it holds anything, money is refused. So no decision commits the house to more for a lot than its price, across all its complaints.
+26. What's owed is the standing award less the complaint's payments, and no payment is recorded that isn't owed. A refund takes none until the lot's return is recorded, which is done once, while a refund stands. Each is dated from the complaint's day to today.
+27. No award, payment or return is ever rewritten or lost. Only a manager strikes out a payment or a return, with a reason, and it then counts for nothing. A return can't be struck while a payment entered after it stands.
+28. Reopening ends the standing award. Payments and the return stay, and count toward the next decision. While any stands, the complaint can't be matched to another lot.
+29. Nobody prices or settles their own complaint, or another's about their own lot.
 
 ## Other rules that a user would notice
 - Anyone may join, as a buyer.
@@ -59,14 +67,23 @@ Each says what the app does until the owner decides otherwise.
 - If adding or correcting a lot would give it the day and number of another sale's lot, the clerk is shown that lot, and goes on by ticking that theirs is a different one.
 - A correction replaces the whole wording of its detail.
 - Staff can't make a complaint, and nobody can complain of a sale that hasn't been held.
-- A buyer sees the timeline while a manager has their complaint, and afterward as each decision kept it. That includes the notices for other channels, and every source. They don't see struck notices, the clerks' matching and entering, or why it was sent back.
+- A buyer sees the timeline and the price while a manager has their complaint, and afterward as each decision kept them. That includes the notices for other channels, and every source. They don't see struck notices, the clerks' matching and entering, or why it was sent back.
 - If the clerks can't trace a purchase, they send it on without a bid. A manager can reject that complaint, but can't uphold it.
 - Staff are warned of a notice within a minute of the bid on its channel, a room or telephone bid that isn't on the day of the sale, and a channel that differs from the buyer's account.
-- They're also warned of any bid that's dated after the sale's day, and of a notice that counts and is dated over 90 days before that day, even if a later one replaces it. Days are Warsaw's, neither is refused, and a buyer sees no warning.
+- They're also warned of any bid that's dated after the sale's day, of an online or written one that's dated over 90 days before that day, and of a notice that counts and is dated that early, even if a later one replaces it. Days are Warsaw's, none is refused, and a buyer sees no warning.
 - A message or a file that the buyer adds after the manager has opened the complaint stops the decision once. The screen says why, shows it, and keeps what was typed. Staff's messages and private notes stop nothing, and no other step is stopped.
 - If the timeline later gives other wording than a decision kept, the staff are shown the difference. The buyer isn't, unless a manager reopens it.
-- Either side can write or attach a file at any stage. A complaint stays in To do while the buyer's word is the last, even if it's closed.
-- A buyer is mailed a link when the desk writes, attaches a file, decides or reopens. One who's disabled is mailed no news, and each of their complaints tells the staff to send the answer another way.
+- Either side can write or attach a file at any stage. A complaint stays in To do while the buyer's word is the last, even if it's closed. A return, a payment or a strike doesn't answer them.
+- A buyer is mailed a link when the desk writes, attaches a file, decides or reopens, or records or strikes out a return or a payment. One who's disabled is mailed no news, and each of their complaints tells the staff to send the answer another way.
+- An amount is typed with an optional comma or point, two decimals at most and any spaces, and is shown as "12 400,50 zł".
+- A complaint can be sent on without a price. Like a bid, one that's been entered can be changed, but not left blank.
+- Only a manager who can decide a complaint is shown what's available, and the other complaints that hold money for its lot. If that sum changes after their screen showed it, a refund is stopped once. Any other decision is saved if it still fits.
+- Money is due 14 days after the decision's day, or for a refund after the return's day if that's later, and is then marked overdue. A refund that awaits its lot has no due day.
+- To settle lists the complaints with money owed, earliest due first, and those that await their lot last. The desk's total includes those.
+- A buyer reads each return, payment and strike, with its reference or reason. One can be struck out at any stage, even after a withdrawal, and a return that's struck out can be recorded again.
+- A closed complaint that has paid more than it awards shows the excess as overpaid, to its buyer too. Recovering that is outside the app.
+- A hired buyer who is a manager can disable another buyer of their own lot, since that changes an account and not a complaint.
+- A clerk can enable a buyer whom a manager has disabled, even while their complaint is open.
 - A file is a picture or a PDF of up to 10 MB, kept as it was sent. Each account has room for 1,000 files or 500 MB.
 - A buyer has at most 20 open complaints, and 100 lines of their own in each one's history. They can't make another while 40 that they made in the last 30 days are open or withdrawn.
 - Private notes can't be edited or removed.
