@@ -43,6 +43,22 @@ test "the staff are warned, once, of a bid that's dated after the day of the sal
   })
 }
 
+test "the staff are warned of an online or written bid that's over 90 days older than the sale" {
+  set_time_limit(2m)
+  play(() => {
+    (Case { buyer, clerk, id, .. }, channel) = (december_case(), each(Channel.online, :written))
+    clerk.send(Server.casework.send_back(seen_by(clerk, id), "Check the log"))
+    enter_bid(clerk, id, "00:00:00", channel, day: "2026-09-11")
+    expect warnings_for(clerk, id).is_empty()
+
+    enter_bid(clerk, id, "23:59:59", channel, day: "2026-09-10")
+    clerk.send(Server.casework.submit(seen_by(clerk, id)))
+    expect warnings_for(clerk, id)
+      == ["The bid is dated over 90 days before the sale. Check its day and year."]
+    expect warnings_for(buyer, id).is_empty()
+  })
+}
+
 fn announced(day: Str, channel: Channel) -> NewNotice {
   NewNotice {
     given: reading("00:00:00", day: day),

@@ -1,4 +1,5 @@
 // Things that are worth a second look before anyone relies on the evidence.
+import time
 import ../../share/evidence { Evidence }
 import ../../share/statement { Statement }
 import ../../share/warsaw
@@ -6,7 +7,7 @@ import ../../share/warsaw
 // The clocks of the saleroom and of the website may not agree to the second.
 const close_call = 1m
 
-// A notice that's older than this probably has the wrong month or year.
+// A notice or a bid that's older than this probably has the wrong month or year.
 const most_days_before_sale = 90
 
 pub fn cautions(shown: Evidence, said: Statement) -> List<Text> {
@@ -23,6 +24,10 @@ pub fn cautions(shown: Evidence, said: Statement) -> List<Text> {
     found.push("The bid isn't dated on the day of the sale, {warsaw.day_text(sale_day)}.")
   } else if warsaw.day_of(bid.at) > sale_day {
     found.push("The bid is dated after the day of the sale, {warsaw.day_text(sale_day)}.")
+  } else if is_long_before(bid.at, sale_day) {
+    found.push(
+      "The bid is dated over {most_days_before_sale} days before the sale. Check its day and year."
+    )
   }
 
   for given in shown.notices {
@@ -34,9 +39,7 @@ pub fn cautions(shown: Evidence, said: Statement) -> List<Text> {
     }
 
     // This includes one that a later notice replaces, since the slip may be why it lost.
-    if given.at < bid.at
-        and sale_day.plus_days(-most_days_before_sale) is some(earliest)
-        and warsaw.day_of(given.at) < earliest {
+    if given.at < bid.at and is_long_before(given.at, sale_day) {
       found.push(
         "Notice {given.number} is dated over {most_days_before_sale} days before the sale. Check its day and year."
       )
@@ -44,6 +47,10 @@ pub fn cautions(shown: Evidence, said: Statement) -> List<Text> {
   }
 
   found
+}
+
+fn is_long_before(at: Moment, sale_day: time.Date) -> Bool {
+  sale_day.plus_days(-most_days_before_sale) is some(earliest) and warsaw.day_of(at) < earliest
 }
 
 fn gap_text(gap: Duration) -> Text {

@@ -65,6 +65,22 @@ test "a bid that has slipped past the sale's day always gets one warning" (
   expect warnings(evidence_of(sale, [], Bid { at: at(sale, slip, "00:00:00"), channel })).size == 1
 }
 
+test "a bid that has slipped back a season always gets one warning" (
+  day: Day,
+  channel: Channel,
+  days_before: DaysBefore,
+  slip: Slip,
+) {
+  sale = sale_on(day)
+  in_advance = Bid { at: at(sale, -days_before, "00:00:00"), channel }
+  if channel is :online | :written {
+    expect warnings(evidence_of(sale, [], in_advance)).is_empty()
+  }
+
+  slipped = Bid { at: at(sale, -90 - slip, "23:59:59"), channel }
+  expect warnings(evidence_of(sale, [], slipped)).size == 1
+}
+
 // It changes the wording either by counting when it shouldn't, or by losing to an earlier one.
 test "a notice that has slipped back a season never changes the wording without a warning" (
   day: Day,
