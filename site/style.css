@@ -42,8 +42,8 @@ h2 { font-size: 1.25rem; font-weight: 600 }
 .lane-online { --lane: light-dark(#1f63a8, #7db4ee) }
 .lane-telephone { --lane: light-dark(#1d7a58, #66c9a3) }
 .lane-written { --lane: light-dark(#7550a8, #bda0e8) }
-.channel { display: flex; align-items: center; gap: .4rem; font-weight: 600 }
-.channel svg { color: var(--lane) }
+.channel { display: flex; align-items: baseline; gap: .4rem; font-weight: 600 }
+.channel svg { align-self: center; color: var(--lane) }
 
 /* Wording that a notice has changed */
 mark { background: light-dark(#fbecc4, #54421a); color: inherit; padding: .05em .2em; border-radius: .2em; box-decoration-break: clone }
@@ -57,6 +57,14 @@ mark { background: light-dark(#fbecc4, #54421a); color: inherit; padding: .05em 
 @media screen and (width <= 40rem) {
   .comparison tbody tr { display: grid; grid-template-columns: minmax(0, 1fr); row-gap: .4rem }
   .comparison tbody td { grid-column: 1 }
+
+  /* An undisputed detail says so beside its name, and gives the catalog's words only if they differ. */
+  .comparison tbody tr:has(.undisputed) { grid-template-columns: minmax(0, 1fr) auto; row-gap: 0 }
+  .comparison tr:has(.undisputed) td { grid-column: 1 / -1; min-height: 0; margin: 0 }
+  .comparison tr:has(.undisputed) td:first-child { grid-area: 1 / 1; padding-bottom: 0 }
+  .comparison tr:has(.undisputed) td:last-child { grid-area: 1 / 2 }
+  .comparison tr:has(.undisputed) td:last-child::before,
+  .comparison tr:has(.undisputed):not(:has(mark)) td:nth-child(2) { display: none }
 }
 
 /* Decisions */

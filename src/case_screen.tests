@@ -184,3 +184,23 @@ test "a bid's source stays in the history after a clerk has replaced it" {
     expect tab.texts(css(".history blockquote")) == ["Source: Paddle 212", "Source: Paddle 121"]
   })
 }
+
+test "on a phone, an undisputed detail takes less room, and still says what was told" {
+  play(() => {
+    Case { clerk, id, lot_id, .. } = checked_case()
+    of_date = Corrections { date: "1920s" }
+    clerk.send(Server.notices.add(lot_id, NewNotice {
+      ..about_maker("09:00", :online, "-"),
+      corrections: of_date,
+    }))
+
+    tab = clerk.open_tab("/complaints/{id}")
+    tab.resize(390, 800)
+    heights = tab.bounding_boxes(css(".comparison tbody tr")).map(it => it.height)
+    expect heights[1] < heights[0] and heights[2] < heights[0] / 2.0
+    expect tab.texts(css(".comparison .wording")) == [
+      "Wojciech Kossak", "Studio", "A pupil's work", "1912", "1920s", "Oil on canvas",
+      "Good, unrestored",
+    ]
+  })
+}

@@ -1,6 +1,7 @@
 // A lot's screen, as a clerk uses it.
 import test_tabs { BrowserTab, css }
 import server/scenarios { wait }
+import ./casework { Case, checked_case }
 import ./lots { clerk_named }
 import ./main { play }
 import ./samples { about_maker, malczewski, painting }
@@ -163,5 +164,18 @@ test "so is one who corrects a lot's number to that, but not when they later fix
     tab.click("Save the entry")
     saved = clerk.send(Server.lots.one(id)).entry
     expect saved.heading.number == "14" and saved.wording.date == "1921"
+  })
+}
+
+test "each channel's name is level with the wording in its row" {
+  play(() => {
+    Case { clerk, lot_id, .. } = checked_case()
+    tab = clerk.open_tab("/lots/{lot_id}")
+    names = tab.bounding_boxes(css(".replay .channel span"))
+    dates = tab.bounding_boxes(css(".replay td:nth-child(3) span"))
+    expect names.size == 4
+    for i, name in names {
+      expect (name.y + name.height / 2.0 - dates[i].y - dates[i].height / 2.0).abs() < 1.0
+    }
   })
 }

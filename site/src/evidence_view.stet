@@ -68,7 +68,7 @@ view LineCell(line: Line, field: Str) {
       </div>
     }
     else => if line.found.is_empty() {
-      <span class="muted">"Not disputed"</span>
+      <span class="muted undisputed">"Not disputed"</span>
     } else {
       <span class="wording disputed">{line.found}</span>
     }

@@ -51,7 +51,7 @@ pub view Replay(printed: Wording, notices: List<Notice>) {
           }
         } else {
           <span class="channel lane-{bidder.channel.name}">
-            <ChannelIcon channel={bidder.channel}/>{bidder.channel.label}
+            <ChannelIcon channel={bidder.channel}/><span>{bidder.channel.label}</span>
           </span>
         }
       }
