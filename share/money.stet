@@ -14,6 +14,10 @@ pub fn amount_of(typed: TypedAmount) -> Amount {
   parse(typed) else panic("its type says that it's an amount")
 }
 
+pub fn as_typed(amount: Amount) -> TypedAmount {
+  TypedAmount.of(figures(amount)) else panic("an amount reads back from its figures")
+}
+
 // A comma or a point is always the decimal one, so "12.400" is refused, and not guessed at.
 pub fn parse(typed: Str) -> Amount? {
   compact = unicode.split_where(typed, it => it.is_space()).join("").replace(".", ",")
@@ -23,8 +27,7 @@ pub fn parse(typed: Str) -> Amount? {
   Amount.of(Zloty.units(try "{whole}{decimals}{"0".repeat(2 - decimals.size)}".parse_digits(10)))
 }
 
-// Gives "12 400,50", for a field.
-pub fn figures(sum: Zloty) -> Text {
+fn figures(sum: Zloty) -> Text {
   "{(sum.units / 100).with_commas().replace(",", " ")},{(sum.units % 100).zero_pad(2)}"
 }
 

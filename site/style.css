@@ -67,6 +67,8 @@ mark { background: light-dark(#fbecc4, #54421a); color: inherit; padding: .05em 
   .comparison tr:has(.undisputed):not(:has(mark)) td:nth-child(2) { display: none }
 }
 
+.sum { white-space: nowrap; font-variant-numeric: tabular-nums }
+
 /* Decisions */
 .verdict { border-inline-start: 4px solid var(--destructive) }
 .verdict.upheld { border-inline-start-color: var(--success) }

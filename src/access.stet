@@ -76,7 +76,7 @@ pub fn part_of(db: State, user: User, saved: Complaint) -> Part {
   part_in(db, saved, user.id, user.role) else fail no_complaint()
 }
 
-// To prepare a complaint is to match its lot, enter its bid or send it to a manager.
+// To prepare a complaint is to match its lot, enter its bid or its price, or send it to a manager.
 pub type Action = write | withdraw | prepare | send_back | decide | reopen | note
 
 // The first row that matches wins.
@@ -136,19 +136,19 @@ spec fn may_see(user: User, saved: Complaint) -> Bool {
 
 spec fn is_shown_as(shown: Complaint, user: User, saved: Complaint) -> Bool {
   if saved.buyer_id == user.id and saved.status is :checking | :upheld | :rejected | :withdrawn {
-    shown == Complaint { ..saved, lot_id: none, bid: none }
+    shown == Complaint { ..saved, lot_id: none, bid: none, price: none }
   } else {
     shown == saved
   }
 }
 
-// Leaves out what the user may not see. A buyer is shown the lot and the bid only once the clerks
-// have vouched for them, since half a timeline would mislead.
+// Leaves out what the user may not see. A buyer is shown the lot, the bid and the price only once
+// the clerks have vouched for them, since half a timeline would mislead.
 fn as_shown_to(user: User, take saved: Complaint) -> Complaint {
   claim is_shown_as(result, user, old saved)
 
   if saved.buyer_id != user.id or saved.status is :ready { return saved }
-  Complaint { ..saved, lot_id: none, bid: none }
+  Complaint { ..saved, lot_id: none, bid: none, price: none }
 }
 
 pub fn complaint(db: State, user: User, id: Str) -> Complaint {

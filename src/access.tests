@@ -2,11 +2,12 @@ import calls { Edit, Seen }
 import server/access_test { Customer }
 import server/scenarios { TestClient, anonymous }
 import server/two_worlds
+import ../share/money { TypedAmount }
 import ../share/notice { Channel }
 import ../share/statement { Statement }
 import ../share/warsaw { Reading }
 import ./account { joined, signed_in }
-import ./casework { Case, TypedBid, enter_bid, ready_case, seen_by }
+import ./casework { Case, TypedBid, enter_bid, enter_price, ready_case, seen_by }
 import ./complaints { complaint_by }
 import ./decisions { lines_shown_to, manager_named }
 import ./docket { Docket }
@@ -87,6 +88,7 @@ fn work_on(clerk: TestClient, id: Str) -> Text {
   clerk.send(Server.casework.send_back(seen_by(clerk, id), "I have found it"))
   clerk.send(Server.casework.match_lot(seen_by(clerk, id), lot_id))
   enter_bid(clerk, id, "19:10", :online)
+  enter_price(clerk, id, "12 400")
   clerk.send(Server.casework.submit(seen_by(clerk, id)))
   clerk.send(Server.people.invite("bo", "bo@example.com", :buyer))
   clerk.send(Server.people.withdraw(id_of(clerk, "bo")))
@@ -98,6 +100,7 @@ fn work_on(clerk: TestClient, id: Str) -> Text {
 fn try_hard_calls(outsiders: [TestClient], id: Str, lot_id: Str) {
   typed = about_maker("13:00", :online, "Circle")
   bid: TypedBid? = TypedBid { placed: typed.given, channel: :online }
+  price: TypedAmount? = "12 400"
   seen = Seen.of(Docket { id, status: :checking, decision_count: 0, lot_id: none, evidence: none })
   for outsider in outsiders {
     _ = outsider.post_call(attaching(id))
@@ -109,6 +112,7 @@ fn try_hard_calls(outsiders: [TestClient], id: Str, lot_id: Str) {
     _ = outsider.post_call(Server.decisions.reopen(seen, "Why not"))
     _ = outsider.post_call(Server.notices.add(lot_id, typed))
     _ = outsider.post_call(Server.casework.record_bid(id, lot_id, Edit.of(none, bid)))
+    _ = outsider.post_call(Server.casework.record_price(id, lot_id, Edit.of(none, price)))
   }
 }
 
@@ -156,6 +160,11 @@ fn leave_casework_open(name: Str, buyer: TestClient, manager: TestClient, lot_id
   }
 
   manager.send(Server.casework.submit(seen_by(manager, ready)))
+
+  // A price on one of those would change the docket that its request was sent with.
+  priced = buyer.send(Server.complaints.file(not_kossak()))
+  manager.send(Server.casework.match_lot(seen_by(manager, priced), lot_id))
+  enter_price(manager, priced, "12 400,00")
 }
 
 // Its notices have what the test doesn't find by itself: two channels, the repeated hour and a

@@ -29,7 +29,10 @@ export query one(user: User, now: Now, db: State, id: Text) -> CaseFile {
       and db.complaints.row(id) is some(row)
       and row.buyer_id == user.id
       and row.status is not :ready {
-    result.docket.evidence is none and result.docket.lot_id is none and result.bid is none
+    result.docket.evidence is none
+      and result.docket.lot_id is none
+      and result.bid is none
+      and result.docket.price is none
   }
 
   saved = access.complaint(db, user, id)

@@ -1,6 +1,8 @@
-// A clerk's work on a complaint: finding its lot, entering the bid, and passing it to a manager.
+// A clerk's work on a complaint: finding its lot, entering the bid and the price, and passing it to
+// a manager.
 import calls { Edit, Seen }
 import server/backend { Staff, Tx }
+import ../share/money { TypedAmount }
 import ../share/notice { Channel, Source }
 import ../share/told { Bid }
 import ../share/warsaw { Reading }
@@ -24,7 +26,7 @@ export mutation match_lot(
   if saved.lot_id == lot_id { return }
 
   saved.lot_id = lot_id
-  saved.bid = none  // It was for another lot.
+  (saved.bid, saved.price) = (none, none)  // They were for another lot.
   access.check_may_match(db, tx, saved)
   history.save(edit db, edit tx, seen.value.id, saved, :matched(heading))
 }
@@ -64,6 +66,33 @@ export mutation record_bid(
   as_typed(recorded)
 }
 
+// `lot_id` is the lot that the clerk looked the invoice up for.
+export mutation record_price(
+  _staff: Staff,
+  edit db: State,
+  edit tx: Tx,
+  id: Text,
+  lot_id: Text,
+  change: Edit<TypedAmount?>,
+) -> TypedAmount? {
+  var saved = access.complaint_to(:prepare, db, tx, id)
+  if saved.lot_id != lot_id {
+    fail calls.invalid(
+      "This complaint isn't matched to that lot. Check its lot, and then the price."
+    )
+  }
+
+  typed = change.over(saved.price.map(it => money.as_typed(it)))
+    else fail calls.invalid("Enter the price.")
+  price = money.amount_of(typed)
+  if saved.price != price {
+    saved.price = price
+    history.save(edit db, edit tx, id, saved, :price_entered(price))
+  }
+
+  money.as_typed(price)
+}
+
 export mutation submit(_staff: Staff, edit db: State, edit tx: Tx, seen: Seen<Docket>) {
   var saved = docket.complaint_to(:prepare, db, tx, seen)
   if db.evidence_for(saved) is none { fail calls.invalid("Find the lot and enter the bid first.") }
@@ -82,7 +111,7 @@ export mutation submit_untraced(
 ) {
   var saved = docket.complaint_to(:prepare, db, tx, seen)
   saved.status = :ready
-  saved.bid = none  // If one was entered, it wasn't this buyer's.
+  (saved.bid, saved.price) = (none, none)  // If they were entered, they weren't this buyer's.
   history.save(edit db, edit tx, seen.value.id, saved, :untraced(reason))
 }
 

@@ -31,6 +31,12 @@ pub fn enter_bid(
   )
 }
 
+pub fn enter_price(staff: TestClient, id: Str, typed: TypedAmount) {
+  shown = staff.send(Server.case_file.one(id)).docket
+  change = Edit.of(shown.price.map(it => money.as_typed(it)), some(typed))
+  _ = staff.send(Server.casework.record_price(id, shown.lot_id else "", change))
+}
+
 // Basia bid online at 19:10:00. By then the room had heard "Follower", and online bidders "Studio".
 pub fn checked_case() -> Case {
   (buyer, clerk) = (joined("basia"), clerk_named("celina"))
@@ -50,17 +56,20 @@ pub fn ready_case() -> Case {
 
 // Basia bid online for the Malczewski at 19:30:00 on 10 December 2026, and it has no notices. Her
 // complaint is with a manager.
-pub fn december_case(said: Statement = not_malczewski()) -> Case {
+pub fn december_case(said: Statement = not_malczewski(), price: TypedAmount? = none) -> Case {
   (buyer, clerk) = (joined("basia"), clerk_named("celina"))
   (id, lot_id) =
     (buyer.send(Server.complaints.file(said)), clerk.send(Server.lots.add(malczewski())))
-  send_on(clerk, id, lot_id)
+  send_on(clerk, id, lot_id, price: price)
   Case { buyer, clerk, id, lot_id }
 }
 
-pub fn send_on(clerk: TestClient, id: Str, lot_id: Str) {
+pub fn priced_case() -> Case { december_case(price: "12 400,00") }
+
+pub fn send_on(clerk: TestClient, id: Str, lot_id: Str, price: TypedAmount? = none) {
   clerk.send(Server.casework.match_lot(seen_by(clerk, id), lot_id))
   enter_bid(clerk, id, "19:30:00", :online, day: "2026-12-10")
+  if price is some(typed) { enter_price(clerk, id, typed) }
   clerk.send(Server.casework.submit(seen_by(clerk, id)))
 }
 

@@ -3,6 +3,7 @@
 import calls { Seen }
 import server/backend { Tx }
 import ../share/evidence { Evidence }
+import ../share/money { Amount }
 import ../share/statement { Status }
 import ./access { Action }
 import ./rows/complaint { Complaint }
@@ -14,6 +15,7 @@ pub data Docket {
   decision_count: Int,
   lot_id: Text?,
   evidence: Evidence?,
+  price: Amount? = none,
 }
 
 pub fn of(db: State, id: Str, saved: Complaint) -> Docket {
@@ -23,6 +25,7 @@ pub fn of(db: State, id: Str, saved: Complaint) -> Docket {
     decision_count: saved.decision_count,
     lot_id: saved.lot_id,
     evidence: db.evidence_for(saved),
+    price: saved.price,
   }
 }
 
@@ -34,6 +37,7 @@ pub fn complaint_to(action: Action, db: State, tx: Tx, seen: Seen<Docket>) -> Co
       and seen.value.decision_count == result.decision_count
       and seen.value.lot_id == result.lot_id
       and seen.value.evidence == db.evidence_for(result)
+      and seen.value.price == result.price
   }
 
   saved = access.complaint_to(action, db, tx, seen.value.id)

@@ -18,6 +18,7 @@ import ./rows/note { Note }
 import ./rules/complaint_rules
 import ./rules/decision_rules
 import ./rules/history_rules
+import ./rules/money_rules
 import ./rules/stamp_rules
 import ./rules/timeline_rules
 
@@ -218,6 +219,12 @@ pub State is saved_state.Stored {
       timeline_rules.bids_stay_with_their_lot(before, after),
     )
     proved require bids_stay_with_their_lot
+
+    prices_stay_with_their_lot = tx.keeps_rule(
+      "a price is for one lot, and changes only while the clerks have the complaint",
+      money_rules.prices_stay_with_their_lot(before, after),
+    )
+    proved require prices_stay_with_their_lot
 
     in_buyers_words = tx.keeps_rule(
       "a complaint stays as its own buyer wrote it",

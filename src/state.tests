@@ -316,6 +316,24 @@ test "a bid belongs to one lot, which is on file" {
   expect complaint_edit_breaks(:celina, id: "unmatched", it => it.bid = bid_at(now)).contains(rule)
 }
 
+test "a price is for one lot, and changes only while the clerks have the complaint" {
+  (rule, line) = ("a price is for one lot", Happening.price_entered(500))
+  expect complaint_edit_breaks(
+    :celina,
+    id: each("case", "closed", "unmatched"),
+    it => it.price = 500,
+  ).contains(rule)
+  expect complaint_edit_breaks(:celina, id: "checked", it => {
+    (it.lot_id, it.bid, it.price) = ("lot 16", none, 500)
+  }).contains(rule)
+
+  expect complaint_edit_breaks(:basia, id: "checked", line: line, it => it.price = 500)
+    .contains("only withdraw")
+  with_price = Complaint { ..complaint_of(:borys), price: 500 }
+  expect broken_by(:borys, db => put_complaint(edit db, :borys, "new", with_price))
+    .contains("as its own buyer wrote it")
+}
+
 fn add_notice(edit db: State, stamp: Stamp) {
   _ = db.lots.update("lot", it => it.notices.push(SavedNotice { ..notice_at(now), entered: stamp }))
 }
@@ -505,6 +523,7 @@ type Step =
   | withdraw
   | rematch
   | enter_bid
+  | enter_price
   | submit
   | give_up
   | send_back
@@ -518,6 +537,7 @@ fn line_for(step: Step) -> Happening {
     :withdraw => :withdrawn
     :rematch => :matched(heading_of("16"))
     :enter_bid => :bid_entered(bid_at(now))
+    :enter_price => :price_entered(500)
     :submit => :submitted
     :give_up => :untraced("Why")
     :send_back => :sent_back("Why")
@@ -539,6 +559,7 @@ fn step_breaks(step: Step, line: Happening) -> Text {
     })
     :enter_bid =>
       complaint_edit_breaks(:celina, id: "checked", line: line, it => it.bid = bid_at(now))
+    :enter_price => complaint_edit_breaks(:celina, id: "checked", line: line, it => it.price = 500)
     :submit => complaint_edit_breaks(:celina, id: "checked", line: line, it => it.status = :ready)
     :give_up => complaint_edit_breaks(:celina, id: "checked", line: line, it => {
       (it.status, it.bid) = (:ready, none)
@@ -565,6 +586,7 @@ test "each step is saved with its own line of history, and with no other step's"
 test "a line of history gives the lot, the bid and the decision that were saved" {
   expect step_breaks(:rematch, :matched(heading_of("14"))) == wrong_line
   expect step_breaks(:enter_bid, :bid_entered(bid_at(now - 1s))) == wrong_line
+  expect step_breaks(:enter_price, :price_entered(501)) == wrong_line
   other_source = RecordedBid { ..bid_at(now), source: "Paddle 121" }
   expect step_breaks(:enter_bid, :bid_entered(other_source)) == wrong_line
   expect step_breaks(:enter_bid, :bid_recorded(bid_at(now).bid)) == wrong_line

@@ -15,6 +15,7 @@ import ./private_notes { PrivateNotes }
 import ./review { Review }
 import ./statement_card { StatementCard }
 import ./status_badge { StatusBadge }
+import ./sum { Sum }
 
 view CaseScreen(id: Text) at "/complaints/{id}" in Shell {
   live file = await Server.case_file.one(id)
@@ -101,6 +102,11 @@ view OpenCase(file: CaseFile) {
   if file.docket.status is :ready and file.docket.evidence is none {
     <p class="alert warning">
       "The clerks found no record of this purchase, so there's no description to rebuild."
+    </p>
+  }
+  if not file.allowed.has(:prepare) and file.docket.price is some(price) {
+    <p class="price" class.on-screen={file.docket.status is not :ready}>
+      "The price on the invoice was " <strong><Sum of={price}/></strong> "."
     </p>
   }
   if file.docket.evidence is some(shown) {

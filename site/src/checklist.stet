@@ -7,8 +7,10 @@ import ../../src/casework
 import ./bid_form { BidDialog }
 import ./form_dialog { ReasonDialog }
 import ./lot_picker { LotPicker }
+import ./price_form { PriceDialog }
+import ./sum { Sum }
 
-type Form = lot | bid | untraced
+type Form = lot | bid | price | untraced
 
 pub view Checklist(file: CaseFile) {
   live evidence = file.docket.evidence
@@ -37,6 +39,17 @@ pub view Checklist(file: CaseFile) {
           </p>
           if file.docket.lot_id is not none {
             <button class="primary" on.click={@open = :bid}>"Enter the bid"</button>
+          }
+        }
+      </Step>
+      <Step title="Enter the price" is_done={file.docket.price is not none}>
+        if file.docket.price is some(price) {
+          <p>"Invoiced at " <Sum of={price}/></p>
+          <button on.click={@open = :price}>"Change the price"</button>
+        } else {
+          <p>"You can send it on without one, but a manager then can't award any money."</p>
+          if file.docket.lot_id is not none {
+            <button on.click={@open = :price}>"Enter the price"</button>
           }
         }
       </Step>
@@ -72,6 +85,9 @@ pub view Checklist(file: CaseFile) {
   }
   if @open is some(:bid) and file.docket.lot_id is some(lot_id) {
     <BidDialog file={file} lot_id={lot_id} on.close={@open = none}/>
+  }
+  if @open is some(:price) and file.docket.lot_id is some(lot_id) {
+    <PriceDialog file={file} lot_id={lot_id} on.close={@open = none}/>
   }
 }
 

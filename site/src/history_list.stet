@@ -1,4 +1,5 @@
 // What has happened to a complaint, oldest first.
+import ../../share/money
 import ../../share/told { Bid }
 import ../../share/warsaw
 import ../../src/case_file { CaseFile }
@@ -46,6 +47,7 @@ fn summary(shown: ShownEvent) -> Text {
     :matched(heading) => "matched it to {heading.label()}, of {heading.sale}"
     :bid_recorded(bid) => bid_summary(bid)
     :bid_entered(recorded) => bid_summary(recorded.bid)
+    :price_entered(price) => "entered the price: {money.text(price)}"
     :submitted => "checked the timeline, and sent it to a manager"
     :untraced(_) => "couldn't trace the purchase, and sent it to a manager"
     :sent_back(_) => "sent it back to the clerks, with a reason for the staff"

@@ -56,8 +56,8 @@ pub view LotPicker(file: CaseFile, on.close) {
             "It isn't on file: copy it from the catalog"
           </button>
         </p>
-        if file.bid is not none {
-          <p class="alert warning">"Choosing another lot clears the bid."</p>
+        if file.bid is not none or file.docket.price is not none {
+          <p class="alert warning">"Choosing another lot clears the bid and the price."</p>
         }
         <FormButtons accept="Match this lot" on.close={on.close()}/>
       </form>

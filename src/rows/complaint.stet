@@ -1,6 +1,7 @@
 // A complaint, as it's saved.
 import time
 import server/store
+import ../../share/money { Amount }
 import ../../share/notice { Source }
 import ../../share/statement { Statement, Status }
 import ../../share/told { Bid }
@@ -19,6 +20,7 @@ pub data Complaint {
   // A clerk finds these in the house's records.
   lot_id: Text? = none,
   bid: RecordedBid? = none,
+  price: Amount? = none,  // the invoice's total
 }
 
 // `stake` is a buyer's id and a lot's. An open complaint that has no lot yet has `any_lot`.

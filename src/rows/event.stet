@@ -1,6 +1,7 @@
 // One line of a complaint's history.
 import server/backend_uploads { SavedFile }
 import ../../share/catalog { Heading }
+import ../../share/money { Amount }
 import ../../share/statement { Outcome }
 import ../../share/told { Bid }
 import ./complaint { RecordedBid }
@@ -22,10 +23,11 @@ pub type Happening =
   | wrote(Message)
   | attached(name: Text, is_picture: Bool)
   | bid_entered(RecordedBid)
+  | price_entered(Amount)
 
 // The clerks' working may be wrong or unfinished, so the buyer isn't shown it.
 pub fn Happening.is_for_staff(self) -> Bool {
-  self is :matched(_) | :bid_recorded(_) | :bid_entered(_) | :sent_back(_)
+  self is :matched(_) | :bid_recorded(_) | :bid_entered(_) | :price_entered(_) | :sent_back(_)
 }
 
 // Whether this is addressed to the other side: by the buyer to the desk, or by the desk to them.

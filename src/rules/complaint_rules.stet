@@ -20,6 +20,7 @@ fn is_untouched(saved: Complaint) -> Bool {
     and saved.decision_count == 0
     and saved.lot_id is none
     and saved.bid is none
+    and saved.price is none
 }
 
 pub fn buyer_only_withdraws(before: State, after: State, tx: Tx) -> Bool {

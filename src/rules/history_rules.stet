@@ -1,6 +1,7 @@
 // How a complaint's history may change.
 import server/private_rows
 import server/saved_state { Tx }
+import ../../share/money { Amount }
 import ../../share/statement { Status }
 import ../roles { Role }
 import ../rows/complaint { Complaint }
@@ -45,6 +46,7 @@ pub fn describes(line: Happening, was: Complaint, saved: Complaint, after: State
     status,
     lot_id,
     bid,
+    price,
     decision_count,
     buyer_id: _,
     statement: _,
@@ -54,6 +56,7 @@ pub fn describes(line: Happening, was: Complaint, saved: Complaint, after: State
 
   (keeps_lot, keeps_bid) = (lot_id == was.lot_id, bid == was.bid)
   if not fits_status(line, was.status, status) { return false }
+  if not fits_price(line, was.price, price) { return false }
   match line {
     :matched(heading) => not keeps_lot
       and bid is none
@@ -75,6 +78,14 @@ fn fits_status(line: Happening, from: Status, to: Status) -> Bool {
     :sent_back(_) => from is :ready and to is :checking
     :decided(_, outcome) => from is :ready and to == outcome.status()
     :reopened(_) => from.is_decided() and to is :checking
-    :matched(_) | :bid_entered(_) | :wrote(_) | :attached(_, _) => to == from
+    :matched(_) | :bid_entered(_) | :price_entered(_) | :wrote(_) | :attached(_, _) => to == from
+  }
+}
+
+fn fits_price(line: Happening, from: Amount?, to: Amount?) -> Bool {
+  match line {
+    :price_entered(entered) => to != from and to == entered
+    :matched(_) | :untraced(_) => to is none
+    else => to == from
   }
 }
