@@ -73,6 +73,8 @@ mark { background: light-dark(#fbecc4, #54421a); color: inherit; padding: .05em 
 .verdict { border-inline-start: 4px solid var(--destructive) }
 .verdict.upheld { border-inline-start-color: var(--success) }
 .verdict h2 { font-size: 1.5rem }
+.terms { display: flex; flex-wrap: wrap; gap: .7rem 2.5rem }
+.terms dd { font-weight: 600 }
 .drift { border-color: var(--warning-mark) }
 .letter { max-width: 52rem }
 
@@ -88,6 +90,7 @@ mark { background: light-dark(#fbecc4, #54421a); color: inherit; padding: .05em 
   border: 1px solid var(--border); border-radius: var(--radius);
 }
 .choices label:has(:checked) { border-color: var(--primary); background: var(--accent) }
+.remedies label { flex-basis: 100% }
 .choices svg { color: var(--lane) }
 .long { max-width: 46rem }
 .short { max-width: 30rem }

@@ -131,7 +131,9 @@ fn decide_one_for(name: Str, buyer: TestClient, manager: TestClient) {
   manager.send(Server.casework.submit(seen_by(manager, id)))
   manager.send(Server.notes.add(id, "A note about {name}"))
   (seen, lines) = (seen_by(manager, id), lines_shown_to(manager, id))
-  manager.send(Server.decisions.decide(seen, :upheld, "Sorry, {name}.", shown_lines: lines))
+  manager.send(
+    Server.decisions.decide(seen, :upheld, "Sorry, {name}.", shown_lines: lines, choice: :no_money)
+  )
 }
 
 // The test copies the set-up's first request to each route. So this leaves a complaint at each

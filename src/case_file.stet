@@ -7,6 +7,7 @@ import ./access { Action, Part }
 import ./account
 import ./casework { TypedBid }
 import ./docket { Docket }
+import ./remedies { Offer }
 import ./state { State }
 
 pub data CaseFile {
@@ -21,6 +22,7 @@ pub data CaseFile {
   is_overdue: Bool,
   part: Part,
   allowed: List<Action>,
+  offer: Offer?,
 }
 
 export query one(user: User, now: Now, db: State, id: Text) -> CaseFile {
@@ -37,6 +39,7 @@ export query one(user: User, now: Now, db: State, id: Text) -> CaseFile {
 
   saved = access.complaint(db, user, id)
   part = access.part_of(db, user, saved)
+  allowed = access.allowed(part, saved.status)
   CaseFile {
     docket: docket.of(db, id, saved),
     lot: db.heading_for(saved),
@@ -48,6 +51,7 @@ export query one(user: User, now: Now, db: State, id: Text) -> CaseFile {
     due: saved.due,
     is_overdue: saved.is_overdue(now),
     part,
-    allowed: access.allowed(part, saved.status),
+    offer: if allowed.has(:decide) { remedies.offer_for(db, id, saved) } else { none },
+    allowed,
   }
 }

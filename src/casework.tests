@@ -66,6 +66,13 @@ pub fn december_case(said: Statement = not_malczewski(), price: TypedAmount? = n
 
 pub fn priced_case() -> Case { december_case(price: "12 400,00") }
 
+// Another complaint about the same lot, which is also with a manager.
+pub fn Case.another(self, buyer: TestClient, price: TypedAmount = "12 400,00") -> Text {
+  id = buyer.send(Server.complaints.file(not_malczewski()))
+  send_on(@clerk, id, @lot_id, price: price)
+  id
+}
+
 pub fn send_on(clerk: TestClient, id: Str, lot_id: Str, price: TypedAmount? = none) {
   clerk.send(Server.casework.match_lot(seen_by(clerk, id), lot_id))
   enter_bid(clerk, id, "19:30:00", :online, day: "2026-12-10")

@@ -18,11 +18,12 @@ test "a manager upholds a complaint, once, and the buyer reads why" {
     Case { buyer, clerk, id, .. } = ready_case()
     expect not clerk.open_tab("/complaints/{id}").is_visible("Record the decision")
     tab = manager_named("marta").open_tab("/complaints/{id}")
-    tab.type("Reasons, which the buyer will read", "We will refund you.")
+    tab.type("Reasons, which the buyer will read", "We will repair it.")
     tab.click("Record the decision")
     expect buyer.send(Server.decisions.of(id)).is_empty()
 
     tab.click("Uphold")
+    tab.click("No money")
     tab.set_network(each(:ok, :lost_reply(1)))
     tab.click("Record the decision")
     wait(45s)
@@ -30,7 +31,7 @@ test "a manager upholds a complaint, once, and the buyer reads why" {
       and buyer.send(Server.decisions.of(id)).size == 1
 
     hers = buyer.open_tab("/complaints/{id}")
-    expect hers.is_visible("We will refund you.") and not hers.is_visible("Reopen")
+    expect hers.is_visible("We will repair it.") and not hers.is_visible("Reopen")
     hers.click("Open as a letter")
     expect hers.is_visible("To basia, about the complaint of 1 Mar 2027")
     expect hers.texts(css(".told mark")) == ["Studio"] and hers.count(css(".alert")) == 0

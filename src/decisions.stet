@@ -2,15 +2,19 @@
 import calls { Seen }
 import server/backend { Staff, Tx, User }
 import ../share/evidence { Evidence }
+import ../share/money { Amount }
 import ../share/statement { Outcome }
+import ../share/warsaw
 import ./access
 import ./account { Signature, signature }
 import ./docket { Docket }
 import ./history
 import ./messages
+import ./remedies { Choice }
 import ./roles { Role }
 import ./rows/complaint { due_from }
 import ./rows/decision { Decision }
+import ./rows/settlement { Remedy, Standing }
 import ./rows/stamp { Reason, Stamp }
 import ./state { State }
 
@@ -19,6 +23,8 @@ pub data ShownDecision {
   outcome: Outcome,
   reasons: Text,
   evidence: Evidence?,
+  price: Amount?,
+  remedy: Remedy?,
   by: Signature,
 }
 
@@ -31,6 +37,8 @@ export query of(user: User, db: State, id: Text) -> List<ShownDecision> {
         and shown.outcome == made.outcome
         and shown.reasons == made.reasons
         and shown.evidence == made.evidence
+        and shown.price == made.price
+        and shown.remedy == made.remedy
     }
   }
 
@@ -47,6 +55,8 @@ export query of(user: User, db: State, id: Text) -> List<ShownDecision> {
     outcome: saved.outcome,
     reasons: saved.reasons,
     evidence: saved.evidence,
+    price: saved.price,
+    remedy: saved.remedy,
     by: signature(db, saved.stamp),
   })
 }
@@ -61,6 +71,8 @@ export mutation decide(
   outcome: Outcome,
   reasons: Reason,
   shown_lines: List<Text> = [],
+  choice: Choice? = none,
+  offered: Seen<Amount?> = Seen.of(none),
 ) {
   id = seen.value.id
   var saved = docket.complaint_to(:decide, db, tx, seen)
@@ -72,10 +84,14 @@ export mutation decide(
     )
   }
 
+  remedy = remedies.remedy_for(db, id, saved, outcome, choice, offered)
+  saved.settlement.standing =
+    remedy.map(it => Standing { remedy: it, since: warsaw.day_of(tx.now) })
   saved.decision_count += 1
   saved.status = outcome.status()
   stamp = Stamp { by: tx.user_id, at: tx.now }
-  db.decisions.insert((id, saved.decision_count), Decision { outcome, reasons, evidence, stamp })
+  made = Decision { outcome, reasons, evidence, stamp, price: saved.price, remedy }
+  db.decisions.insert((id, saved.decision_count), made)
   history.save(edit db, edit tx, id, saved, :decided(saved.decision_count, outcome))
 }
 
@@ -90,6 +106,8 @@ pub fn decision_is_saved_as_seen(
   outcome: Outcome,
   reasons: Reason,
   shown_lines: List<Text>,
+  choice: Choice?,
+  offered: Seen<Amount?>,
 ) {
   claim if succeeds {
     db.decisions.row((seen.value.id, seen.value.decision_count + 1)) is some(made)
@@ -108,7 +126,17 @@ pub fn decision_is_saved_as_seen(
     }
   }
 
-  decide(staff, edit db, edit tx, seen, outcome, reasons, shown_lines: shown_lines)
+  decide(
+    staff,
+    edit db,
+    edit tx,
+    seen,
+    outcome,
+    reasons,
+    shown_lines: shown_lines,
+    choice: choice,
+    offered: offered,
+  )
 }
 
 export mutation reopen(
@@ -121,5 +149,6 @@ export mutation reopen(
   var saved = docket.complaint_to(:reopen, db, tx, seen)
   saved.status = :checking
   saved.due = due_from(tx.now)
+  saved.settlement.standing = none
   history.save(edit db, edit tx, seen.value.id, saved, :reopened(reason))
 }

@@ -1,4 +1,4 @@
-import calls { Edit }
+import calls { Edit, ExportCall }
 import server/scenarios { TestClient, kill, start, wait }
 import ./account { joined, signed_in }
 import ./case_file
@@ -17,9 +17,32 @@ with scenarios
 pub fn manager_named(name: Str) -> TestClient { invited(name, :manager).0 }
 
 pub fn decide_as(manager: TestClient, id: Str, outcome: Outcome) {
+  manager.send(decision_on(manager, id, outcome, if outcome is :upheld { :no_money } else { none }))
+}
+
+pub fn uphold(manager: TestClient, id: Str, choice: Choice) {
+  manager.send(decision_on(manager, id, :upheld, choice))
+}
+
+pub fn reopen_as(manager: TestClient, id: Str) {
+  manager.send(Server.decisions.reopen(seen_by(manager, id), "A new report"))
+}
+
+pub fn decision_on(
+  manager: TestClient,
+  id: Str,
+  outcome: Outcome,
+  choice: Choice?,
+) -> ExportCall<()> {
   (seen, lines) = (seen_by(manager, id), lines_shown_to(manager, id))
-  manager.send(
-    Server.decisions.decide(seen, outcome, "We have looked into it.", shown_lines: lines)
+  offered = Seen.of(manager.send(Server.case_file.one(id)).offer?.available)
+  Server.decisions.decide(
+    seen,
+    outcome,
+    "We have looked into it.",
+    shown_lines: lines,
+    choice: choice,
+    offered: offered,
   )
 }
 
@@ -128,7 +151,7 @@ test "a decision is saved once, even if the server crashes or its disk fails" {
   play(() => {
     (Case { buyer, id, .. }, manager) = (ready_case(), manager_named("marta"))
     same_call = manager.with_header("idempotency-key", "the-decision")
-    deciding = Server.decisions.decide(seen_by(manager, id), :upheld, "Yes.")
+    deciding = Server.decisions.decide(seen_by(manager, id), :upheld, "Yes.", choice: :no_money)
     _ = simulate(() => same_call.post_call(deciding))
     same_call.send(deciding)
     expect buyer.send(Server.decisions.of(id)).size == 1

@@ -181,7 +181,15 @@ fn Desk.make(self, person: Person, move: Move, text: Phrase) {
     :send_back => client.send(Server.casework.send_back(seen_by(admin, @id), text))
     :decide(outcome) => {
       (seen, lines) = (seen_by(admin, @id), lines_shown_to(admin, @id))
-      client.send(Server.decisions.decide(seen, outcome, text, shown_lines: lines))
+      client.send(
+        Server.decisions.decide(
+          seen,
+          outcome,
+          text,
+          shown_lines: lines,
+          choice: if outcome is :upheld { :no_money } else { none },
+        )
+      )
     }
     :reopen => client.send(Server.decisions.reopen(seen_by(admin, @id), text))
     :withdraw => client.send(Server.complaints.withdraw(@id))

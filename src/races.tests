@@ -40,7 +40,7 @@ test "when two managers and the buyer act at once, just one of them closes the c
     (marta, marek) = (manager_named("marta"), manager_named("marek"))
     seen = seen_by(marta, id)
     replies = race(delays, i => match i {
-      0 => marta.post_call(Server.decisions.decide(seen, :upheld, "Yes."))
+      0 => marta.post_call(Server.decisions.decide(seen, :upheld, "Yes.", choice: :no_money))
       1 => marek.post_call(Server.decisions.decide(seen, :rejected, "No."))
       else => buyer.post_call(Server.complaints.withdraw(id))
     })

@@ -7,7 +7,8 @@ import server/saved_state
 import server/store
 import ../share/catalog { Detail, Heading }
 import ../share/evidence { Evidence }
-import ../share/lot_place { may_be_one_lot }
+import ../share/lot_place { may_be_one_lot, place_of }
+import ../share/money { Amount }
 import ../share/told
 import ./roles { Role }
 import ./rows/complaint { Complaint, ComplaintIndexes, any_lot }
@@ -141,6 +142,28 @@ fn State.share_a_lot(self, one: Complaint, other: Complaint) -> Bool {
     or may_be_one_lot(one.statement.lot, other.statement.lot)
     or may_be_one_lot(one.statement.lot, @heading_for(other))
     or may_be_one_lot(other.statement.lot, @heading_for(one))
+}
+
+// The other complaints that hold money for this one's lot.
+pub fn State.holders_beside(self, id: Str, saved: Complaint) -> List<(Text, Complaint)> {
+  lot_id = saved.lot_id else return []
+  @ids_of_lot(lot_id)
+    .flat_map(same_id => @complaints.all_with_key(it => it.lot, same_id).to_list())
+    .filter(((other_id, other)) => other_id != id and other.settlement.held() > 0)
+}
+
+// An earlier release may have put one lot on file twice, as "14" and "014".
+fn State.ids_of_lot(self, lot_id: Str) -> List<Text> {
+  matched = @lots.get(lot_id) else return [Text(lot_id)]
+  @lots.all_with_key(it => it.place, place_of(matched.entry.heading)).keys()
+}
+
+// The most that a decision on this complaint can award. It's none if money has to be refused.
+pub fn State.available_for(self, id: Str, saved: Complaint) -> Amount? {
+  price = try saved.price
+  holders = @holders_beside(id, saved)
+  if holders.any(((_, other)) => other.buyer_id != saved.buyer_id) { return none }
+  Amount.of(price - holders.sum(((_, other)) => other.settlement.held()))
 }
 
 pub const database = saved_state.Database<State>.new()
@@ -316,6 +339,18 @@ pub State is saved_state.Stored {
       complaint_rules.own_lots_are_left_alone(before, after, tx),
     )
     proved require own_lots_are_left_alone
+
+    awards_are_available = tx.keeps_rule(
+      "a decision keeps its price, and awards no more than is available",
+      money_rules.awards_are_available(before, after),
+    )
+    proved require awards_are_available
+
+    awards_follow_decisions = tx.keeps_rule(
+      "an award stands from its decision until the complaint is reopened",
+      money_rules.awards_follow_decisions(before, after, tx),
+    )
+    proved require awards_follow_decisions
   }
 
   // These are true of all the rows. They're proved of every change too, and a release doesn't start

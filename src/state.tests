@@ -5,10 +5,12 @@ import ../share/catalog { LotNumber }
 import ../share/notice { Corrections, Notice }
 import ../share/statement { Status }
 import ../share/told { Bid }
+import ../share/warsaw
 import ./rows/complaint { RecordedBid, due_from }
 import ./rows/event { Happening }
 import ./rows/lot { EarlierEntry, SavedNotice, Strike }
 import ./rows/note { NoteText }
+import ./rows/settlement { Remedy, Standing }
 import ./rows/stamp { Stamp }
 import ./samples { not_kossak, painting, sale_day }
 
@@ -376,7 +378,7 @@ test "nobody alters the lot that their complaint names, whatever has become of t
   expect breaks_for_hired_buyer(status, lot_id, db => move_lot(edit db, "lot 16", "17")) == ""
 }
 
-fn add_decision(edit db: State, id: Str, number: Int) {
+fn add_decision(edit db: State, id: Str, number: Int, remedy: Remedy = :no_money) {
   saved = db.complaints.get(id) else panic("the sample has it")
   evidence = db.evidence_for(saved) else panic("it has a lot and a bid")
   db.decisions.insert((id, number), Decision {
@@ -384,14 +386,23 @@ fn add_decision(edit db: State, id: Str, number: Int) {
     reasons: "Yes.",
     evidence,
     stamp: stamp_of(:marta),
+    price: saved.price,
+    remedy,
   })
 }
 
-fn uphold(edit db: State, id: Str, number: Int = 1) {
-  add_decision(edit db, id, number)
+fn standing(remedy: Remedy) -> Standing { Standing { remedy, since: warsaw.day_of(now) } }
+
+fn uphold(edit db: State, id: Str, number: Int = 1, remedy: Remedy = :no_money) {
+  add_decision(edit db, id, number, remedy: remedy)
   edit_complaint(edit db, :marta, id, :decided(number, :upheld), it => {
     (it.status, it.decision_count) = (:upheld, number)
+    it.settlement.standing = standing(remedy)
   })
+}
+
+fn reopen(edit saved: Complaint) {
+  (saved.status, saved.settlement.standing) = (:checking, none)
 }
 
 test "only a manager decides, and never their own complaint" {
@@ -405,12 +416,8 @@ test "a complaint is closed only by a decision, and reopened only by a manager" 
   expect complaint_edit_breaks(:marta, it => it.status = :upheld).contains(rule)
   expect complaint_edit_breaks(:marta, id: "closed", it => it.status = :rejected).contains(rule)
   expect complaint_edit_breaks(:celina, id: "closed", it => it.status = :checking).contains(rule)
-  expect complaint_edit_breaks(
-    :marta,
-    id: "closed",
-    line: :reopened("Why"),
-    it => it.status = :checking,
-  ) == ""
+  expect complaint_edit_breaks(:marta, id: "closed", line: :reopened("Why"), it => reopen(edit it))
+    == ""
   expect complaint_edit_breaks(:marta, id: "closed", it => it.status = :ready).contains(rule)
   expect complaint_edit_breaks(:marta, it => it.decision_count = 1).contains(rule)
 }
@@ -569,9 +576,10 @@ fn step_breaks(step: Step, line: Happening) -> Text {
       add_decision(edit db, "case", 1)
       edit_complaint(edit db, :marta, "case", line, it => {
         (it.status, it.decision_count) = (:upheld, 1)
+        it.settlement.standing = standing(:no_money)
       })
     })
-    :reopen => complaint_edit_breaks(:marta, id: "closed", line: line, it => it.status = :checking)
+    :reopen => complaint_edit_breaks(:marta, id: "closed", line: line, it => reopen(edit it))
     :write => complaint_edit_breaks(:celina, line: line, _ => {})
   }
 }
@@ -662,4 +670,84 @@ test "nobody matches another's complaint to their own lot" {
       edit_complaint(edit db, :borys, "hers", :matched(heading_of("14")), it => it.lot_id = "lot")
     },
   ) == if tie is :neither { "" } else { own_lot }
+}
+
+// Basia's "case" and "closed" are both priced at 1 000. The second has a reduction of 300.
+fn money_state() -> State {
+  var sample = sample_state()
+  for id in ["case", "closed"] { _ = sample.complaints.update(id, it => it.price = 1_000) }
+  uphold(edit sample, "closed", number: 2, remedy: :reduction(300))
+  sample
+}
+
+fn breaks_from(before: State, person: Person, make_edit: fn(edit State)) -> Text {
+  var after = copy before, tx = saved_state.fake_tx(person.name, now, person.role.rank())
+  make_edit(edit after)
+  saved_state.run_rules(before, after, edit tx)
+  tx.broken_rule?.text() else ""
+}
+
+fn award_breaks(before: State, remedy: Remedy) -> Text {
+  breaks_from(before, :marta, db => uphold(edit db, "case", remedy: remedy))
+}
+
+const too_much = "a decision keeps its price, and awards no more than is available"
+
+test "a decision keeps its price, and awards no more than is available" {
+  expect award_breaks(money_state(), each(:refund(700), :reduction(699.99), :no_money)) == ""
+  for remedy in [Remedy.refund(700.01), :refund(699.99), :reduction(700)] {
+    expect award_breaks(money_state(), remedy) == too_much
+  }
+
+  expect award_breaks(sample_state(), :reduction(1)) == too_much
+  var borys_holds = money_state()
+  _ = borys_holds.complaints.update("closed", it => it.buyer_id = "borys")
+  expect award_breaks(borys_holds, :reduction(1)) == too_much
+
+  expect breaks_from(money_state(), :marta, db => {
+    uphold(edit db, "case")
+    _ = db.decisions.update(("case", 1), it => it.price = 999)
+  }) == too_much
+
+  expect breaks_from(money_state(), :marta, db => {
+    uphold(edit db, "case")
+    _ = db.decisions.update(("case", 1), it => it.remedy = none)
+  }) == too_much
+}
+
+test "one change can't give two complaints the same money" {
+  var before = money_state()
+  _ = before.complaints.update("checked", it => { (it.status, it.price) = (:ready, 1_000) })
+  expect breaks_from(before, :marta, db => {
+    for id in ["case", "checked"] { uphold(edit db, id, remedy: :refund(700)) }
+  }) == too_much
+}
+
+test "a lot that an earlier release put on file twice has only one price to give" {
+  var before = money_state()
+  number = each("014", "15")
+  add_lot(edit before, :celina, number: number)
+  _ = before.complaints.update("closed", it => it.lot_id = "lot {number}")
+  expect award_breaks(before, :refund(1_000)) == if number == "15" { "" } else { too_much }
+}
+
+test "an award stands from its decision until the complaint is reopened" {
+  rule = "an award stands"
+  next_day = warsaw.day_of(now + 24h)
+  for other in [standing(:reduction(2)), Standing { remedy: :reduction(1), since: next_day }] {
+    expect breaks_from(money_state(), :marta, db => {
+      uphold(edit db, "case", remedy: :reduction(1))
+      _ = db.complaints.update("case", it => it.settlement.standing = other)
+    }).contains(rule)
+  }
+
+  expect complaint_edit_breaks(
+    :marta,
+    id: "closed",
+    line: :reopened("Why"),
+    it => it.status = :checking,
+  ).contains(rule)
+  expect complaint_edit_breaks(:marta, line: :wrote("Hi"), it => {
+    it.settlement.standing = standing(:refund(5))
+  }).contains(rule)
 }

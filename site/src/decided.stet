@@ -8,6 +8,7 @@ import ../../src/decisions { ShownDecision }
 import ./evidence_view { EvidenceView }
 import ./form_dialog { ReasonDialog }
 import ./signed { Signed }
+import ./sum { Sum }
 
 pub view Decided(file: CaseFile, latest: ShownDecision) {
   live decision = calls.deciding_on(file.docket)
@@ -56,12 +57,35 @@ pub view Verdict(shown: ShownDecision, children: view()) {
   <section class="card verdict {shown.outcome.name}">
     <h2>"The complaint is {shown.outcome.name}"</h2>
     <p class="wording">{shown.reasons}</p>
+    <Terms shown={shown}/>
     <Signed
       verb={if shown.evidence is none { "Decided" } else { "Decided on the wording below" }}
       by={shown.by}
     />
     children()
   </section>
+}
+
+view Terms(shown: ShownDecision) {
+  if shown.price is none and shown.remedy is none { return }
+
+  <dl class="facts terms">
+    if shown.price is some(price) { <div><dt>"Price"</dt><dd><Sum of={price}/></dd></div> }
+    if shown.remedy is some(remedy) {
+      <div>
+        <dt>"Remedy"</dt>
+        <dd>
+          match remedy {
+            :refund(award) => {
+              "A refund of " <Sum of={award}/> ", and the lot comes back"
+            }
+            :reduction(award) => { "A reduction of " <Sum of={award}/> }
+            :no_money => "No money"
+          }
+        </dd>
+      </div>
+    }
+  </dl>
 }
 
 fn paragraphs(wording: Wording) -> List<Paragraph> {

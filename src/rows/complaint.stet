@@ -6,6 +6,7 @@ import ../../share/notice { Source }
 import ../../share/statement { Statement, Status }
 import ../../share/told { Bid }
 import ../../share/warsaw
+import ./settlement { Settlement }
 
 pub data RecordedBid { bid: Bid, source: Source }
 
@@ -21,16 +22,23 @@ pub data Complaint {
   lot_id: Text? = none,
   bid: RecordedBid? = none,
   price: Amount? = none,  // the invoice's total
+
+  settlement: Settlement = Settlement {},
 }
 
 // `stake` is a buyer's id and a lot's. An open complaint that has no lot yet has `any_lot`.
-pub data ComplaintIndexes { buyer: store.Index<Text>, stake: store.Index<(Text, Text)> }
+pub data ComplaintIndexes {
+  buyer: store.Index<Text>,
+  stake: store.Index<(Text, Text)>,
+  lot: store.Index<Text>,
+}
 
 pub const any_lot = ""
 
 pub ComplaintIndexes is store.Indexes<Text, Complaint> {
   fn add_keys(edit self, _id: Text, complaint: Complaint) {
     @buyer.add(complaint.buyer_id)
+    if complaint.lot_id is some(lot_id) { @lot.add(lot_id) }
     if complaint.lot_id is not none or complaint.status.is_open() {
       @stake.add((complaint.buyer_id, complaint.lot_id else any_lot))
     }

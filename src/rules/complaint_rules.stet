@@ -2,6 +2,7 @@
 import server/saved_state { Tx }
 import ../roles { Role }
 import ../rows/complaint { Complaint, due_from }
+import ../rows/settlement { Settlement }
 import ../state { State }
 
 pub fn in_buyers_words(before: State, after: State, tx: Tx) -> Bool {
@@ -21,6 +22,7 @@ fn is_untouched(saved: Complaint) -> Bool {
     and saved.lot_id is none
     and saved.bid is none
     and saved.price is none
+    and saved.settlement == Settlement {}
 }
 
 pub fn buyer_only_withdraws(before: State, after: State, tx: Tx) -> Bool {

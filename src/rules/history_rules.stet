@@ -52,6 +52,7 @@ pub fn describes(line: Happening, was: Complaint, saved: Complaint, after: State
     statement: _,
     filed_at: _,
     due: _,
+    settlement: _,
   } = saved
 
   (keeps_lot, keeps_bid) = (lot_id == was.lot_id, bid == was.bid)

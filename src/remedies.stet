@@ -1,0 +1,81 @@
+// What a manager may award, and what they choose.
+import calls { Seen }
+import ../share/money { Amount, TypedAmount, Zloty }
+import ../share/statement { Outcome, Status }
+import ./account
+import ./rows/complaint { Complaint }
+import ./rows/settlement { Remedy }
+import ./state { State }
+
+// Another complaint that holds money for the same lot.
+pub data Holder {
+  key id: Text,
+  buyer: Text,
+  is_same_buyer: Bool,
+  status: Status,
+  price: Amount?,
+  held: Zloty,
+}
+
+// This tells of other buyers' complaints, so it's only for the manager who decides.
+pub data Offer { available: Amount?, holders: List<Holder> }
+
+pub fn offer_for(db: State, id: Str, saved: Complaint) -> Offer {
+  Offer {
+    available: db.available_for(id, saved),
+    holders: db.holders_beside(id, saved).map(((other_id, other)) => Holder {
+      id: other_id,
+      buyer: account.name_of(db, other.buyer_id),
+      is_same_buyer: other.buyer_id == saved.buyer_id,
+      status: other.status,
+      price: other.price,
+      held: other.settlement.held(),
+    }),
+  }
+}
+
+pub type Choice = refund | reduction(TypedAmount) | no_money
+
+// `offered` is what the manager's screen showed as available, which only a refund depends on.
+pub fn remedy_for(
+  db: State,
+  id: Str,
+  saved: Complaint,
+  outcome: Outcome,
+  choice: Choice?,
+  offered: Seen<Amount?>,
+) -> Remedy? {
+  if outcome is :rejected {
+    if choice is not none { fail calls.invalid("A rejection has no remedy.") }
+    return none
+  }
+
+  chosen = choice else fail calls.invalid("Choose a remedy.")
+  match chosen {
+    :refund => {
+      most = available(db, id, saved)
+      offered.check_unchanged(most)
+      :refund(most)
+    }
+    :reduction(typed) => {
+      (award, most) = (money.amount_of(typed), available(db, id, saved))
+      if award >= most {
+        fail calls.invalid(
+          "A reduction has to be less than the {money.text(most)} that's available."
+        )
+      }
+
+      :reduction(award)
+    }
+    :no_money => :no_money
+  }
+}
+
+fn available(db: State, id: Str, saved: Complaint) -> Amount {
+  if saved.price is none {
+    fail calls.invalid("No money can be awarded without a price. Send it back to the clerks.")
+  }
+
+  db.available_for(id, saved)
+    else fail calls.invalid("No money is available, since other complaints hold this lot's.")
+}

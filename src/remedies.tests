@@ -1,0 +1,163 @@
+import test_tabs { BrowserTab, css }
+import server/scenarios { TestClient, becomes_true }
+import ./account { joined }
+import ./case_file
+import ./casework { Case, december_case, enter_price, priced_case, seen_by }
+import ./decisions { decide_as, decision_on, manager_named, reopen_as, uphold }
+import ./main { play }
+
+with scenarios, test_tabs
+
+const reasons_field = "Reasons, which the buyer will read"
+
+fn begin_upholding(manager: TestClient, id: Str) -> BrowserTab {
+  tab = manager.open_tab("/complaints/{id}")
+  tab.click("Uphold")
+  tab.type(reasons_field, "It isn't by him.")
+  tab
+}
+
+fn remedies_in(tab: BrowserTab) -> List<Text> { tab.texts(css(".remedies label")) }
+
+fn refund_of(sum: Str) -> Text { "Refund {sum} zł, and take the lot back" }
+
+pub fn terms_of(reader: TestClient, id: Str, number: Int = 1) -> List<Text> {
+  reader.open_tab("/complaints/{id}/decisions/{number}").texts(css(".terms dd"))
+}
+
+fn expect_no_money(manager: TestClient, id: Str, reason: Str) {
+  for choice in [Choice.refund, :reduction("0,01")] {
+    expect uphold(manager, id, choice) fails e and e.kind is :invalid and e.message.contains(reason)
+  }
+
+  expect remedies_in(begin_upholding(manager, id)) == ["No money"]
+}
+
+test "a complaint with no price can be rejected, or upheld with no money" {
+  play(() => {
+    (Case { buyer, id, .. }, manager) = (december_case(), manager_named("marta"))
+    expect_no_money(manager, id, "without a price")
+    outcome = each(Outcome.all)
+    decide_as(manager, id, outcome)
+    expect terms_of(buyer, id) == if outcome is :upheld { ["No money"] } else { [] }
+  })
+}
+
+test "upholding takes a remedy, and rejecting takes none" {
+  play(() => {
+    (Case { buyer, id, .. }, manager) = (priced_case(), manager_named("marta"))
+    expect manager.send(decision_on(manager, id, :upheld, none)) fails e
+      and e.message == "Choose a remedy."
+    expect manager.send(decision_on(manager, id, :rejected, :refund)) fails e
+      and e.message == "A rejection has no remedy."
+
+    tab = begin_upholding(manager, id)
+    tab.click(refund_of("12 400,00"))
+    tab.click("Reject")
+    tab.click("Record the decision")
+    expect terms_of(buyer, id) == ["12 400,00 zł"]
+  })
+}
+
+test "a reduction is less than the price, and its letter keeps both" {
+  play(() => {
+    (Case { buyer, clerk, id, .. }, manager) = (priced_case(), manager_named("marta"))
+    tab = begin_upholding(manager, id)
+    tab.click("Reduce the price")
+    tab.type("Reduce it by, in zł", "12 400,00")
+    tab.click("Record the decision")
+    expect tab.is_visible("A reduction has to be less than the 12 400,00 zł that's available.")
+    tab.type("Reduce it by, in zł", "3 000,00")
+    tab.click("Record the decision")
+    kept: List<Text> = ["12 400,00 zł", "A reduction of 3 000,00 zł"]
+    expect tab.texts(css(".terms dd")) == kept and terms_of(buyer, id) == kept
+
+    reopen_as(manager, id)
+    enter_price(clerk, id, "9 000")
+    clerk.send(Server.casework.submit(seen_by(clerk, id)))
+    uphold(manager, id, :refund)
+    expect terms_of(buyer, id) == kept
+    expect terms_of(buyer, id, number: 2)
+      == ["9 000,00 zł", "A refund of 9 000,00 zł, and the lot comes back"]
+  })
+}
+
+test "a half-written decision comes back after a reload" {
+  play(() => {
+    (Case { buyer, id, .. }, manager) = (priced_case(), manager_named("marta"))
+    tab = begin_upholding(manager, id)
+    tab.click("Reduce the price")
+    tab.type("Reduce it by, in zł", "3 000")
+    tab.reload()
+    expect tab.is_checked("Uphold") and tab.is_checked("Reduce the price")
+    tab.click("Record the decision")
+    expect terms_of(buyer, id) == ["12 400,00 zł", "A reduction of 3 000,00 zł"]
+  })
+}
+
+test "one buyer's complaints about a lot share its price, and another buyer's get none of it" {
+  set_time_limit(2m)
+  play(() => {
+    (case, manager, borys) = (priced_case(), manager_named("marta"), joined("borys"))
+    uphold(manager, case.id, :reduction("3 000,00"))
+    his = case.another(borys, price: "50 000,00")
+    expect_no_money(manager, his, "No money is available")
+
+    second = case.another(case.buyer)
+    expect uphold(manager, second, :reduction("9 400,00")) fails e
+      and e.message.contains("less than")
+    tab = begin_upholding(manager, second)
+    expect tab.texts(css(".holders small")) == ["Holds 3 000,00 zł of 12 400,00 zł"]
+    expect tab.attribute(css(".holders a"), "href") == "/complaints/{case.id}"
+    tab.click(refund_of("9 400,00"))
+    tab.click("Record the decision")
+    expect terms_of(case.buyer, second)[1] == "A refund of 9 400,00 zł, and the lot comes back"
+
+    expect_no_money(manager, case.another(case.buyer), "No money is available")
+    expect_no_money(manager, his, "No money is available")
+    expect manager.open_tab("/complaints/{his}").texts(css(".holders a")) == ["basia", "basia"]
+    for reader in [copy borys, copy case.clerk] {
+      expect reader.send(Server.case_file.one(his)).offer is none
+    }
+
+    shown = borys.open_tab("/complaints/{his}").screen()
+    expect not ["basia", "3 000", "9 400", "12 400"].any(it => shown.contains(it))
+  })
+}
+
+test "a refund is stopped once if what's available has changed since the screen showed it" {
+  play(() => {
+    (case, manager) = (priced_case(), manager_named("marta"))
+    uphold(manager, case.id, :reduction("3 000,00"))
+    second = case.another(case.buyer)
+    (tab, late) = (begin_upholding(manager, second), decision_on(manager, second, :upheld, :refund))
+    tab.click(refund_of("9 400,00"))
+    reopen_as(manager_named("marek"), case.id)
+    expect manager.send(late) fails e and e.code == "changed_elsewhere"
+
+    // The news may or may not have reached the page.
+    if each(true, false) {
+      expect becomes_true(15s, () => tab.count(css(".holders")) == 0)
+    }
+
+    tab.click("Record the decision")
+    expect case.buyer.send(Server.decisions.of(second)).is_empty()
+    expect tab.has_text(css(".review"), "changed") and remedies_in(tab)[0] == refund_of("12 400,00")
+    tab.click("Record the decision")
+    expect terms_of(case.buyer, second)[1] == "A refund of 12 400,00 zł, and the lot comes back"
+  })
+}
+
+test "another complaint's award doesn't stop a reduction that still fits" {
+  play(() => {
+    (case, manager) = (priced_case(), manager_named("marta"))
+    second = case.another(case.buyer)
+    tab = begin_upholding(manager, second)
+    tab.click("Reduce the price")
+    tab.type("Reduce it by, in zł", "9 399,99")
+    uphold(manager_named("marek"), case.id, :reduction("3 000,00"))
+    expect becomes_true(15s, () => tab.count(css(".holders")) == 1)
+    tab.click("Record the decision")
+    expect terms_of(case.buyer, second)[1] == "A reduction of 9 399,99 zł"
+  })
+}
