@@ -77,23 +77,25 @@ pub fn part_of(db: State, user: User, saved: Complaint) -> Part {
 }
 
 // To prepare a complaint is to match its lot, enter its bid or its price, or send it to a manager.
-pub type Action = write | withdraw | prepare | send_back | decide | reopen | note
+pub type Action = write | withdraw | prepare | send_back | decide | reopen | note | settle
 
 // The first row that matches wins.
 table part_refusal(part: Part, action: Action) -> Str? {
-  :onlooker | _                      => "You have a complaint of your own about this lot, so ask a colleague."
-  _         | :write                 => none
-  :buyer    | :withdraw              => none
-  :buyer    | _                      => "You can't do that to your own complaint."
-  _         | :withdraw              => "Only its buyer can withdraw a complaint."
-  _         | :prepare or :send_back => none
-  :manager  | _                      => none
-  :clerk    | _                      => "Only a manager can do that."
+  :onlooker | _                                 => "You have a complaint of your own about this lot, so ask a colleague."
+  _         | :write                            => none
+  :buyer    | :withdraw                         => none
+  :buyer    | _                                 => "You can't do that to your own complaint."
+  _         | :withdraw                         => "Only its buyer can withdraw a complaint."
+  _         | :prepare or :send_back or :settle => none
+  :manager  | _                                 => none
+  :clerk    | _                                 => "Only a manager can do that."
 }
 
 table status_refusal(status: Status, action: Action) -> Str? {
   _                    | :write or :note       => none
   :withdrawn           | _                     => "This complaint has been withdrawn."
+  :upheld              | :settle               => none
+  _                    | :settle               => "This complaint has no standing award."
   :upheld or :rejected | :reopen               => none
   :upheld or :rejected | _                     => "This complaint has already been decided."
   :ready               | :prepare              => "This complaint is with a manager. To change it, send it back first."
@@ -112,6 +114,7 @@ spec fn may_do(action: Action, part: Part, status: Status) -> Bool {
     :decide => part is :manager and status is :ready
     :reopen => part is :manager and status is :upheld | :rejected
     :note => part is :manager
+    :settle => part is :clerk | :manager and status is :upheld
   }
 }
 
@@ -237,7 +240,7 @@ pub fn open_event(user: User, stored: Private<Event>) -> Event? {
   // This lists what a buyer may read, so a new kind of line has to be hidden or added here.
   claim if result is some(shown) and stored.owner == user.id {
     shown.happening is :filed | :withdrawn | :submitted | :untraced(_) | :decided(_, _)
-      or shown.happening is :reopened(_) | :wrote(_) | :attached(_, _)
+      or shown.happening is :reopened(_) | :wrote(_) | :attached(_, _) | :settled(_)
   }
 
   if stored.owner != user.id and not is_staff(user) { return none }

@@ -18,6 +18,7 @@ import ./notes
 import ./notices { NewNotice }
 import ./people { id_of, invited }
 import ./samples { about_maker, not_kossak, painting, reading }
+import ./settling { march, paying }
 
 // This fails if a user can see or change what's another's, or use what's only for staff. It finds
 // each export by itself.
@@ -55,7 +56,8 @@ test "a buyer can't tell that a manager has written a note" with scenarios {
   })
 }
 
-// A clerk is sent far more than a buyer, so this scene is smaller.
+// A clerk is sent far more than a buyer, so this scene is smaller. With a decision it would be too
+// large to run, so the clerk's attempts to settle are only refused.
 test "a clerk can't tell that a manager has written a note" with scenarios {
   set_time_limit(5m)
   two_worlds.run(play, worlds => {
@@ -110,6 +112,8 @@ fn try_hard_calls(outsiders: [TestClient], id: Str, lot_id: Str) {
     _ = outsider.post_call(Server.casework.send_back(seen, "Why not"))
     _ = outsider.post_call(Server.decisions.decide(seen, :upheld, "Why not"))
     _ = outsider.post_call(Server.decisions.reopen(seen, "Why not"))
+    _ = outsider.post_call(Server.settling.record_return(id, march(1)))
+    _ = outsider.post_call(paying(id, "1"))
     _ = outsider.post_call(Server.notices.add(lot_id, typed))
     _ = outsider.post_call(Server.casework.record_bid(id, lot_id, Edit.of(none, bid)))
     _ = outsider.post_call(Server.casework.record_price(id, lot_id, Edit.of(none, price)))
@@ -207,6 +211,7 @@ fn set_up_users(name: Str) -> Customer {
     staff_only: [
       "/_calls/people/*", "/_calls/lots/*", "/_calls/notices/*", "/_calls/casework/*",
       "/_calls/decisions/decide", "/_calls/decisions/reopen", "/_calls/notes/*",
+      "/_calls/settling/*",
     ],
     refused: [
       (signed_out, "/_calls/account/me"),

@@ -8,6 +8,7 @@ import ./account
 import ./casework { TypedBid }
 import ./docket { Docket }
 import ./remedies { Offer }
+import ./settling { Balance, ShownEntry }
 import ./state { State }
 
 pub data CaseFile {
@@ -23,6 +24,8 @@ pub data CaseFile {
   part: Part,
   allowed: List<Action>,
   offer: Offer?,
+  balance: Balance,
+  entries: List<ShownEntry>,
 }
 
 export query one(user: User, now: Now, db: State, id: Text) -> CaseFile {
@@ -53,5 +56,7 @@ export query one(user: User, now: Now, db: State, id: Text) -> CaseFile {
     part,
     offer: if allowed.has(:decide) { remedies.offer_for(db, id, saved) } else { none },
     allowed,
+    balance: settling.balance_of(saved, now),
+    entries: settling.entries_of(db, saved),
   }
 }

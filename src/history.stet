@@ -46,7 +46,7 @@ pub fn add(
 ) {
   added = Event { stamp: Stamp { by: tx.user_id, at: tx.now }, happening, file }
   db.events.insert((id, tx.new_id()), Private(about.buyer_id, added))
-  if happening.is_correspondence() and tx.user_id != about.buyer_id {
+  if happening.is_news() and tx.user_id != about.buyer_id {
     news_mail.queue(edit tx, about.buyer_id, id)
   }
 }

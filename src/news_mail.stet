@@ -1,5 +1,5 @@
-// Tells a buyer by email that the desk has written or decided. The mail only has a link, so the
-// news itself stays behind their sign-in.
+// Tells a buyer by email that the desk has written, decided or settled. The mail only has a link,
+// so the news itself stays behind their sign-in.
 import error
 import smtp
 import server/backend { Tx }

@@ -17,6 +17,7 @@ import ./notes
 import ./notices
 import ./people
 import ./reset
+import ./settling
 import ./state { database }
 
 pub fn config() -> http.Config {
@@ -41,6 +42,7 @@ pub fn add(edit router: backend.Router) {
   notices.add_routes(edit router)
   people.add_routes(edit router)
   reset.add_routes(edit router)
+  settling.add_routes(edit router)
   router.stream("GET /files/:id/:event_id", files.send)
   backend.add_sign_out(edit router, database)
   router.background(() => account_mail.send_codes(database))

@@ -317,12 +317,31 @@ pub State is saved_state.Stored {
     )
     proved require only_managers_add_notes
 
+    entries_are_kept = tx.keeps_rule(
+      "no payment or return is rewritten or lost",
+      money_rules.entries_are_kept(before, after),
+    )
+    proved require entries_are_kept
+
+    entries_are_called_for = tx.keeps_rule(
+      "a payment is owed, a return is awaited, and each is dated from the complaint's day to today",
+      money_rules.entries_are_called_for(before, after, tx),
+    )
+    proved require entries_are_called_for
+
+    entries_stay_with_their_lot = tx.keeps_rule(
+      "a complaint keeps its lot while a payment or a return stands",
+      money_rules.entries_stay_with_their_lot(before, after),
+    )
+    proved require entries_stay_with_their_lot
+
     stamps_are_true = tx.keeps_rule(
       "whatever is added bears the name and the time of the change that added it",
       stamp_rules.entries_are_stamped(before, after, tx)
         and stamp_rules.notices_are_stamped(before, after, tx)
         and stamp_rules.strikes_are_stamped(before, after, tx)
         and stamp_rules.decisions_are_stamped(before, after, tx)
+        and stamp_rules.settling_is_stamped(before, after, tx)
         and stamp_rules.history_is_stamped(before, after, tx)
         and stamp_rules.notes_are_stamped(before, after, tx),
     )

@@ -1,6 +1,7 @@
 // These tests break each rule in `State.rules` on purpose. The mutations never do, so nothing else
 // would notice if a rule were weakened or removed.
 import system
+import time
 import ../share/catalog { LotNumber }
 import ../share/notice { Corrections, Notice }
 import ../share/statement { Status }
@@ -10,7 +11,7 @@ import ./rows/complaint { RecordedBid, due_from }
 import ./rows/event { Happening }
 import ./rows/lot { EarlierEntry, SavedNotice, Strike }
 import ./rows/note { NoteText }
-import ./rows/settlement { Remedy, Standing }
+import ./rows/settlement { Entry, Payment, Remedy, SavedEntry, Standing }
 import ./rows/stamp { Stamp }
 import ./samples { not_kossak, painting, sale_day }
 
@@ -750,4 +751,84 @@ test "an award stands from its decision until the complaint is reopened" {
   expect complaint_edit_breaks(:marta, line: :wrote("Hi"), it => {
     it.settlement.standing = standing(:refund(5))
   }).contains(rule)
+}
+
+const today = warsaw.day_of(now)
+
+fn paid(amount: Amount, day: time.Date = today) -> Entry { :paid(Payment { amount, day }) }
+
+fn enter(edit db: State, person: Person, entry: Entry, id: Str = "closed") {
+  edit_complaint(edit db, person, id, :settled(entry), it => {
+    it.settlement.entries.push(SavedEntry { entry, entered: stamp_of(person) })
+  })
+}
+
+// "closed" has this remedy and these entries.
+fn settling_state(remedy: Remedy, entries: [Entry]) -> State {
+  var sample = money_state()
+  _ = sample.complaints.update("closed", it => it.settlement.standing = standing(remedy))
+  for entry in entries { enter(edit sample, :celina, entry) }
+  sample
+}
+
+fn entry_breaks(remedy: Remedy, earlier: [Entry], entry: Entry) -> Text {
+  breaks_from(settling_state(remedy, earlier), :celina, db => enter(edit db, :celina, entry))
+}
+
+test "a payment is owed, a return is awaited, and each is dated from the complaint's day to today" {
+  (rule, back) = ("a payment is owed", Entry.returned(today))
+  expect entry_breaks(:reduction(300), [paid(100)], paid(200)) == ""
+  expect entry_breaks(:refund(300), [], back) == ""
+    and entry_breaks(:refund(300), [back], paid(300)) == ""
+
+  expect entry_breaks(:reduction(300), [paid(100)], paid(200.01)).contains(rule)
+  expect entry_breaks(each(:no_money, :refund(300)), [], paid(0.01)).contains(rule)
+  expect entry_breaks(:reduction(300), [], back).contains(rule)
+  expect entry_breaks(:refund(300), [back], back).contains(rule)
+  other_day = warsaw.day_of(now + each(-24h, 24h))
+  expect entry_breaks(:reduction(300), [], paid(1, day: other_day)).contains(rule)
+  expect entry_breaks(:refund(300), [], :returned(other_day)).contains(rule)
+  expect breaks_from(money_state(), :celina, db => {
+    for _ in 0..2 { enter(edit db, :celina, paid(200)) }
+  }).contains(rule)
+}
+
+// "closed" has a refund of 300, its return, and a payment of 100.
+fn entries_edit_breaks(
+  person: Person,
+  line: Happening,
+  make_edit: fn(edit List<SavedEntry>),
+) -> Text {
+  breaks_from(settling_state(:refund(300), [:returned(today), paid(100)]), person, db => {
+    edit_complaint(edit db, person, "closed", line, it => make_edit(edit it.settlement.entries))
+  })
+}
+
+test "no payment or return is rewritten or lost" {
+  (rule, line) = ("no payment or return is rewritten or lost", Happening.wrote("Hi"))
+  expect entries_edit_breaks(:marta, line, it => it.truncate(1)) == rule
+  expect entries_edit_breaks(:marta, line, it => it[1].entry = paid(99)) == rule
+  expect entries_edit_breaks(:marta, line, it => it[0].entered = stamp_of(:marta)) == rule
+}
+
+test "a payment is signed by whoever records it, is told truly, and is never their own" {
+  added = SavedEntry { entry: paid(5), entered: stamp_of(:celina) }
+  expect entries_edit_breaks(:celina, :settled(paid(5)), it => it.push(added)) == ""
+  expect entries_edit_breaks(:marta, :settled(paid(5)), it => it.push(added))
+    .contains("bears the name")
+  expect entries_edit_breaks(:celina, each(:settled(paid(6)), :wrote("Hi")), it => it.push(added))
+    == wrong_line
+  expect entries_edit_breaks(:celina, :settled(paid(100)), _ => {}) == wrong_line
+  expect broken_by(:basia, rank: Role.manager.rank(), db => enter(edit db, :basia, paid(5)))
+    .contains("only withdraw")
+}
+
+test "a complaint keeps its lot while a payment or a return stands" {
+  var before = sample_state()
+  enter(edit before, :celina, each(paid(1), :returned(today)), id: "checked")
+  expect breaks_from(before, :celina, db => {
+    edit_complaint(edit db, :celina, "checked", :matched(heading_of("16")), it => {
+      (it.lot_id, it.bid) = ("lot 16", none)
+    })
+  }).contains("keeps its lot")
 }

@@ -4,6 +4,7 @@ import ../../share/told { Bid }
 import ../../share/warsaw
 import ../../src/case_file { CaseFile }
 import ../../src/history { ShownEvent }
+import ../../src/rows/settlement { Entry }
 import ./attachment { Attachment }
 import ./message_form { MessageForm }
 
@@ -18,6 +19,9 @@ pub view History(file: CaseFile, events: List<ShownEvent>) {
           match shown.happening {
             :bid_entered(recorded) if not recorded.source.is_blank() => <blockquote class="written">
               "Source: {recorded.source}"
+            </blockquote>
+            :settled(:paid(payment)) if not payment.reference.is_blank() => <blockquote class="written">
+              "Reference: {payment.reference}"
             </blockquote>
             :wrote(text) => <blockquote class="written">{text}</blockquote>
             :untraced(reason)
@@ -53,6 +57,7 @@ fn summary(shown: ShownEvent) -> Text {
     :sent_back(_) => "sent it back to the clerks, with a reason for the staff"
     :decided(_, outcome) => "{outcome.name} the complaint"
     :reopened(_) => "reopened the complaint"
+    :settled(entry) => "recorded {entry_summary(entry)}"
     :wrote(_) => "wrote"
     :attached(_, _) => "attached a file"
   }
@@ -60,4 +65,11 @@ fn summary(shown: ShownEvent) -> Text {
 
 fn bid_summary(bid: Bid) -> Text {
   "entered the bid: {bid.channel.way}, {warsaw.exact_text(bid.at)}"
+}
+
+pub fn entry_summary(entry: Entry) -> Text {
+  match entry {
+    :returned(day) => "the lot's return on {warsaw.day_text(day)}"
+    :paid(payment) => "a payment of {money.text(payment.amount)} on {warsaw.day_text(payment.day)}"
+  }
 }

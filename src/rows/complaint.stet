@@ -54,3 +54,8 @@ pub fn due_from(opened_at: Moment) -> time.Date {
 pub fn Complaint.is_overdue(self, now: Moment) -> Bool {
   @status.is_open() and warsaw.day_of(now) > @due
 }
+
+// Whether nothing has changed since `was`, apart from its returns and payments.
+pub fn Complaint.differs_only_in_entries(self, was: Complaint) -> Bool {
+  self == Complaint { ..was, settlement: Settlement { ..was.settlement, entries: @settlement.entries } }
+}

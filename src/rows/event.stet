@@ -5,6 +5,7 @@ import ../../share/money { Amount }
 import ../../share/statement { Outcome }
 import ../../share/told { Bid }
 import ./complaint { RecordedBid }
+import ./settlement { Entry }
 import ./stamp { Reason, Stamp }
 
 pub type Message = Text
@@ -24,6 +25,7 @@ pub type Happening =
   | attached(name: Text, is_picture: Bool)
   | bid_entered(RecordedBid)
   | price_entered(Amount)
+  | settled(Entry)
 
 // The clerks' working may be wrong or unfinished, so the buyer isn't shown it.
 pub fn Happening.is_for_staff(self) -> Bool {
@@ -34,5 +36,8 @@ pub fn Happening.is_for_staff(self) -> Bool {
 pub fn Happening.is_correspondence(self) -> Bool {
   self is :wrote(_) | :attached(_, _) | :decided(_, _) | :reopened(_)
 }
+
+// Whether the buyer is mailed when the desk adds this. Settling is news, but answers no message.
+pub fn Happening.is_news(self) -> Bool { @is_correspondence() or self is :settled(_) }
 
 pub data Event { stamp: Stamp, happening: Happening, file: SavedFile? = none }

@@ -6,6 +6,7 @@ import ../../share/statement { Status }
 import ../roles { Role }
 import ../rows/complaint { Complaint }
 import ../rows/event { Happening }
+import ../rows/settlement { SavedEntry }
 import ../state { State }
 
 pub fn changes_are_recorded(before: State, after: State) -> Bool {
@@ -47,17 +48,18 @@ pub fn describes(line: Happening, was: Complaint, saved: Complaint, after: State
     lot_id,
     bid,
     price,
+    settlement,
     decision_count,
     buyer_id: _,
     statement: _,
     filed_at: _,
     due: _,
-    settlement: _,
   } = saved
 
   (keeps_lot, keeps_bid) = (lot_id == was.lot_id, bid == was.bid)
   if not fits_status(line, was.status, status) { return false }
   if not fits_price(line, was.price, price) { return false }
+  if not fits_entries(line, was.settlement.entries, settlement.entries) { return false }
   match line {
     :matched(heading) => not keeps_lot
       and bid is none
@@ -79,7 +81,7 @@ fn fits_status(line: Happening, from: Status, to: Status) -> Bool {
     :sent_back(_) => from is :ready and to is :checking
     :decided(_, outcome) => from is :ready and to == outcome.status()
     :reopened(_) => from.is_decided() and to is :checking
-    :matched(_) | :bid_entered(_) | :price_entered(_) | :wrote(_) | :attached(_, _) => to == from
+    :matched(_) | :bid_entered(_) | :price_entered(_) | :settled(_) | :wrote(_) | :attached(_, _) => to == from
   }
 }
 
@@ -87,6 +89,14 @@ fn fits_price(line: Happening, from: Amount?, to: Amount?) -> Bool {
   match line {
     :price_entered(entered) => to != from and to == entered
     :matched(_) | :untraced(_) => to is none
+    else => to == from
+  }
+}
+
+fn fits_entries(line: Happening, from: [SavedEntry], to: [SavedEntry]) -> Bool {
+  match line {
+    :settled(entry) =>
+      to.size == from.size + 1 and to[..from.size] == from and to[from.size].entry == entry
     else => to == from
   }
 }

@@ -44,3 +44,35 @@ pub fn awards_follow_decisions(before: State, after: State, tx: Tx) -> Bool {
     if is_reopened { standing is none } else { standing == was.settlement.standing }
   })
 }
+
+pub fn entries_are_kept(before: State, after: State) -> Bool {
+  after.complaints.all_changes(before.complaints, (_, old_complaint, new_complaint) => {
+    (some(was), some(saved)) = (old_complaint, new_complaint) else return true
+    (earlier, entries) = (was.settlement.entries, saved.settlement.entries)
+    earlier.size <= entries.size and every i in 0..earlier.size { entries[i] == earlier[i] }
+  })
+}
+
+// Each is judged by the complaint as it was, so a change can add only one.
+pub fn entries_are_called_for(before: State, after: State, tx: Tx) -> Bool {
+  after.complaints.all_changes(before.complaints, (_, old_complaint, new_complaint) => {
+    (some(was), some(saved)) = (old_complaint, new_complaint) else return true
+    count = was.settlement.entries.size
+    added = saved.settlement.entries.get(count) else return true
+    saved.settlement.entries.size == count + 1
+      and was.status is :upheld
+      and warsaw.day_of(was.filed_at) <= added.entry.day() <= warsaw.day_of(tx.now)
+      and match added.entry {
+        :returned(_) => was.settlement.awaits_lot()
+        :paid(payment) => not was.settlement.awaits_lot() and payment.amount <= was.settlement.owed()
+      }
+  })
+}
+
+// Otherwise what was paid for one lot would be taken from another's price.
+pub fn entries_stay_with_their_lot(before: State, after: State) -> Bool {
+  after.complaints.all_changes(before.complaints, (_, old_complaint, new_complaint) => {
+    (some(was), some(saved)) = (old_complaint, new_complaint) else return true
+    saved.lot_id == was.lot_id or not was.settlement.has_entries()
+  })
+}

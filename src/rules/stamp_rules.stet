@@ -46,6 +46,14 @@ pub fn decisions_are_stamped(before: State, after: State, tx: Tx) -> Bool {
   after.decisions.all_new_values(before.decisions, made => made.stamp, stamp => is_true(stamp, tx))
 }
 
+pub fn settling_is_stamped(before: State, after: State, tx: Tx) -> Bool {
+  after.complaints.all_changes(before.complaints, (_, old_complaint, new_complaint) => {
+    (some(was), some(saved)) = (old_complaint, new_complaint) else return true
+    (earlier, entries) = (was.settlement.entries, saved.settlement.entries)
+    every i in earlier.size..entries.size { is_true(entries[i].entered, tx) }
+  })
+}
+
 // A stamp holds only an id, so a new name would be shown on all that its owner had signed. Someone
 // who's only invited has signed nothing, and their name goes when the invitation is withdrawn.
 pub fn names_are_kept(before: State, after: State, tx: Tx) -> Bool {

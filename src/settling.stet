@@ -1,0 +1,101 @@
+// Recording a lot's return and the house's payments, and showing what's still owed.
+import calls
+import time
+import server/backend { Staff, Tx }
+import ../share/money { TypedAmount, Zloty }
+import ../share/warsaw
+import ./access
+import ./account { Signature, signature }
+import ./history
+import ./rows/complaint { Complaint }
+import ./rows/settlement { Entry, Payment, SavedEntry }
+import ./rows/stamp { Stamp }
+import ./state { State }
+
+pub data Balance {
+  awarded: Zloty,
+  paid: Zloty,
+  owed: Zloty,
+  overpaid: Zloty,
+  awaits_lot: Bool,
+  due: time.Date?,
+  is_overdue: Bool,
+}
+
+pub fn balance_of(saved: Complaint, now: Moment) -> Balance {
+  (awarded, paid, due) =
+    (saved.settlement.awarded(), saved.settlement.paid(), saved.settlement.due())
+  Balance {
+    awarded,
+    paid,
+    owed: saved.settlement.owed(),
+    // While it's open, its payments count toward the next decision.
+    overpaid: if saved.status.is_open() { 0 } else { max(paid - awarded, 0) },
+    awaits_lot: saved.settlement.awaits_lot(),
+    due,
+    is_overdue: due is some(last_day) and warsaw.day_of(now) > last_day,
+  }
+}
+
+pub data ShownEntry { key number: Int, entry: Entry, entered: Signature }
+
+// Gives the oldest first, numbered from 1.
+pub fn entries_of(db: State, saved: Complaint) -> List<ShownEntry> {
+  var shown = List<ShownEntry>()
+  for i, it in saved.settlement.entries {
+    shown.push(ShownEntry { number: i + 1, entry: it.entry, entered: signature(db, it.entered) })
+  }
+
+  shown
+}
+
+export mutation record_return(
+  _staff: Staff,
+  edit db: State,
+  edit tx: Tx,
+  id: Text,
+  day: time.Date,
+) {
+  saved = access.complaint_to(:settle, db, tx, id)
+  if not saved.settlement.awaits_lot() {
+    fail calls.invalid("A return is recorded only once, and only for a refund.")
+  }
+
+  record(edit db, edit tx, id, saved, :returned(day))
+}
+
+export mutation record_payment(
+  _staff: Staff,
+  edit db: State,
+  edit tx: Tx,
+  id: Text,
+  amount: TypedAmount,
+  day: time.Date,
+  reference: Text = "",
+) {
+  saved = access.complaint_to(:settle, db, tx, id)
+  if saved.settlement.awaits_lot() {
+    fail calls.invalid("A refund takes no payment until the lot's return is recorded.")
+  }
+
+  (payment, owed) =
+    (Payment { amount: money.amount_of(amount), day, reference }, saved.settlement.owed())
+  if payment.amount > owed {
+    fail calls.invalid("That's more than the {money.text(owed)} that's owed.", field: "amount")
+  }
+
+  record(edit db, edit tx, id, saved, :paid(payment))
+}
+
+fn record(edit db: State, edit tx: Tx, id: Str, take saved: Complaint, entry: Entry) {
+  first_day = warsaw.day_of(saved.filed_at)
+  if not (first_day <= entry.day() <= warsaw.day_of(tx.now)) {
+    fail calls.invalid(
+      "Enter a day from {warsaw.day_text(first_day)}, when the complaint was made, to today.",
+      field: "day",
+    )
+  }
+
+  saved.settlement.entries.push(SavedEntry { entry, entered: Stamp { by: tx.user_id, at: tx.now } })
+  history.save(edit db, edit tx, id, saved, :settled(entry))
+}
