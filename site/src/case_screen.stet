@@ -13,6 +13,7 @@ import ./history_list { History }
 import ./layout { Shell }
 import ./private_notes { PrivateNotes }
 import ./review { Review }
+import ./settlement_card { SettlementCard }
 import ./statement_card { StatementCard }
 import ./status_badge { StatusBadge }
 import ./sum { Sum }
@@ -32,6 +33,7 @@ view CaseScreen(id: Text) at "/complaints/{id}" in Shell {
           "You have a complaint of your own about this lot, so you can only read this one."
         </p>
       }
+      <SettlementCard file={@file}/>
       if @file.docket.status.is_open() { <OpenCase file={@file}/> }
       if @file.docket.status.is_decided() and @decided.last() is some(latest) {
         <Decided file={@file} latest={latest}/>

@@ -26,7 +26,11 @@ pub view Checklist(file: CaseFile) {
           <button class="primary" on.click={@open = :lot}>"Choose the lot"</button>
         } else {
           <p>"{file.lot.label()}, of {file.lot.sale}"</p>
-          <button on.click={@open = :lot}>"Change the lot"</button>
+          if file.entries.is_empty() {
+            <button on.click={@open = :lot}>"Change the lot"</button>
+          } else {
+            <p>"It can't be changed while a payment or a return stands."</p>
+          }
         }
       </Step>
       <Step title="Enter the bid" is_done={@evidence is not none}>

@@ -45,7 +45,7 @@ pub view Decided(file: CaseFile, latest: ShownDecision) {
   if @is_reopening {
     <ReasonDialog
       title="Reopen this complaint?"
-      detail="It goes back to the clerks, and this decision stays on file. The buyer will read your reason."
+      detail="It goes back to the clerks, and this decision stays on file, but nothing more is owed under it. The buyer will read your reason."
       accept="Reopen it"
       on.accept={await Server.decisions.reopen(@decision.seen, value)}
       on.close={@is_reopening = false}

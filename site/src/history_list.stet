@@ -67,7 +67,7 @@ fn bid_summary(bid: Bid) -> Text {
   "entered the bid: {bid.channel.way}, {warsaw.exact_text(bid.at)}"
 }
 
-pub fn entry_summary(entry: Entry) -> Text {
+fn entry_summary(entry: Entry) -> Text {
   match entry {
     :returned(day) => "the lot's return on {warsaw.day_text(day)}"
     :paid(payment) => "a payment of {money.text(payment.amount)} on {warsaw.day_text(payment.day)}"

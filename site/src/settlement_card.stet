@@ -1,0 +1,71 @@
+// What the house owes on a complaint, and the returns and payments that have been recorded.
+import ../../share/warsaw
+import ../../src/case_file { CaseFile }
+import ../../src/settling { Balance, ShownEntry }
+import ./settling_forms { PaymentDialog, ReturnDialog }
+import ./signed { Signed }
+import ./sum { Sum }
+
+type Form = lot_return | payment
+
+pub view SettlementCard(file: CaseFile) {
+  live balance = file.balance
+  var open: Form? = none
+
+  if @balance.awarded > 0 or not file.entries.is_empty() {
+    <section class="card settlement">
+      <h2>"Settlement"</h2>
+      <dl class="facts terms">
+        <div><dt>"Awarded"</dt><dd><Sum of={@balance.awarded}/></dd></div>
+        <div><dt>"Paid"</dt><dd><Sum of={@balance.paid}/></dd></div>
+        if @balance.overpaid > 0 {
+          <div><dt>"Overpaid"</dt><dd class="danger"><Sum of={@balance.overpaid}/></dd></div>
+        } else {
+          <div><dt>"Owed"</dt><dd><Sum of={@balance.owed}/></dd></div>
+        }
+      </dl>
+      <p class="due" class.danger={@balance.is_overdue}>
+        if file.docket.status.is_open() {
+          "No award stands. What's recorded here counts toward the next decision."
+        } else {
+          {due_text(@balance)}
+        }
+      </p>
+      if not file.entries.is_empty() {
+        <ul class="list entries">
+          for shown in file.entries { <EntryRow shown={shown}/> }
+        </ul>
+      }
+      if file.allowed.has(:settle) and @balance.awaits_lot {
+        <button class="primary on-screen" on.click={@open = :lot_return}>"Record the lot's return"</button>
+      } else if file.allowed.has(:settle) and @balance.owed > 0 {
+        <button class="primary on-screen" on.click={@open = :payment}>"Record a payment"</button>
+      }
+    </section>
+  }
+  if @open is some(:lot_return) { <ReturnDialog file={file} on.close={@open = none}/> }
+  if @open is some(:payment) { <PaymentDialog file={file} on.close={@open = none}/> }
+}
+
+pub fn due_text(balance: Balance) -> Text {
+  if balance.awaits_lot { return "The refund awaits the lot's return." }
+  day = warsaw.day_text(balance.due else return "Nothing is owed.")
+  if balance.is_overdue { "Overdue: the money was due by {day}." } else { "The money is due by {day}." }
+}
+
+view EntryRow(shown: ShownEntry) {
+  <li>
+    <div class="stack tight">
+      <strong>
+        match shown.entry {
+          :returned(day) => "The lot came back on {warsaw.day_text(day)}"
+          :paid(payment) => { <Sum of={payment.amount}/> " paid on {warsaw.day_text(payment.day)}" }
+        }
+      </strong>
+      if shown.entry is :paid(payment) and not payment.reference.is_blank() {
+        <p class="written">"Reference: {payment.reference}"</p>
+      }
+      <Signed verb="Recorded" by={shown.entered}/>
+    </div>
+  </li>
+}

@@ -1,0 +1,104 @@
+// Settling through the page, and reading what's owed.
+import test_tabs { BrowserTab, css }
+import server/scenarios { kill, start, wait }
+import ./account { signed_in }
+import ./casework { Case }
+import ./complaints
+import ./decisions { reopen_as }
+import ./main { play }
+import ./settling { balance, paying, upheld_case, wait_until }
+
+with scenarios, test_tabs
+
+// What's awarded, paid and owed, and the sentence under those.
+fn summary_in(tab: BrowserTab) -> Text {
+  tab.texts(css(".settlement dd, .settlement .due")).join(" | ")
+}
+
+fn begin_paying(tab: BrowserTab, amount: Str) {
+  tab.click("Record a payment")
+  tab.type("Amount, in zł", amount)
+}
+
+test "a clerk records a payment, and the buyer reads what's still owed and by when" {
+  set_time_limit(2m)
+  play(() => {
+    Case { buyer, clerk, id, .. } = upheld_case(:reduction("3 000,00"))
+    tab = clerk.open_tab("/complaints/{id}")
+    expect tab.texts(css(".settlement button")) == ["Record a payment"]
+    begin_paying(tab, "3 000,01")
+    tab.type("Reference, if there is one", "Transfer 17")
+    tab.click("Save the payment")
+    expect tab.texts(css(".field-error")) == ["That's more than the 3 000,00 zł that's owed."]
+    tab.type("Amount, in zł", "1 000,10")
+    tab.click("Save the payment")
+
+    hers = buyer.open_tab("/complaints/{id}")
+    expect summary_in(hers)
+      == "3 000,00 zł | 1 000,10 zł | 1 999,90 zł | The money is due by 15 Mar 2027."
+    expect hers.texts(css(".entries .stack > *")) == [
+      "1 000,10 zł paid on 1 Mar 2027",
+      "Reference: Transfer 17",
+      "Recorded by celina, 1 Mar 2027, 10:00",
+    ]
+    expect hers.texts(css(".history p")).last()
+      == "celina recorded a payment of 1 000,10 zł on 1 Mar 2027"
+    expect hers.count(css(".settlement button")) == 0
+  })
+}
+
+test "a refund says that it awaits its lot, then when it's due, and then that it's overdue" {
+  set_time_limit(2m)
+  play(() => {
+    Case { buyer, clerk, id, .. } = upheld_case(:refund)
+    wait_until(20)
+    tab = clerk.open_tab("/complaints/{id}")
+    expect summary_in(tab)
+      == "12 400,00 zł | 0,00 zł | 12 400,00 zł | The refund awaits the lot's return."
+    expect tab.texts(css(".settlement button")) == ["Record the lot's return"]
+    tab.click("Record the lot's return")
+    expect tab.value("Day that it came back") == "2027-03-20"
+    tab.type("Day that it came back", "2027-03-05")
+    tab.click("Save the return")
+    expect tab.texts(css(".entries strong")) == ["The lot came back on 5 Mar 2027"]
+    expect buyer.open_tab("/complaints/{id}").texts(css(".due.danger"))
+      == ["Overdue: the money was due by 19 Mar 2027."]
+
+    begin_paying(tab, "12400")
+    tab.click("Save the payment")
+    expect summary_in(tab) == "12 400,00 zł | 12 400,00 zł | 0,00 zł | Nothing is owed."
+    expect not tab.is_visible("Record a payment")
+  })
+}
+
+test "a payment whose reply is lost is saved once" {
+  play(() => {
+    case = upheld_case(:reduction("3 000,00"))
+    case.clerk.send(paying(case.id, "2 000,00"))
+    tab = case.clerk.open_tab("/complaints/{case.id}")
+    begin_paying(tab, "500,00")
+    tab.set_network(:lost_reply(1))
+    tab.click("Save the payment")
+    wait(45s)
+    expect not tab.is_visible("Save the payment")
+    kill()
+    start([])
+    expect balance(case) == "500.00 of 3000.00 owed by 2027-03-15"
+  })
+}
+
+test "a reopened complaint shows its payments, and shows them as overpaid once it's closed" {
+  play(() => {
+    Case { buyer, clerk, id, .. } = upheld_case(:reduction("3 000,00"))
+    clerk.send(paying(id, "2 000,00"))
+    reopen_as(signed_in("admin"), id)
+    tab = clerk.open_tab("/complaints/{id}")
+    expect summary_in(tab).starts_with("0,00 zł | 2 000,00 zł | 0,00 zł | No award stands.")
+    expect not tab.is_visible("Record a payment") and not tab.is_visible("Change the lot")
+
+    buyer.send(Server.complaints.withdraw(id))
+    tab.reload()
+    expect tab.texts(css(".settlement dt")) == ["Awarded", "Paid", "Overpaid"]
+    expect summary_in(tab) == "0,00 zł | 2 000,00 zł | 2 000,00 zł | Nothing is owed."
+  })
+}
