@@ -77,7 +77,7 @@ pub fn part_of(db: State, user: User, saved: Complaint) -> Part {
 }
 
 // To prepare a complaint is to match its lot, enter its bid or its price, or send it to a manager.
-pub type Action = write | withdraw | prepare | send_back | decide | reopen | note | settle
+pub type Action = write | withdraw | prepare | send_back | decide | reopen | note | settle | strike
 
 // The first row that matches wins.
 table part_refusal(part: Part, action: Action) -> Str? {
@@ -92,16 +92,16 @@ table part_refusal(part: Part, action: Action) -> Str? {
 }
 
 table status_refusal(status: Status, action: Action) -> Str? {
-  _                    | :write or :note       => none
-  :withdrawn           | _                     => "This complaint has been withdrawn."
-  :upheld              | :settle               => none
-  _                    | :settle               => "This complaint has no standing award."
-  :upheld or :rejected | :reopen               => none
-  :upheld or :rejected | _                     => "This complaint has already been decided."
-  :ready               | :prepare              => "This complaint is with a manager. To change it, send it back first."
-  _                    | :reopen               => "This complaint is already open."
-  :checking            | :send_back or :decide => "This complaint is with the clerks."
-  _                    | _                     => none
+  _                    | :write or :note or :strike => none
+  :withdrawn           | _                          => "This complaint has been withdrawn."
+  :upheld              | :settle                    => none
+  _                    | :settle                    => "This complaint has no standing award."
+  :upheld or :rejected | :reopen                    => none
+  :upheld or :rejected | _                          => "This complaint has already been decided."
+  :ready               | :prepare                   => "This complaint is with a manager. To change it, send it back first."
+  _                    | :reopen                    => "This complaint is already open."
+  :checking            | :send_back or :decide      => "This complaint is with the clerks."
+  _                    | _                          => none
 }
 
 // NOTES.md's table, read by action. The claims below hold the two tables above to it.
@@ -113,7 +113,7 @@ spec fn may_do(action: Action, part: Part, status: Status) -> Bool {
     :send_back => part is :clerk | :manager and status is :ready
     :decide => part is :manager and status is :ready
     :reopen => part is :manager and status is :upheld | :rejected
-    :note => part is :manager
+    :note | :strike => part is :manager
     :settle => part is :clerk | :manager and status is :upheld
   }
 }
@@ -240,7 +240,8 @@ pub fn open_event(user: User, stored: Private<Event>) -> Event? {
   // This lists what a buyer may read, so a new kind of line has to be hidden or added here.
   claim if result is some(shown) and stored.owner == user.id {
     shown.happening is :filed | :withdrawn | :submitted | :untraced(_) | :decided(_, _)
-      or shown.happening is :reopened(_) | :wrote(_) | :attached(_, _) | :settled(_)
+      or shown.happening is :reopened(_) | :wrote(_) | :attached(_, _)
+      or shown.happening is :settled(_) | :struck(_, _, _)
   }
 
   if stored.owner != user.id and not is_staff(user) { return none }

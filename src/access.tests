@@ -18,7 +18,7 @@ import ./notes
 import ./notices { NewNotice }
 import ./people { id_of, invited }
 import ./samples { about_maker, not_kossak, painting, reading }
-import ./settling { march, paying }
+import ./settling { march, paying, striking }
 
 // This fails if a user can see or change what's another's, or use what's only for staff. It finds
 // each export by itself.
@@ -114,6 +114,7 @@ fn try_hard_calls(outsiders: [TestClient], id: Str, lot_id: Str) {
     _ = outsider.post_call(Server.decisions.reopen(seen, "Why not"))
     _ = outsider.post_call(Server.settling.record_return(id, march(1)))
     _ = outsider.post_call(paying(id, "1"))
+    _ = outsider.post_call(striking(id, 1))
     _ = outsider.post_call(Server.notices.add(lot_id, typed))
     _ = outsider.post_call(Server.casework.record_bid(id, lot_id, Edit.of(none, bid)))
     _ = outsider.post_call(Server.casework.record_price(id, lot_id, Edit.of(none, price)))
@@ -189,7 +190,10 @@ fn add_odd_lot(name: Str, manager: TestClient) -> Text {
   lot_id
 }
 
-const only_for_managers = "/_calls/notes/* /_calls/decisions/* except /_calls/decisions/of"
+const only_for_managers = """
+  /_calls/notes/* /_calls/decisions/* /_calls/settling/* except /_calls/decisions/of
+  /_calls/settling/record_return /_calls/settling/record_payment
+  """
 
 // List what a lower role may use after `except`, so that a route that's added later is refused too.
 const only_for_admins = """

@@ -24,8 +24,10 @@ export mutation match_lot(
   var saved = docket.complaint_to(:prepare, db, tx, seen)
   heading = access.lot(db, staff, lot_id).entry.heading
   if saved.lot_id == lot_id { return }
-  if saved.settlement.has_entries() {
-    fail calls.invalid("A payment or a return stands for this lot, so it can't be matched to another.")
+  if saved.settlement.has_standing_entry() {
+    fail calls.invalid(
+      "A payment or a return stands for this lot, so it can't be matched to another."
+    )
   }
 
   saved.lot_id = lot_id

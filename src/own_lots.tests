@@ -4,17 +4,18 @@ import test_tabs { css }
 import server/scenarios { TestClient }
 import ../share/catalog { LotNumber }
 import ./account { signed_in }
-import ./casework { Case, december_case, enter_bid, seen_by, send_on }
+import ./casework { Case, december_case, enter_bid, enter_price, seen_by, send_on }
 import ./complaints
-import ./decisions { decide_as }
+import ./decisions { decide_as, reopen_as }
 import ./files { attaching }
 import ./history
 import ./lots
 import ./main { play }
 import ./messages
 import ./notes
-import ./people { invited }
+import ./people { id_of, invited }
 import ./samples { malczewski, not_malczewski }
+import ./settling { march, paying, striking, upheld_case }
 
 with scenarios, test_tabs
 
@@ -79,5 +80,32 @@ test "a hired buyer works on a complaint about another lot, but can't match it t
     borys.send(Server.notes.add(id, "A clear case"))
     decide_as(borys, id, :upheld)
     expect borys.send(Server.notes.of(id)).size == 1
+  })
+}
+
+test "nobody prices or settles their own complaint, or another's about their own lot" {
+  set_time_limit(2m)
+  play(() => {
+    (Case { clerk, id, .. }, admin) = (upheld_case(:refund), signed_in("admin"))
+    admin.send(Server.people.set_role(id_of(admin, "basia"), :manager))
+    hired = if each(true, false) { signed_in("basia") } else { hired_buyer("14") }
+    returning = Server.settling.record_return(id, march(1))
+    expect hired.send(returning) fails e and e.kind is :forbidden
+    expect not offered_to(hired, id).has("Record the lot's return")
+
+    clerk.send(returning)
+    clerk.send(paying(id, "400,00"))
+    for call in [paying(id, "1"), striking(id, 2)] {
+      expect hired.send(call) fails e and e.kind is :forbidden
+    }
+
+    for label in ["Record a payment", "Strike out"] {
+      expect not offered_to(hired, id).has(label) and offered_to(admin, id).has(label)
+    }
+
+    reopen_as(admin, id)
+    expect enter_price(hired, id, "50 000") fails e and e.kind is :forbidden
+    expect not offered_to(hired, id).has("Change the price")
+      and offered_to(admin, id).has("Change the price")
   })
 }

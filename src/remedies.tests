@@ -22,7 +22,7 @@ fn remedies_in(tab: BrowserTab) -> List<Text> { tab.texts(css(".remedies label")
 fn refund_of(sum: Str) -> Text { "Refund {sum} zł, and take the lot back" }
 
 pub fn terms_of(reader: TestClient, id: Str, number: Int = 1) -> List<Text> {
-  reader.open_tab("/complaints/{id}/decisions/{number}").texts(css(".terms dd"))
+  reader.open_tab("/complaints/{id}/decisions/{number}").texts(css(".verdict dd"))
 }
 
 fn expect_no_money(manager: TestClient, id: Str, reason: Str) {
@@ -70,7 +70,7 @@ test "a reduction is less than the price, and its letter keeps both" {
     tab.type("Reduce it by, in zł", "3 000,00")
     tab.click("Record the decision")
     kept: List<Text> = ["12 400,00 zł", "A reduction of 3 000,00 zł"]
-    expect tab.texts(css(".terms dd")) == kept and terms_of(buyer, id) == kept
+    expect tab.texts(css(".verdict dd")) == kept and terms_of(buyer, id) == kept
 
     reopen_as(manager, id)
     enter_price(clerk, id, "9 000")

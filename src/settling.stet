@@ -7,9 +7,11 @@ import ../share/warsaw
 import ./access
 import ./account { Signature, signature }
 import ./history
+import ./lots { ShownStrike }
 import ./rows/complaint { Complaint }
+import ./rows/lot { Strike }
 import ./rows/settlement { Entry, Payment, SavedEntry }
-import ./rows/stamp { Stamp }
+import ./rows/stamp { Reason, Stamp }
 import ./state { State }
 
 pub data Balance {
@@ -37,13 +39,21 @@ pub fn balance_of(saved: Complaint, now: Moment) -> Balance {
   }
 }
 
-pub data ShownEntry { key number: Int, entry: Entry, entered: Signature }
+pub data ShownEntry { key number: Int, entry: Entry, entered: Signature, struck: ShownStrike? }
 
 // Gives the oldest first, numbered from 1.
 pub fn entries_of(db: State, saved: Complaint) -> List<ShownEntry> {
   var shown = List<ShownEntry>()
   for i, it in saved.settlement.entries {
-    shown.push(ShownEntry { number: i + 1, entry: it.entry, entered: signature(db, it.entered) })
+    shown.push(ShownEntry {
+      number: i + 1,
+      entry: it.entry,
+      entered: signature(db, it.entered),
+      struck: it.struck.map(made => ShownStrike {
+        reason: made.reason,
+        by: signature(db, made.stamp),
+      }),
+    })
   }
 
   shown
@@ -98,4 +108,34 @@ fn record(edit db: State, edit tx: Tx, id: Str, take saved: Complaint, entry: En
 
   saved.settlement.entries.push(SavedEntry { entry, entered: Stamp { by: tx.user_id, at: tx.now } })
   history.save(edit db, edit tx, id, saved, :settled(entry))
+}
+
+export mutation strike(
+  _staff: Staff,
+  edit db: State,
+  edit tx: Tx,
+  id: Text,
+  number: Int,
+  reason: Reason,
+) {
+  var saved = access.complaint_to(:strike, db, tx, id)
+  if not (1 <= number <= saved.settlement.entries.size) {
+    fail calls.not_found("There's no such entry.")
+  }
+
+  position = number - 1
+  SavedEntry { entry, struck, .. } = saved.settlement.entries[position]
+  if struck is not none { fail calls.invalid("That has already been struck out.") }
+  if saved.settlement.is_relied_on(position) {
+    fail calls.invalid(
+      "A payment that was entered after this return stands. Strike that out first."
+    )
+  }
+
+  saved.settlement.entries[position].struck = Strike {
+    reason,
+    stamp: Stamp { by: tx.user_id, at: tx.now },
+  }
+
+  history.save(edit db, edit tx, id, saved, :struck(number, entry, reason))
 }

@@ -4,7 +4,7 @@ import ./account { signed_in }
 import ./case_file
 import ./casework { Case, priced_case, seen_by }
 import ./complaints
-import ./decisions { decide_as, manager_named, reopen_as, uphold }
+import ./decisions { decide_as, reopen_as, uphold }
 import ./lots
 import ./main { play }
 import ./messages
@@ -24,6 +24,10 @@ pub fn march(day: Int) -> time.Date { time.Date.of(2027, 3, day) else panic("Mar
 
 pub fn wait_until(day: Int, clock: Str = "12:00:00") {
   wait(reading(clock, day: "{march(day)}").moment() - Clock.now())
+}
+
+pub fn striking(id: Str, number: Int) -> ExportCall<()> {
+  Server.settling.strike(id, number, "A slip")
 }
 
 pub fn paying(id: Str, amount: TypedAmount, day: time.Date = march(1)) -> ExportCall<()> {
@@ -149,14 +153,18 @@ test "a complaint that has no award still holds what it has paid" {
   })
 }
 
-test "a return and a payment each mail the usual link, and neither answers the buyer's message" {
+test "a return, a payment and a strike each mail the usual link, and none answers the buyer's message" {
   play(() => {
     Case { buyer, clerk, id, .. } = upheld_case(:refund)
     buyer.send(Server.messages.send(id, "When will I be paid?"))
     wait(1m)
-    for call in [Server.settling.record_return(id, march(1)), paying(id, "400,00")] {
+    for (staff, call) in [
+      (copy clerk, Server.settling.record_return(id, march(1))),
+      (copy clerk, paying(id, "400,00")),
+      (signed_in("admin"), striking(id, 2)),
+    ] {
       since = checkpoint()
-      clerk.send(call)
+      staff.send(call)
       wait(1m)
       expect since.outgoing_calls("MAIL basia@example.com").map(it => it.body) == [
         "There's news of your complaint. To read it, sign in here:\n\nhttps://app.example/complaints/{id}\n",
@@ -175,5 +183,42 @@ test "a payment is saved once, even if the server crashes or its disk fails" {
     kill()
     start([])
     expect balance(case) == "500.00 of 1000.00 owed by 2027-03-15"
+  })
+}
+
+test "a return is held only by later payments, and once struck can be recorded again" {
+  play(() => {
+    (case, admin) = (upheld_case(:reduction("3 000,00")), signed_in("admin"))
+    id = case.id
+    admin.send(paying(id, "2 000,00"))
+    reopen_as(admin, id)
+    admin.send(Server.casework.submit(seen_by(admin, id)))
+    uphold(admin, id, :refund)
+    admin.send(Server.settling.record_return(id, march(1)))
+    admin.send(striking(id, 2))
+    expect balance(case) == "10400.00 of 12400.00 owed, awaits the lot"
+    expect_invalid(admin, striking(id, 2), "already been struck out")
+    expect admin.send(striking(id, each(0, 3, Int.min_value()))) fails e and e.kind is :not_found
+
+    wait_until(5)
+    admin.send(Server.settling.record_return(id, march(5)))
+    expect balance(case) == "10400.00 of 12400.00 owed by 2027-03-19"
+  })
+}
+
+test "striking a reopened or withdrawn complaint's payment frees its money and its lot" {
+  play(() => {
+    (case, admin) = (upheld_case(:reduction("3 000,00")), signed_in("admin"))
+    admin.send(paying(case.id, "2 000,00"))
+    reopen_as(admin, case.id)
+    is_withdrawn = each(true, false)
+    if is_withdrawn { case.buyer.send(Server.complaints.withdraw(case.id)) }
+    admin.send(striking(case.id, 1))
+    expect balance(case) == "0.00 of 0.00 owed"
+    expect admin.send(Server.case_file.one(case.another(case.buyer))).offer?.available == 12_400
+    if is_withdrawn { return }
+
+    next_id = admin.send(Server.lots.add(malczewski(number: "15")))
+    admin.send(Server.casework.match_lot(seen_by(admin, case.id), next_id))
   })
 }

@@ -6,7 +6,7 @@ import ./casework { Case }
 import ./complaints
 import ./decisions { reopen_as }
 import ./main { play }
-import ./settling { balance, paying, upheld_case, wait_until }
+import ./settling { balance, march, paying, striking, upheld_case, wait_until }
 
 with scenarios, test_tabs
 
@@ -100,5 +100,37 @@ test "a reopened complaint shows its payments, and shows them as overpaid once i
     tab.reload()
     expect tab.texts(css(".settlement dt")) == ["Awarded", "Paid", "Overpaid"]
     expect summary_in(tab) == "0,00 zł | 2 000,00 zł | 2 000,00 zł | Nothing is owed."
+  })
+}
+
+test "a manager strikes out a payment that bounced, and only then the return" {
+  set_time_limit(2m)
+  play(() => {
+    Case { buyer, clerk, id, .. } = upheld_case(:refund)
+    wait_until(20)
+    clerk.send(Server.settling.record_return(id, march(18)))
+    clerk.send(paying(id, "12 400,00", day: march(20)))
+    expect clerk.send(striking(id, 2)) fails e and e.kind is :forbidden
+    expect clerk.open_tab("/complaints/{id}").count(css(".settlement button")) == 0
+
+    admin = signed_in("admin")
+    expect admin.send(striking(id, 1)) fails e and e.message.contains("Strike that out first")
+    tab = admin.open_tab("/complaints/{id}")
+    tab.click("Strike out entry 2")
+    tab.type("Reason", "The transfer bounced")
+    tab.click("Strike it out")
+
+    hers = buyer.open_tab("/complaints/{id}")
+    expect hers.texts(css(".entries del")) == ["12 400,00 zł paid on 20 Mar 2027"]
+    expect hers.texts(css(".history p")).last()
+      == "Admin struck out a payment of 12 400,00 zł on 20 Mar 2027"
+    expect hers.texts(css(".history blockquote")) == ["The transfer bounced"]
+    expect summary_in(hers)
+      == "12 400,00 zł | 0,00 zł | 12 400,00 zł | The money is due by 1 Apr 2027."
+
+    tab.click("Strike out entry 1")
+    tab.type("Reason", "It was another lot")
+    tab.click("Strike it out")
+    expect tab.texts(css(".due")) == ["The refund awaits the lot's return."]
   })
 }

@@ -329,6 +329,12 @@ pub State is saved_state.Stored {
     )
     proved require entries_are_called_for
 
+    only_managers_strike = tx.keeps_rule(
+      "only a manager strikes out an entry, and no return that a payment relies on",
+      money_rules.only_managers_strike(before, after, tx),
+    )
+    proved require only_managers_strike
+
     entries_stay_with_their_lot = tx.keeps_rule(
       "a complaint keeps its lot while a payment or a return stands",
       money_rules.entries_stay_with_their_lot(before, after),

@@ -832,3 +832,45 @@ test "a complaint keeps its lot while a payment or a return stands" {
     })
   }).contains("keeps its lot")
 }
+
+fn strike_breaks(person: Person, number: Int, entry: Entry, made: Strike) -> Text {
+  entries_edit_breaks(
+    person,
+    :struck(number, entry, "Misheard"),
+    it => it[number - 1].struck = made,
+  )
+}
+
+test "only a manager strikes out an entry, and no return that a payment relies on" {
+  (rule, hers) = ("only a manager strikes", strike(stamp_of(:marta)))
+  expect strike_breaks(:marta, 2, paid(100), hers) == ""
+  expect strike_breaks(:celina, 2, paid(100), strike(stamp_of(:celina))).contains(rule)
+  expect strike_breaks(:marta, 1, :returned(today), hers).contains(rule)
+}
+
+test "a strike is signed, is told truly, and is never undone" {
+  hers = strike(stamp_of(:marta))
+  expect strike_breaks(:marta, 2, paid(100), strike(stamp_of(:celina))).contains("bears the name")
+  expect strike_breaks(:marta, 2, paid(99), hers) == wrong_line
+  expect strike_breaks(:marta, 2, paid(100), Strike { ..hers, reason: "Bounced" }) == wrong_line
+
+  var before = settling_state(:reduction(300), [paid(100)])
+  _ = before.complaints.update("closed", it => it.settlement.entries[0].struck = hers)
+  expect breaks_from(before, :marta, db => {
+    edit_complaint(
+      edit db,
+      :marta,
+      "closed",
+      :wrote("Hi"),
+      it => it.settlement.entries[0].struck = none,
+    )
+  }).contains("rewritten or lost")
+}
+
+test "the staff change nothing else in a withdrawn complaint" {
+  var before = sample_state()
+  _ = before.complaints.update("checked", it => it.status = :withdrawn)
+  expect breaks_from(before, :marta, db => {
+    edit_complaint(edit db, :marta, "checked", :wrote("Hi"), it => it.status = :checking)
+  }).contains("only withdraw")
+}

@@ -26,7 +26,7 @@ pub view Checklist(file: CaseFile) {
           <button class="primary" on.click={@open = :lot}>"Choose the lot"</button>
         } else {
           <p>"{file.lot.label()}, of {file.lot.sale}"</p>
-          if file.entries.is_empty() {
+          if file.entries.all(it => it.struck is not none) {
             <button on.click={@open = :lot}>"Change the lot"</button>
           } else {
             <p>"It can't be changed while a payment or a return stands."</p>

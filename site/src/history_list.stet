@@ -20,12 +20,14 @@ pub view History(file: CaseFile, events: List<ShownEvent>) {
             :bid_entered(recorded) if not recorded.source.is_blank() => <blockquote class="written">
               "Source: {recorded.source}"
             </blockquote>
-            :settled(:paid(payment)) if not payment.reference.is_blank() => <blockquote class="written">
-              "Reference: {payment.reference}"
-            </blockquote>
+            :settled(:paid(payment))
+              if not payment.reference.is_blank() => <blockquote class="written">
+                "Reference: {payment.reference}"
+              </blockquote>
             :wrote(text) => <blockquote class="written">{text}</blockquote>
             :untraced(reason)
               | :sent_back(reason)
+              | :struck(_, _, reason)
               | :reopened(reason) => <blockquote class="written">{reason}</blockquote>
             :decided(number, _) => <a href="/complaints/{file.docket.id}/decisions/{number}">
               "Read decision {number}"
@@ -58,6 +60,7 @@ fn summary(shown: ShownEvent) -> Text {
     :decided(_, outcome) => "{outcome.name} the complaint"
     :reopened(_) => "reopened the complaint"
     :settled(entry) => "recorded {entry_summary(entry)}"
+    :struck(_, entry, _) => "struck out {entry_summary(entry)}"
     :wrote(_) => "wrote"
     :attached(_, _) => "attached a file"
   }
@@ -67,7 +70,7 @@ fn bid_summary(bid: Bid) -> Text {
   "entered the bid: {bid.channel.way}, {warsaw.exact_text(bid.at)}"
 }
 
-fn entry_summary(entry: Entry) -> Text {
+pub fn entry_summary(entry: Entry) -> Text {
   match entry {
     :returned(day) => "the lot's return on {warsaw.day_text(day)}"
     :paid(payment) => "a payment of {money.text(payment.amount)} on {warsaw.day_text(payment.day)}"

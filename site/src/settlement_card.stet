@@ -1,7 +1,10 @@
 // What the house owes on a complaint, and the returns and payments that have been recorded.
 import ../../share/warsaw
 import ../../src/case_file { CaseFile }
+import ../../src/rows/settlement { Entry }
 import ../../src/settling { Balance, ShownEntry }
+import ./form_dialog { ReasonDialog }
+import ./history_list { entry_summary }
 import ./settling_forms { PaymentDialog, ReturnDialog }
 import ./signed { Signed }
 import ./sum { Sum }
@@ -33,11 +36,15 @@ pub view SettlementCard(file: CaseFile) {
       </p>
       if not file.entries.is_empty() {
         <ul class="list entries">
-          for shown in file.entries { <EntryRow shown={shown}/> }
+          for shown in file.entries {
+            <EntryRow id={file.docket.id} shown={shown} may_strike={file.allowed.has(:strike)}/>
+          }
         </ul>
       }
       if file.allowed.has(:settle) and @balance.awaits_lot {
-        <button class="primary on-screen" on.click={@open = :lot_return}>"Record the lot's return"</button>
+        <button class="primary on-screen" on.click={@open = :lot_return}>
+          "Record the lot's return"
+        </button>
       } else if file.allowed.has(:settle) and @balance.owed > 0 {
         <button class="primary on-screen" on.click={@open = :payment}>"Record a payment"</button>
       }
@@ -50,22 +57,58 @@ pub view SettlementCard(file: CaseFile) {
 pub fn due_text(balance: Balance) -> Text {
   if balance.awaits_lot { return "The refund awaits the lot's return." }
   day = warsaw.day_text(balance.due else return "Nothing is owed.")
-  if balance.is_overdue { "Overdue: the money was due by {day}." } else { "The money is due by {day}." }
+  if balance.is_overdue {
+    "Overdue: the money was due by {day}."
+  } else {
+    "The money is due by {day}."
+  }
 }
 
-view EntryRow(shown: ShownEntry) {
+view EntryRow(id: Text, shown: ShownEntry, may_strike: Bool) {
+  var is_striking = false
+
   <li>
     <div class="stack tight">
-      <strong>
-        match shown.entry {
-          :returned(day) => "The lot came back on {warsaw.day_text(day)}"
-          :paid(payment) => { <Sum of={payment.amount}/> " paid on {warsaw.day_text(payment.day)}" }
-        }
-      </strong>
+      if shown.struck is none {
+        <strong><EntryText entry={shown.entry}/></strong>
+      } else {
+        <del><EntryText entry={shown.entry}/></del>
+      }
       if shown.entry is :paid(payment) and not payment.reference.is_blank() {
         <p class="written">"Reference: {payment.reference}"</p>
       }
       <Signed verb="Recorded" by={shown.entered}/>
+      if shown.struck is some(strike) {
+        <p class="written">{strike.reason}</p>
+        <Signed verb="Struck out" by={strike.by}/>
+      }
     </div>
+    if may_strike and shown.struck is none {
+      <button
+        class="link on-screen"
+        aria-label="Strike out entry {shown.number}"
+        on.click={@is_striking = true}
+      >
+        "Strike out"
+      </button>
+    }
+    if @is_striking {
+      <ReasonDialog
+        title="Strike out {entry_summary(shown.entry)}?"
+        detail="Do this only if it's a mistake. It stays on file, but counts for nothing. The buyer will read your reason."
+        accept="Strike it out"
+        on.accept={await Server.settling.strike(id, shown.number, value)}
+        on.close={@is_striking = false}
+      />
+    }
   </li>
+}
+
+view EntryText(entry: Entry) {
+  match entry {
+    :returned(day) => "The lot came back on {warsaw.day_text(day)}"
+    :paid(payment) => {
+      <Sum of={payment.amount}/> " paid on {warsaw.day_text(payment.day)}"
+    }
+  }
 }

@@ -15,7 +15,9 @@ pub view ReturnDialog(file: CaseFile, on.close) {
         await on.close()
       }
     >
-      <p class="muted">"The refund can be paid once this is recorded. {file.buyer} will read it."</p>
+      <p class="muted">
+        "The refund can be paid once this is recorded. {file.buyer} will read it."
+      </p>
       <DayField label="Day that it came back"/>
       <FormButtons accept="Save the return" on.close={on.close()}/>
     </form>

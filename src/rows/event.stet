@@ -26,6 +26,7 @@ pub type Happening =
   | bid_entered(RecordedBid)
   | price_entered(Amount)
   | settled(Entry)
+  | struck(number: Int, entry: Entry, reason: Reason)
 
 // The clerks' working may be wrong or unfinished, so the buyer isn't shown it.
 pub fn Happening.is_for_staff(self) -> Bool {
@@ -38,6 +39,8 @@ pub fn Happening.is_correspondence(self) -> Bool {
 }
 
 // Whether the buyer is mailed when the desk adds this. Settling is news, but answers no message.
-pub fn Happening.is_news(self) -> Bool { @is_correspondence() or self is :settled(_) }
+pub fn Happening.is_news(self) -> Bool {
+  @is_correspondence() or self is :settled(_) | :struck(_, _, _)
+}
 
 pub data Event { stamp: Stamp, happening: Happening, file: SavedFile? = none }

@@ -1,6 +1,7 @@
 // What the house has undertaken to pay on one complaint, and what it has paid, as it's saved.
 import time
 import ../../share/money { Amount, Zloty }
+import ./lot { Strike }
 import ./stamp { Stamp }
 
 pub type Remedy = refund(Amount) | reduction(Amount) | no_money
@@ -25,10 +26,12 @@ pub fn Entry.day(self) -> time.Date {
   }
 }
 
-pub data SavedEntry { entry: Entry, entered: Stamp }
+pub data SavedEntry { entry: Entry, entered: Stamp, struck: Strike? = none }
+
+fn SavedEntry.is_standing_return(self) -> Bool { @struck is none and @entry is :returned(_) }
 
 fn SavedEntry.paid(self) -> Zloty {
-  if @entry is :paid(payment) { payment.amount } else { 0 }
+  if @struck is none and @entry is :paid(payment) { payment.amount } else { 0 }
 }
 
 // The entries are in the order that they were entered, and outlast any decision.
@@ -42,10 +45,19 @@ pub fn Settlement.owed(self) -> Zloty { max(@awarded() - @paid(), 0) }
 // How much of its lot's price the complaint has taken up.
 pub fn Settlement.held(self) -> Zloty { max(@awarded(), @paid()) }
 
-pub fn Settlement.has_entries(self) -> Bool { not @entries.is_empty() }
+pub fn Settlement.has_standing_entry(self) -> Bool { @entries.any(saved => saved.struck is none) }
+
+// Whether that entry is a return, and a payment that was entered after it stands.
+pub fn Settlement.is_relied_on(self, position: Size) -> Bool {
+  require position < @entries.size
+
+  @entries[position].entry is :returned(_) and any i in position + 1..@entries.size {
+    @entries[i].struck is none and @entries[i].entry is :paid(_)
+  }
+}
 
 fn Settlement.returned_on(self) -> time.Date? {
-  @entries.first_where(saved => saved.entry is :returned(_)).map(saved => saved.entry.day())
+  @entries.first_where(saved => saved.is_standing_return()).map(saved => saved.entry.day())
 }
 
 pub fn Settlement.awaits_lot(self) -> Bool {

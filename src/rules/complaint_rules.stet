@@ -31,9 +31,13 @@ pub fn buyer_only_withdraws(before: State, after: State, tx: Tx) -> Bool {
     if was.buyer_id == tx.user_id {
       was.status.is_open() and saved == Complaint { ..was, status: :withdrawn }
     } else {
+      // A payment may turn out to have bounced after its complaint was withdrawn.
       tx.role >= Role.clerk.rank()
-        and was.status is not :withdrawn
-        and saved.status is not :withdrawn
+        and if was.status is :withdrawn {
+          saved.differs_only_in_entries(was)
+        } else {
+          saved.status is not :withdrawn
+        }
     }
   })
 }

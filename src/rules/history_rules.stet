@@ -81,7 +81,8 @@ fn fits_status(line: Happening, from: Status, to: Status) -> Bool {
     :sent_back(_) => from is :ready and to is :checking
     :decided(_, outcome) => from is :ready and to == outcome.status()
     :reopened(_) => from.is_decided() and to is :checking
-    :matched(_) | :bid_entered(_) | :price_entered(_) | :settled(_) | :wrote(_) | :attached(_, _) => to == from
+    :matched(_) | :bid_entered(_) | :price_entered(_) | :wrote(_) | :attached(_, _) => to == from
+    :settled(_) | :struck(_, _, _) => to == from
   }
 }
 
@@ -97,6 +98,12 @@ fn fits_entries(line: Happening, from: [SavedEntry], to: [SavedEntry]) -> Bool {
   match line {
     :settled(entry) =>
       to.size == from.size + 1 and to[..from.size] == from and to[from.size].entry == entry
+    :struck(number, entry, reason) => 1 <= number <= from.size
+      and to.size == from.size
+      and from[number - 1].entry == entry
+      and from[number - 1].struck is none
+      and to[number - 1].struck?.reason == reason
+      and every i in 0..from.size { i == number - 1 or to[i] == from[i] }
     else => to == from
   }
 }

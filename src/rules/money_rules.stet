@@ -1,6 +1,7 @@
 // How prices, awards, returns and payments may change.
 import server/saved_state { Tx }
 import ../../share/warsaw
+import ../roles { Role }
 import ../rows/settlement { Standing }
 import ../state { State }
 
@@ -49,7 +50,11 @@ pub fn entries_are_kept(before: State, after: State) -> Bool {
   after.complaints.all_changes(before.complaints, (_, old_complaint, new_complaint) => {
     (some(was), some(saved)) = (old_complaint, new_complaint) else return true
     (earlier, entries) = (was.settlement.entries, saved.settlement.entries)
-    earlier.size <= entries.size and every i in 0..earlier.size { entries[i] == earlier[i] }
+    earlier.size <= entries.size and every i in 0..earlier.size {
+      entries[i].entry == earlier[i].entry
+        and entries[i].entered == earlier[i].entered
+        and (earlier[i].struck is none or entries[i].struck == earlier[i].struck)
+    }
   })
 }
 
@@ -64,8 +69,22 @@ pub fn entries_are_called_for(before: State, after: State, tx: Tx) -> Bool {
       and warsaw.day_of(was.filed_at) <= added.entry.day() <= warsaw.day_of(tx.now)
       and match added.entry {
         :returned(_) => was.settlement.awaits_lot()
-        :paid(payment) => not was.settlement.awaits_lot() and payment.amount <= was.settlement.owed()
+        :paid(payment) =>
+          not was.settlement.awaits_lot() and payment.amount <= was.settlement.owed()
       }
+  })
+}
+
+pub fn only_managers_strike(before: State, after: State, tx: Tx) -> Bool {
+  after.complaints.all_changes(before.complaints, (_, old_complaint, new_complaint) => {
+    (some(was), some(saved)) = (old_complaint, new_complaint) else return true
+    (earlier, entries) = (was.settlement.entries, saved.settlement.entries)
+    every i in 0..entries.size {
+      entries[i].struck == earlier.get(i)?.struck
+        or (tx.role >= Role.manager.rank()
+          and i < earlier.size
+          and not was.settlement.is_relied_on(i))
+    }
   })
 }
 
@@ -73,6 +92,6 @@ pub fn entries_are_called_for(before: State, after: State, tx: Tx) -> Bool {
 pub fn entries_stay_with_their_lot(before: State, after: State) -> Bool {
   after.complaints.all_changes(before.complaints, (_, old_complaint, new_complaint) => {
     (some(was), some(saved)) = (old_complaint, new_complaint) else return true
-    saved.lot_id == was.lot_id or not was.settlement.has_entries()
+    saved.lot_id == was.lot_id or not was.settlement.has_standing_entry()
   })
 }

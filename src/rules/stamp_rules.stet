@@ -51,6 +51,10 @@ pub fn settling_is_stamped(before: State, after: State, tx: Tx) -> Bool {
     (some(was), some(saved)) = (old_complaint, new_complaint) else return true
     (earlier, entries) = (was.settlement.entries, saved.settlement.entries)
     every i in earlier.size..entries.size { is_true(entries[i].entered, tx) }
+      and every i in 0..entries.size {
+        entries[i].struck == earlier.get(i)?.struck
+          or (entries[i].struck is some(strike) and is_true(strike.stamp, tx))
+      }
   })
 }
 
