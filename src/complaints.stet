@@ -12,6 +12,7 @@ import ./history
 import ./messages
 import ./roles { Role }
 import ./rows/complaint { Complaint, due_from }
+import ./settling { Balance }
 import ./state { State }
 
 // Returns the new complaint's id.
@@ -74,6 +75,7 @@ pub data ListedComplaint {
   is_overdue: Bool,
   has_drifted: Bool,
   awaits_reply: Bool,
+  balance: Balance,
 }
 
 pub ListedComplaint is fields.Fields
@@ -109,6 +111,7 @@ export query list(user: User, now: Now, db: State) -> List<ListedComplaint> {
     is_overdue: saved.is_overdue(now),
     awaits_reply: messages.awaits_reply(db, user, id, saved),
     has_drifted: has_drifted(db, id, saved),
+    balance: settling.balance_of(saved, now),
   })
 }
 

@@ -117,7 +117,7 @@ test "a changed timeline is flagged, while the decision and its letter keep thei
     decide_as(manager, id, :rejected)
     clerk.send(Server.notices.strike(lot_id, 1, "It never went live"))
     tab = manager.open_tab("/")
-    expect tab.texts(css(".stats dd")) == ["0", "0", "0", "1"]
+    expect tab.texts(css(".stats dd")) == ["0", "0", "0", "1", "0,00 zł"]
     tab.click("Changed since (1)")
     expect tab.texts(css(".flags .badge")) == ["Rejected", "Timeline changed"]
     tab.click("Lot 14: Patrol in Winter")

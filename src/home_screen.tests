@@ -1,10 +1,17 @@
 // The lists of complaints, and the form for making one.
 import test_tabs { css }
-import server/scenarios { wait }
+import server/scenarios { TestClient, wait }
+import ../share/catalog { LotNumber }
+import ../share/money { TypedAmount }
+import ../share/statement { Outcome }
 import ./account { joined, signed_in }
-import ./casework { ready_case }
+import ./casework { Case, ready_case, send_on }
 import ./complaints { complaint_by }
+import ./decisions { decide_as, reopen_as, uphold }
+import ./lots
 import ./main { play }
+import ./samples { malczewski, not_malczewski }
+import ./settling { march, paying, upheld_case, wait_until }
 
 with scenarios, test_tabs
 
@@ -48,9 +55,9 @@ test "the desk counts what's open, and lists the most urgent first" {
     newest = [complaint_by(joined("beata")), complaint_by(joined("bogdan"))][1]
 
     tab = signed_in("celina").open_tab("/")
-    expect tab.texts(css(".stats dd")) == ["2", "1", "1", "0"]
+    expect tab.texts(css(".stats dd")) == ["2", "1", "1", "0", "0,00 zł"]
     expect tab.texts(css("[role=tab]"))
-      == ["To do (3)", "Closed (1)", "Changed since (0)", "All (4)"]
+      == ["To do (3)", "To settle (0)", "Closed (1)", "Changed since (0)", "All (4)"]
     expect tab.texts(css("td:nth-child(2)")) == ["basia", "beata", "bogdan"]
     expect tab.texts(css("td:nth-child(6)"))
       == ["15 Mar 2027, overdue", "30 Mar 2027", "30 Mar 2027"]
@@ -63,5 +70,66 @@ test "the desk counts what's open, and lists the most urgent first" {
     expect tab.is_visible("Answer due by 30 Mar 2027")
     tab.visit("/lots/{late.lot_id}")
     expect tab.texts(css("aside .list a")) == ["basia"]
+  })
+}
+
+// Another of Basia's complaints, which is with a manager.
+fn about_lot(number: LotNumber, case: Case, price: TypedAmount? = "5 000") -> Text {
+  id = case.buyer.send(Server.complaints.file(not_malczewski(number: number)))
+  send_on(
+    case.clerk,
+    id,
+    case.clerk.send(Server.lots.add(malczewski(number: number))),
+    price: price,
+  )
+  id
+}
+
+// The desk's total, and then what each row of To settle owes and by when.
+fn to_settle(staff: TestClient) -> List<Text> {
+  tab = staff.open_tab("/?tray=to_settle")
+  tab.texts(css(".stats .sum, td:nth-child(6), td:nth-child(7)"))
+}
+
+test "To settle has the earliest due first and refunds that await their lot last, with their total" {
+  set_time_limit(2m)
+  play(() => {
+    (case, admin) = (upheld_case(:refund), signed_in("admin"))
+    (later, sooner) = (about_lot("15", case), about_lot("16", case))
+    for (number, outcome) in [("17", Outcome.upheld), ("18", :rejected)] {
+      decide_as(admin, about_lot(number, case, price: none), outcome)
+    }
+
+    uphold(admin, sooner, :reduction("3 000,00"))
+    admin.send(paying(sooner, "1 000,10"))
+    wait_until(2)
+    uphold(admin, later, :reduction("0,25"))
+    wait_until(16)
+    expect to_settle(case.clerk) == [
+      "14 400,15 zł", "1 999,90 zł", "15 Mar 2027, overdue", "0,25 zł", "16 Mar 2027",
+      "12 400,00 zł", "Awaits the lot",
+    ]
+    expect case.buyer.open_tab("/").texts(css(".tickets p:has(.sum)")) == [
+      "We owe you 1 999,90 zł. Overdue: the money was due by 15 Mar 2027.",
+      "We owe you 0,25 zł. The money is due by 16 Mar 2027.",
+      "We owe you 12 400,00 zł. The refund awaits the lot's return.",
+    ]
+
+    admin.send(paying(sooner, "1 999,90"))
+    reopen_as(admin, later)
+    admin.send(Server.settling.record_return(case.id, march(10)))
+    expect to_settle(case.clerk) == ["12 400,00 zł", "12 400,00 zł", "24 Mar 2027"]
+  })
+}
+
+test "an overpaid complaint is flagged, and takes nothing off the desk's total" {
+  play(() => {
+    (case, admin) = (upheld_case(:reduction("3 000,00")), signed_in("admin"))
+    uphold(admin, about_lot("15", case), :reduction("700"))
+    admin.send(paying(case.id, "2 000,00"))
+    reopen_as(admin, case.id)
+    case.buyer.send(Server.complaints.withdraw(case.id))
+    expect to_settle(admin) == ["700,00 zł", "700,00 zł", "15 Mar 2027"]
+    expect admin.open_tab("/?tray=closed").texts(css(".flags .danger")) == ["Overpaid"]
   })
 }

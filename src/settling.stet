@@ -1,5 +1,6 @@
 // Recording a lot's return and the house's payments, and showing what's still owed.
 import calls
+import fields
 import time
 import server/backend { Staff, Tx }
 import ../share/money { TypedAmount, Zloty }
@@ -23,6 +24,8 @@ pub data Balance {
   due: time.Date?,
   is_overdue: Bool,
 }
+
+pub Balance is fields.Fields
 
 pub fn balance_of(saved: Complaint, now: Moment) -> Balance {
   (awarded, paid, due) =

@@ -2,7 +2,9 @@
 import icons { Icon }
 import ../../share/warsaw
 import ../../src/complaints { ListedComplaint }
+import ./settlement_card { due_text }
 import ./status_badge { StatusBadge }
+import ./sum { Sum }
 
 pub view OwnComplaints(listed: List<ListedComplaint>) {
   <title>"Your complaints"</title>
@@ -24,6 +26,13 @@ pub view OwnComplaints(listed: List<ListedComplaint>) {
         <p class="muted">"{complaint.lot.sale}, {warsaw.day_text(complaint.lot.held_on)}"</p>
         <p>"You disputed: {complaint.disputed}"</p>
         if complaint.status.is_open() { <p>"Answer due by {warsaw.day_text(complaint.due)}"</p> }
+        if complaint.balance.owed > 0 {
+          <p>
+            "We owe you "
+            <strong><Sum of={complaint.balance.owed}/></strong>
+            ". {due_text(complaint.balance)}"
+          </p>
+        }
       </li>
     }
   </ul>
