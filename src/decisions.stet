@@ -72,6 +72,7 @@ export mutation decide(
   reasons: Reason,
   shown_lines: List<Text> = [],
   choice: Choice? = none,
+  // allow(unchecked-edit): no refund gets past this default, and nothing else depends on it.
   offered: Seen<Amount?> = Seen.of(none),
 ) {
   id = seen.value.id

@@ -42,7 +42,7 @@ pub view Review(file: CaseFile, events: List<ShownEvent>) {
       none => none
     }
 
-    // Another complaint's money stops only a refund, since the server checks that a reduction fits.
+    // allow(unchecked-edit): only a refund depends on the offer. The server checks that a reduction fits.
     offered = if choice is some(:refund) { @refund.seen } else { calls.Seen.of<Amount?>(none) }
     shown = buyers_lines(events).filter(it => @known_lines.has(it))
     await Server.decisions.decide(
@@ -65,6 +65,7 @@ pub view Review(file: CaseFile, events: List<ShownEvent>) {
     if file.offer is some(offer) {
       <h2>"Your decision"</h2>
       <Holders offer={offer}/>
+      // allow(unchecked-edit): the fields start blank, and replace nothing that was saved.
       <form key={file.docket.id} on.submit={await decide(form)}>
         <fieldset class="choices" name="outcome" aria-label="Outcome">
           for outcome in Outcome.all.filter(
