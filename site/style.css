@@ -69,6 +69,13 @@ mark { background: light-dark(#fbecc4, #54421a); color: inherit; padding: .05em 
 
 .sum { white-space: nowrap; font-variant-numeric: tabular-nums }
 
+/* The desk's total can be far wider than its counts. */
+@media (width > 40rem) {
+  .stats { display: flex; flex-wrap: wrap }
+  .stats > div { flex: 1 1 auto }
+}
+.stats > div:last-child { grid-column: 1 / -1 }
+
 /* Decisions */
 .verdict { border-inline-start: 4px solid var(--destructive) }
 .verdict.upheld { border-inline-start-color: var(--success) }

@@ -44,7 +44,7 @@ pub view Desk(listed: List<ListedComplaint>, edit tray: Tray) {
   <dl class="stats">
     <div><dt>"With the clerks"</dt><dd>{listed.count(it => it.status is :checking)}</dd></div>
     <div><dt>"With a manager"</dt><dd>{listed.count(it => it.status is :ready)}</dd></div>
-    <div><dt>"Overdue"</dt><dd class.danger={@overdue > 0}>{@overdue}</dd></div>
+    <div><dt>"Answers overdue"</dt><dd class.danger={@overdue > 0}>{@overdue}</dd></div>
     <div>
       <dt>"Timeline changed after a decision"</dt><dd>{listed.count(it => it.has_drifted)}</dd>
     </div>
