@@ -3,13 +3,14 @@
 import calls { Edit }
 import server/scenarios { TestClient, kill, start }
 import ../share/catalog { CatalogEntry, Phrase }
+import ../share/money { TypedAmount }
 import ../share/notice { Channel, Corrections }
-import ../share/statement { Outcome, Status }
+import ../share/statement { Status }
 import ./account { signed_in }
 import ./case_file
 import ./casework { TypedBid, seen_by }
 import ./complaints { complaint_by }
-import ./decisions { lines_shown_to }
+import ./decisions { decision_on }
 import ./history
 import ./lots { clerk_named }
 import ./main { play }
@@ -17,6 +18,7 @@ import ./messages
 import ./notices { NewNotice }
 import ./people { invited }
 import ./samples { not_kossak, painting, reading }
+import ./settling { march }
 import ../share/evidence { Evidence }
 
 // The complaint is Basia's. Borys is another buyer, who complained of the second lot and withdrew.
@@ -26,6 +28,9 @@ type Person = basia | borys | celina | admin
 type LotIndex = Int where 0 <= it <= 1
 type NoticeNumber = Int where 1 <= it <= 4
 type Second = Int where 0 <= it <= 3
+type Grosze = Int where 1 <= it <= 4
+type EntryNumber = Int where 1 <= it <= 3
+type Ruling = reject | repair | refund | reduce(Grosze)
 data When { second: Second, is_online: Bool }
 
 type Move =
@@ -34,26 +39,44 @@ type Move =
   | recopy(lot: LotIndex)
   | match_lot(lot: LotIndex)
   | enter_bid(When)
+  | enter_price(Grosze)
   | submit
   | give_up
   | send_back
-  | decide(Outcome)
+  | decide(Ruling)
+  | take_back
+  | pay(Grosze)
+  | strike_entry(EntryNumber)
   | reopen
   | withdraw
   | write
 
 // Most steps are by the admin, who may do the most, so that a complaint gets somewhere.
-type Step = by_admin(Move) | by(Person, Move) | move_on(Outcome) | hire_basia | hire_borys | restart
+type Step =
+  | by_admin(Move)
+  | by(Person, Move)
+  | move_on(Ruling)
+  | hurry(Ruling)
+  | hire_basia
+  | hire_borys
+  | restart
 
 // ## The model
 
 data Said { when: When, is_maker: Bool, text: Text, is_struck: Bool = false }
 data ModelLot { maker: Text = "Wojciech Kossak", said: List<Said> = [] }
 
+// A return is an entry of no grosze.
+data ModelEntry { grosze: Int, is_struck: Bool = false }
+
 data Model {
   lots: List<ModelLot> = [ModelLot {}, ModelLot {}],
   lot: LotIndex? = none,
   bid: When? = none,
+  price: Grosze? = none,
+  award: Int = 0,
+  is_refund: Bool = false,
+  entries: List<ModelEntry> = [],
   status: Status = :checking,
   decisions: List<Text> = [],
   lines: List<Text> = ["basia"],  // who added each line of the history
@@ -75,6 +98,27 @@ fn Model.told(self) -> Text {
   "{maker}, {date}"
 }
 
+fn Model.paid(self) -> Int { @entries.filter(it => not it.is_struck).sum(it => it.grosze) }
+
+fn Model.awaits_lot(self) -> Bool {
+  @is_refund and not @entries.any(it => it.grosze == 0 and not it.is_struck)
+}
+
+fn Model.may_rule(self, ruling: Ruling) -> Bool {
+  match ruling {
+    :reject => true
+    :repair => @bid is not none
+    :refund => @bid is not none and @price is not none
+    :reduce(sum) => @bid is not none and @price is some(price) and sum < price
+  }
+}
+
+fn Model.may_strike(self, number: EntryNumber) -> Bool {
+  entry = @entries.get(number - 1) else return false
+  not entry.is_struck
+    and (entry.grosze > 0 or @entries[number..].all(it => it.is_struck or it.grosze == 0))
+}
+
 fn Model.allows(self, person: Person, move: Move) -> Bool {
   // Borys is a manager once he's hired, except while the complaint is matched to his lot.
   is_manager = person is :admin or (person is :borys and @is_borys_staff and @lot != 1)
@@ -88,13 +132,17 @@ fn Model.allows(self, person: Person, move: Move) -> Bool {
     :strike(lot, number) =>
       @may_alter(person, lot) and @lots[lot].said.get(number - 1)?.is_struck == false
     :recopy(lot) => @may_alter(person, lot)
-    :match_lot(lot) => may_prepare and not (person is :borys and lot == 1)
+    :match_lot(lot) => may_prepare
+      and not (person is :borys and lot == 1)
+      and (@lot == lot or @entries.all(it => it.is_struck))
     :give_up => may_prepare
-    :enter_bid(_) => may_prepare and @lot is not none
+    :enter_bid(_) | :enter_price(_) => may_prepare and @lot is not none
     :submit => may_prepare and @bid is not none
     :send_back => is_desk and @status is :ready
-    :decide(outcome) =>
-      is_manager and @status is :ready and (@bid is not none or outcome is :rejected)
+    :decide(ruling) => is_manager and @status is :ready and @may_rule(ruling)
+    :take_back => is_desk and @awaits_lot()
+    :pay(sum) => is_desk and not @awaits_lot() and @paid() + sum <= @award
+    :strike_entry(number) => is_manager and @may_strike(number)
     :reopen => is_manager and @status is :upheld | :rejected
     :withdraw => person is :basia and is_open
     :write => is_desk or person is :basia
@@ -113,33 +161,43 @@ fn Model.may_alter(self, person: Person, lot: LotIndex) -> Bool {
 }
 
 fn Model.apply(edit self, person: Person, move: Move, text: Str) {
-  was = (@lot, @bid, @status)
+  was = (@lot, @bid, @price, @status, copy @entries)
   match move {
     :announce(lot, when, is_maker) => @lots[lot].said.push(Said { when, is_maker, text })
     :strike(lot, number) => @lots[lot].said[number - 1].is_struck = true
     :recopy(lot) => @lots[lot].maker = text
-    :match_lot(lot) => if @lot != lot { (@lot, @bid) = (lot, none) }
+    :match_lot(lot) => if @lot != lot { (@lot, @bid, @price) = (lot, none, none) }
     :enter_bid(when) => @bid = when
+    :enter_price(sum) => @price = sum
     :submit => @status = :ready
-    :give_up => (@status, @bid) = (:ready, none)
-    :send_back | :reopen => @status = :checking
-    :decide(outcome) => {
-      @status = if outcome is :upheld { :upheld } else { :rejected }
-      @decisions.push("{outcome.name}: {@told()}")
+    :give_up => (@status, @bid, @price) = (:ready, none, none)
+    :send_back => @status = :checking
+    :reopen => (@status, @award, @is_refund) = (:checking, 0, false)
+    :decide(ruling) => {
+      @status = if ruling is :reject { :rejected } else { :upheld }
+      if ruling is :refund { (@award, @is_refund) = (@price else 0, true) }
+      if ruling is :reduce(sum) { @award = sum }
+      @decisions.push("{@status.name}: {@told()}, {@award} of {@price else 0}")
     }
+    :take_back => @entries.push(ModelEntry { grosze: 0 })
+    :pay(sum) => @entries.push(ModelEntry { grosze: sum })
+    :strike_entry(number) => @entries[number - 1].is_struck = true
     :withdraw => @status = :withdrawn
     :write => {}
   }
 
-  if move is :write or was != (@lot, @bid, @status) { @lines.push(person.name) }
+  if move is :write or was != (@lot, @bid, @price, @status, @entries) { @lines.push(person.name) }
 }
 
-// The step that takes the complaint toward a decision, or reopens it.
-fn Model.next_move(self, outcome: Outcome) -> Move {
-  if @status is :ready { return :decide(outcome) }
+// The step that takes the complaint toward a decision, pays half of that, or reopens it.
+fn Model.next_move(self, ruling: Ruling) -> Move {
+  if @status is :ready { return :decide(ruling) }
+  if @awaits_lot() { return :take_back }
+  if 2 * @paid() < @award { return :pay(1) }
   if @status is not :checking { return :reopen }
   if @lot is none { return :match_lot(0) }
-  if @bid is none { :enter_bid(When { second: 3, is_online: true }) } else { :submit }
+  if @bid is none { return :enter_bid(When { second: 3, is_online: true }) }
+  if @price is none { :enter_price(4) } else { :submit }
 }
 
 // ## The server
@@ -154,6 +212,8 @@ fn When.typed(self) -> TypedBid {
     channel: if @is_online { :online } else { :room },
   }
 }
+
+fn typed(sum: Grosze) -> TypedAmount { TypedAmount.of("0,0{sum}") else panic("that's an amount") }
 
 fn Desk.make(self, person: Person, move: Move, text: Phrase) {
   (client, admin) = (@client(person), @client(:admin))
@@ -179,18 +239,20 @@ fn Desk.make(self, person: Person, move: Move, text: Phrase) {
     :submit => client.send(Server.casework.submit(seen_by(admin, @id)))
     :give_up => client.send(Server.casework.submit_untraced(seen_by(admin, @id), text))
     :send_back => client.send(Server.casework.send_back(seen_by(admin, @id), text))
-    :decide(outcome) => {
-      (seen, lines) = (seen_by(admin, @id), lines_shown_to(admin, @id))
-      client.send(
-        Server.decisions.decide(
-          seen,
-          outcome,
-          text,
-          shown_lines: lines,
-          choice: if outcome is :upheld { :no_money } else { none },
-        )
-      )
+    :enter_price(sum) => {
+      shown = seen_by(admin, @id).value
+      change = Edit.of(shown.price.map(it => money.as_typed(it)), some(typed(sum)))
+      _ = client.send(Server.casework.record_price(@id, shown.lot_id else "", change))
     }
+    :decide(ruling) => client.send(match ruling {
+      :reject => decision_on(admin, @id, :rejected, none)
+      :repair => decision_on(admin, @id, :upheld, :no_money)
+      :refund => decision_on(admin, @id, :upheld, :refund)
+      :reduce(sum) => decision_on(admin, @id, :upheld, :reduction(typed(sum)))
+    })
+    :take_back => client.send(Server.settling.record_return(@id, march(1)))
+    :pay(sum) => client.send(Server.settling.record_payment(@id, typed(sum), march(1)))
+    :strike_entry(number) => client.send(Server.settling.strike(@id, number, text))
     :reopen => client.send(Server.decisions.reopen(seen_by(admin, @id), text))
     :withdraw => client.send(Server.complaints.withdraw(@id))
     :write => client.send(Server.messages.send(@id, text))
@@ -207,8 +269,20 @@ fn Desk.expect_same(self, model: Model) {
   expect hers.docket.status == model.status and told_in(staffs.docket.evidence) == model.told()
   expect told_in(hers.docket.evidence)
     == if model.status is :ready { model.told() } else { "nothing" }
-  expect buyer.send(Server.decisions.of(@id)).map(it => "{it.outcome.name}: {told_in(it.evidence)}")
-    == model.decisions
+  expect buyer.send(Server.decisions.of(@id)).map(it => {
+    "{it.outcome.name}: {told_in(it.evidence)}, {it.remedy?.award().units else 0} of {it.price?.units else 0}"
+  }) == model.decisions
+
+  expect staffs.docket.price?.units == model.price
+  expect hers.docket.price?.units == if model.status is :ready { model.price } else { none }
+
+  (unpaid, is_open) = (model.award - model.paid(), model.status is :checking | :ready)
+  expect hers.balance == staffs.balance and hers.balance.awaits_lot == model.awaits_lot()
+  expect hers.balance.owed.units == max(unpaid, 0)
+  expect hers.balance.overpaid.units == if is_open { 0 } else { max(-unpaid, 0) }
+  expect hers.balance.due
+    == if unpaid > 0 and not model.awaits_lot() { some(march(15)) } else { none }
+  expect hers.entries.map(it => it.struck is not none) == model.entries.map(it => it.is_struck)
   expect clerk.send(Server.history.of(@id)).map(it => it.by.name.lower_ascii()) == model.lines
 }
 
@@ -243,7 +317,10 @@ test "the server agrees with a plain model of the desk" (steps: [Step; 40]) with
       match step {
         :by_admin(move) => take_step(desk, edit model, :admin, move, text)
         :by(person, move) => take_step(desk, edit model, person, move, text)
-        :move_on(outcome) => take_step(desk, edit model, :admin, model.next_move(outcome), text)
+        :move_on(ruling) => take_step(desk, edit model, :admin, model.next_move(ruling), text)
+        :hurry(ruling) => for _ in 0..3 {
+          take_step(desk, edit model, :admin, model.next_move(ruling), text)
+        }
         :hire_basia => {
           admin.send(Server.people.set_role(basia_id, :manager))
           model.is_basia_staff = true
