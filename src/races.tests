@@ -4,14 +4,15 @@ import calls { Edit, Seen }
 import tasks
 import server/scenarios { Reply, wait }
 import ./case_file
-import ./casework { Case, TypedBid, checked_case, ready_case, seen_by }
+import ./casework { Case, TypedBid, checked_case, priced_case, ready_case, seen_by }
 import ./complaints
-import ./decisions { manager_named }
+import ./decisions { decision_on, manager_named }
 import ./lots { clerk_named }
 import ./main { play }
 import ./messages
 import ./notices
 import ./samples { about_maker, painting, reading }
+import ./settling { balance, march, paying, striking, upheld_case }
 
 with scenarios
 
@@ -113,5 +114,48 @@ test "a message that races a decision either stops it, or keeps the complaint in
     listed = copy clerk.send(Server.complaints.list())[0]
     expect listed.awaits_reply
     expect listed.status == if replies[0].contains("buyer_wrote") { :ready } else { :rejected }
+  })
+}
+
+test "when two clerks each record most of what's owed, just one payment is saved" (
+  delays: [Delay; 2],
+) {
+  play(() => {
+    (case, colleague) = (upheld_case(:reduction("3 000,00")), clerk_named("cezary"))
+    clerks = [copy case.clerk, colleague]
+    _ = only_winner(race(delays, i => clerks[i].post_call(paying(case.id, "2 000,00"))))
+    expect balance(case) == "1000.00 of 3000.00 owed by 2027-03-15"
+  })
+}
+
+test "when two managers each refund a complaint about one lot, just one refund is saved" (
+  delays: [Delay; 2],
+) {
+  play(() => {
+    (case, managers) = (priced_case(), [manager_named("marta"), manager_named("marek")])
+    ids = [copy case.id, case.another(case.buyer)]
+    refunds = ids.map(id => decision_on(managers[0], id, :upheld, :refund))
+    winner = only_winner(race(delays, i => managers[i].post_call(refunds[i])))
+    owing = case.clerk.send(Server.complaints.list()).filter(it => it.balance.owed > 0)
+    expect owing.map(it => "{it.id} {it.balance.owed}") == ["{ids[winner]} 12400.00"]
+  })
+}
+
+test "of a refund's payment and the striking of its return, just one is saved" (
+  delays: [Delay; 2],
+) {
+  play(() => {
+    (case, marta) = (upheld_case(:refund), manager_named("marta"))
+    marta.send(Server.settling.record_return(case.id, march(1)))
+    replies = race(delays, i => match i {
+      0 => case.clerk.post_call(paying(case.id, "400"))
+      else => marta.post_call(striking(case.id, 1))
+    })
+
+    expect balance(case)
+      == [
+        "12000.00 of 12400.00 owed by 2027-03-15",
+        "12400.00 of 12400.00 owed, awaits the lot",
+      ][only_winner(replies)]
   })
 }
