@@ -4,7 +4,7 @@ import server/scenarios { TestClient }
 import ../share/notice { Corrections }
 import ./casework { Case, december_case, seen_by }
 import ./complaints
-import ./decisions { decide_as, manager_named }
+import ./decisions { decide_as, manager_named, uphold }
 import ./files { attaching }
 import ./main { play }
 import ./messages
@@ -13,6 +13,7 @@ import ./notices { NewNotice }
 import ./own_lots { hired_buyer }
 import ./people { id_of }
 import ./samples { not_malczewski, reading }
+import ./settling { paying, striking }
 
 with scenarios, test_tabs
 
@@ -85,13 +86,14 @@ fn expect_only_hers(paper: BrowserTab, hers: [Text]) {
   expect printed_lines(paper).filter(line => not hers.has(line)) == []
 }
 
-type Stage = sent_back | untraced | ready | decided | reopened | withdrawn
+type Stage = sent_back | untraced | ready | decided | settling | reopened | withdrawn
 
 // The button that opens a dialog at that stage.
 table dialog_at(stage: Stage) -> Str? {
   :sent_back or :reopened => "Change the bid"
   :untraced or :ready     => "Send back to the clerks"
   :decided                => "Reopen"
+  :settling               => "Strike out entry 1"
   :withdrawn              => none
 }
 
@@ -106,7 +108,14 @@ fn take_to(stage: Stage, case: Case, manager: TestClient) {
     :sent_back => {}
     :untraced => clerk.send(Server.casework.submit_untraced(seen_by(clerk, id), "No such paddle"))
     :withdrawn => buyer.send(Server.complaints.withdraw(id))
-    :ready | :decided | :reopened => clerk.send(Server.casework.submit(seen_by(clerk, id)))
+    :ready | :decided | :settling | :reopened =>
+      clerk.send(Server.casework.submit(seen_by(clerk, id)))
+  }
+
+  if stage is :settling {
+    uphold(manager, id, :reduction("3 000"))
+    for amount in ["100", "200"] { clerk.send(paying(id, amount)) }
+    manager.send(striking(id, 2))
   }
 
   if stage is not :decided | :reopened { return }
@@ -123,7 +132,8 @@ test "at every stage, each line that the staff print is on the buyer's own print
     // Her words for the lot differ from the catalog's, so its heading would give the match away.
     var said = not_malczewski()
     (said.lot.title, said.lot.sale) = ("The winter one", "December sale")
-    (case, manager, stage) = (december_case(said: said), manager_named("marta"), each(Stage.all))
+    (case, manager, stage) =
+      (december_case(said: said, price: "12 400"), manager_named("marta"), each(Stage.all))
     take_to(stage, case, manager)
     hers = printed_lines(printing(case.buyer, case.id))
     manager.send(Server.people.set_disabled(id_of(manager, "basia"), true))
