@@ -1,6 +1,6 @@
 #!/usr/bin/env python3
-"""Takes the largest lot that's allowed to a decision, through the built server, on a busy desk."""
-import re, time
+"""Takes the largest lot that's allowed to a decision and its payment, through the built server, on a busy desk."""
+import datetime, re, time
 from desk import client, eventually, expect_refusal, serving
 
 DAY = "2020-02-18"
@@ -34,17 +34,36 @@ def seen(admin, complaint_id):
     return admin("case_file/one", id=complaint_id)["docket"]
 
 
+def settle(admin, buyer, complaint_id):
+    """No limit is set on entries, so this makes far more than any complaint would have."""
+    due = datetime.date.fromisoformat(admin("case_file/one", id=complaint_id)["due"])
+    entry = dict(id=complaint_id, day=str(due - datetime.timedelta(days=14)))
+    admin("settling/record_return", **entry)
+    for number in range(2, 302):
+        admin("settling/record_payment", **entry, amount="0,01", reference=LONGEST[:300])
+        if number % 3 == 0:
+            admin("settling/strike", id=complaint_id, number=number, reason=LONGEST * 2)
+
+    expect_refusal("99 999 998,00 zł", lambda: admin("settling/record_payment", **entry, amount="99 999 998,01"))
+    started = time.monotonic()
+    admin("settling/record_payment", **entry, amount="99 999 998,00")
+    print(f"The 302nd entry took {time.monotonic() - started:.3f} s.")
+    balance = buyer("case_file/one", id=complaint_id)["balance"]
+    assert balance["paid"] == 100_000_000 and balance["owed"] == 0, balance
+
+
 def run(admin):
     buyer = joined(admin, "basia@example.com")
     heading = dict(sale="Sztuka Dawna", held_on=DAY, number="14", title="Patrol")
     wording = dict(maker=LONGEST, date=LONGEST, material=LONGEST, condition=LONGEST)
+    lot_id = admin("lots/add", entry=dict(heading=heading, wording=wording))
     for number in range(25):
         other = joined(admin, f"buyer{number}@example.com")
         for _ in range(40):
             said = dict(lot=heading, channel="room", found=dict(date="1950"), story="")
-            other("complaints/withdraw", id=other("complaints/file", statement=said))
-
-    lot_id = admin("lots/add", entry=dict(heading=heading, wording=wording))
+            other_id = other("complaints/file", statement=said)
+            admin("casework/match_lot", seen=seen(admin, other_id), lot_id=lot_id)
+            other("complaints/withdraw", id=other_id)
 
     def add_notice(second):
         given = dict(day=DAY, clock=f"19:00:{second:02}")
@@ -61,14 +80,18 @@ def run(admin):
     admin("casework/match_lot", seen=seen(admin, complaint_id), lot_id=lot_id)
     bid = dict(placed=dict(day=DAY, clock="19:00:30"), channel="room", source=LONGEST[:300])
     admin("casework/record_bid", id=complaint_id, lot_id=lot_id, change=dict(now=bid))
+    admin("casework/record_price", id=complaint_id, lot_id=lot_id, change=dict(now="100 000 000" + " " * 2_000_000))
     admin("casework/submit", seen=seen(admin, complaint_id))
     for _ in range(99):
         buyer("messages/send", id=complaint_id, text=LONGEST * 2)
     lines = [line["id"] for line in admin("history/of", id=complaint_id) if line["is_buyers"]]
     decision = dict(seen=seen(admin, complaint_id), outcome="upheld", reasons=LONGEST * 2)
+    decision.update(choice="refund", offered=100_000_000)
     expect_refusal("has added a message", lambda: admin("decisions/decide", **decision, shown_lines=lines[:-1]))
     admin("decisions/decide", **decision, shown_lines=lines)
     assert buyer("decisions/of", id=complaint_id)[0]["evidence"]["told"]["maker"] == f"29{LONGEST[2:]}"
+
+    settle(admin, buyer, complaint_id)
 
     started = time.monotonic()
     assert len(admin("complaints/list")) == 1001
