@@ -8,6 +8,7 @@ import ./account
 import ./casework { TypedBid }
 import ./docket { Docket }
 import ./remedies { Offer }
+import ./roles { Role }
 import ./settling { Balance, ShownEntry }
 import ./state { State }
 
@@ -38,6 +39,13 @@ export query one(user: User, now: Now, db: State, id: Text) -> CaseFile {
       and result.docket.lot_id is none
       and result.bid is none
       and result.docket.price is none
+  }
+
+  // Nor is a buyer or a clerk told what other complaints hold.
+  claim if succeeds and result.offer is not none {
+    user.role >= Role.manager.rank()
+      and db.complaints.row(id) is some(row)
+      and row.buyer_id != user.id
   }
 
   saved = access.complaint(db, user, id)

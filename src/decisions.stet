@@ -96,9 +96,9 @@ export mutation decide(
   history.save(edit db, edit tx, id, saved, :decided(saved.decision_count, outcome))
 }
 
-// What's saved is what the manager chose, and the evidence that their screen showed. Nothing calls
-// this. The claim isn't on `decide`, where it would hide that code from the proofs of the store's
-// rules.
+// What's saved is what the manager chose, and the evidence and the sums that their screen showed.
+// Nothing calls this. The claim isn't on `decide`, where it would hide that code from the proofs of
+// the store's rules.
 pub fn decision_is_saved_as_seen(
   staff: Staff,
   edit db: State,
@@ -115,6 +115,8 @@ pub fn decision_is_saved_as_seen(
       and made.outcome == outcome
       and made.reasons == reasons
       and made.evidence == seen.value.evidence
+      and made.price == seen.value.price
+      and remedies.is_as_chosen(made.remedy, choice, offered.value)
   }
 
   // The buyer hadn't sent anything that the screen didn't show.
@@ -138,6 +140,9 @@ pub fn decision_is_saved_as_seen(
     choice: choice,
     offered: offered,
   )
+
+  // So the new decision's number is the one that the first claim looks up.
+  prove db.complaints.row(seen.value.id)?.decision_count == seen.value.decision_count + 1
 }
 
 export mutation reopen(

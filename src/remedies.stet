@@ -36,6 +36,15 @@ pub fn offer_for(db: State, id: Str, saved: Complaint) -> Offer {
 
 pub type Choice = refund | reduction(TypedAmount) | no_money
 
+pub spec fn is_as_chosen(remedy: Remedy?, choice: Choice?, offered: Amount?) -> Bool {
+  match (remedy, choice) {
+    (none, none) | (some(:no_money), some(:no_money)) => true
+    (some(:refund(award)), some(:refund)) => offered == award
+    (some(:reduction(award)), some(:reduction(typed))) => money.parse(typed) == award
+    else => false
+  }
+}
+
 // `offered` is what the manager's screen showed as available, which only a refund depends on.
 pub fn remedy_for(
   db: State,
@@ -45,6 +54,15 @@ pub fn remedy_for(
   choice: Choice?,
   offered: Seen<Amount?>,
 ) -> Remedy? {
+  claim if succeeds {
+    is_as_chosen(result, choice, offered.value) and (result is none) == (outcome is :rejected)
+  }
+
+  claim if succeeds and result is some(:refund(award)) { db.available_for(id, saved) == award }
+  claim if succeeds and result is some(:reduction(award)) {
+    db.available_for(id, saved) is some(most) and award < most
+  }
+
   if outcome is :rejected {
     if choice is not none { fail calls.invalid("A rejection has no remedy.") }
     return none

@@ -69,12 +69,13 @@ export mutation record_return(
   id: Text,
   day: time.Date,
 ) {
-  saved = access.complaint_to(:settle, db, tx, id)
+  var saved = access.complaint_to(:settle, db, tx, id)
   if not saved.settlement.awaits_lot() {
     fail calls.invalid("A return is recorded only once, and only for a refund.")
   }
 
-  record(edit db, edit tx, id, saved, :returned(day))
+  add_entry(edit saved, tx, :returned(day))
+  history.save(edit db, edit tx, id, saved, :settled(:returned(day)))
 }
 
 export mutation record_payment(
@@ -86,7 +87,7 @@ export mutation record_payment(
   day: time.Date,
   reference: Text = "",
 ) {
-  saved = access.complaint_to(:settle, db, tx, id)
+  var saved = access.complaint_to(:settle, db, tx, id)
   if saved.settlement.awaits_lot() {
     fail calls.invalid("A refund takes no payment until the lot's return is recorded.")
   }
@@ -97,10 +98,11 @@ export mutation record_payment(
     fail calls.invalid("That's more than the {money.text(owed)} that's owed.", field: "amount")
   }
 
-  record(edit db, edit tx, id, saved, :paid(payment))
+  add_entry(edit saved, tx, :paid(payment))
+  history.save(edit db, edit tx, id, saved, :settled(:paid(payment)))
 }
 
-fn record(edit db: State, edit tx: Tx, id: Str, take saved: Complaint, entry: Entry) {
+fn add_entry(edit saved: Complaint, tx: Tx, entry: Entry) {
   first_day = warsaw.day_of(saved.filed_at)
   if not (first_day <= entry.day() <= warsaw.day_of(tx.now)) {
     fail calls.invalid(
@@ -110,7 +112,6 @@ fn record(edit db: State, edit tx: Tx, id: Str, take saved: Complaint, entry: En
   }
 
   saved.settlement.entries.push(SavedEntry { entry, entered: Stamp { by: tx.user_id, at: tx.now } })
-  history.save(edit db, edit tx, id, saved, :settled(entry))
 }
 
 export mutation strike(
@@ -127,7 +128,7 @@ export mutation strike(
   }
 
   position = number - 1
-  SavedEntry { entry, struck, .. } = saved.settlement.entries[position]
+  SavedEntry { entry, struck, .. } = copy saved.settlement.entries[position]
   if struck is not none { fail calls.invalid("That has already been struck out.") }
   if saved.settlement.is_relied_on(position) {
     fail calls.invalid(
@@ -135,10 +136,6 @@ export mutation strike(
     )
   }
 
-  saved.settlement.entries[position].struck = Strike {
-    reason,
-    stamp: Stamp { by: tx.user_id, at: tx.now },
-  }
-
+  saved.settlement.strike(position, Strike { reason, stamp: Stamp { by: tx.user_id, at: tx.now } })
   history.save(edit db, edit tx, id, saved, :struck(number, entry, reason))
 }

@@ -146,20 +146,54 @@ fn State.share_a_lot(self, one: Complaint, other: Complaint) -> Bool {
 
 // The other complaints that hold money for this one's lot.
 pub fn State.holders_beside(self, id: Str, saved: Complaint) -> List<(Text, Complaint)> {
+  // Each is listed once, and none is left out.
+  claim result.all_distinct(it => it.0)
+  claim every (other_id, other) in result {
+    @complaints.row(other_id) == other and other_id != id and @holds_for(saved, other)
+  }
+
+  claim every other_id: Text {
+    if @complaints.row(other_id) is some(other) and other_id != id and @holds_for(saved, other) {
+      result.has((other_id, other))
+    }
+  }
+
   lot_id = saved.lot_id else return []
-  @ids_of_lot(lot_id)
-    .flat_map(same_id => @complaints.all_with_key(it => it.lot, same_id).to_list())
-    .filter(((other_id, other)) => other_id != id and other.settlement.held() > 0)
+  lot_ids = @ids_of_lot(lot_id)
+  @complaints.all_with_key(it => it.is_holding, true).to_list().filter(((other_id, other)) => {
+    other_id != id and other.lot_id is some(other_lot_id) and lot_ids.has(other_lot_id)
+  })
 }
 
 // An earlier release may have put one lot on file twice, as "14" and "014".
 fn State.ids_of_lot(self, lot_id: Str) -> List<Text> {
+  claim every other_id: Text { result.has(other_id) == @is_one_lot(lot_id, other_id) }
+
   matched = @lots.get(lot_id) else return [Text(lot_id)]
   @lots.all_with_key(it => it.place, place_of(matched.entry.heading)).keys()
 }
 
+spec fn State.holds_for(self, saved: Complaint, other: Complaint) -> Bool {
+  (some(lot_id), some(other_lot_id)) = (saved.lot_id, other.lot_id) else return false
+  @is_one_lot(lot_id, other_lot_id) and other.settlement.held() > 0
+}
+
+spec fn State.is_one_lot(self, one_id: Text, other_id: Text) -> Bool {
+  one_id == other_id
+    or (@lots.row(one_id) is some(first)
+      and @lots.row(other_id) is some(second)
+      and place_of(first.entry.heading) == place_of(second.entry.heading))
+}
+
 // The most that a decision on this complaint can award. It's none if money has to be refused.
 pub fn State.available_for(self, id: Str, saved: Complaint) -> Amount? {
+  // The rule about awards calls this as the code does, so only these would notice a slip in it.
+  spec others = @holders_beside(id, saved)
+  spec left = (saved.price else 0) - others.sum(((_, other)) => other.settlement.held())
+  claim (result is not none)
+    == (left > 0 and every (_, other) in others { other.buyer_id == saved.buyer_id })
+  claim if result is some(most) { most == left }
+
   price = try saved.price
   holders = @holders_beside(id, saved)
   if holders.any(((_, other)) => other.buyer_id != saved.buyer_id) { return none }
@@ -347,11 +381,17 @@ pub State is saved_state.Stored {
         and stamp_rules.notices_are_stamped(before, after, tx)
         and stamp_rules.strikes_are_stamped(before, after, tx)
         and stamp_rules.decisions_are_stamped(before, after, tx)
-        and stamp_rules.settling_is_stamped(before, after, tx)
         and stamp_rules.history_is_stamped(before, after, tx)
         and stamp_rules.notes_are_stamped(before, after, tx),
     )
     proved require stamps_are_true
+
+    settling_is_stamped = tx.keeps_rule(
+      "each return, payment and strike bears the name and the time of its change",
+      stamp_rules.settling_is_stamped(before, after, tx)
+        and stamp_rules.struck_entries_are_stamped(before, after, tx),
+    )
+    proved require settling_is_stamped
 
     history_says_what_changed = tx.keeps_rule(
       "a line of history says just what changed",

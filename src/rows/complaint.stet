@@ -30,7 +30,7 @@ pub data Complaint {
 pub data ComplaintIndexes {
   buyer: store.Index<Text>,
   stake: store.Index<(Text, Text)>,
-  lot: store.Index<Text>,
+  is_holding: store.Index<Bool>,
 }
 
 pub const any_lot = ""
@@ -38,7 +38,7 @@ pub const any_lot = ""
 pub ComplaintIndexes is store.Indexes<Text, Complaint> {
   fn add_keys(edit self, _id: Text, complaint: Complaint) {
     @buyer.add(complaint.buyer_id)
-    if complaint.lot_id is some(lot_id) { @lot.add(lot_id) }
+    if complaint.settlement.held() > 0 { @is_holding.add(true) }
     if complaint.lot_id is not none or complaint.status.is_open() {
       @stake.add((complaint.buyer_id, complaint.lot_id else any_lot))
     }

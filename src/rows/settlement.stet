@@ -31,19 +31,42 @@ pub data SavedEntry { entry: Entry, entered: Stamp, struck: Strike? = none }
 fn SavedEntry.is_standing_return(self) -> Bool { @struck is none and @entry is :returned(_) }
 
 fn SavedEntry.paid(self) -> Zloty {
+  claim (result > 0) == (@entry is :paid(_) and @struck is none) and result >= 0
+  claim if result > 0 { @entry is :paid(payment) and payment.amount == result }
+
   if @struck is none and @entry is :paid(payment) { payment.amount } else { 0 }
 }
 
 // The entries are in the order that they were entered, and outlast any decision.
 pub data Settlement { standing: Standing? = none, entries: List<SavedEntry> = [] }
 
-pub fn Settlement.awarded(self) -> Zloty { @standing?.remedy.award() else 0 }
+// The store's rules call these as the code does, so only their claims would notice a slip in them.
+
+pub fn Settlement.awarded(self) -> Zloty {
+  claim if @standing?.remedy is some(:refund(amount) | :reduction(amount)) {
+    result == amount
+  } else {
+    result == 0
+  }
+
+  @standing?.remedy.award() else 0
+}
 
 pub fn Settlement.paid(self) -> Zloty { @entries.sum(saved => saved.paid()) }
-pub fn Settlement.owed(self) -> Zloty { max(@awarded() - @paid(), 0) }
+
+pub fn Settlement.owed(self) -> Zloty {
+  claim if @paid() < @awarded() { result + @paid() == @awarded() } else { result == 0 }
+
+  max(@awarded() - @paid(), 0)
+}
 
 // How much of its lot's price the complaint has taken up.
-pub fn Settlement.held(self) -> Zloty { max(@awarded(), @paid()) }
+pub fn Settlement.held(self) -> Zloty {
+  // That's all that the house has paid on it, and all that it has yet to.
+  claim result == @paid() + @owed()
+
+  max(@awarded(), @paid())
+}
 
 pub fn Settlement.has_standing_entry(self) -> Bool { @entries.any(saved => saved.struck is none) }
 
@@ -56,11 +79,26 @@ pub fn Settlement.is_relied_on(self, position: Size) -> Bool {
   }
 }
 
+pub fn Settlement.strike(edit self, position: Size, made: Strike) {
+  require position < @entries.size
+
+  // These say all that it does, for the proofs of the store's rules.
+  claim @standing == old @standing and @entries.size == (old @entries).size
+  claim @entries[position] == SavedEntry { ..(old @entries)[position], struck: made }
+  claim every i in 0..@entries.size { i == position or @entries[i] == (old @entries)[i] }
+
+  @entries[position].struck = made
+}
+
 fn Settlement.returned_on(self) -> time.Date? {
   @entries.first_where(saved => saved.is_standing_return()).map(saved => saved.entry.day())
 }
 
 pub fn Settlement.awaits_lot(self) -> Bool {
+  claim result
+    == (@standing?.remedy is some(:refund(_))
+      and every saved in @entries { saved.entry is :paid(_) or saved.struck is not none })
+
   @standing?.remedy is some(:refund(_)) and @returned_on() is none
 }
 

@@ -69,8 +69,9 @@ pub fn entries_are_called_for(before: State, after: State, tx: Tx) -> Bool {
       and warsaw.day_of(was.filed_at) <= added.entry.day() <= warsaw.day_of(tx.now)
       and match added.entry {
         :returned(_) => was.settlement.awaits_lot()
-        :paid(payment) =>
-          not was.settlement.awaits_lot() and payment.amount <= was.settlement.owed()
+        :paid(payment) => not was.settlement.awaits_lot()
+          and payment.amount <= was.settlement.owed()
+          and saved.settlement.paid() <= was.settlement.awarded()
       }
   })
 }

@@ -46,15 +46,23 @@ pub fn decisions_are_stamped(before: State, after: State, tx: Tx) -> Bool {
   after.decisions.all_new_values(before.decisions, made => made.stamp, stamp => is_true(stamp, tx))
 }
 
+// Another rule says that a change adds only one entry, and that a new complaint has none.
 pub fn settling_is_stamped(before: State, after: State, tx: Tx) -> Bool {
   after.complaints.all_changes(before.complaints, (_, old_complaint, new_complaint) => {
     (some(was), some(saved)) = (old_complaint, new_complaint) else return true
+    added = saved.settlement.entries.get(was.settlement.entries.size) else return true
+    is_true(added.entered, tx)
+  })
+}
+
+pub fn struck_entries_are_stamped(before: State, after: State, tx: Tx) -> Bool {
+  after.complaints.all_changes(before.complaints, (_, old_complaint, new_complaint) => {
+    (some(was), some(saved)) = (old_complaint, new_complaint) else return true
     (earlier, entries) = (was.settlement.entries, saved.settlement.entries)
-    every i in earlier.size..entries.size { is_true(entries[i].entered, tx) }
-      and every i in 0..entries.size {
-        entries[i].struck == earlier.get(i)?.struck
-          or (entries[i].struck is some(strike) and is_true(strike.stamp, tx))
-      }
+    every i in 0..entries.size {
+      entries[i].struck == earlier.get(i)?.struck
+        or (entries[i].struck is some(strike) and is_true(strike.stamp, tx))
+    }
   })
 }
 
