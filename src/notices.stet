@@ -21,6 +21,25 @@ const max_standing_notices = 50
 
 export mutation add(staff: Staff, edit db: State, edit tx: Tx, lot_id: Text, typed: NewNotice) {
   var saved = access.lot_to_change(db, staff, tx, lot_id)
+  added = next_notice(saved, typed, tx.now)
+  saved.notices.push(SavedNotice { notice: added, entered: Stamp { by: tx.user_id, at: tx.now } })
+  db.lots.put(lot_id, saved)
+}
+
+fn next_notice(saved: Lot, typed: NewNotice, now: Moment) -> Notice {
+  // The store's rules are proved from these, without looking inside it.
+  claim if succeeds {
+    result.number == saved.notices.size + 1
+      and result.at <= now
+      and result.at.micros() % 1_000_000 == 0
+  }
+
+  claim if succeeds {
+    every other in saved.notices {
+      other.struck is not none or not result.ties_with(other.notice)
+    }
+  }
+
   if saved.standing_notices().size >= max_standing_notices {
     fail calls.invalid(
       "A lot can have at most {max_standing_notices} notices that aren't struck out."
@@ -33,15 +52,14 @@ export mutation add(staff: Staff, edit db: State, edit tx: Tx, lot_id: Text, typ
 
   added = Notice {
     number: saved.notices.size + 1,
-    at: past.moment(typed.given, tx.now),
+    at: past.moment(typed.given, now),
     channel: typed.channel,
     corrections: typed.corrections,
     source: typed.source,
   }
 
   check_no_tie(saved, added)
-  saved.notices.push(SavedNotice { notice: added, entered: Stamp { by: tx.user_id, at: tx.now } })
-  db.lots.put(lot_id, saved)
+  added
 }
 
 // In a tie, neither notice would be the latest. This also stops two clerks entering the same one.
