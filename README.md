@@ -3,8 +3,9 @@
 A complaints desk for a Polish auction house. It rebuilds a lot's description as it stood at the second of a buyer's bid, for the way that they bid.
 
 1. A **buyer** says how their lot differs in maker, date, material or condition, and can add messages, photographs and reports.
-2. A **clerk** copies the catalog, and enters the bid and each notice, with its time and channel. The app shows which corrections count, and why the others don't.
-3. A **manager** upholds or rejects the complaint, and keeps private notes. The buyer gets a letter with the wording that the decision was based on.
+2. A **clerk** copies the catalog, and enters the bid, the price and each notice, with its time and channel. The app shows which corrections count, and why the others don't.
+3. A **manager** rejects the complaint, or upholds it with a refund, a reduction or no money, and keeps private notes. The buyer gets a letter with the remedy, and the wording that the decision was based on.
+4. The staff record the lot's return and each payment. The complaint stays in To settle until nothing is owed.
 
 NOTES.md has the rules, and the questions that are still open.
 
@@ -25,18 +26,20 @@ Start reading at share/told.stet, which is the central rule. src/state.stet has 
 ## What's proved
 - **What the bidder was told.** Each detail is worded as in the latest notice that came before the bid through the buyer's channel, or else as in the catalog. A struck notice is left out, and no other is. One more notice after the bid, or through another channel, changes nothing. No two that stand ever tie, so the order in which they were entered changes nothing either.
 - **The timeline.** Only staff change a lot, and not while they have a complaint that names its day and number, one that's matched to it, or an open one with no lot. No notice or catalog entry is ever lost or rewritten. Notices and bids are timed to the second, and never in the future.
-- **The lot and the bid.** Nobody sets them in their own complaint. They change only while the clerks have it, and a bid is never carried over to another lot.
+- **The lot, the bid and the price.** Nobody sets them in their own complaint. They change only while the clerks have it, and a bid or a price is never carried over to another lot.
 - **Decisions.** Only a manager decides or reopens, and never their own complaint. A decision is only for a complaint that's with a manager, and closes it. It holds the manager's outcome and reasons, and exactly what the timeline gave at that moment, and isn't saved if their page sent other evidence, or didn't list one of the buyer's messages or files as shown. It's never changed or removed, and is sent to its readers as it was kept.
+- **Awards.** A decision keeps its complaint's price, and the remedy that the manager chose. It isn't saved if their page sent another price, or for a refund another sum. A refund is that price less all that the lot's other complaints have been paid or are owed, each counted once, and a reduction is less than that. Neither is given if another buyer's complaint holds anything, and a rejection has no remedy. An award stands as it was decided until the complaint is reopened.
+- **Settling.** No payment takes what's been paid past the standing award, and a refund takes none without a return that stands. A return is recorded only for a refund that has none. Each is dated from the complaint's day to today, and none is rewritten or lost. Only a manager strikes one out, and never a return while a later payment stands. A complaint keeps its lot while any stands, and nobody settles their own.
 - **A hired buyer's lots.** Nobody changes another's complaint that's matched to or names a lot of their own, adds to its history or its notes, or matches a complaint to such a lot.
 - **Complaints.** A complaint is made in its buyer's own name, and its words never change. Only they withdraw it. Its deadline moves only when it's reopened. Each change adds a line to its history that says what changed, down to a bid's source, no line tells of a change that wasn't made, and no line is rewritten.
-- **Who and when.** Each new complaint, catalog entry, notice, strike, decision, note and line of history bears the account and the time of the change that added it, and keeps them.
+- **Who and when.** Each new complaint, catalog entry, notice, strike, decision, return, payment, note and line of history bears the account and the time of the change that added it, and keeps them.
 - **Who may do what.** The check that begins each change to a complaint passes exactly when NOTES.md allows that person that step, at that stage.
-- **Other buyers.** A buyer's list has all of their complaints and no others. If they ask for someone else's, or for its decisions, history, notes or files, they get the answer that an empty server would give.
-- **The clerks' working.** A buyer's complaint comes with the matched lot's timeline and the bid only while a manager has it, or as a decision kept them. They're never sent the lines about matching, entering or sending back. One who joins the staff can still read any lot's timeline, on that lot's own screen.
+- **Other buyers.** A buyer's list has all of their complaints and no others. If they ask for someone else's, or for its decisions, history, notes or files, they get the answer that an empty server would give. What's available for a lot, with the complaints that hold the rest, is sent only to a manager, and never with their own complaint.
+- **The clerks' working.** A buyer's complaint comes with the matched lot's timeline, the bid and the price only while a manager has it, or as a decision kept them. They're never sent the lines about matching, entering or sending back. One who joins the staff can still read any lot's timeline, on that lot's own screen.
 - **Private notes.** Only a manager adds or opens one, never about themselves, and none is changed. The notes make no difference to any query's answer or refusal, or to a download, unless a manager asks for those on someone else's complaint that isn't about their own lot.
 - **Disabling.** A clerk never disables someone who has an open complaint.
 - **News by mail.** Its subject and its text are fixed words and a link, and it has no attachment. It isn't sent if the account that was just looked up for it is disabled. That this is the buyer's account and address, and that the link leads to their complaint, is only tested.
-- **The page's own code** has no index, sum or conversion that can fail, whatever is typed. That doesn't cover Stet's parts.
+- **The page's own code** has no index, sum or conversion that can fail, whatever is typed. That doesn't cover Stet's parts, or its own checks that a price reads back from its figures and that the desk's total fits.
 
 ### Where the proofs stop
 - The rules about saved data are proved for every mutation, none skips its proof, and they're also checked on every change. They say nothing of rows that were saved before a rule was added. Only the three in `State.invariants`, about ties, numbering and whole seconds, are checked on those, when a new release starts.
@@ -48,19 +51,21 @@ Start reading at share/told.stet, which is the central rule. src/state.stet has 
 - That a lot isn't put on file a second time.
 
 ## What's only tested
-- That fair requests succeed from end to end, and that a complaint, an entry, a notice or a bid is saved as it was typed. src/model.tests compares the server with a plain model, over generated steps by buyers and staff.
-- That mutations' replies don't give away a note or another buyer's complaint, and that the rest of a buyer's list doesn't depend on other buyers. The access tests try every route.
-- That the page sends back the evidence and the buyer's lines that it showed, when a manager decides, and that the staff's messages and notes don't stop a decision.
+- That fair requests succeed from end to end, and that a complaint, an entry, a notice, a bid, a price or a payment is saved as it was typed. src/model.tests compares the server with a plain model, over generated steps by buyers and staff.
+- That mutations' replies don't give away a note or another buyer's complaint, and that the rest of a buyer's list doesn't depend on other buyers. The access tests try every route, though where a clerk looks for a note, their returns and payments are only refused.
+- That the page sends back the evidence, the sums and the buyer's lines that it showed, when a manager decides, and that the staff's messages and notes don't stop a decision.
 - That a clerk can disable a buyer whose complaints are closed, and a manager any buyer.
-- Telling that two spellings are the same sale or lot number, and that two complaints are about one lot. The rules about a lot's place and a hired buyer rely on those.
+- Telling that two spellings are the same sale or lot number, and that two complaints are about one lot. The rules about a lot's place, a hired buyer and what's available rely on those.
+- Reading and showing amounts, when money is due or overdue, what's shown as overpaid, and the order and the total of To settle.
+- That a return, a payment or a strike mails the buyer, and doesn't count as an answer.
 - That another sale's lot of the same day and number is shown before a lot is saved.
 - The warnings about dates, over drawn days and slips.
 - That the staff's printout of a complaint has no line that the buyer's lacks, at each stage.
-- That the last release's data opens, in test/older_data.py.
+- That earlier releases' data opens, in test/older_data.py and test/older_upheld.py.
 - That only staff can list or read the lots.
 - Reading times by Warsaw's clocks, counting the 14 days, limits, files and mail.
-- Four races between people acting at once, each in some 200 runs of a thorough test. Lost replies, crashes and restarts.
-- Everything on the page. Its tests read back the wording, the timeline and the counts.
+- Seven races between people acting at once, each in some 200 runs of a thorough test. Lost replies, crashes and restarts.
+- Everything on the page. Its tests read back the wording, the timeline, the counts and the sums.
 
 ## Stet's parts
 The page uses the look, data_table, diff_view, zoomable, uploads, icons, dialog, tabs, menus, toasts, tooltips and combobox. It leaves out panes, since a complaint is read from top to bottom and printed, and shortcuts, since the work is typing in forms. The timeline is drawn by hand, as no part draws lanes.
@@ -71,6 +76,6 @@ Stet's pages are experimental.
 For a hosting service, run `stet release --verify --target x86_64-linux-gnu` and then `stet deploy docker`, which adds a Dockerfile and out/backup. Ship everything in out/, and give it these settings. `stet doc DEPLOY BACKUPS` has the rest.
 - HOST=0.0.0.0 serves other machines, and PORT is 8080 by default. HOSTS lists the names that people call it by, separated by commas, such as notes.example.com or a router's nas.lan or nas.fritz.box. The server refuses any other, apart from an address or a local name such as localhost.
 - STET_BEHIND_PROXY=https says that a proxy in front of it handles TLS. With no proxy, as on a local network, set it to `none`. Passwords and cookies then travel unencrypted.
-- DATA is the folder that it saves in, with the attached files, which has to be on a disk that lasts. After the first start, set DATA_THERE=1, so that it won't start empty if that disk is missing. Back it up with `out/backup --from FOLDER --to NEW_FOLDER`, and never with cp.
+- DATA is the folder that it saves in, with the attached files, which has to be on a disk that lasts. After the first start, set DATA_THERE=1, so that it won't start empty if that disk is missing. Back it up with `out/backup --from FOLDER --to NEW_FOLDER`, and never with cp. A release from before there were remedies refuses what this one saves, so going back to it takes a backup.
 - ADMIN_EMAIL and ADMIN_PASSWORD add an admin. Use an address that's yours, since its mail can reset the password. If no admin can sign in, a new address adds another.
 - SMTP is the mail relay's HOST:PORT, and SMTP_LOGIN is user:password@HOST if it needs a login. MAIL_FROM is the sender's address, and SITE_URL is where a mail's links lead.
