@@ -177,6 +177,7 @@ test "a return, a payment and a strike each mail the usual link, and none answer
 test "a payment is saved once, even if the server crashes or its disk fails" {
   play(() => {
     case = upheld_case(:reduction("1 000,00"))
+    wait(1m)  // so that the faults aren't spent on the decision's mail
     same_call = case.clerk.with_header("idempotency-key", "the-payment")
     _ = simulate(() => same_call.post_call(paying(case.id, "500,00")))
     same_call.send(paying(case.id, "500,00"))
