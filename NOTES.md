@@ -3,9 +3,7 @@
 ## Open questions
 Each says what the app does until the owner decides otherwise.
 
-- **Which price holds if one buyer's complaints about a lot have different ones?** Each decision goes by its own complaint's, so a price that's typed too high makes more available. The manager is shown the price of each other complaint that holds money. The alternative is to refuse money until they agree.
-- **Are "14" and "014" one lot for money, where an earlier release put both on file?** Yes, if their sale and day agree too, or that lot could be refunded twice. Their timelines stay apart.
-- **Does a refund whose award has already been paid stay on the desk until its lot is back?** No, since To settle goes by money owed. Its own screen still says that it awaits the lot, and takes the return.
+- **Should a buyer's card of other complaints tell of a match that they haven't been shown?** No, since the clerks' matching may be wrong, and is kept from buyers everywhere else. So one of their own that's with the clerks or withdrawn has no card and no line for them, unless a payment or a return stands on it. Nothing that holds money is left out. The alternative is to list it as soon as it's matched.
 
 ## Rules that always hold
 ### Who may see and do what
@@ -42,12 +40,12 @@ Each says what the app does until the owner decides otherwise.
 18. Whatever is added to a timeline or a complaint is signed by whoever added it, with the time, and that's never rewritten. Nobody who has joined is renamed by someone else, so a decision keeps its signature.
 
 ### Secrets
-19. A buyer never sees another buyer's complaint, messages or files.
+19. A buyer never sees another buyer's complaint, messages or files, not even as a line or in a total on their own.
 20. Only managers read or write private notes, and never on their own complaint, or on another's about their own lot.
 21. News by mail holds only fixed words and a link.
 
 ### Saved data
-22. Everything that an earlier release saved still opens, and every decision keeps its wording and its signature. One from before there were remedies awards nothing.
+22. Everything that an earlier release saved still opens, and every decision keeps its wording and its signature. One from before there were remedies awards nothing, and a payment's reference is kept whole, however long.
 
 ### Money
 23. An amount is exact, and from 0,01 to 100 000 000,00 zł.
@@ -57,6 +55,12 @@ Each says what the app does until the owner decides otherwise.
 27. No award, payment or return is ever rewritten or lost. Only a manager strikes out a payment or a return, with a reason, and it then counts for nothing. A return can't be struck while a payment entered after it stands.
 28. Reopening ends the standing award. Payments and the return stay, and count toward the next decision. While any stands, the complaint can't be matched to another lot.
 29. Nobody prices or settles their own complaint, or another's about their own lot.
+30. Each decision goes by its own complaint's price, even if the buyer's other complaints about that lot have different ones. So a price that's typed too high makes more available.
+31. Where an earlier release put both "14" and "014" on file for one sale and day, they're one lot for money. Their timelines stay apart.
+
+### Other complaints about this lot
+32. On a complaint's card of the others, each line's sums are those on that complaint's own screen.
+33. The card's totals are exactly its lines plus the complaint on the screen, each counted once.
 
 ## Other rules that a user would notice
 - Anyone may join, as a buyer.
@@ -77,11 +81,14 @@ Each says what the app does until the owner decides otherwise.
 - A buyer is mailed a link when the desk writes, attaches a file, decides or reopens, or records or strikes out a return or a payment. One who's disabled is mailed no news, and each of their complaints tells the staff to send the answer another way.
 - An amount is typed with an optional comma or point, two decimals at most and any spaces, and is shown as "12 400,50 zł".
 - A complaint can be sent on without a price. Like a bid, one that's been entered can be changed, but not left blank.
-- Only a manager who can decide a complaint is shown what's available, and the other complaints that hold money for its lot. If that sum changes after their screen showed it, a refund is stopped once. Any other decision is saved if it still fits.
+- Only a manager who can decide a complaint is shown what's available, and what each other complaint holds of its own price. If that sum changes after their screen showed it, a refund is stopped once. Any other decision is saved if it still fits.
 - Money is due 14 days after the decision's day, or for a refund after the return's day if that's later, and is then marked overdue. A refund that awaits its lot has no due day.
-- To settle lists the complaints with money owed, earliest due first, and those that await their lot last. The desk's total includes those.
+- To settle lists the complaints with money owed, earliest due first, and those that await their lot last. The desk's total includes those. A refund that earlier payments already cover isn't listed, though its own screen awaits the lot, and takes the return.
+- A new payment's reference has at most 300 characters.
 - A buyer reads each return, payment and strike, with its reference or reason. One can be struck out at any stage, even after a withdrawal, and a return that's struck out can be recorded again.
 - A closed complaint that has paid more than it awards shows the excess as overpaid, to its buyer too. Recovering that is outside the app.
+- A matched complaint's screen has a card of the other complaints that are matched to the same lot, as money counts that, open or closed, oldest first. Each line links to its complaint, and gives its day, buyer, disputed details, status, standing award and what's been paid. There's no card if there's nothing to list, and none on a letter.
+- A buyer's card has only their own complaints. Both that one and the one on the screen have to be with a manager, be decided, or have a payment or a return that stands. That goes for a hired buyer's own complaints too, on any screen. The staff print the buyer's card, with the buyer's totals.
 - A hired buyer who is a manager can disable another buyer of their own lot, since that changes an account and not a complaint.
 - A clerk can enable a buyer whom a manager has disabled, even while their complaint is open.
 - A file is a picture or a PDF of up to 10 MB, kept as it was sent. Each account has room for 1,000 files or 500 MB.
