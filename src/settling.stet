@@ -78,6 +78,9 @@ export mutation record_return(
   history.save(edit db, edit tx, id, saved, :settled(:returned(day)))
 }
 
+// An earlier release may have saved a longer one, so a Payment's own has no limit.
+pub type Reference = Text where it.char_count() <= 300, "Keep the reference to 300 characters."
+
 export mutation record_payment(
   _staff: Staff,
   edit db: State,
@@ -85,7 +88,7 @@ export mutation record_payment(
   id: Text,
   amount: TypedAmount,
   day: time.Date,
-  reference: Text = "",
+  reference: Reference = "",
 ) {
   var saved = access.complaint_to(:settle, db, tx, id)
   if saved.settlement.awaits_lot() {

@@ -47,6 +47,22 @@ test "a clerk records a payment, and the buyer reads what's still owed and by wh
   })
 }
 
+test "a payment's reference has at most 300 characters" {
+  play(() => {
+    case = upheld_case(:reduction("3 000,00"))
+    tab = case.clerk.open_tab("/complaints/{case.id}")
+    begin_paying(tab, "500,00")
+    tab.type("Reference, if there is one", "ż".repeat(301))
+    tab.click("Save the payment")
+    expect tab.texts(css(".field-error")) == ["Keep the reference to 300 characters."]
+    expect balance(case) == "3000.00 of 3000.00 owed by 2027-03-15"
+
+    tab.type("Reference, if there is one", "ż".repeat(300))
+    tab.click("Save the payment")
+    expect tab.texts(css(".entries .written")) == ["Reference: {"ż".repeat(300)}"]
+  })
+}
+
 test "a refund says that it awaits its lot, then when it's due, and then that it's overdue" {
   set_time_limit(2m)
   play(() => {

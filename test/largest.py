@@ -39,6 +39,8 @@ def settle(admin, buyer, complaint_id):
     due = datetime.date.fromisoformat(admin("case_file/one", id=complaint_id)["due"])
     entry = dict(id=complaint_id, day=str(due - datetime.timedelta(days=14)))
     admin("settling/record_return", **entry)
+    too_long = dict(amount="0,01", reference=LONGEST[:301])
+    expect_refusal("300 characters", lambda: admin("settling/record_payment", **entry, **too_long))
     for number in range(2, 302):
         admin("settling/record_payment", **entry, amount="0,01", reference=LONGEST[:300])
         if number % 3 == 0:

@@ -1,0 +1,26 @@
+#!/usr/bin/env python3
+"""Starts the built server on data from the last release that took a reference of any length.
+
+That release was given older_data.py's data. It upheld a second complaint, about lot "014", with a
+reduction of 3 000,00 zł, and paid 1 000,00 zł of that.
+"""
+import pathlib, subprocess
+from desk import serving
+
+subprocess.run(["tar", "-xzf", pathlib.Path(__file__).parent / "data/paid.tar.gz"], check=True)
+
+PAYMENT = dict(paid=dict(amount=1000, day="2027-01-09", reference="Przelew ż " * 100))
+
+with serving() as admin:
+    upheld, rejected = (listed["id"] for listed in admin("complaints/list"))
+    [saved] = admin("case_file/one", id=upheld)["entries"]
+    assert saved["entry"] == PAYMENT and "struck" not in saved, saved
+    admin("settling/strike", id=upheld, number=1, reason="It bounced")
+
+with serving() as admin:
+    file = admin("case_file/one", id=upheld)
+    [saved] = file["entries"]
+    assert saved["entry"] == PAYMENT and saved["struck"]["reason"] == "It bounced", saved
+    assert file["balance"]["paid"] == 0, file
+    *_, paid, struck = (line["happening"] for line in admin("history/of", id=upheld))
+    assert paid == dict(settled=PAYMENT) and struck == dict(struck=[1, PAYMENT, "It bounced"]), (paid, struck)
