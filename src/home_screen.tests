@@ -5,7 +5,7 @@ import ../share/catalog { LotNumber }
 import ../share/money { TypedAmount }
 import ../share/statement { Outcome }
 import ./account { joined, signed_in }
-import ./casework { Case, ready_case, send_on }
+import ./casework { Case, enter_price, ready_case, seen_by, send_on }
 import ./complaints { complaint_by }
 import ./decisions { decide_as, reopen_as, uphold }
 import ./lots
@@ -119,6 +119,21 @@ test "To settle has the earliest due first and refunds that await their lot last
     reopen_as(admin, later)
     admin.send(Server.settling.record_return(case.id, march(10)))
     expect to_settle(case.clerk) == ["12 400,00 zł", "12 400,00 zł", "24 Mar 2027"]
+  })
+}
+
+test "a refund that's already paid isn't in To settle, but still takes its lot's return" {
+  play(() => {
+    (case, admin) = (upheld_case(:reduction("3 000,00")), signed_in("admin"))
+    admin.send(paying(case.id, "3 000,00"))
+    reopen_as(admin, case.id)
+    enter_price(admin, case.id, "3 000,00")
+    admin.send(Server.casework.submit(seen_by(admin, case.id)))
+    uphold(admin, case.id, :refund)
+    expect to_settle(admin) == ["0,00 zł"]
+    tab = admin.open_tab("/complaints/{case.id}")
+    expect tab.texts(css(".due")) == ["The refund awaits the lot's return."]
+    admin.send(Server.settling.record_return(case.id, march(1)))
   })
 }
 

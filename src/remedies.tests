@@ -125,6 +125,16 @@ test "one buyer's complaints about a lot share its price, and another buyer's ge
   })
 }
 
+test "each decision goes by its own complaint's price, and the manager is shown the other's" {
+  play(() => {
+    (case, manager) = (priced_case(), manager_named("marta"))
+    uphold(manager, case.id, :reduction("3 000,00"))
+    tab = begin_upholding(manager, case.another(case.buyer, price: "20 000,00"))
+    expect remedies_in(tab)[0] == refund_of("17 000,00")
+    expect tab.texts(css(".holders small")) == ["Holds 3 000,00 zł of 12 400,00 zł"]
+  })
+}
+
 test "a refund is stopped once if what's available has changed since the screen showed it" {
   play(() => {
     (case, manager) = (priced_case(), manager_named("marta"))
