@@ -8,6 +8,11 @@ pub type Story = Text where it.char_count() <= 4_000, "Keep this to 4,000 charac
 // in the house's records.
 pub data Statement { lot: Heading, channel: Channel, found: Corrections, story: Story = "" }
 
+// Such as "Maker, Condition".
+pub fn Statement.disputed(self) -> Text {
+  @found.details().map(detail => Text(detail.label)).join(", ")
+}
+
 pub table Status | label: Str {
   checking       | "With the clerks"
   ready          | "With a manager"

@@ -231,6 +231,31 @@ pub fn decisions(db: State, user: User, complaint_id: Str) -> List<(Int, Decisio
   db.decisions.all().under(complaint_id).to_list().map(((key, saved)) => (key.1, saved))
 }
 
+// ## A lot's other complaints
+
+// Whether its buyer has been shown the lot that it's matched to now. The clerks may still be
+// choosing one, but can't once a payment or a return stands.
+fn is_match_known(saved: Complaint) -> Bool {
+  saved.status is :ready | :upheld | :rejected or saved.settlement.has_standing_entry()
+}
+
+// Whether the buyer of `saved` may be told that `other` is about the same lot.
+pub fn is_for_buyer(saved: Complaint, other: Complaint) -> Bool {
+  other.buyer_id == saved.buyer_id and is_match_known(saved) and is_match_known(other)
+}
+
+// Gives the oldest first.
+pub fn complaints_beside(db: State, user: User, id: Str) -> List<(Text, Complaint)> {
+  saved = db.complaints.get(id) else fail no_complaint()
+  is_buyer = part_of(db, user, saved) is :buyer
+  db.complaints_beside(id, saved).filter(((_, other)) => {
+    if is_buyer { return is_for_buyer(saved, other) }
+
+    // One of the others may be a hired buyer's own.
+    other.buyer_id != user.id or is_match_known(other)
+  })
+}
+
 // ## History
 
 // An event's owner is the complaint's buyer.

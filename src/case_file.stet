@@ -41,7 +41,7 @@ export query one(user: User, now: Now, db: State, id: Text) -> CaseFile {
       and result.docket.price is none
   }
 
-  // Nor is a buyer or a clerk told what other complaints hold.
+  // Nor is a buyer or a clerk told what's available.
   claim if succeeds and result.offer is not none {
     user.role >= Role.manager.rank()
       and db.complaints.row(id) is some(row)

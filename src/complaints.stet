@@ -104,7 +104,7 @@ export query list(user: User, now: Now, db: State) -> List<ListedComplaint> {
     lot: db.heading_for(saved),
     lot_id: saved.lot_id,
     buyer: account.name_of(db, saved.buyer_id),
-    disputed: saved.statement.found.details().map(detail => Text(detail.label)).join(", "),
+    disputed: saved.statement.disputed(),
     status: saved.status,
     filed_at: saved.filed_at,
     due: saved.due,

@@ -12,6 +12,7 @@ import ./decisions { ShownDecision }
 import ./history { ShownEvent }
 import ./lots { ListedLot, ShownLot }
 import ./notes { ShownNote }
+import ./other_complaints { Cards }
 import ./roles { Role }
 import ./rows/note { Note }
 import ./state { State }
@@ -21,6 +22,7 @@ pub type Question =
   | me
   | complaints
   | case_file(id: Text)
+  | other_complaints(id: Text)
   | decisions(id: Text)
   | history(id: Text)
   | notes(id: Text)
@@ -32,6 +34,7 @@ type Reply =
   | me(Me)
   | complaints(List<ListedComplaint>)
   | case_file(CaseFile)
+  | other_complaints(Cards)
   | decisions(List<ShownDecision>)
   | history(List<ShownEvent>)
   | notes(List<ShownNote>)
@@ -44,6 +47,7 @@ fn reply_to(question: Question, db: State, user: User, staff: Staff, now: Now) -
     :me => :me(account.me(user, db))
     :complaints => :complaints(complaints.list(user, now, db))
     :case_file(id) => :case_file(case_file.one(user, now, db, id))
+    :other_complaints(id) => :other_complaints(other_complaints.of(user, db, id))
     :decisions(id) => :decisions(decisions.of(user, db, id))
     :history(id) => :history(history.of(user, db, id))
     :notes(id) => :notes(notes.of(user, db, id))
@@ -98,7 +102,8 @@ pub fn stranger_learns_nothing_by_asking(
 
   // A line's owner is its complaint's buyer, by a rule of the store.
   owner = match question {
-    :case_file(id) | :decisions(id) | :history(id) | :notes(id) => db.complaints.get(id)?.buyer_id
+    :case_file(id) | :other_complaints(id) | :decisions(id) | :history(id) | :notes(id) =>
+      db.complaints.get(id)?.buyer_id
     :file(id, event_id) => db.events.get((id, event_id))?.owner
     :me | :complaints | :lots | :lot(_) => return proof_only(true)
   }

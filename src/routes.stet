@@ -15,6 +15,7 @@ import ./messages
 import ./news_mail
 import ./notes
 import ./notices
+import ./other_complaints
 import ./people
 import ./reset
 import ./settling
@@ -40,6 +41,7 @@ pub fn add(edit router: backend.Router) {
   messages.add_routes(edit router)
   notes.add_routes(edit router)
   notices.add_routes(edit router)
+  other_complaints.add_routes(edit router)
   people.add_routes(edit router)
   reset.add_routes(edit router)
   settling.add_routes(edit router)

@@ -165,6 +165,15 @@ pub fn State.holders_beside(self, id: Str, saved: Complaint) -> List<(Text, Comp
   })
 }
 
+// All the other complaints that are matched to this one's lot, oldest first.
+pub fn State.complaints_beside(self, id: Str, saved: Complaint) -> List<(Text, Complaint)> {
+  lot_id = saved.lot_id else return []
+  @ids_of_lot(lot_id)
+    .flat_map(same_lot => @complaints.all_with_key(it => it.lot, same_lot).to_list())
+    .filter(((other_id, _)) => other_id != id)
+    .sorted_by(((other_id, other)) => (other.filed_at, other_id[..]))
+}
+
 // An earlier release may have put one lot on file twice, as "14" and "014".
 fn State.ids_of_lot(self, lot_id: Str) -> List<Text> {
   claim every other_id: Text { result.has(other_id) == @is_one_lot(lot_id, other_id) }

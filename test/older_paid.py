@@ -15,6 +15,13 @@ with serving() as admin:
     upheld, rejected = (listed["id"] for listed in admin("complaints/list"))
     [saved] = admin("case_file/one", id=upheld)["entries"]
     assert saved["entry"] == PAYMENT and "struck" not in saved, saved
+
+    # "14" and "014" are one lot on the card of other complaints, as they are for money.
+    for id, other_id in [(upheld, rejected), (rejected, upheld)]:
+        card = admin("other_complaints/of", id=id)["on_screen"]
+        assert [line["id"] for line in card["lines"]] == [other_id], card
+        assert (card["awarded"], card["paid"]) == (3000, 1000), card
+
     admin("settling/strike", id=upheld, number=1, reason="It bounced")
 
 with serving() as admin:

@@ -29,6 +29,7 @@ pub data Complaint {
 // `stake` is a buyer's id and a lot's. An open complaint that has no lot yet has `any_lot`.
 pub data ComplaintIndexes {
   buyer: store.Index<Text>,
+  lot: store.Index<Text>,
   stake: store.Index<(Text, Text)>,
   is_holding: store.Index<Bool>,
 }
@@ -38,6 +39,7 @@ pub const any_lot = ""
 pub ComplaintIndexes is store.Indexes<Text, Complaint> {
   fn add_keys(edit self, _id: Text, complaint: Complaint) {
     @buyer.add(complaint.buyer_id)
+    if complaint.lot_id is some(lot_id) { @lot.add(lot_id) }
     if complaint.settlement.held() > 0 { @is_holding.add(true) }
     if complaint.lot_id is not none or complaint.status.is_open() {
       @stake.add((complaint.buyer_id, complaint.lot_id else any_lot))
