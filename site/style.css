@@ -69,6 +69,13 @@ mark { background: light-dark(#fbecc4, #54421a); color: inherit; padding: .05em 
 
 .sum { white-space: nowrap; font-variant-numeric: tabular-nums }
 
+/* Six columns have to fit beside the aside, so the words give way, and no sum is cut off. */
+.others td.wrap { min-width: 5rem; overflow-wrap: anywhere }
+@media (62rem < width <= 72rem) {
+  .others :is(th, td):not(:last-child) { padding-inline-end: 0 }
+  .others td:first-child { white-space: normal }
+}
+
 /* The desk's total can be far wider than its counts. */
 @media (width > 40rem) {
   .stats { display: flex; flex-wrap: wrap }

@@ -2,6 +2,7 @@
 import test_tabs { BrowserTab, css }
 import server/scenarios { TestClient }
 import ../share/notice { Corrections }
+import ./account { joined }
 import ./casework { Case, december_case, seen_by }
 import ./complaints
 import ./decisions { decide_as, manager_named, uphold }
@@ -134,6 +135,7 @@ test "at every stage, each line that the staff print is on the buyer's own print
     (said.lot.title, said.lot.sale) = ("The winter one", "December sale")
     (case, manager, stage) =
       (december_case(said: said, price: "12 400"), manager_named("marta"), each(Stage.all))
+    for buyer in [copy case.buyer, joined("beata")] { _ = case.another(buyer) }
     take_to(stage, case, manager)
     hers = printed_lines(printing(case.buyer, case.id))
     manager.send(Server.people.set_disabled(id_of(manager, "basia"), true))

@@ -4,6 +4,7 @@ import ../../share/warsaw
 import ../../src/case_file { CaseFile }
 import ../../src/decisions
 import ../../src/history
+import ../../src/other_complaints
 import ../../src/people
 import ./cautions { cautions }
 import ./checklist { Checklist }
@@ -11,6 +12,7 @@ import ./decided { Decided }
 import ./evidence_view { EvidenceView }
 import ./history_list { History }
 import ./layout { Shell }
+import ./other_complaints_card { OtherComplaints }
 import ./private_notes { PrivateNotes }
 import ./review { Review }
 import ./settlement_card { SettlementCard }
@@ -22,6 +24,7 @@ view CaseScreen(id: Text) at "/complaints/{id}" in Shell {
   live file = await Server.case_file.one(id)
   live decided = await Server.decisions.of(id)
   live events = await Server.history.of(id)
+  live others = await Server.other_complaints.of(id)
 
   <title>"Complaint about {buyers_heading(@file).label()}"</title>
   <CaseHeader file={@file}/>
@@ -34,6 +37,7 @@ view CaseScreen(id: Text) at "/complaints/{id}" in Shell {
         </p>
       }
       <SettlementCard file={@file}/>
+      <OtherComplaints cards={@others}/>
       if @file.docket.status.is_open() { <OpenCase file={@file}/> }
       if @file.docket.status.is_decided() and @decided.last() is some(latest) {
         <Decided file={@file} latest={latest}/>
