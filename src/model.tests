@@ -8,7 +8,7 @@ import ../share/notice { Channel, Corrections }
 import ../share/statement { Status }
 import ./account { signed_in }
 import ./case_file
-import ./casework { TypedBid, seen_by }
+import ./casework { TypedBid, seen_by, send_on }
 import ./complaints { complaint_by }
 import ./decisions { decision_on }
 import ./history
@@ -16,12 +16,14 @@ import ./lots { clerk_named }
 import ./main { play }
 import ./messages
 import ./notices { NewNotice }
+import ./other_complaints { Card }
 import ./people { invited }
 import ./samples { not_kossak, painting, reading }
 import ./settling { march }
 import ../share/evidence { Evidence }
 
-// The complaint is Basia's. Borys is another buyer, who complained of the second lot and withdrew.
+// The complaint is Basia's, whose earlier one about the first lot was rejected. Borys is another
+// buyer, whose complaint was matched to the second lot and withdrawn.
 type Person = basia | borys | celina | admin
 
 // There are few of each, so that ties and near misses are common.
@@ -200,9 +202,22 @@ fn Model.next_move(self, ruling: Ruling) -> Move {
   if @price is none { :enter_price(4) } else { :submit }
 }
 
+// The card on the complaint itself, and then those on Basia's earlier one and on Borys's.
+fn Model.cards(self, is_for_buyers: Bool) -> List<Text> {
+  (sums, lot) = ("{@award} {@paid()}", @lot else return ["", "", ""])
+  is_told = @status is :ready | :upheld | :rejected or @entries.any(it => not it.is_struck)
+  if is_for_buyers and (lot == 1 or not is_told) { return ["", "", ""] }
+  listing_it = "basia {@status.name} {sums}, {sums}"
+  if lot == 0 {
+    ["basia rejected 0 0, {sums}", listing_it, ""]
+  } else {
+    ["borys withdrawn 0 0, {sums}", "", listing_it]
+  }
+}
+
 // ## The server
 
-data Desk { clients: List<TestClient>, id: Text, lot_ids: List<Text> }
+data Desk { clients: List<TestClient>, id: Text, other_ids: List<Text>, lot_ids: List<Text> }
 
 fn Desk.client(self, person: Person) -> TestClient { @clients[Int(person)] }
 
@@ -263,6 +278,23 @@ fn told_in(shown: Evidence?) -> Text {
   if shown is some(it) { "{it.told.maker}, {it.told.date}" } else { "nothing" }
 }
 
+fn card_text(shown: Card?) -> Text {
+  card = shown else return ""
+  lines = card.lines.map(it => "{it.buyer} {it.status.name} {it.awarded.units} {it.paid.units}")
+  "{lines.join(", ")}, {card.awarded.units} {card.paid.units}"
+}
+
+fn Desk.expect_same_cards(self, model: Model) {
+  for i, id in [copy @id] + @other_ids {
+    asking = Server.other_complaints.of(id)
+    (buyers, staffs) =
+      (@client(if i == 2 { :borys } else { :basia }).send(asking), @client(:celina).send(asking))
+    expect card_text(staffs.on_screen) == model.cards(false)[i]
+    expect card_text(buyers.on_screen) == model.cards(true)[i]
+    expect staffs.on_paper == buyers.on_screen and buyers.on_paper == buyers.on_screen
+  }
+}
+
 fn Desk.expect_same(self, model: Model) {
   (buyer, clerk) = (@client(:basia), @client(:celina))
   (hers, staffs) = (buyer.send(Server.case_file.one(@id)), clerk.send(Server.case_file.one(@id)))
@@ -305,10 +337,15 @@ test "the server agrees with a plain model of the desk" (steps: [Step; 40]) with
     (borys, borys_id) = invited("borys")
     var his = not_kossak()
     his.lot.number = "015"
-    borys.send(Server.complaints.withdraw(borys.send(Server.complaints.file(his))))
+    lot_ids = [painting(), next].map(entry => admin.send(Server.lots.add(entry)))
+    other_ids: List<Text> = [complaint_by(basia), borys.send(Server.complaints.file(his))]
+    for i, id in other_ids { send_on(admin, id, lot_ids[i]) }
+    admin.send(decision_on(admin, other_ids[0], :rejected, none))
+    borys.send(Server.complaints.withdraw(other_ids[1]))
     desk = Desk {
       id: complaint_by(basia),
-      lot_ids: [painting(), next].map(entry => admin.send(Server.lots.add(entry))),
+      other_ids,
+      lot_ids,
       clients: [basia, borys, clerk_named("celina"), copy admin],
     }
 
@@ -336,6 +373,7 @@ test "the server agrees with a plain model of the desk" (steps: [Step; 40]) with
       }
 
       desk.expect_same(model)
+      desk.expect_same_cards(model)
     }
   })
 }

@@ -96,6 +96,13 @@ def run(admin):
     settle(admin, buyer, complaint_id)
 
     started = time.monotonic()
+    card = admin("other_complaints/of", id=other_id)["on_screen"]
+    print(f"The card of 1,000 other complaints took {time.monotonic() - started:.3f} s.")
+    assert len(card["lines"]) == 1000 and card["lines"][-1]["id"] == complaint_id, len(card["lines"])
+    assert card["awarded"] == card["paid"] == 100_000_000, card["lines"][-1]
+    assert buyer("other_complaints/of", id=complaint_id) == {}
+
+    started = time.monotonic()
     assert len(admin("complaints/list")) == 1001
     print(f"The desk's list of 1,001 complaints took {time.monotonic() - started:.3f} s.")
 
