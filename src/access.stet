@@ -244,8 +244,38 @@ pub fn is_for_buyer(saved: Complaint, other: Complaint) -> Bool {
   other.buyer_id == saved.buyer_id and is_match_known(saved) and is_match_known(other)
 }
 
+// Whether NOTES.md has `other_id` on this reader's card for `id`.
+pub spec fn is_listed(db: State, reader_id: Str, id: Str, other_id: Str) -> Bool {
+  (some(saved), some(other)) =
+    (db.complaints.row(id), db.complaints.row(other_id)) else return false
+  other_id != id
+    and db.have_one_lot(saved, other)
+    and (saved.buyer_id != reader_id or other.buyer_id == reader_id)
+    and every it in [saved, other] {
+      it.buyer_id != reader_id
+        or it.status is not :checking | :withdrawn
+        or any entry in it.settlement.entries { entry.struck is none }
+    }
+}
+
 // Gives the oldest first.
 pub fn complaints_beside(db: State, user: User, id: Str) -> List<(Text, Complaint)> {
+  claim succeeds == (db.complaints.row(id) is some(row) and may_see(user, row))
+  claim if succeeds { result.all_distinct(it => it.0) }
+  claim if succeeds {
+    every (other_id, other) in result {
+      db.complaints.row(other_id) == other and is_listed(db, user.id, id, other_id)
+    }
+  }
+
+  claim every other_id: Text {
+    if succeeds
+        and db.complaints.row(other_id) is some(other)
+        and is_listed(db, user.id, id, other_id) {
+      result.has((other_id, other))
+    }
+  }
+
   saved = db.complaints.get(id) else fail no_complaint()
   is_buyer = part_of(db, user, saved) is :buyer
   db.complaints_beside(id, saved).filter(((_, other)) => {

@@ -48,6 +48,13 @@ export query one(user: User, now: Now, db: State, id: Text) -> CaseFile {
       and row.buyer_id != user.id
   }
 
+  // These are the sums that other_complaints.stet claims of this complaint's line.
+  claim if succeeds {
+    db.complaints.row(id) is some(row)
+      and result.balance.awarded == row.settlement.awarded()
+      and result.balance.paid == row.settlement.paid()
+  }
+
   saved = access.complaint(db, user, id)
   part = access.part_of(db, user, saved)
   allowed = access.allowed(part, saved.status)

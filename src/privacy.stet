@@ -113,9 +113,13 @@ pub fn stranger_learns_nothing_by_asking(
   here = answer(() => reply_to(question, db, user, staff, now))
   if_empty = answer(() => reply_to(question, State {}, user, staff, now))
 
-  // Both are refusals, and once one kind of question is settled, the prover finds the rest.
+  // Both are refusals, and the prover compares those one kind of question at a time.
   prove here is :refused(_)
   prove if question is :case_file(_) { identical(here, if_empty) }
+  prove if question is :other_complaints(_) { identical(here, if_empty) }
+  prove if question is :decisions(_) { identical(here, if_empty) }
+  prove if question is :history(_) { identical(here, if_empty) }
+  prove if question is :notes(_) { identical(here, if_empty) }
   proof_only(identical(here, if_empty))
 }
 

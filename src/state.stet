@@ -167,24 +167,70 @@ pub fn State.holders_beside(self, id: Str, saved: Complaint) -> List<(Text, Comp
 
 // All the other complaints that are matched to this one's lot, oldest first.
 pub fn State.complaints_beside(self, id: Str, saved: Complaint) -> List<(Text, Complaint)> {
+  // Each is listed once, and none is left out.
+  claim result.all_distinct(it => it.0)
+  claim every (other_id, other) in result {
+    @complaints.row(other_id) == other and other_id != id and @have_one_lot(saved, other)
+  }
+
+  claim every other_id: Text {
+    if @complaints.row(other_id) is some(other) and other_id != id and @have_one_lot(saved, other) {
+      result.has((other_id, other))
+    }
+  }
+
+  claim every i in 1..result.size { result[i - 1].1.filed_at <= result[i].1.filed_at }
+
   lot_id = saved.lot_id else return []
-  @ids_of_lot(lot_id)
-    .flat_map(same_lot => @complaints.all_with_key(it => it.lot, same_lot).to_list())
+  @matched_to(@ids_of_lot(lot_id))
     .filter(((other_id, _)) => other_id != id)
     .sorted_by(((other_id, other)) => (other.filed_at, other_id[..]))
+}
+
+fn State.matched_to(self, lot_ids: [Text]) -> List<(Text, Complaint)> {
+  proved require lot_ids.all_distinct(it => it)
+  claim @are_all_matched_to(lot_ids, result)
+
+  var found = List<(Text, Complaint)>()
+  for i, lot_id in lot_ids {
+    invariant @are_all_matched_to(lot_ids[..i], found)
+
+    found.append(@complaints.all_with_key(it => it.lot, lot_id).to_list())
+  }
+
+  found
+}
+
+spec fn State.are_all_matched_to(self, lot_ids: [Text], found: [(Text, Complaint)]) -> Bool {
+  found.all_distinct(it => it.0)
+    and every (id, saved) in found {
+      @complaints.row(id) == saved and saved.lot_id is some(lot_id) and lot_ids.has(lot_id)
+    }
+    and every id: Text {
+      if @complaints.row(id) is some(saved)
+          and saved.lot_id is some(lot_id)
+          and lot_ids.has(lot_id) {
+        found.has((id, saved))
+      }
+    }
 }
 
 // An earlier release may have put one lot on file twice, as "14" and "014".
 fn State.ids_of_lot(self, lot_id: Str) -> List<Text> {
   claim every other_id: Text { result.has(other_id) == @is_one_lot(lot_id, other_id) }
+  claim result.all_distinct(it => it)
 
   matched = @lots.get(lot_id) else return [Text(lot_id)]
   @lots.all_with_key(it => it.place, place_of(matched.entry.heading)).keys()
 }
 
 spec fn State.holds_for(self, saved: Complaint, other: Complaint) -> Bool {
+  @have_one_lot(saved, other) and other.settlement.held() > 0
+}
+
+pub spec fn State.have_one_lot(self, saved: Complaint, other: Complaint) -> Bool {
   (some(lot_id), some(other_lot_id)) = (saved.lot_id, other.lot_id) else return false
-  @is_one_lot(lot_id, other_lot_id) and other.settlement.held() > 0
+  @is_one_lot(lot_id, other_lot_id)
 }
 
 spec fn State.is_one_lot(self, one_id: Text, other_id: Text) -> Bool {
