@@ -81,7 +81,7 @@ Each says what the app does until the owner decides otherwise.
 - A buyer is mailed a link when the desk writes, attaches a file, decides or reopens, or records or strikes out a return or a payment. One who's disabled is mailed no news, and each of their complaints tells the staff to send the answer another way.
 - An amount is typed with an optional comma or point, two decimals at most and any spaces, and is shown as "12 400,50 zł".
 - A complaint can be sent on without a price. Like a bid, one that's been entered can be changed, but not left blank.
-- Only a manager who can decide a complaint is shown what's available, and what each other complaint holds of its own price. If that sum changes after their screen showed it, a refund is stopped once. Any other decision is saved if it still fits.
+- Only a manager who can decide a complaint is shown what's available, with the price of each other complaint that holds money for its lot. If what's available changes after their screen showed it, a refund is stopped once. Any other decision is saved if it still fits.
 - Money is due 14 days after the decision's day, or for a refund after the return's day if that's later, and is then marked overdue. A refund that awaits its lot has no due day.
 - To settle lists the complaints with money owed, earliest due first, and those that await their lot last. The desk's total includes those. A refund that earlier payments already cover isn't listed, though its own screen awaits the lot, and takes the return.
 - A new payment's reference has at most 300 characters.

@@ -7,6 +7,8 @@ A complaints desk for a Polish auction house. It rebuilds a lot's description as
 3. A **manager** rejects the complaint, or upholds it with a refund, a reduction or no money, and keeps private notes. The buyer gets a letter with the remedy, and the wording that the decision was based on.
 4. The staff record the lot's return and each payment. The complaint stays in To settle until nothing is owed.
 
+Each complaint's screen lists the others about its lot, with what has been awarded and paid. A buyer is shown only their own.
+
 NOTES.md has the rules, and the questions that are still open.
 
 ## Starting it
@@ -30,12 +32,13 @@ Start reading at share/told.stet, which is the central rule. src/state.stet has 
 - **Decisions.** Only a manager decides or reopens, and never their own complaint. A decision is only for a complaint that's with a manager, and closes it. It holds the manager's outcome and reasons, and exactly what the timeline gave at that moment, and isn't saved if their page sent other evidence, or didn't list one of the buyer's messages or files as shown. It's never changed or removed, and is sent to its readers as it was kept.
 - **Awards.** A decision keeps its complaint's price, and the remedy that the manager chose. It isn't saved if their page sent another price, or for a refund another sum. A refund is that price less all that the lot's other complaints have been paid or are owed, each counted once, and a reduction is less than that. Neither is given if another buyer's complaint holds anything, and a rejection has no remedy. An award stands as it was decided until the complaint is reopened.
 - **Settling.** No payment takes what's been paid past the standing award, and a refund takes none without a return that stands. A return is recorded only for a refund that has none. Each is dated from the complaint's day to today, and none is rewritten or lost. Only a manager strikes one out, and never a return while a later payment stands. A complaint keeps its lot while any stands, and nobody settles their own.
+- **A lot's other complaints.** The card that's sent has each other complaint that's matched to the lot and that NOTES.md lets its reader see, once, and no others. With none, there's no card. Each line's sums are those that are sent for that complaint's own screen, and the totals are the lines plus the complaint on the screen. The card for printing is the buyer's, whoever asks. A buyer's card never has another buyer's complaint, and on an upheld complaint it misses none of their own that's upheld or has been paid anything.
 - **A hired buyer's lots.** Nobody changes another's complaint that's matched to or names a lot of their own, adds to its history or its notes, or matches a complaint to such a lot.
 - **Complaints.** A complaint is made in its buyer's own name, and its words never change. Only they withdraw it. Its deadline moves only when it's reopened. Each change adds a line to its history that says what changed, down to a bid's source, no line tells of a change that wasn't made, and no line is rewritten.
 - **Who and when.** Each new complaint, catalog entry, notice, strike, decision, return, payment, note and line of history bears the account and the time of the change that added it, and keeps them.
 - **Who may do what.** The check that begins each change to a complaint passes exactly when NOTES.md allows that person that step, at that stage.
-- **Other buyers.** A buyer's list has all of their complaints and no others. If they ask for someone else's, or for its decisions, history, notes or files, they get the answer that an empty server would give. What's available for a lot, with the complaints that hold the rest, is sent only to a manager, and never with their own complaint.
-- **The clerks' working.** A buyer's complaint comes with the matched lot's timeline, the bid and the price only while a manager has it, or as a decision kept them. They're never sent the lines about matching, entering or sending back. One who joins the staff can still read any lot's timeline, on that lot's own screen.
+- **Other buyers.** A buyer's list has all of their complaints and no others. If they ask for someone else's, or for its decisions, history, notes, files or card of other complaints, they get the answer that an empty server would give. The sum that's available for a lot is sent only to a manager, and never with their own complaint.
+- **The clerks' working.** A buyer's complaint comes with the matched lot's timeline, the bid and the price only while a manager has it, or as a decision kept them. They're never sent the lines about matching, entering or sending back. One of theirs that's with the clerks or withdrawn has no card and is on none that they're sent, unless a payment or a return stands on it. One who joins the staff can still read any lot's timeline, on that lot's own screen.
 - **Private notes.** Only a manager adds or opens one, never about themselves, and none is changed. The notes make no difference to any query's answer or refusal, or to a download, unless a manager asks for those on someone else's complaint that isn't about their own lot.
 - **Disabling.** A clerk never disables someone who has an open complaint.
 - **News by mail.** Its subject and its text are fixed words and a link, and it has no attachment. It isn't sent if the account that was just looked up for it is disabled. That this is the buyer's account and address, and that the link leads to their complaint, is only tested.
@@ -55,13 +58,14 @@ Start reading at share/told.stet, which is the central rule. src/state.stet has 
 - That mutations' replies don't give away a note or another buyer's complaint, and that the rest of a buyer's list doesn't depend on other buyers. The access tests try every route, though where a clerk looks for a note, their returns and payments are only refused.
 - That the page sends back the evidence, the sums and the buyer's lines that it showed, when a manager decides, and that the staff's messages and notes don't stop a decision.
 - That a clerk can disable a buyer whose complaints are closed, and a manager any buyer.
-- Telling that two spellings are the same sale or lot number, and that two complaints are about one lot. The rules about a lot's place, a hired buyer and what's available rely on those.
+- Telling that two spellings are the same sale or lot number, and that two complaints are about one lot. The rules about a lot's place, a hired buyer, what's available and the card of other complaints rely on those.
 - Reading and showing amounts, when money is due or overdue, what's shown as overpaid, and the order and the total of To settle.
+- The day, the buyer and the disputed details on each line of the card of other complaints, the lines' order, and that the page prints the buyer's card in place of the staff's.
 - That a return, a payment or a strike mails the buyer, and doesn't count as an answer.
 - That another sale's lot of the same day and number is shown before a lot is saved.
 - The warnings about dates, over drawn days and slips.
 - That the staff's printout of a complaint has no line that the buyer's lacks, at each stage.
-- That earlier releases' data opens, in test/older_data.py and test/older_upheld.py.
+- That earlier releases' data opens, in test/older_data.py, test/older_upheld.py and test/older_paid.py, which has a reference of 1,000 characters.
 - That only staff can list or read the lots.
 - Reading times by Warsaw's clocks, counting the 14 days, limits, files and mail.
 - Seven races between people acting at once, each in some 200 runs of a thorough test. Lost replies, crashes and restarts.
