@@ -9,7 +9,7 @@ A complaints desk for a Polish auction house. It rebuilds a lot's description as
 
 Each complaint's screen lists the others about its lot, with what has been awarded and paid. A buyer is shown only their own.
 
-NOTES.md has the rules, and the questions that are still open.
+NOTES.md has the rules, and the questions that are still open. REVIEWS.md has the bugs and the questions from the last review.
 
 ## Starting it
     ADMIN_EMAIL=you@example.com ADMIN_PASSWORD=a-long-password stet run --watch
@@ -26,27 +26,32 @@ Start reading at share/told.stet, which is the central rule. src/state.stet has 
 - **A former buyer may be hired.** They're kept from changing their lots, and from other buyers' complaints about those, but can read the timelines. That goes by their account and their complaints. So a second account escapes the rule, and so does a lot that they named wrongly and that isn't yet matched.
 
 ## What's proved
-- **What the bidder was told.** Each detail is worded as in the latest notice that came before the bid through the buyer's channel, or else as in the catalog. A struck notice is left out, and no other is. One more notice after the bid, or through another channel, changes nothing. No two that stand ever tie, so the order in which they were entered changes nothing either.
-- **The timeline.** Only staff change a lot, and not while they have a complaint that names its day and number, one that's matched to it, or an open one with no lot. No notice or catalog entry is ever lost or rewritten. Notices and bids are timed to the second, and never in the future.
+These are about what the server saves and sends. What the page shows or prints is only tested.
+
+- **What the bidder was told.** Each detail is worded as in the latest notice that came before the bid through the buyer's channel, or else as in the catalog. Struck notices are left out, and no others are. A notice after the bid, or through another channel, changes nothing. No two that stand ever tie, so the order in which they were entered doesn't matter.
+- **The timeline.** Only staff change a lot. They can't if a complaint of their own names its day and number, is matched to it, or is open and not yet matched. No notice or catalog entry is ever lost or rewritten. Notices and bids are timed to the second, and never in the future.
 - **The lot, the bid and the price.** Nobody sets them in their own complaint. They change only while the clerks have it, and a bid or a price is never carried over to another lot.
-- **Decisions.** Only a manager decides or reopens, and never their own complaint. A decision is only for a complaint that's with a manager, and closes it. It holds the manager's outcome and reasons, and exactly what the timeline gave at that moment, and isn't saved if their page sent other evidence, or didn't list one of the buyer's messages or files as shown. It's never changed or removed, and is sent to its readers as it was kept.
-- **Awards.** A decision keeps its complaint's price, and the remedy that the manager chose. It isn't saved if their page sent another price, or for a refund another sum. A refund is that price less all that the lot's other complaints have been paid or are owed, each counted once, and a reduction is less than that. Neither is given if another buyer's complaint holds anything, and a rejection has no remedy. An award stands as it was decided until the complaint is reopened.
-- **Settling.** No payment takes what's been paid past the standing award, and a refund takes none without a return that stands. A return is recorded only for a refund that has none. Each is dated from the complaint's day to today, and none is rewritten or lost. Only a manager strikes one out, and never a return while a later payment stands. A complaint keeps its lot while any stands, and nobody settles their own.
-- **A lot's other complaints.** The card that's sent has each other complaint that's matched to the lot and that NOTES.md lets its reader see, once, and no others. With none, there's no card. Each line's sums are those that are sent for that complaint's own screen, and the totals are the lines plus the complaint on the screen. The card for printing is the buyer's, whoever asks. A buyer's card never has another buyer's complaint, and on an upheld complaint it misses none of their own that's upheld or has been paid anything.
-- **A hired buyer's lots.** Nobody changes another's complaint that's matched to or names a lot of their own, adds to its history or its notes, or matches a complaint to such a lot.
-- **Complaints.** A complaint is made in its buyer's own name, and its words never change. Only they withdraw it. Its deadline moves only when it's reopened. Each change adds a line to its history that says what changed, down to a bid's source, no line tells of a change that wasn't made, and no line is rewritten.
-- **Who and when.** Each new complaint, catalog entry, notice, strike, decision, return, payment, note and line of history bears the account and the time of the change that added it, and keeps them.
-- **Who may do what.** The check that begins each change to a complaint passes exactly when NOTES.md allows that person that step, at that stage.
-- **Other buyers.** A buyer's list has all of their complaints and no others. If they ask for someone else's, or for its decisions, history, notes, files or card of other complaints, they get the answer that an empty server would give. The sum that's available for a lot is sent only to a manager, and never with their own complaint.
-- **The clerks' working.** A buyer's complaint comes with the matched lot's timeline, the bid and the price only while a manager has it, or as a decision kept them. They're never sent the lines about matching, entering or sending back. One of theirs that's with the clerks or withdrawn has no card and is on none that they're sent, unless a payment or a return stands on it. One who joins the staff can still read any lot's timeline, on that lot's own screen.
-- **Private notes.** Only a manager adds or opens one, never about themselves, and none is changed. The notes make no difference to any query's answer or refusal, or to a download, unless a manager asks for those on someone else's complaint that isn't about their own lot.
+- **Decisions.** Only a manager decides or reopens, and never their own complaint. A decision is only for a complaint that's with a manager, and closes it. It keeps the manager's outcome and reasons, and exactly what the timeline gave at that moment. It's never changed or removed, and is sent to its readers as it was kept.
+- **Out-of-date screens.** With a decision, the page reports what it showed. The decision is refused if the timeline, the bid, the price or a refund's sum is now different, or if the report lacks one of the buyer's messages or files. Warning the manager of a change that reached their screen while they wrote is only tested, and fails after Back or a reload (REVIEWS.md, bug 2).
+- **Awards.** A decision keeps its complaint's price, and the remedy that the manager chose. A refund is that price, less all that's paid or owed on the lot's other complaints at that moment. A reduction is less than that. Neither is given while anything is paid or owed on another buyer's complaint about the lot. A rejection has no remedy, and an award stands until its complaint is reopened. This is proved of each decision, and not of a lot's total. That can pass the real price if a price is typed too high, or if the lot's sale, day or number is changed (REVIEWS.md, bug 1).
+- **Settling.** No payment is more than what's owed, and a refund isn't paid until the lot's return is recorded. A return is recorded only for a refund that has none. Each payment and return is dated from the complaint's day to today, and is never rewritten or lost. Only a manager strikes one out, and never a return while a later payment stands. A complaint keeps its lot while any stands, and nobody settles their own.
+- **A lot's other complaints.** The card lists each other complaint that's matched to the lot, once, if NOTES.md lets the reader see it. With none, there's no card. Each line has the same sums as that complaint's own screen, and the totals are the lines plus the complaint on the screen. A buyer's card never has another buyer's complaint, and the staff are sent the buyer's card to print. On an upheld complaint, the buyer's card lists all their others about the lot that are upheld or have been paid anything.
+- **A hired buyer's lots.** Staff who once complained of a lot can't change another's complaint that's matched to it or names it, or add to that complaint's history or notes. Nor can they match a complaint to it. This can fail for a lot that an earlier release put on file twice, as "14" and "014" (REVIEWS.md, bug 3).
+- **Complaints.** A complaint is made in its buyer's own name, and its words never change. Only they withdraw it. Its deadline moves only when it's reopened. Each change adds a line to its history that says just what changed, down to a bid's source, and no line is rewritten.
+- **Who and when.** Each new complaint, catalog entry, notice, strike, decision, return, payment, note and line of history records who added it and when, and that never changes.
+- **Who may do what.** The server's check of a step on a complaint passes exactly when NOTES.md allows that person that step, at that stage.
+- **Other buyers.** A buyer's list has all of their complaints and no others. If they ask for someone else's, or for its decisions, history, notes, files or card, they're answered as if it didn't exist. The sum that's available for a lot is sent only to a manager, and never with their own complaint.
+- **The clerks' working.** A buyer is sent the matched lot's timeline, the bid and the price only while a manager has their complaint, or as a decision kept them. They're never sent the history's lines about matching, entering or sending back. While their complaint is with the clerks or withdrawn, they get no card for it and no line about it, unless a payment or a return stands on it. A buyer who joins the staff can still read any timeline on its lot's own screen.
+- **Private notes.** Only a manager adds or reads one, never about themselves, and none is changed. No query or download gives a note away, or shows that there is one, except to a manager who asks for the notes on a complaint that's neither their own nor about their own lot.
 - **Disabling.** A clerk never disables someone who has an open complaint.
-- **News by mail.** Its subject and its text are fixed words and a link, and it has no attachment. It isn't sent if the account that was just looked up for it is disabled. That this is the buyer's account and address, and that the link leads to their complaint, is only tested.
-- **The page's own code** has no index, sum or conversion that can fail, whatever is typed. That doesn't cover Stet's parts, or its own checks that a price reads back from its figures and that the desk's total fits.
+- **News by mail.** It holds only fixed words and a link, and isn't sent if the account that's looked up for it is disabled. That it goes to the right buyer, and links to their complaint, is only tested.
+
+One thing is proved of the page: no index, sum or conversion in its own code can crash it, whatever is typed. That leaves out Stet's parts, and the page's checks that a price reads back from its figures and that the desk's total fits.
 
 ### Where the proofs stop
-- The rules about saved data are proved for every mutation, none skips its proof, and they're also checked on every change. They say nothing of rows that were saved before a rule was added. Only the three in `State.invariants`, about ties, numbering and whole seconds, are checked on those, when a new release starts.
-- The two proofs that answers give nothing away cover the queries that are listed in src/privacy.stet. They leave out the queries in src/people.stet, mutations' replies, mail, and how long a reply takes.
+- They take four jobs on trust, which are only tested: telling that two spellings or two complaints mean the same lot, adding up a complaint's payments, reading a typed amount, and working out Warsaw's days and times. A slip in one of those would leave the proofs true and the answer wrong.
+- The rules about saved data are proved for every change, and are also checked as each is saved. They say nothing of rows that were saved before a rule was added. When a new release starts, it checks those rows only for tied notices, misnumbered notices and fractions of a second.
+- The proofs that nothing is given away, about other buyers and private notes, cover the queries that are listed in src/privacy.stet. They leave out the queries about accounts in src/people.stet, the replies to changes, mail, and how long a reply takes.
 - All of them take Stet's store and its accounts on trust, including who the caller is.
 
 ## What's only checked as it runs
@@ -58,16 +63,16 @@ Start reading at share/told.stet, which is the central rule. src/state.stet has 
 - That mutations' replies don't give away a note or another buyer's complaint, and that the rest of a buyer's list doesn't depend on other buyers. The access tests try every route, though where a clerk looks for a note, their returns and payments are only refused.
 - That the page sends back the evidence, the sums and the buyer's lines that it showed, when a manager decides, and that the staff's messages and notes don't stop a decision.
 - That a clerk can disable a buyer whose complaints are closed, and a manager any buyer.
-- Telling that two spellings are the same sale or lot number, and that two complaints are about one lot. The rules about a lot's place, a hired buyer, what's available and the card of other complaints rely on those.
-- Reading and showing amounts, when money is due or overdue, what's shown as overpaid, and the order and the total of To settle.
+- The four jobs that the proofs take on trust, above.
+- Showing amounts, when money is due or overdue, what's shown as overpaid, and the order and the total of To settle.
 - The day, the buyer and the disputed details on each line of the card of other complaints, the lines' order, and that the page prints the buyer's card in place of the staff's.
 - That a return, a payment or a strike mails the buyer, and doesn't count as an answer.
 - That another sale's lot of the same day and number is shown before a lot is saved.
 - The warnings about dates, over drawn days and slips.
-- That the staff's printout of a complaint has no line that the buyer's lacks, at each stage.
+- That the staff's printout of a complaint has no line that the buyer's lacks, at each stage. No test breaks a printout into pages, which can lose the card's totals (REVIEWS.md, bug 4).
 - That earlier releases' data opens, in test/older_data.py, test/older_upheld.py and test/older_paid.py, which has a reference of 1,000 characters.
 - That only staff can list or read the lots.
-- Reading times by Warsaw's clocks, counting the 14 days, limits, files and mail.
+- Counting the 14 days, limits, files and mail.
 - Seven races between people acting at once, each in some 200 runs of a thorough test. Lost replies, crashes and restarts.
 - Everything on the page. Its tests read back the wording, the timeline, the counts and the sums.
 
