@@ -40,3 +40,48 @@ I tried each of these. They're gaps that README.md or NOTES.md names, or that fo
 7. **Are the hired buyer's gaps still accepted?** As a manager, one refunded her own complaint from a second account. One who had named lot 41 for 14, and wasn't yet matched, reopened another buyer's refund on lot 14. One who was matched rejected an unmatched complaint that named "nr 14" as untraced, and disabled its buyer.
 8. **Should a clerk be able to undo a manager's disabling?** One enabled that buyer again.
 9. **Is open joining still accepted?** One new account took 77 MB of the server's memory in six seconds, which agrees with README.md.
+
+## 9 January 2027, a second review, of 3393212
+I looked where the review above didn't: accounts and sessions, mail, searching, the clerks' forms, a busy desk and damaged data. I drove the built server by HTTP and in Chromium, and used scenes to let weeks pass. I saw three more bugs. They and the questions are numbered on from those above, which I didn't try again.
+
+These went right:
+- **Accounts.** Joining after being invited, a clerk inviting a manager's address, two admins disabling each other at once, a manager demoted with private notes on the screen, and another person signing in on a browser that held unsent typing.
+- **Mail,** through an SMTP relay. A refused address and a full mailbox held up nobody else's, and a mail outlasted an outage with a restart in it.
+- **Forms.** A colleague changing the lot, the price or the catalog entry under an open form, repeating a notice, and typing on during a slow send.
+- **Files and text.** 10 MB and a byte more, 30 photographs at once while leaving the screen, Polish file names, markup and control characters in the wording, and printing long wording in dark mode.
+- **Time.** A notice in the bid's own second, one struck out after the decision, and an answer falling overdue on a screen that was left open.
+- **Data.** 4,000 complaints, where a new one reached the desk in 0.3 s. A second server on the same folder, and a journal that was cut short or had a bit changed, were refused with the reason.
+
+I couldn't try a backup, since `stet deploy` needs a tool that wasn't installed.
+
+### Bugs, worst first
+
+#### 5. After signing in again, or saving a note during an outage, a decision is saved past a new sum or notice
+This does the harm of bug 2, but with no Back and no reload. The manager never leaves the screen.
+- **Input.** A buyer's first complaint about lot 14 has a reduction of 3 000,00, and each price is 12 400,00. A manager opens the second, chooses Uphold and "Refund 9 400,00 zł", and types reasons. Then one of these happens:
+  - (a) Their session ends, as each does 30 days after its sign-in. A colleague reopens the first complaint, or enters a notice that changes the maker that was told. The manager signs in again, in the dialog that covers the screen.
+  - (b) Their connection drops for some ten seconds, and a colleague makes either change. The manager presses "Add the note" on a private note, which is saved when the connection is back.
+
+  They then press "Record the decision".
+- **Right answer.** It's stopped once, as it is if the session lasts, or if the connection drops and they add no note. NOTES.md says that "if what's available changes after their screen showed it, a refund is stopped once". README.md names only Back and a reload as ways round the warning.
+- **What it did.** In all four cases it saved the decision at the first press, with no word that anything had changed. After the reopening, the ticked choice had become "Refund 12 400,00 zł", and that was awarded. After the notice, the old reasons were saved with the new maker. In (a), a buyer's new message did stop it. For (a) in Chromium, I ended the session by disabling and enabling the manager. A session that ran out by itself, in a scene, gave the same 12 400,00.
+
+#### 6. Searching for a lot by its number can leave that lot out, with no word that the list is cut short
+- **Input.** Add lot 26 of "Sztuka Dawna", held on 10 December 2026, and then lots 101 to 150 of "Grafika", held on 17 December 2026. A buyer complains of lot 26, but gives the day as 11 December, so no lot is suggested. A clerk presses "Choose the lot", and types "26" or "Lot 26".
+- **Right answer.** Lot 26 is offered, since the field says "Search by title, number or sale". At the least, the clerk is told that there are more.
+- **What it did.** It offered lots 150 down to 101, and not lot 26. Below the list is "It isn't on file", which then saved a second lot 26 with no warning, so the complaint had none of the real one's notices. With 4,000 lots on file, "14" and "Lot 14 Sztuka Dawna" didn't offer lot 14 either.
+
+#### 7. The desk's search finds nothing for "Lot 26"
+- **Input.** The desk has a complaint whose row reads "Lot 26: Patrol". A clerk searches the tray for "Lot 26", or for "Lot 26: Patrol".
+- **Right answer.** That row. These are its own words, and how each screen and letter names a lot.
+- **What it did.** It showed no rows, as if nobody had complained of that lot. "26" alone finds it.
+
+### For the owner to decide
+I tried each of these. They follow from the rules in NOTES.md. Each price is 12 400,00.
+
+10. **Should a wrong day make a second lot without a warning?** After lot 14 of "Sztuka Dawna" had been awarded a full refund, it was added again with the same sale, number and title, a day later. The same buyer's complaint on that one was offered another 12 400,00, with no warning. "It isn't on file" starts from the buyer's day, so their slip is enough.
+11. **How is a real payment put back once it's struck out?** A complaint was paid 2 000,00, reopened and rejected. A manager struck the payment out to correct its reference, and it then couldn't be recorded again. "Overpaid 2 000,00 zł" was gone, and the lot's whole price was available.
+12. **Should the desk show that the house still has a buyer's lot?** A refund's lot came back, and the complaint was reopened and rejected before anything was paid. The buyer has neither the lot nor the money. Their screen says "Nothing is owed" above the return's line, and the desk flags nothing.
+13. **Should a lot's return count for its other complaints?** A reduction of 3 000,00 was unpaid, and a second complaint's refund of 9 400,00 was paid for the lot's return. The first was reopened and given a refund of 3 000,00. That awaited a lot that was already back, so it had no due day and refused payment. When it was rejected instead, the house had the lot back for 9 400,00, and nothing was flagged.
+14. **Should a clerk be able to take a wrong match off?** It can only be changed to another lot. A complaint that named lot 999 was matched to lot 99 by mistake, and sent on as untraced. Its buyer's screen was then headed with lot 99, above "The clerks found no record of this purchase".
+15. **Should the staff be told when a buyer's mail is refused?** When the relay answered "no such user", the server gave up, and said so only in its log. The complaint tells them to answer another way only if the buyer is disabled.
