@@ -8,18 +8,18 @@ import ./main { play }
 
 with scenarios, test_tabs
 
-const reasons_field = "Reasons, which the buyer will read"
+pub const reasons_field = "Reasons, which the buyer will read"
 
-fn begin_upholding(manager: TestClient, id: Str) -> BrowserTab {
+pub fn begin_upholding(manager: TestClient, id: Str) -> BrowserTab {
   tab = manager.open_tab("/complaints/{id}")
   tab.click("Uphold")
   tab.type(reasons_field, "It isn't by him.")
   tab
 }
 
-fn remedies_in(tab: BrowserTab) -> List<Text> { tab.texts(css(".remedies label")) }
+pub fn remedies_in(tab: BrowserTab) -> List<Text> { tab.texts(css(".remedies label")) }
 
-fn refund_of(sum: Str) -> Text { "Refund {sum} zł, and take the lot back" }
+pub fn refund_of(sum: Str) -> Text { "Refund {sum} zł, and take the lot back" }
 
 pub fn terms_of(reader: TestClient, id: Str, number: Int = 1) -> List<Text> {
   reader.open_tab("/complaints/{id}/decisions/{number}").texts(css(".verdict dd"))
