@@ -3,7 +3,7 @@ import test_tabs { BrowserTab, css }
 import server/scenarios { TestClient, wait }
 import ../share/notice { Corrections }
 import ./account { sign_in_by_form, signed_in }
-import ./casework { Case, priced_case }
+import ./casework { Case, priced_case, seen_by }
 import ./decisions { manager_named, reopen_as, uphold }
 import ./files { attaching }
 import ./main { play }
@@ -27,23 +27,60 @@ fn begun_refund() -> Begun {
   Begun { first, id, admin, tab }
 }
 
-type Way = reload | back_after_change | back_around_change | sign_in_again | note_in_outage
+// `sum` reopens the first complaint, or gives it its reduction again. `notice` enters one, or
+// strikes out the one that stands. So the second of either undoes the first.
+type Change = sum | notice | buyers_message | buyers_file | clerks_message
 
-fn Begun.come_back(self, way: Way, change: fn()) {
+const message = "They found titanium white."
+
+fn Begun.make(self, changes: [Change]) {
+  Case { buyer, clerk, id: first_id, lot_id } = @first
+  for change in changes {
+    match change {
+      :sum if seen_by(clerk, first_id).value.status is :upheld => reopen_as(@admin, first_id)
+      :sum => {
+        clerk.send(Server.casework.submit(seen_by(clerk, first_id)))
+        uphold(@admin, first_id, :reduction("3 000,00"))
+      }
+      :notice if seen_by(clerk, @id).value.evidence?.notices.first() is some(standing) =>
+        clerk.send(Server.notices.strike(lot_id, standing.number, "Misheard"))
+      :notice => clerk.send(Server.notices.add(lot_id, NewNotice {
+        given: reading("12:00:00", day: "2026-12-10"),
+        channel: :online,
+        corrections: Corrections { maker: "Studio" },
+      }))
+      :buyers_message => buyer.send(Server.messages.send(@id, message))
+      :buyers_file => buyer.send(attaching(@id))
+      :clerks_message => clerk.send(Server.messages.send(@id, "Soon."))
+    }
+  }
+}
+
+type Way =
+  | reload
+  | back_after_change
+  | back_around_change
+  | sign_in_again
+  | note_in_outage
+  | link_back
+  | new_tab
+  | stay
+
+fn Begun.come_back(edit self, way: Way, changes: [Change]) {
   match way {
     :reload => {
-      change()
+      @make(changes)
       @tab.reload()
     }
     :back_after_change => {
-      change()
+      @make(changes)
       wait(2s)
       @tab.click(css(".others:not(.on-paper) a"))
       @tab.back()
     }
     :back_around_change => {
       @tab.click(css(".others:not(.on-paper) a"))
-      change()
+      @make(changes)
       @tab.back()
     }
     :sign_in_again => {
@@ -52,29 +89,32 @@ fn Begun.come_back(self, way: Way, change: fn()) {
       }
 
       wait(5s)
-      change()
+      @make(changes)
       sign_in_by_form(@tab, "marta", "a-password")
     }
     :note_in_outage => {
       @tab.set_network(:offline)
-      change()
+      @make(changes)
       @tab.type("Private note", "Ask the consignor")
       @tab.click("Add the note")
       wait(10s)
       @tab.set_network(:ok)
       wait(10s)
     }
+    :link_back => {
+      @tab.click(css(".brand"))
+      @make(changes)
+      @tab.click(css("tbody a[href='/complaints/{@id}']"))
+    }
+    :new_tab => {
+      @tab.close()
+      @make(changes)
+      @tab = signed_in("marta").open_tab("/complaints/{@id}")
+    }
+    :stay => @make(changes)
   }
 
   wait(2s)
-}
-
-fn Begun.announce(self, maker: Str, clock: Str = "12:00:00") {
-  @first.clerk.send(Server.notices.add(@first.lot_id, NewNotice {
-    given: reading(clock, day: "2026-12-10"),
-    channel: :online,
-    corrections: Corrections { maker },
-  }))
 }
 
 // Each decision's award, and the maker that was told.
@@ -97,8 +137,8 @@ fn Begun.expect_saved(self, decision: Str) {
 test "a begun refund is stopped once if its sum has changed, however the manager gets back to it" {
   set_time_limit(2m)
   play(() => {
-    begun = begun_refund()
-    begun.come_back(each(Way.all), () => reopen_as(begun.admin, begun.first.id))
+    var begun = begun_refund()
+    begun.come_back(each(Way.all), [:sum])
     begun.expect_stopped("changed")
     expect remedies_in(begun.tab)[0] == refund_of("12 400,00")
     begun.expect_saved("12400.00, Jacek Malczewski")
@@ -108,8 +148,8 @@ test "a begun refund is stopped once if its sum has changed, however the manager
 test "so is a decision whose timeline has changed" {
   set_time_limit(2m)
   play(() => {
-    begun = begun_refund()
-    begun.come_back(each(Way.all), () => begun.announce("Studio"))
+    var begun = begun_refund()
+    begun.come_back(each(Way.all), [:notice])
     begun.expect_stopped("changed")
     begun.expect_saved("9400.00, Studio")
   })
@@ -118,14 +158,9 @@ test "so is a decision whose timeline has changed" {
 test "so is one whose buyer has added a message or a file" {
   set_time_limit(2m)
   play(() => {
-    (begun, added) = (begun_refund(), each("They found titanium white.", "report.pdf"))
-    adding = if added == "report.pdf" {
-      attaching(begun.id)
-    } else {
-      Server.messages.send(begun.id, added)
-    }
-
-    begun.come_back(each(Way.all), () => begun.first.buyer.send(adding))
+    var begun = begun_refund()
+    (change, added) = each((Change.buyers_message, message), (:buyers_file, "report.pdf"))
+    begun.come_back(each(Way.all), [change])
     begun.expect_stopped("The buyer has added a message or a file")
     expect begun.tab.is_visible(added)
     begun.expect_saved("9400.00, Jacek Malczewski")
@@ -135,13 +170,8 @@ test "so is one whose buyer has added a message or a file" {
 test "with no change, or only a clerk's message, the first press saves" {
   set_time_limit(2m)
   play(() => {
-    (begun, has_message) = (begun_refund(), each(true, false))
-    begun.come_back(each(Way.all), () => {
-      if has_message {
-        begun.first.clerk.send(Server.messages.send(begun.id, "Soon."))
-      }
-    })
-
+    var begun = begun_refund()
+    begun.come_back(each(Way.all), if each(true, false) { [:clerks_message] } else { [] })
     begun.expect_saved("9400.00, Jacek Malczewski")
   })
 }
@@ -149,9 +179,39 @@ test "with no change, or only a clerk's message, the first press saves" {
 test "a second manager, who first opens the complaint after the change, isn't stopped" {
   play(() => {
     begun = begun_refund()
-    reopen_as(begun.admin, begun.first.id)
+    begun.make([:sum])
     his = Begun { ..begun, tab: begin_upholding(manager_named("marek"), begun.id) }
     his.tab.click(refund_of("12 400,00"))
     his.expect_saved("12400.00, Jacek Malczewski")
+  })
+}
+
+// On getting back, the manager may press, if that's due to be stopped.
+data Trip { way: Way, changes: [Change?; 2], presses: Bool }
+
+test "after any changes and any ways back, a decision is stopped just if a change is untold" (
+  trips: [Trip; 4],
+  is_refund: Bool,
+) {
+  set_time_limit(5m)
+  play(() => {
+    var begun = begun_refund(), made = List<Change>(), is_untold = false
+    if not is_refund { begun.tab.click("No money") }
+    for Trip { way, changes: drawn, presses } in trips {
+      changes = Change.all.filter(it => drawn.has(it))
+      begun.come_back(way, changes)
+      made.extend(changes)
+      is_untold =
+        is_untold or changes.any(it => it is not :clerks_message and (it is not :sum or is_refund))
+      if is_untold and presses {
+        begun.expect_stopped("")
+        is_untold = false
+      }
+    }
+
+    if is_untold { begun.expect_stopped("") }
+    award = if made.count(it => it is :sum) % 2 == 1 { "12400.00" } else { "9400.00" }
+    maker = if made.count(it => it is :notice) % 2 == 1 { "Studio" } else { "Jacek Malczewski" }
+    begun.expect_saved("{if is_refund { award } else { "0.00" }}, {maker}")
   })
 }
