@@ -32,7 +32,7 @@ Each says what the app does until the owner decides otherwise.
 10. Only a manager decides or reopens a complaint. A decision is only for one that the clerks have sent on, and closes it. If the complaint is reopened and decided again, both decisions stay on file.
 11. Nobody works on their own complaint. A former buyer may be hired, and may then read any timeline. They're still only a buyer in their own complaint, and can't change the timeline of the lot that it's matched to, or of any lot with the day and number that they named. Until their open complaint is matched to a lot, they can't change any.
 12. Nobody changes another's complaint about their own lot, or reads its private notes. Someone's lots are those that their own complaints, open or closed, are matched to or name by day and number. In another's complaint that's matched to or names such a lot, they read what a clerk reads, and change nothing. Nor can they match a complaint to it.
-13. A decision is based on the timeline as it stood when the manager decided, and as their screen showed it. None is saved past a buyer's message or file that the screen hadn't shown.
+13. A decision is based on the timeline as it stood when the manager decided, and as their screen showed it. None is saved past a buyer's message or file that the screen hadn't shown. No begun decision is saved past a buyer's message or file, a changed timeline or a changed refund without one stop, however the manager gets back to it.
 14. A decision keeps the wording that it was based on. It's never changed or removed, whatever happens to the timeline later.
 15. Every change to a complaint is in its history, which says what changed and is never rewritten.
 16. A complaint's lot, bid and price change only while the clerks have it. Only a matched complaint has a bid or a price, and matching another lot, or sending it on as untraced, clears both.
@@ -76,6 +76,7 @@ Each says what the app does until the owner decides otherwise.
 - Staff are warned of a notice within a minute of the bid on its channel, a room or telephone bid that isn't on the day of the sale, and a channel that differs from the buyer's account.
 - They're also warned of any bid that's dated after the sale's day, of an online or written one that's dated over 90 days before that day, and of a notice that counts and is dated that early, even if a later one replaces it. Days are Warsaw's, none is refused, and a buyer sees no warning.
 - A message or a file that the buyer adds after the manager has opened the complaint stops the decision once. The screen says why, shows it, and keeps what was typed. Staff's messages and private notes stop nothing, and no other step is stopped.
+- A decision is begun once anything is ticked or typed. That browser then remembers what its screen showed, until the manager saves the decision, sends the complaint back or signs out. One stop tells of all that has changed, even if it was changed back while their screen showed it. A second tab is stopped for itself.
 - If the timeline later gives other wording than a decision kept, the staff are shown the difference. The buyer isn't, unless a manager reopens it.
 - Either side can write or attach a file at any stage. A complaint stays in To do while the buyer's word is the last, even if it's closed. A return, a payment or a strike doesn't answer them.
 - A buyer is mailed a link when the desk writes, attaches a file, decides or reopens, or records or strikes out a return or a payment. One who's disabled is mailed no news, and each of their complaints tells the staff to send the answer another way.

@@ -62,6 +62,7 @@ type Way =
   | back_around_change
   | sign_in_again
   | note_in_outage
+  | sign_in_after_reload
   | link_back
   | new_tab
   | stay
@@ -83,13 +84,14 @@ fn Begun.come_back(edit self, way: Way, changes: [Change]) {
       @make(changes)
       @tab.back()
     }
-    :sign_in_again => {
+    :sign_in_again | :sign_in_after_reload => {
       for is_disabled in [true, false] {
         @admin.send(Server.people.set_disabled(id_of(@admin, "marta"), is_disabled))
       }
 
       wait(5s)
       @make(changes)
+      if way is :sign_in_after_reload { @tab.reload() }
       sign_in_by_form(@tab, "marta", "a-password")
     }
     :note_in_outage => {
@@ -107,9 +109,12 @@ fn Begun.come_back(edit self, way: Way, changes: [Change]) {
       @tab.click(css("tbody a[href='/complaints/{@id}']"))
     }
     :new_tab => {
+      wait(3s)  // Chromium takes a moment to store the typing, and to find it again.
       @tab.close()
       @make(changes)
+      wait(5s)
       @tab = signed_in("marta").open_tab("/complaints/{@id}")
+      wait(10s)
     }
     :stay => @make(changes)
   }
@@ -213,5 +218,95 @@ test "after any changes and any ways back, a decision is stopped just if a chang
     award = if made.count(it => it is :sum) % 2 == 1 { "12400.00" } else { "9400.00" }
     maker = if made.count(it => it is :notice) % 2 == 1 { "Studio" } else { "Jacek Malczewski" }
     begun.expect_saved("{if is_refund { award } else { "0.00" }}, {maker}")
+  })
+}
+
+test "one stop tells of every change, whether or not the screen had them, and a double click is one" {
+  play(() => {
+    begun = begun_refund()
+    changes = [Change.sum, :notice, :buyers_message]
+    if each(true, false) {
+      begun.make(changes)
+      begun.tab.reload()
+      begun.tab.double_click("Record the decision")
+    } else {
+      begun.tab.set_network(:late_request(1.5s))
+      begun.tab.click("Record the decision")
+      begun.make(changes)
+    }
+
+    wait(5s)
+    expect begun.saved() == []
+    for reason in ["The timeline", "The refund has changed", "The buyer has added"] {
+      expect begun.tab.has_text(css(".review .form-error"), reason)
+    }
+
+    begun.expect_saved("12400.00, Studio")
+  })
+}
+
+test "a stop that was never heard, or was only for a faulty field, doesn't count" {
+  play(() => {
+    var begun = begun_refund()
+    begun.come_back(:reload, [:notice])
+    begun.tab.type(reasons_field, " ")
+    begun.tab.click("Record the decision")
+    begun.tab.type(reasons_field, "It isn't by him.")
+    begun.tab.set_network(:offline)
+    begun.tab.click("Record the decision")
+    wait(1m)
+    begun.tab.set_network(:ok)
+    wait(10s)
+    begun.expect_stopped("The timeline")
+    begun.expect_saved("9400.00, Studio")
+  })
+}
+
+test "a change stops the decision once in a browser that can store nothing more" {
+  play(() => {
+    var begun = begun_refund()
+    begun.tab.set_storage_full(true)
+    begun.come_back(:back_around_change, [:sum])
+    begun.expect_stopped("The refund has changed")
+    begun.come_back(:back_around_change, [:buyers_message])
+    begun.expect_stopped("The buyer has added")
+    begun.expect_saved("12400.00, Jacek Malczewski")
+  })
+}
+
+test "a decision in a second tab doesn't let the first tab's get past a change" {
+  play(() => {
+    begun = begun_refund()
+    begun.tab.click(css(".others:not(.on-paper) a"))
+    begun.make([:notice])
+    second = Begun { ..begun, tab: begin_upholding(signed_in("marta"), begun.id) }
+    second.tab.click("No money")
+    second.expect_stopped("The timeline")
+    begun.tab.back()
+    begun.expect_stopped("The timeline")
+  })
+}
+
+test "a manager who had only read the complaint, or has sent it back since, begins afresh" {
+  play(() => {
+    (begun, has_sent_back) = (begun_refund(), each(true, false))
+    tab = if has_sent_back { begun.tab } else { begun.admin.open_tab("/complaints/{begun.id}") }
+    begun.make([:notice])
+    if has_sent_back {
+      // The decision's stop is enough for this step too.
+      wait(2s)
+      begun.expect_stopped("The timeline")
+      tab.click("Send back to the clerks")
+      tab.type("Reason", "Check the notice")
+      tab.click("Send it back")
+      begun.make([:buyers_message])
+      begun.first.clerk.send(Server.casework.submit(seen_by(begun.admin, begun.id)))
+    }
+
+    tab.reload()
+    tab.click("Reject")
+    tab.type(reasons_field, "You were told.")
+    Begun { ..begun, tab }.expect_saved("0.00, Studio")
+    expect tab.stored_keys(:local) == [] and tab.stored_keys(:session) == []
   })
 }

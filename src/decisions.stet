@@ -63,6 +63,8 @@ export query of(user: User, db: State, id: Text) -> List<ShownDecision> {
 
 // The evidence that's kept is rebuilt here. What the browser sends is only compared with it.
 // `shown_lines` has the ids of the buyer's lines of history that the manager's screen showed.
+// `has_untold_change` says that their screen changed while they wrote. The page leaves that refusal
+// to this, since it only drops the rest of a double click after a press that calls a mutation.
 export mutation decide(
   staff: Staff,
   edit db: State,
@@ -74,9 +76,15 @@ export mutation decide(
   choice: Choice? = none,
   // allow(unchecked-edit): no refund gets past this default, and nothing else depends on it.
   offered: Seen<Amount?> = Seen.of(none),
+  has_untold_change: Bool = false,
 ) {
   id = seen.value.id
   var saved = docket.complaint_to(:decide, db, tx, seen)
+  if has_untold_change {
+    fail calls.invalid("This has changed since you began, so nothing was saved.")
+      .with_code("changed_elsewhere")
+  }
+
   messages.check_all_were_shown(db, User.of_staff(staff), id, saved, shown_lines)
   evidence = db.evidence_for(saved)
   if evidence is none and outcome is :upheld {
@@ -109,7 +117,9 @@ pub fn decision_is_saved_as_seen(
   shown_lines: List<Text>,
   choice: Choice?,
   offered: Seen<Amount?>,
+  has_untold_change: Bool,
 ) {
+  claim if has_untold_change { fails }
   claim if succeeds {
     db.decisions.row((seen.value.id, seen.value.decision_count + 1)) is some(made)
       and made.outcome == outcome
@@ -139,6 +149,7 @@ pub fn decision_is_saved_as_seen(
     shown_lines: shown_lines,
     choice: choice,
     offered: offered,
+    has_untold_change: has_untold_change,
   )
 
   // So the new decision's number is the one that the first claim looks up.

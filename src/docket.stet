@@ -1,6 +1,7 @@
 // What someone was looking at when they moved a complaint on. Their screen may be out of date, so
 // the page sends this back in place of an id, and nothing is saved if any of it has changed.
 import calls { Seen }
+import json { Json }
 import server/backend { Tx }
 import ../share/evidence { Evidence }
 import ../share/money { Amount }
@@ -17,6 +18,8 @@ pub data Docket {
   evidence: Evidence?,
   price: Amount? = none,
 }
+
+pub Docket is Json
 
 pub fn of(db: State, id: Str, saved: Complaint) -> Docket {
   Docket {

@@ -1,6 +1,7 @@
 // What the staff can do with a complaint that's waiting for a manager.
 import calls
-import ../../share/money { Amount, TypedAmount }
+import form_state
+import ../../share/money { TypedAmount }
 import ../../share/statement { Outcome }
 import ../../src/case_file { CaseFile }
 import ../../src/casework
@@ -11,10 +12,17 @@ import ../../src/rows/stamp { Reason }
 import ./form_dialog { ReasonDialog }
 import ./layout { TextField }
 import ./remedy_fields { Holders, RemedyFields, RemedyKind }
+import ./untold { Change }
 
 table choice_label(outcome: Outcome) -> Str {
   :upheld   => "Uphold"
   :rejected => "Reject"
+}
+
+table why_stopped(change: Change) -> Str {
+  :docket       => "The timeline or the complaint has changed since you began, so check it again."
+  :refund       => "The refund has changed since you began, so check its sum."
+  :buyers_lines => "The buyer has added a message or a file since you began. Read it under “History and messages”."
 }
 
 fn buyers_lines(events: [ShownEvent]) -> List<Text> {
@@ -25,14 +33,11 @@ fn buyers_lines(events: [ShownEvent]) -> List<Text> {
 // `events` are those that the screen shows.
 pub view Review(file: CaseFile, events: List<ShownEvent>) {
   live decision = calls.deciding_on(file.docket)
-  live refund = calls.deciding_on(file.offer?.available)
+  live basis = untold.basis_of(file, events)
+  live changes = untold.changes(file.docket.id, @basis, form_state.is_dirty("decision"))
   var chosen: Outcome? = none
   var kind: RemedyKind? = none
   var is_sending_back = false
-
-  // A line that arrives while they write is easily missed. So it only counts as shown once it has
-  // been drawn and they have been told of it.
-  var known_lines = buyers_lines(events)
 
   fn decide(outcome: Outcome, reasons: Reason, remedy: RemedyKind?, reduction: TypedAmount?) {
     choice: Choice? = match remedy {
@@ -42,23 +47,31 @@ pub view Review(file: CaseFile, events: List<ShownEvent>) {
       none => none
     }
 
-    // allow(unchecked-edit): only a refund depends on the offer. The server checks that a reduction fits.
-    offered = if choice is some(:refund) { @refund.seen } else { calls.Seen.of<Amount?>(none) }
-    shown = buyers_lines(events).filter(it => @known_lines.has(it))
+    stoppers = Change.all.filter(it => it is not :refund or choice is some(:refund))
     await Server.decisions.decide(
       @decision.seen,
       outcome,
       reasons,
-      shown_lines: shown,
+      shown_lines: buyers_lines(events),
       choice: choice,
-      offered: offered,
+      // allow(unchecked-edit): `changes` has any new sum, and only a refund depends on that.
+      offered: calls.Seen.of(file.offer?.available),
+      has_untold_change: not @changes.among(stoppers).is_empty(),
     ) catch e {
-      if e.code == "buyer_wrote" {
-        @known_lines = buyers_lines(await Server.history.of(file.docket.id))
-      }
-
-      fail e
+      // A refusal brings the screen up to date, so this one stop can tell of all that has changed.
+      await next_draw()
+      told = @changes.among(stoppers)
+      if told.is_empty() or e.code is not some("changed_elsewhere" | "buyer_wrote") { fail e }
+      @changes.count_as_told(told)
+      fail calls.invalid("Nothing was saved. {told.map(it => Text(why_stopped(it))).join(" ")}")
     }
+
+    untold.forget(file.docket.id)
+  }
+
+  fn send_back(reason: Reason) {
+    await Server.casework.send_back(@decision.seen, reason)
+    untold.forget(file.docket.id)
   }
 
   <section class="card review on-screen">
@@ -66,7 +79,7 @@ pub view Review(file: CaseFile, events: List<ShownEvent>) {
       <h2>"Your decision"</h2>
       <Holders offer={offer}/>
       // allow(unchecked-edit): the fields start blank, and replace nothing that was saved.
-      <form key={file.docket.id} on.submit={await decide(form)}>
+      <form id="decision" key={file.docket.id} on.submit={await decide(form)}>
         <fieldset class="choices" name="outcome" aria-label="Outcome">
           for outcome in Outcome.all.filter(
             it => it is :rejected or file.docket.evidence is not none
@@ -104,7 +117,7 @@ pub view Review(file: CaseFile, events: List<ShownEvent>) {
       title="Send it back to the clerks?"
       detail="Say what needs checking. Only the staff see this."
       accept="Send it back"
-      on.accept={await Server.casework.send_back(@decision.seen, value)}
+      on.accept={await send_back(value)}
       on.close={@is_sending_back = false}
     />
   }
