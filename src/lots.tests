@@ -1,5 +1,6 @@
 import test_tabs { css }
 import server/scenarios { TestClient }
+import ../share/catalog { LotNumber }
 import ./account { joined }
 import ./main { play }
 import ./people { invited }
@@ -35,12 +36,12 @@ test "a clerk enters a lot from the catalog" with scenarios, test_tabs {
 test "a lot is on file only once, however its sale is typed" with scenarios {
   play(() => {
     clerk = clerk_named("celina")
-    _ = clerk.send(Server.lots.add(painting()))
+    id = clerk.send(Server.lots.add(painting()))
     var again = painting()
     again.heading.sale = " SZTUKA dawna"
     expect clerk.send(Server.lots.add(again)) fails e and e.message.contains("already on file")
     again.heading.number = "14A"
-    _ = clerk.send(Server.lots.add(again))
+    _ = clerk.send(Server.lots.add(again, distinct_from: [id]))
   })
 }
 
@@ -108,9 +109,27 @@ test "a correction can't turn one lot into another" with scenarios {
   })
 }
 
-// Where a lot is, with few choices so that two often agree. The first two numbers are the same.
-type Spelling = Int where 0 <= it <= 2
-data Place { is_other_sale: Bool, is_other_day: Bool, number: Spelling }
+// Two numbers are the same if they have one `identity`, and alike if they have one `likeness`.
+table Number   | typed: LotNumber | identity: Int | likeness: Int {
+  plain        | "14"             | 1             | 1
+  with_zero    | "014"            | 1             | 1
+  with_word    | "nr 014"         | 2             | 1
+  with_letter  | "14A"            | 3             | 1
+  other        | "140"            | 4             | 2
+  letter       | "A"              | 5             | 3
+  small_letter | "a"              | 5             | 3
+  other_letter | "B"              | 6             | 4
+}
+
+// Some are seven days apart and some eight, across the end of a year.
+table Day | offset: Int {
+  first   | 0
+  next    | 1
+  eighth  | 8
+}
+
+// Where a lot is, with few choices so that two often agree.
+data Place { is_other_sale: Bool, day: Day, number: Number }
 
 // It corrects that lot if there is one, and otherwise adds a lot. The first `shown` lots on file
 // have been shown to the clerk.
@@ -118,16 +137,24 @@ type FewLots = Int where 0 <= it <= 4
 data Filing { lot: FewLots, place: Place, shown: FewLots }
 
 fn Place.entry(self) -> CatalogEntry {
-  var entry = malczewski(number: ["14", "014", "15"][@number])
+  var entry = malczewski(number: @number.typed)
   if @is_other_sale { entry.heading.sale = "Aukcja Sztuki Dawnej" }
-  if @is_other_day { entry.heading.held_on = painting().heading.held_on }
+  entry.heading.held_on = entry.heading.held_on.plus_days(18 + @day.offset) else panic("it's a day")
   entry
 }
 
-fn Place.day_and_number(self) -> (Bool, Bool) { (@is_other_day, @number == 2) }
+fn Place.day_and_number(self) -> (Day, Int) { (@day, @number.identity) }
 
-test "a lot takes another's day and number only in another sale, and once that has been shown" (
-  filings: [Filing; 12],
+fn Place.is_same(self, other: Place) -> Bool {
+  @day_and_number() == other.day_and_number() and @is_other_sale == other.is_other_sale
+}
+
+fn Place.is_alike(self, other: Place) -> Bool {
+  (@day.offset - other.day.offset).abs() <= 7 and @number.likeness == other.number.likeness
+}
+
+test "a lot never takes another's place, and comes near another only once that has been shown" (
+  filings: [Filing; 24],
 ) with scenarios {
   set_time_limit(2m)
   play(() => {
@@ -138,8 +165,8 @@ test "a lot takes another's day and number only in another sale, and once that h
       is_moving = was?.day_and_number() != place.day_and_number()
       is_fair = every i in 0..places.size {
         i == lot
-          or places[i].day_and_number() != place.day_and_number()
-          or (places[i].is_other_sale != place.is_other_sale and (i < shown or not is_moving))
+          or not places[i].is_alike(place)
+          or (not places[i].is_same(place) and (i < shown or not is_moving))
       }
 
       reply = if was is some(earlier) {
