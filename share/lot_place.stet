@@ -12,6 +12,24 @@ pub fn may_be_one_lot(named: Heading, on_file: Heading) -> Bool {
   named.held_on == on_file.held_on and number_key(named.number) == number_key(on_file.number)
 }
 
+pub const most_days_between_namesakes = 7
+
+// Whether a slip in the day, or a word in the number, may be all that tells these lots apart. This
+// is only for warning a clerk. Money and a hired buyer's lots go by the two functions above.
+pub fn are_namesakes(one: Heading, other: Heading) -> Bool {
+  if (one.held_on.day_number() - other.held_on.day_number()).abs() > most_days_between_namesakes {
+    return false
+  }
+
+  digits = digits_of(one.number)
+  (not digits.is_empty() and digits == digits_of(other.number))
+    or number_key(one.number) == number_key(other.number)
+}
+
+fn digits_of(number: Str) -> Text {
+  number_key(unicode.split_where(key_of(number), it => not it.is_digit()).join(""))
+}
+
 // Leaves out leading zeros too, but "00" is lot 0.
 pub fn number_key(number: Str) -> Text {
   key = key_of(number)

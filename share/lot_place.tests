@@ -65,3 +65,19 @@ test "two lot numbers are one just when they have the same value and letter" (
     expect may_be_one_lot(first, second) == is_same
   }
 }
+
+test "namesakes have the same digits, and a number without any has to be the same number" {
+  for (one, other, is_alike) in [
+    ("14", "poz. 0014", true),
+    ("14", "1/4", true),
+    ("nr 0", "00", true),
+    ("A", "0a", true),
+    ("A", "B", false),
+    ("A", "0", false),
+    ("A", "14A", false),
+    ("104", "14", false),
+  ] {
+    (first, second) = (heading_of("Grafika", one), heading_of("Sztuka Dawna", other))
+    expect are_namesakes(first, second) == is_alike and are_namesakes(second, first) == is_alike
+  }
+}

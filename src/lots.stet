@@ -3,8 +3,9 @@ import calls { Edit }
 import fields
 import server/backend { Staff, Tx }
 import ../share/catalog { CatalogEntry, Heading }
-import ../share/lot_place { may_be_one_lot, place_of }
+import ../share/lot_place { are_namesakes, may_be_one_lot, most_days_between_namesakes, place_of }
 import ../share/notice { Notice }
+import ../share/warsaw
 import ./access
 import ./account { Signature, signature }
 import ./rows/lot { EarlierEntry, Lot }
@@ -67,7 +68,7 @@ export mutation add(
   id = tx.new_id()
   access.check_has_no_stake(db, tx, id, entry.heading)
   check_place_is_free(db, entry.heading)
-  check_namesakes_were_shown(db, entry.heading, distinct_from)
+  check_namesakes_were_shown(db, id, entry.heading, distinct_from)
   db.lots.insert(id, Lot { entry, entered: Stamp { by: tx.user_id, at: tx.now } })
   id
 }
@@ -92,7 +93,7 @@ export mutation recopy(
   }
 
   if not may_be_one_lot(entry.heading, saved.entry.heading) {
-    check_namesakes_were_shown(db, entry.heading, distinct_from)
+    check_namesakes_were_shown(db, id, entry.heading, distinct_from)
   }
 
   saved.earlier.push(EarlierEntry { entry: saved.entry, entered: saved.entered, reason })
@@ -108,14 +109,17 @@ fn check_place_is_free(db: State, heading: Heading) {
   }
 }
 
-// Another sale's lot of the same day and number may be this one, under another spelling of its
-// sale.
-fn check_namesakes_were_shown(db: State, heading: Heading, distinct_from: [Text]) {
-  for (id, other) in db.lots.all_by(it => it.place).under(heading.held_on).to_list() {
-    if may_be_one_lot(heading, other.entry.heading) and not distinct_from.has(id) {
-      fail calls.invalid(
-        "{other.entry.heading.label()}, of {other.entry.heading.sale}, has that day and number. To go on, say that this is a different lot."
-      )
+// Any of these may be this lot, under another spelling of its sale or a slip in its day or number.
+fn check_namesakes_were_shown(db: State, id: Str, heading: Heading, distinct_from: [Text]) {
+  for offset in -most_days_between_namesakes..=most_days_between_namesakes {
+    day = heading.held_on.plus_days(offset) else continue
+    for (other_id, saved) in db.lots.all_by(it => it.place).under(day).to_list() {
+      other = saved.entry.heading
+      if other_id != id and are_namesakes(heading, other) and not distinct_from.has(other_id) {
+        fail calls.invalid(
+          "{other.label()}, of {other.sale} on {warsaw.day_text(day)}, may be this lot. To go on, say that this is a different lot."
+        )
+      }
     }
   }
 }

@@ -1,7 +1,7 @@
 // The forms for a lot's catalog entry.
 import editing { Draft }
 import ../../share/catalog { CatalogEntry, Heading }
-import ../../share/lot_place { may_be_one_lot, place_of }
+import ../../share/lot_place { are_namesakes, may_be_one_lot, place_of }
 import ../../share/warsaw
 import ../../src/lots { ShownLot }
 import ./form_dialog { FormButtons, FormDialog }
@@ -47,26 +47,26 @@ pub view RecopyDialog(lot: ShownLot, on.close) {
       <EntryFields entry={edit @draft}/>
       <Field label="What was copied wrongly?" name="reason" required/>
       if @draft.heading.value() is some(typed) and not may_be_one_lot(typed, lot.entry.heading) {
-        <Namesakes heading={typed}/>
+        <Namesakes heading={typed} own_id={lot.id}/>
       }
       <FormButtons accept="Save the entry" on.close={on.close()}/>
     </form>
   </FormDialog>
 }
 
-// Shows the lots of other sales that have this day and number. The form is only saved once each is
-// ticked.
-view Namesakes(heading: Heading) {
+// Shows the other lots that may be this one. The form is only saved once each is ticked. One in this
+// very place isn't shown, since no tick would get past it.
+view Namesakes(heading: Heading, own_id: Text? = none) {
   live on_file = Server.lots.list()
   live found = (@on_file else []).filter(lot => {
-    may_be_one_lot(heading, lot.heading) and place_of(heading) != place_of(lot.heading)
+    own_id != lot.id and are_namesakes(heading, lot.heading) and place_of(heading) != place_of(lot.heading)
   })
 
   if @found.is_empty() { return }
 
   <div class="alert warning stack namesakes" role="status">
     <p>
-      "Another sale has a lot with this day and number. If that's this lot, cancel and use it, so that its notices stay on one timeline."
+      "A lot with a like number was sold within a week of this day. If that's this lot, cancel and use it, so that its notices stay on one timeline and its price is only awarded once."
     </p>
     for lot in @found {
       <label>
