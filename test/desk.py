@@ -1,5 +1,5 @@
 """Starts the built server and calls it, for the scripts beside this file."""
-import contextlib, http.cookiejar, json, os, subprocess, time, urllib.error, urllib.request
+import contextlib, http.cookiejar, json, os, re, subprocess, time, urllib.error, urllib.request
 
 URL = os.environ["URL"]
 
@@ -35,6 +35,33 @@ def expect_refusal(words, attempt):
         assert words in str(refusal), refusal
     else:
         raise AssertionError(f"it was accepted, and not refused with {words!r}")
+
+
+def code_mailed_for(request, pattern):
+    def codes():
+        return re.findall(pattern, open("log").read())
+
+    earlier = len(codes())
+    request()
+    return eventually(lambda: codes()[earlier])
+
+
+def joined(admin, email):
+    call, login = client(), dict(email=email, password="a-long-password")
+    try:
+        code = code_mailed_for(lambda: call("account/join", name="Basia", **login), r'code to join"\n.*mail: +(\S+)\n')
+        call("account/join", name="Basia", **login, code=code)
+    except RuntimeError as refusal:
+        # share/joining.stet may require invitations.
+        assert "You need an invitation" in str(refusal), refusal
+        code = code_mailed_for(lambda: admin("people/invite", name="Basia", email=email, role="buyer"), r"/reset#(\w+)")
+        call("reset/set_password", code=code, password=login["password"])
+        call("account/sign_in", **login)
+    return call
+
+
+def seen(admin, complaint_id):
+    return admin("case_file/one", id=complaint_id)["docket"]
 
 
 @contextlib.contextmanager

@@ -1,37 +1,10 @@
 #!/usr/bin/env python3
 """Takes the largest lot that's allowed to a decision and its payment, through the built server, on a busy desk."""
-import datetime, re, time
-from desk import client, eventually, expect_refusal, serving
+import datetime, time
+from desk import expect_refusal, joined, seen, serving
 
 DAY = "2020-02-18"
 LONGEST = "\x01" * 2000  # In JSON, no character takes more than this one's six bytes.
-
-
-def code_mailed_for(request, pattern):
-    def codes():
-        return re.findall(pattern, open("log").read())
-
-    earlier = len(codes())
-    request()
-    return eventually(lambda: codes()[earlier])
-
-
-def joined(admin, email):
-    call, login = client(), dict(email=email, password="a-long-password")
-    try:
-        code = code_mailed_for(lambda: call("account/join", name="Basia", **login), r'code to join"\n.*mail: +(\S+)\n')
-        call("account/join", name="Basia", **login, code=code)
-    except RuntimeError as refusal:
-        # share/joining.stet may require invitations.
-        assert "You need an invitation" in str(refusal), refusal
-        code = code_mailed_for(lambda: admin("people/invite", name="Basia", email=email, role="buyer"), r"/reset#(\w+)")
-        call("reset/set_password", code=code, password=login["password"])
-        call("account/sign_in", **login)
-    return call
-
-
-def seen(admin, complaint_id):
-    return admin("case_file/one", id=complaint_id)["docket"]
 
 
 def settle(admin, buyer, complaint_id):
