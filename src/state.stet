@@ -216,7 +216,7 @@ spec fn State.are_all_matched_to(self, lot_ids: [Text], found: [(Text, Complaint
 }
 
 // An earlier release may have put one lot on file twice, as "14" and "014".
-fn State.ids_of_lot(self, lot_id: Str) -> List<Text> {
+pub fn State.ids_of_lot(self, lot_id: Str) -> List<Text> {
   claim every other_id: Text { result.has(other_id) == @is_one_lot(lot_id, other_id) }
   claim result.all_distinct(it => it)
 
@@ -301,6 +301,12 @@ pub State is saved_state.Stored {
       timeline_rules.only_staff_alter(before, after, tx),
     )
     proved require only_staff_alter
+
+    one_lot_stays_one = tx.keeps_rule(
+      "two lots that are one for money stay one",
+      timeline_rules.one_lot_stays_one(before, after),
+    )
+    proved require one_lot_stays_one
 
     nothing_vanishes = tx.keeps_rule(
       "nothing vanishes from a timeline",

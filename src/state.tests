@@ -732,6 +732,23 @@ test "a lot that an earlier release put on file twice has only one price to give
   expect award_breaks(before, :refund(1_000)) == if number == "15" { "" } else { too_much }
 }
 
+test "two lots that are one for money stay one" {
+  var before = sample_state(), heading = heading_of(each("14", "014", "15"))
+  add_lot(edit before, :celina, number: "014")
+  heading.sale = each("SZTUKA DAWNA", "Aukcja")
+  heading.held_on.day = each(18, 19)
+  (id, is_in_place) = (
+    each("lot", "lot 014"),
+    heading.number != "15" and heading.sale != "Aukcja" and heading.held_on == sale_day,
+  )
+  expect breaks_from(before, :celina, db => {
+    _ = db.lots.update(id, saved => {
+      recopy(edit saved, stamp_of(:celina))
+      saved.entry.heading = heading
+    })
+  }) == if is_in_place { "" } else { "two lots that are one for money stay one" }
+}
+
 test "an award stands from its decision until the complaint is reopened" {
   rule = "an award stands"
   next_day = warsaw.day_of(now + 24h)

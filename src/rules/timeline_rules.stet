@@ -24,6 +24,13 @@ pub fn lots_are_on_file_once(before: State, after: State) -> Bool {
   )
 }
 
+// Otherwise each could be awarded the whole price.
+pub fn one_lot_stays_one(before: State, after: State) -> Bool {
+  after.lots.all_changes(before.lots, (id, _, _) => {
+    before.ids_of_lot(id).all(other_id => after.ids_of_lot(id).has(other_id))
+  })
+}
+
 pub fn nothing_vanishes(before: State, after: State) -> Bool {
   after.lots.all_changes(before.lots, (_, old_lot, new_lot) => {
     was = old_lot else return true
