@@ -56,7 +56,7 @@ Each says what the app does until the owner decides otherwise.
 28. Reopening ends the standing award. Payments and the return stay, and count toward the next decision. While any stands, the complaint can't be matched to another lot.
 29. Nobody prices or settles their own complaint, or another's about their own lot.
 30. Each decision goes by its own complaint's price, even if the buyer's other complaints about that lot have different ones. So a price that's typed too high makes more available.
-31. Where an earlier release put both "14" and "014" on file for one sale and day, they're one lot for money. Their timelines stay apart.
+31. Where an earlier release put both "14" and "014" on file for one sale and day, they're one lot for money. Their timelines stay apart. Two lots that are one for money stay one, so a correction of the sale, the day or the number that would part them is refused. Their titles and wording can still be corrected.
 
 ### Other complaints about this lot
 32. On a complaint's card of the others, each line's sums are those on that complaint's own screen.

@@ -89,6 +89,7 @@ export mutation recopy(
 
   access.check_has_no_stake(db, tx, id, entry.heading)
   if place_of(entry.heading) != place_of(saved.entry.heading) {
+    check_has_no_twin(db, id)
     check_place_is_free(db, entry.heading)
   }
 
@@ -101,6 +102,15 @@ export mutation recopy(
   saved.entered = Stamp { by: tx.user_id, at: tx.now }
   db.lots.put(id, saved)
   entry
+}
+
+// A twin couldn't follow this lot to its new place, since that would then be taken.
+fn check_has_no_twin(db: State, id: Str) {
+  if db.ids_of_lot(id).any(it => it != id) {
+    fail calls.invalid(
+      "This lot is on file twice, and the two are one lot for money. Changing its sale, day or number would part them, so that each could be awarded the whole price. You can still correct its title and its wording."
+    )
+  }
 }
 
 fn check_place_is_free(db: State, heading: Heading) {
