@@ -54,12 +54,14 @@ pub view RecopyDialog(lot: ShownLot, on.close) {
   </FormDialog>
 }
 
-// Shows the other lots that may be this one. The form is only saved once each is ticked. One in this
-// very place isn't shown, since no tick would get past it.
+// Shows the other lots that may be this one. The form is only saved once each is ticked. One in
+// this very place isn't shown, since no tick would get past it.
 view Namesakes(heading: Heading, own_id: Text? = none) {
   live on_file = Server.lots.list()
   live found = (@on_file else []).filter(lot => {
-    own_id != lot.id and are_namesakes(heading, lot.heading) and place_of(heading) != place_of(lot.heading)
+    own_id != lot.id
+      and are_namesakes(heading, lot.heading)
+      and place_of(heading) != place_of(lot.heading)
   })
 
   if @found.is_empty() { return }

@@ -1,6 +1,6 @@
-// Remembers the changes that a manager has yet to be stopped for. One that comes while they write is
-// easily missed. The browser puts a half-written decision back after a reload, Back or a closed tab,
-// so these are kept in the browser too.
+// Remembers the changes that a manager has yet to be stopped for. One that comes while they write
+// is easily missed. The browser puts a half-written decision back after a reload, Back or a closed
+// tab, so these are kept in the browser too.
 import codec
 import json { Json }
 import page { StorageArea }
