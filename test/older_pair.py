@@ -3,10 +3,12 @@
 
 One buyer's complaint on "014" has a reduction of 3 000,00 zł, and another's on "14" was rejected.
 """
-import pathlib, subprocess
-from desk import expect_refusal, seen, serving
+import datetime, pathlib, subprocess
+from desk import expect_refusal, joined, seen, serving
 
 subprocess.run(["tar", "-xzf", pathlib.Path(__file__).parent / "data/paid.tar.gz"], check=True)
+
+DAY = "2026-12-10"
 
 
 def correct(admin, lot_id, part, **changes):
@@ -31,7 +33,7 @@ def expect_no_money(admin, id, holder_id):
 
 def no_correction_parts_them(admin, lot_ids, upheld, rejected):
     for lot_id in lot_ids:
-        for change in [dict(sale="Aukcja Sztuki Dawnej"), dict(held_on="2020-12-11"), dict(number="15")]:
+        for change in [dict(sale="Aukcja Sztuki Dawnej"), dict(held_on="2026-12-11"), dict(number="15")]:
             expect_refusal("on file twice", lambda: correct(admin, lot_id, "heading", **change))
         correct(admin, lot_id, "heading", title="A Patrol", sale="SZTUKA DAWNA")
         correct(admin, lot_id, "wording", maker="Rafał Malczewski")
@@ -41,7 +43,59 @@ def no_correction_parts_them(admin, lot_ids, upheld, rejected):
     expect_no_money(admin, rejected, upheld)
 
 
+def filed(buyer, number):
+    lot = dict(sale="Sztuka Dawna", held_on=DAY, number=number, title="Patrol")
+    return buyer("complaints/file", statement=dict(lot=lot, channel="online", found=dict(maker="A pupil")))
+
+
+def sent_on(admin, buyer, number, lot_id):
+    id = filed(buyer, number)
+    admin("casework/match_lot", seen=seen(admin, id), lot_id=lot_id)
+    bid = dict(placed=dict(day=DAY, clock="19:30:00"), channel="online")
+    admin("casework/record_bid", id=id, lot_id=lot_id, change=dict(now=bid))
+    price_and_send_on(admin, id)
+    return id
+
+
+def a_hired_buyer_has_both(admin, lot_ids, upheld):
+    admin("decisions/reopen", seen=seen(admin, upheld), reason="A new report")
+    admin("settling/strike", id=upheld, number=1, reason="It bounced")
+    hanna, olga = joined(admin, "hanna@example.com"), joined(admin, "olga@example.com")
+    hers, olgas = sent_on(admin, hanna, "Lot 14", lot_ids[0]), sent_on(admin, olga, "nr 14", lot_ids[1])
+    admin("decisions/decide", seen=seen(admin, olgas), outcome="upheld", reasons="Yes.", choice=dict(reduction="3 000,00"))
+    admin("notes/add", id=olgas, text="Ask the consignor")
+    unmatched = filed(olga, "poz. 14")
+    [hanna_id] = (person["id"] for person in admin("people/list") if person["email"] == "hanna@example.com")
+    admin("people/set_role", id=hanna_id, role="manager")
+    hanna("account/sign_in", email="hanna@example.com", password="a-long-password")
+
+    file = hanna("case_file/one", id=olgas)
+    assert file["docket"] == seen(admin, olgas) and file["allowed"] == [], file
+    expect_refusal("Only the managers who handle", lambda: hanna("notes/of", id=olgas))
+    today = str(datetime.date.fromisoformat(file["due"]) - datetime.timedelta(days=14))
+    notice = dict(given=dict(day=DAY, clock="13:00:00"), channel="online", corrections=dict(maker="Studio"))
+    admin("settling/record_payment", id=olgas, amount="1", day=today)
+    for attempt in [
+        lambda: hanna("messages/send", id=olgas, text="Hello"),
+        lambda: hanna("notes/add", id=olgas, text="Reject it"),
+        lambda: hanna("settling/record_payment", id=olgas, amount="1", day=today),
+        lambda: hanna("settling/strike", id=olgas, number=1, reason="It bounced"),
+        lambda: hanna("decisions/reopen", seen=seen(hanna, olgas), reason="Why not"),
+        lambda: hanna("notices/add", lot_id=lot_ids[1], typed=notice),
+        lambda: correct(hanna, lot_ids[1], "wording", maker="Studio"),
+        lambda: hanna("casework/match_lot", seen=seen(hanna, unmatched), lot_id=lot_ids[1]),
+    ]:
+        expect_refusal("complaint of your own", attempt)
+    expect_no_money(admin, hers, olgas)
+
+    # She can still work on what isn't about her lot, and the two timelines stay apart.
+    hanna("messages/send", id=unmatched, text="Hello")
+    admin("notices/add", lot_id=lot_ids[1], typed=notice)
+    assert [seen(admin, id)["evidence"]["told"]["maker"] for id in (hers, olgas)] == ["Circle of Malczewski", "Studio"]
+
+
 with serving() as admin:
     lot_ids = [lot["id"] for lot in admin("lots/list")]
     upheld, rejected = (listed["id"] for listed in admin("complaints/list"))
     no_correction_parts_them(admin, lot_ids, upheld, rejected)
+    a_hired_buyer_has_both(admin, lot_ids, upheld)
