@@ -91,7 +91,8 @@ pub fn State.has_stake(self, user_id: Str, lot_id: Str) -> Bool {
   // The rule about timelines calls this as the code does, so only this would notice a slip in it.
   claim every id: Text {
     if @complaints.row(id) is some(own) and own.buyer_id == user_id {
-      if own.lot_id == lot_id or (own.lot_id is none and own.status is :checking | :ready) {
+      if (own.lot_id is some(own_lot_id) and @is_one_lot(lot_id, own_lot_id))
+          or (own.lot_id is none and own.status is :checking | :ready) {
         result
       }
     }
@@ -101,7 +102,7 @@ pub fn State.has_stake(self, user_id: Str, lot_id: Str) -> Bool {
     any id: Text {
       @complaints.row(id) is some(own)
         and own.buyer_id == user_id
-        and (own.lot_id == lot_id or (own.lot_id else any_lot) == any_lot)
+        and ((own.lot_id else any_lot) == any_lot or @is_one_lot(lot_id, own.lot_id else any_lot))
     }
   }
 
@@ -129,6 +130,13 @@ pub fn State.is_about_lot_of(self, user_id: Str, other: Complaint) -> Bool {
   // The rules call this as the code does, so only this would notice a slip in it.
   claim result == any id: Text {
     @complaints.row(id) is some(own) and own.buyer_id == user_id and @share_a_lot(own, other)
+  }
+
+  // Whatever that says, nobody has a hand in a complaint that competes with their own for money.
+  claim every id: Text {
+    if @complaints.row(id) is some(own) and own.buyer_id == user_id and @have_one_lot(own, other) {
+      result
+    }
   }
 
   @complaints

@@ -615,9 +615,9 @@ test "a deadline is set when a complaint is made or reopened, and at no other ti
   }).contains(rule)
 }
 
-// How a complaint is tied to lot 14, which is "lot". Otherwise it names, or is matched to, a lot
-// that no other complaint is.
-type Tie = names_it | is_matched_to_it | neither
+// How a complaint is tied to lot 14, which is "lot", and is also on file as "014". Otherwise it
+// names, or is matched to, a lot that no other complaint is.
+type Tie = names_it | is_matched_to_it | is_matched_to_its_twin | neither
 
 fn tied_complaint(buyer: Person, tie: Tie, own_number: LotNumber) -> Complaint {
   var saved = complaint_of(buyer)
@@ -626,14 +626,19 @@ fn tied_complaint(buyer: Person, tie: Tie, own_number: LotNumber) -> Complaint {
     sale: "Aukcja",
   }
 
-  saved.lot_id = if tie is :is_matched_to_it { "lot" } else { "lot {own_number}" }
+  saved.lot_id = match tie {
+    :is_matched_to_it => "lot"
+    :is_matched_to_its_twin => "lot 014"
+    :names_it | :neither => "lot {own_number}"
+  }
+
   saved
 }
 
 // Borys, who is now a manager, has one complaint, and edits Beata's.
 fn breaks_for_rival(his: Complaint, hers: Complaint, make_edit: fn(edit State)) -> Text {
   var before = sample_state(), tx = saved_state.fake_tx("borys", now, Role.manager.rank())
-  for number in ["20", "21"] { add_lot(edit before, :celina, number: number) }
+  for number in ["014", "20", "21"] { add_lot(edit before, :celina, number: number) }
   put_complaint(edit before, :borys, "his", his)
   put_complaint(edit before, :beata, "hers", hers)
   var after = copy before
@@ -660,6 +665,15 @@ test "nobody changes another's complaint about their own lot, however either is 
     hers,
     db => db.notes.insert(("hers", "new"), note_about(:beata, stamp)),
   ) == rule
+}
+
+test "nobody alters the timeline of their own lot, however they're tied to it" {
+  tie = each(Tie.all)
+  expect breaks_for_rival(
+    tied_complaint(:borys, tie, "20"),
+    tied_complaint(:beata, :neither, "21"),
+    db => add_notice(edit db, stamp_of(:borys)),
+  ) == if tie is :neither { "" } else { "buyers can't alter a timeline" }
 }
 
 test "nobody matches another's complaint to their own lot" {
