@@ -31,7 +31,7 @@ Each says what the app does until the owner decides otherwise.
 9. Only its buyer withdraws a complaint.
 10. Only a manager decides or reopens a complaint. A decision is only for one that the clerks have sent on, and closes it. If the complaint is reopened and decided again, both decisions stay on file.
 11. Nobody works on their own complaint. A former buyer may be hired, and may then read any timeline. They're still only a buyer in their own complaint, and can't change the timeline of the lot that it's matched to, or of any lot with the day and number that they named. Until their open complaint is matched to a lot, they can't change any.
-12. Nobody changes another's complaint about their own lot, or reads its private notes. Someone's lots are those that their own complaints, open or closed, are matched to or name by day and number. In another's complaint that's matched to or names such a lot, they read what a clerk reads, and change nothing. Nor can they match a complaint to it.
+12. Nobody changes another's complaint about their own lot, or reads its private notes. Someone's lots are those that their own complaints, open or closed, are matched to or name by day and number. In another's complaint that's matched to or names such a lot, they read what a clerk reads, and change nothing. Nor can they match a complaint to it. Here and in every other rule about a hired buyer, whoever has one of a pair such as "14" and "014" has both.
 13. A decision is based on the timeline as it stood when the manager decided, and as their screen showed it. None is saved past a buyer's message or file that the screen hadn't shown. No begun decision is saved past a buyer's message or file, a changed timeline or a changed refund without one stop, however the manager gets back to it.
 14. A decision keeps the wording that it was based on. It's never changed or removed, whatever happens to the timeline later.
 15. Every change to a complaint is in its history, which says what changed and is never rewritten.

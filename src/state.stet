@@ -106,8 +106,19 @@ pub fn State.has_stake(self, user_id: Str, lot_id: Str) -> Bool {
     }
   }
 
-  @complaints.count_by(it => it.stake, (user_id, lot_id)) > 0
-    or @complaints.count_by(it => it.stake, (user_id, any_lot)) > 0
+  @ids_of_lot(lot_id).any(one_id => @has_stake_under(user_id, one_id))
+    or @has_stake_under(user_id, any_lot)
+}
+
+fn State.has_stake_under(self, user_id: Str, key: Str) -> Bool {
+  claim result == any id: Text {
+    @complaints.row(id) is some(own)
+      and own.buyer_id == user_id
+      and (own.lot_id else any_lot) == key
+      and (own.lot_id is not none or own.status is :checking | :ready)
+  }
+
+  @complaints.count_by(it => it.stake, (user_id, key)) > 0
 }
 
 // Whether this user has named this lot in a complaint, whatever the desk has done with that since.
@@ -146,7 +157,9 @@ pub fn State.is_about_lot_of(self, user_id: Str, other: Complaint) -> Bool {
 }
 
 fn State.share_a_lot(self, one: Complaint, other: Complaint) -> Bool {
-  (one.lot_id is not none and one.lot_id == other.lot_id)
+  (one.lot_id is some(one_id)
+      and other.lot_id is some(other_id)
+      and @ids_of_lot(one_id).has(other_id))
     or may_be_one_lot(one.statement.lot, other.statement.lot)
     or may_be_one_lot(one.statement.lot, @heading_for(other))
     or may_be_one_lot(other.statement.lot, @heading_for(one))
