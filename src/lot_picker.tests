@@ -1,0 +1,54 @@
+// Searching in "Choose the lot", when more lots match than it lists.
+import test_tabs { BrowserTab, css }
+import server/scenarios
+import ../share/catalog { CatalogEntry, LotNumber }
+import ./account { joined }
+import ./complaints { complaint_by }
+import ./lots { clerk_named }
+import ./main { play }
+import ./samples { malczewski }
+
+with scenarios, test_tabs
+
+fn print_numbered(number: LotNumber) -> CatalogEntry {
+  var entry = malczewski(number: number)
+  (entry.heading.sale, entry.heading.held_on.day) = ("Grafika", 17)
+  entry
+}
+
+// Puts the lots on file in this order.
+fn picker_with(entries: [CatalogEntry]) -> BrowserTab {
+  (id, clerk) = (complaint_by(joined("basia")), clerk_named("celina"))
+  var ids = List<Text>()
+  for entry in entries {
+    ids.push(clerk.send(Server.lots.add(entry, distinct_from: ids)))
+  }
+
+  tab = clerk.open_tab("/complaints/{id}")
+  tab.click("Choose the lot")
+  tab
+}
+
+fn offered_for(tab: BrowserTab, search: Str) -> List<Text> {
+  tab.type("Lot on file", search)
+  tab.texts(css("[role=option]"))
+}
+
+fn word_of_more(tab: BrowserTab) -> List<Text> { tab.texts(css(".cut-short")) }
+
+test "the lot whose number is typed comes first, and the clerk is told that there are more" {
+  play(() => {
+    tab = picker_with(
+      [malczewski(number: "26")] + List.filled_by(50, i => print_numbered("{101 + i}"))
+    )
+    wanted = "Lot 26: Patrol in Winter, Sztuka Dawna, 10 Dec 2026"
+    for search in ["26", "Lot 26"] {
+      offered = offered_for(tab, search)
+      expect offered[0] == wanted and offered[1].starts_with("Lot 150:") and offered.size == 50
+      expect word_of_more(tab)
+        == ["51 lots match, and only 50 are listed. Type more to find the others."]
+    }
+
+    expect offered_for(tab, "26 Dawna") == [wanted] and word_of_more(tab) == []
+  })
+}
