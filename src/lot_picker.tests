@@ -52,3 +52,36 @@ test "the lot whose number is typed comes first, and the clerk is told that ther
     expect offered_for(tab, "26 Dawna") == [wanted] and word_of_more(tab) == []
   })
 }
+
+// The title of every lot has all of these, so each search matches them all.
+table Spelling | on_file: LotNumber | typed: Str {
+  plain        | "7"                | "7"
+  named        | "7"                | "Lot 7"
+  labeled      | "7"                | "Lot 7: Prints"
+  zero_on_file | "007"              | "Grafika 7"
+  zero_typed   | "7"                | "07 Prints"
+  lettered     | "7A"               | "7a"
+  spaced       | "7 A"              | "lot 7 A"
+}
+
+type Count = Int where 48 <= it <= 53
+
+test "wherever a lot is on file, its number brings it to the top, and no list is cut short unsaid" (
+  count: Count,
+  position: u8,
+  spelling: Spelling,
+) {
+  set_time_limit(2m)
+  play(() => {
+    tab = picker_with(List.filled_by(count, i => {
+      var entry = print_numbered(if i == position % count { spelling.on_file } else { "{100 + i}" })
+      entry.heading.title = "Prints 07: 7A"
+      entry
+    }))
+
+    offered = offered_for(tab, spelling.typed)
+    expect offered[0].starts_with("Lot {spelling.on_file}:")
+    expect Set.of(offered).size == offered.size and offered.size == min(count, 50)
+    expect word_of_more(tab).is_empty() == (offered.size == count)
+  })
+}
