@@ -69,6 +69,7 @@ Each says what the app does until the owner decides otherwise.
 - Times are Warsaw's, to the second. One in the hour that's skipped in March is refused, and one in the hour that's repeated in October has to say which it was.
 - A lot is on file once for each sale, day and number, whatever their capitals, their spaces and the number's leading zeros, and all the complaints about it share its timeline. It has at most 50 notices that aren't struck out. A pair that's already on file, such as "14" and "014", keeps working, and isn't merged.
 - When a lot is added, or its day or number is corrected, the clerk is shown every other lot, of any sale, whose day is within seven days and whose number has the same digits, leading zeros aside. They go on by ticking that theirs is different from each. A number without digits has to be the same number, within the same seven days. Changing only a number's capitals, spaces or leading zeros needs no tick. This only warns, and doesn't make the lots one for money or for a hired buyer.
+- "Choose the lot" lists at most 50 of the lots that match, and says so if there are more. Those whose number was typed come first, leading zeros aside, and then the newest on file.
 - A correction replaces the whole wording of its detail.
 - Staff can't make a complaint, and nobody can complain of a sale that hasn't been held.
 - A buyer sees the timeline and the price while a manager has their complaint, and afterward as each decision kept them. That includes the notices for other channels, and every source. They don't see struck notices, the clerks' matching and entering, or why it was sent back.

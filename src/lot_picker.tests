@@ -45,8 +45,7 @@ test "the lot whose number is typed comes first, and the clerk is told that ther
     for search in ["26", "Lot 26"] {
       offered = offered_for(tab, search)
       expect offered[0] == wanted and offered[1].starts_with("Lot 150:") and offered.size == 50
-      expect word_of_more(tab)
-        == ["51 lots match, and only 50 are listed. Type more to find the others."]
+      expect word_of_more(tab) == ["1 more not listed. Narrow the search."]
     }
 
     expect offered_for(tab, "26 Dawna") == [wanted] and word_of_more(tab) == []
@@ -83,5 +82,15 @@ test "wherever a lot is on file, its number brings it to the top, and no list is
     expect offered[0].starts_with("Lot {spelling.on_file}:")
     expect Set.of(offered).size == offered.size and offered.size == min(count, 50)
     expect word_of_more(tab).is_empty() == (offered.size == count)
+  })
+}
+
+test "the open list doesn't cover the word of more" {
+  play(() => {
+    tab = picker_with(List.filled_by(51, i => print_numbered("{101 + i}")))
+    tab.resize(each(390, 1280), 800)
+    tab.type("Lot on file", "26")
+    (note, list) = (tab.bounding_box(css(".cut-short")), tab.bounding_box(css("[role=listbox]")))
+    expect note.y >= list.y + list.height or note.y + note.height <= list.y
   })
 }

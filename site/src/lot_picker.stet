@@ -11,6 +11,7 @@ import ./form_dialog { FormButtons, FormDialog }
 import ./lot_forms { NewLotDialog, describe }
 
 const most_options = 50
+const most_words_in_number = 5  // It has at most ten characters.
 
 pub view LotPicker(file: CaseFile, on.close) {
   live on_file = Server.lots.list()
@@ -18,6 +19,7 @@ pub view LotPicker(file: CaseFile, on.close) {
   live named = file.statement.lot
   var search = ""
   var is_adding = false
+  live found = lots_matching(@on_file else [], @search)
 
   fn choose(lot_id: Text) {
     await Server.casework.match_lot(@decision.seen, lot_id)
@@ -39,17 +41,24 @@ pub view LotPicker(file: CaseFile, on.close) {
       <form on.submit={await choose(form)}>
         <p>"The buyer named " <strong>{describe(@named)}</strong> "."</p>
         if @on_file is some(listed) {
-          <label>
-            "Lot on file"
-            <combobox.SearchableSelect
-              name="lot_id"
-              placeholder="Search by title, number or sale"
-              options={options_for(listed, @search)}
-              initial={likely_lot(listed, file.lot)}
-              on.search={@search = value}
-              required
-            />
-          </label>
+          <div class="lot-search">
+            <label>
+              "Lot on file"
+              <combobox.SearchableSelect
+                name="lot_id"
+                placeholder="Search by title, number or sale"
+                options={@found[..min(@found.size, most_options)].map(lot => option_of(lot))}
+                initial={likely_lot(listed, file.lot)}
+                on.search={@search = value}
+                required
+              />
+            </label>
+            if @found.size > most_options {
+              <small class="cut-short" role="status">
+                "{@found.size - most_options} more not listed. Narrow the search."
+              </small>
+            }
+          </div>
         }
         <p>
           <button type="button" class="link" on.click={@is_adding = true}>
@@ -67,7 +76,8 @@ pub view LotPicker(file: CaseFile, on.close) {
 
 fn option_of(lot: ListedLot) -> Option { Option { value: lot.id, label: describe(lot.heading) } }
 
-fn options_for(listed: [ListedLot], search: Str) -> List<Option> {
+// Gives those whose number was typed first, and otherwise the newest.
+fn lots_matching(listed: [ListedLot], search: Str) -> List<ListedLot> {
   var found = listed.reversed()
   for word in search.split(' ') {
     number = number_key(word)
@@ -76,8 +86,22 @@ fn options_for(listed: [ListedLot], search: Str) -> List<Option> {
     })
   }
 
-  found.truncate(most_options)
-  found.map(lot => option_of(lot))
+  typed = numbers_in(search)
+  found.sorted_by(lot => not typed.has(number_key(lot.heading.number)))
+}
+
+// A number may take several words, as "14 A" does, and has a colon after it in a lot's label.
+fn numbers_in(search: Str) -> Set<Text> {
+  words = search.split(' ').list()
+  var numbers = Set<Text>()
+  for start in 0..words.size {
+    for end in start..min(start + most_words_in_number, words.size) {
+      run = words[start..end + 1].join("")
+      numbers.add(number_key(run.strip_suffix(":") else run))
+    }
+  }
+
+  numbers
 }
 
 fn likely_lot(listed: [ListedLot], named: Heading) -> Option? {
