@@ -274,6 +274,17 @@ test "a change stops the decision once in a browser that can store nothing more"
   })
 }
 
+test "a change stops the decision after a crash, which loses the texts that were stored last" {
+  play(() => {
+    var begun = begun_refund()
+    expect begun.tab.stored_file("begun decision {begun.id}") is not none
+    for key in begun.tab.stored_keys(:local) { begun.tab.store(:local, key, none) }
+    begun.come_back(:new_tab, [:sum])
+    begun.expect_stopped("The refund has changed")
+    begun.expect_saved("12400.00, Jacek Malczewski")
+  })
+}
+
 test "a decision in a second tab doesn't let the first tab's get past a change" {
   play(() => {
     begun = begun_refund()
@@ -307,6 +318,6 @@ test "a manager who had only read the complaint, or has sent it back since, begi
     tab.click("Reject")
     tab.type(reasons_field, "You were told.")
     Begun { ..begun, tab }.expect_saved("0.00, Studio")
-    expect tab.stored_keys(:local) == [] and tab.stored_keys(:session) == []
+    expect tab.stored_keys(:session) == [] and tab.stored_file("begun decision {begun.id}") is none
   })
 }

@@ -47,6 +47,7 @@ pub view Review(file: CaseFile, events: List<ShownEvent>) {
       none => none
     }
 
+    await until @changes.is_loaded
     stoppers = Change.all.filter(it => it is not :refund or choice is some(:refund))
     await Server.decisions.decide(
       @decision.seen,

@@ -3,7 +3,6 @@
 // tab, so these are kept in the browser too.
 import codec
 import json { Json }
-import page { StorageArea }
 import sha256
 import ../../share/money { Amount }
 import ../../src/case_file { CaseFile }
@@ -47,37 +46,55 @@ var unstored = Map<Text, Memory>()
 
 fn key_of(id: Str) -> Text { "begun decision {id}" }
 
-fn stored_in(area: StorageArea, id: Str) -> Memory? {
-  json.try_decode<Memory>(try Storage.get(area, key_of(id)))
+fn kept_by_tab(id: Str) -> Memory? {
+  @unstored.get(id) else json.try_decode<Memory>(try Storage.get(:session, key_of(id)))
 }
 
-fn kept_by_tab(id: Str) -> Memory? { @unstored.get(id) else stored_in(:session, id) }
+// This copy is for whichever tab opens the complaint next. It's a file since typing outlasts a
+// crash, and text that was stored just before one doesn't.
+fn kept_by_device(id: Str) -> Memory? {
+  :found(file) = await Storage.get_file(key_of(id)) else return none
+  json.try_decode<Memory>(try await Files.read_text(file))
+}
 
-// The copy in `:local` is for whichever tab opens the complaint next, in case this one is closed.
+action store_on_device(id: Text, text: Text?) {
+  overlap if running
+
+  file = text.map(it => Files.from_bytes("memory.json", "application/json", it.bytes))
+  _ = await Storage.set_file(key_of(id), file)
+}
+
 fn keep(id: Str, memory: Memory) {
   text = json.encode(memory)
-  _ = Storage.set(:local, key_of(id), text)
+  store_on_device(id, text)
   if not Storage.set(:session, key_of(id), text) or @unstored.has(id) { @unstored[id] = memory }
 }
 
 // Call this once the decision is saved or given up.
 pub fn forget(id: Str) {
-  for area in [StorageArea.session, :local] { _ = Storage.set(area, key_of(id), none) }
+  store_on_device(id, none)
+  _ = Storage.set(:session, key_of(id), none)
   _ = @unstored.swap_remove(id)
 }
 
 // Until the decision is begun, this goes by the screen as it was opened, and keeps nothing.
 pub helper changes(id: Text, shown: Basis, is_begun: Bool) {
-  // Only the task sets this. If a press did, the browser wouldn't put the form's typing back.
-  var since_opening = stored_in(:local, id) else Memory { last_shown: shown }
+  // Only the task sets these. If a press did, the browser wouldn't put the form's typing back.
+  var since_opening = Memory { last_shown: shown }
+  pub var is_loaded = false
 
   fn latest() -> Memory { kept_by_tab(id) else @since_opening }
 
-  // Only this reads `shown`, since a press that has waited would still have the old one.
+  // Only this follows `shown`, since a press that has waited would still have the old one.
   task follow_screen {
     restart on shown, is_begun
 
+    if not @is_loaded and kept_by_tab(id) is none and await kept_by_device(id) is some(earlier) {
+      @since_opening = earlier
+    }
+
     @since_opening = latest().after_showing(shown)
+    @is_loaded = true
     if is_begun or kept_by_tab(id) is not none { keep(id, @since_opening) }
   }
 
