@@ -47,7 +47,7 @@ pub view LotPicker(file: CaseFile, on.close) {
               <combobox.SearchableSelect
                 name="lot_id"
                 placeholder="Search by title, number or sale"
-                options={@found[..min(@found.size, most_options)].map(lot => option_of(lot))}
+                options={options_of(@found)}
                 initial={likely_lot(listed, file.lot)}
                 on.search={@search = value}
                 required
@@ -75,6 +75,10 @@ pub view LotPicker(file: CaseFile, on.close) {
 }
 
 fn option_of(lot: ListedLot) -> Option { Option { value: lot.id, label: describe(lot.heading) } }
+
+fn options_of(found: [ListedLot]) -> List<Option> {
+  found[..min(found.size, most_options)].map(lot => option_of(lot))
+}
 
 // Gives those whose number was typed first, and otherwise the newest.
 fn lots_matching(listed: [ListedLot], search: Str) -> List<ListedLot> {
