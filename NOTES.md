@@ -3,7 +3,8 @@
 ## Open questions
 Each says what the app does until the owner decides otherwise.
 
-- **Should a buyer's card of other complaints tell of a match that they haven't been shown?** No, since the clerks' matching may be wrong, and is kept from buyers everywhere else. So one of their own that's with the clerks or withdrawn has no card and no line for them, unless a payment or a return stands on it. Nothing that holds money is left out. The alternative is to list it as soon as it's matched.
+- **Should a pair that was parted before this release be put back together?** No. If the sale of "14" or "014" has already been changed, they're two lots for money, and changing it back is refused as a second lot in one place.
+- **Is a number without digits compared over seven days, or only on its own day?** Over seven, like any other, since a warning too many costs only a tick.
 
 ## Rules that always hold
 ### Who may see and do what
@@ -61,6 +62,7 @@ Each says what the app does until the owner decides otherwise.
 ### Other complaints about this lot
 32. On a complaint's card of the others, each line's sums are those on that complaint's own screen.
 33. The card's totals are exactly its lines plus the complaint on the screen, each counted once.
+34. A buyer's card tells of no match that they haven't been shown. So one of their own complaints that's with the clerks or withdrawn has no card and no line for them, unless a payment or a return stands on it.
 
 ## Other rules that a user would notice
 - Anyone may join, as a buyer.
@@ -77,7 +79,7 @@ Each says what the app does until the owner decides otherwise.
 - Staff are warned of a notice within a minute of the bid on its channel, a room or telephone bid that isn't on the day of the sale, and a channel that differs from the buyer's account.
 - They're also warned of any bid that's dated after the sale's day, of an online or written one that's dated over 90 days before that day, and of a notice that counts and is dated that early, even if a later one replaces it. Days are Warsaw's, none is refused, and a buyer sees no warning.
 - A message or a file that the buyer adds after the manager has opened the complaint stops the decision once. The screen says why, shows it, and keeps what was typed. Staff's messages and private notes stop nothing, and no other step is stopped.
-- A decision is begun once anything is ticked or typed. That browser then remembers what its screen showed, until the manager saves the decision, sends the complaint back or signs out. One stop tells of all that has changed, even if it was changed back while their screen showed it. A second tab is stopped for itself.
+- A decision is begun once anything is ticked or typed. That browser then remembers what its screen showed, until that manager saves a decision, sends the complaint back or signs out. One stop tells of all that has changed, even if it was changed back while their screen showed it. A second tab is stopped for itself.
 - If the timeline later gives other wording than a decision kept, the staff are shown the difference. The buyer isn't, unless a manager reopens it.
 - Either side can write or attach a file at any stage. A complaint stays in To do while the buyer's word is the last, even if it's closed. A return, a payment or a strike doesn't answer them.
 - A buyer is mailed a link when the desk writes, attaches a file, decides or reopens, or records or strikes out a return or a payment. One who's disabled is mailed no news, and each of their complaints tells the staff to send the answer another way.
@@ -90,7 +92,7 @@ Each says what the app does until the owner decides otherwise.
 - A buyer reads each return, payment and strike, with its reference or reason. One can be struck out at any stage, even after a withdrawal, and a return that's struck out can be recorded again.
 - A closed complaint that has paid more than it awards shows the excess as overpaid, to its buyer too. Recovering that is outside the app.
 - A matched complaint's screen has a card of the other complaints that are matched to the same lot, as money counts that, open or closed, oldest first. Each line links to its complaint, and gives its day, buyer, disputed details, status, standing award and what's been paid. There's no card if there's nothing to list, and none on a letter.
-- A buyer's card has only their own complaints. Both that one and the one on the screen have to be with a manager, be decided, or have a payment or a return that stands. That goes for a hired buyer's own complaints too, on any screen. The staff print the buyer's card, with the buyer's totals.
+- A buyer's card has only their own complaints. Rule 34 goes for a hired buyer's own complaints too, on any screen. The staff print the buyer's card, with the buyer's totals.
 - A hired buyer who is a manager can disable another buyer of their own lot, since that changes an account and not a complaint.
 - A clerk can enable a buyer whom a manager has disabled, even while their complaint is open.
 - A file is a picture or a PDF of up to 10 MB, kept as it was sent. Each account has room for 1,000 files or 500 MB.

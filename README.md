@@ -9,7 +9,7 @@ A complaints desk for a Polish auction house. It rebuilds a lot's description as
 
 Each complaint's screen lists the others about its lot, with what has been awarded and paid. A buyer is shown only their own.
 
-NOTES.md has the rules, and the questions that are still open. REVIEWS.md has the bugs and the questions from the last review.
+NOTES.md has the rules, and the questions that are still open. REVIEWS.md has the reviews as they were written, and what's left of their findings is under Known limits.
 
 ## Starting it
     ADMIN_EMAIL=you@example.com ADMIN_PASSWORD=a-long-password stet run --watch
@@ -25,18 +25,38 @@ Start reading at share/told.stet, which is the central rule. src/state.stet has 
 - **Anyone may join, so strangers can fill the server.** One account can use about 75 MB of its memory a month (measured, with 40 complaints of 99 of the longest messages each) and 500 MB of its disk. So six or seven fill a server of 512 MB, and their rows are never removed. To require invitations, set `anyone_may_join` to `false` in share/joining.stet, and release again. Staff then invite each buyer at People, and those who have joined keep their accounts.
 - **A former buyer may be hired.** They're kept from changing their lots, and from other buyers' complaints about those, but can read the timelines. That goes by their account and their complaints. So a second account escapes the rule, and so does a lot that they named wrongly and that isn't yet matched.
 
+## Known limits
+- **A lot can still go on file twice.** The clerk is warned only of lots within seven days whose number has the same digits. One that's further off, has other digits or is ticked as different gets its own timeline and its whole price.
+- "Choose the lot" suggests no lot for a buyer's "nr 14" or wrong day, and "It isn't on file" starts from what the buyer typed.
+- A lot that holds money can be renumbered with no word of that, and its old number can then be added again with the whole price.
+- A price that differs from another complaint's about the lot is shown to the manager, but isn't flagged or stopped.
+- An overpayment still shows after a later refund has deducted it, so the house could take it twice.
+- Two clerks can record one transfer twice, if both fit in what's owed.
+- A payment that's struck out on a complaint that no longer owes it can't be recorded again.
+- Nothing flags that the house still has a lot whose refund was reopened and rejected.
+- A lot's return counts only for its own complaint, so a refund on another awaits a lot that's already back.
+- A notice that's dated after the sale gets no warning.
+- A wrong match can be changed to another lot, but can't be taken off, even if the complaint is sent on as untraced.
+- A hired buyer escapes their rules by a second account or a wrongly named lot, and can reject an unmatched complaint that names their lot as "nr 14", or disable its buyer.
+- A clerk can enable a buyer whom a manager has disabled.
+- Anyone may join, and one account can take about 75 MB of the server's memory in seconds.
+- The staff aren't told when a buyer's mail is refused. Only the server's log says so.
+- The desk's search finds nothing for "Lot 26", though "26" finds it.
+- A printout can lose the totals of the card of other complaints, if a page ends between its lines.
+
 ## What's proved
 These are about what the server saves and sends. What the page shows or prints is only tested.
 
 - **What the bidder was told.** Each detail is worded as in the latest notice that came before the bid through the buyer's channel, or else as in the catalog. Struck notices are left out, and no others are. A notice after the bid, or through another channel, changes nothing. No two that stand ever tie, so the order in which they were entered doesn't matter.
-- **The timeline.** Only staff change a lot. They can't if a complaint of their own names its day and number, is matched to it, or is open and not yet matched. No notice or catalog entry is ever lost or rewritten. Notices and bids are timed to the second, and never in the future.
+- **The timeline.** Only staff change a lot. They can't if a complaint of their own names its day and number, is matched to it or to a lot that's one with it for money, or is open and not yet matched. No notice or catalog entry is ever lost or rewritten. Notices and bids are timed to the second, and never in the future.
 - **The lot, the bid and the price.** Nobody sets them in their own complaint. They change only while the clerks have it, and a bid or a price is never carried over to another lot.
 - **Decisions.** Only a manager decides or reopens, and never their own complaint. A decision is only for a complaint that's with a manager, and closes it. It keeps the manager's outcome and reasons, and exactly what the timeline gave at that moment. It's never changed or removed, and is sent to its readers as it was kept.
-- **Out-of-date screens.** With a decision, the page reports what it showed. The decision is refused if the timeline, the bid, the price or a refund's sum is now different, or if the report lacks one of the buyer's messages or files. Warning the manager of a change that reached their screen while they wrote is only tested, and fails after Back or a reload (REVIEWS.md, bug 2).
-- **Awards.** A decision keeps its complaint's price, and the remedy that the manager chose. A refund is that price, less all that's paid or owed on the lot's other complaints at that moment. A reduction is less than that. Neither is given while anything is paid or owed on another buyer's complaint about the lot. A rejection has no remedy, and an award stands until its complaint is reopened. This is proved of each decision, and not of a lot's total. That can pass the real price if a price is typed too high, or if the lot's sale, day or number is changed (REVIEWS.md, bug 1).
+- **Out-of-date screens.** With a decision, the page reports what it showed. The decision is refused if the timeline, the bid, the price or a refund's sum is now different, if the report lacks one of the buyer's messages or files, or if it says that something changed while the manager wrote. That the page notices such a change is only tested.
+- **Awards.** A decision keeps its complaint's price, and the remedy that the manager chose. A refund is that price, less all that's paid or owed on the lot's other complaints at that moment. A reduction is less than that. Neither is given while anything is paid or owed on another buyer's complaint about the lot. A rejection has no remedy, and an award stands until its complaint is reopened. This is proved of each decision, and not of a lot's total. That can pass the real price if a price is typed too high, or if the lot goes on file a second time.
+- **A lot that's on file twice.** Where an earlier release saved both "14" and "014", no change parts them. Two lots that are one for money stay one.
 - **Settling.** No payment is more than what's owed, and a refund isn't paid until the lot's return is recorded. A return is recorded only for a refund that has none. Each payment and return is dated from the complaint's day to today, and is never rewritten or lost. Only a manager strikes one out, and never a return while a later payment stands. A complaint keeps its lot while any stands, and nobody settles their own.
 - **A lot's other complaints.** The card lists each other complaint that's matched to the lot, once, if NOTES.md lets the reader see it. With none, there's no card. Each line has the same sums as that complaint's own screen, and the totals are the lines plus the complaint on the screen. A buyer's card never has another buyer's complaint, and the staff are sent the buyer's card to print. On an upheld complaint, the buyer's card lists all their others about the lot that are upheld or have been paid anything.
-- **A hired buyer's lots.** Staff who once complained of a lot can't change another's complaint that's matched to it or names it, or add to that complaint's history or notes. Nor can they match a complaint to it. This can fail for a lot that an earlier release put on file twice, as "14" and "014" (REVIEWS.md, bug 3).
+- **A hired buyer's lots.** Staff who once complained of a lot can't change another's complaint that's matched to it or names it, or add to that complaint's history or notes. Nor can they match a complaint to it. Lots that are one for money, such as an older "14" and "014", count as one here, and for private notes.
 - **Complaints.** A complaint is made in its buyer's own name, and its words never change. Only they withdraw it. Its deadline moves only when it's reopened. Each change adds a line to its history that says just what changed, down to a bid's source, and no line is rewritten.
 - **Who and when.** Each new complaint, catalog entry, notice, strike, decision, return, payment, note and line of history records who added it and when, and that never changes.
 - **Who may do what.** The server's check of a step on a complaint passes exactly when NOTES.md allows that person that step, at that stage.
@@ -62,15 +82,17 @@ One thing is proved of the page: no index, sum or conversion in its own code can
 - That fair requests succeed from end to end, and that a complaint, an entry, a notice, a bid, a price or a payment is saved as it was typed. src/model.tests compares the server with a plain model, over generated steps by buyers and staff.
 - That mutations' replies don't give away a note or another buyer's complaint, and that the rest of a buyer's list doesn't depend on other buyers. The access tests try every route, though where a clerk looks for a note, their returns and payments are only refused.
 - That the page sends back the evidence, the sums and the buyer's lines that it showed, when a manager decides, and that the staff's messages and notes don't stop a decision.
+- That a begun decision is stopped once for any change, with its reason and its typing kept, and isn't stopped otherwise. src/begun_decisions.tests draws the changes and the ways back, which include a reload, Back, a new tab, signing in again and an outage. It's the manager's browser that remembers, so on another device, or after signing out, they begin afresh.
 - That a clerk can disable a buyer whose complaints are closed, and a manager any buyer.
 - The four jobs that the proofs take on trust, above.
 - Showing amounts, when money is due or overdue, what's shown as overpaid, and the order and the total of To settle.
 - The day, the buyer and the disputed details on each line of the card of other complaints, the lines' order, and that the page prints the buyer's card in place of the staff's.
 - That a return, a payment or a strike mails the buyer, and doesn't count as an answer.
-- That another sale's lot of the same day and number is shown before a lot is saved.
+- That each lot within seven days whose number has the same digits is shown, and has to be ticked, before a lot is saved.
+- That "Choose the lot" offers the lot whose number is typed first, and says when its list is cut short.
 - The warnings about dates, over drawn days and slips.
-- That the staff's printout of a complaint has no line that the buyer's lacks, at each stage. No test breaks a printout into pages, which can lose the card's totals (REVIEWS.md, bug 4).
-- That earlier releases' data opens, in test/older_data.py, test/older_upheld.py and test/older_paid.py, which has a reference of 1,000 characters.
+- That the staff's printout of a complaint has no line that the buyer's lacks, at each stage. No test breaks a printout into pages.
+- That earlier releases' data opens, in test/older_data.py, test/older_upheld.py and test/older_paid.py, which has a reference of 1,000 characters. test/older_pair.py corrects an older "14" and "014", and hires a buyer of one.
 - That only staff can list or read the lots.
 - Counting the 14 days, limits, files and mail.
 - Seven races between people acting at once, each in some 200 runs of a thorough test. Lost replies, crashes and restarts.
