@@ -88,20 +88,26 @@ export mutation recopy(
   if entry == saved.entry { return entry }
 
   access.check_has_no_stake(db, tx, id, entry.heading)
-  if place_of(entry.heading) != place_of(saved.entry.heading) {
-    check_has_no_twin(db, id)
-    check_place_is_free(db, entry.heading)
-  }
-
-  if not may_be_one_lot(entry.heading, saved.entry.heading) {
-    check_namesakes_were_shown(db, id, entry.heading, distinct_from)
-  }
-
+  check_may_move(db, id, saved.entry.heading, entry.heading, distinct_from)
   saved.earlier.push(EarlierEntry { entry: saved.entry, entered: saved.entered, reason })
   saved.entry = entry
   saved.entered = Stamp { by: tx.user_id, at: tx.now }
   db.lots.put(id, saved)
   entry
+}
+
+fn check_may_move(db: State, id: Str, from: Heading, to: Heading, distinct_from: [Text]) {
+  // The store's rules are proved from this, without looking inside it.
+  claim if succeeds {
+    place_of(to) == place_of(from) or db.ids_of_lot(id).all(it => it == id)
+  }
+
+  if place_of(to) != place_of(from) {
+    check_has_no_twin(db, id)
+    check_place_is_free(db, to)
+  }
+
+  if not may_be_one_lot(to, from) { check_namesakes_were_shown(db, id, to, distinct_from) }
 }
 
 // A twin couldn't follow this lot to its new place, since that would then be taken.

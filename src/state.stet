@@ -143,17 +143,21 @@ pub fn State.is_about_lot_of(self, user_id: Str, other: Complaint) -> Bool {
     @complaints.row(id) is some(own) and own.buyer_id == user_id and @share_a_lot(own, other)
   }
 
-  // Whatever that says, nobody has a hand in a complaint that competes with their own for money.
-  claim every id: Text {
-    if @complaints.row(id) is some(own) and own.buyer_id == user_id and @have_one_lot(own, other) {
-      result
-    }
-  }
-
   @complaints
     .all_with_key(it => it.buyer, user_id)
     .to_list()
     .any(((_, own)) => @share_a_lot(own, other))
+}
+
+// Whatever that says, nobody has a hand in a complaint that competes with their own for money.
+pub proof fn rival_for_money_is_about_own_lot(
+  db: State,
+  id: Text,
+  own: Complaint,
+  other: Complaint,
+) {
+  require db.complaints.row(id) == own and db.have_one_lot(own, other)
+  claim db.is_about_lot_of(own.buyer_id, other)
 }
 
 fn State.share_a_lot(self, one: Complaint, other: Complaint) -> Bool {
@@ -322,12 +326,6 @@ pub State is saved_state.Stored {
       timeline_rules.only_staff_alter(before, after, tx),
     )
     proved require only_staff_alter
-
-    one_lot_stays_one = tx.keeps_rule(
-      "two lots that are one for money stay one",
-      timeline_rules.one_lot_stays_one(before, after),
-    )
-    proved require one_lot_stays_one
 
     nothing_vanishes = tx.keeps_rule(
       "nothing vanishes from a timeline",
@@ -498,6 +496,12 @@ pub State is saved_state.Stored {
       money_rules.awards_follow_decisions(before, after, tx),
     )
     proved require awards_follow_decisions
+
+    one_lot_stays_one = tx.keeps_rule(
+      "two lots that are one for money stay one",
+      timeline_rules.one_lot_stays_one(before, after),
+    )
+    proved require one_lot_stays_one
   }
 
   // These are true of all the rows. They're proved of every change too, and a release doesn't start

@@ -2,6 +2,7 @@
 import server/saved_state { Tx }
 import ../../share/warsaw
 import ../roles { Role }
+import ../rows/complaint { Complaint }
 import ../rows/settlement { Standing }
 import ../state { State }
 
@@ -79,14 +80,18 @@ pub fn entries_are_called_for(before: State, after: State, tx: Tx) -> Bool {
 pub fn only_managers_strike(before: State, after: State, tx: Tx) -> Bool {
   after.complaints.all_changes(before.complaints, (_, old_complaint, new_complaint) => {
     (some(was), some(saved)) = (old_complaint, new_complaint) else return true
-    (earlier, entries) = (was.settlement.entries, saved.settlement.entries)
-    every i in 0..entries.size {
-      entries[i].struck == earlier.get(i)?.struck
-        or (tx.role >= Role.manager.rank()
-          and i < earlier.size
-          and not was.settlement.is_relied_on(i))
-    }
+    new_strikes_are_allowed(was, saved, tx)
   })
+}
+
+pub fn new_strikes_are_allowed(was: Complaint, saved: Complaint, tx: Tx) -> Bool {
+  (earlier, entries) = (was.settlement.entries, saved.settlement.entries)
+  every i in 0..entries.size {
+    entries[i].struck == earlier.get(i)?.struck
+      or (tx.role >= Role.manager.rank()
+        and i < earlier.size
+        and not was.settlement.is_relied_on(i))
+  }
 }
 
 // Otherwise what was paid for one lot would be taken from another's price.

@@ -2,6 +2,7 @@
 // never rewritten then keep that stamp as it is.
 import server/private_rows
 import server/saved_state { Tx }
+import ../rows/complaint { Complaint }
 import ../rows/lot { Lot }
 import ../rows/stamp { Stamp }
 import ../state { State }
@@ -58,12 +59,16 @@ pub fn settling_is_stamped(before: State, after: State, tx: Tx) -> Bool {
 pub fn struck_entries_are_stamped(before: State, after: State, tx: Tx) -> Bool {
   after.complaints.all_changes(before.complaints, (_, old_complaint, new_complaint) => {
     (some(was), some(saved)) = (old_complaint, new_complaint) else return true
-    (earlier, entries) = (was.settlement.entries, saved.settlement.entries)
-    every i in 0..entries.size {
-      entries[i].struck == earlier.get(i)?.struck
-        or (entries[i].struck is some(strike) and is_true(strike.stamp, tx))
-    }
+    new_strikes_are_stamped(was, saved, tx)
   })
+}
+
+pub fn new_strikes_are_stamped(was: Complaint, saved: Complaint, tx: Tx) -> Bool {
+  (earlier, entries) = (was.settlement.entries, saved.settlement.entries)
+  every i in 0..entries.size {
+    entries[i].struck == earlier.get(i)?.struck
+      or (entries[i].struck is some(strike) and is_true(strike.stamp, tx))
+  }
 }
 
 // A stamp holds only an id, so a new name would be shown on all that its owner had signed. Someone
