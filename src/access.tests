@@ -86,6 +86,7 @@ test "one buyer can't tell that another has complained" with scenarios {
 // These calls only work with arguments that agree, which two_worlds can't find. Returns the lot.
 fn work_on(clerk: TestClient, id: Str) -> Text {
   lot_id = clerk.send(Server.lots.add(painting()))
+  _ = clerk.send(Server.lots.recopy(lot_id, Edit.of(painting(), painting()), "Why not"))
   clerk.send(Server.casework.submit_untraced(seen_by(clerk, id), "No such paddle"))
   clerk.send(Server.casework.send_back(seen_by(clerk, id), "I have found it"))
   clerk.send(Server.casework.match_lot(seen_by(clerk, id), lot_id))
@@ -136,6 +137,11 @@ fn decide_one_for(name: Str, buyer: TestClient, manager: TestClient) {
   manager.send(Server.casework.submit(seen_by(manager, id)))
   manager.send(Server.notes.add(id, "A note about {name}"))
   (seen, lines) = (seen_by(manager, id), lines_shown_to(manager, id))
+
+  // A price also works only once. On another complaint, it would change a docket that was sent.
+  priced = buyer.send(Server.complaints.file(not_kossak()))
+  manager.send(Server.casework.match_lot(seen_by(manager, priced), lot_id))
+  enter_price(manager, priced, "12 400,00")
   manager.send(
     Server.decisions.decide(seen, :upheld, "Sorry, {name}.", shown_lines: lines, choice: :no_money)
   )
@@ -167,18 +173,13 @@ fn leave_casework_open(name: Str, buyer: TestClient, manager: TestClient, lot_id
   }
 
   manager.send(Server.casework.submit(seen_by(manager, ready)))
-
-  // A price on one of those would change the docket that its request was sent with.
-  priced = buyer.send(Server.complaints.file(not_kossak()))
-  manager.send(Server.casework.match_lot(seen_by(manager, priced), lot_id))
-  enter_price(manager, priced, "12 400,00")
 }
 
 // Its notices have what the test doesn't find by itself: two channels, the repeated hour and a
 // strike.
 fn add_odd_lot(name: Str, manager: TestClient) -> Text {
   var entry = painting()
-  entry.heading.number = "{name} 2"
+  entry.heading.number = "{name} B"
   lot_id = manager.send(Server.lots.add(entry))
   given = Reading { ..reading("02:30", day: "2026-10-25"), season: :winter }
   for channel in [Channel.telephone, :written] {
