@@ -9,7 +9,7 @@ A complaints desk for a Polish auction house. It rebuilds a lot's description as
 
 Each complaint's screen lists the others about its lot, with what has been awarded and paid. A buyer is shown only their own.
 
-NOTES.md has the rules, and the questions that are still open. REVIEWS.md has the reviews as they were written, and what's left of their findings is under Known limits.
+NOTES.md has the rules.
 
 ## Starting it
     ADMIN_EMAIL=you@example.com ADMIN_PASSWORD=a-long-password stet run --watch
