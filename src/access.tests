@@ -7,18 +7,21 @@ import ../share/notice { Channel }
 import ../share/statement { Statement }
 import ../share/warsaw { Reading }
 import ./account { joined, signed_in }
-import ./casework { Case, TypedBid, enter_bid, enter_price, ready_case, seen_by }
-import ./complaints { complaint_by }
-import ./decisions { lines_shown_to, manager_named }
+import ./casework { TypedBid }
+import ./complaints
+import ./decisions
 import ./docket { Docket }
-import ./files { attaching }
-import ./lots { clerk_named }
+import ./lots
 import ./main { play }
 import ./notes
 import ./notices { NewNotice }
 import ./people { id_of, invited }
 import ./samples { about_maker, not_kossak, painting, reading }
-import ./settling { march, paying, striking }
+import ./settling
+import ./stages { Case, clerk_named, manager_named, ready_case }
+import ./steps {
+  attaching, complaint_by, enter_bid, enter_price, lines_shown_to, march, paying, seen_by, striking,
+}
 
 // This fails if a user can see or change what's another's, or use what's only for staff. It finds
 // each export by itself.

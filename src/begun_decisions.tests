@@ -3,15 +3,16 @@ import test_tabs { BrowserTab, css }
 import server/scenarios { TestClient, wait }
 import ../share/notice { Corrections }
 import ./account { sign_in_by_form, signed_in }
-import ./casework { Case, priced_case, seen_by }
-import ./decisions { manager_named, reopen_as, uphold }
-import ./files { attaching }
+import ./casework
+import ./decisions
 import ./main { play }
 import ./messages
 import ./notices { NewNotice }
 import ./people { id_of }
 import ./remedies { begin_upholding, reasons_field, refund_of, remedies_in }
 import ./samples { reading }
+import ./stages { Case, manager_named, priced_case }
+import ./steps { attaching, reopen_as, seen_by, uphold }
 
 with scenarios, test_tabs
 

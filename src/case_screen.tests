@@ -3,12 +3,13 @@ import test_tabs { css, open_blank_tab }
 import server/scenarios { becomes_true }
 import ../share/notice { Corrections }
 import ./account { joined, sign_in_by_form }
-import ./casework { Case, checked_case, enter_bid, ready_case }
-import ./complaints { complaint_by }
-import ./lots { clerk_named }
+import ./complaints
+import ./lots
 import ./main { play }
 import ./notices { NewNotice }
 import ./samples { about_maker, malczewski, not_malczewski, painting, reading }
+import ./stages { Case, checked_case, clerk_named, ready_case }
+import ./steps { complaint_by, enter_bid }
 
 with scenarios, test_tabs
 

@@ -1,84 +1,16 @@
 import server/scenarios { TestClient }
-import ../share/statement { Statement }
-import ./account { joined, signed_in }
+import ./account { signed_in }
 import ./case_file
-import ./complaints { complaint_by }
-import ./lots { clerk_named }
+import ./complaints
+import ./lots
 import ./main { play }
 import ./notices
 import ./people { invited }
-import ./samples { about_maker, malczewski, not_malczewski, painting, reading }
+import ./samples { about_maker, painting, reading }
+import ./stages { Case, checked_case, clerk_named }
+import ./steps { complaint_by, enter_bid, seen_by }
 
 with scenarios
-
-pub data Case { buyer: TestClient, clerk: TestClient, id: Text, lot_id: Text }
-
-pub fn seen_by(staff: TestClient, id: Str) -> Seen<Docket> {
-  Seen.of(staff.send(Server.case_file.one(id)).docket)
-}
-
-pub fn enter_bid(
-  staff: TestClient,
-  id: Str,
-  clock: Str,
-  channel: Channel,
-  day: Str = "2027-02-18",
-) {
-  file = staff.send(Server.case_file.one(id))
-  typed: TypedBid? = TypedBid { placed: reading(clock, day), channel, source: "Paddle 212" }
-  _ = staff.send(
-    Server.casework.record_bid(id, file.docket.lot_id else "", Edit.of(file.bid, typed))
-  )
-}
-
-pub fn enter_price(staff: TestClient, id: Str, typed: TypedAmount) {
-  shown = staff.send(Server.case_file.one(id)).docket
-  change = Edit.of(shown.price.map(it => money.as_typed(it)), some(typed))
-  _ = staff.send(Server.casework.record_price(id, shown.lot_id else "", change))
-}
-
-// Basia bid online at 19:10:00. By then the room had heard "Follower", and online bidders "Studio".
-pub fn checked_case() -> Case {
-  (buyer, clerk) = (joined("basia"), clerk_named("celina"))
-  (id, lot_id) = (complaint_by(buyer), clerk.send(Server.lots.add(painting())))
-  clerk.send(Server.notices.add(lot_id, about_maker("12:00:00", :online, "Studio")))
-  clerk.send(Server.notices.add(lot_id, about_maker("19:05:00", :room, "Follower")))
-  clerk.send(Server.casework.match_lot(seen_by(clerk, id), lot_id))
-  enter_bid(clerk, id, "19:10:00", :online)
-  Case { buyer, clerk, id, lot_id }
-}
-
-pub fn ready_case() -> Case {
-  case = checked_case()
-  case.clerk.send(Server.casework.submit(seen_by(case.clerk, case.id)))
-  case
-}
-
-// Basia bid online for the Malczewski at 19:30:00 on 10 December 2026, and it has no notices. Her
-// complaint is with a manager.
-pub fn december_case(said: Statement = not_malczewski(), price: TypedAmount? = none) -> Case {
-  (buyer, clerk) = (joined("basia"), clerk_named("celina"))
-  (id, lot_id) =
-    (buyer.send(Server.complaints.file(said)), clerk.send(Server.lots.add(malczewski())))
-  send_on(clerk, id, lot_id, price: price)
-  Case { buyer, clerk, id, lot_id }
-}
-
-pub fn priced_case() -> Case { december_case(price: "12 400,00") }
-
-// Another complaint about the same lot, which is also with a manager.
-pub fn Case.another(self, buyer: TestClient, price: TypedAmount = "12 400,00") -> Text {
-  id = buyer.send(Server.complaints.file(not_malczewski()))
-  send_on(@clerk, id, @lot_id, price: price)
-  id
-}
-
-pub fn send_on(clerk: TestClient, id: Str, lot_id: Str, price: TypedAmount? = none) {
-  clerk.send(Server.casework.match_lot(seen_by(clerk, id), lot_id))
-  enter_bid(clerk, id, "19:30:00", :online, day: "2026-12-10")
-  if price is some(typed) { enter_price(clerk, id, typed) }
-  clerk.send(Server.casework.submit(seen_by(clerk, id)))
-}
 
 fn maker_told(reader: TestClient, id: Str) -> Text {
   reader.send(Server.case_file.one(id)).docket.evidence?.told.maker else "nothing"

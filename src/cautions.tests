@@ -2,11 +2,12 @@
 import test_tabs { css }
 import server/scenarios { TestClient }
 import ../share/notice { Channel, Corrections }
-import ./casework { Case, december_case, enter_bid, seen_by }
-import ./decisions { manager_named }
+import ./casework
 import ./main { play }
 import ./notices { NewNotice }
 import ./samples { reading }
+import ./stages { Case, december_case, manager_named }
+import ./steps { enter_bid, seen_by }
 
 with scenarios, test_tabs
 

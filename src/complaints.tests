@@ -1,17 +1,15 @@
-import server/scenarios { TestClient, anonymous, kill, start, wait }
+import server/scenarios { anonymous, kill, start, wait }
 import ../share/notice { Corrections }
 import ./account { joined, signed_in }
 import ./case_file
-import ./casework { seen_by }
-import ./decisions { decide_as }
+import ./casework
 import ./history
-import ./lots { clerk_named }
 import ./main { play }
 import ./samples { not_kossak, reading }
+import ./stages { clerk_named }
+import ./steps { complaint_by, decide_as, seen_by }
 
 with scenarios
-
-pub fn complaint_by(buyer: TestClient) -> Text { buyer.send(Server.complaints.file(not_kossak())) }
 
 test "a complaint is seen by its buyer and the staff, and by nobody else" {
   play(() => {

@@ -2,14 +2,15 @@
 import test_tabs { BrowserTab, css }
 import server/scenarios { becomes_true, checkpoint, wait }
 import ./account { signed_in }
-import ./casework { Case, checked_case, december_case, ready_case, seen_by }
-import ./decisions { decide_as, manager_named }
-import ./files { attaching }
+import ./casework
+import ./decisions
 import ./main { play }
 import ./messages
 import ./notes
 import ./notices
 import ./people { id_of }
+import ./stages { Case, checked_case, december_case, manager_named, ready_case }
+import ./steps { attaching, decide_as, seen_by }
 
 with scenarios, test_tabs
 

@@ -1,54 +1,19 @@
-import calls { Edit, ExportCall }
-import server/scenarios { TestClient, kill, start, wait }
+import calls { Edit }
+import server/scenarios { kill, start, wait }
 import ./account { joined, signed_in }
 import ./case_file
-import ./casework { Case, checked_case, enter_bid, ready_case, seen_by }
-import ./complaints { complaint_by }
-import ./history
+import ./casework
+import ./complaints
 import ./lots
 import ./main { play }
 import ./messages
 import ./notices
 import ./people { invited }
 import ./samples { about_maker, painting }
+import ./stages { Case, checked_case, manager_named, ready_case }
+import ./steps { complaint_by, decide_as, enter_bid, lines_shown_to, seen_by }
 
 with scenarios
-
-pub fn manager_named(name: Str) -> TestClient { invited(name, :manager).0 }
-
-pub fn decide_as(manager: TestClient, id: Str, outcome: Outcome) {
-  manager.send(decision_on(manager, id, outcome, if outcome is :upheld { :no_money } else { none }))
-}
-
-pub fn uphold(manager: TestClient, id: Str, choice: Choice) {
-  manager.send(decision_on(manager, id, :upheld, choice))
-}
-
-pub fn reopen_as(manager: TestClient, id: Str) {
-  manager.send(Server.decisions.reopen(seen_by(manager, id), "A new report"))
-}
-
-pub fn decision_on(
-  manager: TestClient,
-  id: Str,
-  outcome: Outcome,
-  choice: Choice?,
-) -> ExportCall<()> {
-  (seen, lines) = (seen_by(manager, id), lines_shown_to(manager, id))
-  offered = Seen.of(manager.send(Server.case_file.one(id)).offer?.available)
-  Server.decisions.decide(
-    seen,
-    outcome,
-    "We have looked into it.",
-    shown_lines: lines,
-    choice: choice,
-    offered: offered,
-  )
-}
-
-pub fn lines_shown_to(manager: TestClient, id: Str) -> List<Text> {
-  manager.send(Server.history.of(id)).map(it => it.id)
-}
 
 test "a decision keeps its wording, whatever happens to the timeline, and through a restart" {
   play(() => {

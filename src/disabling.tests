@@ -2,11 +2,11 @@
 import test_tabs
 import server/scenarios { becomes_true, checkpoint, set_peer, wait }
 import ./account { signed_in }
-import ./casework { Case, december_case }
-import ./decisions { decide_as, manager_named }
 import ./main { play }
 import ./messages
 import ./people { id_of }
+import ./stages { Case, december_case, manager_named }
+import ./steps { decide_as }
 
 with scenarios, test_tabs
 

@@ -1,25 +1,13 @@
-import calls { ExportCall }
 import codec
 import test_tabs { css }
 import server/scenarios { anonymous, becomes_true }
 import ./account { joined }
-import ./complaints { complaint_by }
-import ./lots { clerk_named }
 import ./main { play }
+import ./samples { report }
+import ./stages { clerk_named }
+import ./steps { attaching, complaint_by }
 
 with scenarios
-
-const report = "%PDF-1.4\nNot by Kossak."
-
-pub fn attaching(id: Str, contents: Str = report, name: Str = "report.pdf") -> ExportCall<()> {
-  upload: Upload<10_000_000> = Upload {
-    client_file_name: name,
-    client_content_type: "application/pdf",
-    bytes: contents.bytes,
-  }
-
-  Server.files.attach(id, upload)
-}
 
 test "a buyer attaches a report, which only they and the staff can fetch" with test_tabs {
   play(() => {

@@ -5,13 +5,17 @@ import ../share/catalog { LotNumber }
 import ../share/money { TypedAmount }
 import ../share/statement { Outcome }
 import ./account { joined, signed_in }
-import ./casework { Case, enter_price, ready_case, seen_by, send_on }
-import ./complaints { complaint_by }
-import ./decisions { decide_as, reopen_as, uphold }
+import ./casework
+import ./complaints
 import ./lots
 import ./main { play }
 import ./samples { malczewski, not_malczewski }
-import ./settling { march, paying, upheld_case, wait_until }
+import ./settling
+import ./stages { Case, ready_case, upheld_case }
+import ./steps {
+  complaint_by, decide_as, enter_price, march, paying, reopen_as, seen_by, send_on, uphold,
+  wait_until,
+}
 
 with scenarios, test_tabs
 

@@ -3,10 +3,11 @@ import test_tabs { BrowserTab, css }
 import server/scenarios
 import ../share/catalog { CatalogEntry, LotNumber }
 import ./account { joined }
-import ./complaints { complaint_by }
-import ./lots { clerk_named }
+import ./lots
 import ./main { play }
 import ./samples { malczewski }
+import ./stages { clerk_named }
+import ./steps { complaint_by }
 
 with scenarios, test_tabs
 

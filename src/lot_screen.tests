@@ -3,13 +3,13 @@ import test_tabs { BrowserTab, css }
 import server/scenarios { TestClient, wait }
 import ./account { signed_in }
 import ./case_file
-import ./casework { Case, checked_case, priced_case }
-import ./decisions { uphold }
-import ./lots { clerk_named }
+import ./lots
 import ./main { play }
 import ./samples { about_maker, malczewski, painting }
 import ./notices
 import ./other_complaints
+import ./stages { Case, checked_case, clerk_named, priced_case }
+import ./steps { uphold }
 
 with scenarios, test_tabs
 

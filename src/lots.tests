@@ -1,12 +1,10 @@
 import test_tabs { css }
-import server/scenarios { TestClient }
+import server/scenarios
 import ../share/catalog { LotNumber }
 import ./account { joined }
 import ./main { play }
-import ./people { invited }
 import ./samples { malczewski, painting }
-
-pub fn clerk_named(name: Str) -> TestClient { invited(name, :clerk).0 }
+import ./stages { clerk_named }
 
 test "a clerk enters a lot from the catalog" with scenarios, test_tabs {
   play(() => {

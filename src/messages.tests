@@ -1,10 +1,10 @@
 import test_tabs { css }
 import server/scenarios { becomes_true }
 import ./account { joined }
-import ./casework { Case, ready_case }
-import ./complaints { complaint_by }
-import ./decisions { decide_as, manager_named }
+import ./complaints
 import ./main { play }
+import ./stages { Case, manager_named, ready_case }
+import ./steps { complaint_by, decide_as }
 
 with scenarios
 

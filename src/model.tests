@@ -2,25 +2,27 @@
 // shares none of the server's code, so keep it that way.
 import calls { Edit }
 import server/scenarios { TestClient, kill, start }
-import ../share/catalog { CatalogEntry, Phrase }
+import ../share/catalog { Phrase }
 import ../share/money { TypedAmount }
-import ../share/notice { Channel, Corrections }
+import ../share/notice { Corrections }
 import ../share/statement { Status }
 import ./account { signed_in }
 import ./case_file
-import ./casework { TypedBid, seen_by, send_on }
-import ./complaints { complaint_by }
-import ./decisions { decision_on }
+import ./casework { TypedBid }
+import ./complaints
+import ./decisions
 import ./history
-import ./lots { clerk_named }
+import ./lots
 import ./main { play }
 import ./messages
 import ./notices { NewNotice }
 import ./other_complaints { Card }
 import ./people { invited }
 import ./samples { not_kossak, painting, reading }
-import ./settling { march }
+import ./settling
 import ../share/evidence { Evidence }
+import ./stages { clerk_named }
+import ./steps { complaint_by, decision_on, enter_bid, enter_price, march, seen_by, send_on }
 
 // The complaint is Basia's, whose earlier one about the first lot was rejected. Borys is another
 // buyer, whose complaint was matched to the second lot and withdrawn.

@@ -1,11 +1,12 @@
 import server/scenarios { Checkpoint, checkpoint, last_as_reply, wait }
-import ./casework { Case, checked_case, december_case, seen_by }
-import ./decisions { decide_as, manager_named }
-import ./files { attaching }
+import ./casework
+import ./decisions
 import ./main { play }
 import ./messages
 import ./notes
 import ./samples { not_malczewski }
+import ./stages { Case, checked_case, december_case, manager_named }
+import ./steps { attaching, decide_as, seen_by }
 
 fn mails_to_basia(since: Checkpoint) -> Int {
   wait(1m)

@@ -1,11 +1,10 @@
 import test_tabs { css }
 import server/scenarios
 import ./account { joined, signed_in }
-import ./casework { Case, ready_case }
-import ./complaints { complaint_by }
-import ./decisions { decide_as, manager_named }
 import ./main { play }
 import ./people { invited }
+import ./stages { Case, manager_named, ready_case }
+import ./steps { complaint_by, decide_as }
 
 with scenarios
 

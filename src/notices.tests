@@ -1,9 +1,10 @@
 import tasks
 import server/scenarios
 import ./account { joined }
-import ./lots { clerk_named }
+import ./lots
 import ./main { play }
 import ./samples { about_maker, painting, reading }
+import ./stages { clerk_named }
 
 with scenarios
 

@@ -1,34 +1,16 @@
 import server/scenarios { TestClient }
-import ../share/notice { Corrections }
-import ../share/statement { Statement }
 import ../share/warsaw
 import ./account { joined, signed_in }
-import ./casework { Case, priced_case, seen_by, send_on }
+import ./casework
 import ./complaints
-import ./decisions { decide_as, reopen_as, uphold }
 import ./lots
 import ./main { play }
 import ./people { id_of }
 import ./samples { malczewski, not_malczewski }
-import ./settling { paying, striking, upheld_case, wait_until }
+import ./stages { Case, partly_paid_case, second_in }
+import ./steps { decide_as, reopen_as, seen_by, striking, wait_until }
 
 with scenarios
-
-// Basia's first complaint, of 1 March, disputes the maker. It has a reduction that's partly paid.
-pub fn first_case() -> Case {
-  case = upheld_case(:reduction("3 000,00"))
-  case.clerk.send(paying(case.id, "1 000,00"))
-  case
-}
-
-// Her second, of 3 March, disputes the condition, and is with a manager.
-pub fn second_in(case: Case) -> Text {
-  wait_until(3)
-  said = Statement { ..not_malczewski(), found: Corrections { condition: "Relined" } }
-  id = case.buyer.send(Server.complaints.file(said))
-  send_on(case.clerk, id, case.lot_id, price: "12 400,00")
-  id
-}
 
 fn summary(card: Card?) -> List<Text> {
   Card { lines, awarded, paid } = card else return []
@@ -48,7 +30,7 @@ const totals = "3000.00 1000.00"
 
 test "a complaint is listed only while it's matched to the same lot" {
   play(() => {
-    case = first_case()
+    case = partly_paid_case()
     (Case { buyer, clerk, id: first, lot_id }, second) = (copy case, second_in(case))
     wait_until(4)
     third = buyer.send(Server.complaints.file(not_malczewski()))
@@ -70,7 +52,7 @@ test "a complaint is listed only while it's matched to the same lot" {
 
 test "another buyer's closed complaint is listed for the staff, and for neither buyer" {
   play(() => {
-    (case, borys, admin) = (first_case(), joined("borys"), signed_in("admin"))
+    (case, borys, admin) = (partly_paid_case(), joined("borys"), signed_in("admin"))
     wait_until(2)
     (his, ending) = (case.another(borys), each(Status.rejected, :withdrawn))
     if ending is :rejected {
@@ -90,7 +72,7 @@ test "another buyer's closed complaint is listed for the staff, and for neither 
 
 test "another buyer's money is in no total that a buyer is sent, or that the staff print" {
   play(() => {
-    (case, borys) = (first_case(), joined("borys"))
+    (case, borys) = (partly_paid_case(), joined("borys"))
     (his, _) = (case.another(borys), case.another(borys))
     (his_line, his_totals) = ("1 borys, Maker, ready: 0.00 0.00", "0.00 0.00")
     expect card_for(borys, his) == [his_line, his_totals]
@@ -102,7 +84,7 @@ test "another buyer's money is in no total that a buyer is sent, or that the sta
 
 test "a buyer's card doesn't give away a match that the clerks haven't sent on" {
   play(() => {
-    Case { buyer, clerk, id: first, lot_id } = first_case()
+    Case { buyer, clerk, id: first, lot_id } = partly_paid_case()
     next = buyer.send(Server.complaints.file(not_malczewski()))
     clerk.send(Server.casework.match_lot(seen_by(clerk, next), lot_id))
     if each(true, false) { buyer.send(Server.complaints.withdraw(next)) }
@@ -115,7 +97,7 @@ test "a buyer's card doesn't give away a match that the clerks haven't sent on" 
 
 test "a buyer's reopened or withdrawn complaint is listed for as long as it holds their money" {
   play(() => {
-    (case, admin) = (first_case(), signed_in("admin"))
+    (case, admin) = (partly_paid_case(), signed_in("admin"))
     (second, status) = (second_in(case), each(Status.checking, :withdrawn))
     reopen_as(admin, case.id)
     if status is :withdrawn { case.buyer.send(Server.complaints.withdraw(case.id)) }
@@ -130,7 +112,7 @@ test "a buyer's reopened or withdrawn complaint is listed for as long as it hold
 
 test "a hired buyer has a buyer's card on their own complaint, and a clerk's on another's" {
   play(() => {
-    (case, admin) = (first_case(), signed_in("admin"))
+    (case, admin) = (partly_paid_case(), signed_in("admin"))
     (his, second) = (case.another(joined("borys")), second_in(case))
     third = case.another(case.buyer)
     admin.send(Server.casework.send_back(seen_by(admin, third), "Check the lot"))

@@ -3,10 +3,9 @@ import test_tabs { BrowserTab, css }
 import server/scenarios { becomes_true }
 import ./account { joined, signed_in }
 import ./complaints
-import ./decisions { decide_as, manager_named, reopen_as, uphold }
 import ./main { play }
-import ./other_complaints { first_case, second_in }
-import ./settling { paying, striking, wait_until }
+import ./stages { manager_named, partly_paid_case, second_in }
+import ./steps { decide_as, paying, reopen_as, striking, uphold, wait_until }
 
 with scenarios, test_tabs
 
@@ -23,7 +22,7 @@ const totals = "3 000,00 zł | 1 000,00 zł"
 test "a lot's only complaint has no card, and its second has a line that leads to the first" {
   set_time_limit(2m)
   play(() => {
-    (case, manager) = (first_case(), manager_named("marta"))
+    (case, manager) = (partly_paid_case(), manager_named("marta"))
     for reader in [copy case.buyer, copy case.clerk] {
       alone = reader.open_tab("/complaints/{case.id}")
       expect alone.is_visible("Settlement") and not alone.is_visible(title)
@@ -44,7 +43,7 @@ test "a lot's only complaint has no card, and its second has a line that leads t
 test "after a refund, both screens add up to the price, and the card is printed but isn't in the letter" {
   set_time_limit(2m)
   play(() => {
-    (case, manager) = (first_case(), manager_named("marta"))
+    (case, manager) = (partly_paid_case(), manager_named("marta"))
     (second, sums) = (second_in(case), "12 400,00 zł | 1 000,00 zł")
     uphold(manager, second, :refund)
     for reader in [copy case.buyer, manager] {
@@ -68,7 +67,7 @@ test "after a refund, both screens add up to the price, and the card is printed 
 test "the card follows a payment, a strike and a reopening, and keeps the manager's reasons" {
   set_time_limit(2m)
   play(() => {
-    (case, admin) = (first_case(), signed_in("admin"))
+    (case, admin) = (partly_paid_case(), signed_in("admin"))
     tab = manager_named("marta").open_tab("/complaints/{second_in(case)}")
     reasons = "Reasons, which the buyer will read"
     tab.type(reasons, "It was relined.")
@@ -101,7 +100,7 @@ test "the card follows a payment, a strike and a reopening, and keeps the manage
 test "a manager sees another buyer's complaint on the card, and prints only the buyer's" {
   set_time_limit(2m)
   play(() => {
-    (case, manager) = (first_case(), manager_named("marta"))
+    (case, manager) = (partly_paid_case(), manager_named("marta"))
     wait_until(2)
     his = case.another(joined("borys"))
     decide_as(manager, his, :rejected)
@@ -120,7 +119,7 @@ test "a manager sees another buyer's complaint on the card, and prints only the 
 test "a long name pushes no sum out of the card, at any width" {
   set_time_limit(2m)
   play(() => {
-    case = first_case()
+    case = partly_paid_case()
     _ = case.another(joined("w".repeat(50)))
     tab = case.clerk.open_tab("/complaints/{case.another(case.buyer)}")
     for width in [390, 700, 1000, 1160, 1280] {
@@ -135,7 +134,7 @@ test "a long name pushes no sum out of the card, at any width" {
 test "a long card shows every line" {
   set_time_limit(2m)
   play(() => {
-    (case, borys) = (first_case(), joined("borys"))
+    (case, borys) = (partly_paid_case(), joined("borys"))
     for _ in 0..30 { borys.send(Server.complaints.withdraw(case.another(borys))) }
     expect case.clerk.open_tab("/complaints/{case.id}").count(css(".others a")) == 30
   })

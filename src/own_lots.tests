@@ -2,31 +2,25 @@
 import calls { CallError }
 import test_tabs { css }
 import server/scenarios { TestClient }
-import ../share/catalog { LotNumber }
 import ./account { signed_in }
-import ./casework { Case, december_case, enter_bid, enter_price, seen_by, send_on }
+import ./casework
 import ./complaints
-import ./decisions { decide_as, reopen_as }
-import ./files { attaching }
+import ./decisions
 import ./history
 import ./lots
 import ./main { play }
 import ./messages
 import ./notes
-import ./people { id_of, invited }
+import ./people { id_of }
 import ./samples { malczewski, not_malczewski }
-import ./settling { march, paying, striking, upheld_case }
+import ./settling
+import ./stages { Case, december_case, hired_buyer, upheld_case }
+import ./steps {
+  attaching, decide_as, enter_bid, enter_price, march, paying, reopen_as, seen_by, send_on,
+  striking,
+}
 
 with scenarios, test_tabs
-
-// Borys complained of that lot, withdrew, and was made a manager.
-pub fn hired_buyer(number: LotNumber) -> TestClient {
-  (borys, borys_id) = invited("borys")
-  id = borys.send(Server.complaints.file(not_malczewski(number: number)))
-  borys.send(Server.complaints.withdraw(id))
-  signed_in("admin").send(Server.people.set_role(borys_id, :manager))
-  signed_in("borys")
-}
 
 fn expect_refused(attempt: fn() fails CallError) {
   expect attempt() fails e and e.kind is :forbidden and e.message.contains("of your own")

@@ -4,21 +4,17 @@ import test_tabs { css }
 import server/scenarios
 import ../share/money { TypedAmount }
 import ./case_file
-import ./casework { Case, enter_price, priced_case, seen_by }
+import ./casework
 import ./history
 import ./lots
 import ./main { play }
 import ./samples { malczewski }
+import ./stages { Case, priced_case, sent_back_case }
+import ./steps { enter_price, seen_by }
 
 with scenarios, test_tabs
 
 const price_field = "The invoice's total, in zł"
-
-fn sent_back_case() -> Case {
-  case = priced_case()
-  case.clerk.send(Server.casework.send_back(seen_by(case.clerk, case.id), "Check the invoice"))
-  case
-}
 
 test "a buyer sees the price only while a manager has it, and nobody can change it then" {
   play(() => {

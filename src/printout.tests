@@ -3,18 +3,17 @@ import test_tabs { BrowserTab, css }
 import server/scenarios { TestClient }
 import ../share/notice { Corrections }
 import ./account { joined }
-import ./casework { Case, december_case, seen_by }
+import ./casework
 import ./complaints
-import ./decisions { decide_as, manager_named, uphold }
-import ./files { attaching }
+import ./decisions
 import ./main { play }
 import ./messages
 import ./notes
 import ./notices { NewNotice }
-import ./own_lots { hired_buyer }
 import ./people { id_of }
 import ./samples { not_malczewski, reading }
-import ./settling { paying, striking }
+import ./stages { Case, december_case, hired_buyer, manager_named }
+import ./steps { attaching, decide_as, paying, seen_by, striking, uphold }
 
 with scenarios, test_tabs
 

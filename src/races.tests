@@ -4,15 +4,19 @@ import calls { Edit, Seen }
 import tasks
 import server/scenarios { Reply, wait }
 import ./case_file
-import ./casework { Case, TypedBid, checked_case, priced_case, ready_case, seen_by }
+import ./casework { TypedBid }
 import ./complaints
-import ./decisions { decision_on, manager_named }
-import ./lots { clerk_named }
+import ./decisions
+import ./lots
 import ./main { play }
 import ./messages
 import ./notices
 import ./samples { about_maker, painting, reading }
-import ./settling { balance, march, paying, striking, upheld_case }
+import ./settling
+import ./stages {
+  Case, balance, checked_case, clerk_named, manager_named, priced_case, ready_case, upheld_case,
+}
+import ./steps { decision_on, march, paying, seen_by, striking }
 
 with scenarios
 

@@ -2,9 +2,11 @@ import test_tabs { BrowserTab, css }
 import server/scenarios { TestClient, becomes_true }
 import ./account { joined }
 import ./case_file
-import ./casework { Case, december_case, enter_price, priced_case, seen_by }
-import ./decisions { decide_as, decision_on, manager_named, reopen_as, uphold }
+import ./casework
+import ./decisions
 import ./main { play }
+import ./stages { Case, december_case, manager_named, priced_case }
+import ./steps { decide_as, decision_on, enter_price, reopen_as, seen_by, uphold }
 
 with scenarios, test_tabs
 

@@ -59,3 +59,6 @@ pub fn malczewski(number: LotNumber = "14") -> CatalogEntry {
 pub fn not_malczewski(number: LotNumber = "14") -> Statement {
   Statement { ..not_kossak(), lot: malczewski(number: number).heading }
 }
+
+// A PDF that a buyer attaches.
+pub const report = "%PDF-1.4\nNot by Kossak."

@@ -2,50 +2,19 @@ import calls { ExportCall }
 import server/scenarios { TestClient, checkpoint, kill, start, wait }
 import ./account { signed_in }
 import ./case_file
-import ./casework { Case, priced_case, seen_by }
+import ./casework
 import ./complaints
-import ./decisions { decide_as, reopen_as, uphold }
+import ./decisions
 import ./lots
 import ./main { play }
 import ./messages
-import ./remedies { Choice }
-import ./samples { malczewski, reading }
+import ./samples { malczewski }
+import ./stages { Case, balance, upheld_case }
+import ./steps { decide_as, march, paying, reopen_as, seen_by, striking, uphold, wait_until }
 
 with scenarios
 
-// The admin upholds it on 1 March.
-pub fn upheld_case(choice: Choice) -> Case {
-  case = priced_case()
-  uphold(signed_in("admin"), case.id, choice)
-  case
-}
-
-pub fn march(day: Int) -> time.Date { time.Date.of(2027, 3, day) else panic("March has that day") }
-
-pub fn wait_until(day: Int, clock: Str = "12:00:00") {
-  wait(reading(clock, day: "{march(day)}").moment() - Clock.now())
-}
-
-pub fn striking(id: Str, number: Int) -> ExportCall<()> {
-  Server.settling.strike(id, number, "A slip")
-}
-
-pub fn paying(id: Str, amount: TypedAmount, day: time.Date = march(1)) -> ExportCall<()> {
-  Server.settling.record_payment(id, amount, day)
-}
-
-// What its buyer is sent, in a line.
-pub fn balance(case: Case) -> Text {
-  shown = case.buyer.send(Server.case_file.one(case.id)).balance
-  var line: Text = "{shown.owed} of {shown.awarded} owed"
-  if shown.due is some(day) { line.add(" by {day}") }
-  if shown.is_overdue { line.add(", overdue") }
-  if shown.awaits_lot { line.add(", awaits the lot") }
-  if shown.overpaid != 0 { line.add(", {shown.overpaid} overpaid") }
-  line
-}
-
-pub fn expect_invalid(staff: TestClient, call: ExportCall<()>, words: Str) {
+fn expect_invalid(staff: TestClient, call: ExportCall<()>, words: Str) {
   expect staff.send(call) fails e and e.kind is :invalid and e.message.contains(words)
 }
 

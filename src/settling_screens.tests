@@ -2,11 +2,11 @@
 import test_tabs { BrowserTab, css }
 import server/scenarios { kill, start, wait }
 import ./account { signed_in }
-import ./casework { Case }
 import ./complaints
-import ./decisions { reopen_as }
 import ./main { play }
-import ./settling { balance, march, paying, striking, upheld_case, wait_until }
+import ./settling
+import ./stages { Case, balance, upheld_case }
+import ./steps { march, paying, reopen_as, striking, wait_until }
 
 with scenarios, test_tabs
 
