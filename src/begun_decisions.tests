@@ -5,11 +5,11 @@ import ../share/notice { Corrections }
 import ./account { sign_in_by_form, signed_in }
 import ./casework
 import ./decisions
+import ./forms { begin_upholding, reasons_field, refund_of, remedies_in }
 import ./main { play }
 import ./messages
 import ./notices { NewNotice }
 import ./people { id_of }
-import ./remedies { begin_upholding, reasons_field, refund_of, remedies_in }
 import ./samples { reading }
 import ./stages { Case, manager_named, priced_case }
 import ./steps { attaching, reopen_as, seen_by, uphold }

@@ -1,9 +1,10 @@
 // Deciding through the page, and reading a decision.
-import test_tabs { BrowserTab, css }
+import test_tabs { css }
 import server/scenarios { becomes_true, checkpoint, wait }
 import ./account { signed_in }
 import ./casework
 import ./decisions
+import ./forms { begin_rejecting, reasons_field }
 import ./main { play }
 import ./messages
 import ./notes
@@ -19,7 +20,7 @@ test "a manager upholds a complaint, once, and the buyer reads why" {
     Case { buyer, clerk, id, .. } = ready_case()
     expect not clerk.open_tab("/complaints/{id}").is_visible("Record the decision")
     tab = manager_named("marta").open_tab("/complaints/{id}")
-    tab.type("Reasons, which the buyer will read", "We will repair it.")
+    tab.type(reasons_field, "We will repair it.")
     tab.click("Record the decision")
     expect buyer.send(Server.decisions.of(id)).is_empty()
 
@@ -44,24 +45,17 @@ test "a manager whose screen changes while they write is stopped once, and keeps
     Case { buyer, clerk, id, lot_id } = ready_case()
     tab = manager_named("marta").open_tab("/complaints/{id}")
     tab.click("Reject")
-    tab.type("Reasons, which the buyer will read", "You were told.")
+    tab.type(reasons_field, "You were told.")
     clerk.send(Server.notices.strike(lot_id, 1, "It never went live"))
     expect becomes_true(15s, () => tab.count(css(".told mark")) == 0)
     tab.click("Record the decision")
     expect tab.has_text(css("body"), "has changed since")
       and buyer.send(Server.decisions.of(id)).is_empty()
-    expect tab.value("Reasons, which the buyer will read") == "You were told."
+    expect tab.value(reasons_field) == "You were told."
 
     tab.click("Record the decision")
     expect buyer.send(Server.decisions.of(id))[0].evidence?.told.maker == "Wojciech Kossak"
   })
-}
-
-const reasons_field = "Reasons, which the buyer will read"
-
-fn begin_rejecting(tab: BrowserTab) {
-  tab.click("Reject")
-  tab.type(reasons_field, "No evidence")
 }
 
 test "a decision is refused once if the buyer has added a message or a file meanwhile" {
@@ -157,7 +151,7 @@ test "a purchase that the clerks can't trace can be rejected, but not upheld" {
     tab = manager.open_tab("/complaints/{id}")
     expect tab.texts(css(".review .choices label")) == ["Reject"]
     tab.click("Reject")
-    tab.type("Reasons, which the buyer will read", "You didn't buy this lot.")
+    tab.type(reasons_field, "You didn't buy this lot.")
     tab.click("Record the decision")
 
     hers = buyer.open_tab("/complaints/{id}")

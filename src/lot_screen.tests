@@ -1,11 +1,13 @@
 // A lot's screen, as a clerk uses it.
 import test_tabs { BrowserTab, css }
 import server/scenarios { TestClient, wait }
+import ../share/catalog { Heading, LotNumber, Name }
 import ./account { signed_in }
 import ./case_file
+import ./forms { add_lot_by_form }
 import ./lots
 import ./main { play }
-import ./samples { about_maker, malczewski, painting }
+import ./samples { about_maker, december, malczewski, painting }
 import ./notices
 import ./other_complaints
 import ./stages { Case, checked_case, clerk_named, priced_case }
@@ -122,20 +124,20 @@ test "the replay shows what each kind of bidder had been told, at each stage" {
 
 const first_sales_lot = "Lot 14: Patrol in Winter, Sztuka Dawna, 10 Dec 2026"
 
+// Only lot 14 of 10 December is on file, and the clerk presses Save for another.
+fn adding_beside_14(clerk: TestClient, sale: Name, day: Int, number: LotNumber) -> BrowserTab {
+  _ = clerk.send(Server.lots.add(malczewski()))
+  var entry = painting()
+  entry.heading = Heading { sale, held_on: december(day), number, title: "Harvest" }
+  tab = clerk.open_tab("/lots")
+  add_lot_by_form(tab, entry)
+  tab
+}
+
 test "a clerk is shown another sale's lot of that day and number, and can still add theirs" {
   play(() => {
     clerk = clerk_named("celina")
-    _ = clerk.send(Server.lots.add(malczewski()))
-    tab = clerk.open_tab("/lots")
-    tab.click("Add a lot")
-    for label in ["Title", "Maker", "Date", "Material", "Condition"] {
-      tab.type(label, "Its {label}")
-    }
-
-    tab.type("Sale", "Aukcja Sztuki Dawnej")
-    tab.type("Day of the sale", "2026-12-10")
-    tab.type("Lot number", each("14", "014"))
-    tab.click("Save the lot")
+    tab = adding_beside_14(clerk, "Aukcja Sztuki Dawnej", 10, each("14", "014"))
     expect clerk.send(Server.lots.list()).size == 1
     expect tab.texts(css(".namesakes a")) == [first_sales_lot]
 
@@ -169,22 +171,6 @@ test "so is one who corrects a lot's number to that, but not when they later fix
     saved = clerk.send(Server.lots.one(id)).entry
     expect saved.heading.number == "14" and saved.wording.date == "1921"
   })
-}
-
-// Only lot 14 of 10 December is on file, and the clerk presses Save for another.
-fn adding_beside_14(clerk: TestClient, sale: Str, day: Int, number: Str) -> BrowserTab {
-  _ = clerk.send(Server.lots.add(malczewski()))
-  tab = clerk.open_tab("/lots")
-  tab.click("Add a lot")
-  for label in ["Title", "Maker", "Date", "Material", "Condition"] {
-    tab.type(label, "Its {label}")
-  }
-
-  tab.type("Sale", sale)
-  tab.type("Day of the sale", "2026-12-{day.zero_pad(2)}")
-  tab.type("Lot number", number)
-  tab.click("Save the lot")
-  tab
 }
 
 test "a clerk is shown a lot within seven days whose number has the same digits, of any sale" {

@@ -2,6 +2,7 @@ import test_tabs { css }
 import server/scenarios
 import ../share/catalog { LotNumber }
 import ./account { joined }
+import ./forms { add_lot_by_form }
 import ./main { play }
 import ./samples { malczewski, painting }
 import ./stages { clerk_named }
@@ -10,21 +11,7 @@ test "a clerk enters a lot from the catalog" with scenarios, test_tabs {
   play(() => {
     tab = clerk_named("celina").open_tab("/lots")
     expect tab.is_visible("No lots are on file yet.")
-    tab.click("Add a lot")
-    for (label, text) in [
-      ("Sale", "Sztuka Dawna"),
-      ("Day of the sale", "2027-02-18"),
-      ("Lot number", "14"),
-      ("Title", "Patrol in Winter"),
-      ("Maker", "Wojciech Kossak"),
-      ("Date", "1912"),
-      ("Material", "Oil on canvas"),
-      ("Condition", "Good, unrestored"),
-    ] {
-      tab.type(label, text)
-    }
-
-    tab.click("Save the lot")
+    add_lot_by_form(tab, painting())
     tab.visit("/lots")
     expect tab.texts(css("tbody td"))
       == ["Patrol in Winter", "Wojciech Kossak", "14", "Sztuka Dawna", "18 Feb 2027"]

@@ -3,6 +3,7 @@ import test_tabs { BrowserTab, css }
 import server/scenarios { becomes_true }
 import ./account { joined, signed_in }
 import ./complaints
+import ./forms { reasons_field }
 import ./main { play }
 import ./stages { manager_named, partly_paid_case, second_in }
 import ./steps { decide_as, paying, reopen_as, striking, uphold, wait_until }
@@ -69,8 +70,7 @@ test "the card follows a payment, a strike and a reopening, and keeps the manage
   play(() => {
     (case, admin) = (partly_paid_case(), signed_in("admin"))
     tab = manager_named("marta").open_tab("/complaints/{second_in(case)}")
-    reasons = "Reasons, which the buyer will read"
-    tab.type(reasons, "It was relined.")
+    tab.type(reasons_field, "It was relined.")
 
     case.clerk.send(paying(case.id, "500,00"))
     expect becomes_true(
@@ -81,7 +81,7 @@ test "the card follows a payment, a strike and a reopening, and keeps the manage
       ],
     )
 
-    expect tab.value(reasons) == "It was relined."
+    expect tab.value(reasons_field) == "It was relined."
     admin.send(striking(case.id, 2))
     expect becomes_true(15s, () => card_in(tab) == [first_line, totals])
     reopen_as(admin, case.id)
@@ -93,7 +93,7 @@ test "the card follows a payment, a strike and a reopening, and keeps the manage
       ],
     )
 
-    expect tab.value(reasons) == "It was relined."
+    expect tab.value(reasons_field) == "It was relined."
   })
 }
 

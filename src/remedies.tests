@@ -1,31 +1,15 @@
-import test_tabs { BrowserTab, css }
+import test_tabs { css }
 import server/scenarios { TestClient, becomes_true }
 import ./account { joined }
 import ./case_file
 import ./casework
 import ./decisions
+import ./forms { begin_upholding, refund_of, remedies_in, terms_of }
 import ./main { play }
 import ./stages { Case, december_case, manager_named, priced_case }
 import ./steps { decide_as, decision_on, enter_price, reopen_as, seen_by, uphold }
 
 with scenarios, test_tabs
-
-pub const reasons_field = "Reasons, which the buyer will read"
-
-pub fn begin_upholding(manager: TestClient, id: Str) -> BrowserTab {
-  tab = manager.open_tab("/complaints/{id}")
-  tab.click("Uphold")
-  tab.type(reasons_field, "It isn't by him.")
-  tab
-}
-
-pub fn remedies_in(tab: BrowserTab) -> List<Text> { tab.texts(css(".remedies label")) }
-
-pub fn refund_of(sum: Str) -> Text { "Refund {sum} zł, and take the lot back" }
-
-pub fn terms_of(reader: TestClient, id: Str, number: Int = 1) -> List<Text> {
-  reader.open_tab("/complaints/{id}/decisions/{number}").texts(css(".verdict dd"))
-}
 
 fn expect_no_money(manager: TestClient, id: Str, reason: Str) {
   for choice in [Choice.refund, :reduction("0,01")] {

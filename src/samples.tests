@@ -48,10 +48,14 @@ pub fn not_kossak() -> Statement {
   }
 }
 
+pub fn december(day: Int) -> time.Date {
+  time.Date.of(2026, 12, day) else panic("December has that day")
+}
+
 // Lot 14 of an earlier sale, whose 90 days before it reach back into summer time.
 pub fn malczewski(number: LotNumber = "14") -> CatalogEntry {
   var entry = painting()
-  entry.heading.held_on = time.Date { year: 2026, month: 12, day: 10 }
+  entry.heading.held_on = december(10)
   (entry.heading.number, entry.wording.maker) = (number, "Jacek Malczewski")
   entry
 }
