@@ -72,14 +72,31 @@ fn sample_state() -> State {
   sample
 }
 
-// Returns the name of the first rule that the edit breaks, or "" if it's allowed.
-fn broken_by(person: Person, rank: Int? = none, make_edit: fn(edit State)) -> Text {
-  before = sample_state()
-  var after = copy before, tx = saved_state.fake_tx(person.name, now, rank else person.role.rank())
+// Returns the name of the first rule that the edit breaks, or "" if it's allowed. So does each
+// function here that has "breaks" or "broken" in its name.
+fn first_broken_rule(before: State, take tx: saved_state.Tx, make_edit: fn(edit State)) -> Text {
+  var after = copy before
   make_edit(edit after)
   saved_state.run_rules(before, after, edit tx)
   tx.broken_rule?.text() else ""
 }
+
+// `hired_as` is the role that a buyer has been given since.
+fn breaks_from(
+  before: State,
+  person: Person,
+  hired_as: Role? = none,
+  make_edit: fn(edit State),
+) -> Text {
+  tx = saved_state.fake_tx(person.name, now, (hired_as else person.role).rank())
+  first_broken_rule(before, tx, make_edit)
+}
+
+fn broken_by(person: Person, hired_as: Role? = none, make_edit: fn(edit State)) -> Text {
+  breaks_from(sample_state(), person, hired_as: hired_as, make_edit)
+}
+
+// ## Names
 
 // Hashing one takes an open store.
 fn a_password() -> members.PasswordHash {
@@ -97,10 +114,7 @@ fn naming_breaks(person: Person, has_joined: Bool, make_edit: fn(edit State, Tex
 
   id = members.add_account(edit tx, "ann@example.com", password, database).id
   before.names.insert(id, "Ann")
-  var after = copy before
-  make_edit(edit after, id)
-  saved_state.run_rules(before, after, edit tx)
-  tx.broken_rule?.text() else ""
+  first_broken_rule(before, tx, db => make_edit(edit db, id))
 }
 
 test "only staff can set someone else's name" {
@@ -115,6 +129,8 @@ test "nobody who has joined is renamed by someone else" {
   expect naming_breaks(staff, true, (db, id) => db.names.remove(id)) == rule
   expect naming_breaks(staff, true, (db, _) => db.names.put("no such member", "Bo")) == rule
 }
+
+// ## Lots and their timelines
 
 fn heading_of(number: LotNumber) -> Heading { Heading { ..painting().heading, number } }
 
@@ -220,6 +236,8 @@ test "notices and bids are timed to the second" {
     it => it.bid = recorded,
   ).contains(rule)
 }
+
+// ## Complaints
 
 fn edit_complaint(
   edit db: State,
@@ -337,29 +355,27 @@ test "a price is for one lot, and changes only while the clerks have the complai
     .contains("as its own buyer wrote it")
 }
 
+// ## A hired buyer's timelines
+
 fn add_notice(edit db: State, stamp: Stamp) {
   _ = db.lots.update("lot", it => it.notices.push(SavedNotice { ..notice_at(now), entered: stamp }))
 }
 
 test "a buyer who joins the staff still can't alter the timeline" {
-  rank = Role.manager.rank()
-  expect broken_by(:basia, rank: rank, db => add_notice(edit db, stamp_of(:basia)))
+  expect broken_by(:basia, hired_as: :manager, db => add_notice(edit db, stamp_of(:basia)))
     .contains("buyers can't alter")
-  expect broken_by(:borys, rank: rank, db => add_notice(edit db, stamp_of(:borys))) == ""
+  expect broken_by(:borys, hired_as: :manager, db => add_notice(edit db, stamp_of(:borys))) == ""
 
   // Beata's complaint has no lot yet.
-  expect broken_by(:beata, rank: rank, db => add_lot(edit db, :beata))
+  expect broken_by(:beata, hired_as: :manager, db => add_lot(edit db, :beata))
     .contains("buyers can't alter")
 }
 
 // Borys named lot 14, which is "lot". His complaint has `status`, and isn't matched to that lot.
 fn breaks_for_hired_buyer(status: Status, lot_id: Text?, make_edit: fn(edit State)) -> Text {
-  var before = sample_state(), tx = saved_state.fake_tx("borys", now, Role.clerk.rank())
+  var before = sample_state()
   put_complaint(edit before, :borys, "his", Complaint { ..complaint_of(:borys), status, lot_id })
-  var after = copy before
-  make_edit(edit after)
-  saved_state.run_rules(before, after, edit tx)
-  tx.broken_rule?.text() else ""
+  breaks_from(before, :borys, hired_as: :clerk, make_edit)
 }
 
 // Moves a lot to another sale of the same day.
@@ -378,6 +394,8 @@ test "nobody alters the lot that their complaint names, whatever has become of t
   expect breaks_for_hired_buyer(status, lot_id, db => move_lot(edit db, "lot 16", "1 4")) == rule
   expect breaks_for_hired_buyer(status, lot_id, db => move_lot(edit db, "lot 16", "17")) == ""
 }
+
+// ## Decisions and private notes
 
 fn add_decision(edit db: State, id: Str, number: Int, remedy: Remedy = :no_money) {
   saved = db.complaints.get(id) else panic("the sample has it")
@@ -409,7 +427,7 @@ fn reopen(edit saved: Complaint) {
 test "only a manager decides, and never their own complaint" {
   expect broken_by(:marta, db => uphold(edit db, "case")) == ""
   expect broken_by(:celina, db => uphold(edit db, "case")).contains("only a manager decides")
-  expect broken_by(:basia, rank: Role.manager.rank(), db => uphold(edit db, "case")) != ""
+  expect broken_by(:basia, hired_as: :manager, db => uphold(edit db, "case")) != ""
 }
 
 test "a complaint is closed only by a decision, and reopened only by a manager" {
@@ -469,6 +487,8 @@ test "a private note is never changed or removed" {
   expect broken_by(:marta, db => db.notes.put(("case", "old"), rewritten)).contains(rule)
   expect broken_by(:marta, db => db.notes.remove(("case", "old"))).contains(rule)
 }
+
+// ## History and stamps
 
 fn add_line(edit db: State, owner: Person, stamp: Stamp) {
   db.events.insert(("case", "new"), Private(owner.name, Event { stamp, happening: :wrote("Hi") }))
@@ -615,6 +635,8 @@ test "a deadline is set when a complaint is made or reopened, and at no other ti
   }).contains(rule)
 }
 
+// ## A hired buyer's rivals
+
 // How a complaint is tied to lot 14, which is "lot", and is also on file as "014". Otherwise it
 // names, or is matched to, a lot that no other complaint is.
 type Tie = names_it | is_matched_to_it | is_matched_to_its_twin | neither
@@ -637,14 +659,11 @@ fn tied_complaint(buyer: Person, tie: Tie, own_number: LotNumber) -> Complaint {
 
 // Borys, who is now a manager, has one complaint, and edits Beata's.
 fn breaks_for_rival(his: Complaint, hers: Complaint, make_edit: fn(edit State)) -> Text {
-  var before = sample_state(), tx = saved_state.fake_tx("borys", now, Role.manager.rank())
+  var before = sample_state()
   for number in ["014", "20", "21"] { add_lot(edit before, :celina, number: number) }
   put_complaint(edit before, :borys, "his", his)
   put_complaint(edit before, :beata, "hers", hers)
-  var after = copy before
-  make_edit(edit after)
-  saved_state.run_rules(before, after, edit tx)
-  tx.broken_rule?.text() else ""
+  breaks_from(before, :borys, hired_as: :manager, make_edit)
 }
 
 const own_lot = "nobody changes another's complaint about their own lot"
@@ -687,19 +706,14 @@ test "nobody matches another's complaint to their own lot" {
   ) == if tie is :neither { "" } else { own_lot }
 }
 
+// ## Awards
+
 // Basia's "case" and "closed" are both priced at 1 000. The second has a reduction of 300.
 fn money_state() -> State {
   var sample = sample_state()
   for id in ["case", "closed"] { _ = sample.complaints.update(id, it => it.price = 1_000) }
   uphold(edit sample, "closed", number: 2, remedy: :reduction(300))
   sample
-}
-
-fn breaks_from(before: State, person: Person, make_edit: fn(edit State)) -> Text {
-  var after = copy before, tx = saved_state.fake_tx(person.name, now, person.role.rank())
-  make_edit(edit after)
-  saved_state.run_rules(before, after, edit tx)
-  tx.broken_rule?.text() else ""
 }
 
 fn award_breaks(before: State, remedy: Remedy) -> Text {
@@ -784,6 +798,8 @@ test "an award stands from its decision until the complaint is reopened" {
   }).contains(rule)
 }
 
+// ## Returns and payments
+
 const today = warsaw.day_of(now)
 
 fn paid(amount: Amount, day: time.Date = today) -> Entry { :paid(Payment { amount, day }) }
@@ -850,7 +866,7 @@ test "a payment is signed by whoever records it, is told truly, and is never the
   expect entries_edit_breaks(:celina, each(:settled(paid(6)), :wrote("Hi")), it => it.push(added))
     == wrong_line
   expect entries_edit_breaks(:celina, :settled(paid(100)), _ => {}) == wrong_line
-  expect broken_by(:basia, rank: Role.manager.rank(), db => enter(edit db, :basia, paid(5)))
+  expect broken_by(:basia, hired_as: :manager, db => enter(edit db, :basia, paid(5)))
     .contains("only withdraw")
 }
 
