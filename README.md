@@ -82,7 +82,7 @@ One thing is proved of the page: no index, sum or conversion in its own code can
 - That fair requests succeed from end to end, and that a complaint, an entry, a notice, a bid, a price or a payment is saved as it was typed. src/model.tests compares the server with a plain model, over generated steps by buyers and staff.
 - That mutations' replies don't give away a note or another buyer's complaint, and that the rest of a buyer's list doesn't depend on other buyers. The access tests try every route, though where a clerk looks for a note, their returns and payments are only refused.
 - That the page sends back the evidence, the sums and the buyer's lines that it showed, when a manager decides, and that the staff's messages and notes don't stop a decision.
-- That a begun decision is stopped once for any change, with its reason and its typing kept, and isn't stopped otherwise. src/begun_decisions.tests draws the changes and the ways back, which include a reload, Back, a new tab, signing in again and an outage. It's the manager's browser that remembers, so on another device, or after signing out, they begin afresh.
+- That a begun decision is stopped once for any change, with its reason and its typing kept, and isn't stopped otherwise. src/decision_stops.tests draws the changes and the ways back, which include a reload, Back, a new tab, signing in again and an outage. It's the manager's browser that remembers, so on another device, or after signing out, they begin afresh.
 - That a clerk can disable a buyer whose complaints are closed, and a manager any buyer.
 - The four jobs that the proofs take on trust, above.
 - Showing amounts, when money is due or overdue, what's shown as overpaid, and the order and the total of To settle.

@@ -1,17 +1,15 @@
 // Deciding through the page, and reading a decision.
 import test_tabs { css }
-import server/scenarios { becomes_true, checkpoint, wait }
+import server/scenarios { wait }
 import ./account { signed_in }
 import ./casework
 import ./decisions
-import ./forms { begin_rejecting, reasons_field }
+import ./forms { reasons_field }
 import ./main { play }
-import ./messages
-import ./notes
 import ./notices
 import ./people { id_of }
 import ./stages { Case, checked_case, december_case, manager_named, ready_case }
-import ./steps { attaching, decide_as, seen_by }
+import ./steps { decide_as, seen_by }
 
 with scenarios, test_tabs
 
@@ -37,72 +35,6 @@ test "a manager upholds a complaint, once, and the buyer reads why" {
     hers.click("Open as a letter")
     expect hers.is_visible("To basia, about the complaint of 1 Mar 2027")
     expect hers.texts(css(".told mark")) == ["Studio"] and hers.count(css(".alert")) == 0
-  })
-}
-
-test "a manager whose screen changes while they write is stopped once, and keeps their words" {
-  play(() => {
-    Case { buyer, clerk, id, lot_id } = ready_case()
-    tab = manager_named("marta").open_tab("/complaints/{id}")
-    tab.click("Reject")
-    tab.type(reasons_field, "You were told.")
-    clerk.send(Server.notices.strike(lot_id, 1, "It never went live"))
-    expect becomes_true(15s, () => tab.count(css(".told mark")) == 0)
-    tab.click("Record the decision")
-    expect tab.has_text(css("body"), "has changed since")
-      and buyer.send(Server.decisions.of(id)).is_empty()
-    expect tab.value(reasons_field) == "You were told."
-
-    tab.click("Record the decision")
-    expect buyer.send(Server.decisions.of(id))[0].evidence?.told.maker == "Wojciech Kossak"
-  })
-}
-
-test "a decision is refused once if the buyer has added a message or a file meanwhile" {
-  set_time_limit(2m)
-  play(() => {
-    Case { buyer, clerk, id, .. } = december_case()
-    tab = manager_named("marta").open_tab("/complaints/{id}")
-    begin_rejecting(tab)
-
-    // It may come while the manager is typing, or while their decision is on its way.
-    (since, added) = (checkpoint(), each("The laboratory found titanium white.", "report.pdf"))
-    adding = if added == "report.pdf" { attaching(id) } else { Server.messages.send(id, added) }
-    if each(true, false) {
-      buyer.send(adding)
-      expect becomes_true(15s, () => tab.is_visible(added))
-      tab.click("Record the decision")
-    } else {
-      tab.set_network(:late_request(1.5s))
-      tab.click("Record the decision")
-      buyer.send(adding)
-    }
-
-    wait(5s)
-    expect buyer.send(Server.decisions.of(id)).is_empty()
-      and since.outgoing_calls("MAIL").is_empty()
-    expect clerk.open_tab("/").is_visible("To do (1)")
-    expect tab.has_text(css(".review"), "The buyer has added a message or a file")
-    expect tab.is_visible(added)
-    expect tab.is_checked("Reject") and tab.value(reasons_field) == "No evidence"
-
-    tab.click("Record the decision")
-    expect buyer.send(Server.decisions.of(id)).map(it => it.reasons) == ["No evidence"]
-  })
-}
-
-test "a clerk's message or file, or a private note, doesn't stop a decision" {
-  play(() => {
-    (Case { buyer, clerk, id, .. }, colleague) = (december_case(), manager_named("marek"))
-    buyer.send(Server.messages.send(id, "Any news?"))
-    tab = manager_named("marta").open_tab("/complaints/{id}")
-    begin_rejecting(tab)
-    clerk.send(Server.messages.send(id, "Soon."))
-    clerk.send(attaching(id))
-    colleague.send(Server.notes.add(id, "Ask the consignor"))
-    expect becomes_true(15s, () => tab.is_visible("Ask the consignor"))
-    tab.click("Record the decision")
-    expect buyer.send(Server.decisions.of(id)).size == 1
   })
 }
 

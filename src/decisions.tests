@@ -6,12 +6,11 @@ import ./casework
 import ./complaints
 import ./lots
 import ./main { play }
-import ./messages
 import ./notices
 import ./people { invited }
 import ./samples { about_maker, painting }
 import ./stages { Case, checked_case, manager_named, ready_case }
-import ./steps { complaint_by, decide_as, enter_bid, lines_shown_to, seen_by }
+import ./steps { complaint_by, decide_as, enter_bid, seen_by }
 
 with scenarios
 
@@ -81,34 +80,6 @@ test "a manager can't decide a complaint that they made as a buyer" {
     admin.send(Server.people.set_role(buyer_id, :manager))
     expect decide_as(signed_in("basia"), id, :upheld) fails e
       and e.message.contains("your own complaint")
-  })
-}
-
-test "a decision is refused if the timeline has changed, or the buyer has withdrawn" {
-  play(() => {
-    (Case { buyer, clerk, id, lot_id }, manager) = (ready_case(), manager_named("marta"))
-    deciding = Server.decisions.decide(seen_by(manager, id), :rejected, "You were told.")
-    clerk.send(Server.notices.strike(lot_id, 1, "It never went live"))
-    expect manager.send(deciding) fails e and e.code == "changed_elsewhere"
-    buyer.send(Server.complaints.withdraw(id))
-    expect decide_as(manager, id, :upheld) fails e and e.message.contains("withdrawn")
-    expect buyer.send(Server.decisions.of(id)).is_empty()
-  })
-}
-
-test "a buyer's message stops a decision, and no other step" {
-  play(() => {
-    (Case { buyer, clerk, id, .. }, manager) = (checked_case(), manager_named("marta"))
-    writing = Server.messages.send(id, "The laboratory found titanium white.")
-    sending_on = Server.casework.submit(seen_by(clerk, id))
-    buyer.send(writing)
-    clerk.send(sending_on)
-
-    (seen, lines) = (seen_by(manager, id), lines_shown_to(manager, id))
-    buyer.send(writing)
-    expect manager.send(Server.decisions.decide(seen, :rejected, "No.", shown_lines: lines)) fails e
-      and e.code == "buyer_wrote"
-    manager.send(Server.casework.send_back(seen, "Read her report"))
   })
 }
 

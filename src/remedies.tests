@@ -1,9 +1,8 @@
 import test_tabs { css }
-import server/scenarios { TestClient, becomes_true }
+import server/scenarios { TestClient }
 import ./account { joined }
 import ./case_file
 import ./casework
-import ./decisions
 import ./forms { begin_upholding, refund_of, remedies_in, terms_of }
 import ./main { play }
 import ./stages { Case, december_case, manager_named, priced_case }
@@ -68,19 +67,6 @@ test "a reduction is less than the price, and its letter keeps both" {
   })
 }
 
-test "a half-written decision comes back after a reload" {
-  play(() => {
-    (Case { buyer, id, .. }, manager) = (priced_case(), manager_named("marta"))
-    tab = begin_upholding(manager, id)
-    tab.click("Reduce the price")
-    tab.type("Reduce it by, in zł", "3 000")
-    tab.reload()
-    expect tab.is_checked("Uphold") and tab.is_checked("Reduce the price")
-    tab.click("Record the decision")
-    expect terms_of(buyer, id) == ["12 400,00 zł", "A reduction of 3 000,00 zł"]
-  })
-}
-
 test "one buyer's complaints about a lot share its price, and another buyer's get none of it" {
   set_time_limit(2m)
   play(() => {
@@ -118,42 +104,5 @@ test "each decision goes by its own complaint's price, and the manager is shown 
     tab = begin_upholding(manager, case.another(case.buyer, price: "20 000,00"))
     expect remedies_in(tab)[0] == refund_of("17 000,00")
     expect tab.texts(css(".holders small")) == ["Holds 3 000,00 zł of 12 400,00 zł"]
-  })
-}
-
-test "a refund is stopped once if what's available has changed since the screen showed it" {
-  play(() => {
-    (case, manager) = (priced_case(), manager_named("marta"))
-    uphold(manager, case.id, :reduction("3 000,00"))
-    second = case.another(case.buyer)
-    (tab, late) = (begin_upholding(manager, second), decision_on(manager, second, :upheld, :refund))
-    tab.click(refund_of("9 400,00"))
-    reopen_as(manager_named("marek"), case.id)
-    expect manager.send(late) fails e and e.code == "changed_elsewhere"
-
-    // The news may or may not have reached the page.
-    if each(true, false) {
-      expect becomes_true(15s, () => tab.count(css(".holders")) == 0)
-    }
-
-    tab.click("Record the decision")
-    expect case.buyer.send(Server.decisions.of(second)).is_empty()
-    expect tab.has_text(css(".review"), "changed") and remedies_in(tab)[0] == refund_of("12 400,00")
-    tab.click("Record the decision")
-    expect terms_of(case.buyer, second)[1] == "A refund of 12 400,00 zł, and the lot comes back"
-  })
-}
-
-test "another complaint's award doesn't stop a reduction that still fits" {
-  play(() => {
-    (case, manager) = (priced_case(), manager_named("marta"))
-    second = case.another(case.buyer)
-    tab = begin_upholding(manager, second)
-    tab.click("Reduce the price")
-    tab.type("Reduce it by, in zł", "9 399,99")
-    uphold(manager_named("marek"), case.id, :reduction("3 000,00"))
-    expect becomes_true(15s, () => tab.count(css(".holders")) == 1)
-    tab.click("Record the decision")
-    expect terms_of(case.buyer, second)[1] == "A reduction of 9 399,99 zł"
   })
 }

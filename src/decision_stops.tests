@@ -1,20 +1,172 @@
-// A manager who has begun a decision, is disturbed, and gets back to it.
+// A decision is stopped once for a change that its manager may have missed.
 import test_tabs { BrowserTab, css }
-import server/scenarios { TestClient, wait }
+import server/scenarios { TestClient, becomes_true, checkpoint, wait }
 import ../share/notice { Corrections }
 import ./account { sign_in_by_form, signed_in }
 import ./casework
 import ./decisions
-import ./forms { begin_upholding, reasons_field, refund_of, remedies_in }
+import ./forms { begin_rejecting, begin_upholding, reasons_field, refund_of, remedies_in, terms_of }
 import ./main { play }
 import ./messages
+import ./notes
 import ./notices { NewNotice }
 import ./people { id_of }
 import ./samples { reading }
-import ./stages { Case, manager_named, priced_case }
-import ./steps { attaching, reopen_as, seen_by, uphold }
+import ./stages { Case, checked_case, december_case, manager_named, priced_case, ready_case }
+import ./steps { attaching, decide_as, decision_on, lines_shown_to, reopen_as, seen_by, uphold }
+import ./complaints
 
 with scenarios, test_tabs
+
+// ## What the server refuses by itself
+
+test "a decision is refused if the timeline has changed, or the buyer has withdrawn" {
+  play(() => {
+    (Case { buyer, clerk, id, lot_id }, manager) = (ready_case(), manager_named("marta"))
+    deciding = Server.decisions.decide(seen_by(manager, id), :rejected, "You were told.")
+    clerk.send(Server.notices.strike(lot_id, 1, "It never went live"))
+    expect manager.send(deciding) fails e and e.code == "changed_elsewhere"
+    buyer.send(Server.complaints.withdraw(id))
+    expect decide_as(manager, id, :upheld) fails e and e.message.contains("withdrawn")
+    expect buyer.send(Server.decisions.of(id)).is_empty()
+  })
+}
+
+test "a buyer's message stops a decision, and no other step" {
+  play(() => {
+    (Case { buyer, clerk, id, .. }, manager) = (checked_case(), manager_named("marta"))
+    writing = Server.messages.send(id, "The laboratory found titanium white.")
+    sending_on = Server.casework.submit(seen_by(clerk, id))
+    buyer.send(writing)
+    clerk.send(sending_on)
+
+    (seen, lines) = (seen_by(manager, id), lines_shown_to(manager, id))
+    buyer.send(writing)
+    expect manager.send(Server.decisions.decide(seen, :rejected, "No.", shown_lines: lines)) fails e
+      and e.code == "buyer_wrote"
+    manager.send(Server.casework.send_back(seen, "Read her report"))
+  })
+}
+
+// ## A manager who stays on the screen
+
+test "a decision is stopped once if a notice is struck out meanwhile, and keeps its reasons" {
+  play(() => {
+    Case { buyer, clerk, id, lot_id } = ready_case()
+    tab = manager_named("marta").open_tab("/complaints/{id}")
+    tab.click("Reject")
+    tab.type(reasons_field, "You were told.")
+    clerk.send(Server.notices.strike(lot_id, 1, "It never went live"))
+    expect becomes_true(15s, () => tab.count(css(".told mark")) == 0)
+    tab.click("Record the decision")
+    expect tab.has_text(css("body"), "has changed since")
+      and buyer.send(Server.decisions.of(id)).is_empty()
+    expect tab.value(reasons_field) == "You were told."
+
+    tab.click("Record the decision")
+    expect buyer.send(Server.decisions.of(id))[0].evidence?.told.maker == "Wojciech Kossak"
+  })
+}
+
+test "a decision is refused once if the buyer has added a message or a file meanwhile" {
+  set_time_limit(2m)
+  play(() => {
+    Case { buyer, clerk, id, .. } = december_case()
+    tab = manager_named("marta").open_tab("/complaints/{id}")
+    begin_rejecting(tab)
+
+    // It may come while the manager is typing, or while their decision is on its way.
+    (since, added) = (checkpoint(), each("The laboratory found titanium white.", "report.pdf"))
+    adding = if added == "report.pdf" { attaching(id) } else { Server.messages.send(id, added) }
+    if each(true, false) {
+      buyer.send(adding)
+      expect becomes_true(15s, () => tab.is_visible(added))
+      tab.click("Record the decision")
+    } else {
+      tab.set_network(:late_request(1.5s))
+      tab.click("Record the decision")
+      buyer.send(adding)
+    }
+
+    wait(5s)
+    expect buyer.send(Server.decisions.of(id)).is_empty()
+      and since.outgoing_calls("MAIL").is_empty()
+    expect clerk.open_tab("/").is_visible("To do (1)")
+    expect tab.has_text(css(".review"), "The buyer has added a message or a file")
+    expect tab.is_visible(added)
+    expect tab.is_checked("Reject") and tab.value(reasons_field) == "No evidence"
+
+    tab.click("Record the decision")
+    expect buyer.send(Server.decisions.of(id)).map(it => it.reasons) == ["No evidence"]
+  })
+}
+
+test "a clerk's message or file, or a private note, doesn't stop a decision" {
+  play(() => {
+    (Case { buyer, clerk, id, .. }, colleague) = (december_case(), manager_named("marek"))
+    buyer.send(Server.messages.send(id, "Any news?"))
+    tab = manager_named("marta").open_tab("/complaints/{id}")
+    begin_rejecting(tab)
+    clerk.send(Server.messages.send(id, "Soon."))
+    clerk.send(attaching(id))
+    colleague.send(Server.notes.add(id, "Ask the consignor"))
+    expect becomes_true(15s, () => tab.is_visible("Ask the consignor"))
+    tab.click("Record the decision")
+    expect buyer.send(Server.decisions.of(id)).size == 1
+  })
+}
+
+test "a refund is stopped once if what's available has changed since the screen showed it" {
+  play(() => {
+    (case, manager) = (priced_case(), manager_named("marta"))
+    uphold(manager, case.id, :reduction("3 000,00"))
+    second = case.another(case.buyer)
+    (tab, late) = (begin_upholding(manager, second), decision_on(manager, second, :upheld, :refund))
+    tab.click(refund_of("9 400,00"))
+    reopen_as(manager_named("marek"), case.id)
+    expect manager.send(late) fails e and e.code == "changed_elsewhere"
+
+    // The news may or may not have reached the page.
+    if each(true, false) {
+      expect becomes_true(15s, () => tab.count(css(".holders")) == 0)
+    }
+
+    tab.click("Record the decision")
+    expect case.buyer.send(Server.decisions.of(second)).is_empty()
+    expect tab.has_text(css(".review"), "changed") and remedies_in(tab)[0] == refund_of("12 400,00")
+    tab.click("Record the decision")
+    expect terms_of(case.buyer, second)[1] == "A refund of 12 400,00 zł, and the lot comes back"
+  })
+}
+
+test "another complaint's award doesn't stop a reduction that still fits" {
+  play(() => {
+    (case, manager) = (priced_case(), manager_named("marta"))
+    second = case.another(case.buyer)
+    tab = begin_upholding(manager, second)
+    tab.click("Reduce the price")
+    tab.type("Reduce it by, in zł", "9 399,99")
+    uphold(manager_named("marek"), case.id, :reduction("3 000,00"))
+    expect becomes_true(15s, () => tab.count(css(".holders")) == 1)
+    tab.click("Record the decision")
+    expect terms_of(case.buyer, second)[1] == "A reduction of 9 399,99 zł"
+  })
+}
+
+// ## A manager who is disturbed, and gets back to it
+
+test "a half-written decision comes back after a reload" {
+  play(() => {
+    (Case { buyer, id, .. }, manager) = (priced_case(), manager_named("marta"))
+    tab = begin_upholding(manager, id)
+    tab.click("Reduce the price")
+    tab.type("Reduce it by, in zł", "3 000")
+    tab.reload()
+    expect tab.is_checked("Uphold") and tab.is_checked("Reduce the price")
+    tab.click("Record the decision")
+    expect terms_of(buyer, id) == ["12 400,00 zł", "A reduction of 3 000,00 zł"]
+  })
+}
 
 // Basia's first complaint has a reduction of 3 000,00. Marta has begun to refund the second, `id`.
 data Begun { first: Case, id: Text, admin: TestClient, tab: BrowserTab }
@@ -151,7 +303,7 @@ test "a begun refund is stopped once if its sum has changed, however the manager
   })
 }
 
-test "so is a decision whose timeline has changed" {
+test "a begun decision is stopped once if its timeline has changed, however the manager gets back" {
   set_time_limit(2m)
   play(() => {
     var begun = begun_refund()
@@ -161,7 +313,7 @@ test "so is a decision whose timeline has changed" {
   })
 }
 
-test "so is one whose buyer has added a message or a file" {
+test "a begun decision is stopped once for a buyer's message or file, however the manager gets back" {
   set_time_limit(2m)
   play(() => {
     var begun = begun_refund()
@@ -173,7 +325,7 @@ test "so is one whose buyer has added a message or a file" {
   })
 }
 
-test "with no change, or only a clerk's message, the first press saves" {
+test "a begun decision is saved at the first press after no change, or only a clerk's message" {
   set_time_limit(2m)
   play(() => {
     var begun = begun_refund()
@@ -182,7 +334,7 @@ test "with no change, or only a clerk's message, the first press saves" {
   })
 }
 
-test "a second manager, who first opens the complaint after the change, isn't stopped" {
+test "a second manager's decision isn't stopped for a change from before they opened the complaint" {
   play(() => {
     begun = begun_refund()
     begun.make([:sum])
@@ -246,7 +398,7 @@ test "one stop tells of every change, whether or not the screen had them, and a 
   })
 }
 
-test "a stop that was never heard, or was only for a faulty field, doesn't count" {
+test "a press that's lost in an outage, or refused at a field, doesn't use up a decision's stop" {
   play(() => {
     var begun = begun_refund()
     begun.come_back(:reload, [:notice])
@@ -299,7 +451,7 @@ test "a decision in a second tab doesn't let the first tab's get past a change" 
   })
 }
 
-test "a manager who had only read the complaint, or has sent it back since, begins afresh" {
+test "a decision begins afresh if its manager had only read the complaint, or has sent it back since" {
   play(() => {
     (begun, has_sent_back) = (begun_refund(), each(true, false))
     tab = if has_sent_back { begun.tab } else { begun.admin.open_tab("/complaints/{begun.id}") }
