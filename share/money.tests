@@ -11,7 +11,7 @@ test "any spaces are ignored, such as those that come with a pasted amount" {
   expect shown("{space}1{space}2{space}400{space},0{space}5{space}") == "12 400,05 zł"
 }
 
-test "anything else is refused" {
+test "text that isn't an amount from 0,01 to 100 000 000,00 is refused" {
   for typed in [
     "0", "-5", "12.400", "12,400.50", "1e3", "100 000 000,01", "", " ", ",", "0,00", "+5", "5,-1",
     "5,+", "1,,", "1_000", "0x10", "5 zł", "٥", "92233720368547758,08", "18446744073709551617",

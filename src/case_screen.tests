@@ -3,11 +3,9 @@ import test_tabs { css, open_blank_tab }
 import server/scenarios { becomes_true }
 import ../share/notice { Corrections }
 import ./account { joined, sign_in_by_form }
-import ./complaints
-import ./lots
 import ./main { play }
 import ./notices { NewNotice }
-import ./samples { about_maker, malczewski, not_malczewski, painting, reading }
+import ./samples { about_maker }
 import ./stages { Case, checked_case, clerk_named, ready_case }
 import ./steps { complaint_by, enter_bid }
 
@@ -35,47 +33,6 @@ test "a clerk copies the lot, enters the bid and sends it on, while the buyer wa
     expect buyers_tab.texts(css("td.told"))
       == ["Its Maker", "Its Date", "Its Material", "Its Condition"]
     expect not buyers_tab.is_visible("Send back to the clerks")
-  })
-}
-
-test "the picker offers the lot that the buyer named, and the lot links back" {
-  play(() => {
-    (id, clerk) = (complaint_by(joined("basia")), clerk_named("celina"))
-    var other = painting()
-    other.heading.number = "141"
-    var older = painting()
-    (older.heading.title, older.heading.held_on) =
-      ("Żniwa", reading("12:00", day: "2026-12-10").day)
-    for entry in [older, painting(), other] { _ = clerk.send(Server.lots.add(entry)) }
-    tab = clerk.open_tab("/complaints/{id}")
-    expect tab.is_visible("basia@example.com")
-    tab.click("Choose the lot")
-    tab.click("Match this lot")
-    expect tab.is_visible("Lot 14: Patrol in Winter, of Sztuka Dawna")
-    tab.click("Open the timeline")
-    tab.click("basia")
-    expect tab.address() == "/complaints/{id}"
-
-    tab.click("Change the lot")
-    tab.type("Lot on file", "zniwa 14")
-    expect tab.texts(css("[role=option]")) == ["Lot 14: Żniwa, Sztuka Dawna, 10 Dec 2026"]
-  })
-}
-
-test "the picker finds a lot whose number is typed with a leading zero" {
-  play(() => {
-    id = joined("basia").send(Server.complaints.file(not_malczewski(number: "014")))
-    clerk = clerk_named("celina")
-    for number in ["14", "140"] { _ = clerk.send(Server.lots.add(malczewski(number: number))) }
-    tab = clerk.open_tab("/complaints/{id}")
-    tab.click("Choose the lot")
-    tab.click("Match this lot")
-    expect tab.is_visible("Lot 14: Patrol in Winter, of Sztuka Dawna")
-
-    tab.click("Change the lot")
-    tab.type("Lot on file", "0140")
-    expect tab.texts(css("[role=option]"))
-      == ["Lot 140: Patrol in Winter, Sztuka Dawna, 10 Dec 2026"]
   })
 }
 

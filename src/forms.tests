@@ -16,6 +16,13 @@ pub fn add_lot_by_form(tab: BrowserTab, entry: CatalogEntry) {
   tab.click("Save the lot")
 }
 
+// Changes one field of "Fix a copying mistake", on a lot's screen, and leaves it to be saved.
+pub fn begin_correcting(tab: BrowserTab, label: Str, text: Str) {
+  tab.click("Fix a copying mistake")
+  tab.type(label, text)
+  tab.type("What was copied wrongly?", "A slip")
+}
+
 // ## A decision
 
 pub const reasons_field = "Reasons, which the buyer will read"

@@ -1,15 +1,59 @@
-// Searching in "Choose the lot", when more lots match than it lists.
+// The dialog "Choose the lot", in which a clerk matches a complaint.
 import test_tabs { BrowserTab, css }
 import server/scenarios
 import ../share/catalog { CatalogEntry, LotNumber }
 import ./account { joined }
 import ./lots
 import ./main { play }
-import ./samples { malczewski }
+import ./samples { malczewski, not_malczewski, painting, reading }
 import ./stages { clerk_named }
 import ./steps { complaint_by }
+import ./complaints
 
 with scenarios, test_tabs
+
+test "the picker offers the lot that the buyer named, and the lot links back" {
+  play(() => {
+    (id, clerk) = (complaint_by(joined("basia")), clerk_named("celina"))
+    var other = painting()
+    other.heading.number = "141"
+    var older = painting()
+    (older.heading.title, older.heading.held_on) =
+      ("Żniwa", reading("12:00", day: "2026-12-10").day)
+    for entry in [older, painting(), other] { _ = clerk.send(Server.lots.add(entry)) }
+    tab = clerk.open_tab("/complaints/{id}")
+    expect tab.is_visible("basia@example.com")
+    tab.click("Choose the lot")
+    tab.click("Match this lot")
+    expect tab.is_visible("Lot 14: Patrol in Winter, of Sztuka Dawna")
+    tab.click("Open the timeline")
+    tab.click("basia")
+    expect tab.address() == "/complaints/{id}"
+
+    tab.click("Change the lot")
+    tab.type("Lot on file", "zniwa 14")
+    expect tab.texts(css("[role=option]")) == ["Lot 14: Żniwa, Sztuka Dawna, 10 Dec 2026"]
+  })
+}
+
+test "the picker finds a lot whose number is typed with a leading zero" {
+  play(() => {
+    id = joined("basia").send(Server.complaints.file(not_malczewski(number: "014")))
+    clerk = clerk_named("celina")
+    for number in ["14", "140"] { _ = clerk.send(Server.lots.add(malczewski(number: number))) }
+    tab = clerk.open_tab("/complaints/{id}")
+    tab.click("Choose the lot")
+    tab.click("Match this lot")
+    expect tab.is_visible("Lot 14: Patrol in Winter, of Sztuka Dawna")
+
+    tab.click("Change the lot")
+    tab.type("Lot on file", "0140")
+    expect tab.texts(css("[role=option]"))
+      == ["Lot 140: Patrol in Winter, Sztuka Dawna, 10 Dec 2026"]
+  })
+}
+
+// ## When more lots match than it lists
 
 fn print_numbered(number: LotNumber) -> CatalogEntry {
   var entry = malczewski(number: number)
@@ -37,7 +81,7 @@ fn offered_for(tab: BrowserTab, search: Str) -> List<Text> {
 
 fn word_of_more(tab: BrowserTab) -> List<Text> { tab.texts(css(".cut-short")) }
 
-test "the lot whose number is typed comes first, and the clerk is told that there are more" {
+test "the picker puts the lot whose number is typed first, and says that more lots match" {
   play(() => {
     tab = picker_with(
       [malczewski(number: "26")] + List.filled_by(50, i => print_numbered("{101 + i}"))
@@ -66,7 +110,7 @@ table Spelling | on_file: LotNumber | typed: Str {
 
 type Count = Int where 48 <= it <= 53
 
-test "wherever a lot is on file, its number brings it to the top, and no list is cut short unsaid" (
+test "a lot's number brings it to the top of the picker, and no list is cut short unsaid" (
   count: Count,
   position: u8,
   spelling: Spelling,
@@ -86,7 +130,7 @@ test "wherever a lot is on file, its number brings it to the top, and no list is
   })
 }
 
-test "the open list doesn't cover the word of more" {
+test "the picker's open list doesn't cover the note that more lots match" {
   play(() => {
     tab = picker_with(List.filled_by(51, i => print_numbered("{101 + i}")))
     tab.resize(each(390, 1280), 800)

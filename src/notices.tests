@@ -52,7 +52,7 @@ test "of two clerks who enter the same notice at once, only one succeeds" {
   })
 }
 
-test "a second can be shared with another channel, another detail or a struck notice" {
+test "two notices can share a second if their channels or details differ, or one is struck out" {
   play(() => {
     clerk = clerk_named("celina")
     id = clerk.send(Server.lots.add(painting()))
