@@ -92,7 +92,7 @@ One thing is proved of the page: no index, sum or conversion in its own code can
 - That "Choose the lot" offers the lot whose number is typed first, and says when its list is cut short.
 - The warnings about dates, over drawn days and slips.
 - That the staff's printout of a complaint has no line that the buyer's lacks, at each stage. No test breaks a printout into pages.
-- That earlier releases' data opens, in test/older_data.py, test/older_upheld.py and test/older_paid.py, which has a reference of 1,000 characters. test/older_pair.py corrects an older "14" and "014", and hires a buyer of one.
+- That earlier releases' data opens, in test/older_leading_zero.py, test/older_upheld.py and test/older_paid.py, which has a reference of 1,000 characters. test/older_pair.py corrects an older "14" and "014", and hires a buyer of one.
 - That only staff can list or read the lots.
 - Counting the 14 days, limits, files and mail.
 - Seven races between people acting at once, each in some 200 runs of a thorough test. Lost replies, crashes and restarts.

@@ -1,5 +1,5 @@
 """Starts the built server and calls it, for the scripts beside this file."""
-import contextlib, http.cookiejar, json, os, re, subprocess, time, urllib.error, urllib.request
+import contextlib, http.cookiejar, json, os, pathlib, re, subprocess, tempfile, time, urllib.error, urllib.request
 
 URL = os.environ["URL"]
 
@@ -62,6 +62,12 @@ def joined(admin, email):
 
 def seen(admin, complaint_id):
     return admin("case_file/one", id=complaint_id)["docket"]
+
+
+def unpack(name):
+    """Moves to a new folder, whose `data` is what an earlier release saved in test/data/NAME.tar.gz."""
+    os.chdir(tempfile.mkdtemp(dir="."))
+    subprocess.run(["tar", "-xzf", pathlib.Path(__file__).parent / f"data/{name}.tar.gz"], check=True)
 
 
 @contextlib.contextmanager

@@ -1,16 +1,14 @@
 #!/usr/bin/env python3
 """Starts the built server on data from the last release that took a reference of any length.
 
-That release was given older_data.py's data. It upheld a second complaint, about lot "014", with a
-reduction of 3 000,00 zł, and paid 1 000,00 zł of that.
+That release was given older_leading_zero.py's data. It upheld a second complaint, about lot "014",
+with a reduction of 3 000,00 zł, and paid 1 000,00 zł of that.
 """
-import pathlib, subprocess
-from desk import serving
-
-subprocess.run(["tar", "-xzf", pathlib.Path(__file__).parent / "data/paid.tar.gz"], check=True)
+from desk import serving, unpack
 
 PAYMENT = dict(paid=dict(amount=1000, day="2027-01-09", reference="Przelew ż " * 100))
 
+unpack("paid")
 with serving() as admin:
     upheld, rejected = (listed["id"] for listed in admin("complaints/list"))
     [saved] = admin("case_file/one", id=upheld)["entries"]

@@ -3,10 +3,8 @@
 
 One buyer's complaint on "014" has a reduction of 3 000,00 zł, and another's on "14" was rejected.
 """
-import datetime, pathlib, subprocess
-from desk import expect_refusal, joined, seen, serving
-
-subprocess.run(["tar", "-xzf", pathlib.Path(__file__).parent / "data/paid.tar.gz"], check=True)
+import datetime
+from desk import expect_refusal, joined, seen, serving, unpack
 
 DAY = "2026-12-10"
 
@@ -94,6 +92,7 @@ def a_hired_buyer_has_both(admin, lot_ids, upheld):
     assert [seen(admin, id)["evidence"]["told"]["maker"] for id in (hers, olgas)] == ["Circle of Malczewski", "Studio"]
 
 
+unpack("paid")
 with serving() as admin:
     lot_ids = [lot["id"] for lot in admin("lots/list")]
     upheld, rejected = (listed["id"] for listed in admin("complaints/list"))

@@ -1,9 +1,6 @@
 #!/usr/bin/env python3
 """Starts the built server on data from the last release without remedies, which upheld one complaint."""
-import pathlib, subprocess
-from desk import expect_refusal, serving
-
-subprocess.run(["tar", "-xzf", pathlib.Path(__file__).parent / "data/upheld.tar.gz"], check=True)
+from desk import expect_refusal, seen, serving, unpack
 
 WORDING = dict(maker="Jacek Malczewski", date="1912", material="Oil on canvas", condition="Good")
 HEADING = dict(sale="Sztuka Dawna", held_on="2020-12-10", number="14", title="Patrol")
@@ -23,6 +20,7 @@ LETTER = dict(
     by=dict(name="Admin", at="2027-01-09T01:34:25.962Z"),
 )
 
+unpack("upheld")
 with serving() as admin:
     [listed] = admin("complaints/list")
     id = listed["id"]
@@ -30,13 +28,10 @@ with serving() as admin:
     assert admin("decisions/of", id=id) == [LETTER]
     expect_refusal("0,00 zł", lambda: admin("settling/record_payment", id=id, amount="1", day="2027-01-09"))
 
-    def seen():
-        return admin("case_file/one", id=id)["docket"]
-
-    admin("decisions/reopen", seen=seen(), reason="To give it a remedy")
+    admin("decisions/reopen", seen=seen(admin, id), reason="To give it a remedy")
     admin("casework/record_price", id=id, lot_id=listed["lot_id"], change=dict(now="12 400,50"))
-    admin("casework/submit", seen=seen())
-    admin("decisions/decide", seen=seen(), outcome="upheld", reasons="As promised.", choice="refund", offered=12400.5)
+    admin("casework/submit", seen=seen(admin, id))
+    admin("decisions/decide", seen=seen(admin, id), outcome="upheld", reasons="As promised.", choice="refund", offered=12400.5)
 
 with serving() as admin:
     first, second = admin("decisions/of", id=id)

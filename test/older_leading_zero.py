@@ -3,11 +3,9 @@
 
 That release saved both lots, a notice on the first, and a complaint about it that the admin rejected.
 """
-import pathlib, subprocess
-from desk import expect_refusal, serving
+from desk import expect_refusal, serving, unpack
 
-subprocess.run(["tar", "-xzf", pathlib.Path(__file__).parent / "data/older.tar.gz"], check=True)
-
+unpack("leading_zero")
 with serving() as admin:
     lots = admin("lots/list")
     assert [lot["heading"]["number"] for lot in lots] == ["14", "014"], lots
