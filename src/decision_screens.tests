@@ -1,14 +1,17 @@
 // Deciding through the page, and reading a decision.
+import calls { Edit }
 import test_tabs { css }
 import server/scenarios { wait }
 import ./account { signed_in }
 import ./casework
 import ./decisions
 import ./forms { reasons_field }
+import ./lots
 import ./main { play }
 import ./notices
 import ./people { id_of }
-import ./stages { Case, checked_case, december_case, manager_named, ready_case }
+import ./samples { malczewski }
+import ./stages { Case, checked_case, december_case, manager_named, priced_case, ready_case }
 import ./steps { decide_as, seen_by }
 
 with scenarios, test_tabs
@@ -67,6 +70,24 @@ test "a changed timeline is flagged, while the decision and its letter keep thei
     expect hers.is_visible("The complaint was reopened after this decision.")
     tab.visit("/complaints/{id}/decisions/1")
     expect tab.texts(css(".told mark")) == ["Studio"]
+  })
+}
+
+test "a corrected title and sale head the clerk's screen, but not the letter, and flag nothing" {
+  play(() => {
+    Case { clerk, id, lot_id, .. } = priced_case()
+    decide_as(manager_named("marta"), id, :rejected)
+    var corrected = malczewski()
+    (corrected.heading.title, corrected.heading.sale) = ("Patrol", "Sztuka Dawna II")
+    _ = clerk.send(Server.lots.recopy(lot_id, Edit.of(malczewski(), corrected), "A slip"))
+    tab = clerk.open_tab("/complaints/{id}")
+    expect tab.texts(css("header hgroup.on-screen > *"))
+      == ["Lot 14: Patrol", "Sztuka Dawna II, 10 Dec 2026 · The lot's timeline"]
+    tab.click("Open as a letter")
+    expect tab.texts(css(".letter > hgroup > *"))[..2]
+      == ["Decision on Lot 14: Patrol in Winter", "Sztuka Dawna, 10 Dec 2026"]
+    tab.visit("/")
+    expect tab.is_visible("Changed since (0)")
   })
 }
 

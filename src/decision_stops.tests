@@ -12,7 +12,9 @@ import ./notes
 import ./notices { NewNotice }
 import ./people { id_of }
 import ./samples { reading }
-import ./stages { Case, checked_case, december_case, manager_named, priced_case, ready_case }
+import ./stages {
+  Case, checked_case, december_case, manager_named, priced_case, ready_case, upheld_case,
+}
 import ./steps { attaching, decide_as, decision_on, lines_shown_to, reopen_as, seen_by, uphold }
 import ./complaints
 
@@ -150,6 +152,45 @@ test "another complaint's award doesn't stop a reduction that still fits" {
     expect becomes_true(15s, () => tab.count(css(".holders")) == 1)
     tab.click("Record the decision")
     expect terms_of(case.buyer, second)[1] == "A reduction of 9 399,99 zł"
+  })
+}
+
+test "a reduction that no longer fits is refused with what's available, and isn't stopped as well" {
+  play(() => {
+    (case, manager) = (priced_case(), manager_named("marta"))
+    second = case.another(case.buyer)
+    tab = begin_upholding(manager, second)
+    tab.click("Reduce the price")
+    tab.type("Reduce it by, in zł", "10 000,00")
+    uphold(manager_named("marek"), case.id, :reduction("3 000,00"))
+    tab.click("Record the decision")
+    expect tab.texts(css(".review .form-error"))
+      == ["A reduction has to be less than the 9 400,00 zł that's available."]
+    expect tab.value(reasons_field) == "It isn't by him."
+
+    tab.type("Reduce it by, in zł", "9 000,00")
+    tab.click("Record the decision")
+    expect terms_of(case.buyer, second)[1] == "A reduction of 9 000,00 zł"
+  })
+}
+
+test "a refund is stopped for a sum that changed while its manager meant to reject" {
+  play(() => {
+    case = upheld_case(:reduction("3 000,00"))
+    second = case.another(case.buyer)
+    tab = manager_named("marta").open_tab("/complaints/{second}")
+    begin_rejecting(tab)
+    reopen_as(manager_named("marek"), case.id)
+    expect becomes_true(15s, () => tab.count(css(".holders")) == 0)
+    tab.click("Uphold")
+    tab.click(refund_of("12 400,00"))
+    tab.click("Record the decision")
+    expect case.buyer.send(Server.decisions.of(second)).is_empty()
+    expect tab.texts(css(".review .form-error"))
+      == ["Nothing was saved. The refund has changed since you began, so check its sum."]
+
+    tab.click("Record the decision")
+    expect terms_of(case.buyer, second)[1] == "A refund of 12 400,00 zł, and the lot comes back"
   })
 }
 
@@ -472,5 +513,44 @@ test "a decision begins afresh if its manager had only read the complaint, or ha
     tab.type(reasons_field, "You were told.")
     Begun { ..begun, tab }.expect_saved("0.00, Studio")
     expect tab.stored_keys(:session) == [] and tab.stored_file("begun decision {begun.id}") is none
+  })
+}
+
+test "a decision begins afresh, with a blank form, once its manager has signed out" {
+  play(() => {
+    Case { buyer, id, .. } = priced_case()
+    tab = manager_named("marta").open_tab("/complaints/{id}")
+    begin_rejecting(tab)
+    tab.click("Sign out")
+    buyer.send(Server.messages.send(id, message))
+    sign_in_by_form(tab, "marta", "a-password")
+    tab.visit("/complaints/{id}")
+    expect tab.value(reasons_field) == "" and not tab.is_checked("Reject")
+
+    begin_rejecting(tab)
+    tab.click("Record the decision")
+    expect buyer.send(Server.decisions.of(id)).size == 1
+  })
+}
+
+// A release may come while a decision is half written.
+test "a begun decision is stopped for the changes that an earlier release's page remembered" {
+  play(() => {
+    (begun, (change, reason)) = (
+      begun_refund(),
+      each(
+        ("docket", "The timeline"),
+        ("refund", "The refund has changed"),
+        ("buyers_lines", "The buyer has added"),
+      ),
+    )
+    key = "begun decision {begun.id}"
+    kept = begun.tab.stored(:session, key) else panic("it has been begun")
+    expect kept.starts_with(`{"last_shown":{"docket_hash":"`)
+    expect kept.ends_with(`","available":9400.00,"buyers_lines":1},"untold":[]}`)
+    begun.tab.store(:session, key, kept.replace("[]", "[\"{change}\"]"))
+    begun.tab.reload()
+    begun.expect_stopped(reason)
+    begun.expect_saved("9400.00, Jacek Malczewski")
   })
 }

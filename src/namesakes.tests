@@ -104,3 +104,31 @@ test "a corrected number needs a tick beside a namesake, and that lot then has i
     expect tab.texts(css(".namesakes a")) == [first_sales_lot]
   })
 }
+
+test "a new lot needs a tick for each namesake, and a leading zero that's added later needs none" {
+  play(() => {
+    clerk = clerk_named("celina")
+    for (day, number) in [(3, "14"), (17, "14A")] {
+      var entry = malczewski(number: number)
+      entry.heading.held_on = december(day)
+      _ = clerk.send(Server.lots.add(entry))
+    }
+
+    tab = clerk.open_tab("/lots")
+    add_lot_by_form(tab, malczewski())
+    expect tab.texts(css(".namesakes a")) == [
+      "Lot 14: Patrol in Winter, Sztuka Dawna, 3 Dec 2026",
+      "Lot 14A: Patrol in Winter, Sztuka Dawna, 17 Dec 2026",
+    ]
+    for lot in clerk.send(Server.lots.list()) {
+      expect clerk.send(Server.lots.list()).size == 2
+      tab.click(css(".namesakes input[value='{lot.id}']"))
+      tab.click("Save the lot")
+    }
+
+    begin_correcting(tab, "Lot number", "014")
+    expect tab.count(css(".namesakes")) == 0
+    tab.click("Save the entry")
+    expect clerk.send(Server.lots.list()).map(it => it.heading.number) == ["14", "14A", "014"]
+  })
+}

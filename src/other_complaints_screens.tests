@@ -3,9 +3,9 @@ import test_tabs { BrowserTab, css }
 import server/scenarios { becomes_true }
 import ./account { joined, signed_in }
 import ./complaints
-import ./forms { reasons_field }
+import ./forms { begin_upholding, reasons_field, refund_of, remedies_in }
 import ./main { play }
-import ./stages { manager_named, partly_paid_case, second_in }
+import ./stages { manager_named, partly_paid_case, priced_case, second_in }
 import ./steps { decide_as, paying, reopen_as, striking, uphold, wait_until }
 
 with scenarios, test_tabs
@@ -113,6 +113,27 @@ test "a manager sees another buyer's complaint on the card, and prints only the 
     tab.visit("/complaints/{his}")
     expect tab.is_visible("The complaint is rejected")
     expect not [title, "basia", "3 000", "1 000"].any(it => tab.screen().contains(it))
+  })
+}
+
+test "the card lists a lot's complaints by age, and the decision's form only those that hold money" {
+  set_time_limit(2m)
+  play(() => {
+    (case, manager) = (priced_case(), manager_named("marta"))
+    var ids: List<Text> = [copy case.id]
+    for day in 2..=4 {
+      wait_until(day)
+      ids.push(case.another(case.buyer))
+    }
+
+    uphold(manager, ids[2], :reduction("2 000,00"))
+    decide_as(manager, ids[1], :rejected)
+    uphold(manager, ids[0], :reduction("1 000,00"))
+    tab = begin_upholding(manager, ids[3])
+    expect tab.texts(css(".others a")) == ["1 Mar 2027", "2 Mar 2027", "3 Mar 2027"]
+    expect tab.texts(css(".holders small"))
+      == ["Holds 1 000,00 zł of 12 400,00 zł", "Holds 2 000,00 zł of 12 400,00 zł"]
+    expect remedies_in(tab)[0] == refund_of("9 400,00")
   })
 }
 

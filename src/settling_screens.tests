@@ -4,8 +4,10 @@ import server/scenarios { kill, start, wait }
 import ./account { signed_in }
 import ./complaints
 import ./main { play }
+import ./notices
+import ./samples { about_maker }
 import ./settling
-import ./stages { Case, balance, upheld_case }
+import ./stages { Case, balance, manager_named, upheld_case }
 import ./steps { march, paying, reopen_as, striking, wait_until }
 
 with scenarios, test_tabs
@@ -148,5 +150,27 @@ test "a manager strikes out a payment that bounced, and only then the return" {
     tab.type("Reason", "It was another lot")
     tab.click("Strike it out")
     expect tab.texts(css(".due")) == ["The refund awaits the lot's return."]
+  })
+}
+
+test "a struck notice and a struck payment each say who struck it out, and when" {
+  set_time_limit(2m)
+  play(() => {
+    Case { buyer, clerk, id, lot_id } = upheld_case(:reduction("3 000,00"))
+    clerk.send(Server.notices.add(lot_id, about_maker("12:00:00", :room, "Studio")))
+    clerk.send(paying(id, "500,00"))
+    (marek, marta) = (manager_named("marek"), manager_named("marta"))
+    wait_until(2)
+    marek.send(Server.notices.strike(lot_id, 1, "Misheard"))
+    wait_until(3)
+    marta.send(striking(id, 1))
+    expect clerk.open_tab("/lots/{lot_id}").texts(css(".struck p, .struck small"))
+      == ["Misheard", "Struck out by marek, 2 Mar 2027, 12:00"]
+    expect buyer.open_tab("/complaints/{id}").texts(css(".entries .stack > *")) == [
+      "500,00 zł paid on 1 Mar 2027",
+      "Recorded by celina, 1 Mar 2027, 10:00",
+      "A slip",
+      "Struck out by marta, 3 Mar 2027, 12:00",
+    ]
   })
 }

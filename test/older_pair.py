@@ -92,9 +92,25 @@ def a_hired_buyer_has_both(admin, lot_ids, upheld):
     assert [seen(admin, id)["evidence"]["told"]["maker"] for id in (hers, olgas)] == ["Circle of Malczewski", "Studio"]
 
 
+def dropping_the_zero_merges_nothing(admin, lot_ids, upheld, rejected):
+    correct(admin, lot_ids[1], "heading", number="14")
+    assert [lot["heading"]["number"] for lot in admin("lots/list")] == ["14", "14"]
+    expect_refusal("on file twice", lambda: correct(admin, lot_ids[0], "heading", number="15"))
+
+    admin("decisions/reopen", seen=seen(admin, rejected), reason="A new report")
+    price_and_send_on(admin, rejected)
+    expect_no_money(admin, rejected, upheld)
+    makers = [seen(admin, id)["evidence"]["told"]["maker"] for id in (rejected, upheld)]
+    assert makers == ["Circle of Malczewski", "Jacek Malczewski"], makers
+
+
 unpack("paid")
 with serving() as admin:
     lot_ids = [lot["id"] for lot in admin("lots/list")]
     upheld, rejected = (listed["id"] for listed in admin("complaints/list"))
     no_correction_parts_them(admin, lot_ids, upheld, rejected)
     a_hired_buyer_has_both(admin, lot_ids, upheld)
+
+unpack("paid")
+with serving() as admin:
+    dropping_the_zero_merges_nothing(admin, lot_ids, upheld, rejected)
