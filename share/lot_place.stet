@@ -1,21 +1,25 @@
-// Tells lots apart, however they were typed. The server and the page compare them only by these.
+// Tells lots apart, however they were typed. The server and the page compare them only in these
+// three ways, from the strictest to the loosest:
+// - By place, for putting a lot on file once, and for money (src/by_place.stet).
+// - By day and number, for a lot that a buyer named (src/own_lots.stet, and the picker's guess).
+// - As namesakes, only for warning a clerk.
 import time
 import unicode
 import ./catalog { Heading }
 
+// A lot's place is its day, its sale and its number.
 pub fn place_of(heading: Heading) -> (time.Date, Text, Text) {
   (heading.held_on, key_of(heading.sale), number_key(heading.number))
 }
 
-// Buyers seldom spell a sale's name as the catalog does, so this goes by the day and the number.
-pub fn may_be_one_lot(named: Heading, on_file: Heading) -> Bool {
+// Buyers seldom spell a sale's name as the catalog does, so this leaves it out.
+pub fn have_same_day_and_number(named: Heading, on_file: Heading) -> Bool {
   named.held_on == on_file.held_on and number_key(named.number) == number_key(on_file.number)
 }
 
 pub const most_days_between_namesakes = 7
 
-// Whether a slip in the day, or a word in the number, may be all that tells these lots apart. This
-// is only for warning a clerk. Money and a hired buyer's lots go by the two functions above.
+// Whether a slip in the day, or a word in the number, may be all that tells these lots apart.
 pub fn are_namesakes(one: Heading, other: Heading) -> Bool {
   if (one.held_on.day_number() - other.held_on.day_number()).abs() > most_days_between_namesakes {
     return false

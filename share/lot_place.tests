@@ -62,7 +62,7 @@ test "two lot numbers are one just when they have the same value and letter" (
     is_same = one.value == value and one.has_letter == other.has_letter
     (first, second) = (one.heading(), Typed { ..other, value }.heading())
     expect (place_of(first) == place_of(second)) == is_same
-    expect may_be_one_lot(first, second) == is_same
+    expect have_same_day_and_number(first, second) == is_same
   }
 }
 

@@ -6,6 +6,8 @@ import server/backend_uploads { SavedFile }
 import server/private_rows { Private }
 import ../share/catalog { Heading }
 import ../share/statement { Status }
+import ./by_place
+import ./own_lots
 import ./roles { Role }
 import ./rows/complaint { Complaint }
 import ./rows/decision { Decision }
@@ -25,8 +27,9 @@ pub fn lot(db: State, _staff: Staff, id: Str) -> Lot {
 }
 
 // Someone may have complained as a buyer, and joined the staff since.
-pub fn check_has_no_stake(db: State, tx: Tx, lot_id: Str, heading: Heading) {
-  if db.has_stake(tx.user_id, lot_id) or db.has_named(tx.user_id, heading) {
+pub fn check_is_not_own_lot(db: State, tx: Tx, lot_id: Str, heading: Heading) {
+  if own_lots.may_be_matched_to_place(db, tx.user_id, lot_id)
+      or own_lots.has_named_day_and_number(db, tx.user_id, heading) {
     fail calls.forbidden(
       "You have a complaint of your own that may be about this lot, so ask a colleague."
     )
@@ -36,12 +39,12 @@ pub fn check_has_no_stake(db: State, tx: Tx, lot_id: Str, heading: Heading) {
 pub fn lot_to_change(db: State, staff: Staff, tx: Tx, id: Str) -> Lot {
   claim succeeds
     == (db.lots.row(id) is some(row)
-      and not db.has_stake(tx.user_id, id)
-      and not db.has_named(tx.user_id, row.entry.heading))
+      and not own_lots.may_be_matched_to_place(db, tx.user_id, id)
+      and not own_lots.has_named_day_and_number(db, tx.user_id, row.entry.heading))
   claim if succeeds { db.lots.row(id) == result }
 
   saved = lot(db, staff, id)
-  check_has_no_stake(db, tx, id, saved.entry.heading)
+  check_is_not_own_lot(db, tx, id, saved.entry.heading)
   saved
 }
 
@@ -53,7 +56,7 @@ pub type Part = buyer | onlooker | clerk | manager
 
 fn part_in(db: State, saved: Complaint, user_id: Str, rank: Int) -> Part? {
   spec is_theirs = saved.buyer_id == user_id
-  spec is_their_lot = db.is_about_lot_of(user_id, saved)
+  spec is_their_lot = own_lots.is_about_lot_of(db, user_id, saved)
 
   // In their own complaint, everyone is only a buyer, whatever their role is by now.
   claim (result is some(:buyer)) == is_theirs
@@ -65,7 +68,7 @@ fn part_in(db: State, saved: Complaint, user_id: Str, rank: Int) -> Part? {
 
   if saved.buyer_id == user_id { return :buyer }
   if rank < Role.clerk.rank() { return none }
-  if db.is_about_lot_of(user_id, saved) { return :onlooker }
+  if own_lots.is_about_lot_of(db, user_id, saved) { return :onlooker }
   if rank >= Role.manager.rank() { :manager } else { :clerk }
 }
 
@@ -184,9 +187,9 @@ pub fn complaint_to(action: Action, db: State, tx: Tx, id: Str) -> Complaint {
 
 // `matched` is another buyer's complaint, as it would be once it was matched.
 pub fn check_may_match(db: State, tx: Tx, matched: Complaint) {
-  claim succeeds == not db.is_about_lot_of(tx.user_id, matched)
+  claim succeeds == not own_lots.is_about_lot_of(db, tx.user_id, matched)
 
-  if db.is_about_lot_of(tx.user_id, matched) {
+  if own_lots.is_about_lot_of(db, tx.user_id, matched) {
     fail calls.forbidden("You have a complaint of your own about that lot, so ask a colleague.")
   }
 }
@@ -249,7 +252,7 @@ pub spec fn is_listed(db: State, reader_id: Str, id: Str, other_id: Str) -> Bool
   (some(saved), some(other)) =
     (db.complaints.row(id), db.complaints.row(other_id)) else return false
   other_id != id
-    and db.have_one_lot(saved, other)
+    and by_place.have_same_lot(db, saved, other)
     and (saved.buyer_id != reader_id or other.buyer_id == reader_id)
     and every it in [saved, other] {
       it.buyer_id != reader_id
@@ -258,8 +261,8 @@ pub spec fn is_listed(db: State, reader_id: Str, id: Str, other_id: Str) -> Bool
     }
 }
 
-// Gives the oldest first.
-pub fn complaints_beside(db: State, user: User, id: Str) -> List<(Text, Complaint)> {
+// Those of the lot's other complaints that this reader may be told of, oldest first.
+pub fn complaints_on_card(db: State, user: User, id: Str) -> List<(Text, Complaint)> {
   claim succeeds == (db.complaints.row(id) is some(row) and may_see(user, row))
   claim if succeeds { result.all_distinct(it => it.0) }
   claim if succeeds {
@@ -278,7 +281,7 @@ pub fn complaints_beside(db: State, user: User, id: Str) -> List<(Text, Complain
 
   saved = db.complaints.get(id) else fail no_complaint()
   is_buyer = part_of(db, user, saved) is :buyer
-  db.complaints_beside(id, saved).filter(((_, other)) => {
+  by_place.other_complaints(db, id, saved).filter(((_, other)) => {
     if is_buyer { return is_for_buyer(saved, other) }
 
     // One of the others may be a hired buyer's own.

@@ -7,6 +7,7 @@ import ./access { Action, Part }
 import ./account
 import ./casework { TypedBid }
 import ./docket { Docket }
+import ./matched_lot
 import ./remedies { Offer }
 import ./roles { Role }
 import ./settling { Balance, ShownEntry }
@@ -60,7 +61,7 @@ export query one(user: User, now: Now, db: State, id: Text) -> CaseFile {
   allowed = access.allowed(part, saved.status)
   CaseFile {
     docket: docket.of(db, id, saved),
-    lot: db.heading_for(saved),
+    lot: matched_lot.heading_for(db, saved),
     bid: saved.bid.map(it => casework.as_typed(it)),
     buyer_id: saved.buyer_id,
     buyer: account.name_of(db, saved.buyer_id),

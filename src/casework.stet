@@ -9,6 +9,7 @@ import ../share/warsaw { Reading }
 import ./access
 import ./docket { Docket }
 import ./history
+import ./matched_lot
 import ./past
 import ./rows/complaint { RecordedBid }
 import ./rows/stamp { Reason }
@@ -100,7 +101,9 @@ export mutation record_price(
 
 export mutation submit(_staff: Staff, edit db: State, edit tx: Tx, seen: Seen<Docket>) {
   var saved = docket.complaint_to(:prepare, db, tx, seen)
-  if db.evidence_for(saved) is none { fail calls.invalid("Find the lot and enter the bid first.") }
+  if matched_lot.evidence_for(db, saved) is none {
+    fail calls.invalid("Find the lot and enter the bid first.")
+  }
 
   saved.status = :ready
   history.save(edit db, edit tx, seen.value.id, saved, :submitted)

@@ -9,6 +9,7 @@ import ../share/warsaw
 import ./access
 import ./account
 import ./history
+import ./matched_lot
 import ./messages
 import ./roles { Role }
 import ./rows/complaint { Complaint, due_from }
@@ -101,7 +102,7 @@ export query list(user: User, now: Now, db: State) -> List<ListedComplaint> {
 
   access.complaints(db, user).reversed().map(((id, saved)) => ListedComplaint {
     id,
-    lot: db.heading_for(saved),
+    lot: matched_lot.heading_for(db, saved),
     lot_id: saved.lot_id,
     buyer: account.name_of(db, saved.buyer_id),
     disputed: saved.statement.disputed(),
@@ -118,7 +119,7 @@ export query list(user: User, now: Now, db: State) -> List<ListedComplaint> {
 // Whether the timeline now gives another wording than the one that the complaint was decided on.
 fn has_drifted(db: State, id: Str, saved: Complaint) -> Bool {
   saved.status.is_decided()
-    and db.evidence_for(saved) is some(today)
+    and matched_lot.evidence_for(db, saved) is some(today)
     and db.decisions.get((id, saved.decision_count)) is some(latest)
     and latest.evidence?.told != today.told
 }

@@ -9,6 +9,7 @@ import ./access
 import ./account { Signature, signature }
 import ./docket { Docket }
 import ./history
+import ./matched_lot
 import ./messages
 import ./remedies { Choice }
 import ./roles { Role }
@@ -86,7 +87,7 @@ export mutation decide(
   }
 
   messages.check_all_were_shown(db, User.of_staff(staff), id, saved, shown_lines)
-  evidence = db.evidence_for(saved)
+  evidence = matched_lot.evidence_for(db, saved)
   if evidence is none and outcome is :upheld {
     fail calls.invalid(
       "A complaint can't be upheld until its bid has been found. Send it back to the clerks."

@@ -7,6 +7,7 @@ import ../share/evidence { Evidence }
 import ../share/money { Amount }
 import ../share/statement { Status }
 import ./access { Action }
+import ./matched_lot
 import ./rows/complaint { Complaint }
 import ./state { State }
 
@@ -27,7 +28,7 @@ pub fn of(db: State, id: Str, saved: Complaint) -> Docket {
     status: saved.status,
     decision_count: saved.decision_count,
     lot_id: saved.lot_id,
-    evidence: db.evidence_for(saved),
+    evidence: matched_lot.evidence_for(db, saved),
     price: saved.price,
   }
 }
@@ -39,7 +40,7 @@ pub fn complaint_to(action: Action, db: State, tx: Tx, seen: Seen<Docket>) -> Co
       and seen.value.status == result.status
       and seen.value.decision_count == result.decision_count
       and seen.value.lot_id == result.lot_id
-      and seen.value.evidence == db.evidence_for(result)
+      and seen.value.evidence == matched_lot.evidence_for(db, result)
       and seen.value.price == result.price
   }
 

@@ -3,11 +3,14 @@ import calls { Edit }
 import fields
 import server/backend { Staff, Tx }
 import ../share/catalog { CatalogEntry, Heading }
-import ../share/lot_place { are_namesakes, may_be_one_lot, most_days_between_namesakes, place_of }
+import ../share/lot_place {
+  are_namesakes, have_same_day_and_number, most_days_between_namesakes, place_of,
+}
 import ../share/notice { Notice }
 import ../share/warsaw
 import ./access
 import ./account { Signature, signature }
+import ./by_place
 import ./rows/lot { EarlierEntry, Lot }
 import ./rows/stamp { Reason, Stamp }
 import ./state { State }
@@ -66,7 +69,7 @@ export mutation add(
   distinct_from: List<Text> = [],
 ) -> Text {
   id = tx.new_id()
-  access.check_has_no_stake(db, tx, id, entry.heading)
+  access.check_is_not_own_lot(db, tx, id, entry.heading)
   check_place_is_free(db, entry.heading)
   check_namesakes_were_shown(db, id, entry.heading, distinct_from)
   db.lots.insert(id, Lot { entry, entered: Stamp { by: tx.user_id, at: tx.now } })
@@ -87,7 +90,7 @@ export mutation recopy(
   entry = change.over(saved.entry)
   if entry == saved.entry { return entry }
 
-  access.check_has_no_stake(db, tx, id, entry.heading)
+  access.check_is_not_own_lot(db, tx, id, entry.heading)
   check_may_move(db, id, saved.entry.heading, entry.heading, distinct_from)
   saved.earlier.push(EarlierEntry { entry: saved.entry, entered: saved.entered, reason })
   saved.entry = entry
@@ -99,7 +102,7 @@ export mutation recopy(
 fn check_may_move(db: State, id: Str, from: Heading, to: Heading, distinct_from: [Text]) {
   // The store's rules are proved from this, without looking inside it.
   claim if succeeds {
-    place_of(to) == place_of(from) or db.ids_of_lot(id).all(it => it == id)
+    place_of(to) == place_of(from) or by_place.ids_of_lot(db, id).all(it => it == id)
   }
 
   if place_of(to) != place_of(from) {
@@ -107,12 +110,14 @@ fn check_may_move(db: State, id: Str, from: Heading, to: Heading, distinct_from:
     check_place_is_free(db, to)
   }
 
-  if not may_be_one_lot(to, from) { check_namesakes_were_shown(db, id, to, distinct_from) }
+  if not have_same_day_and_number(to, from) {
+    check_namesakes_were_shown(db, id, to, distinct_from)
+  }
 }
 
 // A twin couldn't follow this lot to its new place, since that would then be taken.
 fn check_has_no_twin(db: State, id: Str) {
-  if db.ids_of_lot(id).any(it => it != id) {
+  if by_place.ids_of_lot(db, id).any(it => it != id) {
     fail calls.invalid(
       "This lot is on file twice, and the two are one lot for money. Changing its sale, day or number would part them, so that each could be awarded the whole price. You can still correct its title and its wording."
     )

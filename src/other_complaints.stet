@@ -5,6 +5,7 @@ import ../share/money { Zloty }
 import ../share/statement { Status }
 import ./access
 import ./account
+import ./by_place
 import ./roles { Role }
 import ./rows/complaint { Complaint }
 import ./state { State }
@@ -79,14 +80,14 @@ export query of(user: User, db: State, id: Text) -> Cards {
         and other_id != id
         and row.buyer_id == other.buyer_id
         and row.status is :upheld
-        and db.have_one_lot(row, other)
+        and by_place.have_same_lot(db, row, other)
         and (other.status is :upheld or other.settlement.paid() > 0) {
       lists(result.on_screen, other_id)
     }
   }
 
   saved = access.complaint(db, user, id)
-  others = access.complaints_beside(db, user, id)
+  others = access.complaints_on_card(db, user, id)
   Cards {
     on_screen: card_of(db, saved, others),
     on_paper: card_of(db, saved, others.filter(((_, other)) => access.is_for_buyer(saved, other))),

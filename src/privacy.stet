@@ -13,6 +13,7 @@ import ./history { ShownEvent }
 import ./lots { ListedLot, ShownLot }
 import ./notes { ShownNote }
 import ./other_complaints { Cards }
+import ./own_lots
 import ./roles { Role }
 import ./rows/note { Note }
 import ./state { State }
@@ -80,7 +81,7 @@ pub fn notes_change_no_answer(
       and user.role >= Role.manager.rank()
       and db.complaints.get(id) is some(about)
       and about.buyer_id != user.id
-      and not db.is_about_lot_of(user.id, about) {
+      and not own_lots.is_about_lot_of(db, user.id, about) {
     return proof_only(true)
   }
 

@@ -3,6 +3,7 @@ import calls { Seen }
 import ../share/money { Amount, TypedAmount, Zloty }
 import ../share/statement { Outcome, Status }
 import ./account
+import ./by_place
 import ./rows/complaint { Complaint }
 import ./rows/settlement { Remedy }
 import ./state { State }
@@ -22,8 +23,8 @@ pub data Offer { available: Amount?, holders: List<Holder> }
 
 pub fn offer_for(db: State, id: Str, saved: Complaint) -> Offer {
   Offer {
-    available: db.available_for(id, saved),
-    holders: db.holders_beside(id, saved).map(((other_id, other)) => Holder {
+    available: by_place.available_for(db, id, saved),
+    holders: by_place.other_holders(db, id, saved).map(((other_id, other)) => Holder {
       id: other_id,
       buyer: account.name_of(db, other.buyer_id),
       is_same_buyer: other.buyer_id == saved.buyer_id,
@@ -58,9 +59,12 @@ pub fn remedy_for(
     is_as_chosen(result, choice, offered.value) and (result is none) == (outcome is :rejected)
   }
 
-  claim if succeeds and result is some(:refund(award)) { db.available_for(id, saved) == award }
+  claim if succeeds and result is some(:refund(award)) {
+    by_place.available_for(db, id, saved) == award
+  }
+
   claim if succeeds and result is some(:reduction(award)) {
-    db.available_for(id, saved) is some(most) and award < most
+    by_place.available_for(db, id, saved) is some(most) and award < most
   }
 
   if outcome is :rejected {
@@ -94,6 +98,6 @@ fn available(db: State, id: Str, saved: Complaint) -> Amount {
     fail calls.invalid("No money can be awarded without a price. Send it back to the clerks.")
   }
 
-  db.available_for(id, saved)
+  by_place.available_for(db, id, saved)
     else fail calls.invalid("No money is available, since other complaints hold this lot's.")
 }

@@ -5,13 +5,8 @@ import server/members
 import server/private_rows { Private }
 import server/saved_state
 import server/store
-import ../share/catalog { Detail, Heading }
-import ../share/evidence { Evidence }
-import ../share/lot_place { may_be_one_lot, place_of }
-import ../share/money { Amount }
-import ../share/told
 import ./roles { Role }
-import ./rows/complaint { Complaint, ComplaintIndexes, any_lot }
+import ./rows/complaint { Complaint, ComplaintIndexes }
 import ./rows/decision { Decision }
 import ./rows/event { Event }
 import ./rows/lot { Lot, LotIndexes }
@@ -42,243 +37,6 @@ pub type State {
 }
 
 pub State is store.Tables
-
-// Rebuilds what the buyer had been told, from the timeline as it is now. It's none until a clerk
-// has found the lot and the bid.
-pub fn State.evidence_for(self, saved: Complaint) -> Evidence? {
-  // The rule about decisions calls this as the code does, so only these would notice a slip in it.
-  claim (result is not none)
-    == (saved.bid is not none and saved.lot_id is some(id) and @lots.row(id) is not none)
-  claim if result is some(rebuilt) and saved.lot_id is some(id) and @lots.row(id) is some(on_file) {
-    rebuilt.entry == on_file.entry
-      and rebuilt.notices == on_file.standing_notices()
-      and saved.bid?.bid == rebuilt.bid
-      and saved.bid?.source == rebuilt.bid_source
-  }
-
-  claim if result is some(rebuilt) {
-    every detail: Detail {
-      told.was_told(
-        rebuilt.told.of(detail),
-        rebuilt.entry.wording,
-        rebuilt.notices,
-        rebuilt.bid,
-        detail,
-      )
-    }
-  }
-
-  recorded = try saved.bid
-  matched = try @lots.get(try saved.lot_id)
-  notices = matched.standing_notices()
-  Evidence {
-    entry: matched.entry,
-    told: told.wording_told(matched.entry.wording, notices, recorded.bid),
-    notices,
-    bid: recorded.bid,
-    bid_source: recorded.source,
-  }
-}
-
-// The lot that a complaint is about. Until a clerk has found it, that's the buyer's word.
-pub fn State.heading_for(self, saved: Complaint) -> Heading {
-  lot_id = saved.lot_id else return saved.statement.lot
-  @lots.get(lot_id)?.entry.heading else saved.statement.lot
-}
-
-// Whether this user has a complaint of their own that is, or may be, about this lot.
-pub fn State.has_stake(self, user_id: Str, lot_id: Str) -> Bool {
-  // The rule about timelines calls this as the code does, so only this would notice a slip in it.
-  claim every id: Text {
-    if @complaints.row(id) is some(own) and own.buyer_id == user_id {
-      if (own.lot_id is some(own_lot_id) and @is_one_lot(lot_id, own_lot_id))
-          or (own.lot_id is none and own.status is :checking | :ready) {
-        result
-      }
-    }
-  }
-
-  claim if result {
-    any id: Text {
-      @complaints.row(id) is some(own)
-        and own.buyer_id == user_id
-        and ((own.lot_id else any_lot) == any_lot or @is_one_lot(lot_id, own.lot_id else any_lot))
-    }
-  }
-
-  @ids_of_lot(lot_id).any(one_id => @has_stake_under(user_id, one_id))
-    or @has_stake_under(user_id, any_lot)
-}
-
-fn State.has_stake_under(self, user_id: Str, key: Str) -> Bool {
-  claim result == any id: Text {
-    @complaints.row(id) is some(own)
-      and own.buyer_id == user_id
-      and (own.lot_id else any_lot) == key
-      and (own.lot_id is not none or own.status is :checking | :ready)
-  }
-
-  @complaints.count_by(it => it.stake, (user_id, key)) > 0
-}
-
-// Whether this user has named this lot in a complaint, whatever the desk has done with that since.
-pub fn State.has_named(self, user_id: Str, heading: Heading) -> Bool {
-  claim result == any id: Text {
-    @complaints.row(id) is some(own)
-      and own.buyer_id == user_id
-      and may_be_one_lot(own.statement.lot, heading)
-  }
-
-  @complaints
-    .all_with_key(it => it.buyer, user_id)
-    .to_list()
-    .any(((_, own)) => may_be_one_lot(own.statement.lot, heading))
-}
-
-// Someone's lots are those that their own complaints, open or closed, are matched to or name. This
-// says whether `other` is matched to one of those, or names one.
-pub fn State.is_about_lot_of(self, user_id: Str, other: Complaint) -> Bool {
-  // The rules call this as the code does, so only this would notice a slip in it.
-  claim result == any id: Text {
-    @complaints.row(id) is some(own) and own.buyer_id == user_id and @share_a_lot(own, other)
-  }
-
-  @complaints
-    .all_with_key(it => it.buyer, user_id)
-    .to_list()
-    .any(((_, own)) => @share_a_lot(own, other))
-}
-
-// Whatever that says, nobody has a hand in a complaint that competes with their own for money.
-pub proof fn rival_for_money_is_about_own_lot(
-  db: State,
-  id: Text,
-  own: Complaint,
-  other: Complaint,
-) {
-  require db.complaints.row(id) == own and db.have_one_lot(own, other)
-  claim db.is_about_lot_of(own.buyer_id, other)
-}
-
-fn State.share_a_lot(self, one: Complaint, other: Complaint) -> Bool {
-  (one.lot_id is some(one_id)
-      and other.lot_id is some(other_id)
-      and @ids_of_lot(one_id).has(other_id))
-    or may_be_one_lot(one.statement.lot, other.statement.lot)
-    or may_be_one_lot(one.statement.lot, @heading_for(other))
-    or may_be_one_lot(other.statement.lot, @heading_for(one))
-}
-
-// The other complaints that hold money for this one's lot.
-pub fn State.holders_beside(self, id: Str, saved: Complaint) -> List<(Text, Complaint)> {
-  // Each is listed once, and none is left out.
-  claim result.all_distinct(it => it.0)
-  claim every (other_id, other) in result {
-    @complaints.row(other_id) == other and other_id != id and @holds_for(saved, other)
-  }
-
-  claim every other_id: Text {
-    if @complaints.row(other_id) is some(other) and other_id != id and @holds_for(saved, other) {
-      result.has((other_id, other))
-    }
-  }
-
-  lot_id = saved.lot_id else return []
-  lot_ids = @ids_of_lot(lot_id)
-  @complaints.all_with_key(it => it.is_holding, true).to_list().filter(((other_id, other)) => {
-    other_id != id and other.lot_id is some(other_lot_id) and lot_ids.has(other_lot_id)
-  })
-}
-
-// All the other complaints that are matched to this one's lot, oldest first.
-pub fn State.complaints_beside(self, id: Str, saved: Complaint) -> List<(Text, Complaint)> {
-  // Each is listed once, and none is left out.
-  claim result.all_distinct(it => it.0)
-  claim every (other_id, other) in result {
-    @complaints.row(other_id) == other and other_id != id and @have_one_lot(saved, other)
-  }
-
-  claim every other_id: Text {
-    if @complaints.row(other_id) is some(other) and other_id != id and @have_one_lot(saved, other) {
-      result.has((other_id, other))
-    }
-  }
-
-  claim every i in 1..result.size { result[i - 1].1.filed_at <= result[i].1.filed_at }
-
-  lot_id = saved.lot_id else return []
-  @matched_to(@ids_of_lot(lot_id))
-    .filter(((other_id, _)) => other_id != id)
-    .sorted_by(((other_id, other)) => (other.filed_at, other_id[..]))
-}
-
-fn State.matched_to(self, lot_ids: [Text]) -> List<(Text, Complaint)> {
-  proved require lot_ids.all_distinct(it => it)
-  claim @are_all_matched_to(lot_ids, result)
-
-  var found = List<(Text, Complaint)>()
-  for i, lot_id in lot_ids {
-    invariant @are_all_matched_to(lot_ids[..i], found)
-
-    found.append(@complaints.all_with_key(it => it.lot, lot_id).to_list())
-  }
-
-  found
-}
-
-spec fn State.are_all_matched_to(self, lot_ids: [Text], found: [(Text, Complaint)]) -> Bool {
-  found.all_distinct(it => it.0)
-    and every (id, saved) in found {
-      @complaints.row(id) == saved and saved.lot_id is some(lot_id) and lot_ids.has(lot_id)
-    }
-    and every id: Text {
-      if @complaints.row(id) is some(saved)
-          and saved.lot_id is some(lot_id)
-          and lot_ids.has(lot_id) {
-        found.has((id, saved))
-      }
-    }
-}
-
-// An earlier release may have put one lot on file twice, as "14" and "014".
-pub fn State.ids_of_lot(self, lot_id: Str) -> List<Text> {
-  claim every other_id: Text { result.has(other_id) == @is_one_lot(lot_id, other_id) }
-  claim result.all_distinct(it => it)
-
-  matched = @lots.get(lot_id) else return [Text(lot_id)]
-  @lots.all_with_key(it => it.place, place_of(matched.entry.heading)).keys()
-}
-
-spec fn State.holds_for(self, saved: Complaint, other: Complaint) -> Bool {
-  @have_one_lot(saved, other) and other.settlement.held() > 0
-}
-
-pub spec fn State.have_one_lot(self, saved: Complaint, other: Complaint) -> Bool {
-  (some(lot_id), some(other_lot_id)) = (saved.lot_id, other.lot_id) else return false
-  @is_one_lot(lot_id, other_lot_id)
-}
-
-spec fn State.is_one_lot(self, one_id: Text, other_id: Text) -> Bool {
-  one_id == other_id
-    or (@lots.row(one_id) is some(first)
-      and @lots.row(other_id) is some(second)
-      and place_of(first.entry.heading) == place_of(second.entry.heading))
-}
-
-// The most that a decision on this complaint can award. It's none if money has to be refused.
-pub fn State.available_for(self, id: Str, saved: Complaint) -> Amount? {
-  // The rule about awards calls this as the code does, so only these would notice a slip in it.
-  spec others = @holders_beside(id, saved)
-  spec left = (saved.price else 0) - others.sum(((_, other)) => other.settlement.held())
-  claim (result is not none)
-    == (left > 0 and every (_, other) in others { other.buyer_id == saved.buyer_id })
-  claim if result is some(most) { most == left }
-
-  price = try saved.price
-  holders = @holders_beside(id, saved)
-  if holders.any(((_, other)) => other.buyer_id != saved.buyer_id) { return none }
-  Amount.of(price - holders.sum(((_, other)) => other.settlement.held()))
-}
 
 pub const database = saved_state.Database<State>.new()
 

@@ -2,11 +2,13 @@
 // would notice if a rule were weakened or removed.
 import system
 import time
-import ../share/catalog { LotNumber }
+import ../share/catalog { Heading, LotNumber }
+import ../share/money { Amount }
 import ../share/notice { Corrections, Notice }
 import ../share/statement { Status }
 import ../share/told { Bid }
 import ../share/warsaw
+import ./matched_lot
 import ./rows/complaint { RecordedBid, due_from }
 import ./rows/event { Happening }
 import ./rows/lot { EarlierEntry, SavedNotice, Strike }
@@ -399,7 +401,7 @@ test "nobody alters the lot that their complaint names, whatever has become of t
 
 fn add_decision(edit db: State, id: Str, number: Int, remedy: Remedy = :no_money) {
   saved = db.complaints.get(id) else panic("the sample has it")
-  evidence = db.evidence_for(saved) else panic("it has a lot and a bid")
+  evidence = matched_lot.evidence_for(db, saved) else panic("it has a lot and a bid")
   db.decisions.insert((id, number), Decision {
     outcome: :upheld,
     reasons: "Yes.",

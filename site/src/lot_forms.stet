@@ -1,7 +1,7 @@
 // The forms for a lot's catalog entry.
 import editing { Draft }
 import ../../share/catalog { CatalogEntry, Heading }
-import ../../share/lot_place { are_namesakes, may_be_one_lot, place_of }
+import ../../share/lot_place { are_namesakes, have_same_day_and_number, place_of }
 import ../../share/warsaw
 import ../../src/lots { ShownLot }
 import ./form_dialog { FormButtons, FormDialog }
@@ -46,7 +46,8 @@ pub view RecopyDialog(lot: ShownLot, on.close) {
       </p>
       <EntryFields entry={edit @draft}/>
       <Field label="What was copied wrongly?" name="reason" required/>
-      if @draft.heading.value() is some(typed) and not may_be_one_lot(typed, lot.entry.heading) {
+      if @draft.heading.value() is some(typed)
+          and not have_same_day_and_number(typed, lot.entry.heading) {
         <Namesakes heading={typed} own_id={lot.id}/>
       }
       <FormButtons accept="Save the entry" on.close={on.close()}/>

@@ -3,7 +3,7 @@ import calls
 import text_search
 import widgets/combobox { Option }
 import ../../share/catalog { Heading }
-import ../../share/lot_place { may_be_one_lot, number_key }
+import ../../share/lot_place { have_same_day_and_number, number_key }
 import ../../src/case_file { CaseFile }
 import ../../src/casework
 import ../../src/lots { ListedLot }
@@ -109,6 +109,6 @@ fn numbers_in(search: Str) -> Set<Text> {
 }
 
 fn likely_lot(listed: [ListedLot], named: Heading) -> Option? {
-  [only] = listed.filter(lot => may_be_one_lot(named, lot.heading)) else return none
+  [only] = listed.filter(lot => have_same_day_and_number(named, lot.heading)) else return none
   option_of(only)
 }

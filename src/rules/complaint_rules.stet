@@ -1,5 +1,6 @@
 // How complaints may change.
 import server/saved_state { Tx }
+import ../own_lots
 import ../roles { Role }
 import ../rows/complaint { Complaint, due_from }
 import ../rows/settlement { Settlement }
@@ -68,5 +69,5 @@ pub fn own_lots_are_left_alone(before: State, after: State, tx: Tx) -> Bool {
 
 fn may_touch(complaint: Complaint?, before: State, tx: Tx) -> Bool {
   saved = complaint else return true
-  saved.buyer_id == tx.user_id or not before.is_about_lot_of(tx.user_id, saved)
+  saved.buyer_id == tx.user_id or not own_lots.is_about_lot_of(before, tx.user_id, saved)
 }

@@ -1,5 +1,6 @@
 // How decisions and private notes may be made.
 import server/saved_state { Tx }
+import ../matched_lot
 import ../roles { Role }
 import ../state { State }
 
@@ -47,7 +48,8 @@ pub fn decisions_are_kept(before: State, after: State) -> Bool {
 pub fn based_on_the_timeline(before: State, after: State) -> Bool {
   after.decisions.all_changes(before.decisions, (key, _, new_decision) => {
     made = new_decision else return true
-    before.complaints.get(key.0) is some(was) and before.evidence_for(was) == made.evidence
+    before.complaints.get(key.0) is some(was)
+      and matched_lot.evidence_for(before, was) == made.evidence
   })
 }
 

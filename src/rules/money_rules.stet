@@ -1,6 +1,7 @@
 // How prices, awards, returns and payments may change.
 import server/saved_state { Tx }
 import ../../share/warsaw
+import ../by_place
 import ../roles { Role }
 import ../rows/complaint { Complaint }
 import ../rows/settlement { Standing }
@@ -25,9 +26,10 @@ pub fn awards_are_available(before: State, after: State) -> Bool {
     is_alone = after.complaints.all_changes(before.complaints, (id, _, _) => id == key.0)
     made.price == was.price and match (made.outcome, made.remedy) {
       (:rejected, none) | (:upheld, some(:no_money)) => true
-      (:upheld, some(:refund(award))) => is_alone and before.available_for(key.0, was) == award
+      (:upheld, some(:refund(award))) =>
+        is_alone and by_place.available_for(before, key.0, was) == award
       (:upheld, some(:reduction(award))) =>
-        is_alone and before.available_for(key.0, was) is some(most) and award < most
+        is_alone and by_place.available_for(before, key.0, was) is some(most) and award < most
       else => false
     }
   })

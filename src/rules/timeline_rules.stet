@@ -2,6 +2,8 @@
 // lists them.
 import server/saved_state { Tx }
 import ../../share/lot_place { place_of }
+import ../by_place
+import ../own_lots
 import ../roles { Role }
 import ../state { State }
 
@@ -9,9 +11,11 @@ import ../state { State }
 pub fn only_staff_alter(before: State, after: State, tx: Tx) -> Bool {
   after.lots.all_changes(before.lots, (id, old_lot, new_lot) => {
     tx.role >= Role.clerk.rank()
-      and not before.has_stake(tx.user_id, id)
-      and not (old_lot is some(was) and before.has_named(tx.user_id, was.entry.heading))
-      and not (new_lot is some(saved) and before.has_named(tx.user_id, saved.entry.heading))
+      and not own_lots.may_be_matched_to_place(before, tx.user_id, id)
+      and not (old_lot is some(was)
+        and own_lots.has_named_day_and_number(before, tx.user_id, was.entry.heading))
+      and not (new_lot is some(saved)
+        and own_lots.has_named_day_and_number(before, tx.user_id, saved.entry.heading))
   })
 }
 
@@ -27,7 +31,7 @@ pub fn lots_are_on_file_once(before: State, after: State) -> Bool {
 // Otherwise each could be awarded the whole price.
 pub fn one_lot_stays_one(before: State, after: State) -> Bool {
   after.lots.all_changes(before.lots, (id, _, _) => {
-    before.ids_of_lot(id).all(other_id => after.ids_of_lot(id).has(other_id))
+    by_place.ids_of_lot(before, id).all(other_id => by_place.ids_of_lot(after, id).has(other_id))
   })
 }
 
