@@ -1,4 +1,4 @@
-// How prices, awards, returns and payments may change.
+// How awards, returns and payments may change.
 import server/saved_state { Tx }
 import ../../share/warsaw
 import ../by_place
@@ -6,16 +6,6 @@ import ../roles { Role }
 import ../rows/complaint { Complaint }
 import ../rows/settlement { Standing }
 import ../state { State }
-
-// A price is entered only once its lot has been matched, and is cleared if that changes.
-pub fn prices_stay_with_their_lot(before: State, after: State) -> Bool {
-  after.complaints.all_changes(before.complaints, (_, old_complaint, new_complaint) => {
-    (some(was), some(saved)) = (old_complaint, new_complaint) else return true
-    if saved.lot_id != was.lot_id and saved.price is not none { return false }
-    saved.price == was.price
-      or (was.status is :checking and (saved.price is none or saved.lot_id is not none))
-  })
-}
 
 // Two decisions in one change could each be given the same money, so the others have to hold just
 // what they did.

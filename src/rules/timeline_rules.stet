@@ -1,5 +1,4 @@
-// How lots may change. Each function compares the start of a change with its end, and `State.rules`
-// lists them.
+// How lots may change, and a complaint's lot, bid and price.
 import server/saved_state { Tx }
 import ../../share/lot_place { place_of }
 import ../by_place
@@ -75,6 +74,16 @@ pub fn bids_stay_with_their_lot(before: State, after: State) -> Bool {
     } else {
       saved.lot_id is not none or saved.bid is none or saved.bid == was.bid
     }
+  })
+}
+
+// A price is entered only once its lot has been matched, and is cleared if that changes.
+pub fn prices_stay_with_their_lot(before: State, after: State) -> Bool {
+  after.complaints.all_changes(before.complaints, (_, old_complaint, new_complaint) => {
+    (some(was), some(saved)) = (old_complaint, new_complaint) else return true
+    if saved.lot_id != was.lot_id and saved.price is not none { return false }
+    saved.price == was.price
+      or (was.status is :checking and (saved.price is none or saved.lot_id is not none))
   })
 }
 
