@@ -388,27 +388,27 @@ test "a second manager's decision isn't stopped for a change from before they op
 // On getting back, the manager may press, if that's due to be stopped.
 data Trip { way: Way, changes: [Change?; 2], presses: Bool }
 
-test "after any changes and any ways back, a decision is stopped just if a change is untold" (
+test "after any changes and any ways back, a decision is stopped just if it has yet to be for a change" (
   trips: [Trip; 4],
   is_refund: Bool,
 ) {
   set_time_limit(5m)
   play(() => {
-    var begun = begun_refund(), made = List<Change>(), is_untold = false
+    var begun = begun_refund(), made = List<Change>(), is_pending = false
     if not is_refund { begun.tab.click("No money") }
     for Trip { way, changes: drawn, presses } in trips {
       changes = Change.all.filter(it => drawn.has(it))
       begun.come_back(way, changes)
       made.extend(changes)
-      is_untold =
-        is_untold or changes.any(it => it is not :clerks_message and (it is not :sum or is_refund))
-      if is_untold and presses {
+      is_pending =
+        is_pending or changes.any(it => it is not :clerks_message and (it is not :sum or is_refund))
+      if is_pending and presses {
         begun.expect_stopped("")
-        is_untold = false
+        is_pending = false
       }
     }
 
-    if is_untold { begun.expect_stopped("") }
+    if is_pending { begun.expect_stopped("") }
     award = if made.count(it => it is :sum) % 2 == 1 { "12400.00" } else { "9400.00" }
     maker = if made.count(it => it is :notice) % 2 == 1 { "Studio" } else { "Jacek Malczewski" }
     begun.expect_saved("{if is_refund { award } else { "0.00" }}, {maker}")

@@ -62,10 +62,23 @@ export query of(user: User, db: State, id: Text) -> List<ShownDecision> {
   })
 }
 
-// The evidence that's kept is rebuilt here. What the browser sends is only compared with it.
-// `shown_lines` has the ids of the buyer's lines of history that the manager's screen showed.
-// `has_untold_change` says that their screen changed while they wrote. The page leaves that refusal
-// to this, since it only drops the rest of a double click after a press that calls a mutation.
+// The evidence and the award that are kept are worked out here. What the browser sends is only
+// compared with them.
+//
+// A manager can miss a change in two ways, and each side looks for one.
+//
+// The change may not have reached their screen. Only the server can tell, so the page sends what it
+// showed, and each of these refuses the decision if it's out of date:
+// - `seen` has the timeline, the bid and the price.
+// - `shown_lines` has the ids of the buyer's lines of history.
+// - `offered` is the sum that's available, which is compared only for a refund.
+//
+// Or it reached their screen while they wrote, so that those three are up to date. Only the page
+// can tell (site/src/decision_memory.stet), and it sets `has_untold_change` until a press has been
+// stopped for that. It leaves the refusal to this, since it only drops the rest of a double click
+// after a press that calls a mutation.
+//
+// Either way, the page rewords the refusal to name every change (site/src/decision_stop.stet).
 export mutation decide(
   staff: Staff,
   edit db: State,

@@ -1,11 +1,20 @@
 // The part of a manager's form in which they choose a remedy.
-import ../../share/money { Amount }
-import ../../src/remedies { Offer }
+import ../../share/money { Amount, TypedAmount }
+import ../../src/remedies { Choice, Offer }
 import ./layout { Field }
 import ./status_badge { StatusBadge }
 import ./sum { Sum }
 
 pub type RemedyKind = refund | reduction | no_money
+
+// Reads the fields "remedy" and "reduction".
+pub fn choice_of(kind: RemedyKind?, reduction: TypedAmount?) -> Choice? {
+  match try kind {
+    :refund => :refund
+    :reduction => :reduction(try reduction)
+    :no_money => :no_money
+  }
+}
 
 pub view RemedyFields(price: Amount?, offer: Offer, edit kind: RemedyKind?) {
   <fieldset class="choices remedies" name="remedy">

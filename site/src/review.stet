@@ -1,5 +1,5 @@
 // What the staff can do with a complaint that's waiting for a manager.
-import calls
+import calls { CallError }
 import form_state
 import ../../share/money { TypedAmount }
 import ../../share/statement { Outcome }
@@ -9,23 +9,18 @@ import ../../src/decisions
 import ../../src/history { ShownEvent }
 import ../../src/remedies { Choice }
 import ../../src/rows/stamp { Reason }
+import ./decision_memory
+import ./decision_stop
 import ./form_dialog { ReasonDialog }
 import ./layout { TextField }
-import ./remedy_fields { Holders, RemedyFields, RemedyKind }
-import ./untold { Change }
+import ./remedy_fields { Holders, RemedyFields, RemedyKind, choice_of }
 
 table choice_label(outcome: Outcome) -> Str {
   :upheld   => "Uphold"
   :rejected => "Reject"
 }
 
-table why_stopped(change: Change) -> Str {
-  :docket       => "The timeline or the complaint has changed since you began, so check it again."
-  :refund       => "The refund has changed since you began, so check its sum."
-  :buyers_lines => "The buyer has added a message or a file since you began. Read it under “History and messages”."
-}
-
-fn buyers_lines(events: [ShownEvent]) -> List<Text> {
+fn buyers_line_ids(events: [ShownEvent]) -> List<Text> {
   events.filter(it => it.is_buyers).map(it => it.id)
 }
 
@@ -33,46 +28,43 @@ fn buyers_lines(events: [ShownEvent]) -> List<Text> {
 // `events` are those that the screen shows.
 pub view Review(file: CaseFile, events: List<ShownEvent>) {
   live decision = calls.deciding_on(file.docket)
-  live basis = untold.basis_of(file, events)
-  live changes = untold.changes(file.docket.id, @basis, form_state.is_dirty("decision"))
+  live basis = decision_stop.basis_of(file, events)
+  live memory = decision_memory.following(file.docket.id, @basis, form_state.is_dirty("decision"))
   var chosen: Outcome? = none
   var kind: RemedyKind? = none
   var is_sending_back = false
 
   fn decide(outcome: Outcome, reasons: Reason, remedy: RemedyKind?, reduction: TypedAmount?) {
-    choice: Choice? = match remedy {
-      some(:refund) => :refund
-      some(:reduction) => reduction.map(typed => Choice.reduction(typed))
-      some(:no_money) => :no_money
-      none => none
-    }
-
-    await until @changes.is_loaded
-    stoppers = Change.all.filter(it => it is not :refund or choice is some(:refund))
+    choice = choice_of(remedy, reduction)
+    await until @memory.is_loaded
     await Server.decisions.decide(
       @decision.seen,
       outcome,
       reasons,
-      shown_lines: buyers_lines(events),
+      shown_lines: buyers_line_ids(events),
       choice: choice,
-      // allow(unchecked-edit): `changes` has any new sum, and only a refund depends on that.
+      // allow(unchecked-edit): `memory` has any new sum, and only a refund depends on that.
       offered: calls.Seen.of(file.offer?.available),
-      has_untold_change: not @changes.among(stoppers).is_empty(),
-    ) catch e {
-      // A refusal brings the screen up to date, so this one stop can tell of all that has changed.
-      await next_draw()
-      told = @changes.among(stoppers)
-      if told.is_empty() or e.code is not some("changed_elsewhere" | "buyer_wrote") { fail e }
-      @changes.count_as_told(told)
-      fail calls.invalid("Nothing was saved. {told.map(it => Text(why_stopped(it))).join(" ")}")
+      has_untold_change: not @memory.pending_for(choice).is_empty(),
+    ) catch refusal {
+      fail await as_one_stop(refusal, choice)
     }
 
-    untold.forget(file.docket.id)
+    decision_memory.forget(file.docket.id)
+  }
+
+  // A refusal brings the screen up to date, so one stop can name all that has changed.
+  fn as_one_stop(refusal: CallError, choice: Choice?) -> CallError {
+    await next_draw()
+    changes = @memory.pending_for(choice)
+    if changes.is_empty() or not decision_stop.is_stop(refusal) { return refusal }
+    @memory.record_stop(changes)
+    decision_stop.refusal_for(changes)
   }
 
   fn send_back(reason: Reason) {
     await Server.casework.send_back(@decision.seen, reason)
-    untold.forget(file.docket.id)
+    decision_memory.forget(file.docket.id)
   }
 
   <section class="card review on-screen">
