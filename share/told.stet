@@ -119,15 +119,15 @@ pub proof fn order_of_entry_changes_nothing(
 }
 
 // Why one correction does or doesn't bind a bidder.
-pub table Standing | label: Str {
-  counts           | "Counts"
-  replaced         | "Replaced by a later notice"
-  other_channel    | "Another channel"
-  too_late         | "Not before the bid"
+pub table Effect | label: Str {
+  counts         | "Counts"
+  replaced       | "Replaced by a later notice"
+  other_channel  | "Another channel"
+  too_late       | "Not before the bid"
 }
 
 // `position` is that of a notice that corrects `detail`.
-pub fn standing(notices: [Notice], position: Size, bid: Bid, detail: Detail) -> Standing {
+pub fn effect_of(notices: [Notice], position: Size, bid: Bid, detail: Detail) -> Effect {
   require position < notices.size
   claim (result is :counts) == wins(notices, position, bid, detail)
 

@@ -43,8 +43,8 @@ test "each detail has its own latest notice, and each correction its own standin
   bid = Bid { at: second(100), channel: :online }
   expect wording_told(printed, notices, bid)
     == Wording { ..printed, maker: "Follower", date: "1920s" }
-  expect standing(notices, 0, bid, :date) is :counts
-  expect [0, 1, 2, 3].map(position => standing(notices, position, bid, :maker))
+  expect effect_of(notices, 0, bid, :date) is :counts
+  expect [0, 1, 2, 3].map(position => effect_of(notices, position, bid, :maker))
     == [:replaced, :counts, :other_channel, :too_late]
 }
 

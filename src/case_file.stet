@@ -10,7 +10,7 @@ import ./docket { Docket }
 import ./matched_lot
 import ./remedies { Offer }
 import ./roles { Role }
-import ./settling { Balance, ShownEntry }
+import ./settling { Balance, ShownSettlementEntry }
 import ./state { State }
 
 pub data CaseFile {
@@ -27,7 +27,7 @@ pub data CaseFile {
   allowed: List<Action>,
   offer: Offer?,
   balance: Balance,
-  entries: List<ShownEntry>,
+  entries: List<ShownSettlementEntry>,
 }
 
 export query one(user: User, now: Now, db: State, id: Text) -> CaseFile {

@@ -15,7 +15,7 @@ import ./remedies { Choice }
 import ./roles { Role }
 import ./rows/complaint { due_from }
 import ./rows/decision { Decision }
-import ./rows/settlement { Remedy, Standing }
+import ./rows/settlement { Remedy, StandingAward }
 import ./rows/stamp { Reason, Stamp }
 import ./state { State }
 
@@ -109,7 +109,7 @@ export mutation decide(
 
   remedy = remedies.remedy_for(db, id, saved, outcome, choice, offered)
   saved.settlement.standing =
-    remedy.map(it => Standing { remedy: it, since: warsaw.day_of(tx.now) })
+    remedy.map(it => StandingAward { remedy: it, since: warsaw.day_of(tx.now) })
   saved.decision_count += 1
   saved.status = outcome.status()
   stamp = Stamp { by: tx.user_id, at: tx.now }

@@ -23,10 +23,10 @@ pub fn save(edit db: State, edit tx: Tx, id: Str, saved: Complaint, happening: H
 
   // These do the same for the two rules about striking out a return or a payment.
   proved require db.complaints.row(id) is some(unsaved)
-    and stamp_rules.new_strikes_are_stamped(unsaved, saved, tx)
-    and money_rules.new_strikes_are_allowed(unsaved, saved, tx)
-  claim stamp_rules.struck_entries_are_stamped(old db, db, tx)
-  claim money_rules.only_managers_strike(old db, db, tx)
+    and stamp_rules.settlement_strikes_are_stamped_in(unsaved, saved, tx)
+    and money_rules.settlement_strikes_are_allowed_in(unsaved, saved, tx)
+  claim stamp_rules.settlement_strikes_are_stamped(old db, db, tx)
+  claim money_rules.settlement_strikes_are_allowed(old db, db, tx)
 
   // These say all that it does, so that the other rules are proved without looking inside it.
   claim db.complaints.row(id) == saved and db.complaints.differs_only_at(old db.complaints, id)

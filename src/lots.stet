@@ -11,7 +11,7 @@ import ../share/warsaw
 import ./access
 import ./account { Signature, signature }
 import ./by_place
-import ./rows/lot { EarlierEntry, Lot }
+import ./rows/lot { EarlierCatalogEntry, Lot }
 import ./rows/stamp { Reason, Stamp }
 import ./state { State }
 
@@ -28,13 +28,13 @@ export query list(staff: Staff, db: State) -> List<ListedLot> {
 
 pub data ShownStrike { reason: Text, by: Signature }
 pub data ShownNotice { notice: Notice, entered: Signature, struck: ShownStrike? }
-pub data ShownEntry { entry: CatalogEntry, entered: Signature, reason: Text }
+pub data ShownCatalogEntry { entry: CatalogEntry, entered: Signature, reason: Text }
 
 pub data ShownLot {
   key id: Text,
   entry: CatalogEntry,
   entered: Signature,
-  earlier: List<ShownEntry>,
+  earlier: List<ShownCatalogEntry>,
   notices: List<ShownNotice>,
 }
 
@@ -44,7 +44,7 @@ export query one(staff: Staff, db: State, id: Text) -> ShownLot {
     id,
     entry: saved.entry,
     entered: signature(db, saved.entered),
-    earlier: saved.earlier.map(it => ShownEntry {
+    earlier: saved.earlier.map(it => ShownCatalogEntry {
       entry: it.entry,
       entered: signature(db, it.entered),
       reason: it.reason,
@@ -92,7 +92,7 @@ export mutation recopy(
 
   access.check_is_not_own_lot(db, tx, id, entry.heading)
   check_may_move(db, id, saved.entry.heading, entry.heading, distinct_from)
-  saved.earlier.push(EarlierEntry { entry: saved.entry, entered: saved.entered, reason })
+  saved.earlier.push(EarlierCatalogEntry { entry: saved.entry, entered: saved.entered, reason })
   saved.entry = entry
   saved.entered = Stamp { by: tx.user_id, at: tx.now }
   db.lots.put(id, saved)

@@ -11,7 +11,7 @@ import ./history
 import ./lots { ShownStrike }
 import ./rows/complaint { Complaint }
 import ./rows/lot { Strike }
-import ./rows/settlement { Entry, Payment, SavedEntry }
+import ./rows/settlement { SettlementEntry, Payment, SavedSettlementEntry }
 import ./rows/stamp { Reason, Stamp }
 import ./state { State }
 
@@ -42,13 +42,18 @@ pub fn balance_of(saved: Complaint, now: Moment) -> Balance {
   }
 }
 
-pub data ShownEntry { key number: Int, entry: Entry, entered: Signature, struck: ShownStrike? }
+pub data ShownSettlementEntry {
+  key number: Int,
+  entry: SettlementEntry,
+  entered: Signature,
+  struck: ShownStrike?,
+}
 
 // Gives the oldest first, numbered from 1.
-pub fn entries_of(db: State, saved: Complaint) -> List<ShownEntry> {
-  var shown = List<ShownEntry>()
+pub fn entries_of(db: State, saved: Complaint) -> List<ShownSettlementEntry> {
+  var shown = List<ShownSettlementEntry>()
   for i, it in saved.settlement.entries {
-    shown.push(ShownEntry {
+    shown.push(ShownSettlementEntry {
       number: i + 1,
       entry: it.entry,
       entered: signature(db, it.entered),
@@ -105,7 +110,7 @@ export mutation record_payment(
   history.save(edit db, edit tx, id, saved, :settled(:paid(payment)))
 }
 
-fn add_entry(edit saved: Complaint, tx: Tx, entry: Entry) {
+fn add_entry(edit saved: Complaint, tx: Tx, entry: SettlementEntry) {
   first_day = warsaw.day_of(saved.filed_at)
   if not (first_day <= entry.day() <= warsaw.day_of(tx.now)) {
     fail calls.invalid(
@@ -114,7 +119,10 @@ fn add_entry(edit saved: Complaint, tx: Tx, entry: Entry) {
     )
   }
 
-  saved.settlement.entries.push(SavedEntry { entry, entered: Stamp { by: tx.user_id, at: tx.now } })
+  saved.settlement.entries.push(SavedSettlementEntry {
+    entry,
+    entered: Stamp { by: tx.user_id, at: tx.now },
+  })
 }
 
 export mutation strike(
@@ -131,7 +139,7 @@ export mutation strike(
   }
 
   position = number - 1
-  SavedEntry { entry, struck, .. } = copy saved.settlement.entries[position]
+  SavedSettlementEntry { entry, struck, .. } = copy saved.settlement.entries[position]
   if struck is not none { fail calls.invalid("That has already been struck out.") }
   if saved.settlement.is_relied_on(position) {
     fail calls.invalid(

@@ -11,9 +11,9 @@ import ../share/warsaw
 import ./matched_lot
 import ./rows/complaint { RecordedBid, due_from }
 import ./rows/event { Happening }
-import ./rows/lot { EarlierEntry, SavedNotice, Strike }
+import ./rows/lot { EarlierCatalogEntry, SavedNotice, Strike }
 import ./rows/note { NoteText }
-import ./rows/settlement { Entry, Payment, Remedy, SavedEntry, Standing }
+import ./rows/settlement { SettlementEntry, Payment, Remedy, SavedSettlementEntry, StandingAward }
 import ./rows/stamp { Stamp }
 import ./samples { not_kossak, painting, sale_day }
 
@@ -161,7 +161,12 @@ fn lot_edit_breaks(person: Person, make_edit: fn(edit Lot)) -> Text {
 }
 
 fn recopy(edit saved: Lot, stamp: Stamp) {
-  saved.earlier.push(EarlierEntry { entry: saved.entry, entered: saved.entered, reason: "Typo" })
+  saved.earlier.push(EarlierCatalogEntry {
+    entry: saved.entry,
+    entered: saved.entered,
+    reason: "Typo",
+  })
+
   (saved.entry.wording.date, saved.entered) = ("1913", stamp)
 }
 
@@ -178,7 +183,7 @@ test "nothing vanishes from a timeline" {
   expect lot_edit_breaks(:celina, saved => saved.entry.wording.date = "1913").contains(rule)
 }
 
-fn earlier_edit_breaks(make_edit: fn(edit List<EarlierEntry>)) -> Text {
+fn earlier_edit_breaks(make_edit: fn(edit List<EarlierCatalogEntry>)) -> Text {
   broken_by(:celina, db => {
     _ = db.lots.update("lot 16", saved => make_edit(edit saved.earlier))
   })
@@ -412,7 +417,7 @@ fn add_decision(edit db: State, id: Str, number: Int, remedy: Remedy = :no_money
   })
 }
 
-fn standing(remedy: Remedy) -> Standing { Standing { remedy, since: warsaw.day_of(now) } }
+fn standing(remedy: Remedy) -> StandingAward { StandingAward { remedy, since: warsaw.day_of(now) } }
 
 fn uphold(edit db: State, id: Str, number: Int = 1, remedy: Remedy = :no_money) {
   add_decision(edit db, id, number, remedy: remedy)
@@ -503,7 +508,7 @@ test "only its buyer and the staff add to a complaint's history" {
     .contains("only its buyer and the staff")
 }
 
-type Stamped = new_lot | new_entry | notice | strike | decision | line | note
+type Stamped = new_lot | new_catalog_entry | notice | strike | decision | line | note
 
 fn add_stamped(edit db: State, what: Stamped, stamp: Stamp) {
   match what {
@@ -511,7 +516,7 @@ fn add_stamped(edit db: State, what: Stamped, stamp: Stamp) {
       add_lot(edit db, :marta)
       _ = db.lots.update("lot 15", it => it.entered = stamp)
     }
-    :new_entry => _ = db.lots.update("lot", it => recopy(edit it, stamp))
+    :new_catalog_entry => _ = db.lots.update("lot", it => recopy(edit it, stamp))
     :notice => add_notice(edit db, stamp)
     :strike => _ = db.lots.update("lot", it => it.notices[0].struck = strike(stamp))
     :decision => {
@@ -782,7 +787,7 @@ test "two lots that are one for money stay one" {
 test "an award stands from its decision until the complaint is reopened" {
   rule = "an award stands"
   next_day = warsaw.day_of(now + 24h)
-  for other in [standing(:reduction(2)), Standing { remedy: :reduction(1), since: next_day }] {
+  for other in [standing(:reduction(2)), StandingAward { remedy: :reduction(1), since: next_day }] {
     expect breaks_from(money_state(), :marta, db => {
       uphold(edit db, "case", remedy: :reduction(1))
       _ = db.complaints.update("case", it => it.settlement.standing = other)
@@ -804,49 +809,51 @@ test "an award stands from its decision until the complaint is reopened" {
 
 const today = warsaw.day_of(now)
 
-fn paid(amount: Amount, day: time.Date = today) -> Entry { :paid(Payment { amount, day }) }
+fn paid(amount: Amount, day: time.Date = today) -> SettlementEntry {
+  :paid(Payment { amount, day })
+}
 
-fn enter(edit db: State, person: Person, entry: Entry, id: Str = "closed") {
+fn enter(edit db: State, person: Person, entry: SettlementEntry, id: Str = "closed") {
   edit_complaint(edit db, person, id, :settled(entry), it => {
-    it.settlement.entries.push(SavedEntry { entry, entered: stamp_of(person) })
+    it.settlement.entries.push(SavedSettlementEntry { entry, entered: stamp_of(person) })
   })
 }
 
 // "closed" has this remedy and these entries.
-fn settling_state(remedy: Remedy, entries: [Entry]) -> State {
+fn settling_state(remedy: Remedy, entries: [SettlementEntry]) -> State {
   var sample = money_state()
   _ = sample.complaints.update("closed", it => it.settlement.standing = standing(remedy))
   for entry in entries { enter(edit sample, :celina, entry) }
   sample
 }
 
-fn entry_breaks(remedy: Remedy, earlier: [Entry], entry: Entry) -> Text {
+fn settling_breaks(remedy: Remedy, earlier: [SettlementEntry], entry: SettlementEntry) -> Text {
   breaks_from(settling_state(remedy, earlier), :celina, db => enter(edit db, :celina, entry))
 }
 
 test "a payment is owed, a return is awaited, and each is dated from the complaint's day to today" {
-  (rule, back) = ("a payment is owed", Entry.returned(today))
-  expect entry_breaks(:reduction(300), [paid(100)], paid(200)) == ""
-  expect entry_breaks(:refund(300), [], back) == ""
-    and entry_breaks(:refund(300), [back], paid(300)) == ""
+  (rule, back) = ("a payment is owed", SettlementEntry.returned(today))
+  expect settling_breaks(:reduction(300), [paid(100)], paid(200)) == ""
+  expect settling_breaks(:refund(300), [], back) == ""
+    and settling_breaks(:refund(300), [back], paid(300)) == ""
 
-  expect entry_breaks(:reduction(300), [paid(100)], paid(200.01)).contains(rule)
-  expect entry_breaks(each(:no_money, :refund(300)), [], paid(0.01)).contains(rule)
-  expect entry_breaks(:reduction(300), [], back).contains(rule)
-  expect entry_breaks(:refund(300), [back], back).contains(rule)
+  expect settling_breaks(:reduction(300), [paid(100)], paid(200.01)).contains(rule)
+  expect settling_breaks(each(:no_money, :refund(300)), [], paid(0.01)).contains(rule)
+  expect settling_breaks(:reduction(300), [], back).contains(rule)
+  expect settling_breaks(:refund(300), [back], back).contains(rule)
   other_day = warsaw.day_of(now + each(-24h, 24h))
-  expect entry_breaks(:reduction(300), [], paid(1, day: other_day)).contains(rule)
-  expect entry_breaks(:refund(300), [], :returned(other_day)).contains(rule)
+  expect settling_breaks(:reduction(300), [], paid(1, day: other_day)).contains(rule)
+  expect settling_breaks(:refund(300), [], :returned(other_day)).contains(rule)
   expect breaks_from(money_state(), :celina, db => {
     for _ in 0..2 { enter(edit db, :celina, paid(200)) }
   }).contains(rule)
 }
 
 // "closed" has a refund of 300, its return, and a payment of 100.
-fn entries_edit_breaks(
+fn settlement_edit_breaks(
   person: Person,
   line: Happening,
-  make_edit: fn(edit List<SavedEntry>),
+  make_edit: fn(edit List<SavedSettlementEntry>),
 ) -> Text {
   breaks_from(settling_state(:refund(300), [:returned(today), paid(100)]), person, db => {
     edit_complaint(edit db, person, "closed", line, it => make_edit(edit it.settlement.entries))
@@ -855,19 +862,22 @@ fn entries_edit_breaks(
 
 test "no payment or return is rewritten or lost" {
   (rule, line) = ("no payment or return is rewritten or lost", Happening.wrote("Hi"))
-  expect entries_edit_breaks(:marta, line, it => it.truncate(1)) == rule
-  expect entries_edit_breaks(:marta, line, it => it[1].entry = paid(99)) == rule
-  expect entries_edit_breaks(:marta, line, it => it[0].entered = stamp_of(:marta)) == rule
+  expect settlement_edit_breaks(:marta, line, it => it.truncate(1)) == rule
+  expect settlement_edit_breaks(:marta, line, it => it[1].entry = paid(99)) == rule
+  expect settlement_edit_breaks(:marta, line, it => it[0].entered = stamp_of(:marta)) == rule
 }
 
 test "a payment is signed by whoever records it, is told truly, and is never their own" {
-  added = SavedEntry { entry: paid(5), entered: stamp_of(:celina) }
-  expect entries_edit_breaks(:celina, :settled(paid(5)), it => it.push(added)) == ""
-  expect entries_edit_breaks(:marta, :settled(paid(5)), it => it.push(added))
+  added = SavedSettlementEntry { entry: paid(5), entered: stamp_of(:celina) }
+  expect settlement_edit_breaks(:celina, :settled(paid(5)), it => it.push(added)) == ""
+  expect settlement_edit_breaks(:marta, :settled(paid(5)), it => it.push(added))
     .contains("bears the name")
-  expect entries_edit_breaks(:celina, each(:settled(paid(6)), :wrote("Hi")), it => it.push(added))
-    == wrong_line
-  expect entries_edit_breaks(:celina, :settled(paid(100)), _ => {}) == wrong_line
+  expect settlement_edit_breaks(
+    :celina,
+    each(:settled(paid(6)), :wrote("Hi")),
+    it => it.push(added),
+  ) == wrong_line
+  expect settlement_edit_breaks(:celina, :settled(paid(100)), _ => {}) == wrong_line
   expect broken_by(:basia, hired_as: :manager, db => enter(edit db, :basia, paid(5)))
     .contains("only withdraw")
 }
@@ -882,8 +892,8 @@ test "a complaint keeps its lot while a payment or a return stands" {
   }).contains("keeps its lot")
 }
 
-fn strike_breaks(person: Person, number: Int, entry: Entry, made: Strike) -> Text {
-  entries_edit_breaks(
+fn strike_breaks(person: Person, number: Int, entry: SettlementEntry, made: Strike) -> Text {
+  settlement_edit_breaks(
     person,
     :struck(number, entry, "Misheard"),
     it => it[number - 1].struck = made,

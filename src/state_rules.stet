@@ -171,49 +171,49 @@ pub State is saved_state.Stored {
     )
     proved require awards_follow_decisions
 
-    entries_are_kept = tx.keeps_rule(
+    settlement_entries_are_kept = tx.keeps_rule(
       "no payment or return is rewritten or lost",
-      money_rules.entries_are_kept(before, after),
+      money_rules.settlement_entries_are_kept(before, after),
     )
-    proved require entries_are_kept
+    proved require settlement_entries_are_kept
 
-    entries_are_called_for = tx.keeps_rule(
+    settlement_entries_are_called_for = tx.keeps_rule(
       "a payment is owed, a return is awaited, and each is dated from the complaint's day to today",
-      money_rules.entries_are_called_for(before, after, tx),
+      money_rules.settlement_entries_are_called_for(before, after, tx),
     )
-    proved require entries_are_called_for
+    proved require settlement_entries_are_called_for
 
-    only_managers_strike = tx.keeps_rule(
+    settlement_strikes_are_allowed = tx.keeps_rule(
       "only a manager strikes out an entry, and no return that a payment relies on",
-      money_rules.only_managers_strike(before, after, tx),
+      money_rules.settlement_strikes_are_allowed(before, after, tx),
     )
-    proved require only_managers_strike
+    proved require settlement_strikes_are_allowed
 
-    entries_stay_with_their_lot = tx.keeps_rule(
+    settlement_entries_stay_with_their_lot = tx.keeps_rule(
       "a complaint keeps its lot while a payment or a return stands",
-      money_rules.entries_stay_with_their_lot(before, after),
+      money_rules.settlement_entries_stay_with_their_lot(before, after),
     )
-    proved require entries_stay_with_their_lot
+    proved require settlement_entries_stay_with_their_lot
 
     // ## Stamps
 
     stamps_are_true = tx.keeps_rule(
       "whatever is added bears the name and the time of the change that added it",
-      stamp_rules.entries_are_stamped(before, after, tx)
+      stamp_rules.catalog_entries_are_stamped(before, after, tx)
         and stamp_rules.notices_are_stamped(before, after, tx)
-        and stamp_rules.strikes_are_stamped(before, after, tx)
+        and stamp_rules.notice_strikes_are_stamped(before, after, tx)
         and stamp_rules.decisions_are_stamped(before, after, tx)
         and stamp_rules.history_is_stamped(before, after, tx)
         and stamp_rules.notes_are_stamped(before, after, tx),
     )
     proved require stamps_are_true
 
-    settling_is_stamped = tx.keeps_rule(
+    settlement_entries_are_stamped = tx.keeps_rule(
       "each return, payment and strike bears the name and the time of its change",
-      stamp_rules.settling_is_stamped(before, after, tx)
-        and stamp_rules.struck_entries_are_stamped(before, after, tx),
+      stamp_rules.settlement_entries_are_stamped(before, after, tx)
+        and stamp_rules.settlement_strikes_are_stamped(before, after, tx),
     )
-    proved require settling_is_stamped
+    proved require settlement_entries_are_stamped
 
     // ## Last, because of the order
     // Nearly any bad change breaks the first of these, so it would hide the rule that's at fault.

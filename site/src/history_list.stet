@@ -4,7 +4,7 @@ import ../../share/told { Bid }
 import ../../share/warsaw
 import ../../src/case_file { CaseFile }
 import ../../src/history { ShownEvent }
-import ../../src/rows/settlement { Entry }
+import ../../src/rows/settlement { SettlementEntry }
 import ./attachment { Attachment }
 import ./message_form { MessageForm }
 
@@ -70,7 +70,7 @@ fn bid_summary(bid: Bid) -> Text {
   "entered the bid: {bid.channel.way}, {warsaw.exact_text(bid.at)}"
 }
 
-pub fn entry_summary(entry: Entry) -> Text {
+pub fn entry_summary(entry: SettlementEntry) -> Text {
   match entry {
     :returned(day) => "the lot's return on {warsaw.day_text(day)}"
     :paid(payment) => "a payment of {money.text(payment.amount)} on {warsaw.day_text(payment.day)}"

@@ -22,7 +22,7 @@ pub view NewLotDialog(heading: Heading? = none, on.add: Text, on.close) {
         await on.add(id)
       }
     >
-      <EntryFields entry={edit @draft}/>
+      <CatalogEntryFields entry={edit @draft}/>
       if @draft.heading.value() is some(typed) { <Namesakes heading={typed}/> }
       <FormButtons accept="Save the lot" on.close={on.close()}/>
     </form>
@@ -44,7 +44,7 @@ pub view RecopyDialog(lot: ShownLot, on.close) {
       <p class="alert warning">
         "If the house corrected the catalog, don't change it here. Enter a notice."
       </p>
-      <EntryFields entry={edit @draft}/>
+      <CatalogEntryFields entry={edit @draft}/>
       <Field label="What was copied wrongly?" name="reason" required/>
       if @draft.heading.value() is some(typed)
           and not have_same_day_and_number(typed, lot.entry.heading) {
@@ -87,7 +87,7 @@ pub fn describe(heading: Heading) -> Text {
   "{heading.label()}, {heading.sale}, {warsaw.day_text(heading.held_on)}"
 }
 
-view EntryFields(edit entry: Draft<CatalogEntry>) {
+view CatalogEntryFields(edit entry: Draft<CatalogEntry>) {
   <HeadingFields heading={edit @entry.heading}/>
   <p class="muted">
     "Copy the catalog word for word, as it was first published. Where it's silent, write “Not stated”."

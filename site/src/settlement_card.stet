@@ -1,8 +1,8 @@
 // What the house owes on a complaint, and the returns and payments that have been recorded.
 import ../../share/warsaw
 import ../../src/case_file { CaseFile }
-import ../../src/rows/settlement { Entry }
-import ../../src/settling { Balance, ShownEntry }
+import ../../src/rows/settlement { SettlementEntry }
+import ../../src/settling { Balance, ShownSettlementEntry }
 import ./form_dialog { ReasonDialog }
 import ./history_list { entry_summary }
 import ./settling_forms { PaymentDialog, ReturnDialog }
@@ -64,7 +64,7 @@ pub fn due_text(balance: Balance) -> Text {
   }
 }
 
-view EntryRow(id: Text, shown: ShownEntry, may_strike: Bool) {
+view EntryRow(id: Text, shown: ShownSettlementEntry, may_strike: Bool) {
   var is_striking = false
 
   <li>
@@ -104,7 +104,7 @@ view EntryRow(id: Text, shown: ShownEntry, may_strike: Bool) {
   </li>
 }
 
-view EntryText(entry: Entry) {
+view EntryText(entry: SettlementEntry) {
   match entry {
     :returned(day) => "The lot came back on {warsaw.day_text(day)}"
     :paid(payment) => {

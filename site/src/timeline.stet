@@ -2,7 +2,7 @@
 import icons { Icon }
 import ../../share/catalog { Detail }
 import ../../share/notice { Channel, Notice }
-import ../../share/told { Bid, Standing }
+import ../../share/told { Bid, Effect }
 import ../../share/warsaw
 
 pub view ChannelIcon(channel: Channel) {
@@ -50,13 +50,13 @@ pub view Timeline(
   </ol>
 }
 
-fn standing_of(notices: [Notice], given: Notice, bid: Bid?, detail: Detail) -> Standing? {
-  told.standing(notices, try notices.find(given), try bid, detail)
+fn effect_on(notices: [Notice], given: Notice, bid: Bid?, detail: Detail) -> Effect? {
+  told.effect_of(notices, try notices.find(given), try bid, detail)
 }
 
 view NoticeRow(notices: List<Notice>, given: Notice, bid: Bid?, children: view()) {
   details = given.corrections.details()
-  is_binding = details.any(detail => standing_of(notices, given, bid, detail) is some(:counts))
+  is_binding = details.any(detail => effect_on(notices, given, bid, detail) is some(:counts))
 
   <li class="notice" class.idle={bid is not none and not is_binding}>
     <When at={given.at}/>
@@ -67,8 +67,8 @@ view NoticeRow(notices: List<Notice>, given: Notice, bid: Bid?, children: view()
         <p class="correction">
           <span class="muted">"{detail.label}: "</span>
           <q>{given.corrections.of(detail) else ""}</q>
-          if standing_of(notices, given, bid, detail) is some(standing) {
-            " " <span class="badge" class.success={standing is :counts}>{standing.label}</span>
+          if effect_on(notices, given, bid, detail) is some(effect) {
+            " " <span class="badge" class.success={effect is :counts}>{effect.label}</span>
           }
         </p>
       }

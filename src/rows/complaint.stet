@@ -58,7 +58,7 @@ pub fn Complaint.is_overdue(self, now: Moment) -> Bool {
 }
 
 // Whether nothing has changed since `was`, apart from its returns and payments.
-pub fn Complaint.differs_only_in_entries(self, was: Complaint) -> Bool {
+pub fn Complaint.differs_only_in_settlement_entries(self, was: Complaint) -> Bool {
   self == Complaint {
     ..was,
     settlement: Settlement { ..was.settlement, entries: @settlement.entries },

@@ -5,7 +5,7 @@ import ../../share/money { Amount }
 import ../../share/statement { Outcome }
 import ../../share/told { Bid }
 import ./complaint { RecordedBid }
-import ./settlement { Entry }
+import ./settlement { SettlementEntry }
 import ./stamp { Reason, Stamp }
 
 pub type Message = Text
@@ -25,8 +25,8 @@ pub type Happening =
   | attached(name: Text, is_picture: Bool)
   | bid_entered(RecordedBid)
   | price_entered(Amount)
-  | settled(Entry)
-  | struck(number: Int, entry: Entry, reason: Reason)
+  | settled(SettlementEntry)
+  | struck(number: Int, entry: SettlementEntry, reason: Reason)
 
 // The clerks' working may be wrong or unfinished, so the buyer isn't shown it.
 pub fn Happening.is_for_staff(self) -> Bool {

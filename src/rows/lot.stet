@@ -10,12 +10,12 @@ pub data Strike { reason: Reason, stamp: Stamp }
 pub data SavedNotice { notice: Notice, entered: Stamp, struck: Strike? = none }
 
 // A catalog entry that was copied wrongly, and why it was replaced.
-pub data EarlierEntry { entry: CatalogEntry, entered: Stamp, reason: Reason }
+pub data EarlierCatalogEntry { entry: CatalogEntry, entered: Stamp, reason: Reason }
 
 pub data Lot {
   entry: CatalogEntry,
   entered: Stamp,
-  earlier: List<EarlierEntry> = [],
+  earlier: List<EarlierCatalogEntry> = [],
   notices: List<SavedNotice> = [],
 }
 
@@ -57,7 +57,7 @@ pub fn Lot.keeps_notices_of(self, was: Lot) -> Bool {
 
 // Whether this still has every catalog entry of `was` with its stamp, as its own or as an earlier
 // one.
-pub fn Lot.keeps_entries_of(self, was: Lot) -> Bool {
+pub fn Lot.keeps_catalog_entries_of(self, was: Lot) -> Bool {
   count = was.earlier.size
   if @earlier.size < count or @earlier[..count] != was.earlier { return false }
   if @earlier.get(count) is some(replaced) {

@@ -14,23 +14,27 @@ pub fn Remedy.award(self) -> Zloty {
 }
 
 // The latest decision's remedy and day, until the complaint is reopened.
-pub data Standing { remedy: Remedy, since: time.Date }
+pub data StandingAward { remedy: Remedy, since: time.Date }
 
 pub data Payment { amount: Amount, day: time.Date, reference: Text = "" }
-pub type Entry = returned(time.Date) | paid(Payment)
 
-pub fn Entry.day(self) -> time.Date {
+// The lot's return, or a payment. The page calls each an entry.
+pub type SettlementEntry = returned(time.Date) | paid(Payment)
+
+pub fn SettlementEntry.day(self) -> time.Date {
   match self {
     :returned(day) => day
     :paid(payment) => payment.day
   }
 }
 
-pub data SavedEntry { entry: Entry, entered: Stamp, struck: Strike? = none }
+pub data SavedSettlementEntry { entry: SettlementEntry, entered: Stamp, struck: Strike? = none }
 
-fn SavedEntry.is_standing_return(self) -> Bool { @struck is none and @entry is :returned(_) }
+fn SavedSettlementEntry.is_standing_return(self) -> Bool {
+  @struck is none and @entry is :returned(_)
+}
 
-fn SavedEntry.paid(self) -> Zloty {
+fn SavedSettlementEntry.paid(self) -> Zloty {
   claim (result > 0) == (@entry is :paid(_) and @struck is none) and result >= 0
   claim if result > 0 { @entry is :paid(payment) and payment.amount == result }
 
@@ -38,7 +42,7 @@ fn SavedEntry.paid(self) -> Zloty {
 }
 
 // The entries are in the order that they were entered, and outlast any decision.
-pub data Settlement { standing: Standing? = none, entries: List<SavedEntry> = [] }
+pub data Settlement { standing: StandingAward? = none, entries: List<SavedSettlementEntry> = [] }
 
 // The store's rules call these as the code does, so only their claims would notice a slip in them.
 
@@ -84,7 +88,7 @@ pub fn Settlement.strike(edit self, position: Size, made: Strike) {
 
   // These say all that it does, for the proofs of the store's rules.
   claim @standing == old @standing and @entries.size == (old @entries).size
-  claim @entries[position] == SavedEntry { ..(old @entries)[position], struck: made }
+  claim @entries[position] == SavedSettlementEntry { ..(old @entries)[position], struck: made }
   claim every i in 0..@entries.size { i == position or @entries[i] == (old @entries)[i] }
 
   @entries[position].struck = made
@@ -106,7 +110,7 @@ const days_to_pay = 14
 
 // The last day for paying what's owed. There's none while a refund awaits its lot.
 pub fn Settlement.due(self) -> time.Date? {
-  Standing { remedy, since } = try @standing
+  StandingAward { remedy, since } = try @standing
   if @owed() == 0 { return none }
   start = if remedy is :refund(_) { max(since, try @returned_on()) } else { since }
   start.plus_days(days_to_pay) else panic("the year 9999 is far off")

@@ -35,7 +35,7 @@ pub fn buyer_only_withdraws(before: State, after: State, tx: Tx) -> Bool {
       // A payment may turn out to have bounced after its complaint was withdrawn.
       tx.role >= Role.clerk.rank()
         and if was.status is :withdrawn {
-          saved.differs_only_in_entries(was)
+          saved.differs_only_in_settlement_entries(was)
         } else {
           saved.status is not :withdrawn
         }

@@ -11,7 +11,7 @@ fn is_manager(tx: Tx) -> Bool { tx.role >= Role.manager.rank() }
 pub fn status_follows_decisions(before: State, after: State, tx: Tx) -> Bool {
   after.complaints.all_changes(before.complaints, (id, old_complaint, new_complaint) => {
     (some(was), some(saved)) = (old_complaint, new_complaint) else return true
-    if saved.differs_only_in_entries(was) { return true }
+    if saved.differs_only_in_settlement_entries(was) { return true }
     if not saved.status.is_decided() {
       return saved.decision_count == was.decision_count
         and (not was.status.is_decided() or (is_manager(tx) and saved.status is :checking))

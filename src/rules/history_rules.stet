@@ -6,7 +6,7 @@ import ../../share/statement { Status }
 import ../roles { Role }
 import ../rows/complaint { Complaint }
 import ../rows/event { Happening }
-import ../rows/settlement { SavedEntry }
+import ../rows/settlement { SavedSettlementEntry }
 import ../state { State }
 
 pub fn changes_are_recorded(before: State, after: State) -> Bool {
@@ -59,7 +59,7 @@ pub fn describes(line: Happening, was: Complaint, saved: Complaint, after: State
   (keeps_lot, keeps_bid) = (lot_id == was.lot_id, bid == was.bid)
   if not fits_status(line, was.status, status) { return false }
   if not fits_price(line, was.price, price) { return false }
-  if not fits_entries(line, was.settlement.entries, settlement.entries) { return false }
+  if not fits_settlement_entries(line, was.settlement.entries, settlement.entries) { return false }
   match line {
     :matched(heading) => not keeps_lot
       and bid is none
@@ -94,7 +94,11 @@ fn fits_price(line: Happening, from: Amount?, to: Amount?) -> Bool {
   }
 }
 
-fn fits_entries(line: Happening, from: [SavedEntry], to: [SavedEntry]) -> Bool {
+fn fits_settlement_entries(
+  line: Happening,
+  from: [SavedSettlementEntry],
+  to: [SavedSettlementEntry],
+) -> Bool {
   match line {
     :settled(entry) =>
       to.size == from.size + 1 and to[..from.size] == from and to[from.size].entry == entry

@@ -4,7 +4,7 @@ import ../../share/warsaw
 import ../by_place
 import ../roles { Role }
 import ../rows/complaint { Complaint }
-import ../rows/settlement { Standing }
+import ../rows/settlement { StandingAward }
 import ../state { State }
 
 // Two decisions in one change could each be given the same money, so the others have to hold just
@@ -31,7 +31,7 @@ pub fn awards_follow_decisions(before: State, after: State, tx: Tx) -> Bool {
     standing = saved.settlement.standing
     if saved.decision_count != was.decision_count {
       remedy = after.decisions.get((id, saved.decision_count))?.remedy else return standing is none
-      return standing == Standing { remedy, since: warsaw.day_of(tx.now) }
+      return standing == StandingAward { remedy, since: warsaw.day_of(tx.now) }
     }
 
     is_reopened = was.status.is_decided() and saved.status.is_open()
@@ -39,7 +39,7 @@ pub fn awards_follow_decisions(before: State, after: State, tx: Tx) -> Bool {
   })
 }
 
-pub fn entries_are_kept(before: State, after: State) -> Bool {
+pub fn settlement_entries_are_kept(before: State, after: State) -> Bool {
   after.complaints.all_changes(before.complaints, (_, old_complaint, new_complaint) => {
     (some(was), some(saved)) = (old_complaint, new_complaint) else return true
     (earlier, entries) = (was.settlement.entries, saved.settlement.entries)
@@ -52,7 +52,7 @@ pub fn entries_are_kept(before: State, after: State) -> Bool {
 }
 
 // Each is judged by the complaint as it was, so a change can add only one.
-pub fn entries_are_called_for(before: State, after: State, tx: Tx) -> Bool {
+pub fn settlement_entries_are_called_for(before: State, after: State, tx: Tx) -> Bool {
   after.complaints.all_changes(before.complaints, (_, old_complaint, new_complaint) => {
     (some(was), some(saved)) = (old_complaint, new_complaint) else return true
     count = was.settlement.entries.size
@@ -69,14 +69,15 @@ pub fn entries_are_called_for(before: State, after: State, tx: Tx) -> Bool {
   })
 }
 
-pub fn only_managers_strike(before: State, after: State, tx: Tx) -> Bool {
+pub fn settlement_strikes_are_allowed(before: State, after: State, tx: Tx) -> Bool {
   after.complaints.all_changes(before.complaints, (_, old_complaint, new_complaint) => {
     (some(was), some(saved)) = (old_complaint, new_complaint) else return true
-    new_strikes_are_allowed(was, saved, tx)
+    settlement_strikes_are_allowed_in(was, saved, tx)
   })
 }
 
-pub fn new_strikes_are_allowed(was: Complaint, saved: Complaint, tx: Tx) -> Bool {
+// The same for one complaint, which `history.save` asks of its callers.
+pub fn settlement_strikes_are_allowed_in(was: Complaint, saved: Complaint, tx: Tx) -> Bool {
   (earlier, entries) = (was.settlement.entries, saved.settlement.entries)
   every i in 0..entries.size {
     entries[i].struck == earlier.get(i)?.struck
@@ -87,7 +88,7 @@ pub fn new_strikes_are_allowed(was: Complaint, saved: Complaint, tx: Tx) -> Bool
 }
 
 // Otherwise what was paid for one lot would be taken from another's price.
-pub fn entries_stay_with_their_lot(before: State, after: State) -> Bool {
+pub fn settlement_entries_stay_with_their_lot(before: State, after: State) -> Bool {
   after.complaints.all_changes(before.complaints, (_, old_complaint, new_complaint) => {
     (some(was), some(saved)) = (old_complaint, new_complaint) else return true
     saved.lot_id == was.lot_id or not was.settlement.has_standing_entry()

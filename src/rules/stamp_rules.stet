@@ -9,7 +9,7 @@ import ../state { State }
 
 fn is_true(stamp: Stamp, tx: Tx) -> Bool { stamp.by == tx.user_id and stamp.at == tx.now }
 
-pub fn entries_are_stamped(before: State, after: State, tx: Tx) -> Bool {
+pub fn catalog_entries_are_stamped(before: State, after: State, tx: Tx) -> Bool {
   after.lots.all_changes(before.lots, (_, old_lot, new_lot) => {
     saved = new_lot else return true
     was = old_lot else return saved.earlier.is_empty() and is_true(saved.entered, tx)
@@ -28,7 +28,7 @@ pub fn notices_are_stamped(before: State, after: State, tx: Tx) -> Bool {
   })
 }
 
-pub fn strikes_are_stamped(before: State, after: State, tx: Tx) -> Bool {
+pub fn notice_strikes_are_stamped(before: State, after: State, tx: Tx) -> Bool {
   after.lots.all_changes(before.lots, (_, old_lot, new_lot) => {
     saved = new_lot else return true
     every i in 0..saved.notices.size {
@@ -47,8 +47,9 @@ pub fn decisions_are_stamped(before: State, after: State, tx: Tx) -> Bool {
   after.decisions.all_new_values(before.decisions, made => made.stamp, stamp => is_true(stamp, tx))
 }
 
-// Another rule says that a change adds only one entry, and that a new complaint has none.
-pub fn settling_is_stamped(before: State, after: State, tx: Tx) -> Bool {
+// Another rule says that a change adds only one return or payment, and that a new complaint has
+// none.
+pub fn settlement_entries_are_stamped(before: State, after: State, tx: Tx) -> Bool {
   after.complaints.all_changes(before.complaints, (_, old_complaint, new_complaint) => {
     (some(was), some(saved)) = (old_complaint, new_complaint) else return true
     added = saved.settlement.entries.get(was.settlement.entries.size) else return true
@@ -56,14 +57,15 @@ pub fn settling_is_stamped(before: State, after: State, tx: Tx) -> Bool {
   })
 }
 
-pub fn struck_entries_are_stamped(before: State, after: State, tx: Tx) -> Bool {
+pub fn settlement_strikes_are_stamped(before: State, after: State, tx: Tx) -> Bool {
   after.complaints.all_changes(before.complaints, (_, old_complaint, new_complaint) => {
     (some(was), some(saved)) = (old_complaint, new_complaint) else return true
-    new_strikes_are_stamped(was, saved, tx)
+    settlement_strikes_are_stamped_in(was, saved, tx)
   })
 }
 
-pub fn new_strikes_are_stamped(was: Complaint, saved: Complaint, tx: Tx) -> Bool {
+// The same for one complaint, which `history.save` asks of its callers.
+pub fn settlement_strikes_are_stamped_in(was: Complaint, saved: Complaint, tx: Tx) -> Bool {
   (earlier, entries) = (was.settlement.entries, saved.settlement.entries)
   every i in 0..entries.size {
     entries[i].struck == earlier.get(i)?.struck

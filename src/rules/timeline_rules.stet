@@ -37,7 +37,7 @@ pub fn one_lot_stays_one(before: State, after: State) -> Bool {
 pub fn nothing_vanishes(before: State, after: State) -> Bool {
   after.lots.all_changes(before.lots, (_, old_lot, new_lot) => {
     was = old_lot else return true
-    new_lot is some(saved) and saved.keeps_notices_of(was) and saved.keeps_entries_of(was)
+    new_lot is some(saved) and saved.keeps_notices_of(was) and saved.keeps_catalog_entries_of(was)
   })
 }
 
