@@ -5,19 +5,11 @@ import ../share/joining { anyone_may_join }
 import ./access
 import ./account_mail
 import ./roles { Role }
-import ./rows/stamp { Stamp }
 import ./state { database, State }
 
 pub type UserName = state.UserName
 
 pub fn name_of(db: State, user_id: Str) -> Text { db.names.get(user_id) else "" }
-
-// A Stamp, as it's shown.
-pub data Signature { name: Text, at: Moment }
-
-pub fn signature(db: State, saved: Stamp) -> Signature {
-  Signature { name: name_of(db, saved.by), at: saved.at }
-}
 
 pub data Me { name: Text, role: Role, is_staff: Bool }
 

@@ -6,7 +6,6 @@ import ../share/money { Amount }
 import ../share/statement { Outcome }
 import ../share/warsaw
 import ./access
-import ./account { Signature, signature }
 import ./docket { Docket }
 import ./history
 import ./matched_lot
@@ -17,6 +16,7 @@ import ./rows/complaint { due_from }
 import ./rows/decision { Decision }
 import ./rows/settlement { Remedy, StandingAward }
 import ./rows/stamp { Reason, Stamp }
+import ./signatures { Signature, signature }
 import ./state { State }
 
 pub data ShownDecision {
@@ -112,7 +112,7 @@ export mutation decide(
     remedy.map(it => StandingAward { remedy: it, since: warsaw.day_of(tx.now) })
   saved.decision_count += 1
   saved.status = outcome.status()
-  stamp = Stamp { by: tx.user_id, at: tx.now }
+  stamp = Stamp.of(tx)
   made = Decision { outcome, reasons, evidence, stamp, price: saved.price, remedy }
   db.decisions.insert((id, saved.decision_count), made)
   history.save(edit db, edit tx, id, saved, :decided(saved.decision_count, outcome))

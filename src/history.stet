@@ -3,7 +3,6 @@ import server/backend { Tx, User }
 import server/backend_uploads { SavedFile }
 import server/private_rows { Private }
 import ./access
-import ./account { Signature, signature }
 import ./news_mail
 import ./rows/complaint { Complaint }
 import ./rows/event { Event, Happening }
@@ -11,6 +10,7 @@ import ./rows/stamp { Stamp }
 import ./rules/history_rules
 import ./rules/money_rules
 import ./rules/stamp_rules
+import ./signatures { Signature, signature }
 import ./state { State }
 
 // Saves a complaint, with the line of history that says what has happened to it.
@@ -52,7 +52,7 @@ pub fn add(
   happening: Happening,
   file: SavedFile? = none,
 ) {
-  added = Event { stamp: Stamp { by: tx.user_id, at: tx.now }, happening, file }
+  added = Event { stamp: Stamp.of(tx), happening, file }
   db.events.insert((id, tx.new_id()), Private(about.buyer_id, added))
   if happening.is_news() and tx.user_id != about.buyer_id {
     news_mail.queue(edit tx, about.buyer_id, id)

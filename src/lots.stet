@@ -9,10 +9,10 @@ import ../share/lot_place {
 import ../share/notice { Notice }
 import ../share/warsaw
 import ./access
-import ./account { Signature, signature }
 import ./by_place
 import ./rows/lot { EarlierCatalogEntry, Lot }
 import ./rows/stamp { Reason, Stamp }
+import ./signatures { ShownStrike, Signature, shown_strike, signature }
 import ./state { State }
 
 pub data ListedLot { key id: Text, heading: Heading, maker: Text }
@@ -26,7 +26,6 @@ export query list(staff: Staff, db: State) -> List<ListedLot> {
   })
 }
 
-pub data ShownStrike { reason: Text, by: Signature }
 pub data ShownNotice { notice: Notice, entered: Signature, struck: ShownStrike? }
 pub data ShownCatalogEntry { entry: CatalogEntry, entered: Signature, reason: Text }
 
@@ -52,10 +51,7 @@ export query one(staff: Staff, db: State, id: Text) -> ShownLot {
     notices: saved.notices.map(it => ShownNotice {
       notice: it.notice,
       entered: signature(db, it.entered),
-      struck: it.struck.map(strike => ShownStrike {
-        reason: strike.reason,
-        by: signature(db, strike.stamp),
-      }),
+      struck: it.struck.map(strike => shown_strike(db, strike)),
     }),
   }
 }
@@ -72,7 +68,7 @@ export mutation add(
   access.check_is_not_own_lot(db, tx, id, entry.heading)
   check_place_is_free(db, entry.heading)
   check_namesakes_were_shown(db, id, entry.heading, distinct_from)
-  db.lots.insert(id, Lot { entry, entered: Stamp { by: tx.user_id, at: tx.now } })
+  db.lots.insert(id, Lot { entry, entered: Stamp.of(tx) })
   id
 }
 
@@ -94,7 +90,7 @@ export mutation recopy(
   check_may_move(db, id, saved.entry.heading, entry.heading, distinct_from)
   saved.earlier.push(EarlierCatalogEntry { entry: saved.entry, entered: saved.entered, reason })
   saved.entry = entry
-  saved.entered = Stamp { by: tx.user_id, at: tx.now }
+  saved.entered = Stamp.of(tx)
   db.lots.put(id, saved)
   entry
 }

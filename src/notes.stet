@@ -3,9 +3,9 @@
 import server/backend { Staff, Tx, User }
 import server/private_rows { Private }
 import ./access
-import ./account { Signature, signature }
 import ./rows/note { Note, NoteText }
 import ./rows/stamp { Stamp }
+import ./signatures { Signature, signature }
 import ./state { State }
 
 pub data ShownNote { text: Text, by: Signature }
@@ -18,6 +18,6 @@ export query of(user: User, db: State, id: Text) -> List<ShownNote> {
 
 export mutation add(_staff: Staff, edit db: State, edit tx: Tx, id: Text, text: NoteText) {
   about = access.complaint_to(:note, db, tx, id)
-  added = Note { text, stamp: Stamp { by: tx.user_id, at: tx.now } }
+  added = Note { text, stamp: Stamp.of(tx) }
   db.notes.insert((id, tx.new_id()), Private(about.buyer_id, added))
 }

@@ -5,8 +5,8 @@ import ../share/notice { Channel, Corrections, Notice, Source }
 import ../share/warsaw { Reading }
 import ./access
 import ./past
-import ./rows/lot { Lot, SavedNotice, Strike }
-import ./rows/stamp { Reason, Stamp }
+import ./rows/lot { Lot, SavedNotice }
+import ./rows/stamp { Reason, Stamp, Strike }
 import ./state { State }
 
 pub data NewNotice {
@@ -22,7 +22,7 @@ const max_standing_notices = 50
 export mutation add(staff: Staff, edit db: State, edit tx: Tx, lot_id: Text, typed: NewNotice) {
   var saved = access.lot_to_change(db, staff, tx, lot_id)
   added = next_notice(saved, typed, tx.now)
-  saved.notices.push(SavedNotice { notice: added, entered: Stamp { by: tx.user_id, at: tx.now } })
+  saved.notices.push(SavedNotice { notice: added, entered: Stamp.of(tx) })
   db.lots.put(lot_id, saved)
 }
 
@@ -97,6 +97,6 @@ export mutation strike(
     fail calls.invalid("That notice has already been struck out.")
   }
 
-  saved.notices[number - 1].struck = Strike { reason, stamp: Stamp { by: tx.user_id, at: tx.now } }
+  saved.notices[number - 1].struck = Strike { reason, stamp: Stamp.of(tx) }
   db.lots.put(lot_id, saved)
 }

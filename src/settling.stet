@@ -6,13 +6,11 @@ import server/backend { Staff, Tx }
 import ../share/money { TypedAmount, Zloty }
 import ../share/warsaw
 import ./access
-import ./account { Signature, signature }
 import ./history
-import ./lots { ShownStrike }
 import ./rows/complaint { Complaint }
-import ./rows/lot { Strike }
 import ./rows/settlement { SettlementEntry, Payment, SavedSettlementEntry }
-import ./rows/stamp { Reason, Stamp }
+import ./rows/stamp { Reason, Stamp, Strike }
+import ./signatures { ShownStrike, Signature, shown_strike, signature }
 import ./state { State }
 
 pub data Balance {
@@ -57,10 +55,7 @@ pub fn entries_of(db: State, saved: Complaint) -> List<ShownSettlementEntry> {
       number: i + 1,
       entry: it.entry,
       entered: signature(db, it.entered),
-      struck: it.struck.map(made => ShownStrike {
-        reason: made.reason,
-        by: signature(db, made.stamp),
-      }),
+      struck: it.struck.map(strike => shown_strike(db, strike)),
     })
   }
 
@@ -119,10 +114,7 @@ fn add_entry(edit saved: Complaint, tx: Tx, entry: SettlementEntry) {
     )
   }
 
-  saved.settlement.entries.push(SavedSettlementEntry {
-    entry,
-    entered: Stamp { by: tx.user_id, at: tx.now },
-  })
+  saved.settlement.entries.push(SavedSettlementEntry { entry, entered: Stamp.of(tx) })
 }
 
 export mutation strike(
@@ -147,6 +139,6 @@ export mutation strike(
     )
   }
 
-  saved.settlement.strike(position, Strike { reason, stamp: Stamp { by: tx.user_id, at: tx.now } })
+  saved.settlement.strike(position, Strike { reason, stamp: Stamp.of(tx) })
   history.save(edit db, edit tx, id, saved, :struck(number, entry, reason))
 }

@@ -11,10 +11,10 @@ import ../share/warsaw
 import ./matched_lot
 import ./rows/complaint { RecordedBid, due_from }
 import ./rows/event { Happening }
-import ./rows/lot { EarlierCatalogEntry, SavedNotice, Strike }
+import ./rows/lot { EarlierCatalogEntry, SavedNotice }
 import ./rows/note { NoteText }
 import ./rows/settlement { SettlementEntry, Payment, Remedy, SavedSettlementEntry, StandingAward }
-import ./rows/stamp { Stamp }
+import ./rows/stamp { Stamp, Strike }
 import ./samples { not_kossak, painting, sale_day }
 
 const now = sale_day.start_of_day() + 240h

@@ -4,9 +4,8 @@ import server/store
 import ../../share/catalog { CatalogEntry }
 import ../../share/lot_place { place_of }
 import ../../share/notice { Notice }
-import ./stamp { Reason, Stamp }
+import ./stamp { Reason, Stamp, Strike }
 
-pub data Strike { reason: Reason, stamp: Stamp }
 pub data SavedNotice { notice: Notice, entered: Stamp, struck: Strike? = none }
 
 // A catalog entry that was copied wrongly, and why it was replaced.

@@ -1,8 +1,7 @@
 // What the house has undertaken to pay on one complaint, and what it has paid, as it's saved.
 import time
 import ../../share/money { Amount, Zloty }
-import ./lot { Strike }
-import ./stamp { Stamp }
+import ./stamp { Stamp, Strike }
 
 pub type Remedy = refund(Amount) | reduction(Amount) | no_money
 

@@ -7,6 +7,7 @@ import ../rows/lot { Lot }
 import ../rows/stamp { Stamp }
 import ../state { State }
 
+// This doesn't call `Stamp.of`, as the code does, so that it would notice a slip in that.
 fn is_true(stamp: Stamp, tx: Tx) -> Bool { stamp.by == tx.user_id and stamp.at == tx.now }
 
 pub fn catalog_entries_are_stamped(before: State, after: State, tx: Tx) -> Bool {
