@@ -44,11 +44,13 @@ pub fn day_of(at: Moment) -> time.Date { clocks.to_local(at).date }
 
 pub fn day_text(day: time.Date) -> Text { zone.format("%-d %b %Y", day.start_of_day()) }
 
+pub fn day_text_of(at: Moment) -> Text { day_text(day_of(at)) }
+
 pub fn clock_text(at: Moment) -> Text {
   clocks.format(if reading_at(at).season is none { "%H:%M:%S" } else { "%H:%M:%S %Z" }, at)
 }
 
 // For a notice or a bid, where seconds matter.
-pub fn exact_text(at: Moment) -> Text { "{day_text(day_of(at))}, {clock_text(at)}" }
+pub fn exact_text(at: Moment) -> Text { "{day_text_of(at)}, {clock_text(at)}" }
 
 pub fn minute_text(at: Moment) -> Text { clocks.format("%-d %b %Y, %H:%M", at) }

@@ -19,6 +19,7 @@ import ./settlement_card { SettlementCard }
 import ./statement_card { StatementCard }
 import ./status_badge { StatusBadge }
 import ./sum { Sum }
+import ./texts { sale_text }
 
 view CaseScreen(id: Text) at "/complaints/{id}" in Shell {
   live file = await Server.case_file.one(id)
@@ -61,7 +62,7 @@ view LotHeading(heading: Heading, lot_id: Text? = none, ...hgroup) {
   <hgroup ...>
     <h1>{heading.label()}</h1>
     <p>
-      "{heading.sale}, {warsaw.day_text(heading.held_on)}"
+      "{sale_text(heading)}"
       if lot_id is some(id) { " · " <a href="/lots/{id}">"The lot's timeline"</a> }
     </p>
   </hgroup>

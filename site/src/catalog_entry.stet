@@ -2,10 +2,10 @@
 import extra/diff_view
 import extra/prose_diff { Paragraph }
 import ../../share/catalog { CatalogEntry, Detail }
-import ../../share/warsaw
 import ../../src/lots { ShownLot }
 import ./lot_forms { RecopyDialog }
 import ./signed { Signed }
+import ./texts { sale_text }
 
 pub view CatalogSection(lot: ShownLot) {
   var is_editing = false
@@ -48,7 +48,5 @@ view EarlierEntries(lot: ShownLot) {
 fn paragraphs(entry: CatalogEntry) -> List<Paragraph> {
   heading = entry.heading
   details = Detail.all.map(detail => "{detail.label}: {entry.wording.of(detail)}").join("\n")
-  prose_diff.from_text(
-    "{heading.label()}\n{heading.sale}, {warsaw.day_text(heading.held_on)}\n{details}"
-  )
+  prose_diff.from_text("{heading.label()}\n{sale_text(heading)}\n{details}")
 }

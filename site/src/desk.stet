@@ -101,7 +101,7 @@ view TrayTable(tray: Tray, rows: List<ListedComplaint>) {
           if row.has_drifted { <span class="badge warning">"Timeline changed"</span> }
           if row.balance.overpaid > 0 { <span class="badge danger">"Overpaid"</span> }
         </div>
-        "filed_at" => "{warsaw.day_text(warsaw.day_of(row.filed_at))}"
+        "filed_at" => "{warsaw.day_text_of(row.filed_at)}"
         "due" => <DueDay row={row}/>
         "balance.owed" => <Sum of={row.balance.owed}/>
         "balance.due" => <PayDay balance={row.balance}/>

@@ -4,9 +4,9 @@ import ../../share/told { Bid }
 import ../../share/warsaw
 import ../../src/case_file { CaseFile }
 import ../../src/history { ShownEvent }
-import ../../src/rows/settlement { SettlementEntry }
 import ./attachment { Attachment }
 import ./message_form { MessageForm }
+import ./texts { settlement_entry_text }
 
 pub view History(file: CaseFile, events: List<ShownEvent>) {
   <section>
@@ -59,8 +59,8 @@ fn summary(shown: ShownEvent) -> Text {
     :sent_back(_) => "sent it back to the clerks, with a reason for the staff"
     :decided(_, outcome) => "{outcome.name} the complaint"
     :reopened(_) => "reopened the complaint"
-    :settled(entry) => "recorded {entry_summary(entry)}"
-    :struck(_, entry, _) => "struck out {entry_summary(entry)}"
+    :settled(entry) => "recorded {settlement_entry_text(entry)}"
+    :struck(_, entry, _) => "struck out {settlement_entry_text(entry)}"
     :wrote(_) => "wrote"
     :attached(_, _) => "attached a file"
   }
@@ -68,11 +68,4 @@ fn summary(shown: ShownEvent) -> Text {
 
 fn bid_summary(bid: Bid) -> Text {
   "entered the bid: {bid.channel.way}, {warsaw.exact_text(bid.at)}"
-}
-
-pub fn entry_summary(entry: SettlementEntry) -> Text {
-  match entry {
-    :returned(day) => "the lot's return on {warsaw.day_text(day)}"
-    :paid(payment) => "a payment of {money.text(payment.amount)} on {warsaw.day_text(payment.day)}"
-  }
 }

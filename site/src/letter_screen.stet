@@ -6,6 +6,7 @@ import ../../src/decisions
 import ./decided { Verdict }
 import ./evidence_view { EvidenceView }
 import ./layout { Shell }
+import ./texts { sale_text }
 
 view LetterScreen(id: Text, number: Int) at "/complaints/{id}/decisions/{number}" in Shell {
   live file = await Server.case_file.one(id)
@@ -21,10 +22,8 @@ view LetterScreen(id: Text, number: Int) at "/complaints/{id}/decisions/{number}
     <article class="sections letter">
       <hgroup>
         <h1>"Decision on {heading.label()}"</h1>
-        <p>"{heading.sale}, {warsaw.day_text(heading.held_on)}"</p>
-        <p>
-          "To {@file.buyer}, about the complaint of {warsaw.day_text(warsaw.day_of(@file.filed_at))}"
-        </p>
+        <p>{sale_text(heading)}</p>
+        <p>"To {@file.buyer}, about the complaint of {warsaw.day_text_of(@file.filed_at)}"</p>
       </hgroup>
       if number < @decided.size or not @file.docket.status.is_decided() {
         <p class="alert warning">"The complaint was reopened after this decision."</p>

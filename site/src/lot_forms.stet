@@ -2,10 +2,10 @@
 import editing { Draft }
 import ../../share/catalog { CatalogEntry, Heading }
 import ../../share/lot_place { are_namesakes, have_same_day_and_number, place_of }
-import ../../share/warsaw
 import ../../src/lots { ShownLot }
 import ./form_dialog { FormButtons, FormDialog }
 import ./layout { Field, TextField }
+import ./texts { lot_text }
 
 // The form starts from `heading`, if there is one. `on.add` is given the new lot's id.
 pub view NewLotDialog(heading: Heading? = none, on.add: Text, on.close) {
@@ -76,15 +76,11 @@ view Namesakes(heading: Heading, own_id: Text? = none) {
         <input type="checkbox" name="distinct_from" value={lot.id}/>
         <span>
           "This is a different lot from "
-          <a href="/lots/{lot.id}" target="_blank">{describe(lot.heading)}</a>
+          <a href="/lots/{lot.id}" target="_blank">{lot_text(lot.heading)}</a>
         </span>
       </label>
     }
   </div>
-}
-
-pub fn describe(heading: Heading) -> Text {
-  "{heading.label()}, {heading.sale}, {warsaw.day_text(heading.held_on)}"
 }
 
 view CatalogEntryFields(edit entry: Draft<CatalogEntry>) {

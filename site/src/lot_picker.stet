@@ -8,7 +8,8 @@ import ../../src/case_file { CaseFile }
 import ../../src/casework
 import ../../src/lots { ListedLot }
 import ./form_dialog { FormButtons, FormDialog }
-import ./lot_forms { NewLotDialog, describe }
+import ./lot_forms { NewLotDialog }
+import ./texts { lot_text }
 
 const most_options = 50
 const most_words_in_number = 5  // It has at most ten characters.
@@ -39,7 +40,7 @@ pub view LotPicker(file: CaseFile, on.close) {
     <FormDialog title="Choose the lot" on.close={on.close()}>
       // allow(unchecked-edit): the field only suggests a lot, and the docket catches a colleague's match.
       <form on.submit={await choose(form)}>
-        <p>"The buyer named " <strong>{describe(@named)}</strong> "."</p>
+        <p>"The buyer named " <strong>{lot_text(@named)}</strong> "."</p>
         if @on_file is some(listed) {
           <div class="lot-search">
             <label>
@@ -74,7 +75,7 @@ pub view LotPicker(file: CaseFile, on.close) {
   }
 }
 
-fn option_of(lot: ListedLot) -> Option { Option { value: lot.id, label: describe(lot.heading) } }
+fn option_of(lot: ListedLot) -> Option { Option { value: lot.id, label: lot_text(lot.heading) } }
 
 fn options_of(found: [ListedLot]) -> List<Option> {
   found[..min(found.size, most_options)].map(lot => option_of(lot))
@@ -86,7 +87,7 @@ fn lots_matching(listed: [ListedLot], search: Str) -> List<ListedLot> {
   for word in search.split(' ') {
     number = number_key(word)
     found.retain(lot => {
-      text_search.contains(describe(lot.heading), word) or number_key(lot.heading.number) == number
+      text_search.contains(lot_text(lot.heading), word) or number_key(lot.heading.number) == number
     })
   }
 

@@ -12,6 +12,7 @@ import ./notice_form { NoticeDialog }
 import ./replay { Replay }
 import ./signed { Signed }
 import ./status_badge { StatusBadge }
+import ./texts { sale_text }
 import ./timeline { Timeline }
 
 view LotScreen(id: Text) at "/lots/{id}" in Shell {
@@ -24,7 +25,7 @@ view LotScreen(id: Text) at "/lots/{id}" in Shell {
   <header>
     <hgroup>
       <h1>{@heading.label()}</h1>
-      <p>"{@heading.sale}, {warsaw.day_text(@heading.held_on)}"</p>
+      <p>{sale_text(@heading)}</p>
     </hgroup>
     <button class="primary" on.click={@new_words = Corrections {}}>
       <Icon name={icons.plus}/>"Enter a notice"

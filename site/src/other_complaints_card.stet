@@ -35,9 +35,7 @@ view OthersCard(card: Card, ...section) {
     <data_table.Table table={@table} label={title}>
       view cell(line, field) {
         match field {
-          "filed_at" => <a href="/complaints/{line.id}">
-            {warsaw.day_text(warsaw.day_of(line.filed_at))}
-          </a>
+          "filed_at" => <a href="/complaints/{line.id}">{warsaw.day_text_of(line.filed_at)}</a>
           "status" => <StatusBadge status={line.status}/>
           "awarded" => <Sum of={line.awarded}/>
           "paid" => <Sum of={line.paid}/>

@@ -2,9 +2,9 @@
 import icons { Icon }
 import ../../share/warsaw
 import ../../src/complaints { ListedComplaint }
-import ./settlement_card { due_text }
 import ./status_badge { StatusBadge }
 import ./sum { Sum }
+import ./texts { due_text, sale_text }
 
 pub view OwnComplaints(listed: List<ListedComplaint>) {
   <title>"Your complaints"</title>
@@ -23,7 +23,7 @@ pub view OwnComplaints(listed: List<ListedComplaint>) {
       <li class="card">
         <StatusBadge status={complaint.status}/>
         <h2><a href="/complaints/{complaint.id}">{complaint.lot.label()}</a></h2>
-        <p class="muted">"{complaint.lot.sale}, {warsaw.day_text(complaint.lot.held_on)}"</p>
+        <p class="muted">{sale_text(complaint.lot)}</p>
         <p>"You disputed: {complaint.disputed}"</p>
         if complaint.status.is_open() { <p>"Answer due by {warsaw.day_text(complaint.due)}"</p> }
         if complaint.balance.owed > 0 {

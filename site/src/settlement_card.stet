@@ -2,12 +2,12 @@
 import ../../share/warsaw
 import ../../src/case_file { CaseFile }
 import ../../src/rows/settlement { SettlementEntry }
-import ../../src/settling { Balance, ShownSettlementEntry }
+import ../../src/settling { ShownSettlementEntry }
 import ./form_dialog { ReasonDialog }
-import ./history_list { entry_summary }
 import ./settling_forms { PaymentDialog, ReturnDialog }
 import ./signed { Signed }
 import ./sum { Sum }
+import ./texts { due_text, settlement_entry_text }
 
 type Form = lot_return | payment
 
@@ -54,16 +54,6 @@ pub view SettlementCard(file: CaseFile) {
   if @open is some(:payment) { <PaymentDialog file={file} on.close={@open = none}/> }
 }
 
-pub fn due_text(balance: Balance) -> Text {
-  if balance.awaits_lot { return "The refund awaits the lot's return." }
-  day = warsaw.day_text(balance.due else return "Nothing is owed.")
-  if balance.is_overdue {
-    "Overdue: the money was due by {day}."
-  } else {
-    "The money is due by {day}."
-  }
-}
-
 view EntryRow(id: Text, shown: ShownSettlementEntry, may_strike: Bool) {
   var is_striking = false
 
@@ -94,7 +84,7 @@ view EntryRow(id: Text, shown: ShownSettlementEntry, may_strike: Bool) {
     }
     if @is_striking {
       <ReasonDialog
-        title="Strike out {entry_summary(shown.entry)}?"
+        title="Strike out {settlement_entry_text(shown.entry)}?"
         detail="Do this only if it's a mistake. It stays on file, but counts for nothing. The buyer will read your reason."
         accept="Strike it out"
         on.accept={await Server.settling.strike(id, shown.number, value)}

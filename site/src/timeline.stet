@@ -92,7 +92,7 @@ view BidRow(bid: Bid, source: Str) {
 view When(at: Moment) {
   <div class="when">
     <strong>{warsaw.clock_text(at)}</strong>
-    <small>{warsaw.day_text(warsaw.day_of(at))}</small>
+    <small>{warsaw.day_text_of(at)}</small>
   </div>
 }
 
