@@ -20,7 +20,7 @@ pub fn have_same_day_and_number(named: Heading, on_file: Heading) -> Bool {
 pub const most_days_between_namesakes = 7
 
 // Whether a slip in the day, or a word in the number, may be all that tells these lots apart.
-pub fn are_namesakes(one: Heading, other: Heading) -> Bool {
+fn are_namesakes(one: Heading, other: Heading) -> Bool {
   if (one.held_on.day_number() - other.held_on.day_number()).abs() > most_days_between_namesakes {
     return false
   }
@@ -28,6 +28,17 @@ pub fn are_namesakes(one: Heading, other: Heading) -> Bool {
   digits = digits_of(one.number)
   (not digits.is_empty() and digits == digits_of(other.number))
     or number_key(one.number) == number_key(other.number)
+}
+
+// Whether a clerk who typed this heading has to tick that `other` is a different lot. One in this
+// very place gets no tick, since no tick would get past it.
+pub fn needs_tick(typed: Heading, other: Heading) -> Bool {
+  are_namesakes(typed, other) and place_of(typed) != place_of(other)
+}
+
+// A lot's namesakes go by its day and number, so a correction that keeps those brings no new one.
+pub fn correction_needs_ticks(from: Heading, to: Heading) -> Bool {
+  not have_same_day_and_number(from, to)
 }
 
 fn digits_of(number: Str) -> Text {

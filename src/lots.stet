@@ -4,7 +4,7 @@ import fields
 import server/backend { Staff, Tx }
 import ../share/catalog { CatalogEntry, Heading }
 import ../share/lot_place {
-  are_namesakes, have_same_day_and_number, most_days_between_namesakes, place_of,
+  correction_needs_ticks, most_days_between_namesakes, needs_tick, place_of,
 }
 import ../share/notice { Notice }
 import ../share/warsaw
@@ -106,9 +106,7 @@ fn check_may_move(db: State, id: Str, from: Heading, to: Heading, distinct_from:
     check_place_is_free(db, to)
   }
 
-  if not have_same_day_and_number(to, from) {
-    check_namesakes_were_shown(db, id, to, distinct_from)
-  }
+  if correction_needs_ticks(from, to) { check_namesakes_were_shown(db, id, to, distinct_from) }
 }
 
 // A twin couldn't follow this lot to its new place, since that would then be taken.
@@ -132,7 +130,7 @@ fn check_namesakes_were_shown(db: State, id: Str, heading: Heading, distinct_fro
     day = heading.held_on.plus_days(offset) else continue
     for (other_id, saved) in db.lots.all_by(it => it.place).under(day).to_list() {
       other = saved.entry.heading
-      if other_id != id and are_namesakes(heading, other) and not distinct_from.has(other_id) {
+      if other_id != id and not distinct_from.has(other_id) and needs_tick(heading, other) {
         fail calls.invalid(
           "{other.label()}, of {other.sale} on {warsaw.day_text(day)}, may be this lot. To go on, say that this is a different lot."
         )

@@ -62,7 +62,7 @@ view LotHeading(heading: Heading, lot_id: Text? = none, ...hgroup) {
   <hgroup ...>
     <h1>{heading.label()}</h1>
     <p>
-      "{sale_text(heading)}"
+      {sale_text(heading)}
       if lot_id is some(id) { " · " <a href="/lots/{id}">"The lot's timeline"</a> }
     </p>
   </hgroup>

@@ -1,7 +1,7 @@
 // The forms for a lot's catalog entry.
 import editing { Draft }
 import ../../share/catalog { CatalogEntry, Heading }
-import ../../share/lot_place { are_namesakes, have_same_day_and_number, place_of }
+import ../../share/lot_place { correction_needs_ticks, needs_tick }
 import ../../src/lots { ShownLot }
 import ./form_dialog { FormButtons, FormDialog }
 import ./layout { Field, TextField }
@@ -47,7 +47,7 @@ pub view RecopyDialog(lot: ShownLot, on.close) {
       <CatalogEntryFields entry={edit @draft}/>
       <Field label="What was copied wrongly?" name="reason" required/>
       if @draft.heading.value() is some(typed)
-          and not have_same_day_and_number(typed, lot.entry.heading) {
+          and correction_needs_ticks(lot.entry.heading, typed) {
         <Namesakes heading={typed} own_id={lot.id}/>
       }
       <FormButtons accept="Save the entry" on.close={on.close()}/>
@@ -55,15 +55,11 @@ pub view RecopyDialog(lot: ShownLot, on.close) {
   </FormDialog>
 }
 
-// Shows the other lots that may be this one. The form is only saved once each is ticked. One in
-// this very place isn't shown, since no tick would get past it.
+// Shows the other lots that may be this one. The form is only saved once each is ticked.
 view Namesakes(heading: Heading, own_id: Text? = none) {
   live on_file = Server.lots.list()
-  live found = (@on_file else []).filter(lot => {
-    own_id != lot.id
-      and are_namesakes(heading, lot.heading)
-      and place_of(heading) != place_of(lot.heading)
-  })
+  live found =
+    (@on_file else []).filter(lot => own_id != lot.id and needs_tick(heading, lot.heading))
 
   if @found.is_empty() { return }
 
