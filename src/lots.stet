@@ -92,6 +92,12 @@ export mutation recopy(
   saved.entry = entry
   saved.entered = Stamp.of(tx)
   db.lots.put(id, saved)
+
+  // The rule that one lot stays one is proved from this.
+  prove every other_id: Text {
+    if by_place.is_same_lot(old db, id, other_id) { by_place.is_same_lot(db, id, other_id) }
+  }
+
   entry
 }
 
