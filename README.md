@@ -1,59 +1,88 @@
 # What the Bidder Was Told
 
-A complaints desk for a Polish auction house. It rebuilds a lot's description as it stood at the second of a buyer's bid, for the way that they bid.
+This is a web app for the complaints desk of a Polish auction house. A buyer complains that a lot differs from its description, but the house may have corrected that description before they bid. So the app rebuilds it as it stood at the second of their bid, for the way that they bid.
 
 1. A **buyer** says how their lot differs in maker, date, material or condition, and can add messages, photographs and reports.
-2. A **clerk** copies the catalog, and enters the bid, the price and each notice, with its time and channel. The app shows which corrections count, and why the others don't.
+2. A **clerk** matches the complaint to a lot, copies the catalog's wording, and enters the bid, the price and each notice. A *notice* is a correction that the house announced through one *channel*: in the room, online, by telephone or in writing. It counts only if it came before the bid, through the buyer's channel.
 3. A **manager** rejects the complaint, or upholds it with a refund, a reduction or no money, and keeps private notes. The buyer gets a letter with the remedy, and the wording that the decision was based on.
-4. The staff record the lot's return and each payment. The complaint stays in To settle until nothing is owed.
+4. The staff record the lot's return and each payment, until nothing is owed.
 
-Each complaint's screen lists the others about its lot, with what has been awarded and paid. A buyer is shown only their own.
+A lot's catalog wording and its notices are its *timeline*. A notice, a return or a payment that was entered by mistake is *struck out*, so that it stays on file but no longer counts. Each complaint's screen has a *card* that lists the other complaints about its lot, where a buyer is shown only their own.
 
-NOTES.md has the rules.
+## Trying it
+This takes one complaint to its decision, in about five minutes. Start the server from the project's folder:
 
-## Starting it
     ADMIN_EMAIL=you@example.com ADMIN_PASSWORD=a-long-password stet run --watch
 
-Open http://127.0.0.1:8081, sign in as that admin, and invite clerks and managers at People. Whoever joins by themselves is a buyer. `stet run` prints the mail that it would send, with its codes and links. The server also starts with no settings, but then nobody is staff. Admins can demote or disable each other.
+Wait until it prints "Open http://127.0.0.1:8081". It saves in data/, and prints any mail instead of sending it. You'll be the buyer in a private window, and the admin in an ordinary one. An admin can do all that a clerk or a manager does.
 
+**The buyer complains.**
+1. Open that address in the private window, and press "Create an account". Enter `basia@example.com`, the name `Basia` and the password `a-long-password`, and press "Join". The terminal prints a code under "Your code to join". Enter it, and press "Join" again.
+2. Press "Make a complaint". The sale is `Sztuka Dawna`, its day is 10 December 2026, the title is `Patrol in Winter` and the lot number is `14`. Choose "Online", give the real maker as `A later copyist`, and press "Send the complaint".
+
+**The clerk rebuilds what she was told.**
+
+3. Open the same address in the ordinary window, sign in as `you@example.com` with `a-long-password`, and open "Lot 14: Patrol in Winter".
+4. Press "Choose the lot", and then "It isn't on file: copy it from the catalog". The maker is `Jacek Malczewski`, the date is `1912`, the material is `Oil on canvas` and the condition is `Good`. Press "Save the lot".
+5. Press "Enter the bid", choose "Online", give the time as 19:30:00, and press "Save the bid". Press "Enter the price", enter `12 400,00`, and press "Save the price".
+6. Press "Open the timeline". For each of these rows, press "Enter a notice", fill it in, and press "Save the notice".
+
+   | Channel | Time in Warsaw | Maker |
+   |-|-|-|
+   | Online | 12:00:00 | `Studio of Malczewski` |
+   | Room | 19:00:00 | `After Malczewski` |
+
+7. Press "Basia" to go back to her complaint. It says that she was told "Studio of Malczewski". The first notice is marked "Counts". The second is marked "Another channel", since it was given in the room and she bid online. Press "Send to a manager".
+
+**The manager decides.**
+
+8. Choose "Uphold" and "Reduce the price", and reduce it by `3 000,00`. Give the reasons as `You weren't told that it's a copy.`, and press "Record the decision".
+9. In the private window, the complaint is now upheld, and 3 000,00 zł is owed. Press "Open as a letter" to read the decision, with the wording that it keeps.
+
+For real work, the admin invites clerks and managers at People, and whoever joins by themselves is a buyer. Admins can demote or disable each other. The server also starts without the two settings, but then nobody is staff.
+
+## Working on it
     stet prove              # proves the claims
     stet test --scripts     # needs Node 22.15 or later, Chromium, Python 3 and tar
 
-Start reading at share/told.stet, which is the central rule. src/state.stet has the tables, src/rules/ says how they may change, and src/access.stet says who may do what. The page starts in site/src/app.stet.
-
-## Two risks that the house has accepted
-- **Anyone may join, so strangers can fill the server.** One account can use about 75 MB of its memory a month (measured, with 40 complaints of 99 of the longest messages each) and 500 MB of its disk. So six or seven fill a server of 512 MB, and their rows are never removed. To require invitations, set `anyone_may_join` to `false` in share/joining.stet, and release again. Staff then invite each buyer at People, and those who have joined keep their accounts.
-- **A former buyer may be hired.** They're kept from changing their lots, and from other buyers' complaints about those, but can read the timelines. That goes by their account and their complaints. So a second account escapes the rule, and so does a lot that they named wrongly and that isn't yet matched.
+NOTES.md has the rules, and AGENTS.md says where a change goes. Start reading at share/told.stet, which is the central rule. src/state.stet has the tables, src/state_rules.stet lists how they may change, and src/access.stet says who may do what. The page starts in site/src/app.stet.
 
 ## Known limits
-- **A lot can still go on file twice.** The clerk is warned only of lots within seven days whose number has the same digits. One that's further off, has other digits or is ticked as different gets its own timeline and its whole price.
+The house has accepted two risks.
+- **Anyone may join, so strangers can fill the server.** In seconds, one account can take its month's share, which is about 75 MB of memory (measured, with 40 complaints of 99 of the longest messages each). It can also take 500 MB of disk. So six or seven fill a server of 512 MB, and their rows are never removed. To require invitations, set `anyone_may_join` to `false` in share/joining.stet, and release again. Staff then invite each buyer at People, and those who have joined keep their accounts.
+- **A former buyer may be hired.** They're kept from changing their lots, and other buyers' complaints about those, but can read the timelines. That goes by their account and their complaints. So a second account escapes the rule, and so does a lot that they named wrongly and that isn't yet matched. As a manager, they can also reject an unmatched complaint that names their lot as "nr 14", or disable another buyer of their lot.
+
+These limits are about lots and their timelines.
+- A lot can go on file twice. The clerk is warned only of lots within seven days whose number has the same digits. One that's further off, has other digits or is ticked as different gets its own timeline and its whole price.
 - "Choose the lot" suggests no lot for a buyer's "nr 14" or wrong day, and "It isn't on file" starts from what the buyer typed.
 - A lot that holds money can be renumbered with no word of that, and its old number can then be added again with the whole price.
-- A price that differs from another complaint's about the lot is shown to the manager, but isn't flagged or stopped.
+- A notice that's dated after the sale gets no warning.
+- A wrong match can be changed to another lot, but can't be taken off, even if the complaint is sent on as untraced.
+
+These are about money.
+- A price that's typed too high makes more money available. If it differs from another complaint's about the lot, the manager is shown both, but it isn't flagged or stopped.
 - An overpayment still shows after a later refund has deducted it, so the house could take it twice.
 - Two clerks can record one transfer twice, if both fit in what's owed.
 - A payment that's struck out on a complaint that no longer owes it can't be recorded again.
 - Nothing flags that the house still has a lot whose refund was reopened and rejected.
 - A lot's return counts only for its own complaint, so a refund on another awaits a lot that's already back.
-- A notice that's dated after the sale gets no warning.
-- A wrong match can be changed to another lot, but can't be taken off, even if the complaint is sent on as untraced.
-- A hired buyer escapes their rules by a second account or a wrongly named lot, and can reject an unmatched complaint that names their lot as "nr 14", or disable its buyer.
-- A clerk can enable a buyer whom a manager has disabled.
-- Anyone may join, and one account can take about 75 MB of the server's memory in seconds.
+
+The rest are about accounts and the page.
+- A clerk can enable a buyer whom a manager has disabled, even while their complaint is open.
 - The staff aren't told when a buyer's mail is refused. Only the server's log says so.
 - The desk's search finds nothing for "Lot 26", though "26" finds it.
 - A printout can lose the totals of the card of other complaints, if a page ends between its lines.
 
 ## What's proved
-These are about what the server saves and sends. What the page shows or prints is only tested.
+Stet's prover has shown that each of these holds for every input. They're about what the server saves and sends. What the page shows or prints is only tested.
 
 - **What the bidder was told.** Each detail is worded as in the latest notice that came before the bid through the buyer's channel, or else as in the catalog. Struck notices are left out, and no others are. A notice after the bid, or through another channel, changes nothing. No two that stand ever tie, so the order in which they were entered doesn't matter.
-- **The timeline.** Only staff change a lot. They can't if a complaint of their own names its day and number, is matched to it or to a lot that's one with it for money, or is open and not yet matched. No notice or catalog entry is ever lost or rewritten. Notices and bids are timed to the second, and never in the future.
+- **The timeline.** Only staff change a lot. They can't if a complaint of their own names its day and number, is matched to it or to another lot with the same sale, day and number, or is open and not yet matched. No notice or catalog entry is ever lost or rewritten. Notices and bids are timed to the second, and never in the future.
 - **The lot, the bid and the price.** Nobody sets them in their own complaint. They change only while the clerks have it, and a bid or a price is never carried over to another lot.
 - **Decisions.** Only a manager decides or reopens, and never their own complaint. A decision is only for a complaint that's with a manager, and closes it. It keeps the manager's outcome and reasons, and exactly what the timeline gave at that moment. It's never changed or removed, and is sent to its readers as it was kept.
 - **Out-of-date screens.** With a decision, the page reports what it showed. The decision is refused if the timeline, the bid, the price or a refund's sum is now different, if the report lacks one of the buyer's messages or files, or if it says that something changed while the manager wrote. That the page notices such a change is only tested.
-- **Awards.** A decision keeps its complaint's price, and the remedy that the manager chose. A refund is that price, less all that's paid or owed on the lot's other complaints at that moment. A reduction is less than that. Neither is given while anything is paid or owed on another buyer's complaint about the lot. A rejection has no remedy, and an award stands until its complaint is reopened. This is proved of each decision, and not of a lot's total. That can pass the real price if a price is typed too high, or if the lot goes on file a second time.
-- **A lot that's on file twice.** Where an earlier release saved both "14" and "014", no change parts them. Two lots that are one for money stay one.
+- **Awards.** A decision keeps its complaint's price, and the remedy that the manager chose. A refund is that price, less all that's paid or owed on the lot's other complaints at that moment. A reduction is less than that. Neither is given while anything is paid or owed on another buyer's complaint about the lot. A rejection has no remedy, and an award stands until its complaint is reopened. This is proved of each decision, and not of a lot's total, which some of the known limits can take past the real price.
+- **A lot that's on file twice.** An earlier release could save both "14" and "014" for one sale and day. Two such lots count as one for money, and no change parts them.
 - **Settling.** No payment is more than what's owed, and a refund isn't paid until the lot's return is recorded. A return is recorded only for a refund that has none. Each payment and return is dated from the complaint's day to today, and is never rewritten or lost. Only a manager strikes one out, and never a return while a later payment stands. A complaint keeps its lot while any stands, and nobody settles their own.
 - **A lot's other complaints.** The card lists each other complaint that's matched to the lot, once, if NOTES.md lets the reader see it. With none, there's no card. Each line has the same sums as that complaint's own screen, and the totals are the lines plus the complaint on the screen. A buyer's card never has another buyer's complaint, and the staff are sent the buyer's card to print. On an upheld complaint, the buyer's card lists all their others about the lot that are upheld or have been paid anything.
 - **A hired buyer's lots.** Staff who once complained of a lot can't change another's complaint that's matched to it or names it, or add to that complaint's history or notes. Nor can they match a complaint to it. Lots that are one for money, such as an older "14" and "014", count as one here, and for private notes.
@@ -75,28 +104,29 @@ One thing is proved of the page: no index, sum or conversion in its own code can
 - All of them take Stet's store and its accounts on trust, including who the caller is.
 
 ## What's only checked as it runs
-- That nobody who has joined is renamed by someone else, and that only staff name someone who's invited. A stamp holds an account, and the name that's shown is that account's.
-- That a lot isn't put on file a second time.
+The server checks these as it saves each change, and refuses one that breaks them.
+- Nobody who has joined is renamed by someone else, and only staff name someone who's invited. This matters because a record of who did something holds only their account, and is shown with that account's name.
+- A lot isn't put on file a second time with the same sale, day and number.
 
 ## What's only tested
-- That fair requests succeed from end to end, and that a complaint, an entry, a notice, a bid, a price or a payment is saved as it was typed. src/model.tests compares the server with a plain model, over generated steps by buyers and staff.
-- That mutations' replies don't give away a note or another buyer's complaint, and that the rest of a buyer's list doesn't depend on other buyers. The access tests try every route, though where a clerk looks for a note, their returns and payments are only refused.
-- That the page sends back the evidence, the sums and the buyer's lines that it showed, when a manager decides, and that the staff's messages and notes don't stop a decision.
-- That a begun decision is stopped once for any change, with its reason and its typing kept, and isn't stopped otherwise. src/decision_stops.tests draws the changes and the ways back, which include a reload, Back, a new tab, signing in again and an outage. It's the manager's browser that remembers, so on another device, or after signing out, they begin afresh.
-- That a clerk can disable a buyer whose complaints are closed, and a manager any buyer.
-- The four jobs that the proofs take on trust, above.
-- Showing amounts, when money is due or overdue, what's shown as overpaid, and the order and the total of To settle.
-- The day, the buyer and the disputed details on each line of the card of other complaints, the lines' order, and that the page prints the buyer's card in place of the staff's.
-- That a return, a payment or a strike mails the buyer, and doesn't count as an answer.
-- That each lot within seven days whose number has the same digits is shown, and has to be ticked, before a lot is saved.
-- That "Choose the lot" offers the lot whose number is typed first, and says when its list is cut short.
-- The warnings about dates, over drawn days and slips.
-- That the staff's printout of a complaint has no line that the buyer's lacks, at each stage. No test breaks a printout into pages.
-- That earlier releases' data opens, in test/older_leading_zero.py, test/older_upheld.py and test/older_paid.py, which has a reference of 1,000 characters. test/older_pair.py corrects an older "14" and "014", and hires a buyer of one.
-- That only staff can list or read the lots.
-- Counting the 14 days, limits, files and mail.
-- Seven races between people acting at once, each in some 200 runs of a thorough test. Lost replies, crashes and restarts.
-- Everything on the page. Its tests read back the wording, the timeline, the counts and the sums.
+Tests try the following on chosen or generated cases, so they could miss one.
+- Fair requests succeed from end to end, and a complaint, a catalog entry, a notice, a bid, a price or a payment is saved as it was typed. src/model.tests compares the server with a plain model, over generated steps by buyers and staff. src/first_complaint.tests follows the steps under "Trying it".
+- The four jobs that the proofs take on trust are done correctly.
+- The replies to changes don't give away a note or another buyer's complaint, and the rest of a buyer's list doesn't depend on other buyers. Only staff can list or read the lots. The access tests try every route, though where a clerk looks for a note, their returns and payments are only refused.
+- When a manager decides, the page sends back the evidence, the sums and the buyer's lines that it showed. The staff's messages and notes don't stop a decision.
+- Once a manager has ticked or typed anything in a decision's form, a change that they may have missed stops their next press, with the reason given and their typing kept. Nothing else stops it. src/decision_stops.tests generates the changes and the ways of getting back to the form, which include a reload, Back, a new tab, signing in again and an outage. It's the manager's browser that remembers, so on another device, or after signing out, they begin afresh.
+- A clerk can disable a buyer whose complaints are closed, and a manager can disable any buyer.
+- Amounts, due days, and what's overdue or overpaid are shown correctly, as are the order and the total of the desk's To settle list.
+- Each line of the card has the right day, buyer and disputed details, the oldest is first, and the page prints the buyer's card in place of the staff's.
+- A return, a payment or a strike mails the buyer, and doesn't count as an answer.
+- Each lot within seven days whose number has the same digits is shown, and has to be ticked, before a lot is saved.
+- "Choose the lot" offers the lot whose number is typed first, and says when its list is cut short.
+- The warnings about dates come when they should, over generated days and slips.
+- The staff's printout of a complaint has no line that the buyer's lacks, at each stage. No test breaks a printout into pages.
+- Earlier releases' data opens, in the four test/older_*.py scripts. It has a reference of 1,000 characters, and a lot that's on file as both "14" and "014", which the scripts correct and hire a buyer of.
+- The 14 days are counted correctly, limits are kept, and files and mail arrive.
+- People who act at once get a consistent result, in seven races that a thorough test runs some 200 times each. A lost reply, a crash or a restart doesn't save a change twice.
+- The page shows what it should. Its tests read back the wording, the timeline, the counts and the sums.
 
 ## Stet's parts
 The page uses the look, data_table, diff_view, zoomable, uploads, icons, dialog, tabs, menus, toasts, tooltips and combobox. It leaves out panes, since a complaint is read from top to bottom and printed, and shortcuts, since the work is typing in forms. The timeline is drawn by hand, as no part draws lanes.

@@ -23,6 +23,18 @@ pub fn begin_correcting(tab: BrowserTab, label: Str, text: Str) {
   tab.type("What was copied wrongly?", "A slip")
 }
 
+// Fills in "Enter a notice", on a lot's screen, and leaves it to be saved.
+pub fn enter_notice(tab: BrowserTab, channel: Str, clock: Str, maker: Str) {
+  tab.click("Enter a notice")
+  tab.click(channel)
+  tab.type("Time in Warsaw", clock)
+  tab.type("Maker", maker)
+}
+
+// ## A price
+
+pub const price_field = "The invoice's total, in zł"
+
 // ## A decision
 
 pub const reasons_field = "Reasons, which the buyer will read"

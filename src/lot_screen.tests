@@ -1,6 +1,7 @@
 // A lot's screen, as a clerk uses it.
-import test_tabs { BrowserTab, css }
+import test_tabs { css }
 import server/scenarios { wait }
+import ./forms { enter_notice }
 import ./lots
 import ./main { play }
 import ./samples { about_maker, painting }
@@ -8,13 +9,6 @@ import ./notices
 import ./stages { Case, checked_case, clerk_named }
 
 with scenarios, test_tabs
-
-fn enter_notice(tab: BrowserTab, channel: Str, clock: Str, maker: Str) {
-  tab.click("Enter a notice")
-  tab.click(channel)
-  tab.type("Time in Warsaw", clock)
-  tab.type("Maker", maker)
-}
 
 test "notices are drawn in the order that they were given, each on its channel's lane" {
   play(() => {

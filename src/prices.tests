@@ -5,6 +5,7 @@ import server/scenarios
 import ../share/money { TypedAmount }
 import ./case_file
 import ./casework
+import ./forms { price_field }
 import ./history
 import ./lots
 import ./main { play }
@@ -13,8 +14,6 @@ import ./stages { Case, priced_case, sent_back_case }
 import ./steps { enter_price, seen_by }
 
 with scenarios, test_tabs
-
-const price_field = "The invoice's total, in zł"
 
 test "a buyer sees the price only while a manager has it, and nobody can change it then" {
   play(() => {
