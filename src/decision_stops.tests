@@ -4,6 +4,7 @@ import server/scenarios { TestClient, becomes_true, checkpoint, wait }
 import ../share/notice { Corrections }
 import ./account { sign_in_by_form, signed_in }
 import ./casework
+import ./complaints
 import ./decisions
 import ./forms { begin_rejecting, begin_upholding, reasons_field, refund_of, remedies_in, terms_of }
 import ./main { play }
@@ -16,7 +17,6 @@ import ./stages {
   Case, checked_case, december_case, manager_named, priced_case, ready_case, upheld_case,
 }
 import ./steps { attaching, decide_as, decision_on, lines_shown_to, reopen_as, seen_by, uphold }
-import ./complaints
 
 with scenarios, test_tabs
 

@@ -3,12 +3,12 @@ import test_tabs { BrowserTab, css }
 import server/scenarios
 import ../share/catalog { CatalogEntry, LotNumber }
 import ./account { joined }
+import ./complaints
 import ./lots
 import ./main { play }
 import ./samples { malczewski, not_malczewski, painting, reading }
 import ./stages { clerk_named }
 import ./steps { complaint_by }
-import ./complaints
 
 with scenarios, test_tabs
 

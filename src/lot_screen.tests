@@ -4,8 +4,8 @@ import server/scenarios { wait }
 import ./forms { enter_notice }
 import ./lots
 import ./main { play }
-import ./samples { about_maker, painting }
 import ./notices
+import ./samples { about_maker, painting }
 import ./stages { Case, checked_case, clerk_named }
 
 with scenarios, test_tabs
